@@ -1,0 +1,56 @@
+// Orders, the ways to sort them, and the rectangles that they're counted in.
+import time
+
+// A date, as the number of days since 1970-01-01.
+pub type Day = time.DayNumber
+
+pub data Order { id: Int, price: Int, day: Day }
+
+// Each sorting compares every field, so two different orders never tie.
+pub type Sorting = by_id | by_price | by_date
+
+pub fn Sorting.key(self, order: Order) -> (Int, Int, Int) {
+  match self {
+    :by_id => (order.id, order.price, Int(order.day))
+    :by_price => (order.price, order.id, Int(order.day))
+    :by_date => (Int(order.day), order.price, order.id)
+  }
+}
+
+pub fn Sorting.is_before(self, a: Order, b: Order) -> Bool { @key(a) < @key(b) }
+
+pub proof fn sortings_have_no_ties(sorting: Sorting, a: Order, b: Order) {
+  claim sorting.is_before(a, b) or sorting.is_before(b, a) or a == b
+  claim not (sorting.is_before(a, b) and sorting.is_before(b, a))
+}
+
+// Both ends are included. If `low` is above `high`, the range is empty.
+pub data Range { low: Int, high: Int }
+
+pub const everything = Range { low: Int.min_value(), high: Int.max_value() }
+
+pub fn Range.has(self, value: Int) -> Bool { @low <= value <= @high }
+
+pub type Overlap = outside | inside | partly
+
+// Says how the values in this range lie in relation to `wanted`.
+pub fn Range.overlap(self, wanted: Range) -> Overlap {
+  claim every value: Int {
+    if @low <= value <= @high {
+      if result is :inside { wanted.low <= value <= wanted.high }
+        and if result is :outside { value < wanted.low or value > wanted.high }
+    }
+  }
+
+  // A count only has to look closer where an end of `wanted` cuts this range.
+  claim if result is :partly { @low < wanted.low <= @high or @low <= wanted.high < @high }
+
+  if @high < wanted.low or wanted.high < @low { return :outside }
+  if wanted.low <= @low and @high <= wanted.high { :inside } else { :partly }
+}
+
+pub data Rectangle { prices: Range, days: Range }
+
+pub fn Rectangle.has(self, order: Order) -> Bool {
+  @prices.has(order.price) and @days.has(order.day)
+}
