@@ -1,0 +1,73 @@
+// The unit that both of a store's files are made of. A block has a checksum of its other bytes, a
+// label that says what it holds, the size of its payload, the payload, and then zeros.
+import crc
+import io
+import system
+
+pub const size = 4096
+const label_at = 4
+const payload_size_at = 12
+const payload_at = 14
+pub const max_payload = size - payload_at
+
+// A page's position in the page file, counted in blocks.
+pub type PageId = Int where 0 <= it < 1 << 48
+
+// The label of a block that holds one of the journal's own records, and not a page.
+const record_label: u64 = 0xffff_ffff_ffff_ffff
+
+// The store's files don't hold what was saved in them.
+pub data Damaged { problem: Text }
+
+pub Damaged is Shown {
+  fn text(self) -> LogLine { "the store is damaged: {system.unquoted_line(@problem)}" }
+}
+
+// A block whose checksum is right.
+pub type Block { pub readonly bytes: List<u8> } where bytes.size == size
+
+// With no `page`, this makes a block for one of the journal's records.
+pub fn Block.new(page: PageId?, payload: [u8]) -> Block {
+  require payload.size <= max_payload
+
+  var bytes = List.filled(size, u8(0))
+  bytes.store_le64(label_at, if page is some(id) { u64(id) } else { record_label })
+  bytes.store_le16(payload_size_at, u16(payload.size))
+  bytes[payload_at..payload_at + payload.size].copy_from(payload)
+  checksum = crc.crc32c(0, bytes[label_at..])
+  bytes.store_le32(0, checksum)
+  Block { bytes }
+}
+
+// Returns none if the bytes are torn or damaged.
+pub fn Block.from_bytes(take bytes: List<u8>) -> Block? {
+  if bytes.size != size or bytes.load_le32(0) != crc.crc32c(0, bytes[label_at..]) { return none }
+  if bytes.load_le16(payload_size_at) > max_payload { return none }
+  Block { bytes }
+}
+
+pub fn Block.checksum(self) -> u32 { @bytes.load_le32(0) }
+
+// Returns none for one of the journal's records.
+pub fn Block.page(self) -> PageId? { PageId.of(try Int.of(@bytes.load_le64(label_at))) }
+
+pub fn Block.payload(self) -> [u8] {
+  @bytes[payload_at..payload_at + Int(@bytes.load_le16(payload_size_at))]
+}
+
+// Returns none if the file has no intact block at this position.
+pub fn read(file: io.File, position: Int) -> Block? {
+  Block.from_bytes(try file.read_exact(position * size, size))
+}
+
+// Also checks the label, which catches a block that was written to the wrong place.
+pub fn read_page(file: io.File, position: Int, id: PageId) -> Block {
+  claim if succeeds { result.page() == id }
+
+  if read(file, position) is some(found) and found.page() == id { return found }
+  fail Damaged { problem: "page {id} can't be read back from {file.name}" }
+}
+
+pub fn write(file: io.File, position: Int, block: Block) {
+  file.write_at(position * size, block.bytes)
+}
