@@ -1,0 +1,39 @@
+// Everything that's saved in pages. Page 0 holds the Header, and each other one holds a Page.
+import bytes { Bytes }
+import ./block { PageId }
+import ./orders { Order }
+
+// How many orders a page may hold. The most is what fits in a block if every number is extreme.
+pub const max_capacity = 180
+pub type Capacity = Int where 4 <= it <= max_capacity
+
+// How many children an index page may have. Each takes twice the room of an order.
+pub fn fanout(capacity: Capacity) -> Int { max(4, capacity / 2) }
+
+pub data Header {
+  capacity: Capacity,
+  page_count: PageId = 1,
+
+  // These pages are free, and so is every page that can be reached from them.
+  spare: List<PageId> = [],
+}
+
+pub type Page =
+  | spare(List<PageId>)  // the overflow from the header's list
+  | leaf(List<Order>)    // the bottom of a counted tree, in that tree's sorting
+  | index(List<Child>)   // the levels above it
+
+pub Header is Bytes
+pub Page is Bytes
+
+// What an index page knows of a subtree: its first order, and how many it holds.
+pub data Child { first: Order, size: Size, page: PageId }
+
+// The pages that this one owns.
+pub fn Page.links(self) -> List<PageId> {
+  match self {
+    :spare(pages) => copy pages
+    :leaf(_) => []
+    :index(children) => children.map(child => child.page)
+  }
+}

@@ -1,0 +1,172 @@
+// Caches pages, hands out new ones, and commits all that has changed as one.
+//
+// Discarding a page frees everything below it too, at no cost: its id joins the spare list, and its
+// links follow only when it's reused. So a whole branch is freed in the commit that replaces it,
+// and a kill can't leave that half done.
+import bytes
+import io
+import lru
+import ./block { Damaged, PageId }
+import ./layout { Capacity, Header, Page }
+import ./storage { Storage }
+
+const header_page = 0
+
+// A checkpoint is due once the journal has this many blocks, or as many as the cache has pages.
+const max_journal_blocks = 8192
+
+pub type CacheSize = Int where it >= 1
+
+pub type Pager {
+  storage: Storage,
+  pub readonly header: Header,
+  saved_header: Header?,
+  cache: lru.Lru<PageId, Page>,
+  changed: Set<PageId> = Set(),  // the cached pages that the journal doesn't have yet
+  pub readonly visits: Int = 0,  // how many times a page has been looked at, cached or not
+}
+
+pub fn create(take storage: Storage, capacity: Capacity, cache_size: CacheSize) -> Pager {
+  header = Header { capacity }
+  Pager { storage, header, saved_header: none, cache: lru.Lru.new(cache_size, cache_size) }
+}
+
+pub fn open(take storage: Storage, cache_size: CacheSize) -> Pager {
+  header = bytes.try_decode<Header>(storage.read(header_page).payload())
+    else fail unexpected_page(header_page)
+  Pager { storage, header, saved_header: header, cache: lru.Lru.new(cache_size, cache_size) }
+}
+
+// The failure for a page that's intact, but isn't the kind that its owner took it for.
+pub fn unexpected_page(id: PageId) -> Damaged {
+  Damaged { problem: "page {id} doesn't hold what it should" }
+}
+
+pub fn Pager.capacity(self) -> Capacity { @header.capacity }
+
+pub fn Pager.read<T: Owned, E>(edit self, id: PageId, look: fn(Page) -> T fails E) -> T {
+  at = @find_in_cache(id)
+  look(@cache.value(at))
+}
+
+pub fn Pager.page_to_edit(edit self, id: PageId) -> edit Page fails Damaged | io.Error {
+  at = @find_in_cache(id)
+  _ = @changed.add(id)
+  @cache.value(at)
+}
+
+pub fn Pager.set(edit self, id: PageId, take page: Page) {
+  @put_in_cache(id, page)
+  _ = @changed.add(id)
+}
+
+pub fn Pager.add(edit self, take page: Page) -> PageId {
+  id = @allocate()
+  @set(id, page)
+  id
+}
+
+// Frees a page, and all that can be reached from it.
+pub fn Pager.discard(edit self, id: PageId) { @header.spare.push(id) }
+
+// Frees just this page, and returns its contents. Its links are then the caller's.
+pub fn Pager.remove(edit self, id: PageId) -> Page {
+  page = replace(edit @page_to_edit(id), :spare([]))
+  @discard(id)
+  page
+}
+
+fn Pager.allocate(edit self) -> PageId {
+  if @header.spare.pop() is some(id) {
+    links = @read(id, page => page.links())
+    @header.spare.append(links)
+    return id
+  }
+
+  @header.page_count += 1
+  @header.page_count - 1
+}
+
+// Loads the page if it isn't cached.
+fn Pager.find_in_cache(edit self, id: PageId) -> Int {
+  @visits += 1
+  if @cache.find_index(id) is some(at) { return at }
+
+  page = bytes.try_decode<Page>(@storage.read(id).payload()) else fail unexpected_page(id)
+  @put_in_cache(id, page)
+  @cache.find_index(id) else panic("the page was just cached")
+}
+
+// A changed page that's evicted goes to the journal early, so a commit can be larger than memory.
+fn Pager.put_in_cache(edit self, id: PageId, take page: Page) {
+  if @cache.size() == @cache.max_entries and @cache.peek_index(id) is none {
+    (oldest, contents) = @cache.pop_oldest() else panic("a full cache has a page")
+    if @changed.swap_remove(oldest) { @storage.write(oldest, bytes.encode(contents)) }
+  }
+
+  _ = @cache.put(id, page, weight: 1)
+}
+
+// If this or any other call fails, the pager mustn't be used again.
+pub fn Pager.commit(edit self) {
+  @shorten_spare_list()
+  for id in @changed {
+    at = @cache.peek_index(id) else panic("a changed page is cached")
+    @storage.write(id, bytes.encode(@cache.value(at)))
+  }
+
+  @changed.clear()
+  if @saved_header != @header {
+    @storage.write(header_page, bytes.encode(@header))
+    @saved_header = @header
+  }
+
+  @storage.commit()
+}
+
+// Moves the oldest ids out to pages of their own until the rest fit in the header. Allocating can
+// add as many ids as a pass moves. But those stay on top, so each pass digs a level deeper, and
+// soon reaches a page that has no links.
+fn Pager.shorten_spare_list(edit self) {
+  while @header.spare.size > @capacity() {
+    id = @allocate()
+    newer = @header.spare.split_off(@capacity())
+    oldest = replace(edit @header.spare, [id] + newer)
+    @set(id, :spare(oldest))
+  }
+}
+
+// These two may only follow a commit.
+pub fn Pager.checkpoint_if_due(edit self) {
+  if @storage.journal_blocks() >= min(max_journal_blocks, @cache.max_entries) {
+    @storage.checkpoint()
+  }
+}
+
+pub fn Pager.close(take self) {
+  if @storage.journal_blocks() > 0 { @storage.checkpoint() }
+}
+
+// Checks that every page has exactly one owner, given the roots of all that's in use, and returns
+// how many are spare.
+pub fn Pager.check_ownership(edit self, roots: [PageId]) -> Int {
+  var is_owned = List.filled(@header.page_count, false)
+  is_owned[header_page] = true
+  _ = @mark_owned(copy roots, edit is_owned)
+  spare_count = @mark_owned(copy @header.spare, edit is_owned)
+  if is_owned.find(false) is some(id) { fail Damaged { problem: "page {id} is leaked" } }
+  spare_count
+}
+
+fn Pager.mark_owned(edit self, take waiting: List<PageId>, edit is_owned: [Bool]) -> Int {
+  var count = 0
+  while waiting.pop() is some(id) {
+    if id >= is_owned.size { fail Damaged { problem: "page {id} is past the end" } }
+    if is_owned[id] { fail Damaged { problem: "page {id} has two owners" } }
+    is_owned[id] = true
+    count += 1
+    waiting.append(@read(id, page => page.links()))
+  }
+
+  count
+}

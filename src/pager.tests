@@ -1,0 +1,60 @@
+import system { FakeDisk }
+import ./layout { Child }
+import ./orders { Order }
+
+with Fs, Disk, FileInfo, FileControl = FakeDisk.new()
+
+fn new_pager(cache_size: CacheSize) -> Pager {
+  create(storage.open("db", :creating), 4, cache_size)
+}
+
+fn leaf(id: Int) -> Page { :leaf([Order { id, price: 0, day: 0 }]) }
+
+// Adds an index page with three leaves.
+fn Pager.add_tree(edit self) -> PageId {
+  first = Order { id: 0, price: 0, day: 0 }
+  children = List.filled_by(3, n => Child { first, size: 1, page: @add(leaf(n)) })
+  @add(:index(children))
+}
+
+test "a commit may be larger than the cache, and what follows it isn't saved" {
+  var pager = new_pager(each(1, 2, 100))
+  ids = List.filled_by(6, n => pager.add(leaf(n)))
+  pager.commit()
+  for id in ids { pager.page_to_edit(id) = leaf(-1) }
+  expect ids.all(id => pager.read(id, page => page == leaf(-1)))
+  _ = take pager
+
+  var reopened = open(storage.open("db", :editing), 2)
+  for n, id in ids { expect reopened.read(id, page => page == leaf(n)) }
+}
+
+test "discarding a page frees all that's below it, and removing one doesn't" {
+  var pager = new_pager(2)
+  discarded = pager.add_tree()
+  removed = pager.add_tree()
+  pager.discard(discarded)
+  leaves = pager.remove(removed).links()
+  expect pager.check_ownership(leaves) == 5
+}
+
+test "spare pages are all reused before the file grows" {
+  var pager = new_pager(3)
+  for root in List.filled_by(10, _ => pager.add_tree()) { pager.discard(root) }
+  pager.commit()
+  expect pager.header.spare.size <= pager.capacity()
+  pager.close()
+
+  var reopened = open(storage.open("db", :editing), 3)
+  expect reopened.check_ownership([]) == 40
+  roots = List.filled_by(10, _ => reopened.add_tree())
+  expect reopened.check_ownership(roots) == 0 and reopened.header.page_count == 41
+}
+
+test "a leaked page and a shared page are both found" {
+  var pager = new_pager(9)
+  root = pager.add_tree()
+  expect pager.check_ownership([1, 2, 3]) fails Damaged { problem: "page 4 is leaked" }
+  expect pager.check_ownership([root, 2]) fails Damaged { problem: "page 2 has two owners" }
+  expect pager.check_ownership([root, 5]) fails Damaged { problem: "page 5 is past the end" }
+}
