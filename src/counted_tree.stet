@@ -95,6 +95,102 @@ fn insert_below(edit pages: Pager, id: PageId, sorting: Sorting, order: Order) -
   split_if_overfull(edit pages, id)
 }
 
+// Adds these orders as a leaf of their own. They have to be sorted, and come after all the others.
+pub fn Tree.append(edit self, edit pages: Pager, take orders: List<Order>) {
+  require 1 <= orders.size <= pages.capacity()
+
+  id = pages.add(:leaf(orders))
+  leaf = summarize(edit pages, id)
+  parts = if @top is some(top) { append_below(edit pages, top, leaf) } else { [leaf] }
+  @set_top(edit pages, parts)
+}
+
+fn append_below(edit pages: Pager, subtree: Child, leaf: Child) -> List<Child> {
+  (at, last) = pages.read(subtree.page, page => last_child(page)) else return [subtree, leaf]
+  parts = append_below(edit pages, last, leaf)
+  replace_children(edit pages, subtree.page, at, at + 1, parts)
+  split_if_overfull(edit pages, subtree.page)
+}
+
+fn last_child(page: Page) -> (Int, Child)? {
+  :index(children) = page else return none
+  (children.size - 1, try children.last())
+}
+
+// The order has to be in the tree.
+pub fn Tree.remove(edit self, edit pages: Pager, order: Order) {
+  top = @top else fail missing_order(order)
+  remove_below(edit pages, top.page, @sorting, order)
+
+  match pages.read(top.page, page => width(page)) {
+    0 => @clear(edit pages)
+    1 if pages.read(top.page, page => last_child(page)) is some((_, only)) => {
+      _ = pages.remove(top.page)
+      @top = only
+    }
+    else => @top = summarize(edit pages, top.page)
+  }
+}
+
+// Frees all of the tree's pages.
+pub fn Tree.clear(edit self, edit pages: Pager) {
+  if @top.take() is some(top) { pages.discard(top.page) }
+}
+
+fn missing_order(order: Order) -> Damaged {
+  Damaged { problem: "order {order.id} is missing from a tree" }
+}
+
+// This may leave the page nearly or wholly empty, for its owner to deal with.
+fn remove_below(edit pages: Pager, id: PageId, sorting: Sorting, order: Order) {
+  if pages.read(id, page => route(page, sorting, order)) is some((at, below)) {
+    remove_below(edit pages, below, sorting, order)
+    capacity = pages.capacity()
+    if pages.read(below, page => is_underfull(page, capacity)) {
+      join_children(edit pages, id, max(at - 1, 0))
+    } else {
+      child = summarize(edit pages, below)
+      replace_children(edit pages, id, at, at + 1, [child])
+    }
+  } else if edit pages.page_to_edit(id) is :leaf(orders) {
+    at = orders.partition_point(other => sorting.is_before(other, order))
+    if orders.get(at) != order { fail missing_order(order) }
+    _ = orders.remove(at)
+  } else {
+    fail unexpected_page(id)
+  }
+}
+
+fn width(page: Page) -> Int {
+  match page {
+    :leaf(orders) => orders.size
+    :index(children) => children.size
+    else => panic("only a tree's pages are measured")
+  }
+}
+
+fn is_underfull(page: Page, capacity: Capacity) -> Bool {
+  width(page) <= (if page is :leaf(_) { capacity } else { fanout(capacity) }) / 4
+}
+
+// Joins the child at `at` with the next, and splits them evenly again if that's too much for one.
+fn join_children(edit pages: Pager, id: PageId, at: Int) {
+  (lower, upper) = pages.read(id, page => {
+    :index(children) = page else fail unexpected_page(id)
+    (children[at].page, children[at + 1].page)
+  })
+
+  moved = pages.remove(upper)
+  match edit pages.page_to_edit(lower) {
+    :leaf(orders) if moved is :leaf(more) => orders.extend(more)
+    :index(children) if moved is :index(more) => children.extend(more)
+    else => fail unexpected_page(upper)
+  }
+
+  parts = split_if_overfull(edit pages, lower)
+  replace_children(edit pages, id, at, at + 2, parts)
+}
+
 // Returns the position and the page of the child where an order belongs, or none for a leaf.
 fn route(page: Page, sorting: Sorting, order: Order) -> (Int, PageId)? {
   :index(children) = page else return none

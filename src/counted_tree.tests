@@ -29,6 +29,44 @@ test "a tree counts and finds what a sorted list does" (seed: u32, count: u8) {
   expect tree.slice(edit pages, start, start + 11) == model[start..].first_items(11)
 }
 
+test "removing orders keeps the tree sound, down to no pages at all" (seed: u32, count: u8) {
+  var pages = small_pager(each(4, 9)), rng = random.new(seed)
+  var left = random_orders(edit rng, count)
+  var tree = tree_of(edit pages, :by_price, left)
+  rng.shuffle(edit left)
+  while left.pop() is some(order) {
+    tree.remove(edit pages, order)
+    if left.size % 8 == 0 {
+      expect tree.check(edit pages) == left.sorted_by(kept => (kept.price, kept.id))
+      _ = pages.check_ownership(tree.links())
+    }
+  }
+
+  expect tree.links() == []
+}
+
+test "a tree can be built a leaf at a time, and then edited" (sizes: List<Capacity>) {
+  var pages = small_pager(), tree = Tree { sorting: :by_id }, model = List<Order>()
+  for size in sizes {
+    orders = List.filled_by(size % 4 + 1, n => Order { id: model.size + n, price: 0, day: 0 })
+    tree.append(edit pages, orders)
+    model.extend(orders)
+  }
+
+  expect tree.check(edit pages) == model
+  for order in model { tree.remove(edit pages, order) }
+  expect pages.check_ownership([]) == pages.header.page_count - 1
+}
+
+test "an order that's missing or repeated is reported" {
+  var pages = small_pager(), tree = Tree { sorting: :by_id }
+  order = Order { id: 1, price: 2, day: 3 }
+  expect tree.remove(edit pages, order) fails Damaged { .. }
+  tree.insert(edit pages, order)
+  expect tree.insert(edit pages, order) fails Damaged { .. }
+  expect tree.remove(edit pages, Order { ..order, day: 4 }) fails Damaged { .. }
+}
+
 test "a check finds a wrong count, and orders that are out of place" {
   var pages = small_pager(), rng = random.new(1)
   tree = tree_of(edit pages, :by_id, random_orders(edit rng, 30))
