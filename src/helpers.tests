@@ -1,6 +1,6 @@
 import random
 import ./layout { Capacity }
-import ./orders { Order }
+import ./orders { Order, Range, Rectangle }
 import ./pager { Pager }
 import ./storage
 
@@ -18,4 +18,22 @@ pub fn random_orders(edit rng: random.Rng, count: Size) -> List<Order> {
   var orders = List.filled_by(count, id => random_order(edit rng, id))
   rng.shuffle(edit orders)
   orders
+}
+
+// One in a few is empty, because a range runs backwards.
+pub fn random_rectangle(edit rng: random.Rng) -> Rectangle {
+  Rectangle { prices: random_range(edit rng), days: random_range(edit rng) }
+}
+
+fn random_range(edit rng: random.Rng) -> Range {
+  low = rng.below(22) - 2
+  Range { low, high: low + rng.below(20) - 2 }
+}
+
+// The model that every count is compared with.
+pub fn full_scan(orders: [Order], area: Rectangle) -> Int {
+  orders.count(order => {
+    area.prices.low <= order.price <= area.prices.high
+      and area.days.low <= order.day <= area.days.high
+  })
 }

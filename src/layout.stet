@@ -2,6 +2,7 @@
 import bytes { Bytes }
 import ./block { PageId }
 import ./orders { Order }
+import ./price_tree { Fork }
 
 // How many orders a page may hold. The most is what fits in a block if every number is extreme.
 pub const max_capacity = 180
@@ -22,6 +23,7 @@ pub type Page =
   | spare(List<PageId>)  // the overflow from the header's list
   | leaf(List<Order>)    // the bottom of a counted tree, in that tree's sorting
   | index(List<Child>)   // the levels above it
+  | fork(Fork)           // the two sides of a branch of the price tree
 
 pub Header is Bytes
 pub Page is Bytes
@@ -35,5 +37,6 @@ pub fn Page.links(self) -> List<PageId> {
     :spare(pages) => copy pages
     :leaf(_) => []
     :index(children) => children.map(child => child.page)
+    :fork(fork) => fork.cheap.links() + fork.dear.links()
   }
 }

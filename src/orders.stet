@@ -6,6 +6,15 @@ pub type Day = time.DayNumber
 
 pub data Order { id: Int, price: Int, day: Day }
 
+// A change to a tree of orders.
+pub type Edit = insert(Order) | remove(Order)
+
+pub fn Edit.order(self) -> Order {
+  match self {
+    :insert(order) | :remove(order) => order
+  }
+}
+
 // Each sorting compares every field, so two different orders never tie.
 pub type Sorting = by_id | by_price | by_date
 
