@@ -2,7 +2,7 @@
 // counts all the orders before some point, or finds the one at some position.
 import ./block { Damaged, PageId }
 import ./layout { Capacity, Child, Page, fanout }
-import ./orders { Order, Sorting }
+import ./orders { Edit, Order, Sorting }
 import ./pager { Pager, unexpected_page }
 
 // An empty tree has no pages.
@@ -68,6 +68,13 @@ fn collect(edit pages: Pager, subtree: Child, start: Int, end: Int, edit found: 
 pub fn Tree.first_after(self, edit pages: Pager, is_before: fn(Order) -> Bool) -> Order? {
   at = @count_before(edit pages, is_before)
   @slice(edit pages, at, at + 1).first()
+}
+
+pub fn Tree.apply(edit self, edit pages: Pager, change: Edit) {
+  match change {
+    :insert(order) => @insert(edit pages, order)
+    :remove(order) => @remove(edit pages, order)
+  }
 }
 
 // The order mustn't be in the tree yet.

@@ -3,6 +3,7 @@ import bytes { Bytes }
 import ./block { PageId }
 import ./orders { Order }
 import ./price_tree { Fork }
+import ./store { Catalog }
 
 // How many orders a page may hold. The most is what fits in a block if every number is extreme.
 pub const max_capacity = 180
@@ -24,6 +25,7 @@ pub type Page =
   | leaf(List<Order>)    // the bottom of a counted tree, in that tree's sorting
   | index(List<Child>)   // the levels above it
   | fork(Fork)           // the two sides of a branch of the price tree
+  | catalog(Catalog)     // page 1, from which all that's in use can be reached
 
 pub Header is Bytes
 pub Page is Bytes
@@ -38,5 +40,6 @@ pub fn Page.links(self) -> List<PageId> {
     :leaf(_) => []
     :index(children) => children.map(child => child.page)
     :fork(fork) => fork.cheap.links() + fork.dear.links()
+    :catalog(catalog) => catalog.links()
   }
 }

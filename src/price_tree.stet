@@ -68,11 +68,7 @@ fn Node.count_within(self, edit pages: Pager, prices: Range, area: Rectangle) ->
 
 // Changes the date tree of each node on the order's path, and returns the forks that it passed.
 pub fn Node.apply(edit self, edit pages: Pager, change: Edit) -> List<PageId> {
-  match change {
-    :insert(order) => @dates.insert(edit pages, order)
-    :remove(order) => @dates.remove(edit pages, order)
-  }
-
+  @dates.apply(edit pages, change)
   id = @fork else {
     if @weight() > pages.capacity() { @split_bucket(edit pages) }
     return []
