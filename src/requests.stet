@@ -1,0 +1,42 @@
+// What can be asked of an open store, and the line that answers each request.
+import time { Date }
+import ./orders { Order, Range, Rectangle }
+import ./store { Store }
+
+pub type Request =
+  | put(Order)
+  | remove(id: Int)
+  | get(id: Int)
+  | count(Rectangle)
+  | scan(Rectangle)
+  | check
+
+pub fn Request.is_edit(self) -> Bool {
+  match self {
+    :put(_) | :remove(_) => true
+    :get(_) | :count(_) | :scan(_) | :check => false
+  }
+}
+
+pub fn rectangle(low: Int, high: Int, first: Date, last: Date) -> Rectangle {
+  days = Range { low: first.day_number(), high: last.day_number() }
+  Rectangle { prices: Range { low, high }, days }
+}
+
+// An edit's answer mustn't be shown until the store has been committed.
+pub fn answer(edit store: Store, request: Request) -> Text {
+  match request {
+    :put(order) => if store.put(order) { "replaced" } else { "added" }
+    :remove(id) => if store.remove(id) { "removed" } else { "missing" }
+    :get(id) => {
+      order = store.get(id) else return "missing"
+      "{order.id} {order.price} {Date.from_day_number(order.day)}"
+    }
+    :count(area) => "{store.count(area)}"
+    :scan(area) => "{store.scan(area)}"
+    :check => {
+      usage = store.check()
+      "ok orders={store.size()} pages={usage.pages} spare={usage.spare_pages}"
+    }
+  }
+}
