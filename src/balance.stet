@@ -1,0 +1,24 @@
+// The rules for a branch's shape: when it has to be rebuilt, and how a new one is divided.
+import ./layout { Capacity }
+
+// How many orders go in a newly built page. That leaves room for a few more before it splits.
+pub fn fill(capacity: Capacity) -> Int { capacity - capacity / 8 }
+
+// A branch is due for a rebuild if one side has more than three quarters of its orders, or if they
+// would all fit in half a page.
+pub fn is_due(cheap: Size, dear: Size, capacity: Capacity) -> Bool {
+  claim result == (4 * max(cheap, dear) > 3 * (cheap + dear) or 2 * (cheap + dear) <= capacity)
+
+  cheap > 3 * dear or dear > 3 * cheap or cheap + dear <= capacity / 2
+}
+
+// Returns how many of a new node's orders go on its cheap side, or none if it should be a bucket.
+pub fn divide(weight: Size, capacity: Capacity) -> Size? {
+  // A rebuild never makes a bucket that's too large, or a branch that needs another rebuild.
+  claim if result is none { weight <= capacity }
+  claim if result is some(cheap) {
+    0 < cheap < weight and not is_due(cheap, weight - cheap, capacity)
+  }
+
+  if weight <= fill(capacity) { none } else { weight / 2 }
+}
