@@ -6,9 +6,9 @@ import ./block { Damaged }
 import ./layout { Capacity, max_capacity }
 import ./orders { Order }
 import ./pager { CacheSize }
-import ./requests { Request, rectangle }
+import ./requests { Request, parse_order, rectangle }
 import ./storage { Refusal }
-import ./store
+import ./store { RepeatedId }
 
 // Counts the orders that fall within both a price range and a date range.
 data Options {
@@ -27,14 +27,21 @@ type Command =
   | check                                                // verify every page and tree
 
 data Create {
+  file: cli.FileOrDash?,                 // its first orders, with a line of ID PRICE DATE for each
   page_orders: Capacity = max_capacity,  // how many orders a page holds; few make deep trees
 }
 
 Options is cli.Cli { folder as "STORE", command as "COMMAND" }
+Create is cli.Cli { file as "FILE" }
+
+data BadLine { line_number: Int }
 
 fn run(folder: Path, cache_size: CacheSize, command: Command) {
   request: Request = match command {
-    :create(create) => return store.create(folder, create.page_orders, cache_size).close()
+    :create(create) => {
+      first_orders = if create.file is some(file) { read_orders(file.path()) } else { [] }
+      return store.create(folder, create.page_orders, cache_size, first_orders).close()
+    }
     :put(id, price, date) => :put(Order { id, price, day: date.day_number() })
     :remove(id) => :remove(id)
     :get(id) => :get(id)
@@ -44,6 +51,20 @@ fn run(folder: Path, cache_size: CacheSize, command: Command) {
   }
 
   answer_one(folder, cache_size, request)
+}
+
+// Reads standard input if there's no path.
+fn read_orders(path: Path?) -> List<Order> {
+  var found = List<Order>(), line_number = 0
+  io.reader_or_stdin(path).each_line(line => {
+    line_number += 1
+    words = line.words().list()
+    if not words.is_empty() {
+      found.push(parse_order(words) else fail BadLine { line_number })
+    }
+  })
+
+  found
 }
 
 fn answer_one(folder: Path, cache_size: CacheSize, request: Request) {
@@ -59,6 +80,8 @@ fn main() -> u8 {
   run(options.folder.path(), options.cache_pages, options.command) catch e {
     return match e {
       Refusal(refusal) => io.report(1, "rangetree: {options.folder.text()}: {refusal.message}")
+      BadLine(bad) => io.report(1, "rangetree: line {bad.line_number}: expected ID PRICE DATE")
+      RepeatedId(repeated) => io.report(1, "rangetree: two orders have the id {repeated.id}")
       Damaged(damage) => io.report(3, "rangetree: {damage}")
       io.Error(failure) => io.report(4, "rangetree: {failure}")
     }

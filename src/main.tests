@@ -17,11 +17,16 @@ fn ask(arguments: Str) -> Text {
   ran.stdout.trim()
 }
 
+// Order 1 costs 100, order 2 costs 200, and so on.
+fn order_lines(count: Size) -> Text {
+  List.filled_by(count, n => "{n + 1} {(n + 1) * 100} 2027-01-0{n % 9 + 1}\n").join("")
+}
+
 // Makes a store whose one bucket is full.
 fn with_four_orders(scene: fn()) {
   with_tool(() => {
-    _ = ask("db create --page-orders 4")
-    for id in 1..=4 { _ = ask("db put {id} {id * 100} 2027-01-0{id}") }
+    write_file("orders", order_lines(4))
+    _ = ask("db create orders --page-orders 4")
     scene()
   })
 }
@@ -37,6 +42,26 @@ test "orders can be put, replaced, counted and removed" with scenarios {
     expect ask("db remove 1") == "removed" and ask("db remove 1") == "missing"
     expect ask("db get 1") == "missing"
     expect ask("db check").starts_with("ok orders=4 ")
+  })
+}
+
+test "a store can begin empty, or with the orders on standard input" with scenarios {
+  with_tool(() => {
+    _ = ask("empty create")
+    expect ask("empty check") == "ok orders=0 pages=2 spare=0"
+    expect run_command("db create -", input: "2 5 2027-01-01\r\n\n1 5 2027-01-02")
+      == CommandResult {}
+    expect ask(count_all) == "2"
+  })
+}
+
+test "a bad list of orders makes no store" with scenarios {
+  with_tool(() => {
+    expect run_command("db create -", input: "1 5 2027-01-01\n2 5.50 2027-01-01\n")
+      == CommandResult { exit_code: 1, stderr: "rangetree: line 2: expected ID PRICE DATE\n" }
+    expect run_command("db create -", input: "1 5 2027-01-01\n1 6 2027-01-01\n")
+      == CommandResult { exit_code: 1, stderr: "rangetree: two orders have the id 1\n" }
+    expect run_command("db check").exit_code == 1
   })
 }
 
@@ -91,4 +116,15 @@ test "whatever fails, an edit is in every tree or in none" with scenarios {
       ignored_files: store_files,
     )
   )
+}
+
+test "whatever fails, a new store has all of its orders or doesn't exist" with scenarios {
+  with_tool(() => {
+    write_file("orders", order_lines(6))
+    check_all_or_nothing(
+      "--cache-pages 3 db create orders --page-orders 4",
+      reads: [count_all, "db check"],
+      ignored_files: store_files,
+    )
+  })
 }

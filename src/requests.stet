@@ -23,6 +23,12 @@ pub fn rectangle(low: Int, high: Int, first: Date, last: Date) -> Rectangle {
   Rectangle { prices: Range { low, high }, days }
 }
 
+// Reads an id, a price and a date.
+pub fn parse_order(words: [[u8]]) -> Order? {
+  [id, price, date] = words else return none
+  Order { id: try id.to_int(), price: try price.to_int(), day: (try Date.parse(date)).day_number() }
+}
+
 // An edit's answer mustn't be shown until the store has been committed.
 pub fn answer(edit store: Store, request: Request) -> Text {
   match request {

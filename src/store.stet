@@ -2,6 +2,7 @@
 //
 // After a call fails, drop the store: its files still hold the last commit.
 import ./block { Damaged, PageId }
+import ./builder { Builder }
 import ./counted_tree { Tree }
 import ./layout { Capacity }
 import ./orders { Edit, Order, Rectangle, Sorting }
@@ -20,10 +21,25 @@ pub fn Catalog.links(self) -> List<PageId> { @ids.links() + @root.links() }
 
 pub type Store { pages: Pager, catalog: Catalog }
 
-pub fn create(folder: Path, capacity: Capacity, cache_size: CacheSize) -> Store {
+pub data RepeatedId { id: Int }
+
+// Makes a store that holds these orders, in one commit.
+pub fn create(
+  folder: Path,
+  capacity: Capacity,
+  cache_size: CacheSize,
+  take orders: List<Order> = [],
+) -> Store {
+  orders.sort_by_int(order => order.id)
+  if repeated_id(orders) is some(id) { fail RepeatedId { id } }
+
   var pages = pager.create(storage.open(folder, :creating), capacity, cache_size)
   if pages.add(:catalog(Catalog {})) != catalog_page { panic("the catalog is the first page") }
-  var store = Store { pages, catalog: Catalog {} }
+  ids = Tree.of_sorted(edit pages, :by_id, orders)
+  orders.sort_by_int(order => order.price)  // The sort is stable, so ties stay in order of id.
+  root = Builder(Tree.of_sorted(edit pages, :by_price, orders)).finish(edit pages)
+
+  var store = Store { pages, catalog: Catalog { ids, root } }
   store.commit()
   store
 }
