@@ -1,12 +1,21 @@
 // The range tree: a binary tree by price, in which every node owns a counted tree by date of all
 // the orders below it.
+import ./balance
 import ./block { Damaged, PageId }
 import ./counted_tree { Tree }
+import ./layout { Capacity }
 import ./orders { Edit, Order, Range, Rectangle, Sorting, everything }
 import ./pager { Pager, unexpected_page }
 
 // A node with a fork is a branch. One without is a bucket, whose orders fit in a single page.
-pub data Node { dates: Tree = Tree { sorting: :by_date }, fork: PageId? = none }
+pub data Node {
+  dates: Tree = Tree { sorting: :by_date },
+  fork: PageId? = none,
+
+  // The weight of the heaviest branch that's due for a rebuild, of this one and those below it.
+  // It leads to the next one to rebuild, however long ago that became due.
+  heaviest_due: Size? = none,
+}
 
 // The orders that come before `pivot` by price are on the cheap side. The pivot needn't still
 // exist.
@@ -27,6 +36,21 @@ pub fn read_fork(edit pages: Pager, id: PageId) -> Fork {
 
 fn Fork.side_for(self, order: Order) -> edit Node {
   if Sorting.by_price.is_before(order, @pivot) { @cheap } else { @dear }
+}
+
+fn Fork.is_due(self, capacity: Capacity) -> Bool {
+  balance.is_due(@cheap.weight(), @dear.weight(), capacity)
+}
+
+fn Fork.heaviest_due(self, capacity: Capacity) -> Size? {
+  if @is_due(capacity) { return @cheap.weight() + @dear.weight() }
+  cheap = @cheap.heaviest_due else return @dear.heaviest_due
+  max(cheap, @dear.heaviest_due else cheap)
+}
+
+fn Node.write_fork(edit self, edit pages: Pager, id: PageId, fork: Fork) {
+  pages.set(id, :fork(fork))
+  @heaviest_due = fork.heaviest_due(pages.capacity())
 }
 
 pub fn bucket_of(edit pages: Pager, orders: [Order]) -> Node {
@@ -76,7 +100,7 @@ pub fn Node.apply(edit self, edit pages: Pager, change: Edit) -> List<PageId> {
 
   var fork = read_fork(edit pages, id)
   var path = fork.side_for(change.order()).apply(edit pages, change)
-  pages.set(id, :fork(fork))
+  @write_fork(edit pages, id, fork)
   path.push(id)
   path
 }
@@ -88,6 +112,49 @@ fn Node.split_bucket(edit self, edit pages: Pager) {
   cheap = bucket_of(edit pages, orders[..middle])
   dear = bucket_of(edit pages, orders[middle..])
   @fork = pages.add(:fork(Fork { pivot: orders[middle], cheap, dear }))
+}
+
+// Returns the fork of the heaviest branch that's due for a rebuild. No branch above it is due.
+pub fn Node.next_to_rebuild(self, edit pages: Pager) -> PageId? {
+  weight = try @heaviest_due
+  id = try @fork
+  fork = read_fork(edit pages, id)
+  if fork.is_due(pages.capacity()) { return id }
+  side = if fork.cheap.heaviest_due == weight { fork.cheap } else { fork.dear }
+  side.next_to_rebuild(edit pages)
+}
+
+// Says whether any branch on the path to the one whose fork is `target` is due for a rebuild.
+pub fn Node.is_due_above(self, edit pages: Pager, target: PageId) -> Bool {
+  pivot = read_fork(edit pages, target).pivot  // A branch's pivot leads to that branch.
+  var id = @fork else fail lost_branch(target)
+  while id != target {
+    fork = read_fork(edit pages, id)
+    if fork.is_due(pages.capacity()) { return true }
+    id = fork.side_for(pivot).fork else fail lost_branch(target)
+  }
+
+  false
+}
+
+// Puts a node with the same orders in place of the branch whose fork is `target`, and frees that.
+pub fn Node.replace_branch(edit self, edit pages: Pager, target: PageId, replacement: Node) {
+  id = @fork else fail lost_branch(target)
+  if id == target {
+    if replacement.weight() != @weight() { panic("a replacement has all of its branch's orders") }
+    for link in @links() { pages.discard(link) }
+    self = replacement
+    return
+  }
+
+  var fork = read_fork(edit pages, id)
+  pivot = read_fork(edit pages, target).pivot
+  fork.side_for(pivot).replace_branch(edit pages, target, replacement)
+  @write_fork(edit pages, id, fork)
+}
+
+fn lost_branch(target: PageId) -> Damaged {
+  Damaged { problem: "the branch at page {target} isn't in the price tree" }
 }
 
 // Checks that each order is on the right side of every pivot, and that each date tree holds exactly
@@ -104,6 +171,10 @@ pub fn Node.check(self, edit pages: Pager) -> List<Order> {
 
   if owned.count(order => Sorting.by_price.is_before(order, fork.pivot)) != cheap.size {
     fail Damaged { problem: "the branch at page {id} has an order on the wrong side" }
+  }
+
+  if @heaviest_due != fork.heaviest_due(pages.capacity()) {
+    fail Damaged { problem: "the branch at page {id} is wrong about what's due for a rebuild" }
   }
 
   owned

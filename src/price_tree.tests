@@ -56,3 +56,47 @@ test "a check finds a date tree that missed an edit, and a wrong pivot" {
 
   expect root.check(edit pages) fails Damaged { .. }
 }
+
+data Branch { id: PageId, weight: Int, is_lopsided: Bool, is_below_lopsided: Bool }
+
+// Lists every branch, and judges each from its weights alone, for pages that hold four orders.
+fn branches(edit pages: Pager, node: Node, is_below_lopsided: Bool = false) -> List<Branch> {
+  id = node.fork else return []
+  fork = read_fork(edit pages, id)
+  weight = node.weight()
+  is_lopsided = weight <= 2 or 4 * max(fork.cheap.weight(), fork.dear.weight()) > 3 * weight
+  [Branch { id, weight, is_lopsided, is_below_lopsided }]
+    + branches(edit pages, fork.cheap, is_below_lopsided or is_lopsided)
+    + branches(edit pages, fork.dear, is_below_lopsided or is_lopsided)
+}
+
+test "of the lopsided branches on a path, the highest is chosen" (seed: u32, count: u8) {
+  var pages = small_pager(), rng = random.new(seed)
+  orders = random_orders(edit rng, count)
+  var root = tree_of(edit pages, orders)
+  for order in orders[..rng.below(orders.size + 1)] { _ = root.apply(edit pages, :remove(order)) }
+
+  all = branches(edit pages, root)
+  for branch in all {
+    expect root.is_due_above(edit pages, branch.id) == branch.is_below_lopsided
+  }
+
+  heaviest = all.filter(branch => branch.is_lopsided).map(branch => branch.weight).max()
+  next = root.next_to_rebuild(edit pages)
+  chosen = all.first_where(branch => branch.id == next)
+  expect chosen?.weight == heaviest
+  if chosen is some(branch) { expect branch.is_lopsided and not branch.is_below_lopsided }
+}
+
+test "a branch that is replaced is freed, and is no longer due" {
+  var pages = small_pager()
+  orders = List.filled_by(5, id => Order { id, price: id, day: 0 })
+  var root = tree_of(edit pages, orders)
+  for order in orders[2..] { _ = root.apply(edit pages, :remove(order)) }
+
+  target = try root.next_to_rebuild(edit pages)
+  bucket = bucket_of(edit pages, orders[..2])
+  root.replace_branch(edit pages, target, bucket)
+  expect root.check(edit pages) == orders[..2] and root.next_to_rebuild(edit pages) is none
+  expect pages.check_ownership(root.links()) > 0
+}
