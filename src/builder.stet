@@ -35,6 +35,13 @@ pub fn Builder.links(self) -> List<PageId> {
   @source.links() + @merged.links() + @built.flat_map(node => node.links())
 }
 
+// Checks the trees that it holds, and returns the orders that it's building from.
+pub fn Builder.check(self, edit pages: Pager) -> List<Order> {
+  for node in @built { _ = node.check(edit pages) }
+  _ = @merged.check(edit pages)
+  @source.check(edit pages)
+}
+
 // Returns the new tree once it's complete. The builder is then used up.
 pub fn Builder.step(edit self, edit pages: Pager) -> Node? {
   match @tasks.pop() else panic("the builder hasn't finished") {

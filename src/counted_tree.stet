@@ -78,6 +78,16 @@ pub fn Tree.first_after(self, edit pages: Pager, is_before: fn(Order) -> Bool) -
   @slice(edit pages, at, at + 1).first()
 }
 
+pub fn Tree.has(self, edit pages: Pager, order: Order) -> Bool {
+  @first_after(edit pages, other => @sorting.is_before(other, order)) == order
+}
+
+pub fn Tree.first(self) -> Order? { @top?.first }
+
+pub fn Tree.last(self, edit pages: Pager) -> Order? {
+  @slice(edit pages, @size() - 1, @size()).first()
+}
+
 pub fn Tree.apply(edit self, edit pages: Pager, change: Edit) {
   match change {
     :insert(order) => @insert(edit pages, order)

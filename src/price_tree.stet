@@ -114,6 +114,27 @@ fn Node.split_bucket(edit self, edit pages: Pager) {
   @fork = pages.add(:fork(Fork { pivot: orders[middle], cheap, dear }))
 }
 
+// Returns the next orders by price after `last`, all from one bucket, or nothing at the end.
+pub fn Fork.orders_after(self, edit pages: Pager, last: Order?) -> List<Order> {
+  if is_after(@pivot, last) {
+    found = @cheap.orders_after(edit pages, last)
+    if not found.is_empty() { return found }
+  }
+
+  @dear.orders_after(edit pages, last)
+}
+
+fn Node.orders_after(self, edit pages: Pager, last: Order?) -> List<Order> {
+  if @weight() == 0 { return [] }
+  id = @fork else return @orders_by_price(edit pages).filter(order => is_after(order, last))
+  read_fork(edit pages, id).orders_after(edit pages, last)
+}
+
+// With no `last`, every order comes after it.
+pub fn is_after(order: Order, last: Order?) -> Bool {
+  Sorting.by_price.is_before(last else return true, order)
+}
+
 // Returns the fork of the heaviest branch that's due for a rebuild. No branch above it is due.
 pub fn Node.next_to_rebuild(self, edit pages: Pager) -> PageId? {
   weight = try @heaviest_due

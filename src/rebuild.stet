@@ -1,0 +1,114 @@
+// Replaces a lopsided branch, in small steps that edits and counts can come between.
+//
+// The old branch stays in use and takes every edit until the last step, which switches to the new
+// one. All of a rebuild's pages can be reached from its state, which is saved with each commit. So
+// a kill loses only the steps since then, and leaks nothing.
+import ./block { Damaged, PageId }
+import ./builder { Builder }
+import ./counted_tree { Tree }
+import ./orders { Edit, Order, Sorting }
+import ./pager { Pager }
+import ./price_tree { Node, is_after, read_fork }
+
+pub type Phase =
+  | copying(Tree)      // the old branch's orders are being copied out, from the cheapest up
+  | building(Builder)  // a balanced branch is being made from that copy
+  | catching_up(Node)  // that branch is being given the edits that it missed
+
+pub data Rebuild {
+  target: PageId,  // the old branch's fork
+  phase: Phase = :copying(Tree { sorting: :by_price }),
+
+  // The edits that the copy has missed. An edit that undoes an earlier one cancels it, so no order
+  // is in both, and they can be caught up with in any order.
+  to_insert: Tree = Tree { sorting: :by_price },
+  to_remove: Tree = Tree { sorting: :by_price },
+}
+
+pub fn Rebuild.links(self) -> List<PageId> {
+  @to_insert.links() + @to_remove.links() + match @phase {
+    :copying(copied) => copied.links()
+    :building(builder) => builder.links()
+    :catching_up(replacement) => replacement.links()
+  }
+}
+
+// Has to be called for each edit that's made to the old branch.
+pub fn Rebuild.note(edit self, edit pages: Pager, change: Edit) {
+  // The copy will see this edit for itself when it gets that far.
+  if @phase is :copying(copied) and is_after(change.order(), copied.last(edit pages)) { return }
+
+  match change {
+    :insert(order) => cancel_or_add(edit pages, order, edit @to_remove, edit @to_insert)
+    :remove(order) => cancel_or_add(edit pages, order, edit @to_insert, edit @to_remove)
+  }
+}
+
+fn cancel_or_add(edit pages: Pager, order: Order, edit opposite: Tree, edit same: Tree) {
+  if opposite.has(edit pages, order) {
+    opposite.remove(edit pages, order)
+  } else {
+    same.insert(edit pages, order)
+  }
+}
+
+// Returns the replacement once it has caught up. The caller has to switch to it before the next
+// edit, and the rebuild is then used up.
+pub fn Rebuild.step(edit self, edit pages: Pager) -> Node? {
+  // A replacement is never handed over while it's missing an edit that was noted.
+  claim if succeeds and result is not none {
+    old @phase is :catching_up(_) and (old @to_insert).top is none and (old @to_remove).top is none
+  }
+
+  match edit @phase {
+    :copying(copied) => {
+      last = copied.last(edit pages)
+      next = read_fork(edit pages, @target).orders_after(edit pages, last)
+      if next.is_empty() {
+        @phase = :building(Builder(copied))
+      } else {
+        copied.append(edit pages, next)
+      }
+    }
+    :building(builder) => if builder.step(edit pages) is some(built) {
+      @phase = :catching_up(built)
+    }
+    :catching_up(replacement) => if @to_remove.first() is some(order) {
+      @to_remove.remove(edit pages, order)
+      _ = replacement.apply(edit pages, :remove(order))
+    } else if @to_insert.first() is some(order) {
+      @to_insert.remove(edit pages, order)
+      _ = replacement.apply(edit pages, :insert(order))
+    } else {
+      return copy replacement
+    }
+  }
+
+  none
+}
+
+// Frees all that has been built.
+pub fn Rebuild.abandon(take self, edit pages: Pager) {
+  for link in @links() { pages.discard(link) }
+}
+
+// Checks that what has been copied, with the edits that it missed, is what the old branch holds.
+pub fn Rebuild.check(self, edit pages: Pager) {
+  fork = read_fork(edit pages, @target)
+  var expected = fork.cheap.check(edit pages) + fork.dear.check(edit pages)
+  held = match @phase {
+    :copying(copied) => copied.check(edit pages)
+    :building(builder) => builder.check(edit pages)
+    :catching_up(replacement) => replacement.check(edit pages)
+  }
+
+  if @phase is :copying(_) { expected.retain(order => not is_after(order, held.last())) }
+  if by_price(held + @to_insert.check(edit pages))
+      != by_price(expected + @to_remove.check(edit pages)) {
+    fail Damaged { problem: "the rebuild of the branch at page {@target} has missed an edit" }
+  }
+}
+
+fn by_price(orders: [Order]) -> List<Order> {
+  orders.sorted_by(order => Sorting.by_price.key(order))
+}
