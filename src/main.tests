@@ -48,7 +48,7 @@ test "orders can be put, replaced, counted and removed" with scenarios {
 test "a store can begin empty, or with the orders on standard input" with scenarios {
   with_tool(() => {
     _ = ask("empty create")
-    expect ask("empty check") == "ok orders=0 pages=2 spare=0"
+    expect ask("empty check") == "ok orders=0 depth=0 pages=2 spare=0"
     expect run_command("db create -", input: "2 5 2027-01-01\r\n\n1 5 2027-01-02")
       == CommandResult {}
     expect ask(count_all) == "2"

@@ -178,6 +178,13 @@ fn lost_branch(target: PageId) -> Damaged {
   Damaged { problem: "the branch at page {target} isn't in the price tree" }
 }
 
+// The most branches on any path.
+pub fn Node.depth(self, edit pages: Pager) -> Int {
+  fork = read_fork(edit pages, @fork else return 0)
+  cheap = fork.cheap.depth(edit pages)
+  max(cheap, fork.dear.depth(edit pages)) + 1
+}
+
 // Checks that each order is on the right side of every pivot, and that each date tree holds exactly
 // the orders below it. Returns them, sorted by price.
 pub fn Node.check(self, edit pages: Pager) -> List<Order> {

@@ -42,7 +42,7 @@ pub fn answer(edit store: Store, request: Request) -> Text {
     :scan(area) => "{store.scan(area)}"
     :check => {
       usage = store.check()
-      "ok orders={store.size()} pages={usage.pages} spare={usage.spare_pages}"
+      "ok orders={store.size()} depth={usage.depth} pages={usage.pages} spare={usage.spare_pages}"
     }
   }
 }

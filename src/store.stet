@@ -8,6 +8,7 @@ import ./layout { Capacity }
 import ./orders { Edit, Order, Rectangle, Sorting }
 import ./pager { CacheSize, Pager, unexpected_page }
 import ./price_tree { Node }
+import ./rebuild { Rebuild }
 import ./storage
 
 const catalog_page = 1
@@ -15,11 +16,24 @@ const catalog_page = 1
 // How many orders a full scan reads at a time.
 const scan_batch = 4096
 
-pub data Catalog { ids: Tree = Tree { sorting: :by_id }, root: Node = Node {} }
+// During a rebuild, each edit is followed by steps of it, until they have visited this many times
+// as many pages as the edit did. So the deeper a tree has grown, the faster it's mended.
+const rebuild_share = 3
 
-pub fn Catalog.links(self) -> List<PageId> { @ids.links() + @root.links() }
+// An edit can put a rebuild one step behind, so it takes two to be sure of catching up.
+const min_steps_per_edit = 2
 
-pub type Store { pages: Pager, catalog: Catalog }
+pub data Catalog {
+  ids: Tree = Tree { sorting: :by_id },
+  root: Node = Node {},
+  rebuild: Rebuild? = none,  // there's one whenever any branch is due
+}
+
+pub fn Catalog.links(self) -> List<PageId> {
+  @ids.links() + @root.links() + (@rebuild?.links() else [])
+}
+
+pub type Store { pages: Pager, pub readonly catalog: Catalog }
 
 pub data RepeatedId { id: Int }
 
@@ -97,8 +111,49 @@ pub fn Store.remove(edit self, id: Int) -> Bool {
 }
 
 fn Store.apply(edit self, change: Edit) {
+  visits_before = @pages.visits
   @catalog.ids.apply(edit @pages, change)
-  _ = @catalog.root.apply(edit @pages, change)
+  path = @catalog.root.apply(edit @pages, change)
+  if edit @catalog.rebuild is some(rebuild) and path.has(rebuild.target) {
+    rebuild.note(edit @pages, change)
+  }
+
+  @choose_rebuild()
+
+  paid_at = @pages.visits + rebuild_share * (@pages.visits - visits_before)
+  var steps = 0
+  while @is_rebuilding() and (steps < min_steps_per_edit or @pages.visits < paid_at) {
+    @step_rebuild()
+    steps += 1
+  }
+}
+
+// Gives up a rebuild if a higher branch has become due, and starts one if there's none.
+fn Store.choose_rebuild(edit self) {
+  if @catalog.rebuild is some(rebuild) {
+    if not @catalog.root.is_due_above(edit @pages, rebuild.target) { return }
+    rebuild.abandon(edit @pages)
+  }
+
+  @catalog.rebuild = @catalog.root.next_to_rebuild(edit @pages).map(target => Rebuild { target })
+}
+
+pub fn Store.is_rebuilding(self) -> Bool { @catalog.rebuild is not none }
+
+fn Store.step_rebuild(edit self) {
+  edit rebuild = @catalog.rebuild else panic("a rebuild is under way")
+  replacement = rebuild.step(edit @pages) else return
+  @catalog.root.replace_branch(edit @pages, rebuild.target, replacement)
+  @catalog.rebuild = none
+  @choose_rebuild()
+}
+
+// Takes this many steps of rebuilding, or fewer if no branch is left that's due.
+pub fn Store.advance_rebuild(edit self, max_steps: Int) {
+  for _ in 0..max_steps {
+    if not @is_rebuilding() { return }
+    @step_rebuild()
+  }
 }
 
 pub fn Store.commit(edit self) {
@@ -115,7 +170,7 @@ pub fn Store.checkpoint_if_due(edit self) { @pages.checkpoint_if_due() }
 
 pub fn Store.close(take self) { (take @pages).close() }
 
-pub data Usage { pages: Int, spare_pages: Int }
+pub data Usage { pages: Int, spare_pages: Int, depth: Int }
 
 // Reads every page, and fails unless all the trees agree and each page has exactly one owner.
 pub fn Store.check(edit self) -> Usage {
@@ -129,7 +184,17 @@ pub fn Store.check(edit self) -> Usage {
     fail Damaged { problem: "the trees by price and by id hold different orders" }
   }
 
-  Usage { pages: @pages.header.page_count, spare_pages }
+  if @catalog.rebuild is some(rebuild) {
+    if @catalog.root.is_due_above(edit @pages, rebuild.target) {
+      fail Damaged { problem: "a branch is being rebuilt below one that's due" }
+    }
+
+    rebuild.check(edit @pages)
+  } else if @catalog.root.heaviest_due is not none {
+    fail Damaged { problem: "a branch is due, and none is being rebuilt" }
+  }
+
+  Usage { pages: @pages.header.page_count, spare_pages, depth: @catalog.root.depth(edit @pages) }
 }
 
 // The orders have to be sorted by id.

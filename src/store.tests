@@ -1,6 +1,11 @@
+import bytes
 import random
 import system { FakeDisk }
+import ./builder { Task }
 import ./helpers { full_scan, random_order, random_rectangle }
+import ./layout { Child, Page }
+import ./orders { Range }
+import ./price_tree { read_fork }
 
 with Fs, Disk, FileInfo, FileControl = FakeDisk.new()
 
@@ -16,14 +21,14 @@ fn expect_counts(edit store: Store, model: Model, edit rng: random.Rng) {
   }
 }
 
-type Step = put_some | remove_some | commit | restart
+type Step = put_some | put_rising | remove_some | idle | commit | restart
 type Steps = List<Step> where it.size <= 24
 
 test "a store agrees with a map, and a restart goes back to its last commit" (
   seed: u32,
   steps: Steps,
 ) {
-  var rng = random.new(seed), model = Model(), committed = Model()
+  var rng = random.new(seed), model = Model(), committed = Model(), next_id = 80
   var store = create("db", 4, 40)
   for step in steps {
     match step {
@@ -33,8 +38,19 @@ test "a store agrees with a map, and a restart goes back to its last commit" (
         model[order.id] = order
         expect_counts(edit store, model, edit rng)
       }
+      :put_rising => for _ in 0..15 {
+        order = Order { id: next_id, price: 19, day: rng.below(20) }
+        next_id += 1
+        expect not store.put(order)
+        model[order.id] = order
+        expect_counts(edit store, model, edit rng)
+      }
+      :idle => for _ in 0..10 {
+        store.advance_rebuild(1)
+        expect_counts(edit store, model, edit rng)
+      }
       :remove_some => for _ in 0..15 {
-        id = rng.below(80)
+        id = rng.below(next_id)
         expect store.get(id) == model.get(id)
         expect store.remove(id) == (model.swap_remove(id) is not none)
         expect_counts(edit store, model, edit rng)
@@ -62,4 +78,124 @@ test "a check finds trees that disagree" {
   _ = store.put(Order { id: 1, price: 1, day: 1 })
   store.catalog.ids.insert(edit store.pages, Order { id: each(1, 2), price: 2, day: 2 })
   expect store.check() fails Damaged { .. }
+}
+
+fn rising_order(n: Int) -> Order { Order { id: n, price: n, day: n * 7 % 20 } }
+
+// Makes a balanced store whose prices are 0, 1, 2 and so on.
+fn store_of(count: Size, capacity: Capacity = 4) -> Store {
+  create("db", capacity, roomy_cache, List.filled_by(count, rising_order))
+}
+
+fn Store.is_rebuilding_root(self) -> Bool {
+  @catalog.rebuild is some(rebuild) and rebuild.target == @catalog.root.fork
+}
+
+test "counts stay right through every phase of a rebuild, and a restart resumes it" {
+  var store = store_of(0), rng = random.new(1), model = Model(), phases = Set<Int>()
+  for n in 0..150 {
+    order = Order { id: n, price: n / 8, day: rng.below(20) }
+    _ = store.put(order)
+    model[n] = order
+    expect_counts(edit store, model, edit rng)
+
+    rebuild = copy store.catalog.rebuild else continue
+    phase = match rebuild.phase {
+      :copying(_) => 0
+      :building(_) => 1
+      :catching_up(_) => 2
+    }
+
+    if phases.add(phase) {
+      store.commit()
+      _ = take store
+      store = open("db", is_editing: true, cache_size: roomy_cache)
+      expect store.catalog.rebuild == rebuild
+      _ = store.check()
+    }
+  }
+
+  expect phases.size == 3
+}
+
+test "a rebuild gives way when a branch above it becomes lopsided" {
+  // Thin both sides of the root from 40 orders, to 9 and 26, without the steps that edits take.
+  // That leaves each side lopsided, and the root just within the limit.
+  var store = store_of(80)
+  for id in 0..54 {
+    if 31 <= id < 40 { continue }
+    store.catalog.ids.remove(edit store.pages, rising_order(id))
+    _ = store.catalog.root.apply(edit store.pages, :remove(rising_order(id)))
+  }
+
+  store.choose_rebuild()
+  store.advance_rebuild(12)
+  dear = read_fork(edit store.pages, try store.catalog.root.fork).dear
+  expect store.catalog.rebuild?.target == dear.fork
+
+  _ = store.remove(31)  // The root now has 8 orders against 26.
+  expect store.is_rebuilding_root()
+  _ = store.check()
+
+  store.advance_rebuild(1000)
+  expect not store.is_rebuilding() and store.check().depth == 4
+}
+
+test "edits alone keep the tree shallow, when every order is the dearest yet" {
+  var store = store_of(0, 8), deepest = 0
+  for n in 0..1000 {
+    _ = store.put(rising_order(n))
+    if n % 50 == 0 {
+      deepest = max(deepest, store.catalog.root.depth(edit store.pages))
+    }
+  }
+
+  expect deepest <= 30  // With no rebuilds it would be 250.
+  _ = store.check()
+}
+
+test "a store that's filled and emptied again reuses its pages" {
+  var store = store_of(0), sizes = List<Int>()
+  for _ in 0..3 {
+    for n in 0..60 { _ = store.put(rising_order(n)) }
+    for n in 0..60 { _ = store.remove(n) }
+    store.advance_rebuild(1000)
+    usage = store.check()
+    expect usage.depth == 0 and usage.pages - usage.spare_pages == 2
+    sizes.push(usage.pages)
+  }
+
+  expect sizes[2] == sizes[0]
+}
+
+test "a count visits only a few pages, however many orders it counts" {
+  var store = store_of(4000, 16)
+  visits_before = store.pages.visits
+  area = Rectangle { prices: Range { low: 3, high: 3992 }, days: Range { low: 1, high: 18 } }
+  expect store.count(area) == full_scan(List.filled_by(4000, rising_order), area)
+
+  // On two paths of 9 branches, each has a fork and two descents of at most 4 pages. The orders
+  // themselves fill 286 pages.
+  expect store.pages.visits - visits_before <= 2 * 9 * (1 + 2 * 4)
+}
+
+test "the catalog fits in its page while a branch of a trillion orders is being built" {
+  large = 1 << 40
+  first = Order { id: Int.min_value(), price: Int.max_value(), day: 2_932_896 }
+  tree = Tree { sorting: :by_price, top: Child { first, size: large - 1, page: large - 1 } }
+  node = Node { dates: tree, fork: large - 1 }
+
+  // Each of its 33 levels holds a join, and either the cheap side or the task for the dear one.
+  tasks = List.filled(33, Task.join(large - 1))
+  builder = Builder {
+    source: tree,
+    tasks,
+    built: List.filled(34, node),
+    merged: tree,
+    from_cheap: large,
+  }
+
+  rebuild = Rebuild { target: large, phase: :building(builder), to_insert: tree, to_remove: tree }
+  catalog = Catalog { ids: tree, root: Node { ..node, heaviest_due: large }, rebuild }
+  expect bytes.encode(Page.catalog(catalog)).size <= block.max_payload
 }
