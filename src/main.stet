@@ -24,6 +24,8 @@ type Command =
   | get(id: Int)                                         // print an order
   | count(low: Int, high: Int, first: Date, last: Date)  // count orders, by the range tree
   | scan(low: Int, high: Int, first: Date, last: Date)   // count orders, by reading them all
+  | status                                               // say how a rebuild is going
+  | rebuild(steps: Size?)                                // finish rebuilding, or take some steps
   | check                                                // verify every page and tree
 
 data Create {
@@ -47,6 +49,8 @@ fn run(folder: Path, cache_size: CacheSize, command: Command) {
     :get(id) => :get(id)
     :count(low, high, first, last) => :count(rectangle(low, high, first, last))
     :scan(low, high, first, last) => :scan(rectangle(low, high, first, last))
+    :status => :status
+    :rebuild(steps) => :rebuild(steps)
     :check => :check
   }
 

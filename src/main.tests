@@ -128,3 +128,36 @@ test "whatever fails, a new store has all of its orders or doesn't exist" with s
     )
   })
 }
+
+// Makes a store in which the root has just become lopsided, and is being rebuilt. That takes more
+// steps than one edit does.
+fn with_rebuild(scene: fn()) {
+  with_tool(() => {
+    write_file("orders", order_lines(32))
+    _ = ask("db create orders --page-orders 4")
+    for id in [1, 5, 9, 13, 2, 6, 10, 14, 3, 11, 7] { _ = ask("db remove {id}") }
+    expect ask("db status") == "orders=21 rebuild=building branch=21 behind=0"
+    scene()
+  })
+}
+
+test "a rebuild carries on from one run to the next" with scenarios {
+  with_rebuild(() => {
+    expect ask("db rebuild 1") == "orders=21 rebuild=building branch=21 behind=0"
+    expect ask("db put 1 100 2027-01-01") == "added"
+    expect ask("db status") == "orders=22 rebuild=building branch=22 behind=1"
+    expect ask(count_all) == "3"
+    expect ask("db rebuild") == "orders=22 rebuild=none"
+    expect ask(count_all) == "3" and ask("db check").starts_with("ok orders=22 depth=3 ")
+  })
+}
+
+test "whatever fails, the old branch or its whole replacement is in use" with scenarios {
+  with_rebuild(
+    () => check_all_or_nothing(
+      "--cache-pages 8 db rebuild",
+      reads: [count_all, "db status", "db check"],
+      ignored_files: store_files,
+    )
+  )
+}

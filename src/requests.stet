@@ -9,12 +9,17 @@ pub type Request =
   | get(id: Int)
   | count(Rectangle)
   | scan(Rectangle)
+  | status
+  | rebuild(max_steps: Size?)
   | check
+
+// A long rebuild is committed after each this many steps, so a kill loses little of it.
+pub const steps_per_commit = 256
 
 pub fn Request.is_edit(self) -> Bool {
   match self {
-    :put(_) | :remove(_) => true
-    :get(_) | :count(_) | :scan(_) | :check => false
+    :put(_) | :remove(_) | :rebuild(_) => true
+    :get(_) | :count(_) | :scan(_) | :status | :check => false
   }
 }
 
@@ -40,9 +45,36 @@ pub fn answer(edit store: Store, request: Request) -> Text {
     }
     :count(area) => "{store.count(area)}"
     :scan(area) => "{store.scan(area)}"
+    :status => status(edit store)
+    :rebuild(max_steps) => {
+      rebuild(edit store, max_steps else Int.max_value())
+      status(edit store)
+    }
     :check => {
       usage = store.check()
       "ok orders={store.size()} depth={usage.depth} pages={usage.pages} spare={usage.spare_pages}"
     }
+  }
+}
+
+fn status(edit store: Store) -> Text {
+  current = copy store.catalog.rebuild else return "orders={store.size()} rebuild=none"
+  phase = match current.phase {
+    :copying(_) => "copying"
+    :building(_) => "building"
+    :catching_up(_) => "catching-up"
+  }
+
+  behind = current.to_insert.size() + current.to_remove.size()
+  "orders={store.size()} rebuild={phase} branch={store.weight_being_rebuilt()} behind={behind}"
+}
+
+pub fn rebuild(edit store: Store, max_steps: Int) {
+  var left = max_steps
+  while left > 0 and store.is_rebuilding() {
+    store.advance_rebuild(min(left, steps_per_commit))
+    store.commit()
+    store.checkpoint_if_due()
+    left -= steps_per_commit
   }
 }

@@ -7,7 +7,7 @@ import ./counted_tree { Tree }
 import ./layout { Capacity }
 import ./orders { Edit, Order, Rectangle, Sorting }
 import ./pager { CacheSize, Pager, unexpected_page }
-import ./price_tree { Node }
+import ./price_tree { Node, read_fork }
 import ./rebuild { Rebuild }
 import ./storage
 
@@ -139,6 +139,11 @@ fn Store.choose_rebuild(edit self) {
 }
 
 pub fn Store.is_rebuilding(self) -> Bool { @catalog.rebuild is not none }
+
+pub fn Store.weight_being_rebuilt(edit self) -> Int {
+  fork = read_fork(edit @pages, @catalog.rebuild?.target else return 0)
+  fork.cheap.weight() + fork.dear.weight()
+}
 
 fn Store.step_rebuild(edit self) {
   edit rebuild = @catalog.rebuild else panic("a rebuild is under way")

@@ -5,7 +5,6 @@ import ./builder { Task }
 import ./helpers { full_scan, random_order, random_rectangle }
 import ./layout { Child, Page }
 import ./orders { Range }
-import ./price_tree { read_fork }
 
 with Fs, Disk, FileInfo, FileControl = FakeDisk.new()
 
