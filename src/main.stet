@@ -7,6 +7,7 @@ import ./layout { Capacity, max_capacity }
 import ./orders { Order }
 import ./pager { CacheSize }
 import ./requests { Request, parse_order, rectangle }
+import ./session
 import ./storage { Refusal }
 import ./store { RepeatedId }
 
@@ -27,6 +28,7 @@ type Command =
   | status                                               // say how a rebuild is going
   | rebuild(steps: Size?)                                // finish rebuilding, or take some steps
   | check                                                // verify every page and tree
+  | session                                              // answer requests from standard input
 
 data Create {
   file: cli.FileOrDash?,                 // its first orders, with a line of ID PRICE DATE for each
@@ -37,6 +39,7 @@ Options is cli.Cli { folder as "STORE", command as "COMMAND" }
 Create is cli.Cli { file as "FILE" }
 
 data BadLine { line_number: Int }
+data InvalidRequests {}
 
 fn run(folder: Path, cache_size: CacheSize, command: Command) {
   request: Request = match command {
@@ -44,6 +47,7 @@ fn run(folder: Path, cache_size: CacheSize, command: Command) {
       first_orders = if create.file is some(file) { read_orders(file.path()) } else { [] }
       return store.create(folder, create.page_orders, cache_size, first_orders).close()
     }
+    :session => return run_session(folder, cache_size)
     :put(id, price, date) => :put(Order { id, price, day: date.day_number() })
     :remove(id) => :remove(id)
     :get(id) => :get(id)
@@ -73,10 +77,15 @@ fn read_orders(path: Path?) -> List<Order> {
 
 fn answer_one(folder: Path, cache_size: CacheSize, request: Request) {
   var opened = store.open(folder, request.is_edit(), cache_size)
-  answer = requests.answer(edit opened, request)
-  if request.is_edit() { opened.commit() }
-  io.write_stdout("{answer}\n")
+  io.write_stdout(requests.answer_all(edit opened, [request]))
   if request.is_edit() { opened.close() }
+}
+
+fn run_session(folder: Path, cache_size: CacheSize) {
+  var opened = store.open(folder, is_editing: true, cache_size: cache_size)
+  were_all_valid = session.run(edit opened)
+  opened.close()
+  if not were_all_valid { fail InvalidRequests {} }
 }
 
 fn main() -> u8 {
@@ -85,6 +94,7 @@ fn main() -> u8 {
     return match e {
       Refusal(refusal) => io.report(1, "rangetree: {options.folder.text()}: {refusal.message}")
       BadLine(bad) => io.report(1, "rangetree: line {bad.line_number}: expected ID PRICE DATE")
+      InvalidRequests(_) => io.report(1, "rangetree: some requests were invalid")
       RepeatedId(repeated) => io.report(1, "rangetree: two orders have the id {repeated.id}")
       Damaged(damage) => io.report(3, "rangetree: {damage}")
       io.Error(failure) => io.report(4, "rangetree: {failure}")

@@ -12,6 +12,17 @@ pub type Request =
   | status
   | rebuild(max_steps: Size?)
   | check
+  | invalid(Mistake)
+
+pub table Mistake | message: Str {
+  unknown_request | "expected put, remove, get, count, scan, status, rebuild or check"
+  bad_order       | "expected ID PRICE DATE"
+  bad_id          | "expected ID"
+  bad_rectangle   | "expected LOW HIGH FIRST LAST"
+  bad_steps       | "expected a number of steps, or nothing"
+  extra_words     | "expected nothing more"
+  cut_short       | "an edit has to end with a newline"
+}
 
 // A long rebuild is committed after each this many steps, so a kill loses little of it.
 pub const steps_per_commit = 256
@@ -19,7 +30,7 @@ pub const steps_per_commit = 256
 pub fn Request.is_edit(self) -> Bool {
   match self {
     :put(_) | :remove(_) | :rebuild(_) => true
-    :get(_) | :count(_) | :scan(_) | :status | :check => false
+    :get(_) | :count(_) | :scan(_) | :status | :check | :invalid(_) => false
   }
 }
 
@@ -34,8 +45,54 @@ pub fn parse_order(words: [[u8]]) -> Order? {
   Order { id: try id.to_int(), price: try price.to_int(), day: (try Date.parse(date)).day_number() }
 }
 
-// An edit's answer mustn't be shown until the store has been committed.
-pub fn answer(edit store: Store, request: Request) -> Text {
+fn parse_rectangle(words: [[u8]]) -> Rectangle? {
+  [low, high, first, last] = words else return none
+  rectangle(try low.to_int(), try high.to_int(), try Date.parse(first), try Date.parse(last))
+}
+
+fn parse_number(words: [[u8]]) -> Int? {
+  if words is [word] { word.to_int() } else { none }
+}
+
+pub fn parse(line: [u8]) -> Request {
+  words = line.words().list()
+  name = words.first()?.utf8() else return :invalid(:unknown_request)
+  rest = words[1..]
+  match name {
+    "put" => :put(parse_order(rest) else return :invalid(:bad_order))
+    "remove" => :remove(parse_number(rest) else return :invalid(:bad_id))
+    "get" => :get(parse_number(rest) else return :invalid(:bad_id))
+    "count" => :count(parse_rectangle(rest) else return :invalid(:bad_rectangle))
+    "scan" => :scan(parse_rectangle(rest) else return :invalid(:bad_rectangle))
+    "status" => if rest.is_empty() { :status } else { :invalid(:extra_words) }
+    "check" => if rest.is_empty() { :check } else { :invalid(:extra_words) }
+    "rebuild" if rest.is_empty() => :rebuild(none)
+    "rebuild" => {
+      steps = parse_number(rest) else return :invalid(:bad_steps)
+      :rebuild(Size.of(steps) else return :invalid(:bad_steps))
+    }
+    else => :invalid(:unknown_request)
+  }
+}
+
+// Carries out the requests in order, commits their edits, and returns a line for each.
+pub fn answer_all(edit store: Store, batch: [Request]) -> Text {
+  // No edit is answered until a commit has followed it.
+  claim after Store.put(_, _) returned _ {
+    if succeeds { Store.commit(_) returned _ }
+  }
+
+  claim after Store.remove(_, _) returned _ {
+    if succeeds { Store.commit(_) returned _ }
+  }
+
+  var answers = ""
+  for request in batch { answers.add("{answer(edit store, request)}\n") }
+  store.commit()
+  answers
+}
+
+fn answer(edit store: Store, request: Request) -> Text {
   match request {
     :put(order) => if store.put(order) { "replaced" } else { "added" }
     :remove(id) => if store.remove(id) { "removed" } else { "missing" }
@@ -54,6 +111,7 @@ pub fn answer(edit store: Store, request: Request) -> Text {
       usage = store.check()
       "ok orders={store.size()} depth={usage.depth} pages={usage.pages} spare={usage.spare_pages}"
     }
+    :invalid(mistake) => "error: {mistake.message}"
   }
 }
 
