@@ -35,7 +35,7 @@ pub fn run(edit store: Store) -> Bool {
 
 fn next_input(wait: Duration) -> Input {
   chunk = tasks.limit_waits(wait, () => io.read_stdin_chunk()) catch e {
-    if e.reason is :busy | :canceled { return :idle }
+    if wait != forever and e.reason is :busy | :canceled { return :idle }
     fail e
   }
 
