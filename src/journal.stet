@@ -115,7 +115,13 @@ pub fn Journal.commit(edit self) {
   record = Commit { salt: @head.salt, first_slot: @committed_slots, digest: digest(@uncommitted) }
   slot = @committed_slots + @uncommitted.size
   block.write(@file, slot, Block(none, bytes.encode(record)))
-  @file.sync()
+  @file.sync() catch e {
+    // The commit would still read back, so a reader could count on what a power cut then undoes.
+    // If this cut fails too, the next run that edits the store makes the commit durable.
+    _ = Disk.truncate_and_reopen(@file.handle, @committed_slots * block.size)
+    fail e
+  }
+
   @committed_slots = slot + 1
   @uncommitted.clear()
 }

@@ -236,3 +236,37 @@ test "an idle session finishes a rebuild, and saves it" with scenarios {
     expect ask("db status") == "orders=21 rebuild=none"
   })
 }
+
+// The first edit arrives during a rebuild, and the session switches branches before the second.
+const edits_around_switch: List<Text> = [
+  "put 1 100 2027-01-01",
+  "put 4 5000 2027-01-04",
+  "remove 8",
+]
+
+// What `count_all` and the number of orders should be, before those edits and after each.
+const states_around_switch = [(2, 21), (3, 22), (2, 22), (1, 21)]
+
+test "whatever fails in a session, each answered edit is kept and no page leaks" with scenarios {
+  with_rebuild(() => {
+    answered = simulate(() => {
+      process = start_command("--cache-pages 40 db session")
+      for line in edits_around_switch {
+        process.type_text("{line}\n")
+        wait(1s)
+      }
+
+      process.close_input()
+      _ = process.wait_for_exit(1h)
+      process.stdout().count("\n")
+    })
+
+    count = ask(count_all)
+    expect ask("db check").starts_with("ok ")
+    status = ask("db rebuild")
+    expect ask(count_all) == count and ask("db check").starts_with("ok ")
+    expect states_around_switch[answered..].any(((counted, size)) => {
+      count == "{counted}" and status == "orders={size} rebuild=none"
+    })
+  })
+}

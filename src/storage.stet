@@ -43,7 +43,13 @@ pub fn open(folder: Path, access: Access) -> Storage {
   if exists and access is :creating { fail Refusal.store_exists }
   if not exists and access is not :creating { fail Refusal.no_store }
 
-  if access is not :reading { storage.recover() }
+  if access is not :reading {
+    storage.recover()
+  } else if storage.journal_blocks() > 0 {
+    // Its writer may have been killed before it synced, and an answer shouldn't be undone later.
+    io.sync("{folder}/journal")
+  }
+
   storage
 }
 

@@ -96,3 +96,12 @@ test "a later run doesn't build on what a failed sync lost" {
     or found == ["f", "d", "e"]
     or (not was_confirmed and (found == ["a", "b"] or found == ["c", "d", "e"]))
 }
+
+test "a reader doesn't see a commit whose sync failed" {
+  create(["a"])
+  var storage = open("db", :editing)
+  Fs.failing_syncs = 1
+  expect storage.save(["b"]) fails io.Error { .. }
+  _ = take storage
+  expect open("db", :reading).texts() == ["a"]
+}

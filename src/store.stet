@@ -4,6 +4,7 @@
 import ./block { Damaged, PageId }
 import ./builder { Builder }
 import ./counted_tree { Tree }
+import ./journal { Journal }
 import ./layout { Capacity }
 import ./orders { Edit, Order, Rectangle, Sorting }
 import ./pager { CacheSize, Pager, unexpected_page }
@@ -94,6 +95,9 @@ pub fn Store.scan(edit self, area: Rectangle) -> Int {
 
 // Adds an order, or replaces the one with its id. Returns whether there was one.
 pub fn Store.put(edit self, order: Order) -> Bool {
+  // No commit comes between one tree's change and another's, or in the middle of a switch.
+  claim Journal.commit never called
+
   existing = @get(order.id)
   if existing != order {
     if existing is some(replaced) { @apply(:remove(replaced)) }
@@ -105,6 +109,8 @@ pub fn Store.put(edit self, order: Order) -> Bool {
 
 // Returns whether there was such an order.
 pub fn Store.remove(edit self, id: Int) -> Bool {
+  claim Journal.commit never called
+
   order = @get(id) else return false
   @apply(:remove(order))
   true
@@ -155,6 +161,8 @@ fn Store.step_rebuild(edit self) {
 
 // Takes this many steps of rebuilding, or fewer if no branch is left that's due.
 pub fn Store.advance_rebuild(edit self, max_steps: Int) {
+  claim Journal.commit never called
+
   for _ in 0..max_steps {
     if not @is_rebuilding() { return }
     @step_rebuild()
@@ -162,6 +170,11 @@ pub fn Store.advance_rebuild(edit self, max_steps: Int) {
 }
 
 pub fn Store.commit(edit self) {
+  // All that it writes goes in one commit of the journal.
+  claim Journal.commit.calls.size <= 1
+  claim before Journal.write(_, _, _) { not Journal.commit called }
+  claim if succeeds { Journal.commit(_) returned _ }
+
   @write_catalog()
   @pages.commit()
 }
