@@ -1,0 +1,33 @@
+"""What the scripts share: running the built program, and a model that counts by a full scan."""
+import datetime
+import os
+import subprocess
+
+PROGRAM = os.environ["PROGRAM"]
+DAYS = [str(datetime.date(2025, 1, 1) + datetime.timedelta(n)) for n in range(700)]
+
+
+def run(*arguments, input=None):
+    return subprocess.run(
+        [PROGRAM, *arguments], input=input, stdout=subprocess.PIPE, text=True, check=True
+    ).stdout
+
+
+def start_session(*options):
+    return subprocess.Popen(
+        [PROGRAM, *options, "db", "session"],
+        stdin=subprocess.PIPE, stdout=subprocess.PIPE, text=True,
+    )
+
+
+def fields(answer):
+    """Reads the NAME=VALUE words of an answer to status or check."""
+    return dict(word.split("=") for word in answer.split() if "=" in word)
+
+
+def random_count(rng, orders, max_price):
+    """Returns a request, and its answer for these orders, which map an id to a price and a date."""
+    low, high = sorted(rng.randrange(max_price) for _ in range(2))
+    first, last = sorted(rng.choice(DAYS) for _ in range(2))
+    count = sum(low <= price <= high and first <= date <= last for price, date in orders.values())
+    return f"count {low} {high} {first} {last}", str(count)
