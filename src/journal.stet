@@ -85,6 +85,8 @@ pub fn Journal.read(self, id: PageId) -> Block? { block.read_page(@file, try @sl
 
 // Adds a page to the next commit. Writing it again before then reuses its slot.
 pub fn Journal.write(edit self, id: PageId, payload: [u8]) {
+  require payload.size <= block.max_payload
+
   // What has been committed is never written over.
   claim before block.write(_, slot, _) { slot >= old @committed_slots }
 

@@ -99,7 +99,11 @@ pub fn Storage.read(self, id: PageId) -> Block {
   @journal.read(id) else block.read_page(@pages, id, id)
 }
 
-pub fn Storage.write(edit self, id: PageId, payload: [u8]) { @journal.write(id, payload) }
+pub fn Storage.write(edit self, id: PageId, payload: [u8]) {
+  require payload.size <= block.max_payload
+
+  @journal.write(id, payload)
+}
 
 pub fn Storage.commit(edit self) { @journal.commit() }
 
