@@ -4,7 +4,7 @@
 - **What is an order?** Here it has an id, a price and a date. The id and the price are whole
   numbers of 64 bits, so give a price in cents. A negative one, as for a refund, is allowed.
 - **What is the imbalance limit?** Here a branch is lopsided when one side holds more than three
-  quarters of its orders.
+  quarters of its orders. One whose orders would all fit in half a page is rebuilt too.
 - **What if a higher branch becomes lopsided while a lower one is being rebuilt?** Here the lower
   rebuild is given up, since the higher one replaces that branch too.
 - **What does "in the background" mean for a command that exits?** Here a rebuild is saved with each
@@ -19,3 +19,19 @@
 5. No page is leaked, and none has two owners.
 6. A count doesn't visit the orders that it counts.
 7. A damaged page is reported, and is never used for an answer.
+
+## Other rules
+- One branch is rebuilt at a time, the heaviest that's lopsided. It's finished even if later edits
+  even it out.
+- Any number of runs may read a store together. A session or an edit has it alone, and another run
+  waits 10 s for it and then gives up.
+- A range whose low end is above its high end counts nothing.
+- Blank lines are skipped. A session answers a bad line with `error: …`, carries on, and exits with 1.
+- A session refuses an edit on a last line that has no newline, since it may have been cut short.
+- `create` makes no store if a line is bad or an id is repeated, and never replaces one.
+- Freed pages are reused, but the page file never shrinks.
+- `create` and `check` hold all the orders in memory. Other commands hold only the cache, and a few
+  bytes for each page in the journal.
+- A store is its two files together, `pages` and `journal`. Copy both, while nothing is editing.
+- After a crash, damage to the journal's last commit looks like a torn write, so that commit is
+  dropped. Damage to an earlier one is reported.
