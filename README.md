@@ -59,10 +59,11 @@ From the bottom up, in src/:
 
 ## What's proved, and what's tested
 **Proved:**
-- A put, a removal or a step of a rebuild never commits by itself. A batch's answers are returned
-  only if a commit followed its edits, and the journal syncs a commit before it reports success.
-- The journal never writes over what it has committed, and a checkpoint syncs the page file before
-  it starts a new journal.
+- A put, a removal or a step of a rebuild never commits by itself, and a batch's answers are
+  returned only if a commit followed its edits.
+- Adding a page or a commit to the journal never writes over an earlier commit.
+- A sync follows a commit's write before it succeeds, and follows a checkpoint's writes before it
+  starts a new journal. That the right bytes go to the right files is only tested.
 - A range of prices is judged wholly inside or outside the rectangle only if every price in it is.
 - The rule for a lopsided branch is the one in NOTES.md. The builder's rule for dividing orders
   never gives a branch that breaks it, and its merge of two pages loses and repeats no order.
