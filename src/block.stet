@@ -23,6 +23,11 @@ pub Damaged is Shown {
   fn text(self) -> LogLine { "the store is damaged: {system.unquoted_line(@problem)}" }
 }
 
+// The failure for a page that's intact, but isn't the kind that its owner took it for.
+pub fn unexpected_page(id: PageId) -> Damaged {
+  Damaged { problem: "page {id} doesn't hold what it should" }
+}
+
 // A block whose checksum is right.
 pub type Block { pub readonly bytes: List<u8> } where bytes.size == size
 
@@ -70,4 +75,22 @@ pub fn read_page(file: io.File, position: Int, id: PageId) -> Block {
 
 pub fn write(file: io.File, position: Int, block: Block) {
   file.write_at(position * size, block.bytes)
+}
+
+// Marks each page that can be reached from the roots, and returns how many there are.
+pub fn mark_owned(
+  roots: [PageId],
+  edit is_owned: [Bool],
+  links: fn(PageId) -> List<PageId> fails Damaged | io.Error,
+) -> Int {
+  var waiting = roots.list(), count = 0
+  while waiting.pop() is some(id) {
+    if id >= is_owned.size { fail Damaged { problem: "page {id} is past the end" } }
+    if is_owned[id] { fail Damaged { problem: "page {id} has two owners" } }
+    is_owned[id] = true
+    count += 1
+    waiting.append(links(id))
+  }
+
+  count
 }

@@ -1,10 +1,10 @@
 // A B+ tree of orders in which each index entry knows how many orders are below it. So one descent
 // counts all the orders before some point, or finds the one at some position.
 import ./balance
-import ./block { Damaged, PageId }
+import ./block { Damaged, PageId, unexpected_page }
 import ./layout { Capacity, Child, Page, fanout }
 import ./orders { Edit, Order, Sorting }
-import ./pager { Pager, unexpected_page }
+import ./pager { Pager }
 
 // An empty tree has no pages.
 pub data Tree { sorting: Sorting, top: Child? = none }

@@ -37,3 +37,31 @@ pub fn full_scan(orders: [Order], area: Rectangle) -> Int {
       and area.days.low <= order.day <= area.days.high
   })
 }
+
+// An earlier release made this store with four orders to a page, from orders 1 to 32. Then a dozen
+// edits began a rebuild of the root, and it was killed with its last commit in the journal.
+// The zeros at the end of each block are left out.
+const old_pages: [u8] = embed "samples/old_pages.bin"
+const old_journal: [u8] = embed "samples/old_journal.bin"
+
+pub fn old_store_files() -> List<(Text, List<u8>)> {
+  [("pages", with_padding(old_pages)), ("journal", with_padding(old_journal))]
+}
+
+fn with_padding(trimmed: [u8]) -> List<u8> {
+  var blocks = List<u8>(), at = 0
+  while at < trimmed.size {
+    end = at + 14 + Int(trimmed.load_le16(at + 12))
+    blocks.extend(trimmed[at..end])
+    blocks.grow_to(blocks.size.round_up(4096), 0)
+    at = end
+  }
+
+  blocks
+}
+
+pub fn old_store_orders() -> List<Order> {
+  List
+    .filled_by(32, n => Order { id: n + 1, price: (n + 1) * 100, day: 20_819 + n % 9 })
+    .filter(order => not [2, 3, 5, 6, 7, 9, 10, 11, 13, 14].has(order.id))
+}

@@ -6,7 +6,7 @@
 import bytes
 import io
 import lru
-import ./block { Damaged, PageId }
+import ./block { Damaged, PageId, unexpected_page }
 import ./layout { Capacity, Header, Page }
 import ./storage { Storage }
 
@@ -35,11 +35,6 @@ pub fn open(take storage: Storage, cache_size: CacheSize) -> Pager {
   header = bytes.try_decode<Header>(storage.read(header_page).payload())
     else fail unexpected_page(header_page)
   Pager { storage, header, saved_header: header, cache: lru.Lru.new(cache_size, cache_size) }
-}
-
-// The failure for a page that's intact, but isn't the kind that its owner took it for.
-pub fn unexpected_page(id: PageId) -> Damaged {
-  Damaged { problem: "page {id} doesn't hold what it should" }
 }
 
 pub fn Pager.capacity(self) -> Capacity { @header.capacity }
@@ -152,21 +147,9 @@ pub fn Pager.close(take self) {
 pub fn Pager.check_ownership(edit self, roots: [PageId]) -> Int {
   var is_owned = List.filled(@header.page_count, false)
   is_owned[header_page] = true
-  _ = @mark_owned(copy roots, edit is_owned)
-  spare_count = @mark_owned(copy @header.spare, edit is_owned)
+  _ = block.mark_owned(roots, edit is_owned, id => @read(id, page => page.links()))
+  spare = copy @header.spare
+  spare_count = block.mark_owned(spare, edit is_owned, id => @read(id, page => page.links()))
   if is_owned.find(false) is some(id) { fail Damaged { problem: "page {id} is leaked" } }
   spare_count
-}
-
-fn Pager.mark_owned(edit self, take waiting: List<PageId>, edit is_owned: [Bool]) -> Int {
-  var count = 0
-  while waiting.pop() is some(id) {
-    if id >= is_owned.size { fail Damaged { problem: "page {id} is past the end" } }
-    if is_owned[id] { fail Damaged { problem: "page {id} has two owners" } }
-    is_owned[id] = true
-    count += 1
-    waiting.append(@read(id, page => page.links()))
-  }
-
-  count
 }

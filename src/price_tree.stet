@@ -1,11 +1,11 @@
 // The range tree: a binary tree by price, in which every node owns a counted tree by date of all
 // the orders below it.
 import ./balance
-import ./block { Damaged, PageId }
+import ./block { Damaged, PageId, unexpected_page }
 import ./counted_tree { Tree }
 import ./layout { Capacity }
 import ./orders { Edit, Order, Range, Rectangle, Sorting, everything }
-import ./pager { Pager, unexpected_page }
+import ./pager { Pager }
 
 // A node with a fork is a branch. One without is a bucket, whose orders fit in a single page.
 pub data Node {

@@ -1,6 +1,8 @@
 // What can be asked of an open store, and the line that answers each request.
 import time { Date }
+import ./old_store { OldStore }
 import ./orders { Order, Range, Rectangle }
+import ./reports { Progress, Usage }
 import ./store { Store }
 
 pub type Request =
@@ -96,35 +98,43 @@ fn answer(edit store: Store, request: Request) -> Text {
   match request {
     :put(order) => if store.put(order) { "replaced" } else { "added" }
     :remove(id) => if store.remove(id) { "removed" } else { "missing" }
-    :get(id) => {
-      order = store.get(id) else return "missing"
-      "{order.id} {order.price} {Date.from_day_number(order.day)}"
-    }
+    :get(id) => order_line(store.get(id))
     :count(area) => "{store.count(area)}"
     :scan(area) => "{store.scan(area)}"
-    :status => status(edit store)
+    :status => status_line(store.size(), store.progress())
     :rebuild(max_steps) => {
       rebuild(edit store, max_steps else Int.max_value())
-      status(edit store)
+      status_line(store.size(), store.progress())
     }
-    :check => {
-      usage = store.check()
-      "ok orders={store.size()} depth={usage.depth} pages={usage.pages} spare={usage.spare_pages}"
-    }
+    :check => usage_line(store.size(), store.check())
     :invalid(mistake) => "error: {mistake.message}"
   }
 }
 
-fn status(edit store: Store) -> Text {
-  current = copy store.catalog.rebuild else return "orders={store.size()} rebuild=none"
-  phase = match current.phase {
-    :copying(_) => "copying"
-    :building(_) => "building"
-    :catching_up(_) => "catching-up"
+// The request mustn't be an edit.
+pub fn answer_from_old(store: OldStore, request: Request) -> Text {
+  match request {
+    :get(id) => order_line(store.get(id))
+    :count(area) => "{store.count(area)}"
+    :scan(area) => "{store.scan(area)}"
+    :status => status_line(store.size(), store.progress())
+    :check => usage_line(store.size(), store.check())
+    :put(_) | :remove(_) | :rebuild(_) | :invalid(_) => panic("an old store is only read")
   }
+}
 
-  behind = current.to_insert.size() + current.to_remove.size()
-  "orders={store.size()} rebuild={phase} branch={store.weight_being_rebuilt()} behind={behind}"
+fn order_line(found: Order?) -> Text {
+  order = found else return "missing"
+  "{order.id} {order.price} {Date.from_day_number(order.day)}"
+}
+
+fn status_line(size: Size, progress: Progress?) -> Text {
+  Progress { phase, weight, behind } = progress else return "orders={size} rebuild=none"
+  "orders={size} rebuild={phase.label} branch={weight} behind={behind}"
+}
+
+fn usage_line(size: Size, usage: Usage) -> Text {
+  "ok orders={size} depth={usage.depth} pages={usage.pages} spare={usage.spare_pages}"
 }
 
 pub fn rebuild(edit store: Store, max_steps: Int) {

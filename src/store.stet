@@ -1,15 +1,16 @@
 // The engine's interface. Edits are visible at once, and become durable together at `commit`.
 //
 // After a call fails, drop the store: its files still hold the last commit.
-import ./block { Damaged, PageId }
+import ./block { Damaged, PageId, unexpected_page }
 import ./builder { Builder }
 import ./counted_tree { Tree }
 import ./journal { Journal }
 import ./layout { Capacity }
 import ./orders { Edit, Order, Rectangle, Sorting }
-import ./pager { CacheSize, Pager, unexpected_page }
+import ./pager { CacheSize, Pager }
 import ./price_tree { Node, read_fork }
 import ./rebuild { Rebuild }
+import ./reports { Progress, Usage }
 import ./storage
 
 const catalog_page = 1
@@ -146,9 +147,18 @@ fn Store.choose_rebuild(edit self) {
 
 pub fn Store.is_rebuilding(self) -> Bool { @catalog.rebuild is not none }
 
-pub fn Store.weight_being_rebuilt(edit self) -> Int {
-  fork = read_fork(edit @pages, @catalog.rebuild?.target else return 0)
-  fork.cheap.weight() + fork.dear.weight()
+pub fn Store.progress(edit self) -> Progress? {
+  rebuild = try @catalog.rebuild
+  fork = read_fork(edit @pages, rebuild.target)
+  Progress {
+    phase: match rebuild.phase {
+      :copying(_) => :copying
+      :building(_) => :building
+      :catching_up(_) => :catching_up
+    },
+    weight: fork.cheap.weight() + fork.dear.weight(),
+    behind: rebuild.to_insert.size() + rebuild.to_remove.size(),
+  }
 }
 
 fn Store.step_rebuild(edit self) {
@@ -187,8 +197,6 @@ fn Store.write_catalog(edit self) {
 pub fn Store.checkpoint_if_due(edit self) { @pages.checkpoint_if_due() }
 
 pub fn Store.close(take self) { (take @pages).close() }
-
-pub data Usage { pages: Int, spare_pages: Int, depth: Int }
 
 // Reads every page, and fails unless all the trees agree and each page has exactly one owner.
 pub fn Store.check(edit self) -> Usage {

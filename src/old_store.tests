@@ -1,0 +1,47 @@
+import system { FakeDisk }
+import ./helpers { full_scan, old_store_files, old_store_orders }
+
+with Fs, Disk, FileInfo, FileControl = FakeDisk.new()
+
+fn write_sample() {
+  for (name, contents) in old_store_files() { Fs.files[name] = contents }
+}
+
+fn reopen() -> OldStore {
+  open(io.open("pages"), io.open("journal")) else panic("it has a commit")
+}
+
+test "an old store gives its orders, with the edits that are still in its journal" {
+  write_sample()
+  store = reopen()
+  var found = List<Order>()
+  store.read_orders(orders => found.extend(orders))
+  expect found == old_store_orders() and store.size() == 22 and store.capacity() == 4
+  for id in 0..34 {
+    expect store.get(id) == found.first_where(order => order.id == id)
+  }
+
+  expect store.progress() == Progress { phase: :building, weight: 22, behind: 1 }
+  expect store.check() == Usage { pages: 104, spare_pages: 0, depth: 3 }
+}
+
+test "an old store's counts equal a full scan" (low: u8, width: u8, first: u8, length: u8) {
+  write_sample()
+  area = Rectangle {
+    prices: Range { low: Int(low) * 10, high: (Int(low) + width - 20) * 10 },
+    days: Range { low: 20_818 + Int(first) % 10, high: 20_820 + Int(length) % 10 },
+  }
+
+  expected = full_scan(old_store_orders(), area)
+  expect reopen().count(area) == expected and reopen().scan(area) == expected
+}
+
+test "an old store's torn commit is ignored, and other damage is reported" {
+  write_sample()
+  Fs.files["journal"][block.size + 20] ^= 1
+  expect reopen().get(7) is not none and reopen().get(1) is none
+
+  page = each(2, 3, 40)
+  Fs.files["pages"][page * block.size + 20] ^= 1
+  expect reopen().check() fails Damaged { .. }
+}
