@@ -35,14 +35,34 @@ pub type Block { pub readonly bytes: List<u8> } where bytes.size == size
 pub fn Block.new(page: PageId?, payload: [u8]) -> Block {
   require payload.size <= max_payload
 
-  var bytes = List.filled(size, u8(0))
-  bytes.store_le64(label_at, if page is some(id) { u64(id) } else { record_label })
-  bytes.store_le16(payload_size_at, u16(payload.size))
-  bytes[payload_at..payload_at + payload.size].copy_from(payload)
-  checksum = crc.crc32c(0, bytes[label_at..])
-  bytes.store_le32(0, checksum)
-  Block { bytes }
+  var run = Run {}
+  run.add(page, payload)
+  Block { bytes: take run.bytes }
 }
+
+// Blocks that are written together, since each write takes a system call.
+pub data Run { bytes: List<u8> = [] }
+
+pub const blocks_per_run = 64
+
+pub fn Run.add(edit self, page: PageId?, payload: [u8]) {
+  require payload.size <= max_payload
+
+  start = @bytes.size
+  @bytes.put_le32(0)
+  @bytes.put_le64(if page is some(id) { u64(id) } else { record_label })
+  @bytes.put_le16(u16(payload.size))
+  @bytes.extend(payload)
+  @bytes.grow_to(start + size, 0)
+  checksum = crc.crc32c(0, @bytes[start + label_at..])
+  @bytes.store_le32(start, checksum)
+}
+
+pub fn Run.size(self) -> Int { @bytes.size / size }
+
+pub fn Run.is_full(self) -> Bool { @size() >= blocks_per_run }
+
+pub fn Run.clear(edit self) { @bytes.clear() }
 
 // Returns none if the bytes are torn or damaged.
 pub fn Block.from_bytes(take bytes: List<u8>) -> Block? {

@@ -60,12 +60,6 @@ pub fn Builder.step(edit self, edit pages: Pager) -> Node? {
   @built.pop()
 }
 
-pub fn Builder.finish(take self, edit pages: Pager) -> Node {
-  loop {
-    if @step(edit pages) is some(root) { return root }
-  }
-}
-
 // Adds a page to the new branch's date tree, and returns true if that completes the branch.
 fn Builder.join_some(edit self, edit pages: Pager, pivot_at: Size) -> Bool {
   (cheap, dear) = (copy @built[@built.size - 2], copy @built[@built.size - 1])

@@ -18,7 +18,9 @@ test "a built tree is even, holds every order, and leaks nothing on the way" (
 ) {
   var pages = small_pager(each(4, 17)), rng = random.new(seed)
   orders = random_orders(edit rng, count).sorted_by(order => (order.price, order.id))
-  var builder = Builder(Tree.of_sorted(edit pages, :by_price, orders))
+  var source = Tree { sorting: :by_price }
+  for leaf in orders.chunks(4) { source.append(edit pages, leaf) }
+  var builder = Builder(source)
   loop {
     if builder.step(edit pages) is some(root) {
       expect root.check(edit pages) == orders and is_even(edit pages, root)

@@ -1,6 +1,5 @@
 // A B+ tree of orders in which each index entry knows how many orders are below it. So one descent
 // counts all the orders before some point, or finds the one at some position.
-import ./balance
 import ./block { Damaged, PageId, unexpected_page }
 import ./layout { Capacity, Child, Page, fanout }
 import ./orders { Edit, Order, Sorting }
@@ -8,13 +7,6 @@ import ./pager { Pager }
 
 // An empty tree has no pages.
 pub data Tree { sorting: Sorting, top: Child? = none }
-
-// The orders have to be all different, and in this sorting already.
-pub fn Tree.of_sorted(edit pages: Pager, sorting: Sorting, orders: [Order]) -> Tree {
-  var tree = Tree { sorting }
-  for leaf in orders.chunks(balance.fill(pages.capacity())) { tree.append(edit pages, leaf) }
-  tree
-}
 
 pub fn Tree.size(self) -> Size { @top?.size else 0 }
 

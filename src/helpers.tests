@@ -1,12 +1,18 @@
+import bytes
 import random
-import ./layout { Capacity }
+import ./block { Run }
+import ./layout { Capacity, Header, header_page }
 import ./orders { Order, Range, Rectangle }
-import ./pager { Pager }
+import ./pager { CacheSize, Pager }
 import ./storage
 
 // With so few orders to a page, a few dozen make deep trees.
-pub fn small_pager(capacity: Capacity = 4) -> Pager {
-  pager.create(storage.open("db", :creating), capacity, 100_000)
+pub fn small_pager(capacity: Capacity = 4, cache_size: CacheSize = 100_000) -> Pager {
+  draft = storage.create("db")
+  var run = Run {}
+  run.add(header_page, bytes.encode(Header { capacity }))
+  draft.write(header_page, run)
+  pager.open(draft.publish(1), cache_size)
 }
 
 // Prices and dates come from a narrow range, so that many of them tie.

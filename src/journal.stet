@@ -78,6 +78,9 @@ pub fn Journal.base_pages(self) -> PageId { @head.base_pages }
 
 pub fn Journal.pages(self) -> List<PageId> { @slots.keys().sorted() }
 
+// How many pages the store has, with those that are only in the journal.
+pub fn Journal.page_count(self) -> Int { max(@head.base_pages, (@slots.keys().max() else -1) + 1) }
+
 pub fn Journal.has_uncommitted(self) -> Bool { not @uncommitted.is_empty() }
 
 // Returns the latest version of a page, or none if it hasn't changed since the checkpoint.

@@ -5,6 +5,9 @@ import ./orders { Order }
 import ./price_tree { Fork }
 import ./store { Catalog }
 
+pub const header_page = 0
+pub const catalog_page = 1
+
 // How many orders a page may hold. The most is what fits in a block if every number is extreme.
 pub const max_capacity = 180
 pub type Capacity = Int where 4 <= it <= max_capacity

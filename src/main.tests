@@ -7,7 +7,7 @@ import server/scenarios {
 const count_all = "db count 0 1000 2027-01-01 2027-12-31"
 
 // The journal's head has a random salt, and the page file may lag behind the journal.
-const store_files: List<Text> = ["db/journal", "db/pages"]
+const store_files: List<Text> = ["db/journal", "db/pages", "db/pages.new"]
 
 fn with_tool(scene: fn()) { scenarios.run(main, autostart: false, scene) }
 

@@ -7,10 +7,8 @@ import bytes
 import io
 import lru
 import ./block { Damaged, PageId, unexpected_page }
-import ./layout { Capacity, Header, Page }
+import ./layout { Capacity, Header, Page, header_page }
 import ./storage { Storage }
-
-const header_page = 0
 
 // A checkpoint is due once the journal has this many blocks, or as many as the cache has pages.
 const max_journal_blocks = 8192
@@ -20,15 +18,10 @@ pub type CacheSize = Int where it >= 1
 pub type Pager {
   storage: Storage,
   pub readonly header: Header,
-  saved_header: Header?,
+  saved_header: Header,
   cache: lru.Lru<PageId, Page>,
   changed: Set<PageId> = Set(),  // the cached pages that the journal doesn't have yet
   pub readonly visits: Int = 0,  // how many times a page has been looked at, cached or not
-}
-
-pub fn create(take storage: Storage, capacity: Capacity, cache_size: CacheSize) -> Pager {
-  header = Header { capacity }
-  Pager { storage, header, saved_header: none, cache: lru.Lru.new(cache_size, cache_size) }
 }
 
 pub fn open(take storage: Storage, cache_size: CacheSize) -> Pager {

@@ -1,12 +1,11 @@
 import system { FakeDisk }
+import ./helpers { small_pager }
 import ./layout { Child }
 import ./orders { Order }
 
 with Fs, Disk, FileInfo, FileControl = FakeDisk.new()
 
-fn new_pager(cache_size: CacheSize) -> Pager {
-  create(storage.open("db", :creating), 4, cache_size)
-}
+fn new_pager(cache_size: CacheSize) -> Pager { small_pager(4, cache_size) }
 
 fn leaf(id: Int) -> Page { :leaf([Order { id, price: 0, day: 0 }]) }
 

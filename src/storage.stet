@@ -2,15 +2,18 @@
 //
 // Every write goes to the journal. A checkpoint copies committed pages from there into the page
 // file, and then starts a new journal.
+//
+// A new store's pages are written to a draft, and the store exists once it has a journal. The draft
+// is then renamed, and until that's done it serves as the page file.
 import io
-import ./block { Block, Damaged, PageId }
+import ./block { Block, Damaged, PageId, Run }
 import ./journal { Journal }
 
 // How long a run waits for another to finish with the store.
 const lock_wait = 10s
 
 // Any number of runs may read a store together, but one that edits it has it alone.
-pub type Access = reading | editing | creating
+pub type Access = reading | editing
 
 pub table Refusal | message: LogLine {
   no_store        | "there's no store there"
@@ -20,28 +23,62 @@ pub table Refusal | message: LogLine {
 
 pub type Storage { folder: Path, lock: io.Lock, pages: io.File, journal: Journal }
 
-pub fn open(folder: Path, access: Access) -> Storage {
-  if access is :creating { io.make_folders(folder) }
-  lock = lock_folder(folder, access)
+pub type Draft { folder: Path, lock: io.Lock, pages: io.File }
+
+pub fn create(folder: Path) -> Draft {
+  io.make_folders(folder)
+  lock = lock_folder(folder, :editing)
+  if find_journal(folder, :reading) is some(log) {
+    check_size(open_pages(folder, :reading), log)
+    fail Refusal.store_exists
+  }
+
+  io.remove("{folder}/pages.new", durable: false)
+  Draft { folder, lock, pages: io.open_to_write("{folder}/pages.new") }
+}
+
+// The run has to hold this page, and those that follow it.
+pub fn Draft.write(self, first: PageId, run: Run) { @pages.write_at(first * block.size, run.bytes) }
+
+pub fn Draft.publish(take self, page_count: PageId) -> Storage {
+  claim before journal.start(_, _) { io.File.sync(_) returned _ }
+
+  @pages.sync()
+  log = journal.start("{@folder}/journal", page_count)
+  pages = open_pages(@folder, :editing)
+  Storage { folder: @folder, lock: take @lock, pages, journal: log }
+}
+
+// Returns none if there's no store in the folder.
+fn find_journal(folder: Path, access: Access) -> Journal? {
   if not io.exists("{folder}/journal") {
     if io.stat("{folder}/pages") is some(stat) and stat.size > 0 {
       fail Damaged { problem: "its journal is missing" }
     }
 
-    if access is not :creating { fail Refusal.no_store }
-    _ = io.open_to_write("{folder}/pages")
-    _ = journal.start("{folder}/journal", 0)
+    return none
   }
 
   log = journal.open(open_file("{folder}/journal", access))
-  pages = open_file("{folder}/pages", access)
-  var storage = Storage { folder, lock, pages, journal: log }
-  storage.check_size()
+  if log.page_count() == 0 { none } else { log }
+}
 
-  // A store exists from its first commit on.
-  exists = storage.page_count() > 0
-  if exists and access is :creating { fail Refusal.store_exists }
-  if not exists and access is not :creating { fail Refusal.no_store }
+// The store's journal has to exist.
+fn open_pages(folder: Path, access: Access) -> io.File {
+  if io.exists("{folder}/pages.new") {
+    io.sync_parent("{folder}/journal")
+    if access is :reading { return io.open("{folder}/pages.new") }
+    io.rename("{folder}/pages.new", "{folder}/pages")
+  }
+
+  open_file("{folder}/pages", access)
+}
+
+pub fn open(folder: Path, access: Access) -> Storage {
+  lock = lock_folder(folder, access)
+  log = find_journal(folder, access) else fail Refusal.no_store
+  var storage = Storage { folder, lock, pages: open_pages(folder, access), journal: log }
+  check_size(storage.pages, storage.journal)
 
   if access is not :reading {
     storage.recover()
@@ -65,15 +102,10 @@ fn open_file(path: Path, access: Access) -> io.File {
   if access is :reading { io.open(path) } else { io.open_to_write(path, create: false) }
 }
 
-pub fn Storage.page_count(self) -> Int {
-  last = @journal.pages().last() else return @journal.base_pages()
-  max(@journal.base_pages(), last + 1)
-}
-
 // Only an unfinished checkpoint makes the page file longer than its journal expects.
-fn Storage.check_size(self) {
-  if not (@journal.base_pages() * block.size <= @pages.size() <= @page_count() * block.size) {
-    fail Damaged { problem: "{@pages.name} doesn't have the size that its journal expects" }
+fn check_size(pages: io.File, log: Journal) {
+  if not (log.base_pages() * block.size <= pages.size() <= log.page_count() * block.size) {
+    fail Damaged { problem: "{pages.name} doesn't have the size that its journal expects" }
   }
 }
 
@@ -119,5 +151,5 @@ pub fn Storage.checkpoint(edit self) {
 
   for id in @journal.pages() { block.write(@pages, id, @read(id)) }
   @pages.sync()
-  @journal = journal.start("{@folder}/journal", @page_count())
+  @journal = journal.start("{@folder}/journal", @journal.page_count())
 }

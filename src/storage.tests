@@ -3,7 +3,7 @@ import system { FakeDisk }
 with Fs, Disk, FileInfo, FileControl = FakeDisk.new()
 
 fn Storage.texts(self) -> List<Text> {
-  List.filled_by(@page_count(), id => @read(id).payload().utf8_lossy())
+  List.filled_by(@journal.page_count(), id => @read(id).payload().utf8_lossy())
 }
 
 fn Storage.save(edit self, texts: [Str]) {
@@ -11,14 +11,18 @@ fn Storage.save(edit self, texts: [Str]) {
   @commit()
 }
 
-fn create(texts: [Str]) {
-  var storage = open("db", :creating)
-  storage.save(texts)
-  storage.checkpoint()
+fn draft_of(texts: [Str]) -> Draft {
+  draft = create("db")
+  var run = Run {}
+  for id, text in texts { run.add(id, text) }
+  draft.write(0, run)
+  draft
 }
 
+fn create_with(texts: [Str]) { _ = draft_of(texts).publish(texts.size) }
+
 test "a reader sees commits that are still in the journal, and changes nothing" {
-  create(["a", "b"])
+  create_with(["a", "b"])
   var storage = open("db", :editing)
   storage.save(["c"])
   storage.write(1, "uncommitted")
@@ -32,16 +36,17 @@ test "a reader sees commits that are still in the journal, and changes nothing" 
   expect Fs.files["db/journal"].size == block.size
 }
 
-test "a store exists from its first commit on" {
+test "a store exists once its draft is published" {
   expect open("db", :reading) fails Refusal.no_store
-  _ = open("db", :creating)
+  _ = draft_of(["unfinished", "draft"])
   expect open("db", each(Access.reading, :editing)) fails Refusal.no_store
-  create(["a"])
-  expect open("db", :creating) fails Refusal.store_exists
+  create_with(["a"])
+  expect open("db", :reading).texts() == ["a"]
+  expect create("db") fails Refusal.store_exists
 }
 
 test "readers share a store, and an editor has it alone" {
-  create(["a"])
+  create_with(["a"])
   reader = open("db", :reading)
   expect open("db", :reading).texts() == ["a"]
   expect open("db", :editing) fails Refusal.in_use
@@ -52,7 +57,7 @@ test "readers share a store, and an editor has it alone" {
 }
 
 test "a missing journal, or a page file of the wrong size, is damage" {
-  create(["a", "b"])
+  create_with(["a", "b"])
   match each(0..3) {
     0 => io.remove("db/journal")
     1 => Fs.files["db/pages"].truncate(block.size)
@@ -60,6 +65,7 @@ test "a missing journal, or a page file of the wrong size, is damage" {
   }
 
   expect open("db", each(Access.all)) fails Damaged { .. }
+  expect create("db") fails Damaged { .. }
 }
 
 // Returns whether the commit was confirmed.
@@ -71,7 +77,7 @@ fn try_to_save(texts: [Str]) -> Bool {
 }
 
 test "a power cut at any point leaves the old pages or the new ones" {
-  create(["a", "b"])
+  create_with(["a", "b"])
   Disk.power_loss_after = each(0..20)
   was_confirmed = try_to_save(["c", "d", "e"])
   Disk.restart(each(0..4))
@@ -82,7 +88,7 @@ test "a power cut at any point leaves the old pages or the new ones" {
 }
 
 test "a later run doesn't build on what a failed sync lost" {
-  create(["a", "b"])
+  create_with(["a", "b"])
   Fs.failing_changes = [each(0..12)]
   _ = try_to_save(["c", "d", "e"])
   Fs.failing_changes = []
@@ -98,7 +104,7 @@ test "a later run doesn't build on what a failed sync lost" {
 }
 
 test "a reader doesn't see a commit whose sync failed" {
-  create(["a"])
+  create_with(["a"])
   var storage = open("db", :editing)
   Fs.failing_syncs = 1
   expect storage.save(["b"]) fails io.Error { .. }

@@ -2,18 +2,16 @@
 //
 // After a call fails, drop the store: its files still hold the last commit.
 import ./block { Damaged, PageId, unexpected_page }
-import ./builder { Builder }
+import ./bulk
 import ./counted_tree { Tree }
 import ./journal { Journal }
-import ./layout { Capacity }
+import ./layout { Capacity, catalog_page }
 import ./orders { Edit, Order, Rectangle, Sorting }
 import ./pager { CacheSize, Pager }
 import ./price_tree { Node, read_fork }
 import ./rebuild { Rebuild }
 import ./reports { Progress, Usage }
-import ./storage
-
-const catalog_page = 1
+import ./storage { Storage }
 
 // How many orders a full scan reads at a time.
 const scan_batch = 4096
@@ -39,7 +37,7 @@ pub type Store { pages: Pager, pub readonly catalog: Catalog }
 
 pub data RepeatedId { id: Int }
 
-// Makes a store that holds these orders, in one commit.
+// Makes a store that holds these orders. It doesn't exist until it has them all.
 pub fn create(
   folder: Path,
   capacity: Capacity,
@@ -49,20 +47,15 @@ pub fn create(
   orders.sort_by_int(order => order.id)
   if repeated_id(orders) is some(id) { fail RepeatedId { id } }
 
-  var pages = pager.create(storage.open(folder, :creating), capacity, cache_size)
-  if pages.add(:catalog(Catalog {})) != catalog_page { panic("the catalog is the first page") }
-  ids = Tree.of_sorted(edit pages, :by_id, orders)
-  orders.sort_by_int(order => order.price)  // The sort is stable, so ties stay in order of id.
-  root = Builder(Tree.of_sorted(edit pages, :by_price, orders)).finish(edit pages)
-
-  var store = Store { pages, catalog: Catalog { ids, root } }
-  store.commit()
-  store
+  Store(bulk.write_store(storage.create(folder), capacity, orders), cache_size)
 }
 
 pub fn open(folder: Path, is_editing: Bool, cache_size: CacheSize) -> Store {
-  var pages =
-    pager.open(storage.open(folder, if is_editing { :editing } else { :reading }), cache_size)
+  Store(storage.open(folder, if is_editing { :editing } else { :reading }), cache_size)
+}
+
+fn Store.new(take files: Storage, cache_size: CacheSize) -> Store {
+  var pages = pager.open(files, cache_size)
   catalog = read_catalog(edit pages)
   Store { pages, catalog }
 }

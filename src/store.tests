@@ -1,7 +1,7 @@
 import bytes
 import random
 import system { FakeDisk }
-import ./builder { Task }
+import ./builder { Builder, Task }
 import ./helpers { full_scan, random_order, random_rectangle }
 import ./layout { Child, Page }
 import ./orders { Range }
