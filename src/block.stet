@@ -64,11 +64,34 @@ pub fn Run.is_full(self) -> Bool { @size() >= blocks_per_run }
 
 pub fn Run.clear(edit self) { @bytes.clear() }
 
+pub fn Run.block(self, at: Int) -> Block { Block { bytes: copy @bytes.chunk(at, size) } }
+
+pub fn Run.page(self, at: Int) -> PageId { Int(@bytes.load_le64(at * size + label_at)) }
+
+pub fn Run.checksum(self, at: Int) -> u32 { @bytes.load_le32(at * size) }
+
+// Replaces the run with `count` pages whose ids follow one another, and checks them.
+pub fn Run.read_pages(edit self, file: io.File, position: Int, first: PageId, count: Size) {
+  @bytes.truncate(count * size)
+  @bytes.grow_to(count * size, 0)
+  found = file.read_at(position * size, edit @bytes) / size
+  for at in 0..count {
+    contents = @bytes.chunk(at, size)
+    if at >= found or not is_intact(contents) or contents.le_i64(label_at) != first + at {
+      fail unreadable(file, first + at)
+    }
+  }
+}
+
+fn is_intact(bytes: [u8]) -> Bool {
+  bytes.size == size
+    and bytes.load_le32(0) == crc.crc32c(0, bytes[label_at..])
+    and bytes.load_le16(payload_size_at) <= max_payload
+}
+
 // Returns none if the bytes are torn or damaged.
 pub fn Block.from_bytes(take bytes: List<u8>) -> Block? {
-  if bytes.size != size or bytes.load_le32(0) != crc.crc32c(0, bytes[label_at..]) { return none }
-  if bytes.load_le16(payload_size_at) > max_payload { return none }
-  Block { bytes }
+  if is_intact(bytes) { Block { bytes } } else { none }
 }
 
 pub fn Block.checksum(self) -> u32 { @bytes.load_le32(0) }
@@ -90,11 +113,11 @@ pub fn read_page(file: io.File, position: Int, id: PageId) -> Block {
   claim if succeeds { result.page() == id }
 
   if read(file, position) is some(found) and found.page() == id { return found }
-  fail Damaged { problem: "page {id} can't be read back from {file.name}" }
+  fail unreadable(file, id)
 }
 
-pub fn write(file: io.File, position: Int, block: Block) {
-  file.write_at(position * size, block.bytes)
+fn unreadable(file: io.File, id: PageId) -> Damaged {
+  Damaged { problem: "page {id} can't be read back from {file.name}" }
 }
 
 // Marks each page that can be reached from the roots, and returns how many there are.

@@ -25,8 +25,14 @@ test "zeros aren't a block" { expect Block.from_bytes(List.filled(size, u8(0))) 
 test "a page that's misplaced or missing is damage"
     with Fs, Disk, FileInfo, FileControl = FakeDisk.new() {
   file = io.open_to_write("pages")
-  write(file, 0, Block(1, "one"))
+  file.write_at(0, Block(1, "one").bytes)
   expect read_page(file, 0, 1).payload() == "one".bytes
   expect read_page(file, 0, 0) fails Damaged { .. }
   expect read_page(file, 1, 1) fails Damaged { .. }
+
+  var run = Run {}
+  run.read_pages(file, 0, 1, 1)
+  expect run.page(0) == 1 and run.block(0).payload() == "one".bytes
+  expect run.read_pages(file, 0, 0, 1) fails Damaged { .. }
+  expect run.read_pages(file, 0, 1, 2) fails Damaged { .. }
 }

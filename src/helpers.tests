@@ -4,7 +4,7 @@ import ./block { Run }
 import ./layout { Capacity, Header, header_page }
 import ./orders { Order, Range, Rectangle }
 import ./pager { CacheSize, Pager }
-import ./storage
+import ./storage { Access, Storage }
 
 // With so few orders to a page, a few dozen make deep trees.
 pub fn small_pager(capacity: Capacity = 4, cache_size: CacheSize = 100_000) -> Pager {
@@ -13,6 +13,18 @@ pub fn small_pager(capacity: Capacity = 4, cache_size: CacheSize = 100_000) -> P
   run.add(header_page, bytes.encode(Header { capacity }))
   draft.write(header_page, run)
   pager.open(draft.publish(1), cache_size)
+}
+
+pub fn open_storage(access: Access) -> Storage {
+  :current(found) = take storage.open("db", access) else panic("the store isn't an old one")
+  found
+}
+
+// Pages 0, 1, 2 and so on, or from `first` up.
+pub fn run_of(texts: [Str], first: Int = 0) -> Run {
+  var run = Run {}
+  for at, text in texts { run.add(first + at, text) }
+  run
 }
 
 // Prices and dates come from a narrow range, so that many of them tie.

@@ -1,72 +1,117 @@
-// The journal holds the pages that have changed since the last checkpoint.
-//
-// It's a file of blocks. The first is its head. Each commit after that is a run of pages, followed
-// by a record with a digest of their checksums, so it only counts if all of them reached the disk.
+// The journal holds what has changed since the last checkpoint. Its file has, in order:
+// - A block with its head.
+// - The log, which has an entry for each commit that says what was done. Most commits are just
+//   that.
+// - Changed pages, which are written for a checkpoint, or early if the cache can't hold them.
+// - A seal, with a digest of those pages. They only count once it's there, and then replace the
+//   log.
 import bytes { Bytes }
 import crc
 import io
-import ./block { Block, Damaged, PageId }
+import ./block { Block, Damaged, PageId, Run }
 
-// `salt` is random, so that no leftover block from another journal can pass for a commit here.
+// `salt` is random, so that nothing left over from another journal can pass for part of this one.
 // `base_pages` is how many pages the page file had when this journal was started.
-data Head { salt: Int, base_pages: PageId }
-data Commit { salt: Int, first_slot: Int, digest: u32 }
-Head is Bytes
-Commit is Bytes
+data Start { format: Int, salt: Int, base_pages: PageId }
+data Seal { salt: Int, log_end: Int, digest: u32 }
+Start is Bytes
+Seal is Bytes
+
+const format = 2
+
+// An entry has a checksum of the rest, the salt, its own offset, its payload's size and the
+// payload.
+const salt_at = 4
+const offset_at = 12
+const payload_size_at = 20
+const payload_at = 28
+
+// Each entry has sectors of its own, so that a torn write can't harm an earlier one.
+const sector = 512
+
+// Zeros are written ahead of the log, since a sync takes twice as long if the file has grown.
+const max_zeros_ahead = 256 * 1024
 
 // A slot is a block's position in the file.
 pub type Journal {
   file: io.File,
-  head: Head,
+  head: Start,
+  pub readonly log_end: Int = block.size,
+  zeros_end: Int = block.size,
   slots: Map<PageId, Int> = Map(),  // where each page's latest version is
-  pub readonly committed_slots: Int = 1,
-  uncommitted: List<u32> = [],  // the checksums of the pages after the last commit
+  checksums: List<u32> = [],        // of the blocks in those slots
+  pub readonly is_sealed: Bool = false,
 }
 
 // Replaces whatever is at `path` with an empty journal, in one step.
 pub fn start(path: Path, base_pages: PageId) -> Journal {
-  head = Head { salt: Random.below(1 << 62), base_pages }
+  head = Start { format, salt: Random.below(1 << 62), base_pages }
   io.save(path, Block(none, bytes.encode(head)).bytes)
   Journal { file: io.open_to_write(path, create: false), head }
 }
 
-// Finds the complete commits in a journal, and ignores a torn one at its end.
-pub fn open(take file: io.File) -> Journal {
-  head = read_head(file)
-    else fail Damaged { problem: "{file.name} doesn't begin as a journal does" }
-  slot_count = file.size() / block.size
-  var journal = Journal { file, head }, pages = List<PageId>(), checksums = List<u32>()
-  for slot in 1..slot_count {
-    found = block.read(journal.file, slot) else continue
-    if found.page() is some(id) {
-      pages.push(id)
-      checksums.push(found.checksum())
-      continue
-    }
+// Finds the complete commits in a journal, and ignores a torn one at its end. Returns none if the
+// file doesn't begin as a journal in this format does.
+pub fn open(take file: io.File) -> Journal? {
+  first = try block.read(file, 0)
+  head = try bytes.try_decode<Start>(first.payload())
+  if head.format != format { return none }
 
-    commit = bytes.try_decode<Commit>(found.payload()) else continue
-    if commit.salt != head.salt { continue }
-
-    // A commit is only begun once the one before it is synced, so that one wasn't merely torn.
-    if commit.first_slot != journal.committed_slots {
-      fail Damaged { problem: "a commit is missing from {journal.file.name}" }
-    }
-
-    if commit.first_slot + pages.size == slot and commit.digest == digest(checksums) {
-      for at, id in pages { journal.slots[id] = commit.first_slot + at }
-      journal.committed_slots = slot + 1
-      pages.clear()
-      checksums.clear()
-    }
-  }
-
+  var journal = Journal { file, head }
+  while journal.read_entry(journal.log_end) is some(entry) { journal.log_end += span(entry) }
+  journal.read_past_log()
   journal
 }
 
-fn read_head(file: io.File) -> Head? {
-  first = try block.read(file, 0)
-  bytes.try_decode<Head>(first.payload())
+// How much of the log an entry with this payload takes.
+fn span(payload: [u8]) -> Int { (payload_at + payload.size).round_up(sector) }
+
+// Returns the payload, or none if there's no intact entry here.
+fn Journal.read_entry(self, at: Int) -> List<u8>? {
+  front = try @file.read_exact(at, payload_at)
+  if front.le_i64(salt_at) != @head.salt or front.le_i64(offset_at) != at { return none }
+
+  size = try front.le_i64(payload_size_at)
+  if not (0 <= size <= @file.size()) { return none }
+  payload = try @file.read_exact(at + payload_at, size)
+  checksum = crc.crc32c(crc.crc32c(0, front[salt_at..]), payload)
+  if checksum == front.load_le32(0) { payload } else { none }
 }
+
+// Looks for sealed pages. Nothing is written until the entry before it is synced, so a later entry
+// or a seal also shows whether the log ends in damage, and not merely in a torn write.
+fn Journal.read_past_log(edit self) {
+  size = @file.size()
+  var pages = List<PageId>(), checksums = List<u32>()
+  for slot in @log_end / block.size..size.ceil_div(block.size) {
+    start = slot * block.size
+    contents = @file.read_exact(start, min(block.size, size - start)) else return
+    for at in max(@log_end - start, 0)..contents.size by sector {
+      if contents.le_i64(at + salt_at) == @head.salt and @read_entry(start + at) is not none {
+        fail @missing_commit()
+      }
+    }
+
+    found = Block.from_bytes(contents) else continue
+    if found.page() is some(id) {
+      pages.push(id)
+      checksums.push(found.checksum())
+    } else if bytes.try_decode<Seal>(found.payload()) is some(seal) and seal.salt == @head.salt {
+      if seal.log_end != @log_end { fail @missing_commit() }
+      if @first_slot() + pages.size != slot or seal.digest != digest(checksums) { return }
+
+      for at, id in pages { @slots[id] = @first_slot() + at }
+      @is_sealed = true
+      return
+    }
+  }
+}
+
+fn Journal.missing_commit(self) -> Damaged {
+  Damaged { problem: "a commit is missing from {@file.name}" }
+}
+
+fn Journal.first_slot(self) -> Int { @log_end.ceil_div(block.size) }
 
 fn digest(checksums: [u32]) -> u32 {
   var sum: u32 = 0
@@ -76,57 +121,112 @@ fn digest(checksums: [u32]) -> u32 {
 
 pub fn Journal.base_pages(self) -> PageId { @head.base_pages }
 
-pub fn Journal.pages(self) -> List<PageId> { @slots.keys().sorted() }
-
 // How many pages the store has, with those that are only in the journal.
 pub fn Journal.page_count(self) -> Int { max(@head.base_pages, (@slots.keys().max() else -1) + 1) }
 
-pub fn Journal.has_uncommitted(self) -> Bool { not @uncommitted.is_empty() }
+pub fn Journal.has_pages(self) -> Bool { not @slots.is_empty() }
 
-// Returns the latest version of a page, or none if it hasn't changed since the checkpoint.
-pub fn Journal.read(self, id: PageId) -> Block? { block.read_page(@file, try @slots.get(id), id) }
+pub fn Journal.is_empty(self) -> Bool { @log_end == block.size and not @has_pages() }
 
-// Adds a page to the next commit. Writing it again before then reuses its slot.
-pub fn Journal.write(edit self, id: PageId, payload: [u8]) {
-  require payload.size <= block.max_payload
+// Returns the entries whose changes the pages don't have yet.
+pub fn Journal.entries(self) -> List<List<u8>> {
+  var found = List<List<u8>>(), at = block.size
+  while at < @log_end and not @is_sealed {
+    entry = @read_entry(at) else fail @missing_commit()
+    at += span(entry)
+    found.push(entry)
+  }
+
+  found
+}
+
+// Commits an entry. If this fails, the commit may or may not count, and the journal mustn't be used
+// again until it has been reopened.
+pub fn Journal.log(edit self, payload: [u8]) {
+  require not @has_pages()
 
   // What has been committed is never written over.
-  claim before block.write(_, slot, _) { slot >= old @committed_slots }
+  claim before io.File.write_at(_, at, _) { at >= old @log_end }
+  claim after io.File.write_at(_, _, _) returned _ {
+    if succeeds { Disk.sync(_, _) returned :done }
+  }
 
-  page = Block(id, payload)
-  if @slots.get(id) is some(slot) and slot >= @committed_slots {
-    block.write(@file, slot, page)
-    @uncommitted[slot - @committed_slots] = page.checksum()
-  } else {
-    slot = @committed_slots + @uncommitted.size
-    block.write(@file, slot, page)
-    @slots[id] = slot
-    @uncommitted.push(page.checksum())
+  end = @log_end + span(payload)
+  if end > @zeros_end {
+    @zeros_end = (end + min(@log_end - block.size, max_zeros_ahead)).round_up(block.size)
+    @file.write_at(end, List.filled(@zeros_end - end, u8(0)))
+  }
+
+  var entry = List.filled(span(payload), u8(0))
+  entry.store_le64(salt_at, u64(@head.salt))
+  entry.store_le64(offset_at, u64(@log_end))
+  entry.store_le64(payload_size_at, u64(payload.size))
+  entry[payload_at..payload_at + payload.size].copy_from(payload)
+  checksum = crc.crc32c(0, entry[salt_at..payload_at + payload.size])
+  entry.store_le32(0, checksum)
+  @file.write_at(@log_end, entry)
+  @sync()
+  @log_end = end
+}
+
+// This leaves out the file's times, which would take a second write to the disk.
+fn Journal.sync(self) {
+  :failed(reason) = Disk.sync(@file.handle, false) else return
+
+  // The commit would still read back, so a reader could count on what a power cut then undoes.
+  // If this cut fails too, the next run that edits the store makes the commit durable.
+  _ = Disk.truncate_and_reopen(@file.handle, @log_end)
+  fail @file.error(reason)
+}
+
+// Returns the latest version of a page, or none if the journal has none.
+pub fn Journal.read(self, id: PageId) -> Block? { block.read_page(@file, try @slots.get(id), id) }
+
+// Adds pages for the seal to commit. Nothing can be logged after that.
+pub fn Journal.write(edit self, run: Run) {
+  require not @is_sealed
+
+  claim before io.File.write_at(_, at, _) { at >= old @log_end }
+
+  // A page that's evicted again and again keeps its slot.
+  reused = if run.size() == 1 { @slots.get(run.page(0)) } else { none }
+  slot = reused else @first_slot() + @checksums.size
+  @file.write_at(slot * block.size, run.bytes)
+  for at in 0..run.size() {
+    @slots[run.page(at)] = slot + at
+    if reused is none { @checksums.push(0) }
+    @checksums[slot + at - @first_slot()] = run.checksum(at)
   }
 }
 
-// Makes all the pages that were written since the last commit durable together. If this fails, the
-// commit may or may not count, and the journal mustn't be used again until it has been reopened.
-pub fn Journal.commit(edit self) {
-  claim before block.write(_, slot, _) { slot >= old @committed_slots }
+// Commits all the pages that were written, together. A failure is as for `log`.
+pub fn Journal.seal(edit self) {
+  require not @is_sealed
+
+  claim before io.File.write_at(_, at, _) { at >= old @log_end }
   claim after io.File.write_at(_, _, _) returned _ {
-    if succeeds { io.File.sync(_) returned _ }
+    if succeeds { Disk.sync(_, _) returned :done }
   }
 
-  claim if succeeds { not @has_uncommitted() }
+  claim if succeeds { @is_sealed }
 
-  if not @has_uncommitted() { return }
+  seal = Seal { salt: @head.salt, log_end: @log_end, digest: digest(@checksums) }
+  slot = @first_slot() + @checksums.size
+  @file.write_at(slot * block.size, Block(none, bytes.encode(seal)).bytes)
+  @sync()
+  @is_sealed = true
+}
 
-  record = Commit { salt: @head.salt, first_slot: @committed_slots, digest: digest(@uncommitted) }
-  slot = @committed_slots + @uncommitted.size
-  block.write(@file, slot, Block(none, bytes.encode(record)))
-  @file.sync() catch e {
-    // The commit would still read back, so a reader could count on what a power cut then undoes.
-    // If this cut fails too, the next run that edits the store makes the commit durable.
-    _ = Disk.truncate_and_reopen(@file.handle, @committed_slots * block.size)
-    fail e
+// Writes the latest version of each page to its place in the page file.
+pub fn Journal.copy_pages(self, to: io.File) {
+  ids = @slots.keys().sorted()
+  var run = Run {}, at = 0
+  while at < ids.size {
+    (first, slot) = (ids[at], @slots[ids[at]])
+    var count = 1
+    while count < block.blocks_per_run and @slots.get(first + count) == slot + count { count += 1 }
+    run.read_pages(@file, slot, first, count)
+    to.write_at(first * block.size, run.bytes)
+    at += count
   }
-
-  @committed_slots = slot + 1
-  @uncommitted.clear()
 }

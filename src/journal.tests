@@ -1,61 +1,80 @@
 import system { FakeDisk }
+import ./helpers { run_of }
 
 with Fs, Disk, FileInfo, FileControl = FakeDisk.new()
 
-fn reopen() -> Journal { open(io.open("journal")) }
+fn reopen() -> Journal {
+  open(io.open("journal")) else fail Damaged { problem: "it has no head" }
+}
 
+// The entries that count, and then the pages.
 fn Journal.texts(self) -> List<Text> {
-  @pages().map(id => (@read(id) else panic("the page is listed")).payload().utf8_lossy())
+  @entries().map(entry => entry.utf8_lossy()) + @slots.keys().sorted().map(id => {
+    (@read(id) else panic("the page is listed")).payload().utf8_lossy()
+  })
 }
 
-// Its slots are the head, pages 1 and 2, a commit, pages 2 and 3, and a commit.
-fn write_two_commits() {
+// Its slots are the head, the two entries, pages 1, 2 and 3, and the seal.
+fn write_commits(is_sealed: Bool) {
   var journal = start("journal", 5)
-  journal.write(1, "a")
-  journal.write(2, "b")
-  journal.commit()
-  journal.write(2, "draft")
-  journal.write(3, "d")
-  journal.write(2, "c")
-  journal.commit()
+  journal.log("first")
+  journal.log("second")
+  journal.write(run_of(["a", "draft"], first: 1))
+  journal.write(run_of(["d"], first: 3))
+  journal.write(run_of(["c"], first: 2))
+  if is_sealed { journal.seal() }
 }
 
-fn damage(slot: Int) { Fs.files["journal"][slot * block.size + 20] ^= 1 }
+fn damage(at: Int) { Fs.files["journal"][at] ^= 1 }
 
-test "the latest committed version of each page is found again" {
-  write_two_commits()
+test "the latest sealed version of each page is found again, in place of the log" {
+  write_commits(is_sealed: true)
   expect reopen().texts() == ["a", "c", "d"] and reopen().base_pages() == 5
   expect reopen().read(4) is none
 }
 
-test "an uncommitted page is seen only by its writer" {
+test "entries of any size are found again" (sizes: List<u16>) {
   var journal = start("journal", 0)
-  journal.write(1, "old")
-  journal.commit()
-  journal.write(1, "new")
-  expect journal.texts() == ["new"] and reopen().texts() == ["old"]
+  entries = sizes.map(size => List.filled(size % 9000, u8.wrap(size)))
+  for entry in entries { journal.log(entry) }
+  expect reopen().entries() == entries
+}
+
+test "an unsealed page is seen only by its writer" {
+  var journal = start("journal", 0)
+  journal.log("old")
+  journal.write(run_of(["new"]))
+  expect journal.texts() == ["old", "new"] and reopen().texts() == ["old"]
 }
 
 test "a torn last commit is ignored as a whole" {
-  write_two_commits()
-  damage(each(4..7))
-  expect reopen().texts() == ["a", "b"]
+  write_commits(is_sealed: true)
+  damage(each(2..6) * block.size + 20)
+  expect reopen().texts() == ["first", "second"]
+}
+
+test "a torn last entry is ignored" {
+  write_commits(is_sealed: false)
+  damage(block.size + sector + each(0..payload_at + 6))
+  expect reopen().texts() == ["first"]
 }
 
 test "a commit that holds an earlier draft of a page is ignored" {
-  write_two_commits()
-  block.write(io.open_to_write("journal"), 4, Block(2, "draft"))
-  expect reopen().texts() == ["a", "b"]
+  write_commits(is_sealed: true)
+  io.open_to_write("journal").write_at(3 * block.size, Block(2, "draft").bytes)
+  expect reopen().texts() == ["first", "second"]
 }
 
 test "damage before the last commit is reported" {
-  write_two_commits()
-  damage(each(0..4))
+  is_sealed = each(true, false)
+  write_commits(is_sealed)
+  last_but_one = block.size + if is_sealed { sector } else { 0 }
+  damage(each(0, block.size, last_but_one) + each(0..payload_at + 5))
   expect reopen() fails Damaged { .. }
 }
 
-test "another journal's blocks don't count" {
-  write_two_commits()
+test "another journal's entries and blocks don't count" {
+  write_commits(is_sealed: true)
   leftovers = copy Fs.files["journal"][block.size..]
   _ = start("journal", 5)
   Fs.files["journal"].extend(leftovers)

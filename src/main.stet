@@ -76,13 +76,18 @@ fn read_orders(path: Path?) -> List<Order> {
 }
 
 fn answer_one(folder: Path, cache_size: CacheSize, request: Request) {
-  var opened = store.open(folder, request.is_edit(), cache_size)
+  found = storage.open(folder, if request.is_edit() { :editing } else { :reading })
+  if found is :old(files) and not request.is_edit() {
+    return io.write_stdout("{requests.answer_from_old(files.store, request)}\n")
+  }
+
+  var opened = store.open(found, cache_size)
   io.write_stdout(requests.answer_all(edit opened, [request]))
   if request.is_edit() { opened.close() }
 }
 
 fn run_session(folder: Path, cache_size: CacheSize) {
-  var opened = store.open(folder, is_editing: true, cache_size: cache_size)
+  var opened = store.open(storage.open(folder, :editing), cache_size)
   were_all_valid = session.run(edit opened)
   opened.close()
   if not were_all_valid { fail InvalidRequests {} }

@@ -3,6 +3,7 @@ import server/scenarios {
   CommandResult, start_command, wait, check_all_or_nothing, check_concurrent, read_file_bytes,
   run_command, write_file,
 }
+import ./helpers { old_store_files }
 
 const count_all = "db count 0 1000 2027-01-01 2027-12-31"
 
@@ -269,4 +270,36 @@ test "whatever fails in a session, each answered edit is kept and no page leaks"
       count == "{counted}" and status == "orders={size} rebuild=none"
     })
   })
+}
+
+fn with_old_store(scene: fn()) {
+  with_tool(() => {
+    for (name, contents) in old_store_files() { write_file("db/{name}", contents) }
+    scene()
+  })
+}
+
+test "a store in the first format is read as it is, and the first edit converts it" with scenarios {
+  with_old_store(() => {
+    expect ask(count_all) == "3" and ask("db scan 0 1000 2027-01-01 2027-12-31") == "3"
+    expect ask("db get 1") == "1 100 2027-01-01" and ask("db get 7") == "missing"
+    expect ask("db status") == "orders=22 rebuild=building branch=22 behind=1"
+    expect ask("db check") == "ok orders=22 depth=3 pages=104 spare=0"
+    expect run_command("db create").stderr == "rangetree: db: there's a store there already\n"
+    for (name, contents) in old_store_files() { expect read_file_bytes("db/{name}") == contents }
+
+    expect ask("db put 2 200 2027-01-02") == "added"
+    expect ask(count_all) == "4" and ask("db status") == "orders=23 rebuild=none"
+    expect ask("db check").starts_with("ok orders=23 depth=3 ")
+  })
+}
+
+test "whatever fails, a store is wholly converted or stays as it was" with scenarios {
+  with_old_store(
+    () => check_all_or_nothing(
+      "db rebuild",
+      reads: [count_all, "db status", "db check"],
+      ignored_files: store_files,
+    )
+  )
 }

@@ -13,7 +13,7 @@ data Head { salt: Int, base_pages: PageId }
 data Commit { salt: Int, first_slot: Int, digest: u32 }
 
 // Page 0 holds the Header, page 1 the Catalog, and each other one a Page.
-type Capacity = Int where 4 <= it <= 180
+pub type Capacity = Int where 4 <= it <= 180
 data Header { capacity: Capacity, page_count: PageId = 1, spare: List<PageId> = [] }
 
 type Page =
@@ -141,7 +141,7 @@ fn Tree.size(self) -> Size { @top?.size else 0 }
 
 pub fn OldStore.size(self) -> Size { @catalog.ids.size() }
 
-pub fn OldStore.capacity(self) -> Int { @header.capacity }
+pub fn OldStore.capacity(self) -> Capacity { @header.capacity }
 
 // Passes on each leaf below this page in turn.
 fn OldStore.each_leaf(self, id: PageId?, visit: fn([Order])) fails Damaged | io.Error {

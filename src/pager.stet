@@ -1,4 +1,4 @@
-// Caches pages, hands out new ones, and commits all that has changed as one.
+// Caches pages, hands out new ones, and saves all that has changed at a checkpoint.
 //
 // Discarding a page frees everything below it too, at no cost: its id joins the spare list, and its
 // links follow only when it's reused. So a whole branch is freed in the commit that replaces it,
@@ -6,19 +6,15 @@
 import bytes
 import io
 import lru
-import ./block { Damaged, PageId, unexpected_page }
+import ./block { Damaged, PageId, Run, unexpected_page }
 import ./layout { Capacity, Header, Page, header_page }
 import ./storage { Storage }
-
-// A checkpoint is due once the journal has this many blocks, or as many as the cache has pages.
-const max_journal_blocks = 8192
 
 pub type CacheSize = Int where it >= 1
 
 pub type Pager {
-  storage: Storage,
+  pub readonly storage: Storage,
   pub readonly header: Header,
-  saved_header: Header,
   cache: lru.Lru<PageId, Page>,
   changed: Set<PageId> = Set(),  // the cached pages that the journal doesn't have yet
   pub readonly visits: Int = 0,  // how many times a page has been looked at, cached or not
@@ -27,7 +23,7 @@ pub type Pager {
 pub fn open(take storage: Storage, cache_size: CacheSize) -> Pager {
   header = bytes.try_decode<Header>(storage.read(header_page).payload())
     else fail unexpected_page(header_page)
-  Pager { storage, header, saved_header: header, cache: lru.Lru.new(cache_size, cache_size) }
+  Pager { storage, header, cache: lru.Lru.new(cache_size, cache_size) }
 }
 
 pub fn Pager.capacity(self) -> Capacity { @header.capacity }
@@ -89,27 +85,38 @@ fn Pager.find_in_cache(edit self, id: PageId) -> Int {
 fn Pager.put_in_cache(edit self, id: PageId, take page: Page) {
   if @cache.size() == @cache.max_entries and @cache.peek_index(id) is none {
     (oldest, contents) = @cache.pop_oldest() else panic("a full cache has a page")
-    if @changed.swap_remove(oldest) { @storage.write(oldest, bytes.encode(contents)) }
+    if @changed.swap_remove(oldest) {
+      var run = Run {}
+      run.add(oldest, bytes.encode(contents))
+      @storage.write(run)
+    }
   }
 
   _ = @cache.put(id, page, weight: 1)
 }
 
-// If this or any other call fails, the pager mustn't be used again.
-pub fn Pager.commit(edit self) {
+// Commits an entry that says how to redo the latest changes. The journal mustn't have any pages.
+pub fn Pager.log(edit self, entry: [u8]) { @storage.log(entry) }
+
+// Commits every change, and empties the journal. If this or any other call fails, the pager mustn't
+// be used again.
+pub fn Pager.checkpoint(edit self) {
   @shorten_spare_list()
-  for id in @changed {
+  var run = Run {}
+  run.add(header_page, bytes.encode(@header))
+  for id in @changed.keys().sorted() {
+    if run.is_full() {
+      @storage.write(run)
+      run.clear()
+    }
+
     at = @cache.peek_index(id) else panic("a changed page is cached")
-    @storage.write(id, bytes.encode(@cache.value(at)))
+    run.add(id, bytes.encode(@cache.value(at)))
   }
 
+  @storage.write(run)
   @changed.clear()
-  if @saved_header != @header {
-    @storage.write(header_page, bytes.encode(@header))
-    @saved_header = @header
-  }
-
-  @storage.commit()
+  @storage.checkpoint()
 }
 
 // Moves the oldest ids out to pages of their own until the rest fit in the header. Allocating can
@@ -122,17 +129,6 @@ fn Pager.shorten_spare_list(edit self) {
     oldest = replace(edit @header.spare, [id] + newer)
     @set(id, :spare(oldest))
   }
-}
-
-// These two may only follow a commit.
-pub fn Pager.checkpoint_if_due(edit self) {
-  if @storage.journal_blocks() >= min(max_journal_blocks, @cache.max_entries) {
-    @storage.checkpoint()
-  }
-}
-
-pub fn Pager.close(take self) {
-  if @storage.journal_blocks() > 0 { @storage.checkpoint() }
 }
 
 // Checks that every page has exactly one owner, given the roots of all that's in use, and returns

@@ -1,5 +1,5 @@
 import system { FakeDisk }
-import ./helpers { small_pager }
+import ./helpers { open_storage, small_pager }
 import ./layout { Child }
 import ./orders { Order }
 
@@ -19,12 +19,12 @@ fn Pager.add_tree(edit self) -> PageId {
 test "a commit may be larger than the cache, and what follows it isn't saved" {
   var pager = new_pager(each(1, 2, 100))
   ids = List.filled_by(6, n => pager.add(leaf(n)))
-  pager.commit()
+  pager.checkpoint()
   for id in ids { pager.page_to_edit(id) = leaf(-1) }
   expect ids.all(id => pager.read(id, page => page == leaf(-1)))
   _ = take pager
 
-  var reopened = open(storage.open("db", :editing), 2)
+  var reopened = open(open_storage(:editing), 2)
   for n, id in ids { expect reopened.read(id, page => page == leaf(n)) }
 }
 
@@ -40,11 +40,11 @@ test "discarding a page frees all that's below it, and removing one doesn't" {
 test "spare pages are all reused before the file grows" {
   var pager = new_pager(3)
   for root in List.filled_by(10, _ => pager.add_tree()) { pager.discard(root) }
-  pager.commit()
+  pager.checkpoint()
   expect pager.header.spare.size <= pager.capacity()
-  pager.close()
+  _ = take pager
 
-  var reopened = open(storage.open("db", :editing), 3)
+  var reopened = open(open_storage(:editing), 3)
   expect reopened.check_ownership([]) == 40
   roots = List.filled_by(10, _ => reopened.add_tree())
   expect reopened.check_ownership(roots) == 0 and reopened.header.page_count == 41

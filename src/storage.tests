@@ -1,21 +1,22 @@
 import system { FakeDisk }
+import ./helpers { open_storage, run_of }
 
 with Fs, Disk, FileInfo, FileControl = FakeDisk.new()
 
+// The pages, and then the entries that they don't have yet.
 fn Storage.texts(self) -> List<Text> {
   List.filled_by(@journal.page_count(), id => @read(id).payload().utf8_lossy())
+    + @journal.entries().map(entry => entry.utf8_lossy())
 }
 
 fn Storage.save(edit self, texts: [Str]) {
-  for id, text in texts { @write(id, text) }
-  @commit()
+  @write(run_of(texts))
+  @checkpoint()
 }
 
 fn draft_of(texts: [Str]) -> Draft {
   draft = create("db")
-  var run = Run {}
-  for id, text in texts { run.add(id, text) }
-  draft.write(0, run)
+  draft.write(0, run_of(texts))
   draft
 }
 
@@ -23,37 +24,40 @@ fn create_with(texts: [Str]) { _ = draft_of(texts).publish(texts.size) }
 
 test "a reader sees commits that are still in the journal, and changes nothing" {
   create_with(["a", "b"])
-  var storage = open("db", :editing)
-  storage.save(["c"])
-  storage.write(1, "uncommitted")
+  var storage = open_storage(:editing)
+  storage.log("entry")
+  storage.write(run_of(["c"]))
+  is_sealed = each(true, false)
+  if is_sealed { storage.journal.seal() }
   _ = take storage
 
   files = copy Fs.files
-  expect open("db", :reading).texts() == ["c", "b"]
+  expected: List<Text> = if is_sealed { ["c", "b"] } else { ["a", "b", "entry"] }
+  expect open_storage(:reading).texts() == expected
   expect Fs.files == files
 
-  expect open("db", :editing).texts() == ["c", "b"]
-  expect Fs.files["db/journal"].size == block.size
+  expect open_storage(:editing).texts() == expected
+  expect Fs.files["db/journal"].size == block.size + if is_sealed { 0 } else { 512 }
 }
 
 test "a store exists once its draft is published" {
-  expect open("db", :reading) fails Refusal.no_store
+  expect open_storage(:reading) fails Refusal.no_store
   _ = draft_of(["unfinished", "draft"])
-  expect open("db", each(Access.reading, :editing)) fails Refusal.no_store
+  expect open_storage(each(Access.reading, :editing)) fails Refusal.no_store
   create_with(["a"])
-  expect open("db", :reading).texts() == ["a"]
+  expect open_storage(:reading).texts() == ["a"]
   expect create("db") fails Refusal.store_exists
 }
 
 test "readers share a store, and an editor has it alone" {
   create_with(["a"])
-  reader = open("db", :reading)
-  expect open("db", :reading).texts() == ["a"]
-  expect open("db", :editing) fails Refusal.in_use
+  reader = open_storage(:reading)
+  expect open_storage(:reading).texts() == ["a"]
+  expect open_storage(:editing) fails Refusal.in_use
   _ = take reader
 
-  _editor = open("db", :editing)
-  expect open("db", :reading) fails Refusal.in_use
+  _editor = open_storage(:editing)
+  expect open_storage(:reading) fails Refusal.in_use
 }
 
 test "a missing journal, or a page file of the wrong size, is damage" {
@@ -64,15 +68,14 @@ test "a missing journal, or a page file of the wrong size, is damage" {
     else => Fs.files["db/pages"].grow_by(block.size, 0)
   }
 
-  expect open("db", each(Access.all)) fails Damaged { .. }
+  expect open_storage(each(Access.all)) fails Damaged { .. }
   expect create("db") fails Damaged { .. }
 }
 
 // Returns whether the commit was confirmed.
 fn try_to_save(texts: [Str]) -> Bool {
-  var storage = open("db", :editing) catch _ { return false }
+  var storage = open_storage(:editing) catch _ { return false }
   storage.save(texts) catch _ { return false }
-  storage.checkpoint() catch _ {}
   true
 }
 
@@ -82,9 +85,9 @@ test "a power cut at any point leaves the old pages or the new ones" {
   was_confirmed = try_to_save(["c", "d", "e"])
   Disk.restart(each(0..4))
 
-  found = open("db", :reading).texts()
+  found = open_storage(:reading).texts()
   expect found == ["c", "d", "e"] or (found == ["a", "b"] and not was_confirmed)
-  expect open("db", :editing).texts() == found
+  expect open_storage(:editing).texts() == found
 }
 
 test "a later run doesn't build on what a failed sync lost" {
@@ -97,7 +100,7 @@ test "a later run doesn't build on what a failed sync lost" {
   was_confirmed = try_to_save(["f"])
   Disk.restart(each(0..2))
 
-  found = open("db", :reading).texts()
+  found = open_storage(:reading).texts()
   expect found == ["f", "b"]
     or found == ["f", "d", "e"]
     or (not was_confirmed and (found == ["a", "b"] or found == ["c", "d", "e"]))
@@ -105,9 +108,54 @@ test "a later run doesn't build on what a failed sync lost" {
 
 test "a reader doesn't see a commit whose sync failed" {
   create_with(["a"])
-  var storage = open("db", :editing)
+  var storage = open_storage(:editing)
   Fs.failing_syncs = 1
-  expect storage.save(["b"]) fails io.Error { .. }
+  if each(true, false) {
+    expect storage.save(["b"]) fails io.Error { .. }
+  } else {
+    expect storage.log("b") fails io.Error { .. }
+  }
+
   _ = take storage
-  expect open("db", :reading).texts() == ["a"]
+  expect open_storage(:reading).texts() == ["a"]
+}
+
+// Returns whether the commit was confirmed.
+fn try_to_log(entry: Str) -> Bool {
+  var storage = open_storage(:editing) catch _ { return false }
+  storage.log(entry) catch _ { return false }
+  true
+}
+
+test "a power cut that garbles an entry leaves the earlier ones" {
+  create_with(["a"])
+  var storage = open_storage(:editing)
+  storage.log("first")
+  Disk.garbles_torn_writes = true
+  Disk.power_loss_after = each(0..4)
+  long = "long".repeat(each(1, 2000))
+  storage.log(long) catch _ {}
+  was_confirmed = storage.journal.log_end > block.size + 512
+  _ = take storage
+  Disk.restart(each(0..8))
+
+  found = open_storage(:reading).texts()
+  expect found == ["a", "first", long] or (found == ["a", "first"] and not was_confirmed)
+  expect open_storage(:editing).texts() == found
+}
+
+test "a later entry doesn't build on one that a failed sync lost" {
+  create_with(["a"])
+  Fs.failing_changes = [each(0..5), each(0..5)]
+  _ = try_to_log("first")
+  Fs.failing_changes = []
+
+  Disk.power_loss_after = each(0..12)
+  was_confirmed = try_to_log("second")
+  Disk.restart(each(0..2))
+
+  found = open_storage(:reading).texts()
+  expect found == ["a", "second"]
+    or found == ["a", "first", "second"]
+    or (not was_confirmed and (found == ["a"] or found == ["a", "first"]))
 }

@@ -1,6 +1,7 @@
 // The engine's interface. Edits are visible at once, and become durable together at `commit`.
 //
 // After a call fails, drop the store: its files still hold the last commit.
+import bytes { Bytes }
 import ./block { Damaged, PageId, unexpected_page }
 import ./bulk
 import ./counted_tree { Tree }
@@ -11,7 +12,7 @@ import ./pager { CacheSize, Pager }
 import ./price_tree { Node, read_fork }
 import ./rebuild { Rebuild }
 import ./reports { Progress, Usage }
-import ./storage { Storage }
+import ./storage { Found, Storage }
 
 // How many orders a full scan reads at a time.
 const scan_batch = 4096
@@ -23,6 +24,10 @@ const rebuild_share = 3
 // An edit can put a rebuild one step behind, so it takes two to be sure of catching up.
 const min_steps_per_edit = 2
 
+// A checkpoint is due once the log is this long, or would take this many steps to replay.
+const max_log_bytes = 32 << 20
+const max_log_steps = 1 << 18
+
 pub data Catalog {
   ids: Tree = Tree { sorting: :by_id },
   root: Node = Node {},
@@ -33,7 +38,16 @@ pub fn Catalog.links(self) -> List<PageId> {
   @ids.links() + @root.links() + (@rebuild?.links() else [])
 }
 
-pub type Store { pages: Pager, pub readonly catalog: Catalog }
+// An entry in the journal's log is a list of these. Redoing them changes the same pages again.
+type Action = put(Order) | remove(id: Int) | rebuild(steps: Size)
+Action is Bytes
+
+pub type Store {
+  pages: Pager,
+  pub readonly catalog: Catalog,
+  uncommitted: List<Action> = [],
+  steps_since_checkpoint: Int = 0,  // edits, and steps of rebuilding
+}
 
 pub data RepeatedId { id: Int }
 
@@ -50,14 +64,40 @@ pub fn create(
   Store(bulk.write_store(storage.create(folder), capacity, orders), cache_size)
 }
 
-pub fn open(folder: Path, is_editing: Bool, cache_size: CacheSize) -> Store {
-  Store(storage.open(folder, if is_editing { :editing } else { :reading }), cache_size)
+// Converts a store that's in the first format, which then has to be open for editing.
+pub fn open(take found: Found, cache_size: CacheSize) -> Store {
+  match take found {
+    :current(files) => Store(files, cache_size)
+    :old(files) => {
+      var orders = List<Order>()
+      files.store.read_orders(more => orders.extend(more))
+      capacity = files.store.capacity()
+      Store(bulk.write_store(files.replace(), capacity, orders), cache_size)
+    }
+  }
 }
 
 fn Store.new(take files: Storage, cache_size: CacheSize) -> Store {
+  entries = files.journal.entries()
   var pages = pager.open(files, cache_size)
   catalog = read_catalog(edit pages)
-  Store { pages, catalog }
+  var store = Store { pages, catalog }
+  for entry in take entries { store.replay(entry) }
+  store
+}
+
+fn Store.replay(edit self, entry: [u8]) {
+  actions = bytes.try_decode<List<Action>>(entry)
+    else fail Damaged { problem: "a commit in its journal can't be understood" }
+  for action in actions {
+    match action {
+      :put(order) => _ = @put(order)
+      :remove(id) => _ = @remove(id)
+      :rebuild(steps) => @advance_rebuild(steps)
+    }
+  }
+
+  @uncommitted.clear()
 }
 
 fn read_catalog(edit pages: Pager) -> Catalog {
@@ -90,12 +130,13 @@ pub fn Store.scan(edit self, area: Rectangle) -> Int {
 // Adds an order, or replaces the one with its id. Returns whether there was one.
 pub fn Store.put(edit self, order: Order) -> Bool {
   // No commit comes between one tree's change and another's, or in the middle of a switch.
-  claim Journal.commit never called
+  claim Journal.log never called, Journal.seal never called
 
   existing = @get(order.id)
   if existing != order {
     if existing is some(replaced) { @apply(:remove(replaced)) }
     @apply(:insert(order))
+    @uncommitted.push(:put(order))
   }
 
   existing is not none
@@ -103,14 +144,16 @@ pub fn Store.put(edit self, order: Order) -> Bool {
 
 // Returns whether there was such an order.
 pub fn Store.remove(edit self, id: Int) -> Bool {
-  claim Journal.commit never called
+  claim Journal.log never called, Journal.seal never called
 
   order = @get(id) else return false
   @apply(:remove(order))
+  @uncommitted.push(:remove(id))
   true
 }
 
 fn Store.apply(edit self, change: Edit) {
+  @steps_since_checkpoint += 1
   visits_before = @pages.visits
   @catalog.ids.apply(edit @pages, change)
   path = @catalog.root.apply(edit @pages, change)
@@ -155,6 +198,7 @@ pub fn Store.progress(edit self) -> Progress? {
 }
 
 fn Store.step_rebuild(edit self) {
+  @steps_since_checkpoint += 1
   edit rebuild = @catalog.rebuild else panic("a rebuild is under way")
   replacement = rebuild.step(edit @pages) else return
   @catalog.root.replace_branch(edit @pages, rebuild.target, replacement)
@@ -164,22 +208,41 @@ fn Store.step_rebuild(edit self) {
 
 // Takes this many steps of rebuilding, or fewer if no branch is left that's due.
 pub fn Store.advance_rebuild(edit self, max_steps: Int) {
-  claim Journal.commit never called
+  claim Journal.log never called, Journal.seal never called
 
-  for _ in 0..max_steps {
-    if not @is_rebuilding() { return }
+  var steps: Size = 0
+  while steps < max_steps and @is_rebuilding() {
     @step_rebuild()
+    steps += 1
   }
+
+  if steps > 0 { @uncommitted.push(:rebuild(steps)) }
 }
 
 pub fn Store.commit(edit self) {
-  // All that it writes goes in one commit of the journal.
-  claim Journal.commit.calls.size <= 1
-  claim before Journal.write(_, _, _) { not Journal.commit called }
-  claim if succeeds { Journal.commit(_) returned _ }
+  // All that has changed goes in one commit of the journal.
+  claim Journal.log.calls.size + Journal.seal.calls.size <= 1
+  claim before Journal.write(_, _) { not Journal.seal called and not Journal.log called }
+  claim if succeeds and old @uncommitted.size > 0 {
+    Journal.log(_, _) returned _ or Journal.seal(_) returned _
+  }
 
+  if @uncommitted.is_empty() { return }
+
+  // Once changes have overflowed the cache, a reader couldn't be expected to replay them in memory.
+  if @pages.storage.journal.has_pages() {
+    @checkpoint()
+  } else {
+    @pages.log(bytes.encode(@uncommitted))
+  }
+
+  @uncommitted.clear()
+}
+
+fn Store.checkpoint(edit self) {
   @write_catalog()
-  @pages.commit()
+  @pages.checkpoint()
+  @steps_since_checkpoint = 0
 }
 
 fn Store.write_catalog(edit self) {
@@ -187,9 +250,15 @@ fn Store.write_catalog(edit self) {
 }
 
 // These two may only follow a commit. If they fail, that commit still stands.
-pub fn Store.checkpoint_if_due(edit self) { @pages.checkpoint_if_due() }
+pub fn Store.checkpoint_if_due(edit self) {
+  if @pages.storage.journal.log_end >= max_log_bytes or @steps_since_checkpoint >= max_log_steps {
+    @checkpoint()
+  }
+}
 
-pub fn Store.close(take self) { (take @pages).close() }
+pub fn Store.close(take self) {
+  if not @pages.storage.journal.is_empty() { @checkpoint() }
+}
 
 // Reads every page, and fails unless all the trees agree and each page has exactly one owner.
 pub fn Store.check(edit self) -> Usage {

@@ -10,6 +10,8 @@ with Fs, Disk, FileInfo, FileControl = FakeDisk.new()
 
 const roomy_cache = 100_000
 
+fn reopen(cache_size: CacheSize) -> Store { open(storage.open("db", :editing), cache_size) }
+
 type Model = Map<Int, Order>
 
 fn expect_counts(edit store: Store, model: Model, edit rng: random.Rng) {
@@ -20,7 +22,7 @@ fn expect_counts(edit store: Store, model: Model, edit rng: random.Rng) {
   }
 }
 
-type Step = put_some | put_rising | remove_some | idle | commit | restart
+type Step = put_some | put_rising | remove_some | idle | commit | checkpoint | restart
 type Steps = List<Step> where it.size <= 24
 
 test "a store agrees with a map, and a restart goes back to its last commit" (
@@ -28,7 +30,8 @@ test "a store agrees with a map, and a restart goes back to its last commit" (
   steps: Steps,
 ) {
   var rng = random.new(seed), model = Model(), committed = Model(), next_id = 80
-  var store = create("db", 4, 40)
+  cache_size = if seed % 2 == 0 { 40 } else { roomy_cache }
+  var store = create("db", 4, cache_size)
   for step in steps {
     match step {
       :put_some => for _ in 0..10 {
@@ -59,9 +62,14 @@ test "a store agrees with a map, and a restart goes back to its last commit" (
         store.checkpoint_if_due()
         committed = model
       }
+      :checkpoint => {
+        store.commit()
+        store.checkpoint()
+        committed = model
+      }
       :restart => {
         _ = take store
-        store = open("db", is_editing: true, cache_size: 40)
+        store = reopen(cache_size)
         model = committed
       }
     }
@@ -108,13 +116,42 @@ test "counts stay right through every phase of a rebuild, and a restart resumes 
     if phases.add(phase) {
       store.commit()
       _ = take store
-      store = open("db", is_editing: true, cache_size: roomy_cache)
+      store = reopen(roomy_cache)
       expect store.catalog.rebuild == rebuild
       _ = store.check()
     }
   }
 
   expect phases.size == 3
+}
+
+test "a reader replays the log, however small its cache, and changes no file" {
+  var store = store_of(0)
+  for n in 0..40 {
+    _ = store.put(rising_order(n))
+    store.commit()
+  }
+
+  catalog = copy store.catalog
+  _ = take store
+  files = copy Fs.files
+  var reader = open(storage.open("db", :reading), each(1, 5, roomy_cache))
+  expect reader.catalog == catalog
+  _ = reader.check()
+  reader.commit()
+  expect Fs.files == files
+}
+
+test "a checkpoint is due once the log would take long to replay" {
+  var store = store_of(0)
+  _ = store.put(rising_order(1))
+  store.commit()
+  store.checkpoint_if_due()
+  expect Fs.files["db/journal"].size > block.size
+
+  store.steps_since_checkpoint = max_log_steps
+  store.checkpoint_if_due()
+  expect Fs.files["db/journal"].size == block.size
 }
 
 test "a rebuild gives way when a branch above it becomes lopsided" {
