@@ -12,6 +12,9 @@ pub const catalog_page = 1
 pub const max_capacity = 180
 pub type Capacity = Int where 4 <= it <= max_capacity
 
+// How much of a page its packed numbers may take. The rest is for what describes them.
+pub const max_packed_bytes = 3800
+
 // How many children an index page may have. Each takes twice the room of an order.
 pub fn fanout(capacity: Capacity) -> Int { max(4, capacity / 2) }
 

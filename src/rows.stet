@@ -1,0 +1,90 @@
+// The orders in one page, packed a column at a time. The closer their numbers are, the more fit.
+import ./column { Column, search, width_for }
+import ./layout { Capacity, max_packed_bytes }
+import ./orders { Order, Sorting }
+
+pub data Rows { ids: Column, prices: Column, days: Column }
+
+pub fn Rows.of(orders: [Order]) -> Rows {
+  Rows {
+    ids: Column.of(orders.size, at => orders[at].id),
+    prices: Column.of(orders.size, at => orders[at].price),
+    days: Column.of(orders.size, at => orders[at].day),
+  }
+}
+
+// How many orders a page may hold, if their numbers are as far apart as these.
+pub fn room_for(orders: [Order], capacity: Capacity) -> Capacity {
+  var low = orders.first() else return capacity
+  var high = copy low
+  for order in orders {
+    (low.id, high.id) = (min(low.id, order.id), max(high.id, order.id))
+    (low.price, high.price) = (min(low.price, order.price), max(high.price, order.price))
+    (low.day, high.day) = (min(low.day, order.day), max(high.day, order.day))
+  }
+
+  width =
+    width_for(low.id, high.id) + width_for(low.price, high.price) + width_for(low.day, high.day)
+  min(capacity, max_packed_bytes / max(width, 1))
+}
+
+pub fn Rows.size(self) -> Size { @ids.size }
+
+pub fn Rows.fits(self, capacity: Capacity) -> Bool {
+  @size() <= capacity and @size() * (@ids.width + @prices.width + @days.width) <= max_packed_bytes
+}
+
+pub inline fn Rows.get(self, at: Int) -> Order {
+  Order { id: @ids.get(at), price: @prices.get(at), day: @days.get(at) }
+}
+
+pub fn Rows.has_at(self, at: Int, order: Order) -> Bool { at < @size() and @get(at) == order }
+
+// Adds the orders from position `start` up to `end` to a list.
+pub fn Rows.unpack(self, start: Int, end: Int, edit into: List<Order>) {
+  require 0 <= start, end <= @size()
+
+  into.reserve(end - start)
+  for at in start..end { into.push(@get(at)) }
+}
+
+pub fn Rows.list(self) -> List<Order> {
+  var orders = List<Order>()
+  @unpack(0, @size(), edit orders)
+  orders
+}
+
+// Returns how many of the rows come before this order. They have to be in this sorting.
+pub fn Rows.position(self, sorting: Sorting, order: Order) -> Int {
+  // Each search reads just one column. The last only has rows with the order's id.
+  (start, end) = match sorting {
+    :by_id => equal_range(@ids, 0, @size(), order.id)
+    :by_price => {
+      (first, after) = equal_range(@prices, 0, @size(), order.price)
+      equal_range(@ids, first, after, order.id)
+    }
+    :by_date => (0, @size())
+  }
+
+  search(start, end, at => sorting.is_before(@get(at), order))
+}
+
+fn equal_range(numbers: Column, start: Int, end: Int, number: Int) -> (Int, Int) {
+  first = search(start, end, at => numbers.get(at) < number)
+  if first == end or numbers.get(first) != number { return (first, first) }
+  if first + 1 == end or numbers.get(first + 1) != number { return (first, first + 1) }
+  (first, search(first, end, at => numbers.get(at) <= number))
+}
+
+// This may leave more than fits in a page.
+pub fn Rows.insert(edit self, at: Int, order: Order) {
+  @ids.insert(at, order.id)
+  @prices.insert(at, order.price)
+  @days.insert(at, order.day)
+}
+
+pub fn Rows.remove(edit self, at: Int) {
+  @ids.remove(at)
+  @prices.remove(at)
+  @days.remove(at)
+}
