@@ -1,5 +1,5 @@
 // The rules for a branch's shape: when it has to be rebuilt, and how a new one is divided.
-import ./layout { Capacity }
+import ./page_format { Capacity }
 
 // How many orders go in a newly built page. That leaves room for a few more before it splits.
 pub fn fill(capacity: Capacity) -> Int { capacity - capacity / 8 }

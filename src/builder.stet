@@ -8,6 +8,7 @@ import ./counted_tree { Tree }
 import ./orders { Order, Sorting }
 import ./pager { Pager }
 import ./price_tree { Fork, Node, bucket_of }
+import ./rows { Rows }
 
 // These numbers are positions in the source.
 pub type Task =
@@ -68,7 +69,7 @@ fn Builder.join_some(edit self, edit pages: Pager, pivot_at: Size) -> Bool {
   next_cheap = cheap.dates.slice(edit pages, @from_cheap, @from_cheap + fill)
   next_dear = dear.dates.slice(edit pages, from_dear, from_dear + fill)
   (orders, cheap_count) = merge_earliest(next_cheap, next_dear, fill)
-  @merged.append(edit pages, orders)
+  @merged.append(edit pages, Rows.of(orders))
   @from_cheap += cheap_count
   if @merged.size() < cheap.weight() + dear.weight() { return false }
 

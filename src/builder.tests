@@ -19,7 +19,7 @@ test "a built tree is even, holds every order, and leaks nothing on the way" (
   var pages = small_pager(each(4, 17)), rng = random.new(seed)
   orders = random_orders(edit rng, count).sorted_by(order => (order.price, order.id))
   var source = Tree { sorting: :by_price }
-  for leaf in orders.chunks(4) { source.append(edit pages, leaf) }
+  for leaf in orders.chunks(4) { source.append(edit pages, Rows.of(leaf)) }
   var builder = Builder(source)
   loop {
     if builder.step(edit pages) is some(root) {

@@ -3,9 +3,10 @@ import bytes
 import ./balance
 import ./block { PageId, Run }
 import ./counted_tree { Tree }
-import ./layout { Capacity, Child, Header, Page, catalog_page, fanout, header_page }
 import ./orders { Order, Sorting }
+import ./page_format { Capacity, Child, Header, Page, catalog_page, fanout, header_page }
 import ./price_tree { Fork, Node }
+import ./rows { Rows }
 import ./storage { Draft, Storage }
 import ./store { Catalog }
 
@@ -42,7 +43,7 @@ fn Writer.finish(take self, catalog: Catalog) -> Storage {
 
 fn Writer.add_tree(edit self, sorting: Sorting, orders: [Order]) -> Tree {
   leaves = orders.chunks(balance.fill(@capacity))
-    .map(leaf => Child { first: leaf[0], size: leaf.size, page: @add(:leaf(leaf.list())) })
+    .map(leaf => Child { first: leaf[0], size: leaf.size, page: @add(:leaf(Rows.of(leaf))) })
   Tree { sorting, top: @add_index(leaves) }
 }
 

@@ -1,9 +1,11 @@
 // A B+ tree of orders in which each index entry knows how many orders are below it. So one descent
 // counts all the orders before some point, or finds the one at some position.
 import ./block { Damaged, PageId, unexpected_page }
-import ./layout { Capacity, Child, Page, fanout }
+import ./column { search }
 import ./orders { Edit, Order, Sorting }
+import ./page_format { Capacity, Child, Page, fanout, least_room }
 import ./pager { Pager }
+import ./rows { Rows, room_for }
 
 // An empty tree has no pages.
 pub data Tree { sorting: Sorting, top: Child? = none }
@@ -20,7 +22,7 @@ pub fn Tree.count_before(self, edit pages: Pager, is_before: fn(Order) -> Bool) 
   while next is some(id) {
     next = pages.read(id, page => match page {
       :leaf(orders) => {
-        count += orders.partition_point(is_before)
+        count += search(0, orders.size(), at => is_before(orders.get(at)))
         none
       }
       :index(children) => {
@@ -49,36 +51,59 @@ fn collect(edit pages: Pager, subtree: Child, start: Int, end: Int, edit found: 
   if low >= high { return }
 
   children = pages.read(subtree.page, page => match page {
-    :leaf(orders) if orders.size == subtree.size => {
-      found.extend(orders[low..high])
-      List<Child>()
+    :leaf(orders) if orders.size() == subtree.size => {
+      orders.unpack(low, high, edit found)
+      List<(Int, Child)>()
     }
-    :index(children) => copy children
+    :index(children) => overlapping(children, low, high)
     else => fail unexpected_page(subtree.page)
   })
 
-  var passed = 0
-  for child in children {
+  for (passed, child) in children {
     collect(edit pages, child, low - passed, high - passed, edit found)
-    passed += child.size
   }
 }
 
-// Returns the first order that doesn't pass a test like `count_before`'s.
-pub fn Tree.first_after(self, edit pages: Pager, is_before: fn(Order) -> Bool) -> Order? {
-  at = @count_before(edit pages, is_before)
-  @slice(edit pages, at, at + 1).first()
+// Returns the children that have any of these positions, each with the position of its first order.
+fn overlapping(children: [Child], start: Int, end: Int) -> List<(Int, Child)> {
+  var found = List<(Int, Child)>(), passed = 0
+  for child in children {
+    if passed >= end { break }
+    if passed + child.size > start { found.push((passed, child)) }
+    passed += child.size
+  }
+
+  found
+}
+
+// Returns the last order that passes a test. Those that pass all have to come before the others.
+pub fn Tree.last_where(self, edit pages: Pager, passes: fn(Order) -> Bool) -> Order? {
+  var id = try @top?.page
+  loop {
+    frame = pages.load(id)
+    match pages.page(frame) {
+      :leaf(orders) => {
+        passed = search(0, orders.size(), at => passes(orders.get(at)))
+        return if passed > 0 { orders.get(passed - 1) } else { none }
+      }
+      :index(children) => id = children[route(children, passes)].page
+      else => fail unexpected_page(id)
+    }
+  }
+}
+
+// Returns the position of the last child whose first order passes a test, or else 0.
+inline fn route(children: [Child], passes: fn(Order) -> Bool) -> Int {
+  search(1, children.size, at => passes(children[at].first)) - 1
 }
 
 pub fn Tree.has(self, edit pages: Pager, order: Order) -> Bool {
-  @first_after(edit pages, other => @sorting.is_before(other, order)) == order
+  @last_where(edit pages, other => not @sorting.is_before(order, other)) == order
 }
 
 pub fn Tree.first(self) -> Order? { @top?.first }
 
-pub fn Tree.last(self, edit pages: Pager) -> Order? {
-  @slice(edit pages, @size() - 1, @size()).first()
-}
+pub fn Tree.last(self, edit pages: Pager) -> Order? { @last_where(edit pages, _ => true) }
 
 pub fn Tree.apply(edit self, edit pages: Pager, change: Edit) {
   match change {
@@ -89,32 +114,45 @@ pub fn Tree.apply(edit self, edit pages: Pager, change: Edit) {
 
 // The order mustn't be in the tree yet.
 pub fn Tree.insert(edit self, edit pages: Pager, order: Order) {
-  root = @top?.page else pages.add(:leaf([]))
-  parts = insert_below(edit pages, root, @sorting, order)
-  @set_top(edit pages, parts)
+  edit top = @top else return @append(edit pages, Rows.of([order]))
+  count_in(edit top, @sorting, order)
+  if insert_below(edit pages, top.page, @sorting, order) is some(parts) {
+    @set_top(edit pages, parts)
+  }
 }
 
-// Returns what takes this subtree's place in its parent: itself, or its two halves.
-fn insert_below(edit pages: Pager, id: PageId, sorting: Sorting, order: Order) -> List<Child> {
-  if pages.read(id, page => route(page, sorting, order)) is some((at, below)) {
-    parts = insert_below(edit pages, below, sorting, order)
-    replace_children(edit pages, id, at, at + 1, parts)
-  } else {
-    if edit pages.page_to_edit(id) is :leaf(orders) {
-      at = orders.partition_point(other => sorting.is_before(other, order))
-      if orders.get(at) == order { fail Damaged { problem: "order {order.id} is there twice" } }
+fn count_in(edit subtree: Child, sorting: Sorting, order: Order) {
+  subtree.size += 1
+  if sorting.is_before(order, subtree.first) { subtree.first = order }
+}
+
+// If the page has to be split, this returns the parts that take its place in its parent.
+fn insert_below(edit pages: Pager, id: PageId, sorting: Sorting, order: Order) -> List<Child>? {
+  capacity = pages.capacity()
+  (at, below) = match edit pages.page_to_edit(id) {
+    :leaf(orders) => {
+      at = orders.position(sorting, order)
+      if orders.has_at(at, order) { fail Damaged { problem: "order {order.id} is there twice" } }
       orders.insert(at, order)
-    } else {
-      fail unexpected_page(id)
+      if orders.fits(capacity) { return none }
+      return split_if_overfull(edit pages, id)
     }
+    :index(children) => {
+      at = route(children, first => not sorting.is_before(order, first))
+      count_in(edit children[at], sorting, order)
+      (at, children[at].page)
+    }
+    else => fail unexpected_page(id)
   }
 
+  parts = try insert_below(edit pages, below, sorting, order)
+  replace_children(edit pages, id, at, at + 1, parts)
   split_if_overfull(edit pages, id)
 }
 
 // Adds these orders as a leaf of their own. They have to be sorted, and come after all the others.
-pub fn Tree.append(edit self, edit pages: Pager, take orders: List<Order>) {
-  require 1 <= orders.size <= pages.capacity()
+pub fn Tree.append(edit self, edit pages: Pager, take orders: Rows) {
+  require orders.size() > 0, orders.fits(pages.capacity())
 
   id = pages.add(:leaf(orders))
   leaf = summarize(edit pages, id)
@@ -160,34 +198,39 @@ fn missing_order(order: Order) -> Damaged {
 
 // This may leave the page nearly or wholly empty, for its owner to deal with.
 fn remove_below(edit pages: Pager, id: PageId, sorting: Sorting, order: Order) {
-  if pages.read(id, page => route(page, sorting, order)) is some((at, below)) {
-    remove_below(edit pages, below, sorting, order)
-    capacity = pages.capacity()
-    if pages.read(below, page => is_underfull(page, capacity)) {
-      join_children(edit pages, id, max(at - 1, 0))
-    } else {
-      child = summarize(edit pages, below)
-      replace_children(edit pages, id, at, at + 1, [child])
+  (at, below) = match edit pages.page_to_edit(id) {
+    :leaf(orders) => {
+      at = orders.position(sorting, order)
+      if not orders.has_at(at, order) { fail missing_order(order) }
+      return orders.remove(at)
     }
-  } else if edit pages.page_to_edit(id) is :leaf(orders) {
-    at = orders.partition_point(other => sorting.is_before(other, order))
-    if orders.get(at) != order { fail missing_order(order) }
-    _ = orders.remove(at)
-  } else {
-    fail unexpected_page(id)
+    :index(children) => {
+      at = route(children, first => not sorting.is_before(order, first))
+      (at, children[at].page)
+    }
+    else => fail unexpected_page(id)
   }
+
+  remove_below(edit pages, below, sorting, order)
+  capacity = pages.capacity()
+  if pages.read(below, page => is_underfull(page, capacity)) {
+    return join_children(edit pages, id, max(at - 1, 0))
+  }
+
+  child = summarize(edit pages, below)
+  replace_children(edit pages, id, at, at + 1, [child])
 }
 
 fn width(page: Page) -> Int {
   match page {
-    :leaf(orders) => orders.size
+    :leaf(orders) => orders.size()
     :index(children) => children.size
     else => panic("only a tree's pages are measured")
   }
 }
 
 fn is_underfull(page: Page, capacity: Capacity) -> Bool {
-  width(page) <= (if page is :leaf(_) { capacity } else { fanout(capacity) }) / 4
+  width(page) <= (if page is :leaf(_) { least_room(capacity) } else { fanout(capacity) }) / 4
 }
 
 // Joins the child at `at` with the next, and splits them evenly again if that's too much for one.
@@ -199,20 +242,13 @@ fn join_children(edit pages: Pager, id: PageId, at: Int) {
 
   moved = pages.remove(upper)
   match edit pages.page_to_edit(lower) {
-    :leaf(orders) if moved is :leaf(more) => orders.extend(more)
+    :leaf(orders) if moved is :leaf(more) => orders = Rows.of(orders.list() + more.list())
     :index(children) if moved is :index(more) => children.extend(more)
     else => fail unexpected_page(upper)
   }
 
   parts = split_if_overfull(edit pages, lower)
   replace_children(edit pages, id, at, at + 2, parts)
-}
-
-// Returns the position and the page of the child where an order belongs, or none for a leaf.
-fn route(page: Page, sorting: Sorting, order: Order) -> (Int, PageId)? {
-  :index(children) = page else return none
-  at = children[1..].partition_point(child => not sorting.is_before(order, child.first))
-  (at, children[at].page)
 }
 
 fn Tree.set_top(edit self, edit pages: Pager, take parts: List<Child>) {
@@ -226,30 +262,50 @@ fn Tree.set_top(edit self, edit pages: Pager, take parts: List<Child>) {
 
 fn replace_children(edit pages: Pager, id: PageId, start: Int, end: Int, parts: [Child]) {
   if edit pages.page_to_edit(id) is :index(children) {
-    children.remove_range(start, end)
-    for at, part in parts { children.insert(start + at, part) }
+    if parts.size == end - start {
+      children[start..end].copy_from(parts)
+    } else {
+      children.replace_range(start, end, parts.list())
+    }
   } else {
     fail unexpected_page(id)
   }
 }
 
+// Returns what takes this page's place in its parent: itself, and any pages split off from it.
 fn split_if_overfull(edit pages: Pager, id: PageId) -> List<Child> {
   capacity = pages.capacity()
-  upper: Page? = match edit pages.page_to_edit(id) {
-    :leaf(orders) if orders.size > capacity => :leaf(orders.split_off(orders.size / 2))
-    :index(children) if children.size > fanout(capacity) =>
-      :index(children.split_off(children.size / 2))
-    else => none
+  split_off: List<Page> = match edit pages.page_to_edit(id) {
+    :leaf(orders) if not orders.fits(capacity) => {
+      var pieces = halve_until_fit(orders.list(), capacity)
+      orders = pieces.remove(0)
+      pieces.map(piece => Page.leaf(piece))
+    }
+    :index(children) if children.size > fanout(capacity) => [
+      :index(children.split_off(children.size / 2)),
+    ]
+    else => []
   }
 
-  lower = summarize(edit pages, id)
-  added = pages.add(upper else return [lower])
-  [lower, summarize(edit pages, added)]
+  var ids: List<PageId> = [id]
+  for page in take split_off { ids.push(pages.add(page)) }
+  ids.map(part => summarize(edit pages, part))
+}
+
+// One order that's far from the rest widens them all, so halving once may not be enough.
+fn halve_until_fit(orders: [Order], capacity: Capacity) -> List<Rows> {
+  if orders.size <= room_for(orders, capacity) { return [Rows.of(orders)] }
+  middle = orders.size / 2
+  halve_until_fit(orders[..middle], capacity) + halve_until_fit(orders[middle..], capacity)
 }
 
 fn summarize(edit pages: Pager, id: PageId) -> Child {
   pages.read(id, page => match page {
-    :leaf(orders) if orders.size > 0 => Child { first: orders[0], size: orders.size, page: id }
+    :leaf(orders) if orders.size() > 0 => Child {
+      first: orders.get(0),
+      size: orders.size(),
+      page: id,
+    }
     :index(children) if children.size > 0 => Child {
       first: children[0].first,
       size: children.sum(child => child.size),
@@ -281,7 +337,7 @@ fn check_below(edit pages: Pager, subtree: Child, edit found: List<Order>) -> In
 
   match pages.read(subtree.page, page => copy page) {
     :leaf(orders) => {
-      found.extend(orders)
+      found.append(orders.list())
       0
     }
     :index(children) if children.size >= 2 => {

@@ -21,8 +21,8 @@ test "a tree counts and finds what a sorted list does" (seed: u32, count: u8) {
   for day in -1..22 {
     expect tree.count_before(edit pages, order => order.day < day)
       == model.count(order => order.day < day)
-    expect tree.first_after(edit pages, order => order.day < day)
-      == model.first_where(order => order.day >= day)
+    expect tree.last_where(edit pages, order => order.day < day)
+      == model.last_where(order => order.day < day)
   }
 
   start = rng.below(model.size + 1)
@@ -49,7 +49,7 @@ test "a tree can be built a leaf at a time, and then edited" (sizes: List<Capaci
   var pages = small_pager(), tree = Tree { sorting: :by_id }, model = List<Order>()
   for size in sizes {
     orders = List.filled_by(size % 4 + 1, n => Order { id: model.size + n, price: 0, day: 0 })
-    tree.append(edit pages, orders)
+    tree.append(edit pages, Rows.of(orders))
     model.extend(orders)
   }
 

@@ -1,8 +1,8 @@
 import bytes
 import random
 import ./block { Run }
-import ./layout { Capacity, Header, header_page }
 import ./orders { Order, Range, Rectangle }
+import ./page_format { Capacity, Header, header_page }
 import ./pager { CacheSize, Pager }
 import ./storage { Access, Storage }
 

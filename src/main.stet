@@ -3,8 +3,8 @@ import cli
 import io
 import time { Date }
 import ./block { Damaged }
-import ./layout { Capacity, max_capacity }
 import ./orders { Order }
+import ./page_format { Capacity, max_capacity }
 import ./pager { CacheSize }
 import ./requests { Request, parse_order, rectangle }
 import ./session

@@ -138,7 +138,8 @@ fn with_rebuild(scene: fn()) {
     write_file("orders", order_lines(32))
     _ = ask("db create orders --page-orders 4")
     for id in [1, 5, 9, 13, 2, 6, 10, 14, 3, 11, 7] { _ = ask("db remove {id}") }
-    expect ask("db status") == "orders=21 rebuild=building branch=21 behind=0"
+    expect ask("db status") == "orders=21 rebuild=copying branch=21 behind=0"
+    expect ask("db rebuild 10") == "orders=21 rebuild=building branch=21 behind=0"
     scene()
   })
 }

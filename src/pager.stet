@@ -7,7 +7,7 @@ import bytes
 import io
 import lru
 import ./block { Damaged, PageId, Run, unexpected_page }
-import ./layout { Capacity, Header, Page, header_page }
+import ./page_format { Capacity, Header, Page, header_page }
 import ./storage { Storage }
 
 pub type CacheSize = Int where it >= 1
@@ -29,12 +29,15 @@ pub fn open(take storage: Storage, cache_size: CacheSize) -> Pager {
 pub fn Pager.capacity(self) -> Capacity { @header.capacity }
 
 pub fn Pager.read<T: Owned, E>(edit self, id: PageId, look: fn(Page) -> T fails E) -> T {
-  at = @find_in_cache(id)
+  at = @load(id)
   look(@cache.value(at))
 }
 
+// A frame is only good until the pager is next edited.
+pub fn Pager.page(self, frame: Int) -> read Page { @cache.value(frame) }
+
 pub fn Pager.page_to_edit(edit self, id: PageId) -> edit Page fails Damaged | io.Error {
-  at = @find_in_cache(id)
+  at = @load(id)
   _ = @changed.add(id)
   @cache.value(at)
 }
@@ -71,8 +74,8 @@ fn Pager.allocate(edit self) -> PageId {
   @header.page_count - 1
 }
 
-// Loads the page if it isn't cached.
-fn Pager.find_in_cache(edit self, id: PageId) -> Int {
+// Returns the page's frame in the cache, after reading it in if it has none.
+pub fn Pager.load(edit self, id: PageId) -> Int {
   @visits += 1
   if @cache.find_index(id) is some(at) { return at }
 

@@ -1,13 +1,14 @@
 import system { FakeDisk }
 import ./helpers { open_storage, small_pager }
-import ./layout { Child }
 import ./orders { Order }
+import ./page_format { Child }
+import ./rows { Rows }
 
 with Fs, Disk, FileInfo, FileControl = FakeDisk.new()
 
 fn new_pager(cache_size: CacheSize) -> Pager { small_pager(4, cache_size) }
 
-fn leaf(id: Int) -> Page { :leaf([Order { id, price: 0, day: 0 }]) }
+fn leaf(id: Int) -> Page { :leaf(Rows.of([Order { id, price: 0, day: 0 }])) }
 
 // Adds an index page with three leaves.
 fn Pager.add_tree(edit self) -> PageId {

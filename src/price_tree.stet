@@ -3,9 +3,10 @@
 import ./balance
 import ./block { Damaged, PageId, unexpected_page }
 import ./counted_tree { Tree }
-import ./layout { Capacity }
 import ./orders { Edit, Order, Range, Rectangle, Sorting, everything }
+import ./page_format { Capacity }
 import ./pager { Pager }
+import ./rows { Rows }
 
 // A node with a fork is a branch. One without is a bucket, whose orders fit in a single page.
 pub data Node {
@@ -56,7 +57,7 @@ fn Node.write_fork(edit self, edit pages: Pager, id: PageId, fork: Fork) {
 pub fn bucket_of(edit pages: Pager, orders: [Order]) -> Node {
   var bucket = Node {}
   if not orders.is_empty() {
-    bucket.dates.append(edit pages, orders.sorted_by(order => Sorting.by_date.key(order)))
+    bucket.dates.append(edit pages, Rows.of(orders.sorted_by(order => Sorting.by_date.key(order))))
   }
 
   bucket

@@ -9,6 +9,7 @@ import ./counted_tree { Tree }
 import ./orders { Edit, Order, Sorting }
 import ./pager { Pager }
 import ./price_tree { Node, is_after, read_fork }
+import ./rows { Rows }
 
 pub type Phase =
   | copying(Tree)      // the old branch's orders are being copied out, from the cheapest up
@@ -67,7 +68,7 @@ pub fn Rebuild.step(edit self, edit pages: Pager) -> Node? {
       if next.is_empty() {
         @phase = :building(Builder(copied))
       } else {
-        copied.append(edit pages, next)
+        copied.append(edit pages, Rows.of(next))
       }
     }
     :building(builder) => if builder.step(edit pages) is some(built) {

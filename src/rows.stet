@@ -1,7 +1,7 @@
 // The orders in one page, packed a column at a time. The closer their numbers are, the more fit.
 import ./column { Column, search, width_for }
-import ./layout { Capacity, max_packed_bytes }
 import ./orders { Order, Sorting }
+import ./page_format { Capacity, max_packed_bytes }
 
 pub data Rows { ids: Column, prices: Column, days: Column }
 

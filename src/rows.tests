@@ -1,6 +1,6 @@
 import random
 import ./helpers { random_order, random_orders }
-import ./layout { max_capacity }
+import ./page_format { max_capacity }
 
 test "rows give back their orders, and as many fit as there was said to be room for" (
   orders: List<Order>,

@@ -6,8 +6,8 @@ import ./block { Damaged, PageId, unexpected_page }
 import ./bulk
 import ./counted_tree { Tree }
 import ./journal { Journal }
-import ./layout { Capacity, catalog_page }
 import ./orders { Edit, Order, Rectangle, Sorting }
+import ./page_format { Capacity, catalog_page, least_room }
 import ./pager { CacheSize, Pager }
 import ./price_tree { Node, read_fork }
 import ./rebuild { Rebuild }
@@ -17,12 +17,12 @@ import ./storage { Found, Storage }
 // How many orders a full scan reads at a time.
 const scan_batch = 4096
 
-// During a rebuild, each edit is followed by steps of it, until they have visited this many times
-// as many pages as the edit did. So the deeper a tree has grown, the faster it's mended.
-const rebuild_share = 3
-
 // An edit can put a rebuild one step behind, so it takes two to be sure of catching up.
 const min_steps_per_edit = 2
+
+// An edit takes this many more for each level by which its path is longer than an even tree's. So
+// the deeper a tree has grown, the faster it's mended.
+const steps_per_extra_level = 4
 
 // A checkpoint is due once the log is this long, or would take this many steps to replay.
 const max_log_bytes = 32 << 20
@@ -110,7 +110,7 @@ fn read_catalog(edit pages: Pager) -> Catalog {
 pub fn Store.size(self) -> Size { @catalog.ids.size() }
 
 pub fn Store.get(edit self, id: Int) -> Order? {
-  order = try @catalog.ids.first_after(edit @pages, other => other.id < id)
+  order = try @catalog.ids.last_where(edit @pages, other => other.id <= id)
   if order.id == id { order } else { none }
 }
 
@@ -154,7 +154,6 @@ pub fn Store.remove(edit self, id: Int) -> Bool {
 
 fn Store.apply(edit self, change: Edit) {
   @steps_since_checkpoint += 1
-  visits_before = @pages.visits
   @catalog.ids.apply(edit @pages, change)
   path = @catalog.root.apply(edit @pages, change)
   if edit @catalog.rebuild is some(rebuild) and path.has(rebuild.target) {
@@ -163,11 +162,9 @@ fn Store.apply(edit self, change: Edit) {
 
   @choose_rebuild()
 
-  paid_at = @pages.visits + rebuild_share * (@pages.visits - visits_before)
-  var steps = 0
-  while @is_rebuilding() and (steps < min_steps_per_edit or @pages.visits < paid_at) {
-    @step_rebuild()
-    steps += 1
+  if @is_rebuilding() {
+    even_depth = u64(@size() / least_room(@pages.capacity())).bit_width()
+    _ = @take_steps(min_steps_per_edit + steps_per_extra_level * max(path.size - even_depth, 0))
   }
 }
 
@@ -210,13 +207,19 @@ fn Store.step_rebuild(edit self) {
 pub fn Store.advance_rebuild(edit self, max_steps: Int) {
   claim Journal.log never called, Journal.seal never called
 
+  steps = @take_steps(max_steps)
+  if steps > 0 { @uncommitted.push(:rebuild(steps)) }
+}
+
+// Returns how many it took.
+fn Store.take_steps(edit self, max_steps: Int) -> Size {
   var steps: Size = 0
   while steps < max_steps and @is_rebuilding() {
     @step_rebuild()
     steps += 1
   }
 
-  if steps > 0 { @uncommitted.push(:rebuild(steps)) }
+  steps
 }
 
 pub fn Store.commit(edit self) {

@@ -3,8 +3,8 @@ import random
 import system { FakeDisk }
 import ./builder { Builder, Task }
 import ./helpers { full_scan, random_order, random_rectangle }
-import ./layout { Child, Page }
 import ./orders { Range }
+import ./page_format { Child, Page }
 
 with Fs, Disk, FileInfo, FileControl = FakeDisk.new()
 

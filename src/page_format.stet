@@ -3,6 +3,7 @@ import bytes { Bytes }
 import ./block { PageId }
 import ./orders { Order }
 import ./price_tree { Fork }
+import ./rows { Rows }
 import ./store { Catalog }
 
 pub const header_page = 0
@@ -15,8 +16,11 @@ pub type Capacity = Int where 4 <= it <= max_capacity
 // How much of a page its packed numbers may take. The rest is for what describes them.
 pub const max_packed_bytes = 3800
 
+// How many orders a page holds even if every number is extreme.
+pub fn least_room(capacity: Capacity) -> Capacity { min(capacity, 180) }
+
 // How many children an index page may have. Each takes twice the room of an order.
-pub fn fanout(capacity: Capacity) -> Int { max(4, capacity / 2) }
+pub fn fanout(capacity: Capacity) -> Int { max(4, least_room(capacity) / 2) }
 
 pub data Header {
   capacity: Capacity,
@@ -28,7 +32,7 @@ pub data Header {
 
 pub type Page =
   | spare(List<PageId>)  // the overflow from the header's list
-  | leaf(List<Order>)    // the bottom of a counted tree, in that tree's sorting
+  | leaf(Rows)           // the bottom of a counted tree, in that tree's sorting
   | index(List<Child>)   // the levels above it
   | fork(Fork)           // the two sides of a branch of the price tree
   | catalog(Catalog)     // page 1, from which all that's in use can be reached
