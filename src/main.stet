@@ -4,7 +4,7 @@ import io
 import time { Date }
 import ./block { Damaged }
 import ./orders { Order }
-import ./page_format { Capacity, max_capacity }
+import ./page_format { widest_orders_per_page }
 import ./pager { CacheSize }
 import ./requests { Request, parse_order, rectangle }
 import ./session
@@ -31,9 +31,12 @@ type Command =
   | session                                              // answer requests from standard input
 
 data Create {
-  file: cli.FileOrDash?,                 // its first orders, with a line of ID PRICE DATE for each
-  page_orders: Capacity = max_capacity,  // how many orders a page holds; few make deep trees
+  file: cli.FileOrDash?,  // its first orders, with a line of ID PRICE DATE for each
+  // how many orders a page holds; few make deep trees
+  page_orders: PageOrders = widest_orders_per_page,
 }
+
+type PageOrders = Int where 4 <= it <= widest_orders_per_page
 
 Options is cli.Cli { folder as "STORE", command as "COMMAND" }
 Create is cli.Cli { file as "FILE" }

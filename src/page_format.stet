@@ -1,6 +1,7 @@
 // Everything that's saved in pages. Page 0 holds the Header, and each other one holds a Page.
 import bytes { Bytes }
 import ./block { PageId }
+import ./date_tree { Dates }
 import ./orders { Order }
 import ./price_tree { Fork }
 import ./rows { Rows }
@@ -9,15 +10,17 @@ import ./store { Catalog }
 pub const header_page = 0
 pub const catalog_page = 1
 
-// How many orders a page may hold. The most is what fits in a block if every number is extreme.
-pub const max_capacity = 180
+// How many orders, or days, a page may hold. It holds fewer if they take too many bytes.
+pub const max_capacity = 2048
 pub type Capacity = Int where 4 <= it <= max_capacity
 
 // How much of a page its packed numbers may take. The rest is for what describes them.
 pub const max_packed_bytes = 3800
 
-// How many orders a page holds even if every number is extreme.
-pub fn least_room(capacity: Capacity) -> Capacity { min(capacity, 180) }
+// How many orders fit in a page even if every number is extreme.
+pub const widest_orders_per_page = 180
+
+pub fn least_room(capacity: Capacity) -> Capacity { min(capacity, widest_orders_per_page) }
 
 // How many children an index page may have. Each takes twice the room of an order.
 pub fn fanout(capacity: Capacity) -> Int { max(4, least_room(capacity) / 2) }
@@ -34,6 +37,7 @@ pub type Page =
   | spare(List<PageId>)  // the overflow from the header's list
   | leaf(Rows)           // the bottom of a counted tree, in that tree's sorting
   | index(List<Child>)   // the levels above it
+  | dates(Dates)         // part of a date tree
   | fork(Fork)           // the two sides of a branch of the price tree
   | catalog(Catalog)     // page 1, from which all that's in use can be reached
 
@@ -43,12 +47,20 @@ pub Page is Bytes
 // What an index page knows of a subtree: its first order, and how many it holds.
 pub data Child { first: Order, size: Size, page: PageId }
 
+pub fn Page.date_node(self) -> edit Dates? {
+  match edit self {
+    :dates(dates) => dates
+    else => none
+  }
+}
+
 // The pages that this one owns.
 pub fn Page.links(self) -> List<PageId> {
   match self {
     :spare(pages) => copy pages
     :leaf(_) => []
     :index(children) => children.map(child => child.page)
+    :dates(dates) => dates.links()
     :fork(fork) => fork.cheap.links() + fork.dear.links()
     :catalog(catalog) => catalog.links()
   }

@@ -7,7 +7,7 @@ import bytes
 import io
 import lru
 import ./block { Damaged, PageId, Run, unexpected_page }
-import ./page_format { Capacity, Header, Page, header_page }
+import ./page_format { Capacity, Header, Page, header_page, least_room }
 import ./storage { Storage }
 
 pub type CacheSize = Int where it >= 1
@@ -126,9 +126,10 @@ pub fn Pager.checkpoint(edit self) {
 // add as many ids as a pass moves. But those stay on top, so each pass digs a level deeper, and
 // soon reaches a page that has no links.
 fn Pager.shorten_spare_list(edit self) {
-  while @header.spare.size > @capacity() {
+  room = least_room(@capacity())
+  while @header.spare.size > room {
     id = @allocate()
-    newer = @header.spare.split_off(@capacity())
+    newer = @header.spare.split_off(room)
     oldest = replace(edit @header.spare, [id] + newer)
     @set(id, :spare(oldest))
   }

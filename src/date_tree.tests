@@ -1,0 +1,68 @@
+import random
+import system { FakeDisk }
+import ./helpers { small_pager }
+import ./orders { Order }
+import ./page_format { max_capacity }
+import ./tally { count_days }
+
+with Fs, Disk, FileInfo, FileControl = FakeDisk.new()
+
+fn tree_of(edit pages: Pager, counts: [DayCount]) -> PageId {
+  root = Dates.of(counts, pages.capacity(), page => pages.add(page))
+  pages.add(:dates(root))
+}
+
+fn dated_orders(edit rng: random.Rng, count: Size, spread: Int) -> List<Order> {
+  List.filled_by(count, id => Order { id, price: 0, day: rng.below(spread) })
+}
+
+// Builds a tree from half of the orders, adds the rest, and removes some.
+fn expect_tree_to_count(edit pages: Pager, edit rng: random.Rng, count: Size, spread: Int) {
+  var orders = dated_orders(edit rng, count, spread)
+  root = tree_of(edit pages, count_days(orders[..count / 2]))
+  for order in orders[count / 2..] { add(edit pages, root, order.day, 1) }
+  for order in orders.split_off(rng.below(count + 1)) { add(edit pages, root, order.day, -1) }
+
+  expect check(edit pages, root) == count_days(orders)
+  _ = pages.check_ownership([root])
+  for _ in 0..30 {
+    day = rng.below(spread + 2) - 1
+    expect count_through(edit pages, root, day) == orders.count(order => order.day <= day)
+  }
+}
+
+test "a tree counts what a scan does" (seed: u32, count: u8) {
+  var pages = small_pager(), rng = random.new(seed)
+  expect_tree_to_count(edit pages, edit rng, count, each(20, 1000))
+}
+
+test "full-sized pages split when their days take too many bytes" {
+  var pages = small_pager(max_capacity, cache_size: 1), rng = random.new(1)
+  expect_tree_to_count(edit pages, edit rng, 3000, each(1500, 2_000_000))
+  pages.checkpoint()
+}
+
+test "a tree can be copied a leaf at a time" (seed: u32, count: u8) {
+  var pages = small_pager(), rng = random.new(seed), next_day = 0
+  counts = count_days(dated_orders(edit rng, count, 300))
+  original = tree_of(edit pages, counts)
+  copied = tree_of(edit pages, [])
+  loop {
+    next = counts_from(edit pages, original, next_day)
+    append(edit pages, copied, next)
+    next_day = (next.last()?.day else break) + 1
+  }
+
+  expect check(edit pages, copied) == counts
+  _ = pages.check_ownership([original, copied])
+}
+
+test "a check finds a wrong count, and a wrong first day" {
+  var pages = small_pager(), rng = random.new(1)
+  root = tree_of(edit pages, count_days(dated_orders(edit rng, 30, 20)))
+  :index(parts) = read(edit pages, root) else panic("the tree has several leaves")
+  var wrong = copy parts
+  if each(true, false) { wrong[0].size += 1 } else { wrong[1].first += 1 }
+  put_back(edit pages, root, :index(wrong))
+  expect check(edit pages, root) fails Damaged { .. }
+}

@@ -1,0 +1,120 @@
+// How many orders there are on each of some days, kept so that a count up to any day is one lookup.
+import ./column { Column, search }
+import ./orders { Day, Order }
+import ./page_format { Capacity, max_packed_bytes }
+
+// A list of these is always sorted by day, and has no day twice.
+pub data DayCount { day: Day, count: Int }
+
+pub fn count_days(orders: [Order]) -> List<DayCount> {
+  var first: Int = orders.first()?.day else return []
+  var last = first
+  for order in orders {
+    (first, last) = (min(first, order.day), max(last, order.day))
+  }
+
+  if last - first > 16 * orders.size {
+    days = orders.map(order => order.day).sorted()
+    return days.chunks_by(day => day).map(same => DayCount { day: same[0], count: same.size })
+  }
+
+  var counts = List.filled(last - first + 1, 0), found = List<DayCount>()
+  for order in orders { counts[order.day - first] += 1 }
+  for at, count in counts {
+    if count > 0 { found.push(DayCount { day: first + at, count }) }
+  }
+
+  found
+}
+
+pub fn merge(a: [DayCount], b: [DayCount]) -> List<DayCount> {
+  var merged = List<DayCount>(), in_a: Size = 0, in_b: Size = 0
+  merged.reserve(max(a.size, b.size))
+  while in_a < a.size and in_b < b.size {
+    if a[in_a].day < b[in_b].day {
+      merged.push(a[in_a])
+      in_a += 1
+    } else if b[in_b].day < a[in_a].day {
+      merged.push(b[in_b])
+      in_b += 1
+    } else {
+      merged.push(DayCount { day: a[in_a].day, count: a[in_a].count + b[in_b].count })
+      in_a += 1
+      in_b += 1
+    }
+  }
+
+  merged.extend(a[in_a..])
+  merged.extend(b[in_b..])
+  merged
+}
+
+// Both columns are sorted. A day keeps its entry even once its orders have all been removed.
+pub data Tally {
+  // Each entry's day, less its position. That's the same all through a run of days with no gap, so
+  // it takes little or no room.
+  shifted_days: Column,
+
+  totals: Column,  // how many orders there are up to each entry's day, and on it
+}
+
+pub fn Tally.of(counts: [DayCount]) -> Tally {
+  var total = 0
+  totals = counts.map(entry => {
+    total += entry.count
+    total
+  })
+
+  Tally {
+    shifted_days: Column.of(counts.size, is_aligned: true, at => counts[at].day - at),
+    totals: Column.of(totals.size, is_aligned: true, at => totals[at]),
+  }
+}
+
+pub fn Tally.size(self) -> Size { @totals.size }
+
+pub fn Tally.fits(self, capacity: Capacity) -> Bool {
+  @size() <= capacity and @size() * (@shifted_days.width + @totals.width) <= max_packed_bytes
+}
+
+pub inline fn Tally.day(self, at: Int) -> Int { @shifted_days.get(at) + at }
+
+inline fn Tally.total_before(self, at: Int) -> Int {
+  if at == 0 { 0 } else { @totals.get(at - 1) }
+}
+
+pub fn Tally.total(self) -> Int { @total_before(@size()) }
+
+pub fn Tally.counts(self) -> List<DayCount> {
+  List.filled_by(@size(), at => DayCount {
+    day: @day(at),
+    count: @totals.get(at) - @total_before(at),
+  })
+}
+
+// How many entries are for this day or an earlier one.
+inline fn Tally.entries_through(self, day: Int) -> Int {
+  if @size() == 0 { return 0 }
+  (first, last) = (@day(0), @day(@size() - 1))
+  if day < first { return 0 }
+  if day >= last { return @size() }
+
+  // A day has one entry at most, so the fewer days are missing, the less there is to search.
+  search(max(@size() - (last - day), 1), min(day - first + 1, @size()), at => @day(at) <= day)
+}
+
+pub fn Tally.count_through(self, day: Int) -> Int { @total_before(@entries_through(day)) }
+
+// This may leave more than fits in a page.
+pub fn Tally.add(edit self, day: Day, change: Int) {
+  var at = @entries_through(day)
+  if at > 0 and @day(at - 1) == day {
+    at -= 1
+  } else {
+    @shifted_days.add_from(at, -1)
+    @shifted_days.insert(at, day - at)
+    @totals.insert(at, @total_before(at))
+  }
+
+  @totals.add_from(at, change)
+}
