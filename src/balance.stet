@@ -5,7 +5,7 @@ import ./page_format { Capacity }
 pub fn fill(capacity: Capacity) -> Int { capacity - capacity / 8 }
 
 // A branch is due for a rebuild if one side has more than three quarters of its orders, or if they
-// would all fit in half a page.
+// would all fit in half a page that holds `capacity` of them.
 pub fn is_due(cheap: Size, dear: Size, capacity: Capacity) -> Bool {
   claim result == (4 * max(cheap, dear) > 3 * (cheap + dear) or 2 * (cheap + dear) <= capacity)
 
@@ -13,12 +13,15 @@ pub fn is_due(cheap: Size, dear: Size, capacity: Capacity) -> Bool {
 }
 
 // Returns how many of a new node's orders go on its cheap side, or none if it should be a bucket.
-pub fn divide(weight: Size, capacity: Capacity) -> Size? {
+// `room` is how many orders like these fit in a page.
+pub fn divide(weight: Size, room: Capacity) -> Size? {
   // A rebuild never makes a bucket that's too large, or a branch that needs another rebuild.
-  claim if result is none { weight <= capacity }
+  claim if result is none { weight <= room }
   claim if result is some(cheap) {
-    0 < cheap < weight and not is_due(cheap, weight - cheap, capacity)
+    0 < cheap < weight and every least: Capacity {
+      if least <= room { not is_due(cheap, weight - cheap, least) }
+    }
   }
 
-  if weight <= fill(capacity) { none } else { weight / 2 }
+  if weight <= fill(room) { none } else { weight / 2 }
 }

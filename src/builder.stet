@@ -1,28 +1,32 @@
 // Builds a balanced price tree from orders that are sorted by price, about a page at each step.
 //
-// The work goes from the bottom up, and a branch's date tree is made by merging those of its sides.
+// The work goes from the bottom up. Each node that's built comes with a date tree of all its
+// orders. When two are joined, those are merged, and the cheap one's becomes the branch's own.
 // All the state is plain data, so it can be saved between steps.
 import ./balance
-import ./block { PageId }
+import ./block { Damaged, PageId, unexpected_page }
 import ./counted_tree { Tree }
-import ./orders { Order, Sorting }
+import ./date_tree
+import ./orders { Order }
 import ./pager { Pager }
-import ./price_tree { Fork, Node, bucket_of }
-import ./rows { Rows }
+import ./price_tree { Branch, Fork, Node }
+import ./tally { DayCount }
 
 // These numbers are positions in the source.
 pub type Task =
   | build(start: Size, weight: Size)  // make a node of these orders
   | join(pivot_at: Size)              // make a branch of the last two nodes that were built
 
+pub data Built { node: Node, dates: PageId }
+
+// The date tree of a join that's under way, which has all the days before `next_day`.
+pub data Merging { dates: PageId, next_day: Int }
+
 pub data Builder {
   source: Tree,
   tasks: List<Task>,  // the last is next
-  built: List<Node> = [],
-
-  // The date tree of the join that's under way, and how much of it came from the cheap side.
-  merged: Tree = Tree { sorting: :by_date },
-  from_cheap: Size = 0,
+  built: List<Built> = [],
+  merging: Merging? = none,
 }
 
 // The builder takes over the source, and frees it when it has finished.
@@ -33,75 +37,71 @@ pub fn Builder.new(source: Tree) -> Builder {
 }
 
 pub fn Builder.links(self) -> List<PageId> {
-  @source.links() + @merged.links() + @built.flat_map(node => node.links())
+  var found = @source.links() + @built.flat_map(part => part.node.links() + [part.dates])
+  if @merging is some(merging) { found.push(merging.dates) }
+  found
 }
 
 // Checks the trees that it holds, and returns the orders that it's building from.
 pub fn Builder.check(self, edit pages: Pager) -> List<Order> {
-  for node in @built { _ = node.check(edit pages) }
-  _ = @merged.check(edit pages)
+  for part in @built {
+    if tally.count_days(part.node.check(edit pages)) != date_tree.check(edit pages, part.dates) {
+      fail Damaged { problem: "the date tree at page {part.dates} doesn't count its node's orders" }
+    }
+  }
+
+  if @merging is some(merging) { _ = date_tree.check(edit pages, merging.dates) }
   @source.check(edit pages)
 }
 
 // Returns the new tree once it's complete. The builder is then used up.
 pub fn Builder.step(edit self, edit pages: Pager) -> Node? {
+  capacity = pages.capacity()
   match @tasks.pop() else panic("the builder hasn't finished") {
-    :build(start, weight) => if balance.divide(weight, pages.capacity()) is some(cheap) {
+    :build(start, weight) => if balance.divide(weight, capacity) is some(cheap) {
       middle = start + cheap
       @tasks.extend([Task.join(middle), :build(middle, weight - cheap), :build(start, cheap)])
     } else {
       orders = @source.slice(edit pages, start, start + weight)
-      @built.push(bucket_of(edit pages, orders))
+      (node, days) = Node.of_sorted(orders, capacity, page => pages.add(page))
+      @built.push(Built { node, dates: date_tree.create(edit pages, days) })
     }
     :join(pivot_at) => if not @join_some(edit pages, pivot_at) { @tasks.push(:join(pivot_at)) }
   }
 
   if not @tasks.is_empty() { return none }
   @source.clear(edit pages)
-  @built.pop()
+  root = @built.pop() else panic("one node is left")
+  pages.discard(root.dates)
+  root.node
 }
 
-// Adds a page to the new branch's date tree, and returns true if that completes the branch.
+// Merges a page of days, or completes the branch and returns true if there are no more.
 fn Builder.join_some(edit self, edit pages: Pager, pivot_at: Size) -> Bool {
   (cheap, dear) = (copy @built[@built.size - 2], copy @built[@built.size - 1])
-  fill = balance.fill(pages.capacity())
-  from_dear = @merged.size() - @from_cheap
-  next_cheap = cheap.dates.slice(edit pages, @from_cheap, @from_cheap + fill)
-  next_dear = dear.dates.slice(edit pages, from_dear, from_dear + fill)
-  (orders, cheap_count) = merge_earliest(next_cheap, next_dear, fill)
-  @merged.append(edit pages, Rows.of(orders))
-  @from_cheap += cheap_count
-  if @merged.size() < cheap.weight() + dear.weight() { return false }
+  merging = @merging.take()
+    else Merging { dates: date_tree.create(edit pages, []), next_day: Int.min_value() }
+  next_cheap = date_tree.counts_from(edit pages, cheap.dates, merging.next_day)
+  next_dear = date_tree.counts_from(edit pages, dear.dates, merging.next_day)
+  days = merge_earliest(next_cheap, next_dear)
+  if days.last() is some(last) {
+    date_tree.append(edit pages, merging.dates, days)
+    @merging = Merging { ..merging, next_day: last.day + 1 }
+    return false
+  }
 
   pivot = @source.slice(edit pages, pivot_at, pivot_at + 1)[0]
-  fork = pages.add(:fork(Fork { pivot, cheap, dear }))
+  :dates(dates) = take pages.remove(cheap.dates) else fail unexpected_page(cheap.dates)
+  pages.discard(dear.dates)
+  branch = Branch { fork: Fork { pivot, cheap: cheap.node, dear: dear.node }, dates }
+  node = Node.of_branch(branch, pages.capacity(), page => pages.add(page))
   @built.truncate(@built.size - 2)
-  @built.push(Node { dates: replace(edit @merged, Tree { sorting: :by_date }), fork })
-  @from_cheap = 0
+  @built.push(Built { node, dates: merging.dates })
   true
 }
 
-// Merges two lists that are sorted by date, and stops at `limit` orders. Also returns how many of
-// those came from `a`.
-fn merge_earliest(a: [Order], b: [Order], limit: Size) -> (List<Order>, Size) {
-  // It takes from the front of each list, and loses and repeats nothing.
-  claim result.0.size == min(limit, a.size + b.size)
-  claim result.1 <= a.size and 0 <= result.0.size - result.1 <= b.size
-  claim is_permutation(result.0, a[..result.1] + b[..result.0.size - result.1])
-
-  var merged = List<Order>(), in_a: Size = 0, in_b: Size = 0
-  while merged.size < min(limit, a.size + b.size) {
-    invariant in_a <= a.size and in_b <= b.size and merged.size == in_a + in_b <= limit
-    invariant is_permutation(merged, a[..in_a] + b[..in_b])
-
-    if in_b == b.size or (in_a < a.size and Sorting.by_date.is_before(a[in_a], b[in_b])) {
-      merged.push(a[in_a])
-      in_a += 1
-    } else {
-      merged.push(b[in_b])
-      in_b += 1
-    }
-  }
-
-  (merged, in_a)
+// Merges the next days of two trees, as far as both lists go. An empty one is at its tree's end.
+fn merge_earliest(a: [DayCount], b: [DayCount]) -> List<DayCount> {
+  end = min(a.last()?.day else return b.list(), b.last()?.day else return a.list())
+  tally.merge(a, b).into_filtered(entry => entry.day <= end)
 }

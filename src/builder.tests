@@ -2,12 +2,13 @@ import random
 import system { FakeDisk }
 import ./helpers { random_orders, small_pager }
 import ./price_tree { read_fork }
+import ./rows { Rows }
 
 with Fs, Disk, FileInfo, FileControl = FakeDisk.new()
 
 fn is_even(edit pages: Pager, node: Node) -> Bool {
-  fork = read_fork(edit pages, node.fork else return node.weight() <= pages.capacity())
-  (fork.cheap.weight() - fork.dear.weight()).abs() <= 1
+  fork = read_fork(edit pages, node.fork() else return node.weight <= pages.capacity())
+  (fork.cheap.weight - fork.dear.weight).abs() <= 1
     and is_even(edit pages, fork.cheap)
     and is_even(edit pages, fork.dear)
 }

@@ -5,8 +5,8 @@ import ./block { PageId, Run }
 import ./counted_tree { Tree }
 import ./orders { Order, Sorting }
 import ./page_format { Capacity, Child, Header, Page, catalog_page, fanout, header_page }
-import ./price_tree { Fork, Node }
-import ./rows { Rows }
+import ./price_tree { Node }
+import ./rows { Rows, room_for }
 import ./storage { Draft, Storage }
 import ./store { Catalog }
 
@@ -17,7 +17,7 @@ pub fn write_store(take draft: Draft, capacity: Capacity, take orders: List<Orde
   var writer = Writer { draft, capacity, page_count: catalog_page + 1 }
   ids = writer.add_tree(:by_id, orders)
   orders.sort_by_int(order => order.price)  // The sort is stable, so ties stay in order of id.
-  root = writer.add_node(edit orders)
+  (root, _) = Node.of_sorted(orders, capacity, page => writer.add(page))
   writer.finish(Catalog { ids, root })
 }
 
@@ -42,8 +42,14 @@ fn Writer.finish(take self, catalog: Catalog) -> Storage {
 }
 
 fn Writer.add_tree(edit self, sorting: Sorting, orders: [Order]) -> Tree {
-  leaves = orders.chunks(balance.fill(@capacity))
-    .map(leaf => Child { first: leaf[0], size: leaf.size, page: @add(:leaf(Rows.of(leaf))) })
+  var leaves = List<Child>(), rest = orders
+  while not rest.is_empty() {
+    room = room_for(rest.first_items(@capacity), @capacity)
+    leaf = rest.first_items(balance.fill(room))
+    leaves.push(Child { first: leaf[0], size: leaf.size, page: @add(:leaf(Rows.of(leaf))) })
+    rest = rest[leaf.size..]
+  }
+
   Tree { sorting, top: @add_index(leaves) }
 }
 
@@ -59,18 +65,4 @@ fn Writer.add_index(edit self, children: [Child]) -> Child? {
   })
 
   @add_index(parents)
-}
-
-// The orders come sorted by price, and are left sorted by date.
-fn Writer.add_node(edit self, edit orders: [Order]) -> Node {
-  var fork: PageId? = none
-  if balance.divide(orders.size, @capacity) is some(middle) {
-    pivot = orders[middle]
-    cheap = @add_node(edit orders[..middle])
-    dear = @add_node(edit orders[middle..])
-    fork = @add(:fork(Fork { pivot, cheap, dear }))
-  }
-
-  orders.sort_by_int(order => order.day)
-  Node { dates: @add_tree(:by_date, orders), fork }
 }

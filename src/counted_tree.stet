@@ -1,11 +1,11 @@
 // A B+ tree of orders in which each index entry knows how many orders are below it. So one descent
-// counts all the orders before some point, or finds the one at some position.
+// finds an order, or those at some position.
 import ./block { Damaged, PageId, unexpected_page }
 import ./column { search }
 import ./orders { Edit, Order, Sorting }
 import ./page_format { Capacity, Child, Page, fanout, least_room }
 import ./pager { Pager }
-import ./rows { Rows, room_for }
+import ./rows { Rows, missing_order, room_for }
 
 // An empty tree has no pages.
 pub data Tree { sorting: Sorting, top: Child? = none }
@@ -14,29 +14,6 @@ pub fn Tree.size(self) -> Size { @top?.size else 0 }
 
 pub fn Tree.links(self) -> List<PageId> {
   if @top is some(top) { [top.page] } else { [] }
-}
-
-// Counts the orders that pass a test, which all have to come before those that don't.
-pub fn Tree.count_before(self, edit pages: Pager, is_before: fn(Order) -> Bool) -> Int {
-  var count = 0, next = @top?.page
-  while next is some(id) {
-    next = pages.read(id, page => match page {
-      :leaf(orders) => {
-        count += search(0, orders.size(), at => is_before(orders.get(at)))
-        none
-      }
-      :index(children) => {
-        // Of the children that begin before the point, only the last can reach past it.
-        begun = children.partition_point(child => is_before(child.first))
-        if begun == 0 { return none }
-        count += children[..begun - 1].sum(child => child.size)
-        children[begun - 1].page
-      }
-      else => fail unexpected_page(id)
-    })
-  }
-
-  count
 }
 
 // Returns the orders from position `start` up to `end`, or up to the last if that comes first.
@@ -131,9 +108,7 @@ fn insert_below(edit pages: Pager, id: PageId, sorting: Sorting, order: Order) -
   capacity = pages.capacity()
   (at, below) = match edit pages.page_to_edit(id) {
     :leaf(orders) => {
-      at = orders.position(sorting, order)
-      if orders.has_at(at, order) { fail Damaged { problem: "order {order.id} is there twice" } }
-      orders.insert(at, order)
+      orders.apply(sorting, :insert(order))
       if orders.fits(capacity) { return none }
       return split_if_overfull(edit pages, id)
     }
@@ -192,18 +167,10 @@ pub fn Tree.clear(edit self, edit pages: Pager) {
   if @top.take() is some(top) { pages.discard(top.page) }
 }
 
-fn missing_order(order: Order) -> Damaged {
-  Damaged { problem: "order {order.id} is missing from a tree" }
-}
-
 // This may leave the page nearly or wholly empty, for its owner to deal with.
 fn remove_below(edit pages: Pager, id: PageId, sorting: Sorting, order: Order) {
   (at, below) = match edit pages.page_to_edit(id) {
-    :leaf(orders) => {
-      at = orders.position(sorting, order)
-      if not orders.has_at(at, order) { fail missing_order(order) }
-      return orders.remove(at)
-    }
+    :leaf(orders) => return orders.apply(sorting, :remove(order))
     :index(children) => {
       at = route(children, first => not sorting.is_before(order, first))
       (at, children[at].page)

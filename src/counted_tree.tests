@@ -10,7 +10,7 @@ fn tree_of(edit pages: Pager, sorting: Sorting, orders: [Order]) -> Tree {
   tree
 }
 
-test "a tree counts and finds what a sorted list does" (seed: u32, count: u8) {
+test "a tree finds what a sorted list does" (seed: u32, count: u8) {
   var pages = small_pager(), rng = random.new(seed)
   orders = random_orders(edit rng, count)
   tree = tree_of(edit pages, :by_date, orders)
@@ -19,8 +19,6 @@ test "a tree counts and finds what a sorted list does" (seed: u32, count: u8) {
   expect tree.check(edit pages) == model and tree.size() == model.size
   _ = pages.check_ownership(tree.links())
   for day in -1..22 {
-    expect tree.count_before(edit pages, order => order.day < day)
-      == model.count(order => order.day < day)
     expect tree.last_where(edit pages, order => order.day < day)
       == model.last_where(order => order.day < day)
   }

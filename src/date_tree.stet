@@ -95,6 +95,12 @@ fn halve_until_fit(counts: [DayCount], capacity: Capacity) -> List<Dates> {
 
 fn route(parts: [Part], day: Int) -> Int { search(1, parts.size, at => parts[at].first <= day) - 1 }
 
+// Makes a tree whose root has a page of its own.
+pub fn create(edit pages: Pager, counts: [DayCount]) -> PageId {
+  root = Dates.of(counts, pages.capacity(), page => pages.add(page))
+  pages.add(:dates(root))
+}
+
 // Counts the orders on this day and before it.
 pub fn count_through(edit pages: Pager, root: PageId, day: Int) -> Int {
   var count = 0, id = root

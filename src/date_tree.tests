@@ -7,11 +7,6 @@ import ./tally { count_days }
 
 with Fs, Disk, FileInfo, FileControl = FakeDisk.new()
 
-fn tree_of(edit pages: Pager, counts: [DayCount]) -> PageId {
-  root = Dates.of(counts, pages.capacity(), page => pages.add(page))
-  pages.add(:dates(root))
-}
-
 fn dated_orders(edit rng: random.Rng, count: Size, spread: Int) -> List<Order> {
   List.filled_by(count, id => Order { id, price: 0, day: rng.below(spread) })
 }
@@ -19,7 +14,7 @@ fn dated_orders(edit rng: random.Rng, count: Size, spread: Int) -> List<Order> {
 // Builds a tree from half of the orders, adds the rest, and removes some.
 fn expect_tree_to_count(edit pages: Pager, edit rng: random.Rng, count: Size, spread: Int) {
   var orders = dated_orders(edit rng, count, spread)
-  root = tree_of(edit pages, count_days(orders[..count / 2]))
+  root = create(edit pages, count_days(orders[..count / 2]))
   for order in orders[count / 2..] { add(edit pages, root, order.day, 1) }
   for order in orders.split_off(rng.below(count + 1)) { add(edit pages, root, order.day, -1) }
 
@@ -45,8 +40,8 @@ test "full-sized pages split when their days take too many bytes" {
 test "a tree can be copied a leaf at a time" (seed: u32, count: u8) {
   var pages = small_pager(), rng = random.new(seed), next_day = 0
   counts = count_days(dated_orders(edit rng, count, 300))
-  original = tree_of(edit pages, counts)
-  copied = tree_of(edit pages, [])
+  original = create(edit pages, counts)
+  copied = create(edit pages, [])
   loop {
     next = counts_from(edit pages, original, next_day)
     append(edit pages, copied, next)
@@ -59,7 +54,7 @@ test "a tree can be copied a leaf at a time" (seed: u32, count: u8) {
 
 test "a check finds a wrong count, and a wrong first day" {
   var pages = small_pager(), rng = random.new(1)
-  root = tree_of(edit pages, count_days(dated_orders(edit rng, 30, 20)))
+  root = create(edit pages, count_days(dated_orders(edit rng, 30, 20)))
   :index(parts) = read(edit pages, root) else panic("the tree has several leaves")
   var wrong = copy parts
   if each(true, false) { wrong[0].size += 1 } else { wrong[1].first += 1 }

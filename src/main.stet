@@ -4,7 +4,7 @@ import io
 import time { Date }
 import ./block { Damaged }
 import ./orders { Order }
-import ./page_format { widest_orders_per_page }
+import ./page_format { max_capacity, widest_orders_per_page }
 import ./pager { CacheSize }
 import ./requests { Request, parse_order, rectangle }
 import ./session
@@ -31,9 +31,9 @@ type Command =
   | session                                              // answer requests from standard input
 
 data Create {
-  file: cli.FileOrDash?,  // its first orders, with a line of ID PRICE DATE for each
+  file: cli.FileOrDash?,     // its first orders, with a line of ID PRICE DATE for each
   // how many orders a page holds; few make deep trees
-  page_orders: PageOrders = widest_orders_per_page,
+  page_orders: PageOrders?,  // the most orders in a page, if not all that fit; few make deep trees
 }
 
 type PageOrders = Int where 4 <= it <= widest_orders_per_page
@@ -48,7 +48,8 @@ fn run(folder: Path, cache_size: CacheSize, command: Command) {
   request: Request = match command {
     :create(create) => {
       first_orders = if create.file is some(file) { read_orders(file.path()) } else { [] }
-      return store.create(folder, create.page_orders, cache_size, first_orders).close()
+      return store.create(folder, create.page_orders else max_capacity, cache_size, first_orders)
+        .close()
     }
     :session => return run_session(folder, cache_size)
     :put(id, price, date) => :put(Order { id, price, day: date.day_number() })

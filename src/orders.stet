@@ -15,6 +15,11 @@ pub fn Edit.order(self) -> Order {
   }
 }
 
+// How many orders the edit adds.
+pub fn Edit.weight(self) -> Int {
+  if self is :insert(_) { 1 } else { -1 }
+}
+
 // Each sorting compares every field, so two different orders never tie.
 pub type Sorting = by_id | by_price | by_date
 
@@ -62,4 +67,20 @@ pub data Rectangle { prices: Range, days: Range }
 
 pub fn Rectangle.has(self, order: Order) -> Bool {
   @prices.has(order.price) and @days.has(order.day)
+}
+
+// `corner` has to count the orders up to a price and up to a day, with both included.
+pub fn Rectangle.count_by_corners<E>(self, corner: fn(Int, Int) -> Int fails E) -> Int {
+  if @prices.low > @prices.high or @days.low > @days.high { return 0 }
+
+  too_cheap = @prices.low.checked_sub(1)
+  too_early = @days.low.checked_sub(1)
+  var count = corner(@prices.high, @days.high)
+  if too_early is some(day) { count -= corner(@prices.high, day) }
+  if too_cheap is some(price) {
+    count -= corner(price, @days.high)
+    if too_early is some(day) { count += corner(price, day) }
+  }
+
+  count
 }

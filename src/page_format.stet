@@ -3,7 +3,7 @@ import bytes { Bytes }
 import ./block { PageId }
 import ./date_tree { Dates }
 import ./orders { Order }
-import ./price_tree { Fork }
+import ./price_tree { Branch }
 import ./rows { Rows }
 import ./store { Catalog }
 
@@ -35,10 +35,10 @@ pub data Header {
 
 pub type Page =
   | spare(List<PageId>)  // the overflow from the header's list
-  | leaf(Rows)           // the bottom of a counted tree, in that tree's sorting
+  | leaf(Rows)           // a bucket, or the bottom of a counted tree
   | index(List<Child>)   // the levels above it
   | dates(Dates)         // part of a date tree
-  | fork(Fork)           // the two sides of a branch of the price tree
+  | branch(Branch)       // a branch of the price tree, with the root of its date tree
   | catalog(Catalog)     // page 1, from which all that's in use can be reached
 
 pub Header is Bytes
@@ -50,6 +50,7 @@ pub data Child { first: Order, size: Size, page: PageId }
 pub fn Page.date_node(self) -> edit Dates? {
   match edit self {
     :dates(dates) => dates
+    :branch(branch) => branch.dates
     else => none
   }
 }
@@ -61,7 +62,7 @@ pub fn Page.links(self) -> List<PageId> {
     :leaf(_) => []
     :index(children) => children.map(child => child.page)
     :dates(dates) => dates.links()
-    :fork(fork) => fork.cheap.links() + fork.dear.links()
+    :branch(branch) => branch.fork.cheap.links() + branch.fork.dear.links() + branch.dates.links()
     :catalog(catalog) => catalog.links()
   }
 }

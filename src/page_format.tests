@@ -1,4 +1,8 @@
 import ./block
+import ./column { Column }
+import ./date_tree { Part }
+import ./price_tree { Fork, Node }
+import ./tally { Tally }
 
 const last_page = (1 << 48) - 1
 const widest_order = Order { id: Int.min_value(), price: Int.max_value(), day: 2_932_896 }
@@ -14,4 +18,23 @@ test "the fullest page of each kind fits in a block" {
   spare: List<PageId> = List.filled(least_room(max_capacity), last_page)
   header = Header { capacity: max_capacity, page_count: last_page, spare }
   expect fits(:spare(spare)) and bytes.encode(header).size <= block.max_payload
+}
+
+// Only its size when it's encoded matters.
+fn column_of(packed_bytes: Int) -> Column {
+  contents = List.filled(packed_bytes + 8, u8(255))
+  Column { base: Int.min_value(), width: 8, size: max_capacity, is_aligned: true, bytes: contents }
+}
+
+test "the most bytes that may be packed fit in a block, with all that describes them" {
+  third = column_of(max_packed_bytes.ceil_div(3))
+  expect fits(:leaf(Rows { ids: third, prices: third, days: third }))
+
+  node = Node { shape: :branch(last_page), weight: 1 << 56, heaviest_due: 1 << 56 }
+  fork = Fork { pivot: widest_order, cheap: node, dear: node }
+  half = column_of(max_packed_bytes / 2)
+  expect fits(:branch(Branch { fork, dates: :leaf(Tally { shifted_days: half, totals: half }) }))
+
+  part = Part { first: 2_932_896, size: 1 << 56, page: last_page }
+  expect fits(:branch(Branch { fork, dates: :index(List.filled(fanout(max_capacity), part)) }))
 }

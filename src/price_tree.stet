@@ -1,17 +1,24 @@
-// The range tree: a binary tree by price, in which every node owns a counted tree by date of all
-// the orders below it.
+// The range tree: a binary tree by price, in which every branch owns a counted tree by date.
+//
+// A count is put together from corners, which are the orders up to a price and up to a day. A
+// corner takes in all of a branch's cheap side or none of its dear side, so a date tree only has to
+// count the cheap side.
 import ./balance
 import ./block { Damaged, PageId, unexpected_page }
-import ./counted_tree { Tree }
-import ./orders { Edit, Order, Range, Rectangle, Sorting, everything }
-import ./page_format { Capacity }
+import ./column { search }
+import ./date_tree { Dates }
+import ./orders { Edit, Order, Rectangle, Sorting }
+import ./page_format { Capacity, Page, least_room }
 import ./pager { Pager }
-import ./rows { Rows }
+import ./rows { Rows, room_for }
+import ./tally { DayCount, count_days }
 
-// A node with a fork is a branch. One without is a bucket, whose orders fit in a single page.
+// A bucket's orders fit in a single page, where they're sorted by price.
+pub type Shape = empty | bucket(PageId) | branch(PageId)
+
 pub data Node {
-  dates: Tree = Tree { sorting: :by_date },
-  fork: PageId? = none,
+  shape: Shape = :empty,
+  weight: Size = 0,
 
   // The weight of the heaviest branch that's due for a rebuild, of this one and those below it.
   // It leads to the next one to rebuild, however long ago that became due.
@@ -22,97 +29,160 @@ pub data Node {
 // exist.
 pub data Fork { pivot: Order, cheap: Node, dear: Node }
 
-pub fn Node.weight(self) -> Size { @dates.size() }
+// A branch's page also holds the root of its date tree.
+pub data Branch { fork: Fork, dates: Dates }
+
+pub fn Node.fork(self) -> PageId? {
+  if @shape is :branch(id) { id } else { none }
+}
 
 pub fn Node.links(self) -> List<PageId> {
-  if @fork is some(id) { @dates.links() + [id] } else { @dates.links() }
+  match @shape {
+    :empty => []
+    :bucket(id) | :branch(id) => [id]
+  }
 }
 
 pub fn read_fork(edit pages: Pager, id: PageId) -> Fork {
   pages.read(id, page => {
-    :fork(fork) = page else fail unexpected_page(id)
-    fork
+    :branch(branch) = page else fail unexpected_page(id)
+    branch.fork
   })
 }
 
+fn read_bucket<T: Owned>(edit pages: Pager, id: PageId, look: fn(Rows) -> T) -> T {
+  pages.read(id, page => {
+    :leaf(orders) = page else fail unexpected_page(id)
+    look(orders)
+  })
+}
+
+fn Fork.is_cheap(self, order: Order) -> Bool { Sorting.by_price.is_before(order, @pivot) }
+
 fn Fork.side_for(self, order: Order) -> edit Node {
-  if Sorting.by_price.is_before(order, @pivot) { @cheap } else { @dear }
+  if @is_cheap(order) { @cheap } else { @dear }
+}
+
+// Says whether all of the cheap side costs at most `price`. If not, none of the dear side does.
+fn Fork.is_cheap_side_within(self, price: Int) -> Bool {
+  claim every order: Order {
+    if result and @is_cheap(order) { order.price <= price }
+      and if not result and not @is_cheap(order) { order.price > price }
+  }
+
+  @pivot.price <= price
 }
 
 fn Fork.is_due(self, capacity: Capacity) -> Bool {
-  balance.is_due(@cheap.weight(), @dear.weight(), capacity)
+  balance.is_due(@cheap.weight, @dear.weight, least_room(capacity))
 }
 
 fn Fork.heaviest_due(self, capacity: Capacity) -> Size? {
-  if @is_due(capacity) { return @cheap.weight() + @dear.weight() }
+  if @is_due(capacity) { return @cheap.weight + @dear.weight }
   cheap = @cheap.heaviest_due else return @dear.heaviest_due
   max(cheap, @dear.heaviest_due else cheap)
 }
 
 fn Node.write_fork(edit self, edit pages: Pager, id: PageId, fork: Fork) {
-  pages.set(id, :fork(fork))
   @heaviest_due = fork.heaviest_due(pages.capacity())
+  if edit pages.page_to_edit(id) is :branch(branch) {
+    branch.fork = fork
+  } else {
+    fail unexpected_page(id)
+  }
 }
 
-pub fn bucket_of(edit pages: Pager, orders: [Order]) -> Node {
-  var bucket = Node {}
-  if not orders.is_empty() {
-    bucket.dates.append(edit pages, Rows.of(orders.sorted_by(order => Sorting.by_date.key(order))))
+// Makes an even tree of orders that are sorted by price, and also counts their days.
+pub fn Node.of_sorted<E>(
+  orders: [Order],
+  capacity: Capacity,
+  add: fn(take Page) -> PageId fails E,
+) -> (Node, List<DayCount>) {
+  if orders.is_empty() { return (Node {}, []) }
+
+  room = if orders.size > capacity { capacity } else { room_for(orders, capacity) }
+  middle = balance.divide(orders.size, room) else {
+    bucket = Node { shape: :bucket(add(:leaf(Rows.of(orders)))), weight: orders.size }
+    return (bucket, count_days(orders))
   }
 
-  bucket
+  (cheap, cheap_days) = Node.of_sorted(orders[..middle], capacity, add)
+  (dear, dear_days) = Node.of_sorted(orders[middle..], capacity, add)
+  dates = Dates.of(cheap_days, capacity, add)
+  branch = Branch { fork: Fork { pivot: orders[middle], cheap, dear }, dates }
+  (Node.of_branch(branch, capacity, add), tally.merge(cheap_days, dear_days))
 }
 
-fn Node.orders_by_price(self, edit pages: Pager) -> List<Order> {
-  @dates.slice(edit pages, 0, @weight()).sorted_by(order => Sorting.by_price.key(order))
+pub fn Node.of_branch<E>(
+  take branch: Branch,
+  capacity: Capacity,
+  add: fn(take Page) -> PageId fails E,
+) -> Node {
+  weight = branch.fork.cheap.weight + branch.fork.dear.weight
+  heaviest_due = branch.fork.heaviest_due(capacity)
+  Node { shape: :branch(add(:branch(branch))), weight, heaviest_due }
 }
 
 pub fn Node.count(self, edit pages: Pager, area: Rectangle) -> Int {
-  if area.prices.low > area.prices.high or area.days.low > area.days.high { return 0 }
-  @count_within(edit pages, everything, area)
+  area.count_by_corners((price, day) => @count_corner(edit pages, price, day))
 }
 
-// `prices` covers all of this node's orders. Only the nodes that an end of the rectangle's price
-// range cuts are entered, so this follows two paths, and scans at most two buckets.
-fn Node.count_within(self, edit pages: Pager, prices: Range, area: Rectangle) -> Int {
-  match prices.overlap(area.prices) {
-    :outside => 0
-    :inside => {
-      too_early = @dates.count_before(edit pages, order => order.day < area.days.low)
-      @dates.count_before(edit pages, order => order.day <= area.days.high) - too_early
+// Counts the orders up to a price and up to a day. This follows one path, and scans one bucket.
+pub fn Node.count_corner(self, edit pages: Pager, price: Int, day: Int) -> Int {
+  var count = 0, shape = @shape
+  while shape is :branch(id) {
+    frame = pages.load(id)
+    :branch(branch) = pages.page(frame) else fail unexpected_page(id)
+    if not branch.fork.is_cheap_side_within(price) {
+      shape = branch.fork.cheap.shape
+      continue
     }
-    :partly if @fork is some(id) => {
-      // Orders with the pivot's own price can be on either side.
-      fork = read_fork(edit pages, id)
-      cheap = fork.cheap.count_within(edit pages, Range { ..prices, high: fork.pivot.price }, area)
-      cheap + fork.dear.count_within(edit pages, Range { ..prices, low: fork.pivot.price }, area)
+
+    shape = branch.fork.dear.shape
+    count += if branch.dates is :leaf(days) {
+      days.count_through(day)
+    } else {
+      date_tree.count_through(edit pages, id, day)
     }
-    :partly => @dates.slice(edit pages, 0, @weight()).count(order => area.has(order))
   }
+
+  :bucket(id) = shape else return count
+  count + read_bucket(edit pages, id, orders => {
+    cheap_enough = search(0, orders.size(), at => orders.prices.get(at) <= price)
+    orders.days.count_at_most(cheap_enough, day)
+  })
 }
 
-// Changes the date tree of each node on the order's path, and returns the forks that it passed.
+// Changes each node and date tree on the order's path, and returns the branches that it passed.
 pub fn Node.apply(edit self, edit pages: Pager, change: Edit) -> List<PageId> {
-  @dates.apply(edit pages, change)
-  id = @fork else {
-    if @weight() > pages.capacity() { @split_bucket(edit pages) }
+  id = @fork() else {
+    @apply_to_bucket(edit pages, change)
     return []
   }
 
+  order = change.order()
   var fork = read_fork(edit pages, id)
-  var path = fork.side_for(change.order()).apply(edit pages, change)
+  var path = fork.side_for(order).apply(edit pages, change)
+  if fork.is_cheap(order) { date_tree.add(edit pages, id, order.day, change.weight()) }
+  @weight += change.weight()
   @write_fork(edit pages, id, fork)
   path.push(id)
   path
 }
 
-// The bucket becomes a branch, and keeps its date tree.
-fn Node.split_bucket(edit self, edit pages: Pager) {
-  orders = @orders_by_price(edit pages)
-  middle = orders.size / 2
-  cheap = bucket_of(edit pages, orders[..middle])
-  dear = bucket_of(edit pages, orders[middle..])
-  @fork = pages.add(:fork(Fork { pivot: orders[middle], cheap, dear }))
+// A bucket that outgrows its page becomes a branch.
+fn Node.apply_to_bucket(edit self, edit pages: Pager, change: Edit) {
+  capacity = pages.capacity()
+  if @shape is :empty { @shape = :bucket(pages.add(:leaf(Rows.of([])))) }
+  :bucket(id) = @shape else panic("the node isn't a branch")
+  if edit pages.page_to_edit(id) is :leaf(orders) {
+    orders.apply(:by_price, change)
+    @weight = orders.size()
+    if @weight > 0 and orders.fits(capacity) { return }
+  }
+
+  :leaf(orders) = pages.remove(id) else fail unexpected_page(id)
+  self = Node.of_sorted(orders.list(), capacity, page => pages.add(page)).0
 }
 
 // Returns the next orders by price after `last`, all from one bucket, or nothing at the end.
@@ -126,9 +196,16 @@ pub fn Fork.orders_after(self, edit pages: Pager, last: Order?) -> List<Order> {
 }
 
 fn Node.orders_after(self, edit pages: Pager, last: Order?) -> List<Order> {
-  if @weight() == 0 { return [] }
-  id = @fork else return @orders_by_price(edit pages).filter(order => is_after(order, last))
-  read_fork(edit pages, id).orders_after(edit pages, last)
+  match @shape {
+    :empty => []
+    :bucket(id) => read_bucket(edit pages, id, orders => {
+      var found = List<Order>()
+      start = search(0, orders.size(), at => not is_after(orders.get(at), last))
+      orders.unpack(start, orders.size(), edit found)
+      found
+    })
+    :branch(id) => read_fork(edit pages, id).orders_after(edit pages, last)
+  }
 }
 
 // With no `last`, every order comes after it.
@@ -139,7 +216,7 @@ pub fn is_after(order: Order, last: Order?) -> Bool {
 // Returns the fork of the heaviest branch that's due for a rebuild. No branch above it is due.
 pub fn Node.next_to_rebuild(self, edit pages: Pager) -> PageId? {
   weight = try @heaviest_due
-  id = try @fork
+  id = try @fork()
   fork = read_fork(edit pages, id)
   if fork.is_due(pages.capacity()) { return id }
   side = if fork.cheap.heaviest_due == weight { fork.cheap } else { fork.dear }
@@ -149,11 +226,11 @@ pub fn Node.next_to_rebuild(self, edit pages: Pager) -> PageId? {
 // Says whether any branch on the path to the one whose fork is `target` is due for a rebuild.
 pub fn Node.is_due_above(self, edit pages: Pager, target: PageId) -> Bool {
   pivot = read_fork(edit pages, target).pivot  // A branch's pivot leads to that branch.
-  var id = @fork else fail lost_branch(target)
+  var id = @fork() else fail lost_branch(target)
   while id != target {
     fork = read_fork(edit pages, id)
     if fork.is_due(pages.capacity()) { return true }
-    id = fork.side_for(pivot).fork else fail lost_branch(target)
+    id = fork.side_for(pivot).fork() else fail lost_branch(target)
   }
 
   false
@@ -161,9 +238,9 @@ pub fn Node.is_due_above(self, edit pages: Pager, target: PageId) -> Bool {
 
 // Puts a node with the same orders in place of the branch whose fork is `target`, and frees that.
 pub fn Node.replace_branch(edit self, edit pages: Pager, target: PageId, replacement: Node) {
-  id = @fork else fail lost_branch(target)
+  id = @fork() else fail lost_branch(target)
   if id == target {
-    if replacement.weight() != @weight() { panic("a replacement has all of its branch's orders") }
+    if replacement.weight != @weight { panic("a replacement has all of its branch's orders") }
     for link in @links() { pages.discard(link) }
     self = replacement
     return
@@ -181,30 +258,47 @@ fn lost_branch(target: PageId) -> Damaged {
 
 // The most branches on any path.
 pub fn Node.depth(self, edit pages: Pager) -> Int {
-  fork = read_fork(edit pages, @fork else return 0)
+  fork = read_fork(edit pages, @fork() else return 0)
   cheap = fork.cheap.depth(edit pages)
   max(cheap, fork.dear.depth(edit pages)) + 1
 }
 
-// Checks that each order is on the right side of every pivot, and that each date tree holds exactly
-// the orders below it. Returns them, sorted by price.
+// Checks that each order is on the right side of every pivot, and that each date tree counts
+// exactly the orders on its branch's cheap side. Returns the orders, sorted by price.
 pub fn Node.check(self, edit pages: Pager) -> List<Order> {
-  owned = @dates.check(edit pages).sorted_by(order => Sorting.by_price.key(order))
-  id = @fork else return owned
-  fork = read_fork(edit pages, id)
-  cheap = fork.cheap.check(edit pages)
-  dear = fork.dear.check(edit pages)
-  if cheap + dear != owned {
-    fail Damaged { problem: "the branch at page {id} doesn't hold the orders of its two sides" }
+  var found = List<Order>()
+  @check_into(edit pages, edit found)
+  if any at in 1..found.size { not Sorting.by_price.is_before(found[at - 1], found[at]) } {
+    fail Damaged { problem: "a price tree is out of order" }
   }
 
-  if owned.count(order => Sorting.by_price.is_before(order, fork.pivot)) != cheap.size {
-    fail Damaged { problem: "the branch at page {id} has an order on the wrong side" }
+  found
+}
+
+fn Node.check_into(self, edit pages: Pager, edit found: List<Order>) {
+  start = found.size
+  match @shape {
+    :empty => {}
+    :bucket(id) => found.append(read_bucket(edit pages, id, orders => orders.list()))
+    :branch(id) => {
+      fork = read_fork(edit pages, id)
+      fork.cheap.check_into(edit pages, edit found)
+      if date_tree.check(edit pages, id) != count_days(found[start..]) {
+        fail Damaged { problem: "the date tree at page {id} doesn't count its branch's orders" }
+      }
+
+      fork.dear.check_into(edit pages, edit found)
+      if found[start..].partition_point(order => fork.is_cheap(order)) != fork.cheap.weight {
+        fail Damaged { problem: "the branch at page {id} has an order on the wrong side" }
+      }
+
+      if @heaviest_due != fork.heaviest_due(pages.capacity()) {
+        fail Damaged { problem: "the branch at page {id} is wrong about what's due for a rebuild" }
+      }
+    }
   }
 
-  if @heaviest_due != fork.heaviest_due(pages.capacity()) {
-    fail Damaged { problem: "the branch at page {id} is wrong about what's due for a rebuild" }
+  if found.size - start != @weight {
+    fail Damaged { problem: "a node of a price tree doesn't hold as many orders as it says" }
   }
-
-  owned
 }

@@ -1,6 +1,7 @@
 import random
 import system { FakeDisk }
 import ./helpers { full_scan, random_orders, random_rectangle, small_pager }
+import ./orders { Range }
 
 with Fs, Disk, FileInfo, FileControl = FakeDisk.new()
 
@@ -46,26 +47,26 @@ test "a check finds a date tree that missed an edit, and a wrong pivot" {
   var pages = small_pager(), rng = random.new(1)
   var root = tree_of(edit pages, random_orders(edit rng, 20))
   stray = Order { id: 99, price: 99, day: 0 }
+  id = try root.fork()
   if each(true, false) {
-    root.dates.insert(edit pages, stray)
+    date_tree.add(edit pages, id, stray.day, 1)
   } else {
-    id = try root.fork
     fork = read_fork(edit pages, id)
-    pages.set(id, :fork(Fork { ..fork, pivot: stray }))
+    root.write_fork(edit pages, id, Fork { ..fork, pivot: stray })
   }
 
   expect root.check(edit pages) fails Damaged { .. }
 }
 
-data Branch { id: PageId, weight: Int, is_lopsided: Bool, is_below_lopsided: Bool }
+data Judged { id: PageId, weight: Int, is_lopsided: Bool, is_below_lopsided: Bool }
 
 // Lists every branch, and judges each from its weights alone, for pages that hold four orders.
-fn branches(edit pages: Pager, node: Node, is_below_lopsided: Bool = false) -> List<Branch> {
-  id = node.fork else return []
+fn branches(edit pages: Pager, node: Node, is_below_lopsided: Bool = false) -> List<Judged> {
+  id = node.fork() else return []
   fork = read_fork(edit pages, id)
-  weight = node.weight()
-  is_lopsided = weight <= 2 or 4 * max(fork.cheap.weight(), fork.dear.weight()) > 3 * weight
-  [Branch { id, weight, is_lopsided, is_below_lopsided }]
+  weight = node.weight
+  is_lopsided = weight <= 2 or 4 * max(fork.cheap.weight, fork.dear.weight) > 3 * weight
+  [Judged { id, weight, is_lopsided, is_below_lopsided }]
     + branches(edit pages, fork.cheap, is_below_lopsided or is_lopsided)
     + branches(edit pages, fork.dear, is_below_lopsided or is_lopsided)
 }
@@ -95,7 +96,7 @@ test "a branch that is replaced is freed, and is no longer due" {
   for order in orders[2..] { _ = root.apply(edit pages, :remove(order)) }
 
   target = try root.next_to_rebuild(edit pages)
-  bucket = bucket_of(edit pages, orders[..2])
+  (bucket, _) = Node.of_sorted(orders[..2], 4, page => pages.add(page))
   root.replace_branch(edit pages, target, bucket)
   expect root.check(edit pages) == orders[..2] and root.next_to_rebuild(edit pages) is none
   expect pages.check_ownership(root.links()) > 0

@@ -1,6 +1,7 @@
 // The orders in one page, packed a column at a time. The closer their numbers are, the more fit.
+import ./block { Damaged }
 import ./column { Column, search, width_for }
-import ./orders { Order, Sorting }
+import ./orders { Edit, Order, Sorting }
 import ./page_format { Capacity, max_packed_bytes }
 
 pub data Rows { ids: Column, prices: Column, days: Column }
@@ -38,8 +39,6 @@ pub inline fn Rows.get(self, at: Int) -> Order {
   Order { id: @ids.get(at), price: @prices.get(at), day: @days.get(at) }
 }
 
-pub fn Rows.has_at(self, at: Int, order: Order) -> Bool { at < @size() and @get(at) == order }
-
 // Adds the orders from position `start` up to `end` to a list.
 pub fn Rows.unpack(self, start: Int, end: Int, edit into: List<Order>) {
   require 0 <= start, end <= @size()
@@ -55,7 +54,7 @@ pub fn Rows.list(self) -> List<Order> {
 }
 
 // Returns how many of the rows come before this order. They have to be in this sorting.
-pub fn Rows.position(self, sorting: Sorting, order: Order) -> Int {
+fn Rows.position(self, sorting: Sorting, order: Order) -> Int {
   // Each search reads just one column. The last only has rows with the order's id.
   (start, end) = match sorting {
     :by_id => equal_range(@ids, 0, @size(), order.id)
@@ -76,15 +75,24 @@ fn equal_range(numbers: Column, start: Int, end: Int, number: Int) -> (Int, Int)
   (first, search(first, end, at => numbers.get(at) <= number))
 }
 
-// This may leave more than fits in a page.
-pub fn Rows.insert(edit self, at: Int, order: Order) {
-  @ids.insert(at, order.id)
-  @prices.insert(at, order.price)
-  @days.insert(at, order.day)
+// The rows have to be in this sorting. This may leave more than fits in a page.
+pub fn Rows.apply(edit self, sorting: Sorting, change: Edit) {
+  order = change.order()
+  at = @position(sorting, order)
+  is_there = at < @size() and @get(at) == order
+  if change is :insert(_) {
+    if is_there { fail Damaged { problem: "order {order.id} is there twice" } }
+    @ids.insert(at, order.id)
+    @prices.insert(at, order.price)
+    @days.insert(at, order.day)
+  } else {
+    if not is_there { fail missing_order(order) }
+    @ids.remove(at)
+    @prices.remove(at)
+    @days.remove(at)
+  }
 }
 
-pub fn Rows.remove(edit self, at: Int) {
-  @ids.remove(at)
-  @prices.remove(at)
-  @days.remove(at)
+pub fn missing_order(order: Order) -> Damaged {
+  Damaged { problem: "order {order.id} is missing from a tree" }
 }

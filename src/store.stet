@@ -7,7 +7,7 @@ import ./bulk
 import ./counted_tree { Tree }
 import ./journal { Journal }
 import ./orders { Edit, Order, Rectangle, Sorting }
-import ./page_format { Capacity, catalog_page, least_room }
+import ./page_format { Capacity, catalog_page, least_room, max_capacity, widest_orders_per_page }
 import ./pager { CacheSize, Pager }
 import ./price_tree { Node, read_fork }
 import ./rebuild { Rebuild }
@@ -71,7 +71,10 @@ pub fn open(take found: Found, cache_size: CacheSize) -> Store {
     :old(files) => {
       var orders = List<Order>()
       files.store.read_orders(more => orders.extend(more))
-      capacity = files.store.capacity()
+
+      // As many as were sure to fit was the default, which is now as many as do fit.
+      chosen = files.store.capacity()
+      capacity = if chosen == widest_orders_per_page { max_capacity } else { chosen }
       Store(bulk.write_store(files.replace(), capacity, orders), cache_size)
     }
   }
@@ -189,7 +192,7 @@ pub fn Store.progress(edit self) -> Progress? {
       :building(_) => :building
       :catching_up(_) => :catching_up
     },
-    weight: fork.cheap.weight() + fork.dear.weight(),
+    weight: fork.cheap.weight + fork.dear.weight,
     behind: rebuild.to_insert.size() + rebuild.to_remove.size(),
   }
 }

@@ -1,7 +1,7 @@
 import bytes
 import random
 import system { FakeDisk }
-import ./builder { Builder, Task }
+import ./builder { Builder, Built, Merging, Task }
 import ./helpers { full_scan, random_order, random_rectangle }
 import ./orders { Range }
 import ./page_format { Child, Page }
@@ -95,7 +95,7 @@ fn store_of(count: Size, capacity: Capacity = 4) -> Store {
 }
 
 fn Store.is_rebuilding_root(self) -> Bool {
-  @catalog.rebuild is some(rebuild) and rebuild.target == @catalog.root.fork
+  @catalog.rebuild is some(rebuild) and rebuild.target == @catalog.root.fork()
 }
 
 test "counts stay right through every phase of a rebuild, and a restart resumes it" {
@@ -166,8 +166,8 @@ test "a rebuild gives way when a branch above it becomes lopsided" {
 
   store.choose_rebuild()
   store.advance_rebuild(12)
-  dear = read_fork(edit store.pages, try store.catalog.root.fork).dear
-  expect store.catalog.rebuild?.target == dear.fork
+  dear = read_fork(edit store.pages, try store.catalog.root.fork()).dear
+  expect store.catalog.rebuild?.target == dear.fork()
 
   _ = store.remove(31)  // The root now has 8 orders against 26.
   expect store.is_rebuilding_root()
@@ -219,19 +219,51 @@ test "the catalog fits in its page while a branch of a trillion orders is being 
   large = 1 << 40
   first = Order { id: Int.min_value(), price: Int.max_value(), day: 2_932_896 }
   tree = Tree { sorting: :by_price, top: Child { first, size: large - 1, page: large - 1 } }
-  node = Node { dates: tree, fork: large - 1 }
+  node = Node { shape: :branch(large - 1), weight: large - 1 }
 
   // Each of its 33 levels holds a join, and either the cheap side or the task for the dear one.
   tasks = List.filled(33, Task.join(large - 1))
   builder = Builder {
     source: tree,
     tasks,
-    built: List.filled(34, node),
-    merged: tree,
-    from_cheap: large,
+    built: List.filled(34, Built { node, dates: large - 1 }),
+    merging: Merging { dates: large - 1, next_day: Int.min_value() },
   }
 
   rebuild = Rebuild { target: large, phase: :building(builder), to_insert: tree, to_remove: tree }
   catalog = Catalog { ids: tree, root: Node { ..node, heaviest_due: large }, rebuild }
   expect bytes.encode(Page.catalog(catalog)).size <= block.max_payload
+}
+
+// Most orders are close together, so that pages hold many. A few are far off, and widen their
+// pages.
+fn mixed_order(edit rng: random.Rng, id: Int) -> Order {
+  if rng.below(100) > 0 { return random_order(edit rng, id) }
+  Order {
+    id: (id << rng.below(48)) * any_sign(edit rng),
+    price: rng.below(1 << rng.below(63)) * any_sign(edit rng),
+    day: rng.below(2_000_000),
+  }
+}
+
+fn any_sign(edit rng: random.Rng) -> Int { rng.below(2) * 2 - 1 }
+
+test "full-sized pages are split as their numbers spread, however small the cache" {
+  var rng = random.new(1)
+  orders = List.filled_by(4000, id => random_order(edit rng, id))
+  var model = Map.of(orders, order => (order.id, order))
+  var store = create("db", max_capacity, each(1, roomy_cache), orders)
+  for n in 0..600 {
+    order = mixed_order(edit rng, rng.below(5000))
+    expect store.put(order) == model.has(order.id)
+    model[order.id] = order
+    if n % 50 == 0 { expect_counts(edit store, model, edit rng) }
+  }
+
+  store.commit()
+  store.close()
+  var reopened = reopen(roomy_cache)
+  _ = reopened.check()
+  expect reopened.catalog.ids.check(edit reopened.pages)
+    == model.values().sorted_by(order => order.id)
 }
