@@ -36,7 +36,7 @@ fn Writer.flush(edit self) {
 fn Writer.finish(take self, catalog: Catalog) -> Storage {
   @flush()
   @waiting.add(header_page, bytes.encode(Header { capacity: @capacity, page_count: @page_count }))
-  @waiting.add(catalog_page, bytes.encode(Page.catalog(catalog)))
+  @waiting.add(catalog_page, bytes.encode(Page.catalog(Box.of(catalog))))
   @draft.write(header_page, @waiting)
   (take @draft).publish(@page_count)
 }

@@ -1,9 +1,10 @@
 import bytes
 import random
 import ./block { Run }
+import ./cache { CacheSize }
 import ./orders { Order, Range, Rectangle }
 import ./page_format { Capacity, Header, header_page }
-import ./pager { CacheSize, Pager }
+import ./pager { Pager }
 import ./storage { Access, Storage }
 
 // With so few orders to a page, a few dozen make deep trees.

@@ -3,9 +3,9 @@ import cli
 import io
 import time { Date }
 import ./block { Damaged }
+import ./cache { CacheSize }
 import ./orders { Order }
 import ./page_format { max_capacity, widest_orders_per_page }
-import ./pager { CacheSize }
 import ./requests { Request, parse_order, rectangle }
 import ./session
 import ./storage { Refusal }

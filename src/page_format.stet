@@ -34,12 +34,12 @@ pub data Header {
 }
 
 pub type Page =
-  | spare(List<PageId>)  // the overflow from the header's list
-  | leaf(Rows)           // a bucket, or the bottom of a counted tree
-  | index(List<Child>)   // the levels above it
-  | dates(Dates)         // part of a date tree
-  | branch(Branch)       // a branch of the price tree, with the root of its date tree
-  | catalog(Catalog)     // page 1, from which all that's in use can be reached
+  | spare(List<PageId>)    // the overflow from the header's list
+  | leaf(Rows)             // a bucket, or the bottom of a counted tree
+  | index(List<Child>)     // the levels above it
+  | dates(Dates)           // part of a date tree
+  | branch(Branch)         // a branch of the price tree, with the root of its date tree
+  | catalog(Box<Catalog>)  // page 1, from which all that's in use can be reached
 
 pub Header is Bytes
 pub Page is Bytes

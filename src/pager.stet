@@ -4,47 +4,47 @@
 // links follow only when it's reused. So a whole branch is freed in the commit that replaces it,
 // and a kill can't leave that half done.
 import bytes
+import hint
 import io
-import lru
 import ./block { Damaged, PageId, Run, unexpected_page }
+import ./cache { Cache, CacheSize }
 import ./page_format { Capacity, Header, Page, header_page, least_room }
 import ./storage { Storage }
-
-pub type CacheSize = Int where it >= 1
 
 pub type Pager {
   pub readonly storage: Storage,
   pub readonly header: Header,
-  cache: lru.Lru<PageId, Page>,
-  changed: Set<PageId> = Set(),  // the cached pages that the journal doesn't have yet
+  cache: Cache,
   pub readonly visits: Int = 0,  // how many times a page has been looked at, cached or not
 }
 
 pub fn open(take storage: Storage, cache_size: CacheSize) -> Pager {
   header = bytes.try_decode<Header>(storage.read(header_page).payload())
     else fail unexpected_page(header_page)
-  Pager { storage, header, cache: lru.Lru.new(cache_size, cache_size) }
+  Pager { storage, header, cache: Cache(cache_size) }
 }
 
 pub fn Pager.capacity(self) -> Capacity { @header.capacity }
 
 pub fn Pager.read<T: Owned, E>(edit self, id: PageId, look: fn(Page) -> T fails E) -> T {
-  at = @load(id)
-  look(@cache.value(at))
+  frame = @load(id)
+  look(@page(frame))
 }
 
 // A frame is only good until the pager is next edited.
-pub fn Pager.page(self, frame: Int) -> read Page { @cache.value(frame) }
+pub fn Pager.page(self, frame: Int) -> read Page { @cache.frame(frame).page }
 
-pub fn Pager.page_to_edit(edit self, id: PageId) -> edit Page fails Damaged | io.Error {
-  at = @load(id)
-  _ = @changed.add(id)
-  @cache.value(at)
+pub inline fn Pager.page_to_edit(edit self, id: PageId) -> edit Page fails Damaged | io.Error {
+  frame = @load(id)
+  @cache.frame(frame).is_changed = true
+  @cache.frame(frame).page
 }
 
 pub fn Pager.set(edit self, id: PageId, take page: Page) {
-  @put_in_cache(id, page)
-  _ = @changed.add(id)
+  at = @cache.find(id) else @add_to_cache(id, :spare([]))
+  edit frame = @cache.frame(at)
+  frame.page = page
+  frame.is_changed = true
 }
 
 pub fn Pager.add(edit self, take page: Page) -> PageId {
@@ -75,27 +75,27 @@ fn Pager.allocate(edit self) -> PageId {
 }
 
 // Returns the page's frame in the cache, after reading it in if it has none.
-pub fn Pager.load(edit self, id: PageId) -> Int {
+pub inline fn Pager.load(edit self, id: PageId) -> Int {
   @visits += 1
-  if @cache.find_index(id) is some(at) { return at }
+  @cache.find(id) else @read_in(id)
+}
 
+fn Pager.read_in(edit self, id: PageId) -> Int {
+  hint.no_inline()
   page = bytes.try_decode<Page>(@storage.read(id).payload()) else fail unexpected_page(id)
-  @put_in_cache(id, page)
-  @cache.find_index(id) else panic("the page was just cached")
+  @add_to_cache(id, page)
 }
 
 // A changed page that's evicted goes to the journal early, so a commit can be larger than memory.
-fn Pager.put_in_cache(edit self, id: PageId, take page: Page) {
-  if @cache.size() == @cache.max_entries and @cache.peek_index(id) is none {
-    (oldest, contents) = @cache.pop_oldest() else panic("a full cache has a page")
-    if @changed.swap_remove(oldest) {
-      var run = Run {}
-      run.add(oldest, bytes.encode(contents))
-      @storage.write(run)
-    }
+fn Pager.add_to_cache(edit self, id: PageId, take page: Page) -> Int {
+  (at, evicted) = @cache.add(id, page)
+  if evicted is some(frame) and frame.is_changed {
+    var run = Run {}
+    run.add(frame.id, bytes.encode(frame.page))
+    @storage.write(run)
   }
 
-  _ = @cache.put(id, page, weight: 1)
+  at
 }
 
 // Commits an entry that says how to redo the latest changes. The journal mustn't have any pages.
@@ -107,18 +107,18 @@ pub fn Pager.checkpoint(edit self) {
   @shorten_spare_list()
   var run = Run {}
   run.add(header_page, bytes.encode(@header))
-  for id in @changed.keys().sorted() {
+  for at in @cache.changed_frames() {
     if run.is_full() {
       @storage.write(run)
       run.clear()
     }
 
-    at = @cache.peek_index(id) else panic("a changed page is cached")
-    run.add(id, bytes.encode(@cache.value(at)))
+    edit frame = @cache.frame(at)
+    run.add(frame.id, bytes.encode(frame.page))
+    frame.is_changed = false
   }
 
   @storage.write(run)
-  @changed.clear()
   @storage.checkpoint()
 }
 

@@ -4,11 +4,12 @@
 import bytes { Bytes }
 import ./block { Damaged, PageId, unexpected_page }
 import ./bulk
+import ./cache { CacheSize }
 import ./counted_tree { Tree }
 import ./journal { Journal }
 import ./orders { Edit, Order, Rectangle, Sorting }
 import ./page_format { Capacity, catalog_page, least_room, max_capacity, widest_orders_per_page }
-import ./pager { CacheSize, Pager }
+import ./pager { Pager }
 import ./price_tree { Node, read_fork }
 import ./rebuild { Rebuild }
 import ./reports { Progress, Usage }
@@ -252,7 +253,7 @@ fn Store.checkpoint(edit self) {
 }
 
 fn Store.write_catalog(edit self) {
-  if read_catalog(edit @pages) != @catalog { @pages.set(catalog_page, :catalog(@catalog)) }
+  if read_catalog(edit @pages) != @catalog { @pages.set(catalog_page, :catalog(Box.of(@catalog))) }
 }
 
 // These two may only follow a commit. If they fail, that commit still stands.

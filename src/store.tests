@@ -232,7 +232,7 @@ test "the catalog fits in its page while a branch of a trillion orders is being 
 
   rebuild = Rebuild { target: large, phase: :building(builder), to_insert: tree, to_remove: tree }
   catalog = Catalog { ids: tree, root: Node { ..node, heaviest_due: large }, rebuild }
-  expect bytes.encode(Page.catalog(catalog)).size <= block.max_payload
+  expect bytes.encode(Page.catalog(Box.of(catalog))).size <= block.max_payload
 }
 
 // Most orders are close together, so that pages hold many. A few are far off, and widen their
