@@ -7,7 +7,7 @@ import ./balance
 import ./block { Damaged, PageId, unexpected_page }
 import ./column { search }
 import ./date_tree { Dates }
-import ./orders { Edit, Order, Rectangle, Sorting }
+import ./orders { Edit, Order, Sorting }
 import ./page_format { Capacity, Page, least_room }
 import ./pager { Pager }
 import ./rows { Rows, room_for }
@@ -121,10 +121,6 @@ pub fn Node.of_branch<E>(
   weight = branch.fork.cheap.weight + branch.fork.dear.weight
   heaviest_due = branch.fork.heaviest_due(capacity)
   Node { shape: :branch(add(:branch(branch))), weight, heaviest_due }
-}
-
-pub fn Node.count(self, edit pages: Pager, area: Rectangle) -> Int {
-  area.count_by_corners((price, day) => @count_corner(edit pages, price, day))
 }
 
 // Counts the orders up to a price and up to a day. This follows one path, and scans one bucket.

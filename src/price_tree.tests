@@ -1,9 +1,13 @@
 import random
 import system { FakeDisk }
 import ./helpers { full_scan, random_orders, random_rectangle, small_pager }
-import ./orders { Range }
+import ./orders { Range, Rectangle }
 
 with Fs, Disk, FileInfo, FileControl = FakeDisk.new()
+
+fn Node.count(self, edit pages: Pager, area: Rectangle) -> Int {
+  area.count_by_corners((price, day) => @count_corner(edit pages, price, day))
+}
 
 fn tree_of(edit pages: Pager, orders: [Order]) -> Node {
   var root = Node {}

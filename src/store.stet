@@ -5,6 +5,7 @@ import bytes { Bytes }
 import ./block { Damaged, PageId, unexpected_page }
 import ./bulk
 import ./cache { CacheSize }
+import ./corners { Corners }
 import ./counted_tree { Tree }
 import ./journal { Journal }
 import ./orders { Edit, Order, Rectangle, Sorting }
@@ -46,6 +47,7 @@ Action is Bytes
 pub type Store {
   pages: Pager,
   pub readonly catalog: Catalog,
+  corners: Corners = Corners(),
   uncommitted: List<Action> = [],
   steps_since_checkpoint: Int = 0,  // edits, and steps of rebuilding
 }
@@ -118,7 +120,9 @@ pub fn Store.get(edit self, id: Int) -> Order? {
   if order.id == id { order } else { none }
 }
 
-pub fn Store.count(edit self, area: Rectangle) -> Int { @catalog.root.count(edit @pages, area) }
+pub fn Store.count(edit self, area: Rectangle) -> Int {
+  @corners.count(area, (price, day) => @catalog.root.count_corner(edit @pages, price, day))
+}
 
 // Counts the slow way, by reading every order from the tree by id.
 pub fn Store.scan(edit self, area: Rectangle) -> Int {
@@ -158,6 +162,7 @@ pub fn Store.remove(edit self, id: Int) -> Bool {
 
 fn Store.apply(edit self, change: Edit) {
   @steps_since_checkpoint += 1
+  @corners.note(change)
   @catalog.ids.apply(edit @pages, change)
   path = @catalog.root.apply(edit @pages, change)
   if edit @catalog.rebuild is some(rebuild) and path.has(rebuild.target) {

@@ -16,8 +16,10 @@ type Model = Map<Int, Order>
 
 fn expect_counts(edit store: Store, model: Model, edit rng: random.Rng) {
   orders = model.values()
-  for _ in 0..3 {
-    area = random_rectangle(edit rng)
+
+  // This is asked first and last, so its corners are remembered across whatever comes next.
+  watched = Rectangle { prices: Range { low: 5, high: 14 }, days: Range { low: 5, high: 14 } }
+  for area in [watched] + List.filled_by(3, _ => random_rectangle(edit rng)) + [watched] {
     expect store.count(area) == full_scan(orders, area)
   }
 }
