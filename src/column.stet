@@ -142,16 +142,56 @@ pub fn Column.count_at_most(self, end: Int, limit: Int) -> Int {
   }
 }
 
+// These count a stretch at a time in a u16, since a vector holds four times as many of those.
+const lanes_per_stretch = 1 << 15
+
 simd fn count_bytes(lanes: [u8], limit: u8) -> Int {
-  var count = 0
-  for lane in lanes { count += Int(lane <= limit) }
-  count
+  var total = 0
+  for stretch in lanes.chunks(lanes_per_stretch) {
+    var count: u16 = 0
+    for lane in stretch { count = count +% u16(Int(lane <= limit)) }
+    total += count
+  }
+
+  total
 }
 
 simd fn count_pairs(lanes: [u8], limit: u16) -> Int {
-  var count = 0
-  for at in 0..lanes.size / 2 { count += Int(lanes.load_le16(2 * at) <= limit) }
-  count
+  var total = 0
+  for stretch in lanes.chunks(2 * lanes_per_stretch) {
+    var count: u16 = 0
+    for at in 0..stretch.size / 2 {
+      count = count +% u16(Int(stretch.load_le16(2 * at) <= limit))
+    }
+
+    total += count
+  }
+
+  total
+}
+
+// Returns the first position from `start` to `end` whose number is above `limit`, or else `end`.
+// That part of the column has to be sorted.
+pub fn Column.find_above(self, start: Int, end: Int, limit: Int) -> Int {
+  require 0 <= start <= end <= @size
+
+  if start == end or limit < @base { return start }
+  farthest = distance(@base, limit)
+  if @distance_at(end - 1) <= farthest { return end }
+
+  // The column is seldom in the processor's cache, and seven loads at once take no longer than one.
+  var low = start, left = end - 1 - start
+  while left >= 8 {
+    step = left / 8
+    var passed = 0
+    for k in 1..8 { passed += Int(@distance_at(low + k * step - 1) <= farthest) }
+    low += passed * step
+    left = if passed == 7 { left - 7 * step } else { step - 1 }
+  }
+
+  var passed = 0
+  for at in low..low + left { passed += Int(@distance_at(at) <= farthest) }
+  low + passed
 }
 
 // Returns the first position from `start` to `end` that doesn't pass a test, or else `end`. All

@@ -49,6 +49,20 @@ test "a change is added to the end of a sorted column" (seed: u32, bits: u8, is_
   }
 }
 
+test "a search of a sorted column finds what a scan does" (seed: u32, bits: u8) {
+  var rng = random.new(seed)
+  center = each(0, Int.min_value(), Int.max_value())
+  model = List.filled_by(rng.below(700), _ => any_number(edit rng, center, bits)).sorted()
+  packed = Column.of(model.size, at => model[at])
+  for _ in 0..20 {
+    end = rng.below(model.size + 1)
+    start = rng.below(end + 1)
+    limit = model.get(rng.below(2 * model.size + 1)) else any_number(edit rng, center, bits)
+    expect packed.find_above(start, end, limit)
+      == start + model[start..end].count(number => number <= limit)
+  }
+}
+
 test width_for {
   7, 7                             => 0
   -1, 254                          => 1

@@ -69,9 +69,31 @@ pub fn Tree.last_where(self, edit pages: Pager, passes: fn(Order) -> Bool) -> Or
   }
 }
 
+// The tree has to be sorted by id.
+pub fn Tree.find(self, edit pages: Pager, wanted: Int) -> Order? {
+  var id = try @top?.page
+  loop {
+    frame = pages.load(id)
+    match pages.page(frame) {
+      :leaf(orders) => {
+        at = orders.ids.find_above(0, orders.size(), wanted) - 1
+        return if at >= 0 and orders.ids.get(at) == wanted { orders.get(at) } else { none }
+      }
+      :index(children) => id = children[route(children, first => first.id <= wanted)].page
+      else => fail unexpected_page(id)
+    }
+  }
+}
+
 // Returns the position of the last child whose first order passes a test, or else 0.
 inline fn route(children: [Child], passes: fn(Order) -> Bool) -> Int {
-  search(1, children.size, at => passes(children[at].first)) - 1
+  // New orders usually have the highest ids yet.
+  last = children.size - 1
+  if passes(children[last].first) {
+    last
+  } else {
+    search(1, last, at => passes(children[at].first)) - 1
+  }
 }
 
 pub fn Tree.has(self, edit pages: Pager, order: Order) -> Bool {

@@ -58,7 +58,7 @@ fn Dates.fits(self, capacity: Capacity) -> Bool {
 
 fn Dates.first(self) -> Day {
   match self {
-    :leaf(days) => days.day(0)
+    :leaf(days) => days.first_day
     :index(parts) => parts[0].first
   }
 }

@@ -33,7 +33,15 @@ test "the most bytes that may be packed fit in a block, with all that describes 
   node = Node { shape: :branch(last_page), weight: 1 << 56, heaviest_due: 1 << 56 }
   fork = Fork { pivot: widest_order, cheap: node, dear: node }
   half = column_of(max_packed_bytes / 2)
-  expect fits(:branch(Branch { fork, dates: :leaf(Tally { shifted_days: half, totals: half }) }))
+  expect fits(:branch(Branch {
+    fork,
+    dates: :leaf(Tally {
+      shifted_days: half,
+      totals: half,
+      first_day: -719_528,
+      last_day: 2_932_896,
+    }),
+  }))
 
   part = Part { first: 2_932_896, size: 1 << 56, page: last_page }
   expect fits(:branch(Branch { fork, dates: :index(List.filled(fanout(max_capacity), part)) }))

@@ -3,6 +3,7 @@
 // A count is put together from corners, which are the orders up to a price and up to a day. A
 // corner takes in all of a branch's cheap side or none of its dear side, so a date tree only has to
 // count the cheap side.
+import io
 import ./balance
 import ./block { Damaged, PageId, unexpected_page }
 import ./column { search }
@@ -50,6 +51,13 @@ pub fn read_fork(edit pages: Pager, id: PageId) -> Fork {
   })
 }
 
+inline fn fork_to_edit(edit pages: Pager, id: PageId) -> edit Fork fails Damaged | io.Error {
+  match edit pages.page_to_edit(id) {
+    :branch(branch) => branch.fork
+    else => fail unexpected_page(id)
+  }
+}
+
 fn read_bucket<T: Owned>(edit pages: Pager, id: PageId, look: fn(Rows) -> T) -> T {
   pages.read(id, page => {
     :leaf(orders) = page else fail unexpected_page(id)
@@ -85,11 +93,7 @@ fn Fork.heaviest_due(self, capacity: Capacity) -> Size? {
 
 fn Node.write_fork(edit self, edit pages: Pager, id: PageId, fork: Fork) {
   @heaviest_due = fork.heaviest_due(pages.capacity())
-  if edit pages.page_to_edit(id) is :branch(branch) {
-    branch.fork = fork
-  } else {
-    fail unexpected_page(id)
-  }
+  fork_to_edit(edit pages, id) = fork
 }
 
 // Makes an even tree of orders that are sorted by price, and also counts their days.
@@ -144,26 +148,53 @@ pub fn Node.count_corner(self, edit pages: Pager, price: Int, day: Int) -> Int {
 
   :bucket(id) = shape else return count
   count + read_bucket(edit pages, id, orders => {
-    cheap_enough = search(0, orders.size(), at => orders.prices.get(at) <= price)
-    orders.days.count_at_most(cheap_enough, day)
+    orders.days.count_at_most(orders.prices.find_above(0, orders.size(), price), day)
   })
 }
 
-// Changes each node and date tree on the order's path, and returns the branches that it passed.
-pub fn Node.apply(edit self, edit pages: Pager, change: Edit) -> List<PageId> {
-  id = @fork() else {
+// How many branches an edit passed, and whether one was the branch that was asked about.
+pub data Trail { depth: Int = 0, has_watched: Bool = false }
+
+// Changes each node and date tree on the order's path.
+pub fn Node.apply(edit self, edit pages: Pager, change: Edit, watched: PageId? = none) -> Trail {
+  var trail = Trail {}
+  var id = @fork() else {
     @apply_to_bucket(edit pages, change)
-    return []
+    return trail
   }
 
-  order = change.order()
-  var fork = read_fork(edit pages, id)
-  var path = fork.side_for(order).apply(edit pages, change)
-  if fork.is_cheap(order) { date_tree.add(edit pages, id, order.day, change.weight()) }
+  (order, capacity) = (change.order(), pages.capacity())
+  var is_any_due = @heaviest_due is not none
   @weight += change.weight()
+  loop {
+    trail.depth += 1
+    if id == watched { trail.has_watched = true }
+
+    edit fork = fork_to_edit(edit pages, id)
+    is_cheap = fork.is_cheap(order)
+    edit side = if is_cheap { fork.cheap } else { fork.dear }
+    side.weight += change.weight()
+    var below = copy side
+    if fork.is_due(capacity) { is_any_due = true }
+    if is_cheap { date_tree.add(edit pages, id, order.day, change.weight()) }
+
+    id = below.fork() else {
+      below.apply_to_bucket(edit pages, change)
+      fork_to_edit(edit pages, id).side_for(order) = below
+      break
+    }
+  }
+
+  if is_any_due { @find_heaviest_due(edit pages, order) }
+  trail
+}
+
+// Works out `heaviest_due` afresh for each branch on the order's path.
+fn Node.find_heaviest_due(edit self, edit pages: Pager, order: Order) {
+  id = @fork() else return
+  var fork = read_fork(edit pages, id)
+  fork.side_for(order).find_heaviest_due(edit pages, order)
   @write_fork(edit pages, id, fork)
-  path.push(id)
-  path
 }
 
 // A bucket that outgrows its page becomes a branch.

@@ -53,33 +53,34 @@ pub fn Rows.list(self) -> List<Order> {
   orders
 }
 
-// Returns how many of the rows come before this order. They have to be in this sorting.
-fn Rows.position(self, sorting: Sorting, order: Order) -> Int {
-  // Each search reads just one column. The last only has rows with the order's id.
+// Returns how many of the rows don't come after this order. They have to be in this sorting.
+fn Rows.count_through(self, sorting: Sorting, order: Order) -> Int {
+  // Each of these searches reads just one column.
   (start, end) = match sorting {
     :by_id => equal_range(@ids, 0, @size(), order.id)
     :by_price => {
       (first, after) = equal_range(@prices, 0, @size(), order.price)
       equal_range(@ids, first, after, order.id)
     }
-    :by_date => (0, @size())
+    :by_date => equal_range(@days, 0, @size(), order.day)
   }
 
-  search(start, end, at => sorting.is_before(@get(at), order))
+  search(start, end, at => not sorting.is_before(order, @get(at)))
 }
 
 fn equal_range(numbers: Column, start: Int, end: Int, number: Int) -> (Int, Int) {
-  first = search(start, end, at => numbers.get(at) < number)
-  if first == end or numbers.get(first) != number { return (first, first) }
-  if first + 1 == end or numbers.get(first + 1) != number { return (first, first + 1) }
-  (first, search(first, end, at => numbers.get(at) <= number))
+  after = numbers.find_above(start, end, number)
+  if after == start or numbers.get(after - 1) != number { return (after, after) }
+  if after - 1 == start or numbers.get(after - 2) != number { return (after - 1, after) }
+  if numbers.get(start) == number { return (start, after) }
+  (numbers.find_above(start, after, number - 1), after)
 }
 
 // The rows have to be in this sorting. This may leave more than fits in a page.
 pub fn Rows.apply(edit self, sorting: Sorting, change: Edit) {
   order = change.order()
-  at = @position(sorting, order)
-  is_there = at < @size() and @get(at) == order
+  at = @count_through(sorting, order)
+  is_there = at > 0 and @get(at - 1) == order
   if change is :insert(_) {
     if is_there { fail Damaged { problem: "order {order.id} is there twice" } }
     @ids.insert(at, order.id)
@@ -87,9 +88,9 @@ pub fn Rows.apply(edit self, sorting: Sorting, change: Edit) {
     @days.insert(at, order.day)
   } else {
     if not is_there { fail missing_order(order) }
-    @ids.remove(at)
-    @prices.remove(at)
-    @days.remove(at)
+    @ids.remove(at - 1)
+    @prices.remove(at - 1)
+    @days.remove(at - 1)
   }
 }
 

@@ -13,11 +13,12 @@ test "rows give back their orders, and as many fit as there was said to be room 
   expect not Rows.of(orders.repeat(room + 1)).fits(max_capacity)
 }
 
-test "an order's position is how many come before it" (seed: u32, count: u8, sorting: Sorting) {
+test "rows count the orders that don't come after one" (seed: u32, count: u8, sorting: Sorting) {
   var rng = random.new(seed)
   orders = random_orders(edit rng, count).sorted_by(order => sorting.key(order))
   packed = Rows.of(orders)
   for order in orders + List.filled_by(40, id => random_order(edit rng, id)) {
-    expect packed.position(sorting, order) == orders.count(other => sorting.is_before(other, order))
+    expect packed.count_through(sorting, order)
+      == orders.count(other => not sorting.is_before(order, other))
   }
 }

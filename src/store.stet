@@ -115,10 +115,7 @@ fn read_catalog(edit pages: Pager) -> Catalog {
 
 pub fn Store.size(self) -> Size { @catalog.ids.size() }
 
-pub fn Store.get(edit self, id: Int) -> Order? {
-  order = try @catalog.ids.last_where(edit @pages, other => other.id <= id)
-  if order.id == id { order } else { none }
-}
+pub fn Store.get(edit self, id: Int) -> Order? { @catalog.ids.find(edit @pages, id) }
 
 pub fn Store.count(edit self, area: Rectangle) -> Int {
   @corners.count(area, (price, day) => @catalog.root.count_corner(edit @pages, price, day))
@@ -164,8 +161,8 @@ fn Store.apply(edit self, change: Edit) {
   @steps_since_checkpoint += 1
   @corners.note(change)
   @catalog.ids.apply(edit @pages, change)
-  path = @catalog.root.apply(edit @pages, change)
-  if edit @catalog.rebuild is some(rebuild) and path.has(rebuild.target) {
+  path = @catalog.root.apply(edit @pages, change, watched: @catalog.rebuild?.target)
+  if edit @catalog.rebuild is some(rebuild) and path.has_watched {
     rebuild.note(edit @pages, change)
   }
 
@@ -173,7 +170,7 @@ fn Store.apply(edit self, change: Edit) {
 
   if @is_rebuilding() {
     even_depth = u64(@size() / least_room(@pages.capacity())).bit_width()
-    _ = @take_steps(min_steps_per_edit + steps_per_extra_level * max(path.size - even_depth, 0))
+    _ = @take_steps(min_steps_per_edit + steps_per_extra_level * max(path.depth - even_depth, 0))
   }
 }
 

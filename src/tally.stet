@@ -56,6 +56,10 @@ pub data Tally {
   shifted_days: Column,
 
   totals: Column,  // how many orders there are up to each entry's day, and on it
+
+  // These spare most lookups a read of the days. They mean nothing if there's no entry.
+  first_day: Day = 0,
+  last_day: Day = 0,
 }
 
 pub fn Tally.of(counts: [DayCount]) -> Tally {
@@ -68,6 +72,8 @@ pub fn Tally.of(counts: [DayCount]) -> Tally {
   Tally {
     shifted_days: Column.of(counts.size, is_aligned: true, at => counts[at].day - at),
     totals: Column.of(totals.size, is_aligned: true, at => totals[at]),
+    first_day: counts.first()?.day else 0,
+    last_day: counts.last()?.day else 0,
   }
 }
 
@@ -77,7 +83,7 @@ pub fn Tally.fits(self, capacity: Capacity) -> Bool {
   @size() <= capacity and @size() * (@shifted_days.width + @totals.width) <= max_packed_bytes
 }
 
-pub inline fn Tally.day(self, at: Int) -> Int { @shifted_days.get(at) + at }
+inline fn Tally.day(self, at: Int) -> Int { @shifted_days.get(at) + at }
 
 inline fn Tally.total_before(self, at: Int) -> Int {
   if at == 0 { 0 } else { @totals.get(at - 1) }
@@ -94,23 +100,25 @@ pub fn Tally.counts(self) -> List<DayCount> {
 
 // How many entries are for this day or an earlier one.
 inline fn Tally.entries_through(self, day: Int) -> Int {
-  if @size() == 0 { return 0 }
-  (first, last) = (@day(0), @day(@size() - 1))
-  if day < first { return 0 }
-  if day >= last { return @size() }
+  if day < @first_day { return 0 }
+  if day >= @last_day { return @size() }
 
   // A day has one entry at most, so the fewer days are missing, the less there is to search.
-  search(max(@size() - (last - day), 1), min(day - first + 1, @size()), at => @day(at) <= day)
+  fewest = max(@size() - (@last_day - day), 1)
+  search(fewest, min(day - @first_day + 1, @size()), at => @day(at) <= day)
 }
 
-pub fn Tally.count_through(self, day: Int) -> Int { @total_before(@entries_through(day)) }
+pub inline fn Tally.count_through(self, day: Int) -> Int { @total_before(@entries_through(day)) }
 
 // This may leave more than fits in a page.
 pub fn Tally.add(edit self, day: Day, change: Int) {
   var at = @entries_through(day)
-  if at > 0 and @day(at - 1) == day {
+  has_no_gaps = @last_day - @first_day == @size() - 1
+  if at > 0 and day <= @last_day and (has_no_gaps or day == @last_day or @day(at - 1) == day) {
     at -= 1
   } else {
+    if at == 0 { @first_day = day }
+    if at == @size() { @last_day = day }
     @shifted_days.add_from(at, -1)
     @shifted_days.insert(at, day - at)
     @totals.insert(at, @total_before(at))
