@@ -84,3 +84,42 @@ pub fn old_store_orders() -> List<Order> {
     .filled_by(32, n => Order { id: n + 1, price: (n + 1) * 100, day: 20_819 + n % 9 })
     .filter(order => not [2, 3, 5, 6, 7, 9, 10, 11, 13, 14].has(order.id))
 }
+
+const odd_numbers: List<Text> = [
+  "-5", "+5", "007", "", "1.5", "12a", "9223372036854775807", "9223372036854775808",
+  "000000000000000000000001", "12345678:", "1234_5678_9", "12/", "1é",
+]
+
+const odd_dates: List<Text> = ["2027-02-30", "2027-1-01", "2027-01-011", "0000-01-01", "9999-12-31"]
+const odd_gaps: List<Text> = ["  ", "\t", "\n", ""]
+const odd_ends: List<Text> = ["\r\n", " \n", "\n\n", "\n ", " 1\n", ""]
+
+// Makes lines in these forms, where N is a number and D a date. One part in `rarity` is odd, and
+// may well be wrong.
+pub fn any_lines(seed: u32, forms: [Str], rarity: Int = 12) -> List<u8> {
+  var rng = random.new(seed), lines = List<u8>()
+  for _ in 0..rng.below(60) {
+    words = forms[rng.below(forms.size)].words().list()
+    for at, word in words {
+      lines.extend(match word {
+        "N" => seldom(edit rng, rarity, odd_numbers) else "{rng.below(10.pow(rng.below(19)))}"
+        "D" => seldom(edit rng, rarity, odd_dates) else "202{rng.below(2)}-01-{rng.below(2)}1"
+        else => "{word}"
+      })
+
+      lines.extend(
+        if at + 1 < words.size {
+          seldom(edit rng, rarity, odd_gaps) else " "
+        } else {
+          seldom(edit rng, rarity, odd_ends) else "\n"
+        }
+      )
+    }
+  }
+
+  lines
+}
+
+fn seldom(edit rng: random.Rng, rarity: Int, choices: [Text]) -> Text? {
+  if rng.below(rarity) == 0 { choices[rng.below(choices.size)] } else { none }
+}

@@ -2,6 +2,7 @@
 import time { Date }
 import ./old_store { OldStore }
 import ./orders { Order, Range, Rectangle }
+import ./plain_lines { DateReader }
 import ./reports { Progress, Usage }
 import ./store { Store }
 
@@ -56,7 +57,7 @@ fn parse_number(words: [[u8]]) -> Int? {
   if words is [word] { word.to_int() } else { none }
 }
 
-pub fn parse(line: [u8]) -> Request {
+fn parse(line: [u8]) -> Request {
   words = line.words().list()
   name = words.first()?.utf8() else return :invalid(:unknown_request)
   rest = words[1..]
@@ -77,6 +78,35 @@ pub fn parse(line: [u8]) -> Request {
   }
 }
 
+// Returns a request for each line that isn't blank.
+pub fn parse_lines(lines: [u8]) -> List<Request> {
+  var batch = List<Request>(), start = 0, firsts = DateReader(), lasts = DateReader()
+  while start < lines.size {
+    var at = start
+    quick: Request? = if lines[at..].starts_with("count ") {
+      at += "count ".size
+      plain_lines.rectangle(lines, edit at, edit firsts, edit lasts)
+        .map(area => Request.count(area))
+    } else if lines[at..].starts_with("put ") {
+      at += "put ".size
+      plain_lines.order(lines, edit at, edit lasts).map(order => Request.put(order))
+    } else {
+      none
+    }
+
+    if quick is some(request) {
+      batch.push(request)
+      start = at
+    } else {
+      (line, _) = lines[start..].cut('\n')
+      if not line.trim().is_empty() { batch.push(parse(line)) }
+      start += line.size + 1
+    }
+  }
+
+  batch
+}
+
 // Carries out the requests in order, commits their edits, and returns a line for each.
 pub fn answer_all(edit store: Store, batch: [Request]) -> Text {
   // No edit is answered until a commit has followed it.
@@ -89,25 +119,29 @@ pub fn answer_all(edit store: Store, batch: [Request]) -> Text {
   }
 
   var answers = ""
-  for request in batch { answers.add("{answer(edit store, request)}\n") }
+  for request in batch {
+    answer(edit store, request, edit answers)
+    answers.push('\n')
+  }
+
   store.commit()
   answers
 }
 
-fn answer(edit store: Store, request: Request) -> Text {
+fn answer(edit store: Store, request: Request, edit answers: Text) {
   match request {
-    :put(order) => if store.put(order) { "replaced" } else { "added" }
-    :remove(id) => if store.remove(id) { "removed" } else { "missing" }
-    :get(id) => order_line(store.get(id))
-    :count(area) => "{store.count(area)}"
-    :scan(area) => "{store.scan(area)}"
-    :status => status_line(store.size(), store.progress())
+    :put(order) => answers.add(if store.put(order) { "replaced" } else { "added" })
+    :remove(id) => answers.add(if store.remove(id) { "removed" } else { "missing" })
+    :get(id) => answers.add(order_line(store.get(id)))
+    :count(area) => answers.add_int(store.count(area))
+    :scan(area) => answers.add_int(store.scan(area))
+    :status => answers.add(status_line(store.size(), store.progress()))
     :rebuild(max_steps) => {
       rebuild(edit store, max_steps else Int.max_value())
-      status_line(store.size(), store.progress())
+      answers.add(status_line(store.size(), store.progress()))
     }
-    :check => usage_line(store.size(), store.check())
-    :invalid(mistake) => "error: {mistake.message}"
+    :check => answers.add(usage_line(store.size(), store.check()))
+    :invalid(mistake) => answers.add("error: {mistake.message}")
   }
 }
 

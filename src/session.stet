@@ -3,7 +3,7 @@
 // The requests that arrive together share a commit, and none is answered before it's durable.
 import io
 import tasks
-import ./requests { Request }
+import ./requests { Request, parse_lines }
 import ./store { Store }
 
 // How long to wait for a request before doing some more of a rebuild.
@@ -40,10 +40,6 @@ fn next_input(wait: Duration) -> Input {
   }
 
   :arrived(chunk else return :ended)
-}
-
-fn parse_lines(lines: [u8]) -> List<Request> {
-  lines.split('\n').filter(line => not line.trim().is_empty()).map(line => requests.parse(line))
 }
 
 // Returns whether all the requests were valid.
