@@ -1,24 +1,90 @@
-// Makes a new store's pages from all of its orders, and writes them straight to its page file.
+// Makes a new store's pages on every core, and writes them straight to its page file.
 import bytes
+import cores
 import ./balance
 import ./block { PageId, Run }
 import ./counted_tree { Tree }
-import ./orders { Order, Sorting }
+import ./date_tree { Dates }
+import ./orders { Order }
 import ./page_format { Capacity, Child, Header, Page, catalog_page, fanout, header_page }
-import ./price_tree { Node }
+import ./price_tree { Branch, Fork, Node }
 import ./rows { Rows, room_for }
+import ./slabs { SortedById }
 import ./storage { Draft, Storage }
 import ./store { Catalog }
+import ./tally { DayCount }
 
-type Writer { draft: Draft, capacity: Capacity, page_count: PageId, waiting: Run = Run {} }
+// A part of the price tree, with its cheapest order and the days of them all.
+data Subtree { node: Node, first: Order, days: List<DayCount> }
 
-// The orders have to be sorted by id.
-pub fn write_store(take draft: Draft, capacity: Capacity, take orders: List<Order>) -> Storage {
-  var writer = Writer { draft, capacity, page_count: catalog_page + 1 }
-  ids = writer.add_tree(:by_id, orders)
-  orders.sort_by_int(order => order.price)  // The sort is stable, so ties stay in order of id.
-  (root, _) = Node.of_sorted(orders, capacity, page => writer.add(page))
-  writer.finish(Catalog { ids, root })
+// A subtree that's made apart from the rest, so its page ids are just positions in this list.
+data Detached { subtree: Subtree, pages: List<Page> }
+
+type Writer {
+  draft: Draft,
+  capacity: Capacity,
+  page_count: PageId = catalog_page + 1,
+  waiting: Run = Run {},
+  leaves: List<Child> = [],            // of the tree by id
+  subtrees: Deque<Subtree> = Deque(),  // from the cheapest up
+}
+
+pub fn write_store(
+  take draft: Draft,
+  capacity: Capacity,
+  take orders: SortedById,
+  slab_size: Size = slabs.usual_size,
+) -> Storage {
+  with_leaves = cores.fold(
+    orders.batches,
+    :in_order,
+    Writer { draft, capacity },
+    batch => cut_into_leaves(batch.list(), capacity),
+    (edit writer, take leaves) => for leaf in take leaves { writer.add_leaf(leaf) },
+  )
+
+  by_price = orders.into_price_slabs(slab_size)
+  size = by_price.size()
+
+  // The slabs at each end of a subtree are sorted twice, so it's made larger than they are.
+  max_weight = max(2 * slab_size, capacity)
+  with_subtrees = cores.fold(
+    halve(0, size, max_weight),
+    :in_order,
+    with_leaves,
+    ((start, end)) => build_subtree(by_price.slice(start, end), capacity),
+    (edit writer, take detached) => writer.attach(detached),
+  )
+
+  _ = take by_price
+  with_subtrees.finish(size, max_weight)
+}
+
+// Returns where each subtree's orders start and end.
+fn halve(start: Int, weight: Size, max_weight: Int) -> List<(Int, Int)> {
+  if weight == 0 { return [] }
+  if weight <= max_weight { return [(start, start + weight)] }
+  cheap = weight / 2
+  halve(start, cheap, max_weight) + halve(start + cheap, weight - cheap, max_weight)
+}
+
+fn cut_into_leaves(orders: [Order], capacity: Capacity) -> List<Rows> {
+  count = orders.size.ceil_div(balance.fill(room_for(orders, capacity)))
+  List.filled_by(count, n => Rows.of(even_part(orders, n, count)))
+}
+
+fn even_part<T>(items: [T], n: Int, count: Int) -> [T] {
+  items[items.size * n / count..items.size * (n + 1) / count]
+}
+
+fn build_subtree(orders: [Order], capacity: Capacity) -> Detached {
+  var pages = List<Page>()
+  (node, days) = Node.of_sorted(orders, capacity, page => {
+    pages.push(page)
+    pages.size - 1
+  })
+
+  Detached { subtree: Subtree { node, first: orders[0], days }, pages }
 }
 
 fn Writer.add(edit self, page: Page) -> PageId {
@@ -33,24 +99,47 @@ fn Writer.flush(edit self) {
   @waiting.clear()
 }
 
-fn Writer.finish(take self, catalog: Catalog) -> Storage {
-  @flush()
-  @waiting.add(header_page, bytes.encode(Header { capacity: @capacity, page_count: @page_count }))
-  @waiting.add(catalog_page, bytes.encode(Page.catalog(Box.of(catalog))))
-  @draft.write(header_page, @waiting)
-  (take @draft).publish(@page_count)
+fn Writer.add_leaf(edit self, take leaf: Rows) {
+  child = Child { first: leaf.get(0), size: leaf.size(), page: @add(:leaf(leaf)) }
+  @leaves.push(child)
 }
 
-fn Writer.add_tree(edit self, sorting: Sorting, orders: [Order]) -> Tree {
-  var leaves = List<Child>(), rest = orders
-  while not rest.is_empty() {
-    room = room_for(rest.first_items(@capacity), @capacity)
-    leaf = rest.first_items(balance.fill(room))
-    leaves.push(Child { first: leaf[0], size: leaf.size, page: @add(:leaf(Rows.of(leaf))) })
-    rest = rest[leaf.size..]
+fn Writer.attach(edit self, take detached: Detached) {
+  offset = @page_count
+  for edit page in detached.pages {
+    if edit page is :branch(branch) {
+      renumber(edit branch.fork.cheap, offset)
+      renumber(edit branch.fork.dear, offset)
+    }
+
+    if edit page.date_node() is some(:index(parts)) {
+      for edit part in parts { part.page += offset }
+    }
+
+    _ = @add(page)
   }
 
-  Tree { sorting, top: @add_index(leaves) }
+  renumber(edit detached.subtree.node, offset)
+  @subtrees.push_back(take detached.subtree)
+}
+
+fn renumber(edit node: Node, offset: PageId) {
+  node.shape = match node.shape {
+    :empty => :empty
+    :bucket(id) => :bucket(id + offset)
+    :branch(id) => :branch(id + offset)
+  }
+}
+
+fn Writer.finish(take self, size: Size, max_weight: Int) -> Storage {
+  ids = Tree { sorting: :by_id, top: @add_index(@leaves.take()) }
+  root = if size == 0 { Node {} } else { @join(size, max_weight).node }
+  @flush()
+
+  @waiting.add(header_page, bytes.encode(Header { capacity: @capacity, page_count: @page_count }))
+  @waiting.add(catalog_page, bytes.encode(Page.catalog(Box.of(Catalog { ids, root }))))
+  @draft.write(header_page, @waiting)
+  (take @draft).publish(@page_count)
 }
 
 // Adds the levels of index pages above these children, and returns the top.
@@ -59,10 +148,28 @@ fn Writer.add_index(edit self, children: [Child]) -> Child? {
 
   count = children.size.ceil_div(fanout(@capacity))
   parents = List.filled_by(count, n => {
-    below = children[children.size * n / count..children.size * (n + 1) / count]
+    below = even_part(children, n, count)
     page = @add(:index(below.list()))
     Child { first: below[0].first, size: below.sum(child => child.size), page }
   })
 
   @add_index(parents)
+}
+
+// Adds the branches above the next subtrees, by retracing how `halve` cut them.
+fn Writer.join(edit self, weight: Size, max_weight: Int) -> Subtree {
+  if weight <= max_weight {
+    return @subtrees.pop_front() else panic("each subtree was built")
+  }
+
+  cheap = @join(weight / 2, max_weight)
+  dear = @join(weight - weight / 2, max_weight)
+  capacity = @capacity
+  branch = Branch {
+    fork: Fork { pivot: dear.first, cheap: cheap.node, dear: dear.node },
+    dates: Dates.of(cheap.days, capacity, page => @add(page)),
+  }
+
+  node = Node.of_branch(branch, capacity, page => @add(page))
+  Subtree { node, first: cheap.first, days: tally.merge(cheap.days, dear.days) }
 }

@@ -14,7 +14,7 @@ const max_distances: [u64; 9] = [
 const padding = 8
 
 // Thousands of columns are cached, so they grow by this many bytes, and not by doubling.
-const growth = 128
+const growth = 32
 
 // An aligned column's width is a power of two, so that `add_from` runs on vectors.
 pub data Column { base: Int, width: Width, size: Size, is_aligned: Bool, bytes: List<u8> }
@@ -57,7 +57,8 @@ fn Column.can_hold(self, number: Int) -> Bool {
   number >= @base and distance(@base, number) <= max_distances[@width]
 }
 
-inline fn Column.set(edit self, at: Int, number: Int) {
+// The column has to be able to hold the number.
+pub inline fn Column.set(edit self, at: Int, number: Int) {
   following = @bytes.load_le64(at * @width) & ~max_distances[@width]
   @bytes.store_le64(at * @width, following | distance(@base, number))
 }

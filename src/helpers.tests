@@ -5,6 +5,7 @@ import ./cache { CacheSize }
 import ./orders { Order, Range, Rectangle }
 import ./page_format { Capacity, Header, header_page }
 import ./pager { Pager }
+import ./rows { Rows }
 import ./storage { Access, Storage }
 
 // With so few orders to a page, a few dozen make deep trees.
@@ -37,6 +38,18 @@ pub fn random_orders(edit rng: random.Rng, count: Size) -> List<Order> {
   var orders = List.filled_by(count, id => random_order(edit rng, id))
   rng.shuffle(edit orders)
   orders
+}
+
+// Cuts the orders into batches of any size, some of them empty.
+pub fn batches_of(edit rng: random.Rng, orders: [Order]) -> List<Rows> {
+  var batches = List<Rows>(), rest = orders
+  while not rest.is_empty() {
+    batch = rest.first_items(rng.below(40))
+    batches.push(Rows.of(batch))
+    rest = rest[batch.size..]
+  }
+
+  batches
 }
 
 // One in a few is empty, because a range runs backwards.

@@ -4,12 +4,14 @@ import io
 import time { Date }
 import ./block { Damaged }
 import ./cache { CacheSize }
+import ./order_file { BadLine }
 import ./orders { Order }
 import ./page_format { max_capacity, widest_orders_per_page }
-import ./requests { Request, parse_order, rectangle }
+import ./requests { Request, rectangle }
 import ./session
+import ./slabs { RepeatedId }
 import ./storage { Refusal }
-import ./store { RepeatedId }
+import ./store
 
 // Counts the orders that fall within both a price range and a date range.
 data Options {
@@ -41,13 +43,17 @@ type PageOrders = Int where 4 <= it <= widest_orders_per_page
 Options is cli.Cli { folder as "STORE", command as "COMMAND" }
 Create is cli.Cli { file as "FILE" }
 
-data BadLine { line_number: Int }
 data InvalidRequests {}
 
 fn run(folder: Path, cache_size: CacheSize, command: Command) {
   request: Request = match command {
     :create(create) => {
-      first_orders = if create.file is some(file) { read_orders(file.path()) } else { [] }
+      first_orders = if create.file is some(file) {
+        order_file.read(io.reader_or_stdin(file.path()))
+      } else {
+        []
+      }
+
       return store.create(folder, create.page_orders else max_capacity, cache_size, first_orders)
         .close()
     }
@@ -63,20 +69,6 @@ fn run(folder: Path, cache_size: CacheSize, command: Command) {
   }
 
   answer_one(folder, cache_size, request)
-}
-
-// Reads standard input if there's no path.
-fn read_orders(path: Path?) -> List<Order> {
-  var found = List<Order>(), line_number = 0
-  io.reader_or_stdin(path).each_line(line => {
-    line_number += 1
-    words = line.words().list()
-    if not words.is_empty() {
-      found.push(parse_order(words) else fail BadLine { line_number })
-    }
-  })
-
-  found
 }
 
 fn answer_one(folder: Path, cache_size: CacheSize, request: Request) {

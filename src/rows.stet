@@ -97,3 +97,12 @@ pub fn Rows.apply(edit self, sorting: Sorting, change: Edit) {
 pub fn missing_order(order: Order) -> Damaged {
   Damaged { problem: "order {order.id} is missing from a tree" }
 }
+
+// `orders` has to be these same rows, unpacked. Each is moved to its place.
+pub fn Rows.scatter(edit self, orders: [Order], places: [Int]) {
+  for at, order in orders {
+    @ids.set(places[at], order.id)
+    @prices.set(places[at], order.price)
+    @days.set(places[at], order.day)
+  }
+}

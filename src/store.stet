@@ -8,12 +8,15 @@ import ./cache { CacheSize }
 import ./corners { Corners }
 import ./counted_tree { Tree }
 import ./journal { Journal }
+import ./old_store { OldStore }
 import ./orders { Edit, Order, Rectangle, Sorting }
 import ./page_format { Capacity, catalog_page, least_room, max_capacity, widest_orders_per_page }
 import ./pager { Pager }
 import ./price_tree { Node, read_fork }
 import ./rebuild { Rebuild }
 import ./reports { Progress, Usage }
+import ./rows { Rows }
+import ./slabs { repeated_id }
 import ./storage { Found, Storage }
 
 // How many orders a full scan reads at a time.
@@ -52,18 +55,14 @@ pub type Store {
   steps_since_checkpoint: Int = 0,  // edits, and steps of rebuilding
 }
 
-pub data RepeatedId { id: Int }
-
 // Makes a store that holds these orders. It doesn't exist until it has them all.
 pub fn create(
   folder: Path,
   capacity: Capacity,
   cache_size: CacheSize,
-  take orders: List<Order> = [],
+  take batches: List<Rows> = [],
 ) -> Store {
-  orders.sort_by_int(order => order.id)
-  if repeated_id(orders) is some(id) { fail RepeatedId { id } }
-
+  orders = slabs.sort_by_id(batches)
   Store(bulk.write_store(storage.create(folder), capacity, orders), cache_size)
 }
 
@@ -72,8 +71,7 @@ pub fn open(take found: Found, cache_size: CacheSize) -> Store {
   match take found {
     :current(files) => Store(files, cache_size)
     :old(files) => {
-      var orders = List<Order>()
-      files.store.read_orders(more => orders.extend(more))
+      orders = slabs.sort_by_id(pack_orders(files.store))
 
       // As many as were sure to fit was the default, which is now as many as do fit.
       chosen = files.store.capacity()
@@ -81,6 +79,16 @@ pub fn open(take found: Found, cache_size: CacheSize) -> Store {
       Store(bulk.write_store(files.replace(), capacity, orders), cache_size)
     }
   }
+}
+
+fn pack_orders(source: OldStore) -> List<Rows> {
+  var batches = List<Rows>(), waiting = List<Order>()
+  source.read_orders(more => {
+    waiting.extend(more)
+    if waiting.size >= slabs.usual_size { batches.push(Rows.of(waiting.take())) }
+  })
+
+  batches + [Rows.of(waiting)]
 }
 
 fn Store.new(take files: Storage, cache_size: CacheSize) -> Store {
@@ -292,13 +300,4 @@ pub fn Store.check(edit self) -> Usage {
   }
 
   Usage { pages: @pages.header.page_count, spare_pages, depth: @catalog.root.depth(edit @pages) }
-}
-
-// The orders have to be sorted by id.
-fn repeated_id(orders: [Order]) -> Int? {
-  for at in 1..orders.size {
-    if orders[at - 1].id == orders[at].id { return orders[at].id }
-  }
-
-  none
 }

@@ -2,7 +2,7 @@ import bytes
 import random
 import system { FakeDisk }
 import ./builder { Builder, Built, Merging, Task }
-import ./helpers { full_scan, random_order, random_rectangle }
+import ./helpers { batches_of, full_scan, random_order, random_orders, random_rectangle }
 import ./orders { Range }
 import ./page_format { Child, Page }
 
@@ -93,7 +93,7 @@ fn rising_order(n: Int) -> Order { Order { id: n, price: n, day: n * 7 % 20 } }
 
 // Makes a balanced store whose prices are 0, 1, 2 and so on.
 fn store_of(count: Size, capacity: Capacity = 4) -> Store {
-  create("db", capacity, roomy_cache, List.filled_by(count, rising_order))
+  create("db", capacity, roomy_cache, [Rows.of(List.filled_by(count, rising_order))])
 }
 
 fn Store.is_rebuilding_root(self) -> Bool {
@@ -254,7 +254,7 @@ test "full-sized pages are split as their numbers spread, however small the cach
   var rng = random.new(1)
   orders = List.filled_by(4000, id => random_order(edit rng, id))
   var model = Map.of(orders, order => (order.id, order))
-  var store = create("db", max_capacity, each(1, roomy_cache), orders)
+  var store = create("db", max_capacity, each(1, roomy_cache), [Rows.of(orders)])
   for n in 0..600 {
     order = mixed_order(edit rng, rng.below(5000))
     expect store.put(order) == model.has(order.id)
@@ -268,4 +268,25 @@ test "full-sized pages are split as their numbers spread, however small the cach
   _ = reopened.check()
   expect reopened.catalog.ids.check(edit reopened.pages)
     == model.values().sorted_by(order => order.id)
+}
+
+// Lists the pivots and weights, from the root down.
+fn outline(edit pages: Pager, node: Node) -> List<(Order?, Int)> {
+  fork = read_fork(edit pages, node.fork() else return [(none, node.weight)])
+  cheap = outline(edit pages, fork.cheap)
+  [(some(fork.pivot), Int(node.weight))] + cheap + outline(edit pages, fork.dear)
+}
+
+test "a store that's made in slabs has the tree that one plain sort gives" (seed: u32, count: u8) {
+  var rng = random.new(seed)
+  orders = random_orders(edit rng, count)
+  sorted = slabs.sort_by_id(batches_of(edit rng, orders))
+  var store = Store(bulk.write_store(storage.create("db"), 4, sorted, each(1, 30)), roomy_cache)
+  _ = store.check()
+  expect_counts(edit store, Map.of(orders, order => (order.id, order)), edit rng)
+
+  by_price = orders.sorted_by(order => (order.price, order.id))
+  (plain, _) = Node.of_sorted(by_price, 4, page => store.pages.add(page))
+  expected = outline(edit store.pages, plain)
+  expect outline(edit store.pages, store.catalog.root) == expected
 }

@@ -1,0 +1,35 @@
+import ./helpers { batches_of, random_orders }
+
+test "the slabs have every order, sorted by price and then by id" (seed: u32, count: u8) {
+  var rng = random.new(seed)
+  shuffled = random_orders(edit rng, count)
+  by_id = shuffled.sorted_by(order => order.id)
+  slab_size = each(1, 20, 1000)
+  sorted = sort_by_id(batches_of(edit rng, if seed % 2 == 0 { shuffled } else { by_id }), slab_size)
+  expect sorted.batches.flat_map(batch => batch.list()) == by_id
+
+  slabs = sorted.into_price_slabs(slab_size)
+  by_price = shuffled.sorted_by(order => (order.price, order.id))
+  expect slabs.slice(0, slabs.size()) == by_price
+
+  end = rng.below(by_price.size + 1)
+  start = rng.below(end + 1)
+  expect slabs.slice(start, end) == by_price[start..end]
+}
+
+test "the lowest id that's repeated is reported" (seed: u32, first: u8, second: u8) {
+  var rng = random.new(seed)
+  var orders = random_orders(edit rng, 256)
+  for id in [first, second] { orders.push(Order { id, price: -1, day: 0 }) }
+  if seed % 2 == 0 { orders.sort_by(order => order.id) } else { rng.shuffle(edit orders) }
+  lowest: Int = min(first, second)
+  expect sort_by_id(batches_of(edit rng, orders), each(1, 20)) fails RepeatedId { id: lowest }
+}
+
+test "slabs are of about one size, even if all the prices tie or come in a pattern" {
+  period = each(1, 2, 16, 1000)
+  orders = List.filled_by(8192, id => Order { id, price: id % period, day: 0 })
+  slabs = sort_by_id([Rows.of(orders)]).into_price_slabs(1024)
+  expect slabs.starts.size == 9
+  for at in 0..8 { expect 700 <= slabs.gather(at).size <= 1400 }
+}
