@@ -180,18 +180,23 @@ pub fn Column.find_above(self, start: Int, end: Int, limit: Int) -> Int {
   farthest = distance(@base, limit)
   if @distance_at(end - 1) <= farthest { return end }
 
-  // The column is seldom in the processor's cache, and seven loads at once take no longer than one.
-  var low = start, left = end - 1 - start
+  search_widely(start, end - 1, at => @distance_at(at) <= farthest)
+}
+
+// Like `search`, for what's seldom in the processor's cache. Seven loads at once take no longer
+// than one.
+pub inline fn search_widely(start: Int, end: Int, is_before: fn(Int) -> Bool) -> Int {
+  var low = start, left = end - start
   while left >= 8 {
     step = left / 8
     var passed = 0
-    for k in 1..8 { passed += Int(@distance_at(low + k * step - 1) <= farthest) }
+    for k in 1..8 { passed += Int(is_before(low + k * step - 1)) }
     low += passed * step
     left = if passed == 7 { left - 7 * step } else { step - 1 }
   }
 
   var passed = 0
-  for at in low..low + left { passed += Int(@distance_at(at) <= farthest) }
+  for at in low..low + left { passed += Int(is_before(at)) }
   low + passed
 }
 

@@ -71,7 +71,8 @@ test width_for {
 }
 
 test "a search finds the first position that fails" {
-  end = each(3..12)
+  end = each(3..80)
   answer = each(3..=end)
   expect search(3, end, at => at < answer) == answer
+  expect search_widely(3, end, at => at < answer) == answer
 }

@@ -1,5 +1,5 @@
 // How many orders there are on each of some days, kept so that a count up to any day is one lookup.
-import ./column { Column, search }
+import ./column { Column, search_widely }
 import ./orders { Day, Order }
 import ./page_format { Capacity, max_packed_bytes }
 
@@ -105,7 +105,7 @@ inline fn Tally.entries_through(self, day: Int) -> Int {
 
   // A day has one entry at most, so the fewer days are missing, the less there is to search.
   fewest = max(@size() - (@last_day - day), 1)
-  search(fewest, min(day - @first_day + 1, @size()), at => @day(at) <= day)
+  search_widely(fewest, min(day - @first_day + 1, @size()), at => @day(at) <= day)
 }
 
 pub inline fn Tally.count_through(self, day: Int) -> Int { @total_before(@entries_through(day)) }
