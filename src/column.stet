@@ -14,7 +14,7 @@ const max_distances: [u64; 9] = [
 const padding = 8
 
 // Thousands of columns are cached, so they grow by this many bytes, and not by doubling.
-const growth = 32
+const growth = 128
 
 // An aligned column's width is a power of two, so that `add_from` runs on vectors.
 pub data Column { base: Int, width: Width, size: Size, is_aligned: Bool, bytes: List<u8> }
