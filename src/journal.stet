@@ -189,12 +189,15 @@ pub fn Journal.write(edit self, run: Run) {
   claim before io.File.write_at(_, at, _) { at >= old @log_end }
 
   // A page that's evicted again and again keeps its slot.
-  reused = if run.size() == 1 { @slots.get(run.page(0)) } else { none }
-  slot = reused else @first_slot() + @checksums.size
+  var slot = @first_slot() + @checksums.size
+  if run.size() == 1 and @slots.get(run.page(0)) is some(used) and used >= @first_slot() {
+    slot = used
+  }
+
   @file.write_at(slot * block.size, run.bytes)
+  @checksums.grow_to(slot + run.size() - @first_slot(), 0)
   for at in 0..run.size() {
     @slots[run.page(at)] = slot + at
-    if reused is none { @checksums.push(0) }
     @checksums[slot + at - @first_slot()] = run.checksum(at)
   }
 }

@@ -145,6 +145,9 @@ pub fn Store.put(edit self, order: Order) -> Bool {
   // No commit comes between one tree's change and another's, or in the middle of a switch.
   claim Journal.log never called, Journal.seal never called
 
+  // An edit is left for the next commit to log.
+  claim if succeeds and Store.apply called { @uncommitted.last() == Action.put(order) }
+
   existing = @get(order.id)
   if existing != order {
     if existing is some(replaced) { @apply(:remove(replaced)) }
@@ -158,6 +161,7 @@ pub fn Store.put(edit self, order: Order) -> Bool {
 // Returns whether there was such an order.
 pub fn Store.remove(edit self, id: Int) -> Bool {
   claim Journal.log never called, Journal.seal never called
+  claim if succeeds and result { @uncommitted.last() == Action.remove(id) }
 
   order = @get(id) else return false
   @apply(:remove(order))

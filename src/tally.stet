@@ -27,10 +27,24 @@ pub fn count_days(orders: [Order]) -> List<DayCount> {
   found
 }
 
+// How many orders a list has on one day.
+spec fn orders_on(counts: [DayCount], day: Int) -> Int {
+  counts.sum(entry => if entry.day == day { entry.count } else { 0 })
+}
+
 pub fn merge(a: [DayCount], b: [DayCount]) -> List<DayCount> {
+  // It loses and repeats no order, and moves none to another day.
+  claim every day: Int {
+    orders_on(result, day) == orders_on(a, day) + orders_on(b, day)
+  }
+
   var merged = List<DayCount>(), in_a: Size = 0, in_b: Size = 0
   merged.reserve(max(a.size, b.size))
   while in_a < a.size and in_b < b.size {
+    invariant every day: Int {
+      orders_on(merged, day) == orders_on(a[..in_a], day) + orders_on(b[..in_b], day)
+    }
+
     if a[in_a].day < b[in_b].day {
       merged.push(a[in_a])
       in_a += 1
