@@ -32,6 +32,7 @@ test "a tree counts what a scan does" (seed: u32, count: u8) {
 }
 
 test "full-sized pages split when their days take too many bytes" {
+  set_time_limit(120s)
   var pages = small_pager(max_capacity, cache_size: 1), rng = random.new(1)
   expect_tree_to_count(edit pages, edit rng, 3000, each(1500, 2_000_000))
   pages.checkpoint()

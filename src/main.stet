@@ -34,7 +34,6 @@ type Command =
 
 data Create {
   file: cli.FileOrDash?,     // its first orders, with a line of ID PRICE DATE for each
-  // how many orders a page holds; few make deep trees
   page_orders: PageOrders?,  // the most orders in a page, if not all that fit; few make deep trees
 }
 

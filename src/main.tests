@@ -250,9 +250,10 @@ const edits_around_switch: List<Text> = [
 const states_around_switch = [(2, 21), (3, 22), (2, 22), (1, 21)]
 
 test "whatever fails in a session, each answered edit is kept and no page leaks" with scenarios {
+  cache_pages = each(40, 1000)  // With the larger, each commit is just an entry in the log.
   with_rebuild(() => {
     answered = simulate(() => {
-      process = start_command("--cache-pages 40 db session")
+      process = start_command("--cache-pages {cache_pages} db session")
       for line in edits_around_switch {
         process.type_text("{line}\n")
         wait(1s)

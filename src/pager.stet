@@ -4,7 +4,6 @@
 // links follow only when it's reused. So a whole branch is freed in the commit that replaces it,
 // and a kill can't leave that half done.
 import bytes
-import hint
 import io
 import ./block { Damaged, PageId, Run, unexpected_page }
 import ./cache { Cache, CacheSize }
@@ -81,7 +80,6 @@ pub inline fn Pager.load(edit self, id: PageId) -> Int {
 }
 
 fn Pager.read_in(edit self, id: PageId) -> Int {
-  hint.no_inline()
   page = bytes.try_decode<Page>(@storage.read(id).payload()) else fail unexpected_page(id)
   @add_to_cache(id, page)
 }

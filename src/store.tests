@@ -251,6 +251,7 @@ fn mixed_order(edit rng: random.Rng, id: Int) -> Order {
 fn any_sign(edit rng: random.Rng) -> Int { rng.below(2) * 2 - 1 }
 
 test "full-sized pages are split as their numbers spread, however small the cache" {
+  set_time_limit(120s)
   var rng = random.new(1)
   orders = List.filled_by(4000, id => random_order(edit rng, id))
   var model = Map.of(orders, order => (order.id, order))

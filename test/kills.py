@@ -22,7 +22,8 @@ for _ in range(60):
         edits.append((next_id, (next_id + rng.randrange(30), rng.choice(DAYS))))
         next_id += 1
 
-    session = start_session("--cache-pages", "300")
+    # A small cache makes a commit write its pages, and a large one leaves them to be redone.
+    session = start_session("--cache-pages", rng.choice(["50", "300", "100000"]))
     kill_after = rng.randrange(len(edits))
     for start in range(0, kill_after + 1, 10):
         batch = edits[start : start + 10]
