@@ -70,7 +70,9 @@ inline fn Field.of(self, order: Order) -> Int {
 
 // Sorts by the field and then by id. So orders with one price may be in different slabs, but those
 // with one id are always together. It's one number so that comparing two takes no branch.
-inline fn Field.key(self, order: Order) -> i128 { i128(@of(order)) * (1 << 64) + order.id }
+inline fn Field.key(self, order: Order) -> i128 {
+  i128(@of(order)) * (1 << 64) + (i128(order.id) - Int.min_value())
+}
 
 fn Slabs.new(take orders: List<Rows>, field: Field, slab_size: Size) -> Slabs {
   pivots = choose_pivots(orders, field, slab_size)

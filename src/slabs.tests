@@ -33,3 +33,20 @@ test "slabs are of about one size, even if all the prices tie or come in a patte
   expect slabs.starts.size == 9
   for at in 0..8 { expect 700 <= slabs.gather(at).size <= 1400 }
 }
+
+fn expect_sorted(orders: [Order]) {
+  sorted = sort_by_id([Rows.of(orders)], slab_size: 1)
+  expect sorted.batches.flat_map(batch => batch.list()) == orders.sorted_by(order => order.id)
+  expect sorted.into_price_slabs(slab_size: 1).slice(0, orders.size)
+    == orders.sorted_by(order => (order.price, order.id))
+}
+
+test "the extremes of id and price are sorted" {
+  (lowest, highest) = (Int.min_value(), Int.max_value())
+  price = each(lowest, highest)
+  expect_sorted([highest, -1, lowest, 0].map(id => Order { id, price, day: 0 }))
+}
+
+test "any orders are sorted" (orders: List<Order>) {
+  expect_sorted(Map.of(orders, order => (order.id, order)).values())
+}
