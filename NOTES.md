@@ -4,7 +4,10 @@
 - **What is an order?** Here it has an id, a price and a date. The id and the price are whole
   numbers of 64 bits, so give a price in cents. A negative one, as for a refund, is allowed.
 - **What is the imbalance limit?** Here a branch is lopsided when one side holds more than three
-  quarters of its orders. One whose orders would all fit in half a page is rebuilt too.
+  quarters of its orders. One with at most 90 orders, or half of `--page-orders`, is rebuilt too.
+- **What does a branch's date tree count?** Here it has a total for each day of the orders on the
+  branch's cheap side, which is all that a count needs of it. The orders themselves are only at the
+  bottom of the price tree, and in the tree by id.
 - **What if a higher branch becomes lopsided while a lower one is being rebuilt?** Here the lower
   rebuild is given up, since the higher one replaces that branch too.
 - **What does "in the background" mean for a command that exits?** Here a rebuild is saved with each
@@ -17,7 +20,7 @@
 3. When several branches on a path are lopsided, the highest one is rebuilt.
 4. A kill leaves either the old branch or its complete replacement in use.
 5. No page is leaked, and none has two owners.
-6. A count doesn't visit the orders that it counts.
+6. A count doesn't visit the orders that it counts, apart from the page at each end of its prices.
 7. A damaged page is reported, and is never used for an answer.
 
 ## Other rules
@@ -30,8 +33,15 @@
 - A session refuses an edit on a last line that has no newline, since it may have been cut short.
 - `create` makes no store if a line is bad or an id is repeated, and never replaces one.
 - Freed pages are reused, but the page file never shrinks.
-- `create` and `check` hold all the orders in memory. Other commands hold only the cache, and a few
-  bytes for each page in the journal.
-- A store is its two files together, `pages` and `journal`. Copy both, while nothing is editing.
+- Without `--page-orders`, a page holds as many orders as fit, from 180 to 2,048. Converting an
+  earlier release's store keeps its setting, except that 180, the old default, becomes the new one.
+- Converting a store rebuilds all of it, and needs room on the disk for the new page file.
+- `create`, `check` and a conversion hold all the orders in memory. Other commands hold only the
+  cache, and a few bytes for each page in the journal.
+- After a kill, each run redoes the journal's log, until an edit or a session has ended normally. It
+  holds that log in memory, and a reader also holds the pages that it changes, whatever its cache.
+- A store is its two files together, `pages` and `journal`. If a kill cut `create` or a conversion
+  short, `pages.new` may be part of it too. So copy the whole folder, while nothing is editing.
+- A power cut is taken to harm only the 512-byte sectors that were being written.
 - After a crash, damage to the journal's last commit looks like a torn write, so that commit is
   dropped. Damage to an earlier one is reported.

@@ -42,38 +42,69 @@ An edit is durable once it has been answered. After a kill or a disk error, one 
 is either wholly there or not at all, and it's safe to send again. The exit code is 1 for a refusal
 or a bad line, 2 for a bad command line, 3 for a damaged store, and 4 for a failed read or write.
 
-On one machine, with a million random orders and the default cache (about 160 MB, `--cache-pages`),
-`create` took 2 s and made 515 MB of pages. A session then did 13,000 counts or 3,000 puts a second.
+A store that an earlier release made is read as it is. The first edit or session converts it, after
+which that release can't open it.
+
+## Speed
+`python3 bench/load.py tmp/rangetree /tmp/load` times a shop with 2,000,000 orders, and then a
+session of 400,000 requests, a fifth of them edits. On one machine with four cores:
+
+| | Time | Peak memory |
+|-|-|-|
+| `create`, which makes 37 MB of pages | 0.07 s | 30 MB |
+| The 300,000 requests that are piped in bulk | 0.28 s | 29 MB |
+| The 100,000 that each wait for an answer | 2.4 s | the same |
+
+The last is nearly all the system's own time, to wake each side of the pipe and to sync each edit.
+The cache holds at most 32,768 pages, or what `--cache-pages` says, at up to about 4 KB each.
 
 ## How it's built
+- **A count is four corners.** A corner is the orders up to a price and up to a day. It follows one
+  path of the price tree, looks the day up in the date tree of each branch whose cheap side it takes
+  in, and scans one page at the bottom. A slider's step leaves two corners as they were.
+- **A date tree keeps a total for each day** of its branch's cheap side, and not the orders.
+- **Pages are packed.** Each number takes as few bytes as the spread of its page needs, in memory
+  too, so a page usually holds 500 orders or more.
+- **A commit is one entry in the journal's log,** and one sync. The changed pages follow at a
+  checkpoint. After a kill, the next run redoes the log.
+
 From the bottom up, in src/:
 
 | Modules | Their job |
 |-|-|
 | block, journal, storage | Checksummed 4 KB pages, atomic commits, checkpoints and recovery |
-| layout, pager | What pages hold, the cache, and the spare pages |
-| counted_tree, price_tree | The two kinds of tree, and counting |
+| column, rows, tally | Packed numbers, orders and totals by day |
+| page_format, cache, pager | What pages hold, the cache, and the spare pages |
+| counted_tree, date_tree, price_tree | The three kinds of tree, and counting a corner |
 | balance, builder, rebuild | When a branch is rebuilt, and how |
-| store | Edits to all the trees, and the pace of a rebuild |
-| requests, session, main | The command |
+| order_file, slabs, bulk | Making a new store, on every core |
+| store, corners | Edits to all the trees, the pace of a rebuild, and the last count's corners |
+| old_store | Reading an earlier release's store |
+| plain_lines, requests, session, main | The command |
 
 ## What's proved, and what's tested
 **Proved:**
 - A put, a removal or a step of a rebuild never commits by itself, and a batch's answers are
   returned only if a commit followed its edits.
-- Adding a page or a commit to the journal never writes over an earlier commit.
-- A sync follows a commit's write before it succeeds, and follows a checkpoint's writes before it
-  starts a new journal. That the right bytes go to the right files is only tested.
-- A range of prices is judged wholly inside or outside the rectangle only if every price in it is.
+- The journal never writes before the end of its log, where the earlier commits are.
+- A sync follows a commit's write before it succeeds. A checkpoint commits its pages before it copies
+  them, and a sync follows that, or a new store's pages, before a new journal starts. That the right
+  bytes go to the right files, and that redoing the log gives the same store, is only tested.
+- A corner takes in a branch's cheap side only if every price that belongs there is low enough, and
+  passes over its dear side only if none is. That the orders are where they belong is only tested.
 - The rule for a lopsided branch is the one in NOTES.md. The builder's rule for dividing orders
-  never gives a branch that breaks it, and its merge of two pages loses and repeats no order.
+  never gives a branch that breaks it. A merge of two lists of days keeps each day's total, though
+  feeding it a tree's pages is only tested.
 - A rebuild hands over its replacement only when none of the edits that it noted is left.
 
 **Only tested:**
 - That every count equals a full scan, in each phase of a rebuild too, and visits few pages.
+- That packed numbers read back as they were, and that each page fits in its block.
+- That the quick parsers, and making a store on several cores, give what the plain ways do.
+- That an earlier release's store gives the same answers, and is converted wholly or not at all.
 - That the highest lopsided branch is the one rebuilt, and that the tree stays shallow.
 - That a kill, a power cut or a disk error leaves all of an edit or none, leaves the old branch or
   its whole replacement, and leaks no page. Those are simulated, and a script kills real sessions.
 
-**Checked as it runs:** each page's checksum and number, whenever it's read from a file, and that a
-replacement has as many orders as the branch that it replaces.
+**Checked as it runs:** the checksum and the place of each page or log entry that's read from a
+file, and that a replacement has as many orders as the branch that it replaces.
