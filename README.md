@@ -87,9 +87,9 @@ From the bottom up, in src/:
 - A put, a removal or a step of a rebuild never commits by itself, and a batch's answers are
   returned only if a commit followed its edits.
 - The journal never writes before the end of its log, where the earlier commits are.
-- A sync follows a commit's write before it succeeds. A checkpoint commits its pages before it copies
-  them, and a sync follows that, or a new store's pages, before a new journal starts. That the right
-  bytes go to the right files, and that redoing the log gives the same store, is only tested.
+- A sync follows a commit's write before it succeeds. A checkpoint commits its pages before it
+  copies them, and a sync follows that, or a new store's pages, before a new journal starts. That
+  the right bytes go to the right files is only tested, and so is redoing the log.
 - A corner takes in a branch's cheap side only if every price that belongs there is low enough, and
   passes over its dear side only if none is. That the orders are where they belong is only tested.
 - The rule for a lopsided branch is the one in NOTES.md. The builder's rule for dividing orders
