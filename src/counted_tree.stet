@@ -172,7 +172,9 @@ fn last_child(page: Page) -> (Int, Child)? {
 // The order has to be in the tree.
 pub fn Tree.remove(edit self, edit pages: Pager, order: Order) {
   top = @top else fail missing_order(order)
-  remove_below(edit pages, top.page, @sorting, order)
+  if remove_below(edit pages, top.page, @sorting, order) is some(parts) {
+    return @set_top(edit pages, parts)
+  }
 
   match pages.read(top.page, page => width(page)) {
     0 => @clear(edit pages)
@@ -189,10 +191,14 @@ pub fn Tree.clear(edit self, edit pages: Pager) {
   if @top.take() is some(top) { pages.discard(top.page) }
 }
 
-// This may leave the page nearly or wholly empty, for its owner to deal with.
-fn remove_below(edit pages: Pager, id: PageId, sorting: Sorting, order: Order) {
+// This may leave the page nearly or wholly empty, for its owner to deal with. It may also have to
+// be split, since joining two leaves can give several, and this then returns the parts.
+fn remove_below(edit pages: Pager, id: PageId, sorting: Sorting, order: Order) -> List<Child>? {
   (at, below) = match edit pages.page_to_edit(id) {
-    :leaf(orders) => return orders.apply(sorting, :remove(order))
+    :leaf(orders) => {
+      orders.apply(sorting, :remove(order))
+      return none
+    }
     :index(children) => {
       at = route(children, first => not sorting.is_before(order, first))
       (at, children[at].page)
@@ -200,14 +206,19 @@ fn remove_below(edit pages: Pager, id: PageId, sorting: Sorting, order: Order) {
     else => fail unexpected_page(id)
   }
 
-  remove_below(edit pages, below, sorting, order)
   capacity = pages.capacity()
-  if pages.read(below, page => is_underfull(page, capacity)) {
-    return join_children(edit pages, id, max(at - 1, 0))
+  if remove_below(edit pages, below, sorting, order) is some(parts) {
+    replace_children(edit pages, id, at, at + 1, parts)
+  } else if pages.read(below, page => is_underfull(page, capacity)) {
+    join_children(edit pages, id, max(at - 1, 0))
+  } else {
+    child = summarize(edit pages, below)
+    replace_children(edit pages, id, at, at + 1, [child])
+    return none
   }
 
-  child = summarize(edit pages, below)
-  replace_children(edit pages, id, at, at + 1, [child])
+  if pages.read(id, page => width(page)) <= fanout(capacity) { return none }
+  split_if_overfull(edit pages, id)
 }
 
 fn width(page: Page) -> Int {

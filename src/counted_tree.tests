@@ -1,6 +1,7 @@
 import random
 import system { FakeDisk }
 import ./helpers { random_orders, small_pager }
+import ./page_format { max_capacity }
 
 with Fs, Disk, FileInfo, FileControl = FakeDisk.new()
 
@@ -71,4 +72,40 @@ test "a check finds a wrong count, and orders that are out of place" {
   top = try tree.top
   expect Tree { ..tree, top: Child { ..top, size: 29 } }.check(edit pages) fails Damaged { .. }
   expect Tree { ..tree, sorting: :by_date }.check(edit pages) fails Damaged { .. }
+}
+
+// No index page below this one has more children than are sure to fit in its block.
+fn is_within_fanout(edit pages: Pager, id: PageId) -> Bool {
+  :index(children) = pages.read(id, page => copy page) else return true
+  children.size <= fanout(pages.capacity())
+    and children.all(child => is_within_fanout(edit pages, child.page))
+}
+
+test "a removal that joins two leaves into several doesn't overfill an index" {
+  var pages = small_pager(max_capacity), tree = Tree { sorting: :by_id }
+  close = List.filled_by(1800, id => Order { id, price: 0, day: 0 })
+  far = [Order { id: 2000, price: Int.min_value(), day: 0 }, Order { id: 2001, price: 0, day: 0 }]
+  tree.append(edit pages, Rows.of(close))
+  tree.append(edit pages, Rows.of(far))
+
+  // These leaves fill the index above those two, which is either the root or just below it.
+  full = fanout(max_capacity)
+  has_two_levels = each(false, true)
+  rest = List.filled_by(full - 2, n => Order { id: 3000 + n, price: 0, day: 0 })
+  for order in rest { tree.append(edit pages, Rows.of([order])) }
+  var model = close + [far[0]] + rest
+  if has_two_levels {
+    var other = Tree { sorting: :by_id }
+    for id in 4000..4000 + full {
+      model.push(Order { id, price: 0, day: 0 })
+      other.append(edit pages, Rows.of(model.last_items(1)))
+    }
+
+    tree.set_top(edit pages, [try tree.top, try other.top])
+  }
+
+  tree.remove(edit pages, far[1])
+  expect is_within_fanout(edit pages, (try tree.top).page)
+  expect tree.check(edit pages) == model
+  _ = pages.check_ownership(tree.links())
 }
