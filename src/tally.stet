@@ -3,46 +3,100 @@ import ./column { Column, search_widely }
 import ./orders { Day, Order }
 import ./page_format { Capacity, max_packed_bytes }
 
-// A list of these is always sorted by day, and has no day twice.
 pub data DayCount { day: Day, count: Int }
 
+// The list is sorted by day, and has no day twice.
+pub spec fn is_rising(counts: [DayCount]) -> Bool {
+  every later in 0..counts.size {
+    every at in 0..later { counts[at].day < counts[later].day }
+  }
+}
+
+// How many orders a list has on this day and before it.
+pub spec fn orders_through(counts: [DayCount], day: Int) -> Int {
+  counts.sum(entry => if entry.day <= day { entry.count } else { 0 })
+}
+
 pub fn count_days(orders: [Order]) -> List<DayCount> {
+  claim is_rising(result), every entry in result { entry.count > 0 }
+  claim every day: Int {
+    orders_through(result, day) == orders.count(order => order.day <= day)
+  }
+
   var first: Int = orders.first()?.day else return []
   var last = first
   for order in orders {
     (first, last) = (min(first, order.day), max(last, order.day))
   }
 
-  if last - first > 16 * orders.size {
-    days = orders.map(order => order.day).sorted()
-    return days.chunks_by(day => day).map(same => DayCount { day: same[0], count: same.size })
-  }
+  if last - first > 16 * orders.size { return count_runs(orders.map(order => order.day).sorted()) }
 
   var counts = List.filled(last - first + 1, 0), found = List<DayCount>()
-  for order in orders { counts[order.day - first] += 1 }
+  for done, order in orders {
+    invariant every at in 0..counts.size {
+      counts[at] == orders[..done].count(other => other.day == first + at)
+    }
+
+    counts[order.day - first] += 1
+  }
+
   for at, count in counts {
+    invariant is_rising(found), every entry in found { entry.count > 0 and entry.day < first + at }
+    invariant every day: Int {
+      orders_through(found, day) == orders.count(order => order.day <= min(day, first + at - 1))
+    }
+
     if count > 0 { found.push(DayCount { day: first + at, count }) }
   }
 
   found
 }
 
-// How many orders a list has on one day.
-spec fn orders_on(counts: [DayCount], day: Int) -> Int {
-  counts.sum(entry => if entry.day == day { entry.count } else { 0 })
+fn count_runs(days: [Day]) -> List<DayCount> {
+  proved require days.is_sorted()
+
+  claim is_rising(result), every entry in result { entry.count > 0 }
+  claim every day: Int {
+    orders_through(result, day) == days.count(other => other <= day)
+  }
+
+  var found = List<DayCount>()
+  for at, day in days {
+    invariant is_rising(found), every entry in found { entry.count > 0 }
+    invariant found.last()?.day == days[..at].last()
+    invariant every limit: Int {
+      orders_through(found, limit) == days[..at].count(other => other <= limit)
+    }
+
+    if found.last()?.day == day {
+      found[found.size - 1].count += 1
+    } else {
+      found.push(DayCount { day, count: 1 })
+    }
+  }
+
+  found
 }
 
 pub fn merge(a: [DayCount], b: [DayCount]) -> List<DayCount> {
   // It loses and repeats no order, and moves none to another day.
   claim every day: Int {
-    orders_on(result, day) == orders_on(a, day) + orders_on(b, day)
+    orders_through(result, day) == orders_through(a, day) + orders_through(b, day)
   }
+
+  claim if is_rising(a) and is_rising(b) { is_rising(result) }
 
   var merged = List<DayCount>(), in_a: Size = 0, in_b: Size = 0
   merged.reserve(max(a.size, b.size))
   while in_a < a.size and in_b < b.size {
     invariant every day: Int {
-      orders_on(merged, day) == orders_on(a[..in_a], day) + orders_on(b[..in_b], day)
+      orders_through(merged, day) == orders_through(a[..in_a], day) + orders_through(b[..in_b], day)
+    }
+
+    invariant if is_rising(a) and is_rising(b) {
+      is_rising(merged) and every entry in merged {
+        (in_a == a.size or entry.day < a[in_a].day) and (in_b == b.size or entry.day < b[in_b].day)
+      }
     }
 
     if a[in_a].day < b[in_b].day {
