@@ -20,6 +20,14 @@ pub fn Edit.weight(self) -> Int {
   if self is :insert(_) { 1 } else { -1 }
 }
 
+// `later` is what the edit makes of `earlier`, in any order.
+pub spec fn Edit.turns(self, earlier: [Order], later: [Order]) -> Bool {
+  match self {
+    :insert(order) => is_permutation(earlier + [order], later)
+    :remove(order) => is_permutation(earlier, later + [order])
+  }
+}
+
 // Each sorting compares every field, so two different orders never tie.
 pub type Sorting = by_id | by_price | by_date
 
@@ -65,7 +73,40 @@ pub fn Range.overlap(self, wanted: Range) -> Overlap {
 
 pub data Rectangle { prices: Range, days: Range }
 
+spec fn is_within(order: Order, area: Rectangle) -> Bool {
+  area.prices.low <= order.price <= area.prices.high
+    and area.days.low <= order.day <= area.days.high
+}
+
+// What every count has to equal. Its claim is why four corners are enough.
+pub spec fn scanned(orders: [Order], area: Rectangle) -> Int {
+  opaque
+
+  claim result
+    == if area.prices.low > area.prices.high or area.days.low > area.days.high {
+      0
+    } else {
+      in_corner(orders, area.prices.high, area.days.high)
+        - in_corner(orders, area.prices.high, area.days.low - 1)
+        - in_corner(orders, area.prices.low - 1, area.days.high)
+        + in_corner(orders, area.prices.low - 1, area.days.low - 1)
+    }
+
+  orders.count(order => is_within(order, area))
+}
+
+// A corner is the orders up to a price and up to a day, with both included.
+pub spec fn in_corner(orders: [Order], price: Int, day: Int) -> Int {
+  opaque
+
+  claim if price < Int.min_value() or day < Int.min_value() { result == 0 }
+
+  orders.count(order => order.price <= price and order.day <= day)
+}
+
 pub fn Rectangle.has(self, order: Order) -> Bool {
+  claim result == is_within(order, self)
+
   @prices.has(order.price) and @days.has(order.day)
 }
 

@@ -9,7 +9,7 @@ import ./corners { Corners }
 import ./counted_tree { Tree }
 import ./journal { Journal }
 import ./old_store { OldStore }
-import ./orders { Edit, Order, Rectangle, Sorting }
+import ./orders { Edit, Order, Rectangle, Sorting, in_corner, scanned }
 import ./page_format { Capacity, catalog_page, least_room, max_capacity, widest_orders_per_page }
 import ./pager { Pager }
 import ./price_tree { Node, read_fork }
@@ -126,6 +126,17 @@ pub fn Store.size(self) -> Size { @catalog.ids.size() }
 pub fn Store.get(edit self, id: Int) -> Order? { @catalog.ids.find(edit @pages, id) }
 
 pub fn Store.count(edit self, area: Rectangle) -> Int {
+  // If the tree counts each corner rightly, a count equals a full scan.
+  claim every orders: List<Order> {
+    if succeeds
+        and (old @corners).are_true_of(orders)
+        and every Node.count_corner(_, _, price, day) returned count {
+          count == in_corner(orders, price, day)
+        } {
+      result == scanned(orders, area) and @corners.are_true_of(orders)
+    }
+  }
+
   @corners.count(area, (price, day) => @catalog.root.count_corner(edit @pages, price, day))
 }
 
@@ -170,6 +181,15 @@ pub fn Store.remove(edit self, id: Int) -> Bool {
 }
 
 fn Store.apply(edit self, change: Edit) {
+  // The remembered corners follow each edit.
+  claim every earlier: List<Order> {
+    every later: List<Order> {
+      if (old @corners).are_true_of(earlier) and change.turns(earlier, later) {
+        @corners.are_true_of(later)
+      }
+    }
+  }
+
   @steps_since_checkpoint += 1
   @corners.note(change)
   @catalog.ids.apply(edit @pages, change)
