@@ -1,3 +1,4 @@
+import bytes
 import random
 
 fn Column.list(self) -> List<Int> { List.filled_by(@size, at => @get(at)) }
@@ -61,6 +62,13 @@ test "a search of a sorted column finds what a scan does" (seed: u32, bits: u8) 
     expect packed.find_above(start, end, limit)
       == start + model[start..end].count(number => number <= limit)
   }
+}
+
+test "a column that doesn't have the bytes that it says isn't read" {
+  var packed = Column.of(3, at => 1000 * at)
+  expect bytes.try_decode<Column>(bytes.encode(packed)) == packed
+  packed.size += each(-1, 1)
+  expect bytes.try_decode<Column>(bytes.encode(packed)) is none
 }
 
 test width_for {

@@ -20,10 +20,11 @@ test "the fullest page of each kind fits in a block" {
   expect fits(:spare(spare)) and bytes.encode(header).size <= block.max_payload
 }
 
-// Only its size when it's encoded matters.
+// It takes as long to encode as any column of this many bytes. Its one number too many makes up for
+// a size that's short to write.
 fn column_of(packed_bytes: Int) -> Column {
-  contents = List.filled(packed_bytes + 8, u8(255))
-  Column { base: Int.min_value(), width: 8, size: max_capacity, is_aligned: true, bytes: contents }
+  extremes = [Int.min_value(), Int.max_value()]
+  Column.of(packed_bytes.ceil_div(8) + 1, is_aligned: true, at => extremes[at % 2])
 }
 
 test "the most bytes that may be packed fit in a block, with all that describes them" {
