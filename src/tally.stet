@@ -125,24 +125,108 @@ pub data Tally {
 
   totals: Column,  // how many orders there are up to each entry's day, and on it
 
-  // These spare most lookups a read of the days. They mean nothing if there's no entry.
+  // These spare most lookups a read of the days. They're equal if there's no entry.
   first_day: Day = 0,
   last_day: Day = 0,
 }
 
-pub fn Tally.of(counts: [DayCount]) -> Tally {
-  var total = 0
-  totals = counts.map(entry => {
-    total += entry.count
-    total
-  })
+spec fn Tally.day_at(self, at: Int) -> Int { @shifted_days.item(at) + at }
 
-  Tally {
+spec fn Tally.total_at(self, entries: Int) -> Int {
+  if entries == 0 { 0 } else { @totals.item(entries - 1) }
+}
+
+// The days rise, no day has fewer than no orders, and the first and last days are as it says.
+pub spec fn Tally.is_sound(self) -> Bool {
+  size = @totals.size
+  @shifted_days.size == size
+    and @shifted_days.is_sorted(0, size)
+    and @totals.is_sorted(0, size)
+    and if size == 0 {
+      @first_day == @last_day
+    } else {
+      @totals.item(0) >= 0 and @first_day == @day_at(0) and @last_day == @day_at(size - 1)
+    }
+}
+
+// How many of the first `size` entries it takes to reach the last that isn't after this day.
+spec fn Tally.entries_up_to(self, day: Int, size: Int) -> Int {
+  opaque
+
+  decreases max(size, 0)
+  claim 0 <= result <= max(size, 0)
+  claim result == 0 or @day_at(result - 1) <= day
+  claim every at in result..size { @day_at(at) > day }
+
+  if size <= 0 {
+    0
+  } else if @day_at(size - 1) <= day {
+    size
+  } else {
+    @entries_up_to(day, size - 1)
+  }
+}
+
+// How many orders it has on this day and before it.
+pub spec fn Tally.through(self, day: Int) -> Int { @total_at(@entries_up_to(day, @totals.size)) }
+
+pub spec fn is_countable(counts: [DayCount]) -> Bool {
+  is_rising(counts) and every entry in counts { entry.count >= 0 }
+}
+
+// A list's total up to a day is that of its first entries.
+proof fn sum_of_first(counts: [DayCount], day: Int, entries: Int) {
+  require 0 <= entries <= counts.size
+  require every at in 0..counts.size { (counts[at].day <= day) == (at < entries) }
+
+  claim orders_through(counts, day) == counts[..entries].sum(entry => entry.count)
+}
+
+proof fn days_are_apart(counts: [DayCount]) {
+  require is_rising(counts)
+
+  claim every later in 0..counts.size {
+    every at in 0..later { counts[at].day - at <= counts[later].day - later }
+  }
+}
+
+pub fn Tally.of(counts: [DayCount]) -> Tally {
+  claim if is_countable(counts) { result.is_sound() }
+  claim if is_countable(counts) {
+    every day: Int { result.through(day) == orders_through(counts, day) }
+  }
+
+  var totals = List.filled(counts.size, 0), total = 0
+  for at, entry in counts {
+    invariant total == counts[..at].sum(other => other.count)
+    invariant every done in 0..at { totals[done] == counts[..done + 1].sum(other => other.count) }
+    invariant if is_countable(counts) {
+      total >= 0 and every later in 0..at {
+        0 <= totals[later] <= total and every done in 0..later { totals[done] <= totals[later] }
+      }
+    }
+
+    total += entry.count
+    totals[at] = total
+  }
+
+  made = Tally {
     shifted_days: Column.of(counts.size, is_aligned: true, at => counts[at].day - at),
     totals: Column.of(totals.size, is_aligned: true, at => totals[at]),
     first_day: counts.first()?.day else 0,
     last_day: counts.last()?.day else 0,
   }
+
+  prove if is_countable(counts) { made.is_sound() } by { days_are_apart(counts) }
+  prove if is_countable(counts) {
+    every day: Int { made.through(day) == orders_through(counts, day) }
+  } by {
+    prove every day: Int { made.through(day) == orders_through(counts, day) } by {
+      sum_of_first(counts, day, made.entries_up_to(day, counts.size))
+    }
+  }
+
+  made
 }
 
 pub fn Tally.size(self) -> Size { @totals.size }
@@ -157,17 +241,42 @@ inline fn Tally.total_before(self, at: Int) -> Int {
   if at == 0 { 0 } else { @totals.get(at - 1) }
 }
 
-pub fn Tally.total(self) -> Int { @total_before(@size()) }
+pub fn Tally.total(self) -> Int {
+  claim if @is_sound() { result == @through(Int.max_value()) }
+
+  @total_before(@size())
+}
 
 pub fn Tally.counts(self) -> List<DayCount> {
-  List.filled_by(@size(), at => DayCount {
+  claim if @is_sound() { is_countable(result) }
+  claim if @is_sound() {
+    every day: Int { orders_through(result, day) == @through(day) }
+  }
+
+  found = List.filled_by(@size(), at => DayCount {
     day: @day(at),
     count: @totals.get(at) - @total_before(at),
   })
+
+  prove every entries in 0..found.size + 1 {
+    found[..entries].sum(entry => entry.count) == @total_at(entries)
+  }
+
+  prove if @is_sound() {
+    every day: Int { orders_through(found, day) == @through(day) }
+  } by {
+    prove every day: Int { orders_through(found, day) == @through(day) } by {
+      sum_of_first(found, day, @entries_up_to(day, found.size))
+    }
+  }
+
+  found
 }
 
 // How many entries are for this day or an earlier one.
 inline fn Tally.entries_through(self, day: Int) -> Int {
+  claim if @is_sound() { result == @entries_up_to(day, @totals.size) }
+
   if day < @first_day { return 0 }
   if day >= @last_day { return @size() }
 
@@ -176,21 +285,82 @@ inline fn Tally.entries_through(self, day: Int) -> Int {
   search_widely(fewest, min(day - @first_day + 1, @size()), at => @day(at) <= day)
 }
 
-pub inline fn Tally.count_through(self, day: Int) -> Int { @total_before(@entries_through(day)) }
+pub inline fn Tally.count_through(self, day: Int) -> Int {
+  claim if @is_sound() { result == @through(day) }
+
+  @total_before(@entries_through(day))
+}
 
 // This may leave more than fits in a page.
 pub fn Tally.add(edit self, day: Day, change: Int) {
-  var at = @entries_through(day)
-  has_no_gaps = @last_day - @first_day == @size() - 1
-  if at > 0 and day <= @last_day and (has_no_gaps or day == @last_day or @day(at - 1) == day) {
-    at -= 1
-  } else {
-    if at == 0 { @first_day = day }
-    if at == @size() { @last_day = day }
-    @shifted_days.add_from(at, -1)
-    @shifted_days.insert(at, day - at)
-    @totals.insert(at, @total_before(at))
+  // Unless it takes away more orders than the day has, each total from that day on changes, and no
+  // other does.
+  spec earlier = old self
+  spec is_fair =
+    earlier.is_sound() and earlier.through(day) - earlier.through(day - 1) + change >= 0
+  claim if is_fair { @is_sound() }
+  claim if is_fair {
+    every limit: Int {
+      @through(limit) == earlier.through(limit) + if limit >= day { change } else { 0 }
+    }
+  }
+
+  at = @entry_for(day)
+  spec listed = self
+  prove if is_fair {
+    listed.entries_up_to(day, @totals.size) == at + 1
+      and listed.entries_up_to(day - 1, @totals.size) == at
   }
 
   @totals.add_from(at, change)
+  prove if is_fair {
+    every limit: Int {
+      @entries_up_to(limit, @totals.size) == listed.entries_up_to(limit, @totals.size)
+    }
+  }
+}
+
+// Returns the position of the day's entry, after adding one with no orders if it has none.
+inline fn Tally.entry_for(edit self, day: Day) -> Int {
+  spec earlier = old self
+  claim if earlier.is_sound() {
+    @is_sound() and 0 <= result < @totals.size and @day_at(result) == day
+  }
+
+  claim if earlier.is_sound() {
+    every limit: Int { @through(limit) == earlier.through(limit) }
+  }
+
+  at = @entries_through(day)
+  has_no_gaps = @last_day - @first_day == @size() - 1
+  if at > 0 and day <= @last_day and (has_no_gaps or day == @last_day or @day(at - 1) == day) {
+    return at - 1
+  }
+
+  if at == 0 { @first_day = day }
+  if at == @size() { @last_day = day }
+  @shifted_days.add_from(at, -1)
+  @shifted_days.insert(at, day - at)
+  @totals.insert(at, @total_before(at))
+
+  prove if earlier.is_sound() {
+    every other in 0..@totals.size {
+      @day_at(other)
+        == if other == at {
+          day
+        } else {
+          earlier.day_at(if other < at { other } else { other - 1 })
+        }
+    }
+  }
+
+  prove if earlier.is_sound() { @is_sound() }
+  prove if earlier.is_sound() {
+    every limit: Int {
+      @entries_up_to(limit, @totals.size)
+        == earlier.entries_up_to(limit, earlier.totals.size) + if limit >= day { 1 } else { 0 }
+    }
+  }
+
+  at
 }
