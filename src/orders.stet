@@ -46,6 +46,13 @@ pub proof fn sortings_have_no_ties(sorting: Sorting, a: Order, b: Order) {
   claim not (sorting.is_before(a, b) and sorting.is_before(b, a))
 }
 
+// Each order comes before the next, so none is there twice.
+pub spec fn Sorting.is_kept_by(self, orders: [Order]) -> Bool {
+  every later in 0..orders.size {
+    every at in 0..later { @is_before(orders[at], orders[later]) }
+  }
+}
+
 // Both ends are included. If `low` is above `high`, the range is empty.
 pub data Range { low: Int, high: Int }
 

@@ -147,9 +147,7 @@ pub fn Node.count_corner(self, edit pages: Pager, price: Int, day: Int) -> Int {
   }
 
   :bucket(id) = shape else return count
-  count + read_bucket(edit pages, id, orders => {
-    orders.days.count_at_most(orders.prices.find_above(0, orders.size(), price), day)
-  })
+  count + read_bucket(edit pages, id, orders => orders.count_corner(price, day))
 }
 
 // How many branches an edit passed, and whether one was the branch that was asked about.

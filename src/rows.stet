@@ -1,12 +1,26 @@
 // The orders in one page, packed a column at a time. The closer their numbers are, the more fit.
 import ./block { Damaged }
 import ./column { Column, search, width_for }
-import ./orders { Edit, Order, Sorting }
+import ./orders { Edit, Order, Sorting, in_corner }
 import ./page_format { Capacity, max_packed_bytes }
 
 pub data Rows { ids: Column, prices: Column, days: Column }
 
+spec fn Rows.has_at(self, at: Int, order: Order) -> Bool {
+  @ids.item(at) == order.id and @prices.item(at) == order.price and @days.item(at) == order.day
+}
+
+// These are its orders, from the first to the last.
+pub spec fn Rows.holds(self, orders: [Order]) -> Bool {
+  @ids.size == orders.size
+    and @prices.size == orders.size
+    and @days.size == orders.size
+    and every at in 0..orders.size { @has_at(at, orders[at]) }
+}
+
 pub fn Rows.of(orders: [Order]) -> Rows {
+  claim result.holds(orders)
+
   Rows {
     ids: Column.of(orders.size, at => orders[at].id),
     prices: Column.of(orders.size, at => orders[at].price),
@@ -36,6 +50,8 @@ pub fn Rows.fits(self, capacity: Capacity) -> Bool {
 }
 
 pub inline fn Rows.get(self, at: Int) -> Order {
+  claim @has_at(at, result)
+
   Order { id: @ids.get(at), price: @prices.get(at), day: @days.get(at) }
 }
 
@@ -43,18 +59,75 @@ pub inline fn Rows.get(self, at: Int) -> Order {
 pub fn Rows.unpack(self, start: Int, end: Int, edit into: List<Order>) {
   require 0 <= start, end <= @size()
 
+  claim every orders: List<Order> {
+    if @holds(orders) and start <= end { into == old into + orders[start..end] }
+  }
+
   into.reserve(end - start)
-  for at in start..end { into.push(@get(at)) }
+  for at in start..end {
+    invariant every orders: List<Order> {
+      if @holds(orders) and start <= end { into == old into + orders[start..at] }
+    }
+
+    into.push(@get(at))
+  }
 }
 
 pub fn Rows.list(self) -> List<Order> {
+  claim every held: List<Order> {
+    if @holds(held) { result == held }
+  }
+
   var orders = List<Order>()
   @unpack(0, @size(), edit orders)
   orders
 }
 
+proof fn corner_of_cheapest(orders: [Order], end: Int, price: Int, day: Int) {
+  require 0 <= end <= orders.size
+  require every at in 0..orders.size { (orders[at].price <= price) == (at < end) }
+
+  claim in_corner(orders, price, day) == range_list(0, end).count(at => orders[at].day <= day)
+
+  prove every size in 0..orders.size + 1 {
+    orders[..size].count(order => order.price <= price and order.day <= day)
+      == range_list(0, min(size, end)).count(at => orders[at].day <= day)
+  }
+
+  unfold in_corner(orders, price, day)
+}
+
+// Counts the orders up to a price and up to a day. The rows have to be sorted by price.
+pub fn Rows.count_corner(self, price: Int, day: Int) -> Int {
+  claim every orders: List<Order> {
+    if @holds(orders) and Sorting.by_price.is_kept_by(orders) {
+      result == in_corner(orders, price, day)
+    }
+  }
+
+  end = @prices.find_above(0, @size(), price)
+  prove every orders: List<Order> {
+    if @holds(orders) and Sorting.by_price.is_kept_by(orders) {
+      in_corner(orders, price, day) == range_list(0, end).count(at => @days.item(at) <= day)
+    }
+  } by {
+    prove @prices.is_sorted(0, orders.size)
+    prove every at in 0..orders.size { (orders[at].price <= price) == (at < end) }
+    corner_of_cheapest(orders, end, price, day)
+  }
+
+  @days.count_at_most(end, day)
+}
+
 // Returns how many of the rows don't come after this order. They have to be in this sorting.
 fn Rows.count_through(self, sorting: Sorting, order: Order) -> Int {
+  claim every orders: List<Order> {
+    if @holds(orders) and sorting.is_kept_by(orders) {
+      0 <= result <= orders.size
+        and every at in 0..orders.size { sorting.is_before(order, orders[at]) == (at >= result) }
+    }
+  }
+
   // Each of these searches reads just one column.
   (start, end) = match sorting {
     :by_id => equal_range(@ids, 0, @size(), order.id)
@@ -69,6 +142,14 @@ fn Rows.count_through(self, sorting: Sorting, order: Order) -> Int {
 }
 
 fn equal_range(numbers: Column, start: Int, end: Int, number: Int) -> (Int, Int) {
+  claim start <= result.0 <= result.1 <= end
+  claim if numbers.is_sorted(start, end) {
+    every at in start..end {
+      (numbers.item(at) < number) == (at < result.0)
+        and (numbers.item(at) <= number) == (at < result.1)
+    }
+  }
+
   after = numbers.find_above(start, end, number)
   if after == start or numbers.get(after - 1) != number { return (after, after) }
   if after - 1 == start or numbers.get(after - 2) != number { return (after - 1, after) }
@@ -76,8 +157,33 @@ fn equal_range(numbers: Column, start: Int, end: Int, number: Int) -> (Int, Int)
   (numbers.find_above(start, after, number - 1), after)
 }
 
+// What an edit makes of orders that are in this sorting.
+pub spec fn edited(orders: [Order], sorting: Sorting, change: Edit) -> [Order] {
+  at = orders.find_where(other => not sorting.is_before(other, change.order())) else orders.size
+  match change {
+    :insert(order) => orders[..at] + [order] + orders[at..]
+    :remove(_) => if at < orders.size { orders.without(at) } else { orders }
+  }
+}
+
+pub proof fn edits_keep_the_sorting(orders: [Order], sorting: Sorting, change: Edit) {
+  require sorting.is_kept_by(orders), orders.has(change.order()) == (change is :remove(_))
+
+  claim sorting.is_kept_by(edited(orders, sorting, change))
+  claim change.turns(orders, edited(orders, sorting, change))
+}
+
 // The rows have to be in this sorting. This may leave more than fits in a page.
 pub fn Rows.apply(edit self, sorting: Sorting, change: Edit) {
+  // It fails just if the order is there already, or isn't there to remove. Otherwise the rows have
+  // the edit, and are still sorted.
+  claim every orders: List<Order> {
+    if (old self).holds(orders) and sorting.is_kept_by(orders) {
+      fails == (orders.has(change.order()) == (change is :insert(_)))
+        and if succeeds { @holds(edited(orders, sorting, change)) }
+    }
+  }
+
   order = change.order()
   at = @count_through(sorting, order)
   is_there = at > 0 and @get(at - 1) == order
