@@ -42,9 +42,16 @@ pub type Journal {
   checksums: List<u32> = [],        // of the blocks in those slots
   pub readonly is_sealed: Bool = false,
 }
+  claim every method {
+    @log_end >= old @log_end and @file == old @file and @head == old @head
+  }
+
+pub spec fn Journal.is_at(self, path: Path) -> Bool { @file.name == path.display() }
 
 // Replaces whatever is at `path` with an empty journal, in one step.
 pub fn start(path: Path, base_pages: PageId) -> Journal {
+  claim if succeeds { result.is_at(path) }
+
   head = Start { format, salt: Random.below(1 << 62), base_pages }
   io.save(path, Block(none, bytes.encode(head)).bytes)
   Journal { file: io.open_to_write(path, create: false), head }
@@ -53,6 +60,8 @@ pub fn start(path: Path, base_pages: PageId) -> Journal {
 // Finds the complete commits in a journal, and ignores a torn one at its end. Returns none if the
 // file doesn't begin as a journal in this format does.
 pub fn open(take file: io.File) -> Journal? {
+  claim if succeeds and result is some(found) { found.file == file }
+
   first = try block.read(file, 0)
   head = try bytes.try_decode<Start>(first.payload())
   if head.format != format { return none }
@@ -66,8 +75,41 @@ pub fn open(take file: io.File) -> Journal? {
 // How much of the log an entry with this payload takes.
 fn span(payload: [u8]) -> Int { (payload_at + payload.size).round_up(sector) }
 
+// These bytes begin with an intact entry that has this payload, and belongs at this offset.
+spec fn is_entry(contents: [u8], salt: Int, offset: Int, payload: [u8]) -> Bool {
+  end = payload_at + payload.size
+  end <= contents.size
+    and contents[payload_at..end] == payload
+    and contents[..payload_at].le_i64(salt_at) == salt
+    and contents[..payload_at].le_i64(offset_at) == offset
+    and contents[..payload_at].le_i64(payload_size_at) == payload.size
+    and contents[..payload_at].load_le32(0) == crc.crc32c(0, contents[salt_at..end])
+}
+
+fn make_entry(salt: Int, offset: Int, payload: [u8]) -> List<u8> {
+  claim is_entry(result, salt, offset, payload) and result.size == span(payload)
+
+  var entry = List.filled(span(payload), u8(0))
+  entry.store_le64(salt_at, u64(salt))
+  entry.store_le64(offset_at, u64(offset))
+  entry.store_le64(payload_size_at, u64(payload.size))
+  entry[payload_at..payload_at + payload.size].copy_from(payload)
+  checksum = crc.crc32c(0, entry[salt_at..payload_at + payload.size])
+  entry.store_le32(0, checksum)
+  entry
+}
+
 // Returns the payload, or none if there's no intact entry here.
 fn Journal.read_entry(self, at: Int) -> List<u8>? {
+  // It finds an entry as `log` wrote it, and nothing that's torn, damaged or out of place.
+  claim every contents: List<u8> {
+    if succeeds and io.holds(@file.name, contents) and 0 <= at <= contents.size {
+      every payload: List<u8> {
+        (result == payload) == is_entry(contents[at..], @head.salt, at, payload)
+      }
+    }
+  }
+
   front = try @file.read_exact(at, payload_at)
   if front.le_i64(salt_at) != @head.salt or front.le_i64(offset_at) != at { return none }
 
@@ -146,10 +188,20 @@ pub fn Journal.log(edit self, payload: [u8]) {
   require not @has_pages()
 
   // What has been committed is never written over.
-  claim before io.File.write_at(_, at, _) { at >= old @log_end }
-  claim after io.File.write_at(_, _, _) returned _ {
-    if succeeds { Disk.sync(_, _) returned :done }
+  claim before io.File.write_at(file, at, _) { file == old @file and at >= old @log_end }
+  claim after io.File.write_at(file, _, _) returned _ {
+    if succeeds { Disk.sync(file.handle, _) returned :done }
   }
+
+  // The last write is the whole entry, and the log then ends just past it.
+  claim if succeeds {
+    last io.File.write_at(_, at, entry) returned _
+      and at == old @log_end
+      and @log_end == at + entry.size
+      and is_entry(entry, @head.salt, at, payload)
+  }
+
+  claim if succeeds and old @log_end % sector == 0 { @log_end % sector == 0 }
 
   end = @log_end + span(payload)
   if end > @zeros_end {
@@ -157,14 +209,7 @@ pub fn Journal.log(edit self, payload: [u8]) {
     @file.write_at(end, List.filled(@zeros_end - end, u8(0)))
   }
 
-  var entry = List.filled(span(payload), u8(0))
-  entry.store_le64(salt_at, u64(@head.salt))
-  entry.store_le64(offset_at, u64(@log_end))
-  entry.store_le64(payload_size_at, u64(payload.size))
-  entry[payload_at..payload_at + payload.size].copy_from(payload)
-  checksum = crc.crc32c(0, entry[salt_at..payload_at + payload.size])
-  entry.store_le32(0, checksum)
-  @file.write_at(@log_end, entry)
+  @file.write_at(@log_end, make_entry(@head.salt, @log_end, payload))
   @sync()
   @log_end = end
 }
@@ -186,7 +231,7 @@ pub fn Journal.read(self, id: PageId) -> Block? { block.read_page(@file, try @sl
 pub fn Journal.write(edit self, run: Run) {
   require not @is_sealed
 
-  claim before io.File.write_at(_, at, _) { at >= old @log_end }
+  claim before io.File.write_at(file, at, _) { file == old @file and at >= old @log_end }
 
   // A page that's evicted again and again keeps its slot.
   var slot = @first_slot() + @checksums.size
@@ -206,9 +251,9 @@ pub fn Journal.write(edit self, run: Run) {
 pub fn Journal.seal(edit self) {
   require not @is_sealed
 
-  claim before io.File.write_at(_, at, _) { at >= old @log_end }
-  claim after io.File.write_at(_, _, _) returned _ {
-    if succeeds { Disk.sync(_, _) returned :done }
+  claim before io.File.write_at(file, at, _) { file == old @file and at >= old @log_end }
+  claim after io.File.write_at(file, _, _) returned _ {
+    if succeeds { Disk.sync(file.handle, _) returned :done }
   }
 
   claim if succeeds { @is_sealed }
@@ -222,6 +267,17 @@ pub fn Journal.seal(edit self) {
 
 // Writes the latest version of each page to its place in the page file.
 pub fn Journal.copy_pages(self, to: io.File) {
+  proved require @is_sealed
+
+  // Each run of pages goes to that file, at the place that its labels were checked against.
+  claim before io.File.write_at(file, at, contents) {
+    file == to
+      and last Run.read_pages(run, from, _, first, _) returned _
+      and from == @file
+      and at == first * block.size
+      and contents == run.bytes
+  }
+
   ids = @slots.keys().sorted()
   var run = Run {}, at = 0
   while at < ids.size {

@@ -4,14 +4,27 @@ import io
 import time { Date }
 import ./block { Damaged }
 import ./cache { CacheSize }
+import ./journal { Journal }
 import ./order_file { BadLine }
 import ./orders { Order }
 import ./page_format { max_capacity, widest_orders_per_page }
 import ./requests { Request, rectangle }
 import ./session
 import ./slabs { RepeatedId }
-import ./storage { Refusal }
+import ./storage { Draft, Refusal, Storage }
 import ./store
+
+// These are the only ways in which a store's files are written, and each has claims of its own.
+claim never uses io.File.write_at except [
+  Journal.log,
+  Journal.write,
+  Journal.seal,
+  Journal.copy_pages,
+  Draft.write,
+]
+
+claim never uses Journal.copy_pages except [Storage.empty_journal]
+claim never uses journal.start except [Storage.empty_journal, Draft.publish]
 
 // Counts the orders that fall within both a price range and a date range.
 data Options {

@@ -32,18 +32,28 @@ pub type Storage {
   // A reader changes no file, so this holds what it evicts after it has replayed the log.
   evicted: Map<PageId, Block> = Map(),
 }
+  claim @journal.is_at(journal_path(@folder))
+  claim @pages.name == pages_path(@folder).display()
+    or (@access is :reading and @pages.name == draft_path(@folder).display())
 
 pub type OldStorage { folder: Path, lock: io.Lock, pub readonly store: OldStore }
 pub type Found = current(Storage) | old(OldStorage)
 
 pub type Draft { folder: Path, lock: io.Lock, pages: io.File }
+  claim @pages.name == draft_path(@folder).display()
 
 type Files = current(pages: io.File, Journal) | old(OldStore)
+
+fn journal_path(folder: Path) -> Path { "{folder}/journal" }
+
+fn pages_path(folder: Path) -> Path { "{folder}/pages" }
+
+fn draft_path(folder: Path) -> Path { "{folder}/pages.new" }
 
 pub fn open(folder: Path, access: Access) -> Found {
   lock = lock_folder(folder, access)
   files = find_files(folder, access) else fail Refusal.no_store
-  path: Path = "{folder}/journal"
+  path = journal_path(folder)
   has_commits = io.open(path).size() > block.size
 
   // Its writer may have been killed before it synced, and an answer shouldn't be undone later.
@@ -73,16 +83,16 @@ fn lock_folder(folder: Path, access: Access) -> io.Lock {
 
 // Returns none if there's no store in the folder.
 fn find_files(folder: Path, access: Access) -> Files? {
-  if not io.exists("{folder}/journal") {
-    if io.stat("{folder}/pages") is some(stat) and stat.size > 0 {
+  if not io.exists(journal_path(folder)) {
+    if io.stat(pages_path(folder)) is some(stat) and stat.size > 0 {
       fail Damaged { problem: "its journal is missing" }
     }
 
     return none
   }
 
-  log = journal.open(open_file("{folder}/journal", access))
-    else return :old(try old_store.open(io.open("{folder}/pages"), io.open("{folder}/journal")))
+  log = journal.open(open_file(journal_path(folder), access))
+    else return :old(try old_store.open(io.open(pages_path(folder)), io.open(journal_path(folder))))
   pages = open_pages(folder, access)
 
   // Only an unfinished checkpoint makes the page file longer than its journal expects.
@@ -95,13 +105,13 @@ fn find_files(folder: Path, access: Access) -> Files? {
 
 // The store has to have a journal in the current format.
 fn open_pages(folder: Path, access: Access) -> io.File {
-  if io.exists("{folder}/pages.new") {
-    io.sync_parent("{folder}/journal")
-    if access is :reading { return io.open("{folder}/pages.new") }
-    io.rename("{folder}/pages.new", "{folder}/pages")
+  if io.exists(draft_path(folder)) {
+    io.sync_parent(journal_path(folder))
+    if access is :reading { return io.open(draft_path(folder)) }
+    io.rename(draft_path(folder), pages_path(folder))
   }
 
-  open_file("{folder}/pages", access)
+  open_file(pages_path(folder), access)
 }
 
 fn open_file(path: Path, access: Access) -> io.File {
@@ -112,7 +122,7 @@ fn open_file(path: Path, access: Access) -> io.File {
 fn Storage.recover(edit self) {
   // After a failed sync, bytes can read back without being on the disk, and syncing them again
   // doesn't help. So copy the journal, and drop what an unfinished checkpoint added.
-  path: Path = "{@folder}/journal"
+  path = journal_path(@folder)
   left = io.open(path)
   size = if @journal.is_sealed { left.size() } else { min(@journal.log_end, left.size()) }
   io.save_with(path, add => left.read_with(0, size, piece => add(piece)))
@@ -147,13 +157,16 @@ pub fn Storage.checkpoint(edit self) {
 }
 
 fn Storage.empty_journal(edit self) {
-  // The old journal is kept until everything that was copied from it has been synced.
-  claim before journal.start(_, _) { io.File.sync(_) returned _ }
+  proved require @journal.is_sealed
+
+  // The old journal is kept until all of it has been copied to the page file, and that is synced.
+  claim before journal.start(_, _) { io.File.sync(old @pages) returned _ }
+  claim before io.File.sync(_) { Journal.copy_pages(_, old @pages) returned _ }
   claim before Journal.copy_pages(_, _) { not io.File.sync called }
 
   @journal.copy_pages(@pages)
   @pages.sync()
-  @journal = journal.start("{@folder}/journal", @journal.page_count())
+  @journal = journal.start(journal_path(@folder), @journal.page_count())
 }
 
 pub fn create(folder: Path) -> Draft {
@@ -167,18 +180,22 @@ pub fn create(folder: Path) -> Draft {
 pub fn OldStorage.replace(take self) -> Draft { start_draft(@folder, take @lock) }
 
 fn start_draft(folder: Path, take lock: io.Lock) -> Draft {
-  io.remove("{folder}/pages.new", durable: false)
-  Draft { folder, lock, pages: io.open_to_write("{folder}/pages.new") }
+  io.remove(draft_path(folder), durable: false)
+  Draft { folder, lock, pages: io.open_to_write(draft_path(folder)) }
 }
 
 // The run has to hold this page, and those that follow it.
-pub fn Draft.write(self, first: PageId, run: Run) { @pages.write_at(first * block.size, run.bytes) }
+pub fn Draft.write(self, first: PageId, run: Run) {
+  claim before io.File.write_at(file, _, _) { file == @pages }
+
+  @pages.write_at(first * block.size, run.bytes)
+}
 
 pub fn Draft.publish(take self, page_count: PageId) -> Storage {
-  claim before journal.start(_, _) { io.File.sync(_) returned _ }
+  claim before journal.start(_, _) { io.File.sync(@pages) returned _ }
 
   @pages.sync()
-  log = journal.start("{@folder}/journal", page_count)
+  log = journal.start(journal_path(@folder), page_count)
   pages = open_pages(@folder, :editing)
   Storage { folder: @folder, lock: take @lock, access: :editing, pages, journal: log }
 }
