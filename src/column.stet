@@ -389,11 +389,12 @@ pub fn Column.find_above(self, start: Int, end: Int, limit: Int) -> Int {
 // Like `search`, for what's seldom in the processor's cache. Seven loads at once take no longer
 // than one.
 pub inline fn search_widely(start: Int, end: Int, is_before: fn(Int) -> Bool) -> Int {
-  spec is_ordered = every later in start..end {
-    every at in start..later {
-      if is_before(later) { is_before(at) }
+  spec is_ordered = (every at in start..end { is_before(at) returns _ })
+    and every later in start..end {
+      every at in start..later {
+        if is_before(later) { is_before(at) }
+      }
     }
-  }
 
   claim start <= result <= max(start, end)
   claim if is_ordered {
@@ -430,11 +431,12 @@ pub inline fn search_widely(start: Int, end: Int, is_before: fn(Int) -> Bool) ->
 // Returns the first position from `start` to `end` that doesn't pass a test, or else `end`. All
 // those that pass have to come first.
 pub inline fn search(start: Int, end: Int, is_before: fn(Int) -> Bool) -> Int {
-  spec is_ordered = every later in start..end {
-    every at in start..later {
-      if is_before(later) { is_before(at) }
+  spec is_ordered = (every at in start..end { is_before(at) returns _ })
+    and every later in start..end {
+      every at in start..later {
+        if is_before(later) { is_before(at) }
+      }
     }
-  }
 
   claim start <= result <= max(start, end)
   claim if is_ordered {
