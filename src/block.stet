@@ -31,6 +31,13 @@ pub fn unexpected_page(id: PageId) -> Damaged {
 // A block whose checksum is right.
 pub type Block { pub readonly bytes: List<u8> } where bytes.size == size
 
+// These bytes are a block whose checksum is right, and which says that it holds this page.
+pub spec fn is_page(bytes: [u8], id: Int) -> Bool {
+  bytes.size == size
+    and bytes.load_le32(0) == crc.crc32c(0, bytes[label_at..])
+    and bytes.load_le64(label_at) == id
+}
+
 // With no `page`, this makes a block for one of the journal's records.
 pub fn Block.new(page: PageId?, payload: [u8]) -> Block {
   require payload.size <= max_payload
@@ -47,6 +54,13 @@ pub const blocks_per_run = 64
 
 pub fn Run.add(edit self, page: PageId?, payload: [u8]) {
   require payload.size <= max_payload
+
+  // It adds one block, which reads back as this page with this payload.
+  spec earlier = old @bytes
+  claim @bytes.size == earlier.size + size and @bytes[..earlier.size] == earlier
+  claim if page is some(id) { is_page(@bytes[earlier.size..], id) }
+  claim @bytes[earlier.size..].load_le16(payload_size_at) == payload.size
+  claim @bytes[earlier.size..][payload_at..payload_at + payload.size] == payload
 
   start = @bytes.size
   @bytes.put_le32(0)
@@ -72,6 +86,11 @@ pub fn Run.checksum(self, at: Int) -> u32 { @bytes.load_le32(at * size) }
 
 // Replaces the run with `count` pages whose ids follow one another, and checks them.
 pub fn Run.read_pages(edit self, file: io.File, position: Int, first: PageId, count: Size) {
+  claim if succeeds {
+    @bytes.size == count * size
+      and every at in 0..count { is_page(@bytes[at * size..(at + 1) * size], first + at) }
+  }
+
   @bytes.truncate(count * size)
   @bytes.grow_to(count * size, 0)
   found = file.read_at(position * size, edit @bytes) / size
@@ -110,7 +129,7 @@ pub fn read(file: io.File, position: Int) -> Block? {
 
 // Also checks the label, which catches a block that was written to the wrong place.
 pub fn read_page(file: io.File, position: Int, id: PageId) -> Block {
-  claim if succeeds { result.page() == id }
+  claim if succeeds { result.page() == id and is_page(result.bytes, id) }
 
   if read(file, position) is some(found) and found.page() == id { return found }
   fail unreadable(file, id)

@@ -6,7 +6,7 @@
 // A new store's pages are written to a draft, and the store exists once it has a journal. The draft
 // is then renamed, and until that's done it serves as the page file.
 import io
-import ./block { Block, Damaged, PageId, Run }
+import ./block { Block, Damaged, PageId, Run, is_page }
 import ./journal { Journal }
 import ./old_store { OldStore }
 
@@ -135,6 +135,9 @@ fn Storage.recover(edit self) {
 }
 
 pub fn Storage.read(self, id: PageId) -> Block {
+  // What comes from either file has passed its checksum, and is the page that was asked for.
+  claim if succeeds and not @evicted.has(id) { is_page(result.bytes, id) }
+
   if @evicted.get(id) is some(page) { return page }
   @journal.read(id) else block.read_page(@pages, id, id)
 }
