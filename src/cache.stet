@@ -29,8 +29,14 @@ pub fn Cache.new(limit: CacheSize) -> Cache { Cache { limit } }
 
 pub fn Cache.frame(self, at: Int) -> edit Frame { @frames[at] }
 
+pub spec fn Cache.has_changes(self) -> Bool {
+  any frame in @frames { frame.is_changed }
+}
+
 // Returns their positions, in order of page id.
 pub fn Cache.changed_frames(self) -> List<Int> {
+  claim every at in 0..@frames.size { result.has(at) == @frames[at].is_changed }
+
   var changed = List.filled_by(@frames.size, at => at).into_filtered(at => @frames[at].is_changed)
   changed.sort_by_int(at => @frames[at].id)
   changed

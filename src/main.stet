@@ -12,7 +12,7 @@ import ./requests { Request, rectangle }
 import ./session
 import ./slabs { RepeatedId }
 import ./storage { Draft, Refusal, Storage }
-import ./store
+import ./store { Store }
 
 // These are the only ways in which a store's files are written, and each has claims of its own.
 claim never uses io.File.write_at except [
@@ -25,6 +25,11 @@ claim never uses io.File.write_at except [
 
 claim never uses Journal.copy_pages except [Storage.empty_journal]
 claim never uses journal.start except [Storage.empty_journal, Draft.publish]
+
+// Nothing is printed while an edit is waiting for its commit.
+claim before io.write_stdout(_) {
+  after Store.apply(_, _) returned _ { Store.commit(_) returned _ }
+}
 
 // Counts the orders that fall within both a price range and a date range.
 data Options {

@@ -102,6 +102,15 @@ pub fn Pager.log(edit self, entry: [u8]) { @storage.log(entry) }
 // Commits every change, and empties the journal. If this or any other call fails, the pager mustn't
 // be used again.
 pub fn Pager.checkpoint(edit self) {
+  // No page is left marked as changed, and the last run is written before the seal.
+  claim if succeeds {
+    not @cache.has_changes() and Storage.checkpoint(_) returned _
+  }
+
+  claim before Storage.checkpoint(_) {
+    after Run.add(_, _, _) returned _ { Storage.write(_, _) returned _ }
+  }
+
   @shorten_spare_list()
   var run = Run {}
   run.add(header_page, bytes.encode(@header))

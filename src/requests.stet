@@ -118,6 +118,8 @@ pub fn answer_all(edit store: Store, batch: [Request]) -> Text {
     if succeeds { Store.commit(_) returned _ }
   }
 
+  claim if succeeds { store.is_committed() }
+
   var answers = ""
   for request in batch {
     answer(edit store, request, edit answers)
@@ -172,6 +174,8 @@ fn usage_line(size: Size, usage: Usage) -> Text {
 }
 
 pub fn rebuild(edit store: Store, max_steps: Int) {
+  claim if succeeds and (old store).is_committed() { store.is_committed() }
+
   var left = max_steps
   while left > 0 and store.is_rebuilding() {
     store.advance_rebuild(min(left, steps_per_commit))

@@ -13,6 +13,8 @@ type Input = arrived(List<u8>) | idle | ended
 
 // Returns whether every line was a valid request.
 pub fn run(edit store: Store) -> Bool {
+  claim if succeeds { store.is_committed() }
+
   var unfinished_line = List<u8>(), were_all_valid = true
   loop {
     match next_input(wait: if store.is_rebuilding() { idle_after } else { forever }) {

@@ -47,6 +47,10 @@ pub fn Catalog.links(self) -> List<PageId> {
 type Action = put(Order) | remove(id: Int) | rebuild(steps: Size)
 Action is Bytes
 
+claim every actions: List<Action> {
+  bytes.try_decode<List<Action>>(bytes.encode(actions)) == actions
+}
+
 pub type Store {
   pages: Pager,
   pub readonly catalog: Catalog,
@@ -54,6 +58,10 @@ pub type Store {
   uncommitted: List<Action> = [],
   steps_since_checkpoint: Int = 0,  // edits, and steps of rebuilding
 }
+  // An action that's waiting is only ever dropped by a commit, or once it has been replayed.
+  claim every method except [commit, replay] { (old @uncommitted).is_prefix_of(@uncommitted) }
+
+pub spec fn Store.is_committed(self) -> Bool { @uncommitted.is_empty() }
 
 // Makes a store that holds these orders. It doesn't exist until it has them all.
 pub fn create(
@@ -62,12 +70,16 @@ pub fn create(
   cache_size: CacheSize,
   take batches: List<Rows> = [],
 ) -> Store {
+  claim if succeeds { result.is_committed() }
+
   orders = slabs.sort_by_id(batches)
   Store(bulk.write_store(storage.create(folder), capacity, orders), cache_size)
 }
 
 // Converts a store that's in the first format, which then has to be open for editing.
 pub fn open(take found: Found, cache_size: CacheSize) -> Store {
+  claim if succeeds { result.is_committed() }
+
   match take found {
     :current(files) => Store(files, cache_size)
     :old(files) => {
@@ -101,6 +113,8 @@ fn Store.new(take files: Storage, cache_size: CacheSize) -> Store {
 }
 
 fn Store.replay(edit self, entry: [u8]) {
+  claim if succeeds { @is_committed() }
+
   actions = bytes.try_decode<List<Action>>(entry)
     else fail Damaged { problem: "a commit in its journal can't be understood" }
   for action in actions {
@@ -156,8 +170,21 @@ pub fn Store.put(edit self, order: Order) -> Bool {
   // No commit comes between one tree's change and another's, or in the middle of a switch.
   claim Journal.log never called, Journal.seal never called
 
-  // An edit is left for the next commit to log.
-  claim if succeeds and Store.apply called { @uncommitted.last() == Action.put(order) }
+  // An edit is left for the next commit to log, after those that are waiting already.
+  claim if succeeds {
+    @uncommitted == old @uncommitted + if Store.apply called { [Action.put(order)] } else { [] }
+  }
+
+  // The order goes in unless it's there already, and the one that had its id comes out first.
+  claim if succeeds {
+    last Store.get(_, order.id) returned found
+      and result == (found is not none)
+      and Store.apply.calls.size == (if found == order { 0 } else if found is none { 1 } else { 2 })
+      and (found == order or last Store.apply(_, :insert(order)) returned _)
+      and if found is some(replaced) and replaced != order {
+        Store.apply(_, :remove(replaced)) returned _
+      }
+  }
 
   existing = @get(order.id)
   if existing != order {
@@ -172,7 +199,14 @@ pub fn Store.put(edit self, order: Order) -> Bool {
 // Returns whether there was such an order.
 pub fn Store.remove(edit self, id: Int) -> Bool {
   claim Journal.log never called, Journal.seal never called
-  claim if succeeds and result { @uncommitted.last() == Action.remove(id) }
+  claim if succeeds {
+    @uncommitted == old @uncommitted + if result { [Action.remove(id)] } else { [] }
+  }
+
+  claim if succeeds { result == (Store.apply called) }
+  claim before Store.apply(_, change) {
+    last Store.get(_, id) returned some(found) and change == :remove(found)
+  }
 
   order = @get(id) else return false
   @apply(:remove(order))
@@ -245,12 +279,20 @@ fn Store.step_rebuild(edit self) {
 pub fn Store.advance_rebuild(edit self, max_steps: Int) {
   claim Journal.log never called, Journal.seal never called
 
+  // The steps are logged too, so that replaying the log changes the same pages.
+  claim if succeeds {
+    last Store.take_steps returned taken
+      and @uncommitted == old @uncommitted + if taken > 0 { [Action.rebuild(taken)] } else { [] }
+  }
+
   steps = @take_steps(max_steps)
   if steps > 0 { @uncommitted.push(:rebuild(steps)) }
 }
 
 // Returns how many it took.
 fn Store.take_steps(edit self, max_steps: Int) -> Size {
+  claim if succeeds { result == Store.step_rebuild.calls.size }
+
   var steps: Size = 0
   while steps < max_steps and @is_rebuilding() {
     @step_rebuild()
@@ -268,6 +310,10 @@ pub fn Store.commit(edit self) {
     Journal.log(_, _) returned _ or Journal.seal(_) returned _
   }
 
+  // An entry holds every action that's waiting, and none is left afterward.
+  claim before Journal.log(_, entry) { entry == bytes.encode(old @uncommitted) }
+  claim if succeeds { @is_committed() }
+
   if @uncommitted.is_empty() { return }
 
   // Once changes have overflowed the cache, a reader couldn't be expected to replay them in memory.
@@ -281,6 +327,8 @@ pub fn Store.commit(edit self) {
 }
 
 fn Store.checkpoint(edit self) {
+  claim before Pager.checkpoint(_) { Store.write_catalog(_) returned _ }
+
   @write_catalog()
   @pages.checkpoint()
   @steps_since_checkpoint = 0
@@ -292,12 +340,18 @@ fn Store.write_catalog(edit self) {
 
 // These two may only follow a commit. If they fail, that commit still stands.
 pub fn Store.checkpoint_if_due(edit self) {
+  proved require @is_committed()
+
+  claim @is_committed()
+
   if @pages.storage.journal.log_end >= max_log_bytes or @steps_since_checkpoint >= max_log_steps {
     @checkpoint()
   }
 }
 
 pub fn Store.close(take self) {
+  proved require @is_committed()
+
   if not @pages.storage.journal.is_empty() { @checkpoint() }
 }
 
