@@ -29,6 +29,8 @@ pub fn Cache.new(limit: CacheSize) -> Cache { Cache { limit } }
 
 pub fn Cache.frame(self, at: Int) -> edit Frame { @frames[at] }
 
+pub spec fn Cache.page_in(self, at: Int) -> Page? { @frames.get(at)?.page }
+
 pub spec fn Cache.has_changes(self) -> Bool {
   any frame in @frames { frame.is_changed }
 }

@@ -7,7 +7,8 @@ import ./column { search }
 import ./orders { Day }
 import ./page_format { Capacity, Page, fanout }
 import ./pager { Pager }
-import ./tally { DayCount, Tally }
+import ./snapshot { Snapshot }
+import ./tally { DayCount, Tally, orders_through }
 
 pub type Dates = leaf(Tally) | index(List<Part>)
 
@@ -93,7 +94,35 @@ fn halve_until_fit(counts: [DayCount], capacity: Capacity) -> List<Dates> {
   halve_until_fit(counts[..middle], capacity) + halve_until_fit(counts[middle..], capacity)
 }
 
-fn route(parts: [Part], day: Int) -> Int { search(1, parts.size, at => parts[at].first <= day) - 1 }
+// Returns the position of the part that this day belongs in.
+fn route(parts: [Part], day: Int) -> Int {
+  claim 0 <= result < max(parts.size, 1)
+  claim if every later in 1..parts.size {
+    every at in 1..later { parts[at].first <= parts[later].first }
+  } {
+    every at in 1..parts.size { (parts[at].first <= day) == (at <= result) }
+  }
+
+  search(1, parts.size, at => parts[at].first <= day) - 1
+}
+
+// The parts before the one that a day belongs in count wholly, and those after it not at all.
+proof fn one_part_is_cut(snapshot: Snapshot, parts: [Part], cut: Int, day: Int) {
+  require snapshot.is_sound_index(parts), 0 <= cut < parts.size
+  require every at in 1..parts.size { (parts[at].first <= day) == (at <= cut) }
+
+  claim parts.sum(part => orders_through(snapshot.days_below(part.page), day))
+    == parts[..cut].sum(part => part.size)
+      + orders_through(snapshot.days_below(parts[cut].page), day)
+
+  prove every at in 0..cut {
+    orders_through(snapshot.days_below(parts[at].page), day) == parts[at].size
+  }
+
+  prove every at in cut + 1..parts.size {
+    orders_through(snapshot.days_below(parts[at].page), day) == 0
+  }
+}
 
 // Makes a tree whose root has a page of its own.
 pub fn create(edit pages: Pager, counts: [DayCount]) -> PageId {
@@ -103,13 +132,37 @@ pub fn create(edit pages: Pager, counts: [DayCount]) -> PageId {
 
 // Counts the orders on this day and before it.
 pub fn count_through(edit pages: Pager, root: PageId, day: Int) -> Int {
+  claim every snapshot: Snapshot {
+    if succeeds and snapshot.was_read() and snapshot.has_sound_dates() and snapshot.days.has(root) {
+      result == orders_through(snapshot.days_below(root), day)
+    }
+  }
+
   var count = 0, id = root
   loop {
+    invariant every snapshot: Snapshot {
+      if snapshot.was_read() and snapshot.has_sound_dates() and snapshot.days.has(root) {
+        snapshot.days.has(id)
+          and count + orders_through(snapshot.days_below(id), day)
+            == orders_through(snapshot.days_below(root), day)
+      }
+    }
+
     frame = pages.load(id)
     match pages.page(frame).date_node() else fail unexpected_page(id) {
       :leaf(days) => return count + days.count_through(day)
       :index(parts) => {
         at = route(parts, day)
+        prove every snapshot: Snapshot {
+          if snapshot.is_sound_index(parts) {
+            parts.sum(part => orders_through(snapshot.days_below(part.page), day))
+              == parts[..at].sum(part => part.size)
+                + orders_through(snapshot.days_below(parts[at].page), day)
+          }
+        } by {
+          one_part_is_cut(snapshot, parts, at, day)
+        }
+
         count += parts[..at].sum(part => part.size)
         id = parts[at].page
       }

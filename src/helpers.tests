@@ -1,12 +1,15 @@
 import bytes
 import random
-import ./block { Run }
+import ./block { PageId, Run }
 import ./cache { CacheSize }
 import ./orders { Order, Range, Rectangle }
 import ./page_format { Capacity, Header, header_page }
 import ./pager { Pager }
+import ./price_tree { Node }
 import ./rows { Rows }
+import ./snapshot { Snapshot }
 import ./storage { Access, Storage }
+import ./tally { DayCount }
 
 // With so few orders to a page, a few dozen make deep trees.
 pub fn small_pager(capacity: Capacity = 4, cache_size: CacheSize = 100_000) -> Pager {
@@ -68,6 +71,43 @@ pub fn full_scan(orders: [Order], area: Rectangle) -> Int {
     area.prices.low <= order.price <= area.prices.high
       and area.days.low <= order.day <= area.days.high
   })
+}
+
+// Copies a price tree's pages, with what's below each.
+pub fn take_snapshot(edit pages: Pager, root: Node) -> Snapshot {
+  var snapshot = Snapshot { pages: Map(), orders: Map(), days: Map() }
+  _ = add_orders(edit snapshot, edit pages, root)
+  snapshot
+}
+
+fn add_orders(edit snapshot: Snapshot, edit pages: Pager, node: Node) -> List<Order> {
+  id = node.links().first() else return []
+  page = pages.read(id, page => copy page)
+  snapshot.pages[id] = page
+  below = match page {
+    :leaf(bucket) => bucket.list()
+    :branch(branch) => {
+      _ = add_days(edit snapshot, edit pages, id)
+      cheap = add_orders(edit snapshot, edit pages, branch.fork.cheap)
+      cheap + add_orders(edit snapshot, edit pages, branch.fork.dear)
+    }
+    else => panic("the page is in a price tree")
+  }
+
+  snapshot.orders[id] = below
+  below
+}
+
+fn add_days(edit snapshot: Snapshot, edit pages: Pager, id: PageId) -> List<DayCount> {
+  page = pages.read(id, page => copy page)
+  snapshot.pages[id] = page
+  below = match page.date_node() else panic("the page is in a date tree") {
+    :leaf(days) => days.counts()
+    :index(parts) => parts.flat_map(part => add_days(edit snapshot, edit pages, part.page))
+  }
+
+  snapshot.days[id] = below
+  below
 }
 
 // An earlier release made this store with four orders to a page, from orders 1 to 32. Then a dozen

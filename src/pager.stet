@@ -30,6 +30,8 @@ pub fn Pager.read<T: Owned, E>(edit self, id: PageId, look: fn(Page) -> T fails 
   look(@page(frame))
 }
 
+pub spec fn Pager.page_in(self, frame: Int) -> Page? { @cache.page_in(frame) }
+
 // A frame is only good until the pager is next edited.
 pub fn Pager.page(self, frame: Int) -> read Page { @cache.frame(frame).page }
 

@@ -6,13 +6,14 @@
 import io
 import ./balance
 import ./block { Damaged, PageId, unexpected_page }
-import ./column { search }
+import ./column { Column, search }
 import ./date_tree { Dates }
-import ./orders { Edit, Order, Sorting }
+import ./orders { Edit, Order, Sorting, in_corner }
 import ./page_format { Capacity, Page, least_room }
 import ./pager { Pager }
 import ./rows { Rows, room_for }
-import ./tally { DayCount, count_days }
+import ./snapshot { Snapshot }
+import ./tally { DayCount, Tally, count_days, orders_through }
 
 // A bucket's orders fit in a single page, where they're sorted by price.
 pub type Shape = empty | bucket(PageId) | branch(PageId)
@@ -127,12 +128,68 @@ pub fn Node.of_branch<E>(
   Node { shape: :branch(add(:branch(branch))), weight, heaviest_due }
 }
 
+// A corner has all of a branch's cheap side that's early enough, or else none of its dear side.
+proof fn corner_of_branch(
+  snapshot: Snapshot,
+  id: PageId,
+  fork: Fork,
+  below: [Order],
+  price: Int,
+  day: Int,
+) {
+  require snapshot.is_sound_branch(id, fork, below)
+
+  claim in_corner(below, price, day)
+    == if fork.pivot.price <= price {
+      orders_through(snapshot.days_below(id), day)
+        + in_corner(snapshot.orders_below(fork.dear.shape), price, day)
+    } else {
+      in_corner(snapshot.orders_below(fork.cheap.shape), price, day)
+    }
+
+  unfold in_corner(below, price, day)
+  unfold in_corner(snapshot.orders_below(fork.cheap.shape), price, day)
+  unfold in_corner(snapshot.orders_below(fork.dear.shape), price, day)
+}
+
 // Counts the orders up to a price and up to a day. This follows one path, and scans one bucket.
 pub fn Node.count_corner(self, edit pages: Pager, price: Int, day: Int) -> Int {
+  claim every snapshot: Snapshot {
+    if succeeds and snapshot.was_read() and snapshot.is_sound(@shape) {
+      result == in_corner(snapshot.orders_below(@shape), price, day)
+    }
+  }
+
+  // It looks at no orders but those of one bucket.
+  claim Rows.count_corner.calls.size <= 1
+  claim never uses Column.get except [Tally.count_through]
+
   var count = 0, shape = @shape
   while shape is :branch(id) {
+    invariant every snapshot: Snapshot {
+      if snapshot.was_read() and snapshot.is_sound(@shape) {
+        snapshot.has(shape)
+          and count + in_corner(snapshot.orders_below(shape), price, day)
+            == in_corner(snapshot.orders_below(@shape), price, day)
+      }
+    }
+
     frame = pages.load(id)
     :branch(branch) = pages.page(frame) else fail unexpected_page(id)
+    prove every snapshot: Snapshot {
+      if snapshot.was_read() and snapshot.is_sound(@shape) {
+        in_corner(snapshot.orders_below(shape), price, day)
+          == if branch.fork.pivot.price <= price {
+            orders_through(snapshot.days_below(id), day)
+              + in_corner(snapshot.orders_below(branch.fork.dear.shape), price, day)
+          } else {
+            in_corner(snapshot.orders_below(branch.fork.cheap.shape), price, day)
+          }
+      }
+    } by {
+      corner_of_branch(snapshot, id, branch.fork, snapshot.orders_below(shape), price, day)
+    }
+
     if not branch.fork.is_cheap_side_within(price) {
       shape = branch.fork.cheap.shape
       continue

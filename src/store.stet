@@ -9,7 +9,7 @@ import ./corners { Corners }
 import ./counted_tree { Tree }
 import ./journal { Journal }
 import ./old_store { OldStore }
-import ./orders { Edit, Order, Rectangle, Sorting, in_corner, scanned }
+import ./orders { Edit, Order, Rectangle, Sorting, scanned }
 import ./page_format { Capacity, catalog_page, least_room, max_capacity, widest_orders_per_page }
 import ./pager { Pager }
 import ./price_tree { Node, read_fork }
@@ -17,6 +17,7 @@ import ./rebuild { Rebuild }
 import ./reports { Progress, Usage }
 import ./rows { Rows }
 import ./slabs { repeated_id }
+import ./snapshot { Snapshot }
 import ./storage { Found, Storage }
 
 // How many orders a full scan reads at a time.
@@ -140,16 +141,18 @@ pub fn Store.size(self) -> Size { @catalog.ids.size() }
 pub fn Store.get(edit self, id: Int) -> Order? { @catalog.ids.find(edit @pages, id) }
 
 pub fn Store.count(edit self, area: Rectangle) -> Int {
-  // If the tree counts each corner rightly, a count equals a full scan.
-  claim every orders: List<Order> {
+  // If the price tree is sound, a count equals a full scan of its orders.
+  claim every snapshot: Snapshot {
+    orders = snapshot.orders_below(old @catalog.root.shape)
     if succeeds
-        and (old @corners).are_true_of(orders)
-        and every Node.count_corner(_, _, price, day) returned count {
-          count == in_corner(orders, price, day)
-        } {
+        and snapshot.was_read()
+        and snapshot.is_sound(old @catalog.root.shape)
+        and (old @corners).are_true_of(orders) {
       result == scanned(orders, area) and @corners.are_true_of(orders)
     }
   }
+
+  claim @catalog == old @catalog
 
   @corners.count(area, (price, day) => @catalog.root.count_corner(edit @pages, price, day))
 }

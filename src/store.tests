@@ -2,7 +2,9 @@ import bytes
 import random
 import system { FakeDisk }
 import ./builder { Builder, Built, Merging, Task }
-import ./helpers { batches_of, full_scan, random_order, random_orders, random_rectangle }
+import ./helpers {
+  batches_of, full_scan, random_order, random_orders, random_rectangle, take_snapshot,
+}
 import ./orders { Range }
 import ./page_format { Child, Page }
 
@@ -22,6 +24,22 @@ fn expect_counts(edit store: Store, model: Model, edit rng: random.Rng) {
   for area in [watched] + List.filled_by(3, _ => random_rectangle(edit rng)) + [watched] {
     expect store.count(area) == full_scan(orders, area)
   }
+}
+
+// The proof of a count supposes these things, so this shows that they're true of real stores.
+fn count_as_proved(edit store: Store, snapshot: Snapshot, orders: [Order], area: Rectangle) {
+  spec root = old store.catalog.root.shape
+  tested claim snapshot.is_sound(root) and snapshot.orders_below(root) == orders
+  tested claim snapshot.was_read()
+  tested claim (old store.corners).are_true_of(orders)
+
+  expect store.count(area) == full_scan(orders, area)
+}
+
+fn expect_sound(edit store: Store, model: Model, area: Rectangle) {
+  snapshot = take_snapshot(edit store.pages, store.catalog.root)
+  by_price = model.values().sorted_by(order => (order.price, order.id))
+  count_as_proved(edit store, snapshot, by_price, area)
 }
 
 type Step = put_some | put_rising | remove_some | idle | commit | checkpoint | restart
@@ -79,6 +97,7 @@ test "a store agrees with a map, and a restart goes back to its last commit" (
     _ = store.check()
     area = random_rectangle(edit rng)
     expect store.size() == model.size and store.scan(area) == full_scan(model.values(), area)
+    expect_sound(edit store, model, area)
   }
 }
 
