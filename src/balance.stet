@@ -4,10 +4,14 @@ import ./page_format { Capacity }
 // How many orders go in a newly built page. That leaves room for a few more before it splits.
 pub fn fill(capacity: Capacity) -> Int { capacity - capacity / 8 }
 
+pub spec fn is_lopsided(cheap: Int, dear: Int, capacity: Int) -> Bool {
+  4 * max(cheap, dear) > 3 * (cheap + dear) or 2 * (cheap + dear) <= capacity
+}
+
 // A branch is due for a rebuild if one side has more than three quarters of its orders, or if they
 // would all fit in half a page that holds `capacity` of them.
 pub fn is_due(cheap: Size, dear: Size, capacity: Capacity) -> Bool {
-  claim result == (4 * max(cheap, dear) > 3 * (cheap + dear) or 2 * (cheap + dear) <= capacity)
+  claim result == is_lopsided(cheap, dear, capacity)
 
   cheap > 3 * dear or dear > 3 * cheap or cheap + dear <= capacity / 2
 }

@@ -12,7 +12,7 @@ import ./orders { Edit, Order, Sorting, in_corner }
 import ./page_format { Capacity, Page, least_room }
 import ./pager { Pager }
 import ./rows { Rows, room_for }
-import ./snapshot { Snapshot }
+import ./snapshot { Descent, Snapshot, needs_rebuild }
 import ./tally { DayCount, Tally, count_days, orders_through }
 
 // A bucket's orders fit in a single page, where they're sorted by price.
@@ -46,6 +46,10 @@ pub fn Node.links(self) -> List<PageId> {
 }
 
 pub fn read_fork(edit pages: Pager, id: PageId) -> Fork {
+  claim every snapshot: Snapshot {
+    if succeeds and snapshot.was_read() { snapshot.fork(id) == result }
+  }
+
   pages.read(id, page => {
     :branch(branch) = page else fail unexpected_page(id)
     branch.fork
@@ -297,21 +301,78 @@ pub fn is_after(order: Order, last: Order?) -> Bool {
 
 // Returns the fork of the heaviest branch that's due for a rebuild. No branch above it is due.
 pub fn Node.next_to_rebuild(self, edit pages: Pager) -> PageId? {
+  spec capacity = (old pages).capacity()
+
+  // Whatever the marks say, it needs a rebuild, and none above it does.
+  claim every snapshot: Snapshot {
+    if succeeds and snapshot.was_read() and result is some(id) {
+      snapshot.is_clear_above(@shape, id, capacity)
+        and snapshot.fork(id) is some(fork)
+        and needs_rebuild(fork, capacity)
+    }
+  }
+
+  // If they're right, it finds one whenever there is one, and that's the heaviest.
+  claim every snapshot: Snapshot {
+    if succeeds
+        and snapshot.was_read()
+        and snapshot.has_right_marks(self, capacity)
+        and @heaviest_due is some(weight) {
+      result is some(id)
+        and snapshot.fork(id) is some(fork)
+        and fork.cheap.weight + fork.dear.weight == weight
+    }
+  }
+
   weight = try @heaviest_due
-  id = try @fork()
-  fork = read_fork(edit pages, id)
-  if fork.is_due(pages.capacity()) { return id }
-  side = if fork.cheap.heaviest_due == weight { fork.cheap } else { fork.dear }
-  side.next_to_rebuild(edit pages)
+  var node = copy self
+  spec var way = Descent { branches: [] }
+  while node.fork() is some(id) {
+    invariant every snapshot: Snapshot {
+      if snapshot.was_read() and node.shape is :branch(next) {
+        snapshot.is_clear_way(@shape, way, next, capacity)
+      }
+    }
+
+    invariant every snapshot: Snapshot {
+      if snapshot.was_read() and snapshot.has_right_marks(self, capacity) {
+        snapshot.is_marked_rightly(node, capacity) and node.heaviest_due == weight
+      }
+    }
+
+    fork = read_fork(edit pages, id)
+    if fork.is_due(pages.capacity()) { return id }
+    node = if fork.cheap.heaviest_due == weight { fork.cheap } else { fork.dear }
+    spec way = Descent { branches: way.branches + [id] }
+  }
+
+  none
 }
 
 // Says whether any branch on the path to the one whose fork is `target` is due for a rebuild.
 pub fn Node.is_due_above(self, edit pages: Pager, target: PageId) -> Bool {
+  spec capacity = (old pages).capacity()
+  claim every snapshot: Snapshot {
+    if succeeds and snapshot.was_read() and not result {
+      snapshot.is_clear_above(@shape, target, capacity)
+    }
+  }
+
+  claim if succeeds and result {
+    last read_fork(_, id) returned fork and id != target and needs_rebuild(fork, capacity)
+  }
+
   pivot = read_fork(edit pages, target).pivot  // A branch's pivot leads to that branch.
   var id = @fork() else fail lost_branch(target)
+  spec var way = Descent { branches: [] }
   while id != target {
+    invariant every snapshot: Snapshot {
+      if snapshot.was_read() { snapshot.is_clear_way(@shape, way, id, capacity) }
+    }
+
     fork = read_fork(edit pages, id)
     if fork.is_due(pages.capacity()) { return true }
+    spec way = Descent { branches: way.branches + [id] }
     id = fork.side_for(pivot).fork() else fail lost_branch(target)
   }
 

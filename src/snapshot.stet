@@ -2,12 +2,13 @@
 //
 // This is only for claims. A proof can't know what the disk will answer, so a claim about a tree is
 // made for every snapshot that agrees with the pages that the call looked at.
+import ./balance { is_lopsided }
 import ./block { PageId }
 import ./date_tree { Dates, Part }
 import ./orders { Order, Sorting, in_corner }
-import ./page_format { Page }
+import ./page_format { Capacity, Page, least_room }
 import ./pager { Pager }
-import ./price_tree { Fork, Shape }
+import ./price_tree { Fork, Node, Shape }
 import ./tally { DayCount, orders_through }
 
 pub data Snapshot {
@@ -96,5 +97,59 @@ pub spec fn Snapshot.is_sound_index(self, parts: [Part]) -> Bool {
         (at == 0 or part.first <= entry.day)
           and every later in parts[at + 1..] { entry.day < later.first }
       }
+  }
+}
+
+pub spec fn Snapshot.fork(self, id: PageId) -> Fork? {
+  if @pages.get(id) is some(:branch(branch)) { branch.fork } else { none }
+}
+
+pub spec fn needs_rebuild(fork: Fork, capacity: Capacity) -> Bool {
+  is_lopsided(fork.cheap.weight, fork.dear.weight, least_room(capacity))
+}
+
+// Some branches, from the highest down.
+pub spec data Descent { branches: List<PageId> }
+
+// The way from `top` down to `bottom` is through just these branches, and none needs a rebuild.
+pub spec fn Snapshot.is_clear_way(
+  self,
+  top: Shape,
+  way: Descent,
+  bottom: PageId,
+  capacity: Capacity,
+) -> Bool {
+  ids = way.branches + [bottom]
+  top is :branch(first) and first == ids[0] and every at in 0..way.branches.size {
+    @fork(ids[at]) is some(fork)
+      and not needs_rebuild(fork, capacity)
+      and (fork.cheap.shape == :branch(ids[at + 1]) or fork.dear.shape == :branch(ids[at + 1]))
+  }
+}
+
+// This branch is in the tree, and none above it needs a rebuild.
+pub spec fn Snapshot.is_clear_above(self, root: Shape, id: PageId, capacity: Capacity) -> Bool {
+  any way: Descent { @is_clear_way(root, way, id, capacity) }
+}
+
+// The node's mark is the weight of the heaviest branch that needs a rebuild, if its sides' are.
+pub spec fn Snapshot.is_marked_rightly(self, node: Node, capacity: Capacity) -> Bool {
+  :branch(id) = node.shape else return node.heaviest_due is none
+  fork = @fork(id) else return false
+  match node.heaviest_due {
+    none => not needs_rebuild(fork, capacity)
+      and fork.cheap.heaviest_due is none
+      and fork.dear.heaviest_due is none
+    some(weight) if needs_rebuild(fork, capacity) => weight == fork.cheap.weight + fork.dear.weight
+    some(weight) => weight == max(fork.cheap.heaviest_due else -1, fork.dear.heaviest_due else -1)
+  }
+}
+
+pub spec fn Snapshot.has_right_marks(self, root: Node, capacity: Capacity) -> Bool {
+  @is_marked_rightly(root, capacity) and every _, page in @pages {
+    if page is :branch(branch) {
+      @is_marked_rightly(branch.fork.cheap, capacity)
+        and @is_marked_rightly(branch.fork.dear, capacity)
+    }
   }
 }

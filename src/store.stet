@@ -218,6 +218,17 @@ pub fn Store.remove(edit self, id: Int) -> Bool {
 }
 
 fn Store.apply(edit self, change: Edit) {
+  // Both trees get the edit, and the highest lopsided branch is chosen afresh before any step.
+  claim if succeeds {
+    Tree.apply(_, _, change) returned _ and Store.choose_rebuild(_) returned _
+  }
+
+  claim before Store.choose_rebuild(_) {
+    Node.apply(_, _, change, old @catalog.rebuild?.target) returned _
+  }
+
+  claim before Store.take_steps(_, _) { Store.choose_rebuild(_) returned _ }
+
   // The remembered corners follow each edit.
   claim every earlier: List<Order> {
     every later: List<Order> {
@@ -245,6 +256,31 @@ fn Store.apply(edit self, change: Edit) {
 
 // Gives up a rebuild if a higher branch has become due, and starts one if there's none.
 fn Store.choose_rebuild(edit self) {
+  spec root = old @catalog.root
+  spec capacity = (old @pages).capacity()
+
+  // No branch above the one that's being rebuilt needs a rebuild.
+  claim every snapshot: Snapshot {
+    if succeeds and snapshot.was_read() and @catalog.rebuild is some(rebuild) {
+      snapshot.is_clear_above(root.shape, rebuild.target, capacity)
+    }
+  }
+
+  // If the tree's marks are right, there's a rebuild whenever they say that one is due.
+  claim every snapshot: Snapshot {
+    if succeeds
+        and snapshot.was_read()
+        and snapshot.has_right_marks(root, capacity)
+        and root.heaviest_due is not none {
+      @catalog.rebuild is not none
+    }
+  }
+
+  // A rebuild is either left as it was, or has its pages freed.
+  claim if succeeds and old @catalog.rebuild is some(rebuild) {
+    @catalog.rebuild == rebuild or Rebuild.abandon(rebuild, _) returned _
+  }
+
   if @catalog.rebuild is some(rebuild) {
     if not @catalog.root.is_due_above(edit @pages, rebuild.target) { return }
     rebuild.abandon(edit @pages)
@@ -270,6 +306,19 @@ pub fn Store.progress(edit self) -> Progress? {
 }
 
 fn Store.step_rebuild(edit self) {
+  // A replacement that's handed over is switched in at once, and the next branch is then chosen.
+  claim after Rebuild.step(rebuild, _) returned some(replacement) {
+    if succeeds {
+      Node.replace_branch(_, _, rebuild.target, replacement) returned _
+    }
+  }
+
+  claim after Node.replace_branch(_, _, _, _) returned _ {
+    if succeeds { Store.choose_rebuild(_) returned _ }
+  }
+
+  claim before Node.replace_branch(_, _, _, _) { Rebuild.step(_, _) returned some(_) }
+
   @steps_since_checkpoint += 1
   edit rebuild = @catalog.rebuild else panic("a rebuild is under way")
   replacement = rebuild.step(edit @pages) else return

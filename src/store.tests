@@ -26,11 +26,12 @@ fn expect_counts(edit store: Store, model: Model, edit rng: random.Rng) {
   }
 }
 
-// The proof of a count supposes these things, so this shows that they're true of real stores.
+// The proofs about a tree suppose these things, so this shows that they're true of real stores.
 fn count_as_proved(edit store: Store, snapshot: Snapshot, orders: [Order], area: Rectangle) {
   spec root = old store.catalog.root.shape
   tested claim snapshot.is_sound(root) and snapshot.orders_below(root) == orders
   tested claim snapshot.was_read()
+  tested claim snapshot.has_right_marks(old store.catalog.root, (old store.pages).capacity())
   tested claim (old store.corners).are_true_of(orders)
 
   expect store.count(area) == full_scan(orders, area)
