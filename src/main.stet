@@ -4,10 +4,13 @@ import io
 import time { Date }
 import ./block { Damaged }
 import ./cache { CacheSize }
+import ./counted_tree { Tree }
 import ./journal { Journal }
 import ./order_file { BadLine }
 import ./orders { Order }
 import ./page_format { max_capacity, widest_orders_per_page }
+import ./price_tree { Node }
+import ./rebuild { Rebuild }
 import ./requests { Request, rectangle }
 import ./session
 import ./slabs { RepeatedId }
@@ -25,6 +28,10 @@ claim never uses io.File.write_at except [
 
 claim never uses Journal.copy_pages except [Storage.empty_journal]
 claim never uses journal.start except [Storage.empty_journal, Draft.publish]
+
+// No edit reaches a tree except by way of the function that also tells the corners and the rebuild.
+claim never uses Node.apply except [Store.apply, Rebuild.step]
+claim never uses Tree.apply except [Store.apply]
 
 // Nothing is printed while an edit is waiting for its commit.
 claim before io.write_stdout(_) {

@@ -216,36 +216,96 @@ pub data Trail { depth: Int = 0, has_watched: Bool = false }
 
 // Changes each node and date tree on the order's path.
 pub fn Node.apply(edit self, edit pages: Pager, change: Edit, watched: PageId? = none) -> Trail {
+  // It goes down from this node, by the side that the order belongs on, and ends at a bucket.
+  claim before pass_branch(_, id, passed) {
+    passed == change
+      and if pass_branch called {
+        last pass_branch(_, _, _) returned step and step.below.shape == :branch(id)
+      } else {
+        (old self).shape == :branch(id)
+      }
+  }
+
+  claim if succeeds { Node.apply_to_bucket(_, _, change) returned _ }
+
+  // The trail says truly whether the edit was made to the watched branch.
+  claim if succeeds {
+    result.has_watched == (watched is some(id) and pass_branch(_, id, _) returned _)
+  }
+
+  claim if succeeds and watched is none { not result.has_watched }
+
   var trail = Trail {}
   var id = @fork() else {
     @apply_to_bucket(edit pages, change)
     return trail
   }
 
-  (order, capacity) = (change.order(), pages.capacity())
   var is_any_due = @heaviest_due is not none
   @weight += change.weight()
   loop {
     trail.depth += 1
     if id == watched { trail.has_watched = true }
 
-    edit fork = fork_to_edit(edit pages, id)
-    is_cheap = fork.is_cheap(order)
-    edit side = if is_cheap { fork.cheap } else { fork.dear }
-    side.weight += change.weight()
-    var below = copy side
-    if fork.is_due(capacity) { is_any_due = true }
-    if is_cheap { date_tree.add(edit pages, id, order.day, change.weight()) }
-
-    id = below.fork() else {
-      below.apply_to_bucket(edit pages, change)
-      fork_to_edit(edit pages, id).side_for(order) = below
+    var step = pass_branch(edit pages, id, change)
+    if step.is_due { is_any_due = true }
+    id = step.below.fork() else {
+      step.below.apply_to_bucket(edit pages, change)
+      fork_to_edit(edit pages, id).side_for(change.order()) = step.below
       break
     }
   }
 
-  if is_any_due { @find_heaviest_due(edit pages, order) }
+  if is_any_due { @find_heaviest_due(edit pages, change.order()) }
   trail
+}
+
+// The side of a branch that an edit goes on to, and whether it left the branch due for a rebuild.
+data Passage { below: Node, is_cheap: Bool, is_due: Bool }
+
+// Counts an edit in a branch's weights, and in its date tree if it's on the cheap side.
+inline fn pass_branch(edit pages: Pager, id: PageId, change: Edit) -> Passage {
+  claim if succeeds {
+    date_tree.add.calls.size == if result.is_cheap { 1 } else { 0 }
+  }
+
+  claim before date_tree.add(_, root, day, weight) {
+    root == id and day == change.order().day and weight == change.weight()
+  }
+
+  capacity = pages.capacity()
+  passage = fork_to_edit(edit pages, id).count_in(change, capacity)
+  if passage.is_cheap {
+    date_tree.add(edit pages, id, change.order().day, change.weight())
+  }
+
+  passage
+}
+
+inline fn Fork.count_in(edit self, change: Edit, capacity: Capacity) -> Passage {
+  // Just the weight of the order's own side changes.
+  spec earlier = old self
+  claim result.is_cheap == Sorting.by_price.is_before(change.order(), earlier.pivot)
+  claim self
+    == if result.is_cheap {
+      Fork { ..earlier, cheap: result.below }
+    } else {
+      Fork { ..earlier, dear: result.below }
+    }
+
+  spec side = if Sorting.by_price.is_before(change.order(), earlier.pivot) {
+    earlier.cheap
+  } else {
+    earlier.dear
+  }
+
+  claim result.below.shape == side.shape and result.below.weight == side.weight + change.weight()
+  claim result.is_due == needs_rebuild(self, capacity)
+
+  is_cheap = @is_cheap(change.order())
+  edit below = if is_cheap { @cheap } else { @dear }
+  below.weight += change.weight()
+  Passage { below, is_cheap, is_due: @is_due(capacity) }
 }
 
 // Works out `heaviest_due` afresh for each branch on the order's path.

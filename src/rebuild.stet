@@ -8,7 +8,7 @@ import ./builder { Builder }
 import ./counted_tree { Tree }
 import ./orders { Edit, Order, Sorting }
 import ./pager { Pager }
-import ./price_tree { Node, is_after, read_fork }
+import ./price_tree { Fork, Node, is_after, read_fork }
 import ./rows { Rows }
 
 pub type Phase =
@@ -36,6 +36,20 @@ pub fn Rebuild.links(self) -> List<PageId> {
 
 // Has to be called for each edit that's made to the old branch.
 pub fn Rebuild.note(edit self, edit pages: Pager, change: Edit) {
+  // An edit goes unnoted only if the copy is under way, and hasn't got as far as its order.
+  spec same = if change is :insert(_) { old @to_insert } else { old @to_remove }
+  spec opposite = if change is :insert(_) { old @to_remove } else { old @to_insert }
+  claim if succeeds {
+    (cancel_or_add called)
+      == not (old @phase is :copying(copied)
+        and last Tree.last(copied, _) returned end
+        and is_after(change.order(), end))
+  }
+
+  claim before cancel_or_add(_, order, cancels, adds) {
+    order == change.order() and cancels == opposite and adds == same
+  }
+
   // The copy will see this edit for itself when it gets that far.
   if @phase is :copying(copied) and is_after(change.order(), copied.last(edit pages)) { return }
 
@@ -46,6 +60,15 @@ pub fn Rebuild.note(edit self, edit pages: Pager, change: Edit) {
 }
 
 fn cancel_or_add(edit pages: Pager, order: Order, edit opposite: Tree, edit same: Tree) {
+  claim if succeeds {
+    last Tree.has(old opposite, _, order) returned is_there
+      and (Tree.remove(_, _, order) returned _) == is_there
+      and (Tree.insert(_, _, order) returned _) == not is_there
+  }
+
+  claim before Tree.remove(tree, _, _) { tree == old opposite }
+  claim before Tree.insert(tree, _, _) { tree == old same }
+
   if opposite.has(edit pages, order) {
     opposite.remove(edit pages, order)
   } else {
@@ -59,6 +82,23 @@ pub fn Rebuild.step(edit self, edit pages: Pager) -> Node? {
   // A replacement is never handed over while it's missing an edit that was noted.
   claim if succeeds and result is not none {
     old @phase is :catching_up(_) and (old @to_insert).top is none and (old @to_remove).top is none
+  }
+
+  // An edit that's crossed off is given to the replacement, and no other is.
+  claim after Tree.remove(_, _, order) returned _ {
+    if succeeds {
+      Node.apply(_, _, :remove(order), _) returned _
+        or Node.apply(_, _, :insert(order), _) returned _
+    }
+  }
+
+  spec is_removal = (old @to_remove).top is not none
+  claim before Tree.remove(tree, _, _) {
+    tree == if is_removal { old @to_remove } else { old @to_insert }
+  }
+
+  claim before Node.apply(_, _, change, _) {
+    Tree.remove(_, _, change.order()) returned _ and (change is :remove(_)) == is_removal
   }
 
   match edit @phase {

@@ -12,7 +12,7 @@ import ./old_store { OldStore }
 import ./orders { Edit, Order, Rectangle, Sorting, scanned }
 import ./page_format { Capacity, catalog_page, least_room, max_capacity, widest_orders_per_page }
 import ./pager { Pager }
-import ./price_tree { Node, read_fork }
+import ./price_tree { Node, Trail, read_fork }
 import ./rebuild { Rebuild }
 import ./reports { Progress, Usage }
 import ./rows { Rows }
@@ -218,15 +218,9 @@ pub fn Store.remove(edit self, id: Int) -> Bool {
 }
 
 fn Store.apply(edit self, change: Edit) {
-  // Both trees get the edit, and the highest lopsided branch is chosen afresh before any step.
-  claim if succeeds {
-    Tree.apply(_, _, change) returned _ and Store.choose_rebuild(_) returned _
-  }
-
-  claim before Store.choose_rebuild(_) {
-    Node.apply(_, _, change, old @catalog.rebuild?.target) returned _
-  }
-
+  // The highest lopsided branch is chosen afresh after the edit, and before any step.
+  claim if succeeds { Store.choose_rebuild(_) returned _ }
+  claim before Store.choose_rebuild(_) { Store.edit_trees(_, change) returned _ }
   claim before Store.take_steps(_, _) { Store.choose_rebuild(_) returned _ }
 
   // The remembered corners follow each edit.
@@ -240,18 +234,31 @@ fn Store.apply(edit self, change: Edit) {
 
   @steps_since_checkpoint += 1
   @corners.note(change)
-  @catalog.ids.apply(edit @pages, change)
-  path = @catalog.root.apply(edit @pages, change, watched: @catalog.rebuild?.target)
-  if edit @catalog.rebuild is some(rebuild) and path.has_watched {
-    rebuild.note(edit @pages, change)
-  }
-
+  path = @edit_trees(change)
   @choose_rebuild()
 
   if @is_rebuilding() {
     even_depth = u64(@size() / least_room(@pages.capacity())).bit_width()
     _ = @take_steps(min_steps_per_edit + steps_per_extra_level * max(path.depth - even_depth, 0))
   }
+}
+
+fn Store.edit_trees(edit self, change: Edit) -> Trail {
+  // Both trees get the edit, and a rebuild is told of it just if it was made to the rebuild's
+  // branch.
+  claim if succeeds {
+    Tree.apply(_, _, change) returned _
+      and Node.apply(_, _, change, old @catalog.rebuild?.target) returned result
+      and result.has_watched == (Rebuild.note(_, _, change) returned _)
+  }
+
+  @catalog.ids.apply(edit @pages, change)
+  path = @catalog.root.apply(edit @pages, change, watched: @catalog.rebuild?.target)
+  if edit @catalog.rebuild is some(rebuild) and path.has_watched {
+    rebuild.note(edit @pages, change)
+  }
+
+  path
 }
 
 // Gives up a rebuild if a higher branch has become due, and starts one if there's none.
