@@ -331,8 +331,38 @@ fn Node.apply_to_bucket(edit self, edit pages: Pager, change: Edit) {
   self = Node.of_sorted(orders.list(), capacity, page => pages.add(page)).0
 }
 
+// `next` begins the orders that come after `last`, and is empty only if there are none.
+pub spec fn comes_next(next: [Order], orders: [Order], last: Order?) -> Bool {
+  left = orders.filter(order => is_after(order, last))
+  next.is_prefix_of(left) and next.is_empty() == left.is_empty()
+}
+
+proof fn rest_comes_next(orders: [Order], start: Int, last: Order?) {
+  require 0 <= start <= orders.size
+  require every at in 0..orders.size { is_after(orders[at], last) == (at >= start) }
+
+  claim comes_next(orders[start..], orders, last)
+
+  prove every size in 0..orders.size + 1 {
+    orders[..size].filter(order => is_after(order, last)) == orders[min(start, size)..size]
+  }
+}
+
 // Returns the next orders by price after `last`, all from one bucket, or nothing at the end.
 pub fn Fork.orders_after(self, edit pages: Pager, last: Order?) -> List<Order> {
+  claim every snapshot: Snapshot {
+    if succeeds
+        and snapshot.was_read()
+        and snapshot.has_sound_prices()
+        and snapshot.is_sound_fork(self) {
+      comes_next(
+        result,
+        snapshot.orders_below(@cheap.shape) + snapshot.orders_below(@dear.shape),
+        last,
+      )
+    }
+  }
+
   if is_after(@pivot, last) {
     found = @cheap.orders_after(edit pages, last)
     if not found.is_empty() { return found }
@@ -342,16 +372,38 @@ pub fn Fork.orders_after(self, edit pages: Pager, last: Order?) -> List<Order> {
 }
 
 fn Node.orders_after(self, edit pages: Pager, last: Order?) -> List<Order> {
+  claim every snapshot: Snapshot {
+    if succeeds and snapshot.was_read() and snapshot.has_sound_prices() and snapshot.has(@shape) {
+      comes_next(result, snapshot.orders_below(@shape), last)
+    }
+  }
+
   match @shape {
     :empty => []
-    :bucket(id) => read_bucket(edit pages, id, orders => {
-      var found = List<Order>()
-      start = search(0, orders.size(), at => not is_after(orders.get(at), last))
-      orders.unpack(start, orders.size(), edit found)
-      found
-    })
+    :bucket(id) => read_bucket(edit pages, id, bucket => bucket_after(bucket, last))
     :branch(id) => read_fork(edit pages, id).orders_after(edit pages, last)
   }
+}
+
+fn bucket_after(bucket: Rows, last: Order?) -> List<Order> {
+  claim every orders: List<Order> {
+    if bucket.holds(orders) and Sorting.by_price.is_kept_by(orders) {
+      comes_next(result, orders, last)
+    }
+  }
+
+  var found = List<Order>()
+  start = search(0, bucket.size(), at => not is_after(bucket.get(at), last))
+  bucket.unpack(start, bucket.size(), edit found)
+  prove every orders: List<Order> {
+    if bucket.holds(orders) and Sorting.by_price.is_kept_by(orders) {
+      comes_next(orders[start..], orders, last)
+    }
+  } by {
+    rest_comes_next(orders, start, last)
+  }
+
+  found
 }
 
 // With no `last`, every order comes after it.

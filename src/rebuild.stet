@@ -8,8 +8,9 @@ import ./builder { Builder }
 import ./counted_tree { Tree }
 import ./orders { Edit, Order, Sorting }
 import ./pager { Pager }
-import ./price_tree { Fork, Node, is_after, read_fork }
+import ./price_tree { Node, comes_next, is_after, read_fork }
 import ./rows { Rows }
+import ./snapshot { Snapshot }
 
 pub type Phase =
   | copying(Tree)      // the old branch's orders are being copied out, from the cheapest up
@@ -101,10 +102,20 @@ pub fn Rebuild.step(edit self, edit pages: Pager) -> Node? {
     Tree.remove(_, _, change.order()) returned _ and (change is :remove(_)) == is_removal
   }
 
+  // The copy takes just what comes next in the old branch, and ends only when nothing does.
+  claim before Tree.append(_, _, rows) {
+    last next_to_copy(old @target, _, _) returned next and rows.holds(next)
+  }
+
+  claim if succeeds and old @phase is :copying(copied) {
+    last next_to_copy(old @target, copied, _) returned next
+      and next.is_empty() == (@phase is not :copying(_))
+      and next.is_empty() == not Tree.append called
+  }
+
   match edit @phase {
     :copying(copied) => {
-      last = copied.last(edit pages)
-      next = read_fork(edit pages, @target).orders_after(edit pages, last)
+      next = next_to_copy(@target, copied, edit pages)
       if next.is_empty() {
         @phase = :building(Builder(copied))
       } else {
@@ -126,6 +137,18 @@ pub fn Rebuild.step(edit self, edit pages: Pager) -> Node? {
   }
 
   none
+}
+
+fn next_to_copy(target: PageId, copied: Tree, edit pages: Pager) -> List<Order> {
+  claim every snapshot: Snapshot {
+    if succeeds and snapshot.was_read() and snapshot.is_sound(:branch(target)) {
+      last Tree.last(copied, _) returned end
+        and comes_next(result, snapshot.orders_below(:branch(target)), end)
+    }
+  }
+
+  last = copied.last(edit pages)
+  read_fork(edit pages, target).orders_after(edit pages, last)
 }
 
 // Frees all that has been built.

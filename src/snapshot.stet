@@ -51,14 +51,23 @@ pub spec fn Snapshot.has_sound_prices(self) -> Bool {
   }
 }
 
-// Each order is on the right side of the pivot's price, and the date tree counts the cheap side.
-pub spec fn Snapshot.is_sound_branch(self, id: PageId, fork: Fork, below: [Order]) -> Bool {
-  (cheap, dear) = (@orders_below(fork.cheap.shape), @orders_below(fork.dear.shape))
+// Each order is on the right side of the pivot.
+pub spec fn Snapshot.is_sound_fork(self, fork: Fork) -> Bool {
   @has(fork.cheap.shape)
     and @has(fork.dear.shape)
-    and below == cheap + dear
-    and (every order in cheap { order.price <= fork.pivot.price })
-    and (every order in dear { order.price >= fork.pivot.price })
+    and (every order in @orders_below(fork.cheap.shape) {
+      Sorting.by_price.is_before(order, fork.pivot)
+    })
+    and every order in @orders_below(fork.dear.shape) {
+      not Sorting.by_price.is_before(order, fork.pivot)
+    }
+}
+
+// Its date tree counts just its cheap side.
+pub spec fn Snapshot.is_sound_branch(self, id: PageId, fork: Fork, below: [Order]) -> Bool {
+  cheap = @orders_below(fork.cheap.shape)
+  @is_sound_fork(fork)
+    and below == cheap + @orders_below(fork.dear.shape)
     and @days.has(id)
     and every day: Int {
       orders_through(@days_below(id), day) == cheap.count(order => order.day <= day)
