@@ -145,14 +145,41 @@ pub fn mark_owned(
   edit is_owned: [Bool],
   links: fn(PageId) -> List<PageId> fails Damaged | io.Error,
 ) -> Int {
+  claim if succeeds {
+    every id in 0..is_owned.size {
+      Int(is_owned[id]) == Int((old is_owned)[id]) + roots.count_of(id) + times_linked(id)
+        and if is_owned[id] and not (old is_owned)[id] { was_followed(id) }
+    }
+  }
+
   var waiting = roots.list(), count = 0
   while waiting.pop() is some(id) {
+    invariant every other in 0..is_owned.size {
+      Int(is_owned[other]) + waiting.count_of(other)
+          == Int((old is_owned)[other]) + roots.count_of(other) + times_linked(other)
+        and if is_owned[other] and not (old is_owned)[other] { was_followed(other) }
+    }
+
     if id >= is_owned.size { fail Damaged { problem: "page {id} is past the end" } }
     if is_owned[id] { fail Damaged { problem: "page {id} has two owners" } }
     is_owned[id] = true
     count += 1
-    waiting.append(links(id))
+    waiting.append(follow(id, links))
   }
 
   count
+}
+
+// Claims can ask about these calls, as they can't about a closure's.
+fn follow(id: PageId, links: fn(PageId) -> List<PageId> fails Damaged | io.Error) -> List<PageId> {
+  links(id)
+}
+
+// How often the pages that were followed named this one.
+pub spec fn times_linked(id: Int) -> Int {
+  follow.calls.sum(call => call.result?.count_of(id) else 0)
+}
+
+pub spec fn was_followed(id: Int) -> Bool {
+  any follow(page, _) returned _ { page == id }
 }

@@ -31,6 +31,13 @@ pub fn Cache.frame(self, at: Int) -> edit Frame { @frames[at] }
 
 pub spec fn Cache.page_in(self, at: Int) -> Page? { @frames.get(at)?.page }
 
+pub spec fn Cache.id_in(self, at: Int) -> PageId? { @frames.get(at)?.id }
+
+// It has this page, marked to be saved.
+pub spec fn Cache.has_changed(self, id: PageId, page: Page) -> Bool {
+  any frame in @frames { frame.id == id and frame.page == page and frame.is_changed }
+}
+
 pub spec fn Cache.has_changes(self) -> Bool {
   any frame in @frames { frame.is_changed }
 }
@@ -48,6 +55,8 @@ inline fn Cache.chain_for(self, id: PageId) -> Int { id & (@chains.size - 1) }
 
 // Returns the position of the page's frame, and counts the page as used.
 pub inline fn Cache.find(edit self, id: PageId) -> Int? {
+  claim if result is some(at) { @id_in(at) == id }
+
   var at = @chains[@chain_for(id)]
   while at != no_frame {
     edit frame = @frames[at]
@@ -64,6 +73,8 @@ pub inline fn Cache.find(edit self, id: PageId) -> Int? {
 
 // The page mustn't be cached yet. Returns its frame's position, and any frame that made way for it.
 pub fn Cache.add(edit self, id: PageId, take page: Page) -> (Int, Frame?) {
+  claim @id_in(result.0) == id and @page_in(result.0) == page
+
   frame = Frame { id, next: no_frame, page }
   if @frames.size < @limit {
     if @frames.size == @chains.size { @double_chains() }

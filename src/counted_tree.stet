@@ -188,6 +188,8 @@ pub fn Tree.remove(edit self, edit pages: Pager, order: Order) {
 
 // Frees all of the tree's pages.
 pub fn Tree.clear(edit self, edit pages: Pager) {
+  claim @top is none and pages.header.spare == old pages.header.spare + (old self).links()
+
   if @top.take() is some(top) { pages.discard(top.page) }
 }
 

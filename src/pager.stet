@@ -8,6 +8,7 @@ import io
 import ./block { Damaged, PageId, Run, unexpected_page }
 import ./cache { Cache, CacheSize }
 import ./page_format { Capacity, Header, Page, header_page, least_room }
+import ./snapshot { Snapshot }
 import ./storage { Storage }
 
 pub type Pager {
@@ -16,6 +17,16 @@ pub type Pager {
   cache: Cache,
   pub readonly visits: Int = 0,  // how many times a page has been looked at, cached or not
 }
+  // Only these change which pages are spare, or how many there are.
+  claim every method except [
+    page_to_edit,
+    add,
+    allocate,
+    discard,
+    remove,
+    checkpoint,
+    shorten_spare_list,
+  ] { @header == old @header }
 
 pub fn open(take storage: Storage, cache_size: CacheSize) -> Pager {
   header = bytes.try_decode<Header>(storage.read(header_page).payload())
@@ -42,6 +53,8 @@ pub inline fn Pager.page_to_edit(edit self, id: PageId) -> edit Page fails Damag
 }
 
 pub fn Pager.set(edit self, id: PageId, take page: Page) {
+  claim if succeeds { @cache.has_changed(id, page) }
+
   at = @cache.find(id) else @add_to_cache(id, :spare([]))
   edit frame = @cache.frame(at)
   frame.page = page
@@ -49,22 +62,53 @@ pub fn Pager.set(edit self, id: PageId, take page: Page) {
 }
 
 pub fn Pager.add(edit self, take page: Page) -> PageId {
+  claim if succeeds {
+    Pager.allocate.calls.size == 1 and Pager.allocate(_) returned result
+  }
+
+  claim if succeeds { @cache.has_changed(result, page) }
+
   id = @allocate()
   @set(id, page)
   id
 }
 
 // Frees a page, and all that can be reached from it.
-pub fn Pager.discard(edit self, id: PageId) { @header.spare.push(id) }
+pub fn Pager.discard(edit self, id: PageId) {
+  claim @header.spare == old @header.spare + [id] and @header.page_count == old @header.page_count
+
+  @header.spare.push(id)
+}
 
 // Frees just this page, and returns its contents. Its links are then the caller's.
 pub fn Pager.remove(edit self, id: PageId) -> Page {
+  // The page is emptied, or reusing it would free those links too.
+  claim if succeeds {
+    @header.spare == old @header.spare + [id] and @cache.has_changed(id, :spare([]))
+  }
+
   page = replace(edit @page_to_edit(id), :spare([]))
   @discard(id)
   page
 }
 
 fn Pager.allocate(edit self) -> PageId {
+  // A spare page leaves the list, and all that it owned joins it. So none is lost or listed twice.
+  spec earlier = old @header
+  claim every snapshot: Snapshot {
+    if succeeds and snapshot.was_read() and earlier.spare.last() is some(id) {
+      result == id
+        and @header.page_count == earlier.page_count
+        and snapshot.pages.get(id) is some(page)
+        and @header.spare == earlier.spare[..earlier.spare.size - 1] + page.links()
+    }
+  }
+
+  // The file grows only if no page is spare.
+  claim if succeeds and earlier.spare.is_empty() {
+    result == earlier.page_count and @header.page_count == result + 1 and @header.spare.is_empty()
+  }
+
   if @header.spare.pop() is some(id) {
     links = @read(id, page => page.links())
     @header.spare.append(links)
@@ -77,6 +121,8 @@ fn Pager.allocate(edit self) -> PageId {
 
 // Returns the page's frame in the cache, after reading it in if it has none.
 pub inline fn Pager.load(edit self, id: PageId) -> Int {
+  claim if succeeds { @cache.id_in(result) == id }
+
   @visits += 1
   @cache.find(id) else @read_in(id)
 }
@@ -88,6 +134,12 @@ fn Pager.read_in(edit self, id: PageId) -> Int {
 
 // A changed page that's evicted goes to the journal early, so a commit can be larger than memory.
 fn Pager.add_to_cache(edit self, id: PageId, take page: Page) -> Int {
+  claim after Cache.add(_, _, _) returned (_, some(frame)) {
+    if succeeds and frame.is_changed {
+      Run.add(_, frame.id, bytes.encode(frame.page)) returned _ and Storage.write(_, _) returned _
+    }
+  }
+
   (at, evicted) = @cache.add(id, page)
   if evicted is some(frame) and frame.is_changed {
     var run = Run {}
@@ -147,6 +199,15 @@ fn Pager.shorten_spare_list(edit self) {
 // Checks that every page has exactly one owner, given the roots of all that's in use, and returns
 // how many are spare.
 pub fn Pager.check_ownership(edit self, roots: [PageId]) -> Int {
+  // It passes only if it followed each page's links, and those name each page just once, counting
+  // the roots and the spare list too.
+  claim if succeeds {
+    every id in header_page + 1..@header.page_count {
+      roots.count_of(id) + @header.spare.count_of(id) + block.times_linked(id) == 1
+        and block.was_followed(id)
+    }
+  }
+
   var is_owned = List.filled(@header.page_count, false)
   is_owned[header_page] = true
   _ = block.mark_owned(roots, edit is_owned, id => @read(id, page => page.links()))

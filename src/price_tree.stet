@@ -493,6 +493,10 @@ pub fn Node.is_due_above(self, edit pages: Pager, target: PageId) -> Bool {
 
 // Puts a node with the same orders in place of the branch whose fork is `target`, and frees that.
 pub fn Node.replace_branch(edit self, edit pages: Pager, target: PageId, replacement: Node) {
+  // It frees the old branch, and nothing else.
+  claim if succeeds { pages.header.spare == old pages.header.spare + [target] }
+  claim if succeeds and (old self).shape == :branch(target) { self == replacement }
+
   id = @fork() else fail lost_branch(target)
   if id == target {
     if replacement.weight != @weight { panic("a replacement has all of its branch's orders") }

@@ -153,6 +153,8 @@ fn next_to_copy(target: PageId, copied: Tree, edit pages: Pager) -> List<Order> 
 
 // Frees all that has been built.
 pub fn Rebuild.abandon(take self, edit pages: Pager) {
+  claim pages.header.spare == old pages.header.spare + @links()
+
   for link in @links() { pages.discard(link) }
 }
 

@@ -324,7 +324,7 @@ fn Store.step_rebuild(edit self) {
     if succeeds { Store.choose_rebuild(_) returned _ }
   }
 
-  claim before Node.replace_branch(_, _, _, _) { Rebuild.step(_, _) returned some(_) }
+  claim not Node.replace_branch called or Rebuild.step(_, _) returned some(_)
 
   @steps_since_checkpoint += 1
   edit rebuild = @catalog.rebuild else panic("a rebuild is under way")
