@@ -258,7 +258,13 @@ pub fn check(edit pages: Pager, root: PageId) -> List<DayCount> {
 
 fn check_below(edit pages: Pager, id: PageId, edit found: List<DayCount>) {
   match read(edit pages, id) {
-    :leaf(days) => found.append(days.counts())
+    :leaf(days) => {
+      if not days.passes_check() {
+        fail Damaged { problem: "page {id} is wrong about its days or their totals" }
+      }
+
+      found.append(days.counts())
+    }
     :index(parts) => for at, part in parts {
       start = found.size
       check_below(edit pages, part.page, edit found)

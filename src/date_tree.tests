@@ -62,3 +62,12 @@ test "a check finds a wrong count, and a wrong first day" {
   put_back(edit pages, root, :index(wrong))
   expect check(edit pages, root) fails Damaged { .. }
 }
+
+test "a check finds a leaf that's wrong about its first or last day, which would spoil counts" {
+  var pages = small_pager()
+  var days = Tally.of([DayCount { day: 3, count: 1 }, DayCount { day: 9, count: 1 }])
+  if each(true, false) { days.first_day = 4 } else { days.last_day = 8 }
+  root = pages.add(:dates(:leaf(days)))
+  expect [3, 8].map(day => count_through(edit pages, root, day)) != [1, 1]
+  expect check(edit pages, root) fails Damaged { .. }
+}

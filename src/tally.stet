@@ -229,6 +229,33 @@ pub fn Tally.of(counts: [DayCount]) -> Tally {
   made
 }
 
+// What a lookup relies on, tested entry by entry.
+pub fn Tally.passes_check(self) -> Bool {
+  claim result == @is_sound()
+
+  size = @size()
+  if @shifted_days.size != size { return false }
+  if size == 0 { return @first_day == @last_day }
+
+  never_falls(@shifted_days)
+    and never_falls(@totals)
+    and @totals.get(0) >= 0
+    and @first_day == @shifted_days.get(0)
+    and @last_day - (size - 1) == @shifted_days.get(size - 1)
+}
+
+fn never_falls(numbers: Column) -> Bool {
+  claim result == numbers.is_sorted(0, numbers.size)
+
+  for at in 1..numbers.size {
+    invariant numbers.is_sorted(0, at)
+
+    if numbers.get(at - 1) > numbers.get(at) { return false }
+  }
+
+  true
+}
+
 pub fn Tally.size(self) -> Size { @totals.size }
 
 pub fn Tally.fits(self, capacity: Capacity) -> Bool {
