@@ -10,7 +10,7 @@ import ./date_tree
 import ./orders { Order }
 import ./pager { Pager }
 import ./price_tree { Branch, Fork, Node }
-import ./tally { DayCount }
+import ./tally { DayCount, is_countable, orders_through }
 
 // These numbers are positions in the source.
 pub type Task =
@@ -102,6 +102,17 @@ fn Builder.join_some(edit self, edit pages: Pager, pivot_at: Size) -> Bool {
 
 // Merges the next days of two trees, as far as both lists go. An empty one is at its tree's end.
 fn merge_earliest(a: [DayCount], b: [DayCount]) -> List<DayCount> {
+  // Up to its last day it has all the orders of both, and it's empty only if they are.
+  claim if is_countable(a) and is_countable(b) {
+    is_countable(result) and match result.last() {
+      none => a.is_empty() and b.is_empty()
+      some(end) => every day: Int {
+        day > end.day
+          or orders_through(result, day) == orders_through(a, day) + orders_through(b, day)
+      }
+    }
+  }
+
   end = min(a.last()?.day else return b.list(), b.last()?.day else return a.list())
   tally.merge(a, b).into_filtered(entry => entry.day <= end)
 }

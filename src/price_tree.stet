@@ -13,7 +13,7 @@ import ./page_format { Capacity, Page, least_room }
 import ./pager { Pager }
 import ./rows { Rows, room_for }
 import ./snapshot { Descent, Snapshot, needs_rebuild }
-import ./tally { DayCount, Tally, count_days, orders_through }
+import ./tally { DayCount, Tally, count_days, is_countable, orders_through }
 
 // A bucket's orders fit in a single page, where they're sorted by price.
 pub type Shape = empty | bucket(PageId) | branch(PageId)
@@ -107,6 +107,13 @@ pub fn Node.of_sorted<E>(
   capacity: Capacity,
   add: fn(take Page) -> PageId fails E,
 ) -> (Node, List<DayCount>) {
+  claim if succeeds { result.0.weight == orders.size and is_countable(result.1) }
+  claim if succeeds {
+    every day: Int {
+      orders_through(result.1, day) == orders.count(order => order.day <= day)
+    }
+  }
+
   if orders.is_empty() { return (Node {}, []) }
 
   room = if orders.size > capacity { capacity } else { room_for(orders, capacity) }

@@ -12,6 +12,11 @@ pub spec fn is_rising(counts: [DayCount]) -> Bool {
   }
 }
 
+// A tally can be made of it.
+pub spec fn is_countable(counts: [DayCount]) -> Bool {
+  is_rising(counts) and every entry in counts { entry.count >= 0 }
+}
+
 // How many orders a list has on this day and before it.
 pub spec fn orders_through(counts: [DayCount], day: Int) -> Int {
   counts.sum(entry => if entry.day <= day { entry.count } else { 0 })
@@ -85,12 +90,24 @@ pub fn merge(a: [DayCount], b: [DayCount]) -> List<DayCount> {
   }
 
   claim if is_rising(a) and is_rising(b) { is_rising(result) }
+  claim if is_countable(a) and is_countable(b) { is_countable(result) }
+  claim if a.size > 0 and b.size > 0 { result.first()?.day == min(a[0].day, b[0].day) }
 
   var merged = List<DayCount>(), in_a: Size = 0, in_b: Size = 0
   merged.reserve(max(a.size, b.size))
   while in_a < a.size and in_b < b.size {
     invariant every day: Int {
       orders_through(merged, day) == orders_through(a[..in_a], day) + orders_through(b[..in_b], day)
+    }
+
+    invariant if merged.is_empty() {
+      in_a == 0 and in_b == 0
+    } else {
+      a.size > 0 and b.size > 0 and merged[0].day == min(a[0].day, b[0].day)
+    }
+
+    invariant if is_countable(a) and is_countable(b) {
+      every entry in merged { entry.count >= 0 }
     }
 
     invariant if is_rising(a) and is_rising(b) {
@@ -169,10 +186,6 @@ spec fn Tally.entries_up_to(self, day: Int, size: Int) -> Int {
 
 // How many orders it has on this day and before it.
 pub spec fn Tally.through(self, day: Int) -> Int { @total_at(@entries_up_to(day, @totals.size)) }
-
-pub spec fn is_countable(counts: [DayCount]) -> Bool {
-  is_rising(counts) and every entry in counts { entry.count >= 0 }
-}
 
 // A list's total up to a day is that of its first entries.
 proof fn sum_of_first(counts: [DayCount], day: Int, entries: Int) {
