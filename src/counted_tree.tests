@@ -74,6 +74,19 @@ test "a check finds a wrong count, and orders that are out of place" {
   expect Tree { ..tree, sorting: :by_date }.check(edit pages) fails Damaged { .. }
 }
 
+test "a check finds leaves that aren't level" {
+  var pages = small_pager(), tree = Tree { sorting: :by_id }, last = Tree { sorting: :by_id }
+  for id in 0..2 {
+    tree.append(edit pages, Rows.of([Order { id, price: 0, day: 0 }]))
+  }
+
+  last.append(edit pages, Rows.of([Order { id: 2, price: 0, day: 0 }]))
+  tree.set_top(edit pages, [try tree.top, try last.top])
+  expect tree.check(edit pages) fails Damaged {
+    problem: "the leaves below page {(try tree.top).page} aren't level",
+  }
+}
+
 // No index page below this one has more children than are sure to fit in its block.
 fn is_within_fanout(edit pages: Pager, id: PageId) -> Bool {
   :index(children) = pages.read(id, page => copy page) else return true

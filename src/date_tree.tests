@@ -71,3 +71,17 @@ test "a check finds a leaf that's wrong about its first or last day, which would
   expect [3, 8].map(day => count_through(edit pages, root, day)) != [1, 1]
   expect check(edit pages, root) fails Damaged { .. }
 }
+
+test "a check finds a day that's in two leaves" {
+  var pages = small_pager()
+  parts = List.filled_by(2, _ => Part {
+    first: 3,
+    size: 1,
+    page: create(edit pages, [DayCount { day: 3, count: 1 }]),
+  })
+
+  root = pages.add(:dates(:index(parts)))
+  expect check(edit pages, root) fails Damaged {
+    problem: "the tree at page {root} is out of order",
+  }
+}

@@ -50,7 +50,7 @@ pub spec fn Journal.is_at(self, path: Path) -> Bool { @file.name == path.display
 
 // Replaces whatever is at `path` with an empty journal, in one step.
 pub fn start(path: Path, base_pages: PageId) -> Journal {
-  claim if succeeds { result.is_at(path) }
+  claim if succeeds { result.is_at(path) and result.log_end == block.size }
 
   head = Start { format, salt: Random.below(1 << 62), base_pages }
   io.save(path, Block(none, bytes.encode(head)).bytes)

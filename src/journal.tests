@@ -59,6 +59,20 @@ test "a torn last entry is ignored" {
   expect reopen().texts() == ["first"]
 }
 
+test "a last entry whose size is garbled is ignored, whatever that size is" (size: u64) {
+  write_commits(is_sealed: false)
+  garbled = each(size, ~size)
+  Fs.files["journal"].store_le64(block.size + sector + payload_size_at, garbled)
+  expected: List<Text> = if garbled == "second".size { ["first", "second"] } else { ["first"] }
+  expect reopen().texts() == expected
+}
+
+test "a journal in another format isn't taken for one in this" {
+  head = Start { format: format + 1, salt: 1, base_pages: 0 }
+  io.save("journal", Block(none, bytes.encode(head)).bytes)
+  expect open(io.open("journal")) is none
+}
+
 test "a commit that holds an earlier draft of a page is ignored" {
   write_commits(is_sealed: true)
   io.open_to_write("journal").write_at(3 * block.size, Block(2, "draft").bytes)

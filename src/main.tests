@@ -47,6 +47,19 @@ test "orders can be put, replaced, counted and removed" with scenarios {
   })
 }
 
+test "an edit or a session that ends normally leaves no log to redo" with scenarios {
+  with_four_orders(() => {
+    ran = if each(true, false) {
+      run_command("db remove 1")
+    } else {
+      run_command("db session", input: "remove 1\n")
+    }
+
+    expect ran == CommandResult { stdout: "removed\n" }
+    expect read_file_bytes("db/journal")?.size == 4096 and ask(count_all) == "3"
+  })
+}
+
 test "a store can begin empty, or with the orders on standard input" with scenarios {
   with_tool(() => {
     _ = ask("empty create")

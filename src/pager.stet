@@ -121,7 +121,7 @@ fn Pager.allocate(edit self) -> PageId {
 
 // Returns the page's frame in the cache, after reading it in if it has none.
 pub inline fn Pager.load(edit self, id: PageId) -> Int {
-  claim if succeeds { @cache.id_in(result) == id }
+  claim if succeeds { @cache.id_in(result) == id and @visits == old @visits + 1 }
 
   @visits += 1
   @cache.find(id) else @read_in(id)
@@ -164,6 +164,9 @@ pub fn Pager.checkpoint(edit self) {
   claim before Storage.checkpoint(_) {
     after Run.add(_, _, _) returned _ { Storage.write(_, _) returned _ }
   }
+
+  claim if succeeds { @storage.journal.log_end == block.size }
+  claim before Run.clear(run) { last Storage.write(_, written) returned _ and written == run }
 
   @shorten_spare_list()
   var run = Run {}

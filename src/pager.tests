@@ -29,6 +29,16 @@ test "a commit may be larger than the cache, and what follows it isn't saved" {
   for n, id in ids { expect reopened.read(id, page => page == leaf(n)) }
 }
 
+test "a checkpoint saves more pages than are written in one run" {
+  var pager = new_pager(1000)
+  ids = List.filled_by(2 * block.blocks_per_run + each(-2..2), n => pager.add(leaf(n)))
+  pager.checkpoint()
+  _ = take pager
+
+  var reopened = open(open_storage(:editing), 2)
+  for n, id in ids { expect reopened.read(id, page => page == leaf(n)) }
+}
+
 test "discarding a page frees all that's below it, and removing one doesn't" {
   var pager = new_pager(2)
   discarded = pager.add_tree()

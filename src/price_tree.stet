@@ -502,7 +502,9 @@ pub fn Node.is_due_above(self, edit pages: Pager, target: PageId) -> Bool {
 pub fn Node.replace_branch(edit self, edit pages: Pager, target: PageId, replacement: Node) {
   // It frees the old branch, and nothing else.
   claim if succeeds { pages.header.spare == old pages.header.spare + [target] }
-  claim if succeeds and (old self).shape == :branch(target) { self == replacement }
+  claim if succeeds and (old self).shape == :branch(target) {
+    self == replacement and @weight == old @weight
+  }
 
   id = @fork() else fail lost_branch(target)
   if id == target {

@@ -36,6 +36,8 @@ pub fn run(edit store: Store) -> Bool {
 }
 
 fn next_input(wait: Duration) -> Input {
+  claim if succeeds and result is :idle { wait != forever }
+
   chunk = tasks.limit_waits(wait, () => io.read_stdin_chunk()) catch e {
     if wait != forever and e.reason is :busy | :canceled { return :idle }
     fail e
@@ -46,6 +48,8 @@ fn next_input(wait: Duration) -> Input {
 
 // Returns whether all the requests were valid.
 fn respond(edit store: Store, batch: [Request]) -> Bool {
+  claim if succeeds { Store.checkpoint_if_due(_) returned _ }
+
   io.write_stdout(requests.answer_all(edit store, batch))
   store.checkpoint_if_due()
   not batch.any(request => request is :invalid(_))

@@ -51,6 +51,11 @@ fn pages_path(folder: Path) -> Path { "{folder}/pages" }
 fn draft_path(folder: Path) -> Path { "{folder}/pages.new" }
 
 pub fn open(folder: Path, access: Access) -> Found {
+  // An editor makes the journal's name durable before it builds on it.
+  claim if succeeds and access is :editing and result is :current(_) {
+    io.sync_parent(journal_path(folder)) returned _
+  }
+
   lock = lock_folder(folder, access)
   files = find_files(folder, access) else fail Refusal.no_store
   path = journal_path(folder)
@@ -105,6 +110,11 @@ fn find_files(folder: Path, access: Access) -> Files? {
 
 // The store has to have a journal in the current format.
 fn open_pages(folder: Path, access: Access) -> io.File {
+  // The draft replaces the page file only once the new journal is durable, and never for a reader.
+  claim before io.rename(_, _) {
+    access is :editing and io.sync_parent(journal_path(folder)) returned _
+  }
+
   if io.exists(draft_path(folder)) {
     io.sync_parent(journal_path(folder))
     if access is :reading { return io.open(draft_path(folder)) }
@@ -154,6 +164,7 @@ pub fn Storage.log(edit self, entry: [u8]) { @journal.log(entry) }
 pub fn Storage.checkpoint(edit self) {
   // The page file isn't touched until the journal holds all that will be written to it.
   claim before Journal.copy_pages(_, _) { Journal.seal(_) returned _ }
+  claim if succeeds { @journal.log_end == block.size }
 
   @journal.seal()
   @empty_journal()
@@ -166,6 +177,7 @@ fn Storage.empty_journal(edit self) {
   claim before journal.start(_, _) { io.File.sync(old @pages) returned _ }
   claim before io.File.sync(_) { Journal.copy_pages(_, old @pages) returned _ }
   claim before Journal.copy_pages(_, _) { not io.File.sync called }
+  claim if succeeds { @journal.log_end == block.size }
 
   @journal.copy_pages(@pages)
   @pages.sync()

@@ -49,6 +49,31 @@ test "a store exists once its draft is published" {
   expect create("db") fails Refusal.store_exists
 }
 
+test "a reader reads a draft that has its journal, and leaves the renaming to an editor" {
+  create_with(["a"])
+  io.rename("db/pages", "db/pages.new")
+  files = copy Fs.files
+  expect open_storage(:reading).texts() == ["a"] and Fs.files == files
+  expect open_storage(:editing).texts() == ["a"] and not io.exists("db/pages.new")
+}
+
+test "a power cut doesn't undo what a reader saw, even if its writer was killed before the sync" {
+  create_with(["a"])
+  empty = io.read("db/journal")
+  var storage = open_storage(:editing)
+  storage.log("entry")
+  _ = take storage
+
+  // This leaves the file as it would be just after the entry was written.
+  logged = io.read("db/journal")
+  io.save("db/journal", empty)
+  io.open_to_write("db/journal").write_at(empty.size, logged[empty.size..])
+
+  expect open_storage(:reading).texts() == ["a", "entry"]
+  Disk.restart(each(0..8))
+  expect open_storage(:reading).texts() == ["a", "entry"]
+}
+
 test "readers share a store, and an editor has it alone" {
   create_with(["a"])
   reader = open_storage(:reading)

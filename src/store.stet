@@ -223,6 +223,8 @@ fn Store.apply(edit self, change: Edit) {
   claim before Store.choose_rebuild(_) { Store.edit_trees(_, change) returned _ }
   claim before Store.take_steps(_, _) { Store.choose_rebuild(_) returned _ }
 
+  claim if succeeds { @steps_since_checkpoint > old @steps_since_checkpoint }
+
   // The remembered corners follow each edit.
   claim every earlier: List<Order> {
     every later: List<Order> {
@@ -351,6 +353,13 @@ pub fn Store.advance_rebuild(edit self, max_steps: Int) {
 // Returns how many it took.
 fn Store.take_steps(edit self, max_steps: Int) -> Size {
   claim if succeeds { result == Store.step_rebuild.calls.size }
+  claim if succeeds {
+    result <= max(max_steps, 0) and (result >= max_steps or not @is_rebuilding())
+  }
+
+  claim if succeeds {
+    @steps_since_checkpoint == old @steps_since_checkpoint + result
+  }
 
   var steps: Size = 0
   while steps < max_steps and @is_rebuilding() {
@@ -387,6 +396,9 @@ pub fn Store.commit(edit self) {
 
 fn Store.checkpoint(edit self) {
   claim before Pager.checkpoint(_) { Store.write_catalog(_) returned _ }
+  claim if succeeds {
+    @pages.storage.journal.log_end == block.size and @steps_since_checkpoint == 0
+  }
 
   @write_catalog()
   @pages.checkpoint()
@@ -402,6 +414,11 @@ pub fn Store.checkpoint_if_due(edit self) {
   proved require @is_committed()
 
   claim @is_committed()
+
+  // So the log that a later run may have to redo is never much longer than this.
+  claim if succeeds {
+    @pages.storage.journal.log_end < max_log_bytes and @steps_since_checkpoint < max_log_steps
+  }
 
   if @pages.storage.journal.log_end >= max_log_bytes or @steps_since_checkpoint >= max_log_steps {
     @checkpoint()

@@ -182,8 +182,7 @@ test "a rebuild gives way when a branch above it becomes lopsided" {
   var store = store_of(80)
   for id in 0..54 {
     if 31 <= id < 40 { continue }
-    store.catalog.ids.remove(edit store.pages, rising_order(id))
-    _ = store.catalog.root.apply(edit store.pages, :remove(rising_order(id)))
+    store.apply_unnoticed(:remove(rising_order(id)))
   }
 
   store.choose_rebuild()
@@ -197,6 +196,36 @@ test "a rebuild gives way when a branch above it becomes lopsided" {
 
   store.advance_rebuild(1000)
   expect not store.is_rebuilding() and store.check().depth == 4
+}
+
+// Gives both trees an edit, without telling a rebuild or choosing one.
+fn Store.apply_unnoticed(edit self, change: Edit) {
+  @catalog.ids.apply(edit @pages, change)
+  _ = @catalog.root.apply(edit @pages, change)
+}
+
+test "a check finds an id that both trees have twice" {
+  var store = store_of(2)
+  store.apply_unnoticed(:insert(Order { id: 1, price: 5, day: 0 }))
+  expect store.check() fails Damaged { problem: "two orders have the id 1" }
+}
+
+test "a check finds a rebuild that's missing, too low, or behind without knowing it" {
+  var store = store_of(80)
+  for id in 0..30 { store.apply_unnoticed(:remove(rising_order(id))) }
+  expect store.check() fails Damaged { problem: "a branch is due, and none is being rebuilt" }
+
+  root = try store.catalog.root.fork()
+  store.catalog.rebuild = Rebuild { target: try read_fork(edit store.pages, root).dear.fork() }
+  expect store.check() fails Damaged { problem: "a branch is being rebuilt below one that's due" }
+
+  store.choose_rebuild()
+  store.advance_rebuild(1)
+  _ = store.check()
+  store.apply_unnoticed(:remove(rising_order(30)))
+  expect store.check() fails Damaged {
+    problem: "the rebuild of the branch at page {root} has missed an edit",
+  }
 }
 
 test "edits alone keep the tree shallow, when every order is the dearest yet" {
