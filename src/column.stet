@@ -262,7 +262,6 @@ inline fn Column.add_in_place(edit self, start: Int, change: Int) {
     2 => add_to_pairs(edit lanes, u16.wrap(change))
     4 => add_to_quads(edit lanes, u32.wrap(change))
     else => for at in start..@size {
-      invariant @is_packed_like(earlier)
       invariant if has_room {
         every other in 0..@size {
           @item(other) == earlier.item(other) + if start <= other < at { change } else { 0 }
@@ -326,8 +325,6 @@ simd fn count_bytes(lanes: [u8], limit: u8) -> Int {
 
   var total = 0, start: Size = 0
   while start < lanes.size {
-    invariant start <= lanes.size and total == lanes[..start].count(lane => lane <= limit)
-
     stretch = lanes[start..].first_items(lanes_per_stretch)
     start += stretch.size
     var count: u16 = 0
@@ -355,7 +352,6 @@ simd fn count_pairs(lanes: [u8], limit: u16) -> Int {
     stretch = lanes[2 * start..2 * (start + size)]
     var count: u16 = 0
     for at in 0..stretch.size / 2 {
-      invariant count <= at
       invariant total + count
         == range_list(0, start + at).count(done => stored(lanes, 2 * done, 2) <= limit)
 
@@ -417,7 +413,6 @@ pub inline fn search_widely(start: Int, end: Int, is_before: fn(Int) -> Bool) ->
 
   var passed = 0
   for at in low..low + left {
-    invariant 0 <= passed <= at - low
     invariant if is_ordered {
       every other in low..at { is_before(other) == (other < low + passed) }
     }

@@ -157,10 +157,6 @@ proof fn corner_of_branch(
     } else {
       in_corner(snapshot.orders_below(fork.cheap.shape), price, day)
     }
-
-  unfold in_corner(below, price, day)
-  unfold in_corner(snapshot.orders_below(fork.cheap.shape), price, day)
-  unfold in_corner(snapshot.orders_below(fork.dear.shape), price, day)
 }
 
 // Counts the orders up to a price and up to a day. This follows one path, and scans one bucket.

@@ -64,13 +64,7 @@ pub fn Rows.unpack(self, start: Int, end: Int, edit into: List<Order>) {
   }
 
   into.reserve(end - start)
-  for at in start..end {
-    invariant every orders: List<Order> {
-      if @holds(orders) and start <= end { into == old into + orders[start..at] }
-    }
-
-    into.push(@get(at))
-  }
+  for at in start..end { into.push(@get(at)) }
 }
 
 pub fn Rows.list(self) -> List<Order> {
@@ -93,8 +87,6 @@ proof fn corner_of_cheapest(orders: [Order], end: Int, price: Int, day: Int) {
     orders[..size].count(order => order.price <= price and order.day <= day)
       == range_list(0, min(size, end)).count(at => orders[at].day <= day)
   }
-
-  unfold in_corner(orders, price, day)
 }
 
 // Counts the orders up to a price and up to a day. The rows have to be sorted by price.
@@ -111,8 +103,6 @@ pub fn Rows.count_corner(self, price: Int, day: Int) -> Int {
       in_corner(orders, price, day) == range_list(0, end).count(at => @days.item(at) <= day)
     }
   } by {
-    prove @prices.is_sorted(0, orders.size)
-    prove every at in 0..orders.size { (orders[at].price <= price) == (at < end) }
     corner_of_cheapest(orders, end, price, day)
   }
 

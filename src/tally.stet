@@ -46,7 +46,6 @@ pub fn count_days(orders: [Order]) -> List<DayCount> {
   }
 
   for at, count in counts {
-    invariant is_rising(found), every entry in found { entry.count > 0 and entry.day < first + at }
     invariant every day: Int {
       orders_through(found, day) == orders.count(order => order.day <= min(day, first + at - 1))
     }
@@ -67,7 +66,6 @@ fn count_runs(days: [Day]) -> List<DayCount> {
 
   var found = List<DayCount>()
   for at, day in days {
-    invariant is_rising(found), every entry in found { entry.count > 0 }
     invariant found.last()?.day == days[..at].last()
     invariant every limit: Int {
       orders_through(found, limit) == days[..at].count(other => other <= limit)
@@ -104,10 +102,6 @@ pub fn merge(a: [DayCount], b: [DayCount]) -> List<DayCount> {
       in_a == 0 and in_b == 0
     } else {
       a.size > 0 and b.size > 0 and merged[0].day == min(a[0].day, b[0].day)
-    }
-
-    invariant if is_countable(a) and is_countable(b) {
-      every entry in merged { entry.count >= 0 }
     }
 
     invariant if is_rising(a) and is_rising(b) {
@@ -213,11 +207,6 @@ pub fn Tally.of(counts: [DayCount]) -> Tally {
   for at, entry in counts {
     invariant total == counts[..at].sum(other => other.count)
     invariant every done in 0..at { totals[done] == counts[..done + 1].sum(other => other.count) }
-    invariant if is_countable(counts) {
-      total >= 0 and every later in 0..at {
-        0 <= totals[later] <= total and every done in 0..later { totals[done] <= totals[later] }
-      }
-    }
 
     total += entry.count
     totals[at] = total
@@ -261,8 +250,6 @@ fn never_falls(numbers: Column) -> Bool {
   claim result == numbers.is_sorted(0, numbers.size)
 
   for at in 1..numbers.size {
-    invariant numbers.is_sorted(0, at)
-
     if numbers.get(at - 1) > numbers.get(at) { return false }
   }
 
@@ -353,11 +340,6 @@ pub fn Tally.add(edit self, day: Day, change: Int) {
   }
 
   @totals.add_from(at, change)
-  prove if is_fair {
-    every limit: Int {
-      @entries_up_to(limit, @totals.size) == listed.entries_up_to(limit, @totals.size)
-    }
-  }
 }
 
 // Returns the position of the day's entry, after adding one with no orders if it has none.
