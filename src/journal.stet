@@ -256,7 +256,7 @@ pub fn Journal.seal(edit self) {
     if succeeds { Disk.sync(file.handle, _) returned :done }
   }
 
-  claim if succeeds { @is_sealed }
+  claim if succeeds { @is_sealed and io.File.write_at(_, _, _) returned _ }
 
   seal = Seal { salt: @head.salt, log_end: @log_end, digest: digest(@checksums) }
   slot = @first_slot() + @checksums.size

@@ -17,7 +17,7 @@ import ./slabs { RepeatedId }
 import ./storage { Draft, Refusal, Storage }
 import ./store { Store }
 
-// These are the only ways in which a store's files are written, and each has claims of its own.
+// Nothing else writes into a store's files or starts a journal, and these have claims of their own.
 claim never uses io.File.write_at except [
   Journal.log,
   Journal.write,
@@ -33,7 +33,7 @@ claim never uses journal.start except [Storage.empty_journal, Draft.publish]
 claim never uses Node.apply except [Store.apply, Rebuild.step]
 claim never uses Tree.apply except [Store.apply]
 
-// Nothing is printed while an edit is waiting for its commit.
+// No answer is printed while an edit is waiting for its commit.
 claim before io.write_stdout(_) {
   after Store.apply(_, _) returned _ { Store.commit(_) returned _ }
 }

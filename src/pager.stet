@@ -134,6 +134,7 @@ fn Pager.read_in(edit self, id: PageId) -> Int {
 
 // A changed page that's evicted goes to the journal early, so a commit can be larger than memory.
 fn Pager.add_to_cache(edit self, id: PageId, take page: Page) -> Int {
+  claim if succeeds { Cache.add(_, id, page) returned _ }
   claim after Cache.add(_, _, _) returned (_, some(frame)) {
     if succeeds and frame.is_changed {
       Run.add(_, frame.id, bytes.encode(frame.page)) returned _ and Storage.write(_, _) returned _

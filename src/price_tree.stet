@@ -268,6 +268,7 @@ data Passage { below: Node, is_cheap: Bool, is_due: Bool }
 
 // Counts an edit in a branch's weights, and in its date tree if it's on the cheap side.
 inline fn pass_branch(edit pages: Pager, id: PageId, change: Edit) -> Passage {
+  claim if succeeds { Fork.count_in(_, change, _) returned result }
   claim if succeeds {
     date_tree.add.calls.size == if result.is_cheap { 1 } else { 0 }
   }

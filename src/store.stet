@@ -17,7 +17,7 @@ import ./rebuild { Rebuild }
 import ./reports { Progress, Usage }
 import ./rows { Rows }
 import ./slabs { repeated_id }
-import ./snapshot { Snapshot }
+import ./snapshot { Snapshot, needs_rebuild }
 import ./storage { Found, Storage }
 
 // How many orders a full scan reads at a time.
@@ -206,7 +206,12 @@ pub fn Store.remove(edit self, id: Int) -> Bool {
     @uncommitted == old @uncommitted + if result { [Action.remove(id)] } else { [] }
   }
 
-  claim if succeeds { result == (Store.apply called) }
+  claim if succeeds {
+    result == (Store.apply called)
+      and last Store.get(_, id) returned found
+      and result == (found is not none)
+  }
+
   claim before Store.apply(_, change) {
     last Store.get(_, id) returned some(found) and change == :remove(found)
   }
@@ -285,6 +290,20 @@ fn Store.choose_rebuild(edit self) {
     }
   }
 
+  // A new one is of a branch that needs it, and with right marks, of the heaviest.
+  claim every snapshot: Snapshot {
+    if succeeds
+        and snapshot.was_read()
+        and @catalog.rebuild != old @catalog.rebuild
+        and @catalog.rebuild is some(rebuild) {
+      snapshot.fork(rebuild.target) is some(fork)
+        and needs_rebuild(fork, capacity)
+        and if snapshot.has_right_marks(root, capacity) {
+          root.heaviest_due is some(weight) and weight == fork.cheap.weight + fork.dear.weight
+        }
+    }
+  }
+
   // A rebuild is either left as it was, or has its pages freed.
   claim if succeeds and old @catalog.rebuild is some(rebuild) {
     @catalog.rebuild == rebuild or Rebuild.abandon(rebuild, _) returned _
@@ -326,6 +345,7 @@ fn Store.step_rebuild(edit self) {
     if succeeds { Store.choose_rebuild(_) returned _ }
   }
 
+  claim if succeeds { Rebuild.step(_, _) returned _ }
   claim not Node.replace_branch called or Rebuild.step(_, _) returned some(_)
 
   @steps_since_checkpoint += 1
@@ -433,6 +453,8 @@ pub fn Store.close(take self) {
 
 // Reads every page, and fails unless all the trees agree and each page has exactly one owner.
 pub fn Store.check(edit self) -> Usage {
+  claim if succeeds { Pager.check_ownership(_, [catalog_page]) returned _ }
+
   @write_catalog()
   spare_pages = @pages.check_ownership([catalog_page])
 
