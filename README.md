@@ -79,32 +79,86 @@ From the bottom up, in src/:
 | balance, builder, rebuild | When a branch is rebuilt, and how |
 | order_file, slabs, bulk | Making a new store, on every core |
 | store, corners | Edits to all the trees, the pace of a rebuild, and the last count's corners |
+| snapshot | For the proofs: what the pages hold, and when their trees are sound |
 | old_store | Reading an earlier release's store |
 | plain_lines, requests, session, main | The command |
 
 ## What's proved, and what's tested
+The proofs cover what's done within a page, reading a tree, and the order of an edit's steps. **They
+stop at keeping a tree of many pages sound:** that making a store, an edit or a rebuild leaves it so
+is only tested. Sound means that each order is on the right side of every pivot, and that each date
+tree counts just its branch's cheap side (src/snapshot.stet). The model test checks that very
+condition on real stores. Each claim is about calls that return, and none rules out a panic.
+
+### Counts
 **Proved:**
-- A put, a removal or a step of a rebuild never commits by itself, and a batch's answers are
-  returned only if a commit followed its edits.
-- The journal never writes before the end of its log, where the earlier commits are.
-- A sync follows a commit's write before it succeeds. A checkpoint commits its pages before it
-  copies them, and a sync follows that, or a new store's pages, before a new journal starts. That
-  the right bytes go to the right files is only tested, and so is redoing the log.
-- A corner takes in a branch's cheap side only if every price that belongs there is low enough, and
-  passes over its dear side only if none is. That the orders are where they belong is only tested.
-- The rule for a lopsided branch is the one in NOTES.md. The builder's rule for dividing orders
-  never gives a branch that breaks it. A merge of two lists of days keeps each day's total, though
-  feeding it a tree's pages is only tested.
-- A rebuild hands over its replacement only when none of the edits that it noted is left.
+- If the price tree is sound and the remembered corners are true, a count equals a full scan of that
+  tree's orders. That goes from the four corners, through both kinds of tree, down to the packed
+  bytes. It doesn't depend on whether a rebuild is under way.
+- The remembered corners start out true, and stay so through each count and each edit.
+- A corner scans at most one page of orders.
+- Packed numbers read back as they were put in, after any insert or removal. An edit of a sorted
+  page of orders changes just that order, and leaves the page sorted.
+- Counting some orders' days, or merging two sorted lists of days, loses no order, and gives a list
+  that's sorted with no day twice. A tally that's made of such a list has the right total up to
+  every day. It keeps that through an edit, unless that takes more from a day than it has.
+- An edit is given to both the tree by id and the price tree. At each branch on its way, it's given
+  to the date tree just if the order is on the cheap side.
 
-**Only tested:**
-- That every count equals a full scan, in each phase of a rebuild too, and visits few pages.
-- That packed numbers read back as they were, and that each page fits in its block.
-- That the quick parsers, and making a store on several cores, give what the plain ways do.
-- That an earlier release's store gives the same answers, and is converted wholly or not at all.
-- That the highest lopsided branch is the one rebuilt, and that the tree stays shallow.
-- That a kill, a power cut or a disk error leaves all of an edit or none, leaves the old branch or
-  its whole replacement, and leaks no page. Those are simulated, and a script kills real sessions.
+**Only tested:** that the cache gives back the latest version of a page; splitting and joining
+pages, and that each fits in its block; `get` and `scan`; that a count visits few pages; reading a
+request and printing its answer; that the quick parsers, and making a store on several cores, give
+what the plain ways do; and all that's done with an earlier release's store, apart from how its
+ranges are compared.
 
-**Checked as it runs:** the checksum and the place of each page or log entry that's read from a
-file, and that a replacement has as many orders as the branch that it replaces.
+### Commits
+**Proved:**
+- A put, a removal or a step of a rebuild never commits by itself, and no answer is printed until a
+  commit has followed each edit.
+- Each of those is added to the waiting actions, and none is dropped before the commit. A commit
+  leaves none waiting. It either logs one entry that decodes to all of them, or makes a checkpoint.
+- An entry is written whole at the end of the journal's log, which then moves past it. Reading there
+  finds it again, if the file still holds it. The journal never writes before its log's end, where
+  the earlier commits are.
+- The journal is synced after an entry or a seal is written to it, before that commit succeeds.
+- Pages are copied to the page file only from a sealed journal, each to its own place. That file, or
+  a new store's draft, is synced before a new journal starts.
+- Each page that's read from either file has the right checksum, and is labeled as that page.
+
+**Only tested:** that a checkpoint holds every changed page; recovery, and redoing the log; the
+locks; and so that a kill, a power cut or a disk error leaves all of an edit or none, and the old
+branch or its whole replacement. Those are simulated, and a script kills real sessions.
+
+### Rebuilds
+**Proved:**
+- The rule for a lopsided branch is the one in NOTES.md, and the builder's rule for dividing orders
+  never gives a branch that breaks it.
+- The branch to rebuild is chosen again after each edit and each switch. A rebuild starts only on a
+  lopsided branch, and goes on only while no branch above it is lopsided.
+- Each branch is marked with the weight of the heaviest lopsided one at or below it. If those marks
+  are right, there's a rebuild whenever one is due, and a new one is of the heaviest.
+- If the old branch is sound, each step of the copy takes the orders that follow the last one
+  copied, and the copy ends only when there are none.
+- Each edit that passes through the old branch is noted, unless the copy hasn't yet reached its
+  order. A noted edit is crossed off only by its opposite, or as it's given to the replacement.
+- A replacement is handed over only when no noted edit is left, and is then switched in at once.
+
+**Only tested:** that edits keep the marks right; that the trees which hold the copy and the noted
+edits keep what they're given; that the builder makes an even, sound tree of the copy; and that the
+tree stays shallow.
+
+### Pages
+**Proved:**
+- Reusing a spare page takes it off the spare list, and puts the pages that it owned there. The file
+  grows only if none is spare.
+- A switch frees the old branch and nothing else, and a rebuild that's given up frees its own trees.
+- `check` passes only if each page but the header is named exactly once, as the root, in the spare
+  list or by another page.
+
+**Only tested,** by that check: the list of pages that each kind of page names; that the trees free
+just the pages that they stop using; and so that every page has one owner, after a kill too.
+
+### Checked as it runs
+The checksum and the place of each page or log entry that's read from a file; that each column in a
+page has the bytes that it says; that a page fits in its block; and that a replacement has as many
+orders as the branch that it replaces.
