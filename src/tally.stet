@@ -67,6 +67,8 @@ fn count_runs(days: [Day]) -> List<DayCount> {
   var found = List<DayCount>()
   for at, day in days {
     invariant found.last()?.day == days[..at].last()
+
+    // The entries so far count just the days that have been passed.
     invariant every limit: Int {
       orders_through(found, limit) == days[..at].count(other => other <= limit)
     }
