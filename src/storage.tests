@@ -184,3 +184,61 @@ test "a later entry doesn't build on one that a failed sync lost" {
     or found == ["a", "first", "second"]
     or (not was_confirmed and (found == ["a"] or found == ["a", "first"]))
 }
+
+// Each of these changes a store's files.
+type Change = log | save
+
+fn Storage.make(edit self, change: Change, text: Str) {
+  match change {
+    :log => @log(text)
+    :save => @save([text])
+  }
+}
+
+fn files_in(folder: Path) -> List<(Text, List<u8>)> {
+  io.list_names(folder).map(name => (name, io.read("{folder}/{name}")))
+}
+
+test "a run changes only the store that it opened, whenever another takes its name" {
+  create_with(["other", "store"])
+  io.rename("db", "other")
+  other = files_in("other")
+
+  // The stores change places before one of the run's four steps.
+  swap_at = each(0..4)
+  draft = draft_of(["a"])
+  if swap_at == 0 { swap_stores() }
+  var storage = draft.publish(1)
+  for step in 1..4 {
+    if swap_at == step { swap_stores() }
+    storage.make(each(Change.all), "{step}")
+  }
+
+  written = storage.texts()
+  _ = take storage
+  expect files_in("db") == other
+  swap_stores()
+  expect open_storage(:reading).texts() == written
+}
+
+fn swap_stores() {
+  io.rename("db", "aside")
+  io.rename("other", "db")
+  io.rename("aside", "other")
+}
+
+test "a run never overwrites files that were moved into its folder" {
+  create_with(["other", "store"])
+  io.rename("db", "other")
+  other = files_in("other")
+  create_with(["a"])
+  var storage = open_storage(:editing)
+  for name in io.list_names("db") {
+    io.rename("db/{name}", "old_{name}")
+    io.rename("other/{name}", "db/{name}")
+  }
+
+  storage.log("entry")
+  expect storage.save(["b"]) fails io.Error { reason: :changed, .. }
+  expect files_in("db") == other
+}
