@@ -42,6 +42,8 @@
   holds that log in memory, and a reader also holds the pages that it changes, whatever its cache.
 - A store is its two files together, `pages` and `journal`. If a kill cut `create` or a conversion
   short, `pages.new` may be part of it too. So copy the whole folder, while nothing is editing.
+- A run stays with the store that it opened, even if its folder is moved or a link to it is changed.
+  So restart a session to have it use a new store. The folder may be a link, but its files may not.
 - A power cut is taken to harm only the 512-byte sectors that were being written.
 - After a crash, damage to the journal's last commit looks like a torn write, so that commit is
   dropped. Damage to an earlier one is reported.

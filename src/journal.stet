@@ -17,6 +17,7 @@ data Seal { salt: Int, log_end: Int, digest: u32 }
 Start is Bytes
 Seal is Bytes
 
+pub const file_name = "journal"
 const format = 2
 
 // An entry has a checksum of the rest, the salt, its own offset, its payload's size and the
@@ -46,15 +47,23 @@ pub type Journal {
     @log_end >= old @log_end and @file == old @file and @head == old @head
   }
 
-pub spec fn Journal.is_at(self, path: Path) -> Bool { @file.name == path.display() }
+pub spec fn Journal.is_in(self, folder: io.Folder) -> Bool {
+  @file.name == folder.name_of(file_name)
+}
 
-// Replaces whatever is at `path` with an empty journal, in one step.
-pub fn start(path: Path, base_pages: PageId) -> Journal {
-  claim if succeeds { result.is_at(path) and result.log_end == block.size }
+// Replaces any journal in the folder with an empty one, in one step.
+pub fn start(folder: io.Folder, base_pages: PageId) -> Journal {
+  claim if succeeds { result.is_in(folder) and result.log_end == block.size }
 
   head = Start { format, salt: Random.below(1 << 62), base_pages }
-  io.save(path, Block(none, bytes.encode(head)).bytes)
-  Journal { file: io.open_to_write(path, create: false), head }
+  folder.save(file_name, Block(none, bytes.encode(head)).bytes)
+  Journal { file: folder.open_to_write(file_name, create: false), head }
+}
+
+// Fails if another file has taken the journal's name, since that one mustn't be replaced.
+pub fn Journal.check_name(self, folder: io.Folder) {
+  named = folder.stat(file_name) else fail @file.error(:missing)
+  if not named.is_same_file(@file.stat()) { fail @file.error(:changed) }
 }
 
 // Finds the complete commits in a journal, and ignores a torn one at its end. Returns none if the

@@ -5,10 +5,16 @@
 //
 // A new store's pages are written to a draft, and the store exists once it has a journal. The draft
 // is then renamed, and until that's done it serves as the page file.
+//
+// The folder is opened once, and files are only found by way of it, since its path may come to lead
+// to another store.
 import io
 import ./block { Block, Damaged, PageId, Run, is_page }
 import ./journal { Journal }
 import ./old_store { OldStore }
+
+const pages_name = "pages"
+const draft_name = "pages.new"
 
 // How long a run waits for another to finish with the store.
 const lock_wait = 10s
@@ -23,7 +29,7 @@ pub table Refusal | message: LogLine {
 }
 
 pub type Storage {
-  folder: Path,
+  folder: io.Folder,
   lock: io.Lock,
   access: Access,
   pages: io.File,
@@ -32,44 +38,38 @@ pub type Storage {
   // A reader changes no file, so this holds what it evicts after it has replayed the log.
   evicted: Map<PageId, Block> = Map(),
 }
-  claim @journal.is_at(journal_path(@folder))
-  claim @pages.name == pages_path(@folder).display()
-    or (@access is :reading and @pages.name == draft_path(@folder).display())
+  claim @journal.is_in(@folder)
+  claim @pages.name == @folder.name_of(pages_name)
+    or (@access is :reading and @pages.name == @folder.name_of(draft_name))
 
-pub type OldStorage { folder: Path, lock: io.Lock, pub readonly store: OldStore }
+pub type OldStorage { folder: io.Folder, lock: io.Lock, pub readonly store: OldStore }
 pub type Found = current(Storage) | old(OldStorage)
 
-pub type Draft { folder: Path, lock: io.Lock, pages: io.File }
-  claim @pages.name == draft_path(@folder).display()
+pub type Draft { folder: io.Folder, lock: io.Lock, pages: io.File }
+  claim @pages.name == @folder.name_of(draft_name)
 
 type Files = current(pages: io.File, Journal) | old(OldStore)
 
-fn journal_path(folder: Path) -> Path { "{folder}/journal" }
-
-fn pages_path(folder: Path) -> Path { "{folder}/pages" }
-
-fn draft_path(folder: Path) -> Path { "{folder}/pages.new" }
-
-pub fn open(folder: Path, access: Access) -> Found {
+pub fn open(path: Path, access: Access) -> Found {
   // An editor makes the journal's name durable before it builds on it.
   claim if succeeds and access is :editing and result is :current(_) {
-    io.sync_parent(journal_path(folder)) returned _
+    io.Folder.sync(_, "") returned _
   }
 
+  folder = open_folder(path, access)
   lock = lock_folder(folder, access)
   files = find_files(folder, access) else fail Refusal.no_store
-  path = journal_path(folder)
-  has_commits = io.open(path).size() > block.size
+  has_commits = folder.open(journal.file_name).size() > block.size
 
   // Its writer may have been killed before it synced, and an answer shouldn't be undone later.
-  if access is :reading and has_commits { io.sync(path) }
+  if access is :reading and has_commits { folder.sync(journal.file_name) }
 
   match take files {
     :old(store) => :old(OldStorage { folder, lock, store })
     :current(pages, log) => {
       var storage = Storage { folder, lock, access, pages, journal: log }
       if access is :editing {
-        io.sync_parent(path)  // That run may have been killed just after it replaced the journal.
+        storage.folder.sync()  // That run may have been killed just after it replaced the journal.
         if has_commits { storage.recover() }
       }
 
@@ -78,26 +78,32 @@ pub fn open(folder: Path, access: Access) -> Found {
   }
 }
 
-fn lock_folder(folder: Path, access: Access) -> io.Lock {
-  io.lock("{folder}/", lock_wait, shared: access is :reading) catch e {
-    if e.reason is :missing { fail Refusal.no_store }
-    if e.reason is :busy { fail Refusal.in_use }
-    fail e
+fn open_folder(path: Path, access: Access) -> io.Folder {
+  {
+    if access is :reading { io.Folder.open_to_read(path) } else { io.Folder.open_to_edit(path) }
+  } catch io.Error { reason: :missing, .. } {
+    fail Refusal.no_store
+  }
+}
+
+fn lock_folder(folder: io.Folder, access: Access) -> io.Lock {
+  folder.lock(lock_wait, shared: access is :reading) catch io.Error { reason: :busy, .. } {
+    fail Refusal.in_use
   }
 }
 
 // Returns none if there's no store in the folder.
-fn find_files(folder: Path, access: Access) -> Files? {
-  if not io.exists(journal_path(folder)) {
-    if io.stat(pages_path(folder)) is some(stat) and stat.size > 0 {
+fn find_files(folder: io.Folder, access: Access) -> Files? {
+  if not folder.exists(journal.file_name) {
+    if folder.stat(pages_name) is some(stat) and stat.size > 0 {
       fail Damaged { problem: "its journal is missing" }
     }
 
     return none
   }
 
-  log = journal.open(open_file(journal_path(folder), access))
-    else return :old(try old_store.open(io.open(pages_path(folder)), io.open(journal_path(folder))))
+  log = journal.open(open_file(folder, journal.file_name, access))
+    else return :old(try old_store.open(folder.open(pages_name), folder.open(journal.file_name)))
   pages = open_pages(folder, access)
 
   // Only an unfinished checkpoint makes the page file longer than its journal expects.
@@ -109,34 +115,31 @@ fn find_files(folder: Path, access: Access) -> Files? {
 }
 
 // The store has to have a journal in the current format.
-fn open_pages(folder: Path, access: Access) -> io.File {
+fn open_pages(folder: io.Folder, access: Access) -> io.File {
   // The draft replaces the page file only once the new journal is durable, and never for a reader.
-  claim before io.rename(_, _) {
-    access is :editing and io.sync_parent(journal_path(folder)) returned _
+  claim before io.Folder.rename(_, _, _) { access is :editing and io.Folder.sync(_, "") returned _ }
+
+  if folder.exists(draft_name) {
+    folder.sync()
+    if access is :reading { return folder.open(draft_name) }
+    folder.rename(draft_name, pages_name)
   }
 
-  if io.exists(draft_path(folder)) {
-    io.sync_parent(journal_path(folder))
-    if access is :reading { return io.open(draft_path(folder)) }
-    io.rename(draft_path(folder), pages_path(folder))
-  }
-
-  open_file(pages_path(folder), access)
+  open_file(folder, pages_name, access)
 }
 
-fn open_file(path: Path, access: Access) -> io.File {
-  if access is :reading { io.open(path) } else { io.open_to_write(path, create: false) }
+fn open_file(folder: io.Folder, name: Str, access: Access) -> io.File {
+  if access is :reading { folder.open(name) } else { folder.open_to_write(name, create: false) }
 }
 
 // Finishes what an earlier run left, so that new commits only build on what's durable.
 fn Storage.recover(edit self) {
   // After a failed sync, bytes can read back without being on the disk, and syncing them again
   // doesn't help. So copy the journal, and drop what an unfinished checkpoint added.
-  path = journal_path(@folder)
-  left = io.open(path)
+  left = @folder.open(journal.file_name)
   size = if @journal.is_sealed { left.size() } else { min(@journal.log_end, left.size()) }
-  io.save_with(path, add => left.read_with(0, size, piece => add(piece)))
-  @journal = journal.open(open_file(path, :editing))
+  @folder.save_with(journal.file_name, add => left.read_with(0, size, piece => add(piece)))
+  @journal = journal.open(open_file(@folder, journal.file_name, :editing))
     else fail Damaged { problem: "{left.name} doesn't begin as a journal does" }
   if @journal.is_sealed {
     @pages.resize(@journal.base_pages() * block.size)
@@ -181,22 +184,24 @@ fn Storage.empty_journal(edit self) {
 
   @journal.copy_pages(@pages)
   @pages.sync()
-  @journal = journal.start(journal_path(@folder), @journal.page_count())
+  @journal.check_name(@folder)
+  @journal = journal.start(@folder, @journal.page_count())
 }
 
-pub fn create(folder: Path) -> Draft {
-  io.make_folders(folder)
+pub fn create(path: Path) -> Draft {
+  folder = io.Folder.open_or_create(path)
   lock = lock_folder(folder, :editing)
   if find_files(folder, :reading) is not none { fail Refusal.store_exists }
   start_draft(folder, lock)
 }
 
 // The old store stays as it is until the draft is published. It has to be open for editing.
-pub fn OldStorage.replace(take self) -> Draft { start_draft(@folder, take @lock) }
+pub fn OldStorage.replace(take self) -> Draft { start_draft(take @folder, take @lock) }
 
-fn start_draft(folder: Path, take lock: io.Lock) -> Draft {
-  io.remove(draft_path(folder), durable: false)
-  Draft { folder, lock, pages: io.open_to_write(draft_path(folder)) }
+fn start_draft(take folder: io.Folder, take lock: io.Lock) -> Draft {
+  folder.remove(draft_name, durable: false)
+  pages = folder.open_to_write(draft_name)
+  Draft { folder, lock, pages }
 }
 
 // The run has to hold this page, and those that follow it.
@@ -210,7 +215,7 @@ pub fn Draft.publish(take self, page_count: PageId) -> Storage {
   claim before journal.start(_, _) { io.File.sync(@pages) returned _ }
 
   @pages.sync()
-  log = journal.start(journal_path(@folder), page_count)
+  log = journal.start(@folder, page_count)
   pages = open_pages(@folder, :editing)
-  Storage { folder: @folder, lock: take @lock, access: :editing, pages, journal: log }
+  Storage { folder: take @folder, lock: take @lock, access: :editing, pages, journal: log }
 }
