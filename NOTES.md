@@ -13,6 +13,9 @@
 - **What does "in the background" mean for a command that exits?** Here a rebuild is saved with each
   commit. Each edit does a small share of it, a session works on it while no request is waiting, and
   the next run carries on where the last one stopped.
+- **May a reader see an edit that was never answered, and is then undone?** Here it can, if the disk
+  fails both the commit's sync and the attempt to cut it off, and the power fails before the next
+  edit. To rule that out, readers would have to rewrite the journal, and so need to write.
 
 ## Rules that must always hold
 1. Every count equals a full scan of the orders, including during a rebuild.

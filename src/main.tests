@@ -277,10 +277,15 @@ test "whatever fails in a session, each answered edit is kept and no page leaks"
       process.stdout().count("\n")
     })
 
-    count = ask(count_all)
+    // If a commit's sync fails, and so does cutting it off, it reads back until a power cut.
+    may_vanish = scenarios.main_host().edit_disk(disk => disk.has_lost_writes())
+    seen = ask(count_all)
+    expect states_around_switch[answered..].any(((counted, _)) => seen == "{counted}")
     expect ask("db check").starts_with("ok ")
+
     status = ask("db rebuild")
-    expect ask(count_all) == count and ask("db check").starts_with("ok ")
+    count = ask(count_all)
+    expect (count == seen or may_vanish) and ask("db check").starts_with("ok ")
     expect states_around_switch[answered..].any(((counted, size)) => {
       count == "{counted}" and status == "orders={size} rebuild=none"
     })
