@@ -242,3 +242,19 @@ test "a run never overwrites files that were moved into its folder" {
   expect storage.save(["b"]) fails io.Error { reason: :changed, .. }
   expect files_in("db") == other
 }
+
+test "damage to a checkpoint's journal is reported, once the page file has been changed" {
+  create_with(["a", "b"])
+  var storage = open_storage(:editing)
+  storage.log("entry")
+  storage.write(run_of(["c", "d"]))
+  storage.journal.seal()
+  var left = io.read("db/journal")
+  storage.empty_journal()
+  _ = take storage
+
+  // It was killed before it replaced the journal, and then a bit of page 1 flipped there.
+  left[3 * block.size + 20] ^= 1
+  io.save("db/journal", left)
+  expect open_storage(each(Access.all)).texts() fails Damaged { .. }
+}
