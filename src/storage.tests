@@ -258,3 +258,57 @@ test "damage to a checkpoint's journal is reported, once the page file has been 
   io.save("db/journal", left)
   expect open_storage(each(Access.all)).texts() fails Damaged { .. }
 }
+
+// Returns none if the store is reported as damaged.
+fn texts_unless_damaged(access: Access) -> List<Text>? {
+  open_storage(access).texts() catch Damaged { .. } { return none }
+}
+
+// Pages 0 and 2 aren't neighbors, so a checkpoint can stop between them.
+fn Storage.save_ends(edit self, first: Str, last: Str) {
+  @write(run_of([first]))
+  @write(run_of([last], first: 2))
+  @checkpoint()
+}
+
+test "wherever a checkpoint stops, no damage to its journal gives a mix of two commits" {
+  create_with(["a", "b", "c"])
+  var storage = open_storage(:editing)
+  storage.log("entry")
+  Disk.power_loss_after = each(0..12)
+  storage.save_ends("d", "e") catch _ {}
+  _ = take storage
+  Disk.restart(each(0..8))
+
+  // Each block after the log's is flipped, or cut off with all that follows.
+  at = each(2..5) * block.size
+  if at >= Fs.files["db/journal"].size { return }
+  if each(true, false) {
+    Fs.files["db/journal"][at] ^= 1
+  } else {
+    Fs.files["db/journal"].truncate(at)
+  }
+
+  found = texts_unless_damaged(each(Access.all)) else return
+  expect found == ["a", "b", "c", "entry"] or found == ["d", "b", "e"]
+}
+
+test "a page file is only read with its own journal" {
+  // These are two stores, each before and after a checkpoint.
+  var copies = List<(List<u8>, List<u8>)>()
+  for _ in 0..2 {
+    io.remove_tree("db")
+    create_with(["a", "b"])
+    var storage = open_storage(:editing)
+    for _ in 0..2 {
+      storage.log("entry")
+      copies.push((io.read("db/pages"), io.read("db/journal")))
+      storage.save(["a", "c"])
+    }
+  }
+
+  (pages_from, journal_from) = (each(0..4), each(0..4))
+  io.save("db/pages", copies[pages_from].0)
+  io.save("db/journal", copies[journal_from].1)
+  expect (texts_unless_damaged(each(Access.all)) is none) == (pages_from != journal_from)
+}
