@@ -49,4 +49,7 @@
   So restart a session to have it use a new store. The folder may be a link, but its files may not.
 - A power cut is taken to harm only the 512-byte sectors that were being written.
 - After a crash, damage to the journal's last commit looks like a torn write, so that commit is
-  dropped. Damage to an earlier one is reported.
+  dropped. Damage to an earlier one is reported, and so is damage to a checkpoint that had begun to
+  change the page file.
+- A page file is reported as damaged beside another store's journal, or one from before or after its
+  last checkpoint. That's only noticed once this release has made the store or written its pages.

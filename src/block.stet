@@ -1,5 +1,6 @@
 // The unit that both of a store's files are made of. A block has a checksum of its other bytes, a
-// label that says what it holds, the size of its payload, the payload, and then zeros.
+// label that says what it holds, the size of its payload, the payload, and then zeros. In the
+// page file, the last eight bytes of page 0 are a stamp that says which journal the file goes with.
 import crc
 import io
 import system
@@ -8,6 +9,7 @@ pub const size = 4096
 const label_at = 4
 const payload_size_at = 12
 const payload_at = 14
+const stamp_at = size - 8
 pub const max_payload = size - payload_at
 
 // A page's position in the page file, counted in blocks.
@@ -120,6 +122,22 @@ pub fn Block.page(self) -> PageId? { PageId.of(try Int.of(@bytes.load_le64(label
 
 pub fn Block.payload(self) -> [u8] {
   @bytes[payload_at..payload_at + Int(@bytes.load_le16(payload_size_at))]
+}
+
+// Returns none if it has no stamp, as earlier releases wrote none.
+pub fn Block.stamp(self) -> Int? {
+  stamp = Int.wrap(@bytes.load_le64(stamp_at))
+  if stamp == 0 { none } else { stamp }
+}
+
+pub fn Block.with_stamp(self, stamp: Int) -> Block {
+  require payload_at + @payload().size <= stamp_at
+
+  var bytes = copy @bytes
+  bytes.store_le64(stamp_at, u64.wrap(stamp))
+  checksum = crc.crc32c(0, bytes[label_at..])
+  bytes.store_le32(0, checksum)
+  Block { bytes }
 }
 
 // Returns none if the file has no intact block at this position.

@@ -11,6 +11,7 @@ import io
 import ./block { Block, Damaged, PageId, Run }
 
 // `salt` is random, so that nothing left over from another journal can pass for part of this one.
+// It's also the stamp of the page file that this journal was started for.
 // `base_pages` is how many pages the page file had when this journal was started.
 data Start { format: Int, salt: Int, base_pages: PageId }
 data Seal { salt: Int, log_end: Int, digest: u32 }
@@ -51,11 +52,13 @@ pub spec fn Journal.is_in(self, folder: io.Folder) -> Bool {
   @file.name == folder.name_of(file_name)
 }
 
+pub fn new_salt() -> Int { Random.below(1 << 62) }
+
 // Replaces any journal in the folder with an empty one, in one step.
-pub fn start(folder: io.Folder, base_pages: PageId) -> Journal {
+pub fn start(folder: io.Folder, base_pages: PageId, salt: Int) -> Journal {
   claim if succeeds { result.is_in(folder) and result.log_end == block.size }
 
-  head = Start { format, salt: Random.below(1 << 62), base_pages }
+  head = Start { format, salt, base_pages }
   folder.save(file_name, Block(none, bytes.encode(head)).bytes)
   Journal { file: folder.open_to_write(file_name, create: false), head }
 }
@@ -175,6 +178,19 @@ pub fn Journal.base_pages(self) -> PageId { @head.base_pages }
 // How many pages the store has, with those that are only in the journal.
 pub fn Journal.page_count(self) -> Int { max(@head.base_pages, (@slots.keys().max() else -1) + 1) }
 
+// Fails unless this can be the page file that the journal was started for.
+pub fn Journal.check_page_file(self, pages: io.File) {
+  // Only an unfinished checkpoint makes the page file longer than its journal expects.
+  if not (@base_pages() * block.size <= pages.size() <= @page_count() * block.size) {
+    fail Damaged { problem: "{pages.name} doesn't have the size that its journal expects" }
+  }
+
+  // A checkpoint changes the stamp first, so this also shows if a seal was lost after that.
+  if not @is_sealed and block.read(pages, 0)?.stamp() is some(stamp) and stamp != @head.salt {
+    fail Damaged { problem: "{@file.name} is damaged, or doesn't go with {pages.name}" }
+  }
+}
+
 pub fn Journal.has_pages(self) -> Bool { not @slots.is_empty() }
 
 pub fn Journal.is_empty(self) -> Bool { @log_end == block.size and not @has_pages() }
@@ -274,7 +290,23 @@ pub fn Journal.seal(edit self) {
   @is_sealed = true
 }
 
-// Writes the latest version of each page to its place in the page file.
+// Writes page 0, which every checkpoint has, to the page file, with the next journal's salt.
+pub fn Journal.copy_first_page(self, to: io.File, salt: Int) {
+  proved require @is_sealed
+
+  claim before io.File.write_at(file, at, contents) {
+    file == to
+      and at == 0
+      and last Journal.read(_, 0) returned some(first)
+      and last Block.with_stamp(first, salt) returned stamped
+      and contents == stamped.bytes
+  }
+
+  first = @read(0) else panic("a checkpoint has page 0")
+  to.write_at(0, first.with_stamp(salt).bytes)
+}
+
+// Writes the latest version of each other page to its place in the page file.
 pub fn Journal.copy_pages(self, to: io.File) {
   proved require @is_sealed
 
@@ -287,7 +319,7 @@ pub fn Journal.copy_pages(self, to: io.File) {
       and contents == run.bytes
   }
 
-  ids = @slots.keys().sorted()
+  ids = @slots.keys().into_filtered(id => id > 0).sorted()
   var run = Run {}, at = 0
   while at < ids.size {
     (first, slot) = (ids[at], @slots[ids[at]])

@@ -18,7 +18,7 @@ fn Journal.texts(self) -> List<Text> {
 
 // Its slots are the head, the two entries, pages 1, 2 and 3, and the seal.
 fn write_commits(is_sealed: Bool) {
-  var journal = start(here(), 5)
+  var journal = start(here(), 5, new_salt())
   journal.log("first")
   journal.log("second")
   journal.write(run_of(["a", "draft"], first: 1))
@@ -36,14 +36,14 @@ test "the latest sealed version of each page is found again, in place of the log
 }
 
 test "entries of any size are found again" (sizes: List<u16>) {
-  var journal = start(here(), 0)
+  var journal = start(here(), 0, new_salt())
   entries = sizes.map(size => List.filled(size % 9000, u8.wrap(size)))
   for entry in entries { journal.log(entry) }
   expect reopen().entries() == entries
 }
 
 test "an unsealed page is seen only by its writer" {
-  var journal = start(here(), 0)
+  var journal = start(here(), 0, new_salt())
   journal.log("old")
   journal.write(run_of(["new"]))
   expect journal.texts() == ["old", "new"] and reopen().texts() == ["old"]
@@ -92,7 +92,7 @@ test "damage before the last commit is reported" {
 test "another journal's entries and blocks don't count" {
   write_commits(is_sealed: true)
   leftovers = copy Fs.files["journal"][block.size..]
-  _ = start(here(), 5)
+  _ = start(here(), 5, new_salt())
   Fs.files["journal"].extend(leftovers)
   expect reopen().texts() == []
 }

@@ -22,10 +22,12 @@ claim never uses io.File.write_at except [
   Journal.log,
   Journal.write,
   Journal.seal,
+  Journal.copy_first_page,
   Journal.copy_pages,
   Draft.write,
 ]
 
+claim never uses Journal.copy_first_page except [Storage.empty_journal]
 claim never uses Journal.copy_pages except [Storage.empty_journal]
 claim never uses journal.start except [Storage.empty_journal, Draft.publish]
 

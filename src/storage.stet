@@ -1,7 +1,8 @@
 // A store's folder, seen as numbered pages and a log of the commits that they don't have yet.
 //
 // Every write goes to the journal. A checkpoint seals the pages there, copies them into the page
-// file, and then starts a new journal.
+// file, and then starts a new journal. It first stamps the page file as that new journal's, so the
+// old one is no use without its seal once any page has changed.
 //
 // A new store's pages are written to a draft, and the store exists once it has a journal. The draft
 // is then renamed, and until that's done it serves as the page file.
@@ -105,12 +106,7 @@ fn find_files(folder: io.Folder, access: Access) -> Files? {
   log = journal.open(open_file(folder, journal.file_name, access))
     else return :old(try old_store.open(folder.open(pages_name), folder.open(journal.file_name)))
   pages = open_pages(folder, access)
-
-  // Only an unfinished checkpoint makes the page file longer than its journal expects.
-  if not (log.base_pages() * block.size <= pages.size() <= log.page_count() * block.size) {
-    fail Damaged { problem: "{pages.name} doesn't have the size that its journal expects" }
-  }
-
+  log.check_page_file(pages)
   :current(pages, log)
 }
 
@@ -166,6 +162,7 @@ pub fn Storage.log(edit self, entry: [u8]) { @journal.log(entry) }
 // Commits the pages that were written, in place of the log.
 pub fn Storage.checkpoint(edit self) {
   // The page file isn't touched until the journal holds all that will be written to it.
+  claim before Journal.copy_first_page(_, _, _) { Journal.seal(_) returned _ }
   claim before Journal.copy_pages(_, _) { Journal.seal(_) returned _ }
   claim if succeeds { @journal.log_end == block.size }
 
@@ -176,16 +173,28 @@ pub fn Storage.checkpoint(edit self) {
 fn Storage.empty_journal(edit self) {
   proved require @journal.is_sealed
 
+  // No other page changes until the new stamp is synced.
+  claim before Journal.copy_pages(_, _) {
+    Journal.copy_first_page(_, old @pages, _) returned _
+      and after Journal.copy_first_page(_, _, _) returned _ { io.File.sync(old @pages) returned _ }
+  }
+
   // The old journal is kept until all of it has been copied to the page file, and that is synced.
-  claim before journal.start(_, _) { io.File.sync(old @pages) returned _ }
-  claim before io.File.sync(_) { Journal.copy_pages(_, old @pages) returned _ }
-  claim before Journal.copy_pages(_, _) { not io.File.sync called }
+  claim before journal.start(_, _, salt) {
+    Journal.copy_first_page(_, old @pages, salt) returned _
+      and Journal.copy_pages(_, old @pages) returned _
+      and after Journal.copy_pages(_, _) returned _ { io.File.sync(old @pages) returned _ }
+  }
+
   claim if succeeds { @journal.log_end == block.size }
 
+  salt = journal.new_salt()
+  @journal.copy_first_page(@pages, salt)
+  @pages.sync()
   @journal.copy_pages(@pages)
   @pages.sync()
   @journal.check_name(@folder)
-  @journal = journal.start(@folder, @journal.page_count())
+  @journal = journal.start(@folder, @journal.page_count(), salt)
 }
 
 pub fn create(path: Path) -> Draft {
@@ -212,10 +221,15 @@ pub fn Draft.write(self, first: PageId, run: Run) {
 }
 
 pub fn Draft.publish(take self, page_count: PageId) -> Storage {
-  claim before journal.start(_, _) { io.File.sync(@pages) returned _ }
+  claim before journal.start(_, _, _) {
+    io.File.sync(@pages) returned _
+      and after Draft.write(_, _, _) returned _ { io.File.sync(@pages) returned _ }
+  }
 
+  salt = journal.new_salt()
+  @write(0, Run { bytes: block.read_page(@pages, 0, 0).with_stamp(salt).bytes })
   @pages.sync()
-  log = journal.start(@folder, page_count)
+  log = journal.start(@folder, page_count, salt)
   pages = open_pages(@folder, :editing)
   Storage { folder: take @folder, lock: take @lock, access: :editing, pages, journal: log }
 }

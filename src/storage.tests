@@ -256,7 +256,7 @@ test "damage to a checkpoint's journal is reported, once the page file has been 
   // It was killed before it replaced the journal, and then a bit of page 1 flipped there.
   left[3 * block.size + 20] ^= 1
   io.save("db/journal", left)
-  expect open_storage(each(Access.all)).texts() fails Damaged { .. }
+  expect open_storage(each(Access.all)) fails Damaged { .. }
 }
 
 // Returns none if the store is reported as damaged.
@@ -291,6 +291,17 @@ test "wherever a checkpoint stops, no damage to its journal gives a mix of two c
 
   found = texts_unless_damaged(each(Access.all)) else return
   expect found == ["a", "b", "c", "entry"] or found == ["d", "b", "e"]
+}
+
+test "a page file that an earlier release left with no stamp is read, and then gets one" {
+  create_with(["a", "b"])
+  io.open_to_write("db/pages").write_at(0, Block(0, "a").bytes)
+  expect open_storage(:reading).texts() == ["a", "b"]
+
+  earlier = io.read("db/journal")
+  expect try_to_save(["c"]) and open_storage(:reading).texts() == ["c", "b"]
+  io.save("db/journal", earlier)
+  expect open_storage(:reading) fails Damaged { .. }
 }
 
 test "a page file is only read with its own journal" {
