@@ -323,3 +323,12 @@ test "a page file is only read with its own journal" {
   io.save("db/journal", copies[journal_from].1)
   expect (texts_unless_damaged(each(Access.all)) is none) == (pages_from != journal_from)
 }
+
+test "a draft that a killed run left doesn't replace a store that's then put in its folder" {
+  create_with(["a", "b"])
+  io.rename("db", "backup")
+  _ = draft_of(["unfinished"])
+  for name in io.list_names("backup") { io.rename("backup/{name}", "db/{name}") }
+
+  expect open_storage(:editing).texts() == ["a", "b"]
+}
