@@ -51,6 +51,7 @@ test "a store exists once its draft is published" {
 
 test "a reader reads a draft that has its journal, and leaves the renaming to an editor" {
   create_with(["a"])
+  if each(true, false) { remove_stamp("db/pages") }
   io.rename("db/pages", "db/pages.new")
   files = copy Fs.files
   expect open_storage(:reading).texts() == ["a"] and Fs.files == files
@@ -295,7 +296,7 @@ test "wherever a checkpoint stops, no damage to its journal gives a mix of two c
 
 test "a page file that an earlier release left with no stamp is read, and then gets one" {
   create_with(["a", "b"])
-  io.open_to_write("db/pages").write_at(0, Block(0, "a").bytes)
+  remove_stamp("db/pages")
   expect open_storage(:reading).texts() == ["a", "b"]
 
   earlier = io.read("db/journal")
@@ -331,4 +332,39 @@ test "a draft that a killed run left doesn't replace a store that's then put in 
   for name in io.list_names("backup") { io.rename("backup/{name}", "db/{name}") }
 
   expect open_storage(:editing).texts() == ["a", "b"]
+}
+
+// What a store's journal can hold when no run has it open.
+type Pending = nothing | entry | seal
+
+test "no other store's draft changes what a store holds, however far either had got" {
+  // The draft is shorter than the store, as long or longer, and may not have its stamp yet.
+  create_with(["x", "y", "z"])
+  if each(true, false) { remove_stamp("db/pages") }
+  stray = io.read("db/pages")[..each(0..4) * block.size].list()
+  io.remove_tree("db")
+
+  create_with(["a", "b"])
+  if each(true, false) { remove_stamp("db/pages") }
+  var storage = open_storage(:editing)
+  match each(Pending.all) {
+    :nothing => {}
+    :entry => storage.log("entry")
+    :seal => {
+      storage.write(run_of(["c"]))
+      storage.journal.seal()
+    }
+  }
+
+  held = storage.texts()
+  _ = take storage
+  io.save("db/pages.new", stray)
+  expect open_storage(:reading).texts() == held and open_storage(:editing).texts() == held
+  expect try_to_save(["d"]) and open_storage(:reading).texts() == ["d", "b"]
+}
+
+// Leaves a page file as an earlier release would have.
+fn remove_stamp(path: Path) {
+  file = io.open_to_write(path)
+  file.write_at(0, Block(0, block.read_page(file, 0, 0).payload()).bytes)
 }
