@@ -45,6 +45,7 @@
   holds that log in memory, and a reader also holds the pages that it changes, whatever its cache.
 - A store is its two files together, `pages` and `journal`. If a kill cut `create` or a conversion
   short, `pages.new` may be part of it too. So copy the whole folder, while nothing is editing.
+  A `pages.new` that's left from another store is ignored, and stays there.
 - A run stays with the store that it opened, even if its folder is moved or a link to it is changed.
   So restart a session to have it use a new store. The folder may be a link, but its files may not.
 - A power cut is taken to harm only the 512-byte sectors that were being written.

@@ -178,17 +178,19 @@ pub fn Journal.base_pages(self) -> PageId { @head.base_pages }
 // How many pages the store has, with those that are only in the journal.
 pub fn Journal.page_count(self) -> Int { max(@head.base_pages, (@slots.keys().max() else -1) + 1) }
 
-// Fails unless this can be the page file that the journal was started for.
-pub fn Journal.check_page_file(self, pages: io.File) {
+// Whether a file is the page file that a journal was started for, from the least likely up.
+pub type Fit = wrong_size | wrong_stamp | possible | certain
+
+pub fn Journal.fit(self, pages: io.File) -> Fit {
   // Only an unfinished checkpoint makes the page file longer than its journal expects.
   if not (@base_pages() * block.size <= pages.size() <= @page_count() * block.size) {
-    fail Damaged { problem: "{pages.name} doesn't have the size that its journal expects" }
+    return :wrong_size
   }
 
-  // A checkpoint changes the stamp first, so this also shows if a seal was lost after that.
-  if not @is_sealed and block.read(pages, 0)?.stamp() is some(stamp) and stamp != @head.salt {
-    fail Damaged { problem: "{@file.name} is damaged, or doesn't go with {pages.name}" }
-  }
+  // A checkpoint changes the stamp first, so the stamp also shows if a seal was lost after that.
+  if @is_sealed { return :possible }
+  stamp = block.read(pages, 0)?.stamp() else return :possible
+  if stamp == @head.salt { :certain } else { :wrong_stamp }
 }
 
 pub fn Journal.has_pages(self) -> Bool { not @slots.is_empty() }

@@ -105,23 +105,38 @@ fn find_files(folder: io.Folder, access: Access) -> Files? {
 
   log = journal.open(open_file(folder, journal.file_name, access))
     else return :old(try old_store.open(folder.open(pages_name), folder.open(journal.file_name)))
-  pages = open_pages(folder, access)
-  log.check_page_file(pages)
+  pages = open_pages(folder, log, access)
   :current(pages, log)
 }
 
-// The store has to have a journal in the current format.
-fn open_pages(folder: io.Folder, access: Access) -> io.File {
+fn open_pages(folder: io.Folder, log: Journal, access: Access) -> io.File {
   // The draft replaces the page file only once the new journal is durable, and never for a reader.
   claim before io.Folder.rename(_, _, _) { access is :editing and io.Folder.sync(_, "") returned _ }
 
-  if folder.exists(draft_name) {
-    folder.sync()
-    if access is :reading { return folder.open(draft_name) }
-    folder.rename(draft_name, pages_name)
+  is_draft = has_draft_for(folder, log)
+  pages = open_file(folder, if is_draft { draft_name } else { pages_name }, access)
+  match log.fit(pages) {
+    :wrong_size => fail Damaged {
+      problem: "{pages.name} doesn't have the size that its journal expects",
+    }
+    :wrong_stamp => fail Damaged {
+      problem: "its journal is damaged, or doesn't go with {pages.name}",
+    }
+    :possible | :certain => {}
   }
 
+  if not is_draft { return pages }
+  folder.sync()
+  if access is :reading { return pages }
+  folder.rename(draft_name, pages_name)
   open_file(folder, pages_name, access)
+}
+
+// A draft may also be left from a store that was never finished, before this one was put here.
+fn has_draft_for(folder: io.Folder, log: Journal) -> Bool {
+  if not folder.exists(draft_name) { return false }
+  if not folder.exists(pages_name) { return true }
+  Int(log.fit(folder.open(draft_name))) > Int(log.fit(folder.open(pages_name)))
 }
 
 fn open_file(folder: io.Folder, name: Str, access: Access) -> io.File {
@@ -230,6 +245,6 @@ pub fn Draft.publish(take self, page_count: PageId) -> Storage {
   @write(0, Run { bytes: block.read_page(@pages, 0, 0).with_stamp(salt).bytes })
   @pages.sync()
   log = journal.start(@folder, page_count, salt)
-  pages = open_pages(@folder, :editing)
+  pages = open_pages(@folder, log, :editing)
   Storage { folder: take @folder, lock: take @lock, access: :editing, pages, journal: log }
 }
