@@ -243,6 +243,18 @@ test "a session joins a line that comes in pieces, and keeps other runs out" wit
   })
 }
 
+test "a session's check finds damage to a page that's in its cache" with scenarios {
+  with_four_orders(() => {
+    process = start_command("db session")
+    process.type_text("check\n")
+    wait(1s)
+    scenarios.main_host().edit_disk(disk => { disk.files["db/pages"][2 * 4096 + 30] ^= 1 })
+    process.type_text("check\n")
+    expect process.wait_for_exit(1s) == 3
+    expect process.stdout() == "ok orders=4 depth=0 pages=4 spare=0\n"
+  })
+}
+
 test "an idle session finishes a rebuild, and saves it" with scenarios {
   with_rebuild(() => {
     process = start_command("db session")
