@@ -164,6 +164,27 @@ test "a reader replays the log, however small its cache, and changes no file" {
   expect Fs.files == files
 }
 
+test "a check finds damage to any page or commit in an open store's files" {
+  var earlier = store_of(12)
+  for n in 12..15 {
+    _ = earlier.put(rising_order(n))
+    earlier.commit()
+  }
+
+  // With the small cache, some changed pages go to the journal.
+  _ = take earlier
+  var store = reopen(each(3, roomy_cache))
+  _ = store.check()
+
+  // Every block and entry begins at a sector, with its checksum. Other sectors begin with zeros.
+  name = each("db/pages", "db/journal")
+  sectors = List.filled_by(Fs.files[name].size / 512, n => n * 512)
+  starts = sectors.filter(at => Fs.files[name].load_le32(at) != 0)
+  damaged = starts[each(0..starts.size)]
+  Fs.files[name][damaged] ^= 1
+  expect store.check() fails Damaged { .. }
+}
+
 test "a checkpoint is due once the log would take long to replay" {
   var store = store_of(0)
   _ = store.put(rising_order(1))
