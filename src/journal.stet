@@ -209,6 +209,16 @@ pub fn Journal.entries(self) -> List<List<u8>> {
   found
 }
 
+// Reads back its head, its entries and its pages.
+pub fn Journal.check(self) {
+  if block.read(@file, 0) is none {
+    fail Damaged { problem: "{@file.name} doesn't begin as a journal does" }
+  }
+
+  _ = @entries()
+  for id, _ in @slots { _ = @read(id) }
+}
+
 // Commits an entry. If this fails, the commit may or may not count, and the journal mustn't be used
 // again until it has been reopened.
 pub fn Journal.log(edit self, payload: [u8]) {

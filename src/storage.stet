@@ -166,6 +166,16 @@ pub fn Storage.read(self, id: PageId) -> Block {
   @journal.read(id) else block.read_page(@pages, id, id)
 }
 
+// Reads back all that the next run would rely on, whatever this one has in memory.
+pub fn Storage.check(self) {
+  @journal.check()
+  for id in 0..@journal.base_pages() {
+    // An unfinished checkpoint may have torn a page that it was replacing.
+    is_replaced = @journal.is_sealed and @journal.read(id) is not none
+    if not is_replaced { _ = block.read_page(@pages, id, id) }
+  }
+}
+
 // The pages only count once a checkpoint has followed, and nothing can be logged until then.
 pub fn Storage.write(edit self, run: Run) {
   if @access is :editing { return @journal.write(run) }

@@ -40,6 +40,19 @@ test "a reader sees commits that are still in the journal, and changes nothing" 
   expect Fs.files["db/journal"].size == block.size + if is_sealed { 0 } else { 512 }
 }
 
+test "a check passes a page that a checkpoint tore, since the journal has it" {
+  create_with(["a", "b"])
+  var storage = open_storage(:editing)
+  storage.write(run_of(["c"]))
+  storage.journal.seal()
+  _ = take storage
+
+  Fs.files["db/pages"][20] ^= 1
+  open_storage(:reading).check()
+  Fs.files["db/pages"][block.size + 20] ^= 1
+  expect open_storage(:reading).check() fails Damaged { .. }
+}
+
 test "a store exists once its draft is published" {
   expect open_storage(:reading) fails Refusal.no_store
   _ = draft_of(["unfinished", "draft"])

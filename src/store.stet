@@ -455,6 +455,7 @@ pub fn Store.close(take self) {
 pub fn Store.check(edit self) -> Usage {
   claim if succeeds { Pager.check_ownership(_, [catalog_page]) returned _ }
 
+  @pages.storage.check()
   @write_catalog()
   spare_pages = @pages.check_ownership([catalog_page])
 
