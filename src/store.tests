@@ -1,9 +1,12 @@
 import bytes
+import file_details
+import io
 import random
 import system { FakeDisk }
 import ./builder { Builder, Built, Merging, Task }
 import ./helpers {
-  batches_of, full_scan, random_order, random_orders, random_rectangle, take_snapshot,
+  batches_of, full_scan, old_store_files, random_order, random_orders, random_rectangle,
+  take_snapshot,
 }
 import ./orders { Range }
 import ./page_format { Child, Page }
@@ -360,4 +363,21 @@ test "a store that's made in slabs has the tree that one plain sort gives" (seed
   (plain, _) = Node.of_sorted(by_price, 4, page => store.pages.add(page))
   expected = outline(edit store.pages, plain)
   expect outline(edit store.pages, store.catalog.root) == expected
+}
+
+test "a conversion and a checkpoint keep each file's permissions" {
+  mode = each(0o600, 0o660)
+  for (name, contents) in old_store_files() {
+    Fs.files["db/{name}"] = contents
+    file_details.chmod("db/{name}", mode)
+  }
+
+  var store = reopen(roomy_cache)
+  _ = store.remove(1)
+  store.commit()
+  store.close()
+  for name in io.list_names("db") {
+    details = try file_details.metadata("db/{name}", follow: false)
+    expect details.mode & 0o777 == mode
+  }
 }
