@@ -234,7 +234,8 @@ pub fn OldStorage.replace(take self) -> Draft { start_draft(take @folder, take @
 
 fn start_draft(take folder: io.Folder, take lock: io.Lock) -> Draft {
   folder.remove(draft_name, durable: false)
-  pages = folder.open_to_write(draft_name)
+  pages = folder.create_new(draft_name, replacing: pages_name)
+  folder.sync()  // The draft's name has to be durable before its journal is.
   Draft { folder, lock, pages }
 }
 
