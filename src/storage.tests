@@ -257,6 +257,19 @@ test "a run never overwrites files that were moved into its folder" {
   expect files_in("db") == other
 }
 
+test "a run doesn't mix its pages into a backup that was copied over its files" {
+  create_with(["a", "b"])
+  backup = files_in("db")
+  var storage = open_storage(:editing)
+  storage.save(["c", "d"])
+  for (name, contents) in backup { io.open_to_write("db/{name}").write_at(0, contents) }
+
+  storage.log("entry")
+  expect storage.save(["e"]) fails io.Error { reason: :changed, .. }
+  _ = take storage
+  expect open_storage(each(Access.all)).texts() == ["a", "b"]
+}
+
 test "damage to a checkpoint's journal is reported, once the page file has been changed" {
   create_with(["a", "b"])
   var storage = open_storage(:editing)
