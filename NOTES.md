@@ -48,6 +48,8 @@
   A `pages.new` that's left from another store is ignored, and stays there.
 - A run stays with the store that it opened, even if its folder is moved or a link to it is changed.
   So restart a session to have it use a new store. The folder may be a link, but its files may not.
+- If a session's files are replaced or copied over, it stops at its next checkpoint, with exit code
+  4. Its answers until then can't be relied on, so end it before you restore a backup.
 - A power cut is taken to harm only the 512-byte sectors that were being written.
 - After a crash, damage to the journal's last commit looks like a torn write, so that commit is
   dropped. Damage to an earlier one is reported, and so is damage to a checkpoint that had begun to

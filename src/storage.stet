@@ -189,8 +189,15 @@ pub fn Storage.checkpoint(edit self) {
   // The page file isn't touched until the journal holds all that will be written to it.
   claim before Journal.copy_first_page(_, _, _) { Journal.seal(_) returned _ }
   claim before Journal.copy_pages(_, _) { Journal.seal(_) returned _ }
+
+  // Nor is it touched if it has become another's, as when a backup is copied over it.
+  claim before Journal.seal(_) {
+    last Journal.fit(_, old @pages) returned fit and fit is :possible | :certain
+  }
+
   claim if succeeds { @journal.log_end == block.size }
 
+  if @journal.fit(@pages) is :wrong_size | :wrong_stamp { fail @pages.error(:changed) }
   @journal.seal()
   @empty_journal()
 }
