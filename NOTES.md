@@ -1,6 +1,12 @@
 # Notes
 
 ## Open questions about the spec
+- **Must the loss of the journal's last commits be noticed after a crash?** Here it isn't. If the
+  journal is cut short, or its last 4 KB is wiped, answered edits are gone and `check` says `ok`. One
+  such block holds up to eight commits. On a disk with 4 KB sectors, a power cut could wipe it too.
+  Noticing would take a second write for each commit, in another place.
+- **Should other runs wait for an edit that's waiting?** Here they don't, so readers that keep
+  overlapping can keep an edit out until it gives up. A session isn't affected once it has begun.
 - **What is an order?** Here it has an id, a price and a date. The id and the price are whole
   numbers of 64 bits, so give a price in cents. A negative one, as for a refund, is allowed.
 - **What is the imbalance limit?** Here a branch is lopsided when one side holds more than three
@@ -52,7 +58,8 @@
   4. Its answers until then can't be relied on, so end it before you restore a backup.
 - A power cut is taken to harm only the 512-byte sectors that were being written.
 - After a crash, damage to the journal's last commit looks like a torn write, so that commit is
-  dropped. Damage to an earlier one is reported, and so is damage to a checkpoint that had begun to
-  change the page file.
-- A page file is reported as damaged beside another store's journal, or one from before or after its
-  last checkpoint. That's only noticed once this release has made the store or written its pages.
+  dropped. Damage is reported if an intact commit follows it, or if it's to a checkpoint that had
+  begun to change the page file.
+- A page file is reported as damaged beside another store's journal, or one from another checkpoint.
+  That isn't noticed if the journal holds an unfinished checkpoint, or an earlier release was the
+  last to write the page file.

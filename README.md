@@ -66,7 +66,8 @@ The cache holds at most 32,768 pages, or what `--cache-pages` says, at up to abo
 - **Pages are packed.** Each number takes as few bytes as the spread of its page needs, in memory
   too, so a page usually holds 500 orders or more.
 - **A commit is one entry in the journal's log,** and one sync. The changed pages follow at a
-  checkpoint. After a kill, the next run redoes the log.
+  checkpoint. After a kill, the next run redoes the log. A stamp in the page file's first page says
+  which journal it goes with.
 
 From the bottom up, in src/:
 
@@ -123,11 +124,14 @@ ranges are compared.
 - The journal is synced after an entry or a seal is written to it, before that commit succeeds.
 - Pages are copied to the page file only from a sealed journal, each to its own place. That file, or
   a new store's draft, is synced before a new journal starts.
+- A checkpoint writes and syncs the page file's first page before it changes any other.
 - Each page that's read from either file has the right checksum, and is labeled as that page.
 
 **Only tested:** that a checkpoint holds every changed page; recovery, and redoing the log; the
 locks; and so that a kill, a power cut or a disk error leaves all of an edit or none, and the old
-branch or its whole replacement. Those are simulated, and a script kills real sessions.
+branch or its whole replacement. Those are simulated, and a script kills real sessions. It's also
+only tested that a journal is used with just its own page file, that a run leaves alone a store
+that's put in its own store's place, and that `check` reads the files and not only the cache.
 
 ### Rebuilds
 **Proved:**
@@ -160,5 +164,6 @@ just the pages that they stop using; and so that every page has one owner, after
 
 ### Checked as it runs
 The checksum and the place of each page or log entry that's read from a file; that each column in a
-page has the bytes that it says; that a page fits in its block; and that a replacement has as many
-orders as the branch that it replaces.
+page has the bytes that it says; that a page fits in its block; that the page file's size and stamp
+fit the journal, at the start and at each checkpoint; and that a replacement has as many orders as
+the branch that it replaces.
