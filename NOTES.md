@@ -2,8 +2,8 @@
 
 ## Open questions about the spec
 - **Must the loss of the journal's last commits be noticed after a crash?** Here it isn't. If the
-  journal is cut short, or its last 4 KB is wiped, answered edits are gone and `check` says `ok`. One
-  such block holds up to eight commits. On a disk with 4 KB sectors, a power cut could wipe it too.
+  journal is cut short, or its last 4 KB is wiped, answered edits are gone and `check` says `ok`.
+  That block holds up to eight commits. On a disk with 4 KB sectors, a power cut could wipe it too.
   Noticing would take a second write for each commit, in another place.
 - **Should other runs wait for an edit that's waiting?** Here they don't, so readers that keep
   overlapping can keep an edit out until it gives up. A session isn't affected once it has begun.
