@@ -138,6 +138,15 @@ pub fn old_store_orders() -> List<Order> {
     .filter(order => not [2, 3, 5, 6, 7, 9, 10, 11, 13, 14].has(order.id))
 }
 
+// A release that wrote the second format made this store from orders 1 to 3, and was killed after
+// it had logged orders 4 to 13 one at a time. Order n costs n * 100, and is of 2027-01-01.
+const second_pages: [u8] = embed "samples/second_pages.bin"
+const second_journal: [u8] = embed "samples/second_journal.bin"
+
+pub fn second_format_files() -> List<(Text, List<u8>)> {
+  [("pages", second_pages.list()), ("journal", second_journal.list())]
+}
+
 const odd_numbers: List<Text> = [
   "-5", "+5", "007", "", "1.5", "12a", "9223372036854775807", "9223372036854775808",
   "000000000000000000000001", "12345678:", "1234_5678_9", "12/", "1é",

@@ -3,7 +3,7 @@ import server/scenarios {
   CommandResult, start_command, wait, check_all_or_nothing, check_concurrent, read_file_bytes,
   run_command, write_file,
 }
-import ./helpers { old_store_files }
+import ./helpers { old_store_files, second_format_files }
 
 const count_all = "db count 0 1000 2027-01-01 2027-12-31"
 
@@ -334,4 +334,62 @@ test "whatever fails, a store is wholly converted or stays as it was" with scena
       ignored_files: store_files,
     )
   )
+}
+
+fn with_second_format(scene: fn()) {
+  with_tool(() => {
+    for (name, contents) in second_format_files() { write_file("db/{name}", contents) }
+    scene()
+  })
+}
+
+test "a store in the second format keeps its orders, whether it was killed or closed"
+    with scenarios {
+  with_second_format(() => {
+    is_closed = each(true, false)
+    if is_closed { write_file("db/journal", second_format_files()[1].1[..4096]) }
+    size = if is_closed { 3 } else { 13 }
+
+    files = store_files.map(name => read_file_bytes(name))
+    expect ask(count_all) == "{min(size, 10)}" and ask("db check").starts_with("ok orders={size} ")
+    expect store_files.map(name => read_file_bytes(name)) == files
+
+    expect ask("db put 20 0 2027-01-01") == "added"
+    expect ask(count_all) == "{min(size, 10) + 1}"
+    expect ask("db check").starts_with("ok orders={size + 1} ")
+  })
+}
+
+test "whatever fails, a store in the second format keeps its log's edits" with scenarios {
+  with_second_format(
+    () => check_all_or_nothing(
+      "db remove 5",
+      reads: [count_all, "db check"],
+      ignored_files: store_files,
+    )
+  )
+}
+
+test "edits and counts carry on from one run to the next" with scenarios {
+  with_tool(() => {
+    write_file("orders.txt", "1 1999 2027-01-05\n2 4500 2027-02-14\n3 -500 2027-01-31\n")
+    expect run_command("shop create orders.txt") == CommandResult {}
+
+    puts = List.filled_by(9, n => "put {n + 11} {n + 11}00 2027-01-{n + 11}\n").join("")
+    rest = "remove 1\nput 2 1500 2027-01-31\ncount -500 1500 2027-01-12 2027-01-31\nstatus\n"
+    expect run_command("shop session", input: puts + rest) == CommandResult {
+      stdout: "added\n".repeat(9) + "removed\nreplaced\n6\norders=11 rebuild=none\n",
+    }
+
+    expect ask("shop put 20 1500 2027-01-12") == "added"
+    expect ask("shop count 0 1500 2027-01-12 2027-01-31") == "6"
+    expect run_command("shop create orders.txt")
+      == CommandResult { exit_code: 1, stderr: "rangetree: shop: there's a store there already\n" }
+
+    write_file("shop/journal", "")
+    for request in ["count 0 1500 2027-01-12 2027-01-31", "put 21 100 2027-01-01"] {
+      ran = run_command("shop {request}")
+      expect ran.exit_code == 3 and ran.stdout == "" and ran.stderr.contains("damaged")
+    }
+  })
 }
