@@ -1,7 +1,7 @@
 // These tests run the real main on a simulated machine.
 import server/scenarios {
-  CommandResult, start_command, wait, check_all_or_nothing, check_concurrent, read_file_bytes,
-  run_command, write_file,
+  CommandResult, HostProcess, start_command, wait, check_all_or_nothing, check_concurrent,
+  read_file_bytes, run_command, write_file,
 }
 import ./helpers { old_store_files, second_format_files }
 
@@ -301,6 +301,39 @@ test "whatever fails in a session, each answered edit is kept and no page leaks"
     expect states_around_switch[answered..].any(((counted, size)) => {
       count == "{counted}" and status == "orders={size} rebuild=none"
     })
+  })
+}
+
+// Gives a session new orders that `count_all` counts, and waits for each answer.
+fn put_each(session: HostProcess, first_id: Int, count: Size) {
+  for id in first_id..first_id + count {
+    answers = session.stdout()
+    session.type_text("put {id} 100 2027-01-01\n")
+    wait(1s)
+    expect session.stdout() == "{answers}added\n"
+  }
+}
+
+fn read_journal() -> List<u8> {
+  read_file_bytes("db/journal") else panic("there's a journal")
+}
+
+test "a power cut that wipes the blocks of an eighth put leaves the first seven" with scenarios {
+  with_tool(() => {
+    _ = ask("db create")
+    session = start_command("db session")
+    put_each(session, 1, 7)
+    earlier = read_journal()
+    put_each(session, 8, 1)
+    session.signal(:kill)
+
+    var left = read_journal()
+    for at in 0..left.size by 4096 {
+      if left.slice(at, at + 4096) != earlier.slice(at, at + 4096) { left[at..at + 4096].fill(0) }
+    }
+
+    write_file("db/journal", left)
+    expect ask(count_all) == "7" and ask("db check").starts_with("ok orders=7 ")
   })
 }
 
