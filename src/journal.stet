@@ -219,13 +219,16 @@ pub fn Journal.check(self) {
   for id, _ in @slots { _ = @read(id) }
 }
 
+// The whole of the block that has this offset is past the log's end.
+spec fn is_past(offset: Int, log_end: Int) -> Bool { offset / block.size * block.size >= log_end }
+
 // Commits an entry. If this fails, the commit may or may not count, and the journal mustn't be used
 // again until it has been reopened.
 pub fn Journal.log(edit self, payload: [u8]) {
   require not @has_pages()
 
-  // What has been committed is never written over.
-  claim before io.File.write_at(file, at, _) { file == old @file and at >= old @log_end }
+  // No block that holds a commit is written again, so a power cut can't harm it.
+  claim before io.File.write_at(file, at, _) { file == old @file and is_past(at, old @log_end) }
   claim after io.File.write_at(file, _, _) returned _ {
     if succeeds { Disk.sync(file.handle, _) returned :done }
   }
@@ -268,7 +271,7 @@ pub fn Journal.read(self, id: PageId) -> Block? { block.read_page(@file, try @sl
 pub fn Journal.write(edit self, run: Run) {
   require not @is_sealed
 
-  claim before io.File.write_at(file, at, _) { file == old @file and at >= old @log_end }
+  claim before io.File.write_at(file, at, _) { file == old @file and is_past(at, old @log_end) }
 
   // A page that's evicted again and again keeps its slot.
   var slot = @first_slot() + @checksums.size
@@ -288,7 +291,7 @@ pub fn Journal.write(edit self, run: Run) {
 pub fn Journal.seal(edit self) {
   require not @is_sealed
 
-  claim before io.File.write_at(file, at, _) { file == old @file and at >= old @log_end }
+  claim before io.File.write_at(file, at, _) { file == old @file and is_past(at, old @log_end) }
   claim after io.File.write_at(file, _, _) returned _ {
     if succeeds { Disk.sync(file.handle, _) returned :done }
   }

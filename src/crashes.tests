@@ -1,0 +1,118 @@
+// Stops a session at each of its writes, and harms its files in ways that the fake disk doesn't.
+import io
+import random
+import system { FakeDisk }
+import ./block
+import ./helpers { old_store_files, second_format_files }
+import ./orders { Order, Rectangle, everything }
+import ./storage { Access }
+import ./store { Store }
+
+with Fs, Disk, FileInfo, FileControl = FakeDisk.new()
+
+// The store that a session begins with.
+type Origin = closed | killed | first_format | second_format
+
+fn set_up(origin: Origin) {
+  match origin {
+    :closed => store.create("db", 4, roomy_cache).close()
+    :killed => {
+      var killed = store.create("db", 4, roomy_cache)
+      for id in 0..2 { add(edit killed, id) }
+    }
+    :first_format => for (name, contents) in old_store_files() { restore(name, contents) }
+    :second_format => for (name, contents) in second_format_files() { restore(name, contents) }
+  }
+}
+
+fn restore(name: Str, contents: [u8]) {
+  io.make_folders("db")
+  io.save("db/{name}", contents)
+}
+
+const roomy_cache = 1000
+
+// The session's orders have ids from this up, and no other order does.
+const first_id = 100
+const edit_count = 3
+
+fn add(edit opened: Store, id: Int) {
+  _ = opened.put(Order { id, price: id, day: 0 })
+  opened.commit()
+}
+
+// How many orders a store began with, and how many more a session had answered when it was stopped.
+data Stopped { began_with: Int, answered: Int }
+
+// Runs a session, and has the disk take a snapshot after this many of its changes.
+fn run_session(changes: Int, cache_size: Size) -> Stopped {
+  began_with = size_of(:reading)
+  Fs.snapshot_at = changes
+  var opened = store.open(storage.open("db", :editing), cache_size), answered = 0
+  for n in 0..edit_count {
+    add(edit opened, first_id + n)
+    if not Fs.has_snapshot() { answered += 1 }
+  }
+
+  opened.close()
+  expect changes < most_changes or not Fs.has_snapshot()
+  Stopped { began_with, answered }
+}
+
+// No session makes this many changes.
+const most_changes = 70
+
+// Opens and checks the store, and counts its orders.
+fn size_of(access: Access) -> Int {
+  found = storage.open("db", access)
+  if found is :old(files) and access is :reading { return files.store.size() }
+
+  var opened = store.open(found, roomy_cache)
+  _ = opened.check()
+  opened.count(Rectangle { prices: everything, days: everything })
+}
+
+type Harm = kept | lost | wiped | garbled
+
+// Cuts the power, and gives each block that wasn't yet synced the harm that's chosen for it.
+fn cut_power(choose: fn() -> Harm) {
+  written = io.list("db").map(entry => (entry, io.read("db/{entry.name}")))
+  Disk.restart(0)
+  var rng = random.new(1)
+  for (entry, contents) in written {
+    stat = io.stat("db/{entry.name}") else continue
+    if not stat.is_same_file(entry.stat) { continue }
+
+    synced = io.read("db/{entry.name}")
+    file = io.open_to_write("db/{entry.name}")
+    for start in 0..contents.size by block.size {
+      unsynced = contents[start..].first_items(block.size)
+      if synced.slice(start, start + unsynced.size) == unsynced { continue }
+      match choose() {
+        :kept => file.write_at(start, unsynced)
+        :lost => {}
+        :wiped => file.write_at(start, List.filled(block.size, u8(0)))
+        :garbled => file.write_at(start, List.filled_by(block.size, _ => u8(rng.below(256))))
+      }
+    }
+  }
+}
+
+test "a power cut that harms whole blocks loses no answered edit, and isn't taken for damage" {
+  set_up(each(Origin.all))
+
+  // With the small cache, changed pages go to the journal, and a commit is a checkpoint.
+  changes = each(0..=most_changes)
+  stopped = run_session(changes, cache_size: each(1, roomy_cache))
+  for round in 0..8 {
+    with Fs, Disk, FileInfo, FileControl = Fs.at_snapshot() {
+      // Every block is harmed in each way, and then each has its own.
+      var rng = random.new(changes * 8 + round)
+      cut_power(() => Harm.all.get(round) else Harm.all[rng.below(Harm.all.size)])
+
+      size = size_of(:reading)
+      expect stopped.answered <= size - stopped.began_with <= stopped.answered + 1
+      expect size_of(:editing) == size
+    }
+  }
+}
