@@ -2,8 +2,7 @@
 
 ## Open questions about the spec
 - **Must the loss of the journal's last commits be noticed after a crash?** Here it isn't. If the
-  journal is cut short, or its last 4 KB is wiped, answered edits are gone and `check` says `ok`.
-  That block holds up to eight commits. On a disk with 4 KB sectors, a power cut could wipe it too.
+  journal is cut short, or its last blocks are wiped, answered edits are gone and `check` says `ok`.
   Noticing would take a second write for each commit, in another place.
 - **Should other runs wait for an edit that's waiting?** Here they don't, so readers that keep
   overlapping can keep an edit out until it gives up. A session isn't affected once it has begun.
@@ -56,7 +55,7 @@
   So restart a session to have it use a new store. The folder may be a link, but its files may not.
 - If a session's files are replaced or copied over, it stops at its next checkpoint, with exit code
   4. Its answers until then can't be relied on, so end it before you restore a backup.
-- A power cut is taken to harm only the 512-byte sectors that were being written.
+- A power cut is taken to harm, in any way, each whole aligned 4 KB block that was being written.
 - After a crash, damage to the journal's last commit looks like a torn write, so that commit is
   dropped. Damage is reported if an intact commit follows it, or if it's to a checkpoint that had
   begun to change the page file.

@@ -44,8 +44,9 @@ fn add(edit opened: Store, id: Int) {
 // How many orders a store began with, and how many more a session had answered when it was stopped.
 data Stopped { began_with: Int, answered: Int }
 
-// Runs a session, and has the disk take a snapshot after this many of its changes.
-fn run_session(changes: Int, cache_size: Size) -> Stopped {
+// Runs a session, and has the disk take a snapshot after this many of its changes. Returns
+// none if it made fewer.
+fn run_session(changes: Int, cache_size: Size) -> Stopped? {
   began_with = size_of(:reading)
   Fs.snapshot_at = changes
   var opened = store.open(storage.open("db", :editing), cache_size), answered = 0
@@ -55,12 +56,13 @@ fn run_session(changes: Int, cache_size: Size) -> Stopped {
   }
 
   opened.close()
-  expect changes < most_changes or not Fs.has_snapshot()
+  if not Fs.has_snapshot() { return none }
+  expect changes < most_changes
   Stopped { began_with, answered }
 }
 
 // No session makes this many changes.
-const most_changes = 70
+const most_changes = 300
 
 // Opens and checks the store, and counts its orders.
 fn size_of(access: Access) -> Int {
@@ -103,7 +105,7 @@ test "a power cut that harms whole blocks loses no answered edit, and isn't take
 
   // With the small cache, changed pages go to the journal, and a commit is a checkpoint.
   changes = each(0..=most_changes)
-  stopped = run_session(changes, cache_size: each(1, roomy_cache))
+  stopped = run_session(changes, cache_size: each(1, roomy_cache)) else return
   for round in 0..8 {
     with Fs, Disk, FileInfo, FileControl = Fs.at_snapshot() {
       // Every block is harmed in each way, and then each has its own.

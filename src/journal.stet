@@ -1,7 +1,7 @@
 // The journal holds what has changed since the last checkpoint. Its file has, in order:
 // - A block with its head.
 // - The log, which has an entry for each commit that says what was done. Most commits are just
-//   that.
+//   that. Each entry has blocks of its own, since a power cut can harm all of one that's written.
 // - Changed pages, which are written for a checkpoint, or early if the cache can't hold them.
 // - A seal, with a digest of those pages. They only count once it's there, and then replace the
 //   log.
@@ -19,7 +19,12 @@ Start is Bytes
 Seal is Bytes
 
 pub const file_name = "journal"
-const format = 2
+const format = 3
+
+// In the format before, each entry had only sectors of its own. Such a journal is read and sealed,
+// but nothing more is logged in it.
+const outdated_format = 2
+const sector = 512
 
 // An entry has a checksum of the rest, the salt, its own offset, its payload's size and the
 // payload.
@@ -27,9 +32,6 @@ const salt_at = 4
 const offset_at = 12
 const payload_size_at = 20
 const payload_at = 28
-
-// Each entry has sectors of its own, so that a torn write can't harm an earlier one.
-const sector = 512
 
 // Zeros are written ahead of the log, since a sync takes twice as long if the file has grown.
 const max_zeros_ahead = 256 * 1024
@@ -44,6 +46,7 @@ pub type Journal {
   checksums: List<u32> = [],        // of the blocks in those slots
   pub readonly is_sealed: Bool = false,
 }
+  claim @is_outdated() or @log_end % block.size == 0
   claim every method {
     @log_end >= old @log_end and @file == old @file and @head == old @head
   }
@@ -51,6 +54,8 @@ pub type Journal {
 pub spec fn Journal.is_in(self, folder: io.Folder) -> Bool {
   @file.name == folder.name_of(file_name)
 }
+
+pub fn Journal.is_outdated(self) -> Bool { @head.format == outdated_format }
 
 pub fn new_salt() -> Int { Random.below(1 << 62) }
 
@@ -70,22 +75,27 @@ pub fn Journal.check_name(self, folder: io.Folder) {
 }
 
 // Finds the complete commits in a journal, and ignores a torn one at its end. Returns none if the
-// file doesn't begin as a journal in this format does.
+// file doesn't begin as a journal in either format does.
 pub fn open(take file: io.File) -> Journal? {
   claim if succeeds and result is some(found) { found.file == file }
 
   first = try block.read(file, 0)
   head = try bytes.try_decode<Start>(first.payload())
-  if head.format != format { return none }
+  if head.format != format and head.format != outdated_format { return none }
 
   var journal = Journal { file, head }
-  while journal.read_entry(journal.log_end) is some(entry) { journal.log_end += span(entry) }
+  while journal.read_entry(journal.log_end) is some(entry) {
+    journal.log_end += journal.span(entry)
+  }
+
   journal.read_past_log()
   journal
 }
 
 // How much of the log an entry with this payload takes.
-fn span(payload: [u8]) -> Int { (payload_at + payload.size).round_up(sector) }
+fn Journal.span(self, payload: [u8]) -> Int {
+  (payload_at + payload.size).round_up(if @is_outdated() { sector } else { block.size })
+}
 
 // These bytes begin with an intact entry that has this payload, and belongs at this offset.
 spec fn is_entry(contents: [u8], salt: Int, offset: Int, payload: [u8]) -> Bool {
@@ -98,12 +108,12 @@ spec fn is_entry(contents: [u8], salt: Int, offset: Int, payload: [u8]) -> Bool 
     and contents[..payload_at].load_le32(0) == crc.crc32c(0, contents[salt_at..end])
 }
 
-fn make_entry(salt: Int, offset: Int, payload: [u8]) -> List<u8> {
-  claim is_entry(result, salt, offset, payload) and result.size == span(payload)
+fn Journal.next_entry(self, payload: [u8]) -> List<u8> {
+  claim is_entry(result, @head.salt, @log_end, payload) and result.size == @span(payload)
 
-  var entry = List.filled(span(payload), u8(0))
-  entry.store_le64(salt_at, u64(salt))
-  entry.store_le64(offset_at, u64(offset))
+  var entry = List.filled(@span(payload), u8(0))
+  entry.store_le64(salt_at, u64(@head.salt))
+  entry.store_le64(offset_at, u64(@log_end))
   entry.store_le64(payload_size_at, u64(payload.size))
   entry[payload_at..payload_at + payload.size].copy_from(payload)
   checksum = crc.crc32c(0, entry[salt_at..payload_at + payload.size])
@@ -202,11 +212,18 @@ pub fn Journal.entries(self) -> List<List<u8>> {
   var found = List<List<u8>>(), at = block.size
   while at < @log_end and not @is_sealed {
     entry = @read_entry(at) else fail @missing_commit()
-    at += span(entry)
+    at += @span(entry)
     found.push(entry)
   }
 
   found
+}
+
+// Passes on a copy of its file, in whole blocks, without what follows the last commit.
+pub fn Journal.copy_commits(self, add: fn([u8]) fails io.Error) {
+  size = if @is_sealed { @file.size() } else { min(@log_end, @file.size()) }
+  @file.read_with(0, size, piece => add(piece))
+  add(List.filled(size.round_up(block.size) - size, u8(0)))
 }
 
 // Reads back its head, its entries and its pages.
@@ -225,7 +242,7 @@ spec fn is_past(offset: Int, log_end: Int) -> Bool { offset / block.size * block
 // Commits an entry. If this fails, the commit may or may not count, and the journal mustn't be used
 // again until it has been reopened.
 pub fn Journal.log(edit self, payload: [u8]) {
-  require not @has_pages()
+  require not @has_pages() and not @is_outdated()
 
   // No block that holds a commit is written again, so a power cut can't harm it.
   claim before io.File.write_at(file, at, _) { file == old @file and is_past(at, old @log_end) }
@@ -241,15 +258,13 @@ pub fn Journal.log(edit self, payload: [u8]) {
       and is_entry(entry, @head.salt, at, payload)
   }
 
-  claim if succeeds and old @log_end % sector == 0 { @log_end % sector == 0 }
-
-  end = @log_end + span(payload)
+  end = @log_end + @span(payload)
   if end > @zeros_end {
-    @zeros_end = (end + min(@log_end - block.size, max_zeros_ahead)).round_up(block.size)
+    @zeros_end = end + min(@log_end - block.size, max_zeros_ahead)
     @file.write_at(end, List.filled(@zeros_end - end, u8(0)))
   }
 
-  @file.write_at(@log_end, make_entry(@head.salt, @log_end, payload))
+  @file.write_at(@log_end, @next_entry(payload))
   @sync()
   @log_end = end
 }

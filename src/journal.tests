@@ -51,20 +51,20 @@ test "an unsealed page is seen only by its writer" {
 
 test "a torn last commit is ignored as a whole" {
   write_commits(is_sealed: true)
-  damage(each(2..6) * block.size + 20)
+  damage(each(3..7) * block.size + 20)
   expect reopen().texts() == ["first", "second"]
 }
 
 test "a torn last entry is ignored" {
   write_commits(is_sealed: false)
-  damage(block.size + sector + each(0..payload_at + 6))
+  damage(2 * block.size + each(0..payload_at + 6))
   expect reopen().texts() == ["first"]
 }
 
 test "a last entry whose size is garbled is ignored, whatever that size is" (size: u64) {
   write_commits(is_sealed: false)
   garbled = each(size, ~size)
-  Fs.files["journal"].store_le64(block.size + sector + payload_size_at, garbled)
+  Fs.files["journal"].store_le64(2 * block.size + payload_size_at, garbled)
   expected: List<Text> = if garbled == "second".size { ["first", "second"] } else { ["first"] }
   expect reopen().texts() == expected
 }
@@ -77,14 +77,14 @@ test "a journal in another format isn't taken for one in this" {
 
 test "a commit that holds an earlier draft of a page is ignored" {
   write_commits(is_sealed: true)
-  io.open_to_write("journal").write_at(3 * block.size, Block(2, "draft").bytes)
+  io.open_to_write("journal").write_at(4 * block.size, Block(2, "draft").bytes)
   expect reopen().texts() == ["first", "second"]
 }
 
 test "damage before the last commit is reported" {
   is_sealed = each(true, false)
   write_commits(is_sealed)
-  last_but_one = block.size + if is_sealed { sector } else { 0 }
+  last_but_one = block.size + if is_sealed { block.size } else { 0 }
   damage(each(0, block.size, last_but_one) + each(0..payload_at + 5))
   expect reopen() fails Damaged { .. }
 }

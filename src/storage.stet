@@ -147,11 +147,9 @@ fn open_file(folder: io.Folder, name: Str, access: Access) -> io.File {
 fn Storage.recover(edit self) {
   // After a failed sync, bytes can read back without being on the disk, and syncing them again
   // doesn't help. So copy the journal, and drop what an unfinished checkpoint added.
-  left = @folder.open(journal.file_name)
-  size = if @journal.is_sealed { left.size() } else { min(@journal.log_end, left.size()) }
-  @folder.save_with(journal.file_name, add => left.read_with(0, size, piece => add(piece)))
+  @folder.save_with(journal.file_name, add => @journal.copy_commits(add))
   @journal = journal.open(open_file(@folder, journal.file_name, :editing))
-    else fail Damaged { problem: "{left.name} doesn't begin as a journal does" }
+    else fail Damaged { problem: "its journal can't be read back" }
   if @journal.is_sealed {
     @pages.resize(@journal.base_pages() * block.size)
     @empty_journal()
@@ -181,6 +179,9 @@ pub fn Storage.write(edit self, run: Run) {
   if @access is :editing { return @journal.write(run) }
   for at in 0..run.size() { @evicted[run.page(at)] = run.block(at) }
 }
+
+// An editor can't log anything until a checkpoint has replaced an earlier release's journal.
+pub fn Storage.needs_new_journal(self) -> Bool { @access is :editing and @journal.is_outdated() }
 
 pub fn Storage.log(edit self, entry: [u8]) { @journal.log(entry) }
 

@@ -37,7 +37,7 @@ test "a reader sees commits that are still in the journal, and changes nothing" 
   expect Fs.files == files
 
   expect open_storage(:editing).texts() == expected
-  expect Fs.files["db/journal"].size == block.size + if is_sealed { 0 } else { 512 }
+  expect Fs.files["db/journal"].size == block.size + if is_sealed { 0 } else { block.size }
 }
 
 test "a check passes a page that a checkpoint tore, since the journal has it" {
@@ -174,7 +174,7 @@ test "a power cut that garbles an entry leaves the earlier ones" {
   Disk.power_loss_after = each(0..4)
   long = "long".repeat(each(1, 2000))
   storage.log(long) catch _ {}
-  was_confirmed = storage.journal.log_end > block.size + 512
+  was_confirmed = storage.journal.log_end > 2 * block.size
   _ = take storage
   Disk.restart(each(0..8))
 

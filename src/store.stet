@@ -77,12 +77,17 @@ pub fn create(
   Store(bulk.write_store(storage.create(folder), capacity, orders), cache_size)
 }
 
-// Converts a store that's in the first format, which then has to be open for editing.
+// Converts a store that's open for editing, if an earlier release made it. One in the first format
+// has to be.
 pub fn open(take found: Found, cache_size: CacheSize) -> Store {
   claim if succeeds { result.is_committed() }
 
   match take found {
-    :current(files) => Store(files, cache_size)
+    :current(files) => {
+      var store = Store(files, cache_size)
+      if store.pages.storage.needs_new_journal() { store.checkpoint() }
+      store
+    }
     :old(files) => {
       orders = slabs.sort_by_id(pack_orders(files.store))
 
