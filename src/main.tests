@@ -337,6 +337,38 @@ test "a power cut that wipes the blocks of an eighth put leaves the first seven"
   })
 }
 
+test "a killed session's journal that's then cut to 4,096 bytes is reported" with scenarios {
+  with_tool(() => {
+    _ = ask("db create")
+    session = start_command("db session")
+    put_each(session, 1, 200)
+    session.signal(:kill)
+    write_file("db/journal", read_journal()[..4096])
+
+    files = store_files.map(name => read_file_bytes(name))
+    for request in [count_all, "db check", "db put 201 100 2027-01-01", "db session", "db create"] {
+      ran = run_command(request)
+      expect ran.exit_code == 3 and ran.stdout == "" and ran.stderr.contains("damaged")
+    }
+
+    expect store_files.map(name => read_file_bytes(name)) == files
+  })
+}
+
+test "seven puts aren't lost with the last 4 KB of their journal" with scenarios {
+  with_tool(() => {
+    _ = ask("db create")
+    session = start_command("db session")
+    put_each(session, 1, 7)
+    session.signal(:kill)
+
+    var left = read_journal()
+    left[left.size - 4096..].fill(0)
+    write_file("db/journal", left)
+    expect ask(count_all) is "6" | "7"
+  })
+}
+
 fn with_old_store(scene: fn()) {
   with_tool(() => {
     for (name, contents) in old_store_files() { write_file("db/{name}", contents) }
