@@ -2,7 +2,7 @@
 import io
 import random
 import system { FakeDisk }
-import ./block
+import ./block { Damaged }
 import ./helpers { old_store_files, second_format_files }
 import ./orders { Order, Rectangle, everything }
 import ./storage { Access }
@@ -11,7 +11,7 @@ import ./store { Store }
 with Fs, Disk, FileInfo, FileControl = FakeDisk.new()
 
 // The store that a session begins with.
-type Origin = closed | killed | first_format | second_format
+type Origin = closed | killed | unrenamed | first_format | second_format
 
 fn set_up(origin: Origin) {
   match origin {
@@ -19,6 +19,10 @@ fn set_up(origin: Origin) {
     :killed => {
       var killed = store.create("db", 4, roomy_cache)
       for id in 0..2 { add(edit killed, id) }
+    }
+    :unrenamed => {
+      set_up(:closed)
+      io.rename("db/pages", "db/pages.new")
     }
     :first_format => for (name, contents) in old_store_files() { restore(name, contents) }
     :second_format => for (name, contents) in second_format_files() { restore(name, contents) }
@@ -115,6 +119,65 @@ test "a power cut that harms whole blocks loses no answered edit, and isn't take
       size = size_of(:reading)
       expect stopped.answered <= size - stopped.began_with <= stopped.answered + 1
       expect size_of(:editing) == size
+    }
+  }
+}
+
+// A journal is cut to this size, or these of its blocks are wiped.
+type Loss = cut(size: Size) | wipe(blocks: List<Int>)
+
+// For each block: cuts at it and in it, and wipes it alone, with all that follow, and with some.
+fn losses(journal_size: Size, edit rng: random.Rng) -> List<Loss> {
+  blocks = List.filled_by(journal_size.ceil_div(block.size), n => n)
+  var found = List<Loss>()
+  for n in blocks {
+    found.extend([:cut(n * block.size), :cut(n * block.size + rng.below(64))])
+    found.extend([:wipe([n]), :wipe(blocks[n..].list())])
+    found.push(:wipe([n] + blocks[1..].filter(_ => rng.below(2) == 0)))
+  }
+
+  found
+}
+
+fn suffer(loss: Loss) {
+  edit journal = Fs.files["db/journal"]
+  match loss {
+    :cut(size) => journal.truncate(size)
+    :wipe(blocks) => for n in blocks { journal[n * block.size..][..block.size].fill(0) }
+  }
+}
+
+// Returns none if the store is reported as damaged, which has to leave its files as they were.
+fn size_unless_damaged(access: Access) -> Int? {
+  files = copy Fs.files
+  size_of(access) catch Damaged { .. } {
+    expect Fs.files == files
+    return none
+  }
+}
+
+test "damage to a journal that loses any commit but the last is reported, and changes no file" {
+  origin = each(Origin.all)
+  set_up(origin)
+  changes = each(0..=most_changes)
+  stopped = run_session(changes, cache_size: each(1, roomy_cache)) else return
+
+  // An earlier release's store has this protection from its next edit.
+  if origin is :first_format | :second_format and stopped.answered == 0 { return }
+
+  // If each block is kept, that's as a kill would leave it.
+  harm = each(Harm.kept, :garbled)
+  with Fs, Disk, FileInfo, FileControl = Fs.at_snapshot() {
+    cut_power(() => harm)
+    whole_size = size_of(:reading)
+    var rng = random.new(changes)
+    for loss in losses(Fs.files["db/journal"].size, edit rng) {
+      with Fs, Disk, FileInfo, FileControl = Fs.at_snapshot() {
+        suffer(loss)
+        size = size_unless_damaged(:reading)
+        expect size is none or size == whole_size or size == whole_size - 1
+        expect size_unless_damaged(:editing) == size
+      }
     }
   }
 }
