@@ -1,9 +1,6 @@
 # Notes
 
 ## Open questions about the spec
-- **Must the loss of the journal's last commits be noticed after a crash?** Here it isn't. If the
-  journal is cut short, or its last blocks are wiped, answered edits are gone and `check` says `ok`.
-  Noticing would take a second write for each commit, in another place.
 - **Should other runs wait for an edit that's waiting?** Here they don't, so readers that keep
   overlapping can keep an edit out until it gives up. A session isn't affected once it has begun.
 - **What is an order?** Here it has an id, a price and a date. The id and the price are whole
@@ -24,12 +21,15 @@
 
 ## Rules that must always hold
 1. Every count equals a full scan of the orders, including during a rebuild.
-2. An edit changes all of its trees or none, and once it's answered, no kill or power cut undoes it.
+2. An edit changes all of its trees or none, and once it's answered, no kill or power cut undoes it,
+   on a disk with 4 KB sectors too.
 3. When several branches on a path are lopsided, the highest one is rebuilt.
 4. A kill leaves either the old branch or its complete replacement in use.
 5. No page is leaked, and none has two owners.
 6. A count doesn't visit the orders that it counts, apart from the page at each end of its prices.
 7. A damaged page is reported, and is never used for an answer.
+8. Damage that loses any commit but the last is reported, and never gives a wrong count. The run
+   that finds it changes no file.
 
 ## Other rules
 - One branch is rebuilt at a time, the heaviest that's lopsided. It's finished even if later edits
@@ -53,12 +53,16 @@
   A `pages.new` that's left from another store is ignored, and stays there.
 - A run stays with the store that it opened, even if its folder is moved or a link to it is changed.
   So restart a session to have it use a new store. The folder may be a link, but its files may not.
-- If a session's files are replaced or copied over, it stops at its next checkpoint, with exit code
-  4. Its answers until then can't be relied on, so end it before you restore a backup.
+- If a session's files are replaced or copied over, it stops with exit code 4, by its next
+  checkpoint at the latest. Its answers until then can't be relied on, so end it before you restore
+  a backup.
 - A power cut is taken to harm, in any way, each whole aligned 4 KB block that was being written.
-- After a crash, damage to the journal's last commit looks like a torn write, so that commit is
-  dropped. Damage is reported if an intact commit follows it, or if it's to a checkpoint that had
-  begun to change the page file.
+  That's never reported as damage.
+- After a crash, damage to the journal's last commit looks like a torn write, so that commit may be
+  dropped. It's reported once an edit or a session has opened the store, or if it's to a checkpoint
+  that had begun to change the page file. Damage to the journal that loses nothing may go unreported.
+- A store that an earlier release left is only sure to report lost commits after its next edit or
+  session.
 - A page file is reported as damaged beside another store's journal, or one from another checkpoint.
   That isn't noticed if the journal holds an unfinished checkpoint, or an earlier release was the
   last to write the page file.

@@ -1,5 +1,8 @@
 // The journal holds what has changed since the last checkpoint. Its file has, in order:
 // - A block with its head.
+// - Two blocks with a mark each, which say where the log ended after the last two commits. A commit
+//   replaces the older one, so whatever a power cut does, the log reaches one that's intact. If it
+//   reaches neither, a commit before the last has been lost.
 // - The log, which has an entry for each commit that says what was done. Most commits are just
 //   that. Each entry has blocks of its own, since a power cut can harm all of one that's written.
 // - Changed pages, which are written for a checkpoint, or early if the cache can't hold them.
@@ -14,15 +17,19 @@ import ./block { Block, Damaged, PageId, Run }
 // It's also the stamp of the page file that this journal was started for.
 // `base_pages` is how many pages the page file had when this journal was started.
 data Start { format: Int, salt: Int, base_pages: PageId }
+data Mark { salt: Int, log_end: Int }
 data Seal { salt: Int, log_end: Int, digest: u32 }
 Start is Bytes
+Mark is Bytes
 Seal is Bytes
 
 pub const file_name = "journal"
 const format = 3
+const mark_slots = [1, 2]
+pub const log_start = 3 * block.size
 
-// In the format before, each entry had only sectors of its own. Such a journal is read and sealed,
-// but nothing more is logged in it.
+// The format before had no marks, and each entry had only sectors of its own. Such a journal is
+// read and sealed, but nothing more is logged in it.
 const outdated_format = 2
 const sector = 512
 
@@ -40,10 +47,11 @@ const max_zeros_ahead = 256 * 1024
 pub type Journal {
   file: io.File,
   head: Start,
-  pub readonly log_end: Int = block.size,
-  zeros_end: Int = block.size,
-  slots: Map<PageId, Int> = Map(),  // where each page's latest version is
-  checksums: List<u32> = [],        // of the blocks in those slots
+  pub readonly log_end: Int = log_start,
+  zeros_end: Int = log_start,
+  marks: [Int?; 2] = [log_start, log_start],  // none for one that isn't intact
+  slots: Map<PageId, Int> = Map(),            // where each page's latest version is
+  checksums: List<u32> = [],                  // of the blocks in those slots
   pub readonly is_sealed: Bool = false,
 }
   claim @is_outdated() or @log_end % block.size == 0
@@ -57,15 +65,29 @@ pub spec fn Journal.is_in(self, folder: io.Folder) -> Bool {
 
 pub fn Journal.is_outdated(self) -> Bool { @head.format == outdated_format }
 
+fn Journal.first_entry_at(self) -> Int {
+  if @is_outdated() { block.size } else { log_start }
+}
+
 pub fn new_salt() -> Int { Random.below(1 << 62) }
 
 // Replaces any journal in the folder with an empty one, in one step.
 pub fn start(folder: io.Folder, base_pages: PageId, salt: Int) -> Journal {
-  claim if succeeds { result.is_in(folder) and result.log_end == block.size }
+  claim if succeeds { result.is_in(folder) and result.log_end == log_start }
 
   head = Start { format, salt, base_pages }
-  folder.save(file_name, Block(none, bytes.encode(head)).bytes)
+  folder.save(file_name, head.front(log_start))
   Journal { file: folder.open_to_write(file_name, create: false), head }
+}
+
+// The blocks before the log, with both marks at its end.
+fn Start.front(self, log_end: Int) -> List<u8> {
+  head = Block(none, bytes.encode(self)).bytes
+  if @format == outdated_format { head } else { head + @mark(log_end) + @mark(log_end) }
+}
+
+fn Start.mark(self, log_end: Int) -> List<u8> {
+  Block(none, bytes.encode(Mark { salt: @salt, log_end })).bytes
 }
 
 // Fails if another file has taken the journal's name, since that one mustn't be replaced.
@@ -75,21 +97,45 @@ pub fn Journal.check_name(self, folder: io.Folder) {
 }
 
 // Finds the complete commits in a journal, and ignores a torn one at its end. Returns none if the
-// file doesn't begin as a journal in either format does.
+// file is in neither format.
 pub fn open(take file: io.File) -> Journal? {
   claim if succeeds and result is some(found) { found.file == file }
 
-  first = try block.read(file, 0)
-  head = try bytes.try_decode<Start>(first.payload())
+  // A log is only accepted if it reaches a mark that was read from the file.
+  claim if succeeds and result is some(found) and not found.is_outdated() {
+    any Journal.read_mark(_, _) returned some(mark) { mark <= found.log_end }
+  }
+
+  head = try bytes.try_decode<Start>(read_head(file).payload())
   if head.format != format and head.format != outdated_format { return none }
 
   var journal = Journal { file, head }
+  journal.log_end = journal.first_entry_at()
   while journal.read_entry(journal.log_end) is some(entry) {
     journal.log_end += journal.span(entry)
   }
 
   journal.read_past_log()
+  if journal.is_outdated() { return journal }
+
+  journal.marks = journal.read_marks()
+  if not journal.marks.any(mark => mark is some(end) and end <= journal.log_end) {
+    fail journal.missing_commit()
+  }
+
   journal
+}
+
+fn read_head(file: io.File) -> Block {
+  block.read(file, 0) else fail Damaged { problem: "{file.name} doesn't begin as a journal does" }
+}
+
+fn Journal.read_marks(self) -> [Int?; 2] { [@read_mark(mark_slots[0]), @read_mark(mark_slots[1])] }
+
+fn Journal.read_mark(self, slot: Int) -> Int? {
+  found = try block.read(@file, slot)
+  mark = try bytes.try_decode<Mark>(found.payload())
+  if mark.salt == @head.salt { mark.log_end } else { none }
 }
 
 // How much of the log an entry with this payload takes.
@@ -205,11 +251,16 @@ pub fn Journal.fit(self, pages: io.File) -> Fit {
 
 pub fn Journal.has_pages(self) -> Bool { not @slots.is_empty() }
 
-pub fn Journal.is_empty(self) -> Bool { @log_end == block.size and not @has_pages() }
+pub fn Journal.is_empty(self) -> Bool { @log_end == @first_entry_at() and not @has_pages() }
+
+// Whether its file is just as it was started, with no trace of a commit.
+pub fn Journal.is_unused(self) -> Bool {
+  @file.size() == @first_entry_at() and @marks.all(mark => mark == log_start)
+}
 
 // Returns the entries whose changes the pages don't have yet.
 pub fn Journal.entries(self) -> List<List<u8>> {
-  var found = List<List<u8>>(), at = block.size
+  var found = List<List<u8>>(), at = @first_entry_at()
   while at < @log_end and not @is_sealed {
     entry = @read_entry(at) else fail @missing_commit()
     at += @span(entry)
@@ -219,17 +270,25 @@ pub fn Journal.entries(self) -> List<List<u8>> {
   found
 }
 
-// Passes on a copy of its file, in whole blocks, without what follows the last commit.
+// Passes on a copy of its file, in whole blocks, without what follows the last commit. Its marks
+// are new, since that commit can't be torn in the copy.
 pub fn Journal.copy_commits(self, add: fn([u8]) fails io.Error) {
-  size = if @is_sealed { @file.size() } else { min(@log_end, @file.size()) }
-  @file.read_with(0, size, piece => add(piece))
-  add(List.filled(size.round_up(block.size) - size, u8(0)))
+  add(@head.front(@log_end))
+  end = if @is_sealed { @file.size() } else { @log_end }
+  var copied = 0
+  @file.read_with(@first_entry_at(), end - @first_entry_at(), piece => {
+    add(piece)
+    copied += piece.size
+  })
+
+  add(List.filled(copied.round_up(block.size) - copied, u8(0)))
 }
 
-// Reads back its head, its entries and its pages.
+// Reads back its head, its marks, its entries and its pages.
 pub fn Journal.check(self) {
-  if block.read(@file, 0) is none {
-    fail Damaged { problem: "{@file.name} doesn't begin as a journal does" }
+  _ = read_head(@file)
+  if not @is_outdated() and @read_marks() != @marks {
+    fail Damaged { problem: "{@file.name} no longer says where its log ends" }
   }
 
   _ = @entries()
@@ -239,13 +298,21 @@ pub fn Journal.check(self) {
 // The whole of the block that has this offset is past the log's end.
 spec fn is_past(offset: Int, log_end: Int) -> Bool { offset / block.size * block.size >= log_end }
 
+// A write may begin here: it's past the log, or at one mark while the other has the log's end.
+spec fn Journal.is_free(self, offset: Int) -> Bool {
+  is_past(offset, @log_end)
+    or not @is_outdated() and any n in 0..2 {
+      offset == mark_slots[n] * block.size and @marks[1 - n] == @log_end
+    }
+}
+
 // Commits an entry. If this fails, the commit may or may not count, and the journal mustn't be used
 // again until it has been reopened.
 pub fn Journal.log(edit self, payload: [u8]) {
-  require not @has_pages() and not @is_outdated()
+  require not @has_pages() and not @is_outdated() and @marks.has(@log_end)
 
-  // No block that holds a commit is written again, so a power cut can't harm it.
-  claim before io.File.write_at(file, at, _) { file == old @file and is_past(at, old @log_end) }
+  // No block that a commit relies on is written again, so a power cut can't harm it.
+  claim before io.File.write_at(file, at, _) { file == old @file and (old self).is_free(at) }
   claim after io.File.write_at(file, _, _) returned _ {
     if succeeds { Disk.sync(file.handle, _) returned :done }
   }
@@ -258,15 +325,31 @@ pub fn Journal.log(edit self, payload: [u8]) {
       and is_entry(entry, @head.salt, at, payload)
   }
 
+  // So whichever mark is lost, the other still covers every commit before this one.
+  claim if succeeds { @marks.has(old @log_end) and @marks.has(@log_end) }
+
   end = @log_end + @span(payload)
   if end > @zeros_end {
-    @zeros_end = end + min(@log_end - block.size, max_zeros_ahead)
+    @zeros_end = end + min(@log_end - log_start, max_zeros_ahead)
     @file.write_at(end, List.filled(@zeros_end - end, u8(0)))
   }
 
+  @write_mark(end)
   @file.write_at(@log_end, @next_entry(payload))
   @sync()
   @log_end = end
+}
+
+// Replaces the older mark. The commit's own sync makes it durable.
+fn Journal.write_mark(edit self, end: Int) {
+  // A backup that has been copied over the file needs its own marks.
+  if block.read(@file, 0) is some(first) and first.payload() != bytes.encode(@head) {
+    fail @file.error(:changed)
+  }
+
+  older = if @marks[0] == @log_end { 1 } else { 0 }
+  @file.write_at(mark_slots[older] * block.size, @head.mark(end))
+  @marks[older] = end
 }
 
 // This leaves out the file's times, which would take a second write to the disk.
@@ -304,15 +387,16 @@ pub fn Journal.write(edit self, run: Run) {
 
 // Commits all the pages that were written, together. A failure is as for `log`.
 pub fn Journal.seal(edit self) {
-  require not @is_sealed
+  require not @is_sealed and (@is_outdated() or @marks.has(@log_end))
 
-  claim before io.File.write_at(file, at, _) { file == old @file and is_past(at, old @log_end) }
+  claim before io.File.write_at(file, at, _) { file == old @file and (old self).is_free(at) }
   claim after io.File.write_at(file, _, _) returned _ {
     if succeeds { Disk.sync(file.handle, _) returned :done }
   }
 
   claim if succeeds { @is_sealed and io.File.write_at(_, _, _) returned _ }
 
+  if not @is_outdated() { @write_mark(@log_end) }
   seal = Seal { salt: @head.salt, log_end: @log_end, digest: digest(@checksums) }
   slot = @first_slot() + @checksums.size
   @file.write_at(slot * block.size, Block(none, bytes.encode(seal)).bytes)

@@ -16,7 +16,7 @@ fn Journal.texts(self) -> List<Text> {
   })
 }
 
-// Its slots are the head, the two entries, pages 1, 2 and 3, and the seal.
+// Its slots are the head, the marks, the two entries, pages 1, 2 and 3, and the seal.
 fn write_commits(is_sealed: Bool) {
   var journal = start(here(), 5, new_salt())
   journal.log("first")
@@ -51,20 +51,20 @@ test "an unsealed page is seen only by its writer" {
 
 test "a torn last commit is ignored as a whole" {
   write_commits(is_sealed: true)
-  damage(each(3..7) * block.size + 20)
+  damage(each(5..9) * block.size + 20)
   expect reopen().texts() == ["first", "second"]
 }
 
 test "a torn last entry is ignored" {
   write_commits(is_sealed: false)
-  damage(2 * block.size + each(0..payload_at + 6))
+  damage(log_start + block.size + each(0..payload_at + 6))
   expect reopen().texts() == ["first"]
 }
 
 test "a last entry whose size is garbled is ignored, whatever that size is" (size: u64) {
   write_commits(is_sealed: false)
   garbled = each(size, ~size)
-  Fs.files["journal"].store_le64(2 * block.size + payload_size_at, garbled)
+  Fs.files["journal"].store_le64(log_start + block.size + payload_size_at, garbled)
   expected: List<Text> = if garbled == "second".size { ["first", "second"] } else { ["first"] }
   expect reopen().texts() == expected
 }
@@ -77,21 +77,40 @@ test "a journal in another format isn't taken for one in this" {
 
 test "a commit that holds an earlier draft of a page is ignored" {
   write_commits(is_sealed: true)
-  io.open_to_write("journal").write_at(4 * block.size, Block(2, "draft").bytes)
+  io.open_to_write("journal").write_at(6 * block.size, Block(2, "draft").bytes)
   expect reopen().texts() == ["first", "second"]
 }
 
 test "damage before the last commit is reported" {
   is_sealed = each(true, false)
   write_commits(is_sealed)
-  last_but_one = block.size + if is_sealed { block.size } else { 0 }
-  damage(each(0, block.size, last_but_one) + each(0..payload_at + 5))
+  last_but_one = log_start + if is_sealed { block.size } else { 0 }
+  damage(each(0, log_start, last_but_one) + each(0..payload_at + 5))
+  expect reopen() fails Damaged { .. }
+}
+
+test "the last entry can't be cut off unnoticed once a seal follows it" {
+  is_sealed = each(true, false)
+  write_commits(is_sealed)
+  Fs.files["journal"].truncate(log_start + block.size)
+  if is_sealed {
+    expect reopen() fails Damaged { .. }
+  } else {
+    expect reopen().texts() == ["first"]
+  }
+}
+
+test "a copy's marks cover its last commit too" {
+  write_commits(is_sealed: false)
+  io.save_with("journal", add => reopen().copy_commits(add))
+  expect reopen().texts() == ["first", "second"]
+  damage(log_start + block.size)
   expect reopen() fails Damaged { .. }
 }
 
 test "another journal's entries and blocks don't count" {
   write_commits(is_sealed: true)
-  leftovers = copy Fs.files["journal"][block.size..]
+  leftovers = copy Fs.files["journal"][log_start..]
   _ = start(here(), 5, new_salt())
   Fs.files["journal"].extend(leftovers)
   expect reopen().texts() == []

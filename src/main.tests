@@ -56,7 +56,7 @@ test "an edit or a session that ends normally leaves no log to redo" with scenar
     }
 
     expect ran == CommandResult { stdout: "removed\n" }
-    expect read_file_bytes("db/journal")?.size == 4096 and ask(count_all) == "3"
+    expect read_file_bytes("db/journal")?.size == journal.log_start and ask(count_all) == "3"
   })
 }
 

@@ -7,6 +7,7 @@ import bytes
 import io
 import ./block { Damaged, PageId, Run, unexpected_page }
 import ./cache { Cache, CacheSize }
+import ./journal
 import ./page_format { Capacity, Header, Page, header_page, least_room }
 import ./snapshot { Snapshot }
 import ./storage { Storage }
@@ -166,7 +167,7 @@ pub fn Pager.checkpoint(edit self) {
     after Run.add(_, _, _) returned _ { Storage.write(_, _) returned _ }
   }
 
-  claim if succeeds { @storage.journal.log_end == block.size }
+  claim if succeeds { @storage.journal.log_end == journal.log_start }
   claim before Run.clear(run) { last Storage.write(_, written) returned _ and written == run }
 
   @shorten_spare_list()

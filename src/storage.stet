@@ -60,7 +60,10 @@ pub fn open(path: Path, access: Access) -> Found {
   folder = open_folder(path, access)
   lock = lock_folder(folder, access)
   files = find_files(folder, access) else fail Refusal.no_store
-  has_commits = folder.open(journal.file_name).size() > block.size
+  has_commits = match files {
+    :old(_) => folder.open(journal.file_name).size() > block.size
+    :current(_, log) => not log.is_unused()
+  }
 
   // Its writer may have been killed before it synced, and an answer shouldn't be undone later.
   if access is :reading and has_commits { folder.sync(journal.file_name) }
@@ -145,6 +148,9 @@ fn open_file(folder: io.Folder, name: Str, access: Access) -> io.File {
 
 // Finishes what an earlier run left, so that new commits only build on what's durable.
 fn Storage.recover(edit self) {
+  // If a checkpoint tore page 0 and its seal is lost, that has to be found before anything changes.
+  _ = @read(0)
+
   // After a failed sync, bytes can read back without being on the disk, and syncing them again
   // doesn't help. So copy the journal, and drop what an unfinished checkpoint added.
   @folder.save_with(journal.file_name, add => @journal.copy_commits(add))
@@ -196,7 +202,7 @@ pub fn Storage.checkpoint(edit self) {
     last Journal.fit(_, old @pages) returned fit and fit is :possible | :certain
   }
 
-  claim if succeeds { @journal.log_end == block.size }
+  claim if succeeds { @journal.log_end == journal.log_start }
 
   if @journal.fit(@pages) is :wrong_size | :wrong_stamp { fail @pages.error(:changed) }
   @journal.seal()
@@ -219,7 +225,7 @@ fn Storage.empty_journal(edit self) {
       and after Journal.copy_pages(_, _) returned _ { io.File.sync(old @pages) returned _ }
   }
 
-  claim if succeeds { @journal.log_end == block.size }
+  claim if succeeds { @journal.log_end == journal.log_start }
 
   salt = journal.new_salt()
   @journal.copy_first_page(@pages, salt)

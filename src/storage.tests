@@ -37,7 +37,7 @@ test "a reader sees commits that are still in the journal, and changes nothing" 
   expect Fs.files == files
 
   expect open_storage(:editing).texts() == expected
-  expect Fs.files["db/journal"].size == block.size + if is_sealed { 0 } else { block.size }
+  expect Fs.files["db/journal"].size == journal.log_start + if is_sealed { 0 } else { block.size }
 }
 
 test "a check passes a page that a checkpoint tore, since the journal has it" {
@@ -174,7 +174,7 @@ test "a power cut that garbles an entry leaves the earlier ones" {
   Disk.power_loss_after = each(0..4)
   long = "long".repeat(each(1, 2000))
   storage.log(long) catch _ {}
-  was_confirmed = storage.journal.log_end > 2 * block.size
+  was_confirmed = storage.journal.log_end > journal.log_start + block.size
   _ = take storage
   Disk.restart(each(0..8))
 
@@ -264,7 +264,10 @@ test "a run doesn't mix its pages into a backup that was copied over its files" 
   storage.save(["c", "d"])
   for (name, contents) in backup { io.open_to_write("db/{name}").write_at(0, contents) }
 
-  storage.log("entry")
+  for _ in 0..2 {
+    expect storage.log("entry") fails io.Error { reason: :changed, .. }
+  }
+
   expect storage.save(["e"]) fails io.Error { reason: :changed, .. }
   _ = take storage
   expect open_storage(each(Access.all)).texts() == ["a", "b"]
@@ -281,7 +284,7 @@ test "damage to a checkpoint's journal is reported, once the page file has been 
   _ = take storage
 
   // It was killed before it replaced the journal, and then a bit of page 1 flipped there.
-  left[3 * block.size + 20] ^= 1
+  left[journal.log_start + 2 * block.size + 20] ^= 1
   io.save("db/journal", left)
   expect open_storage(each(Access.all)) fails Damaged { .. }
 }
@@ -308,7 +311,7 @@ test "wherever a checkpoint stops, no damage to its journal gives a mix of two c
   Disk.restart(each(0..8))
 
   // Each block after the log's is flipped, or cut off with all that follows.
-  at = each(2..5) * block.size
+  at = journal.log_start + each(1..4) * block.size
   if at >= Fs.files["db/journal"].size { return }
   if each(true, false) {
     Fs.files["db/journal"][at] ^= 1

@@ -422,7 +422,7 @@ pub fn Store.commit(edit self) {
 fn Store.checkpoint(edit self) {
   claim before Pager.checkpoint(_) { Store.write_catalog(_) returned _ }
   claim if succeeds {
-    @pages.storage.journal.log_end == block.size and @steps_since_checkpoint == 0
+    @pages.storage.journal.log_end == journal.log_start and @steps_since_checkpoint == 0
   }
 
   @write_catalog()

@@ -193,11 +193,11 @@ test "a checkpoint is due once the log would take long to replay" {
   _ = store.put(rising_order(1))
   store.commit()
   store.checkpoint_if_due()
-  expect Fs.files["db/journal"].size > block.size
+  expect Fs.files["db/journal"].size > journal.log_start
 
   store.steps_since_checkpoint = max_log_steps
   store.checkpoint_if_due()
-  expect Fs.files["db/journal"].size == block.size
+  expect Fs.files["db/journal"].size == journal.log_start
 }
 
 test "a rebuild gives way when a branch above it becomes lopsided" {
