@@ -1,4 +1,5 @@
 import system { FakeDisk }
+import tasks
 import ./helpers { open_storage, run_of }
 
 with Fs, Disk, FileInfo, FileControl = FakeDisk.new()
@@ -97,6 +98,36 @@ test "readers share a store, and an editor has it alone" {
 
   _editor = open_storage(:editing)
   expect open_storage(:reading) fails Refusal.in_use
+}
+
+// Has the store open for this long. Returns whether it got in.
+fn use_for(access: Access, time: Duration) -> Bool {
+  _storage = open_storage(access) catch Refusal.in_use { return false }
+  _ = tasks.sleep(time)
+  true
+}
+
+// Three loops of runs overlap for 15 s, and another run starts a second in. Returns how long that
+// one waited, or none if it gave up.
+fn wait_among(loops: Access, access: Access) -> Duration? {
+  (waited, _) = tasks.all(
+    () => {
+      _ = tasks.sleep(1s)
+      began = Clock.monotonic()
+      if use_for(access, 0s) { some(Clock.monotonic() - began) } else { none }
+    },
+    () => tasks.map_index(3, n => {
+      _ = tasks.sleep(80ms * n)
+      for _ in 0..60 { _ = use_for(loops, 250ms) }
+    }),
+  )
+
+  waited
+}
+
+test "readers that run back to back don't keep an editor out" {
+  create_with(["a"])
+  expect wait_among(loops: :reading, access: :editing) is some(waited) and waited < 300ms
 }
 
 test "a missing journal, or a page file of the wrong size, is damage" {
