@@ -1,3 +1,4 @@
+import random
 import system { FakeDisk }
 import tasks
 import ./helpers { open_storage, run_of }
@@ -128,6 +129,69 @@ fn wait_among(loops: Access, access: Access) -> Duration? {
 test "readers that run back to back don't keep an editor out" {
   create_with(["a"])
   expect wait_among(loops: :reading, access: :editing) is some(waited) and waited < 300ms
+}
+
+// A run waits from `began` until `waited_until`. If it got in, it has the store until `ended`.
+data Visit {
+  access: Access,
+  began: Duration,
+  waited_until: Duration,
+  ended: Duration,
+  got_in: Bool,
+}
+
+fn visit(access: Access, began: Duration, stay: Duration) -> Visit {
+  start = Clock.monotonic()
+  _ = tasks.sleep(began)
+  got_in = use_for(access, stay)
+  ended = Clock.monotonic() - start
+  Visit { access, began, waited_until: if got_in { ended - stay } else { ended }, ended, got_in }
+}
+
+// Whether this run is one that another may have to wait for.
+fn Visit.may_delay(self, other: Visit) -> Bool {
+  @access is :editing or (other.access is :editing and @began < other.began)
+}
+
+// How late a run may be in noticing that its turn has come.
+const slack = 100ms
+
+test "each run waits only for editors and earlier readers, and for 10 s at most" (seed: u32) {
+  create_with(["a"])
+
+  // No two begin together, and a few stay so long that others give up.
+  var rng = random.new(seed)
+  plans = List.filled_by(7, n => {
+    stay = if rng.below(30) == 0 { 10.5s } else { 50ms * (1 + rng.below(8)) }
+    (
+      if rng.below(3) == 0 { Access.editing } else { :reading },
+      50ms * rng.below(15) + 5ms * n,
+      stay,
+    )
+  })
+
+  visits = tasks.map(plans, ((access, began, stay)) => visit(access, began, stay))
+  for run in visits {
+    waited = run.waited_until - run.began
+    expect waited <= 10s + slack and (run.got_in or waited >= 10s)
+
+    others = visits.filter(other => other.began != run.began)
+    for n in 1..waited.ms() / slack.ms() {
+      now = run.began + slack * n
+      expect others.any(other => other.may_delay(run) and other.began <= now < other.ended + slack)
+    }
+
+    if run.access is :reading { continue }
+    for other in others.filter(other => other.got_in) {
+      if run.got_in {
+        expect other.ended <= run.waited_until or other.waited_until >= run.ended
+      }
+
+      if other.access is :reading and other.began > run.began {
+        expect other.waited_until >= run.waited_until
+      }
+    }
+  }
 }
 
 test "a missing journal, or a page file of the wrong size, is damage" {
