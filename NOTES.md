@@ -1,8 +1,6 @@
 # Notes
 
 ## Open questions about the spec
-- **Should other runs wait for an edit that's waiting?** Here they don't, so readers that keep
-  overlapping can keep an edit out until it gives up. A session isn't affected once it has begun.
 - **What is an order?** Here it has an id, a price and a date. The id and the price are whole
   numbers of 64 bits, so give a price in cents. A negative one, as for a refund, is allowed.
 - **What is the imbalance limit?** Here a branch is lopsided when one side holds more than three
@@ -30,12 +28,16 @@
 7. A damaged page is reported, and is never used for an answer.
 8. Damage that loses any commit but the last is reported, and never gives a wrong count. The run
    that finds it changes no file.
+9. Readers that start after an edit began waiting never keep it out.
 
 ## Other rules
 - One branch is rebuilt at a time, the heaviest that's lopsided. It's finished even if later edits
   even it out.
-- Any number of runs may read a store together. A session or an edit has it alone, and another run
-  waits 10 s for it and then gives up.
+- Any number of runs may read a store together. They change no file, and need no permission to write.
+  A session or an edit has it alone. A run gives up once it has waited 10 s in all.
+- A waiting edit or session waits only for the readers that had already begun, and for other edits
+  and sessions. Runs that start later wait behind it, and go on at once if it gives up or is killed.
+  A run of an earlier release doesn't wait in that line.
 - A range whose low end is above its high end counts nothing.
 - Blank lines are skipped. A session answers a bad line with `error: …`, carries on, and exits with 1.
 - A session refuses an edit on a last line that has no newline, since it may have been cut short.

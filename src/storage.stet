@@ -13,6 +13,7 @@ import io
 import ./block { Block, Damaged, PageId, Run, is_page }
 import ./journal { Journal }
 import ./old_store { OldStore }
+import ./turns
 
 const pages_name = "pages"
 const draft_name = "pages.new"
@@ -91,7 +92,7 @@ fn open_folder(path: Path, access: Access) -> io.Folder {
 }
 
 fn lock_folder(folder: io.Folder, access: Access) -> io.Lock {
-  folder.lock(lock_wait, shared: access is :reading) catch io.Error { reason: :busy, .. } {
+  turns.lock(folder, lock_wait, shared: access is :reading) catch io.Error { reason: :busy, .. } {
     fail Refusal.in_use
   }
 }

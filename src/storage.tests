@@ -1,4 +1,6 @@
+import file_details
 import random
+import sim
 import system { FakeDisk }
 import tasks
 import ./helpers { open_storage, run_of }
@@ -108,9 +110,9 @@ fn use_for(access: Access, time: Duration) -> Bool {
   true
 }
 
-// Three loops of runs overlap for 15 s, and another run starts a second in. Returns how long that
+// Three loops of runs overlap for 12 s, and another run starts a second in. Returns how long that
 // one waited, or none if it gave up.
-fn wait_among(loops: Access, access: Access) -> Duration? {
+fn wait_among(loops: Access, stay: Duration, access: Access) -> Duration? {
   (waited, _) = tasks.all(
     () => {
       _ = tasks.sleep(1s)
@@ -118,8 +120,9 @@ fn wait_among(loops: Access, access: Access) -> Duration? {
       if use_for(access, 0s) { some(Clock.monotonic() - began) } else { none }
     },
     () => tasks.map_index(3, n => {
-      _ = tasks.sleep(80ms * n)
-      for _ in 0..60 { _ = use_for(loops, 250ms) }
+      _ = tasks.sleep(stay * n / 3)
+      end = Clock.monotonic() + 12s
+      while Clock.monotonic() < end { _ = use_for(loops, stay) }
     }),
   )
 
@@ -128,7 +131,29 @@ fn wait_among(loops: Access, access: Access) -> Duration? {
 
 test "readers that run back to back don't keep an editor out" {
   create_with(["a"])
-  expect wait_among(loops: :reading, access: :editing) is some(waited) and waited < 300ms
+  expect wait_among(loops: :reading, stay: 250ms, access: :editing) is some(waited)
+    and waited < 300ms
+}
+
+test "editors that run back to back don't keep a reader out" {
+  // Once its turn has come, it races the next editor for the lock. A fixed delay would rig that.
+  sim.set_max_delay(0ms)
+  create_with(["a"])
+  expect wait_among(loops: :editing, stay: 20ms, access: :reading) is some(waited) and waited < 1s
+}
+
+test "a reader needs no permission to write, even to wait for an editor" {
+  create_with(["a"])
+  expect try_to_log("entry")
+  for name in io.list_names("db") { file_details.chmod("db/{name}", 0o444) }
+  file_details.chmod("db", 0o555)
+
+  // The editor waits for the first reader, and gives up.
+  files = copy Fs.files
+  plans = [(Access.reading, 0s, 11s), (Access.editing, 100ms, 0s), (Access.reading, 1s, 0s)]
+  visits = tasks.map(plans, ((access, began, stay)) => visit(access, began, stay))
+  expect visits.map(run => run.got_in) == [true, false, true] and Fs.files == files
+  expect 0s <= visits[2].waited_until - visits[1].waited_until < 5ms
 }
 
 // A run waits from `began` until `waited_until`. If it got in, it has the store until `ended`.
