@@ -309,7 +309,7 @@ spec fn Journal.is_free(self, offset: Int) -> Bool {
 // Commits an entry. If this fails, the commit may or may not count, and the journal mustn't be used
 // again until it has been reopened.
 pub fn Journal.log(edit self, payload: [u8]) {
-  require not @has_pages() and not @is_outdated() and @marks.has(@log_end)
+  require not @has_pages() and not @is_outdated() and @is_end_marked()
 
   // No block that a commit relies on is written again, so a power cut can't harm it.
   claim before io.File.write_at(file, at, _) { file == old @file and (old self).is_free(at) }
@@ -339,6 +339,9 @@ pub fn Journal.log(edit self, payload: [u8]) {
   @sync()
   @log_end = end
 }
+
+// That's so of any journal that an editor has, since it's either new or a copy.
+fn Journal.is_end_marked(self) -> Bool { @marks[0] == @log_end or @marks[1] == @log_end }
 
 // Replaces the older mark. The commit's own sync makes it durable.
 fn Journal.write_mark(edit self, end: Int) {
@@ -387,7 +390,7 @@ pub fn Journal.write(edit self, run: Run) {
 
 // Commits all the pages that were written, together. A failure is as for `log`.
 pub fn Journal.seal(edit self) {
-  require not @is_sealed and (@is_outdated() or @marks.has(@log_end))
+  require not @is_sealed and (@is_outdated() or @is_end_marked())
 
   claim before io.File.write_at(file, at, _) { file == old @file and (old self).is_free(at) }
   claim after io.File.write_at(file, _, _) returned _ {
