@@ -5,7 +5,8 @@ import system { FakeDisk }
 import ./block { Damaged }
 import ./helpers { old_store_files, second_format_files }
 import ./orders { Order, Rectangle, everything }
-import ./storage { Access }
+import ./rows { Rows }
+import ./storage { Access, Refusal }
 import ./store { Store }
 
 with Fs, Disk, FileInfo, FileControl = FakeDisk.new()
@@ -119,6 +120,38 @@ test "a power cut that harms whole blocks loses no answered edit, and isn't take
       size = size_of(:reading)
       expect stopped.answered <= size - stopped.began_with <= stopped.answered + 1
       expect size_of(:editing) == size
+    }
+  }
+}
+
+// A power cut may keep any of the changes to a folder's names, and each seed keeps a different set.
+const power_cut_seeds = 64
+
+test "whichever names a power cut keeps, a store is as it was, or is the whole new one" {
+  is_conversion = each(false, true)
+  if is_conversion { set_up(:first_format) }
+  size = if is_conversion { size_of(:reading) } else { 3 }
+
+  changes = each(0..=40)
+  Fs.snapshot_at = changes
+  if is_conversion {
+    _ = store.open(storage.open("db", :editing), roomy_cache)
+  } else {
+    orders = List.filled_by(size, id => Order { id, price: id, day: 0 })
+    _ = store.create("db", 4, roomy_cache, [Rows.of(orders)])
+  }
+
+  was_finished = not Fs.has_snapshot()
+  expect was_finished or changes < 40
+  for seed in 0..power_cut_seeds {
+    with Fs, Disk, FileInfo, FileControl = Fs.at_snapshot() {
+      Disk.restart(seed)
+      found = size_of(:reading) catch Refusal.no_store {
+        expect not is_conversion and not was_finished
+        continue
+      }
+
+      expect found == size and size_of(:editing) == size
     }
   }
 }

@@ -248,9 +248,14 @@ pub fn create(path: Path) -> Draft {
 pub fn OldStorage.replace(take self) -> Draft { start_draft(take @folder, take @lock) }
 
 fn start_draft(take folder: io.Folder, take lock: io.Lock) -> Draft {
+  // The draft's name is durable before its journal can be, or a power cut could keep just that.
+  claim after io.Folder.create_new(made_in, _, _) returned _ {
+    if succeeds { io.Folder.sync(made_in, "") returned _ }
+  }
+
   folder.remove(draft_name, durable: false)
   pages = folder.create_new(draft_name, replacing: pages_name)
-  folder.sync()  // The draft's name has to be durable before its journal is.
+  folder.sync()
   Draft { folder, lock, pages }
 }
 
