@@ -182,7 +182,9 @@ fn Journal.read_entry(self, at: Int) -> List<u8>? {
   if front.le_i64(salt_at) != @head.salt or front.le_i64(offset_at) != at { return none }
 
   size = try front.le_i64(payload_size_at)
-  if not (0 <= size <= @file.size()) { return none }
+
+  // A garbled size mustn't take much memory. Most are too small to be worth that system call.
+  if size < 0 or (size > block.size and size > @file.size()) { return none }
   payload = try @file.read_exact(at + payload_at, size)
   checksum = crc.crc32c(crc.crc32c(0, front[salt_at..]), payload)
   if checksum == front.load_le32(0) { payload } else { none }
