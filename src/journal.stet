@@ -327,8 +327,16 @@ pub fn Journal.log(edit self, payload: [u8]) {
       and is_entry(entry, @head.salt, at, payload)
   }
 
-  // So whichever mark is lost, the other still covers every commit before this one.
-  claim if succeeds { @marks.has(old @log_end) and @marks.has(@log_end) }
+  // One mark is written with that end, and the other keeps the end before. So whichever is lost,
+  // the other still covers every commit before this one.
+  claim if succeeds {
+    any n in 0..2 {
+      @marks[1 - n] == old @log_end
+        and @marks[n] == @log_end
+        and last Start.mark(@head, @log_end) returned mark
+        and io.File.write_at(_, mark_slots[n] * block.size, mark) returned _
+    }
+  }
 
   end = @log_end + @span(payload)
   if end > @zeros_end {
