@@ -1,21 +1,7 @@
 # Notes
 
 ## Open questions about the spec
-- **What is an order?** Here it has an id, a price and a date. The id and the price are whole
-  numbers of 64 bits, so give a price in cents. A negative one, as for a refund, is allowed.
-- **What is the imbalance limit?** Here a branch is lopsided when one side holds more than three
-  quarters of its orders. One with at most 90 orders, or half of `--page-orders`, is rebuilt too.
-- **What does a branch's date tree count?** Here it has a total for each day of the orders on the
-  branch's cheap side, which is all that a count needs of it. The orders themselves are only at the
-  bottom of the price tree, and in the tree by id.
-- **What if a higher branch becomes lopsided while a lower one is being rebuilt?** Here the lower
-  rebuild is given up, since the higher one replaces that branch too.
-- **What does "in the background" mean for a command that exits?** Here a rebuild is saved with each
-  commit. Each edit does a small share of it, a session works on it while no request is waiting, and
-  the next run carries on where the last one stopped.
-- **May a reader see an edit that was never answered, and is then undone?** Here it can, if the disk
-  fails both the commit's sync and the attempt to cut it off, and the power fails before the next
-  edit. To rule that out, readers would have to rewrite the journal, and so need to write.
+None.
 
 ## Rules that must always hold
 1. Every count equals a full scan of the orders, including during a rebuild.
@@ -31,10 +17,17 @@
 9. Readers that start after an edit began waiting never keep it out.
 
 ## Other rules
+- An order's id and price are whole numbers of 64 bits. A price may be negative, as for a refund.
+- A branch is lopsided when one side holds more than three quarters of its orders. One with at most
+  90 orders, or half of `--page-orders`, is rebuilt too.
+- A branch's date tree has a total for each day of the orders on its cheap side. The orders
+  themselves are only at the bottom of the price tree, and in the tree by id.
 - One branch is rebuilt at a time, the heaviest that's lopsided. It's finished even if later edits
-  even it out.
-- Any number of runs may read a store together. They change no file, and need no permission to write.
-  A session or an edit has it alone. A run gives up once it has waited 10 s in all.
+  even it out, but is given up if a branch above it becomes lopsided.
+- A rebuild is saved with each commit. Each edit does a small share of it, a session works on it
+  while no request is waiting, and the next run carries on where the last one stopped.
+- Any number of runs may read a store together. They change no file, and need no permission to
+  write. A session or an edit has it alone. A run gives up once it has waited 10 s in all.
 - A waiting edit or session waits only for the readers that had already begun, and for other edits
   and sessions. Runs that start later wait behind it, and go on at once if it gives up or is killed.
   A run of an earlier release doesn't wait in that line.
@@ -43,11 +36,12 @@
 - A session refuses an edit on a last line that has no newline, since it may have been cut short.
 - `create` makes no store if a line is bad or an id is repeated, and never replaces one.
 - Freed pages are reused, but the page file never shrinks.
-- Without `--page-orders`, a page holds as many orders as fit, from 180 to 2,048. Converting an
-  earlier release's store keeps its setting, except that 180, the old default, becomes the new one.
-- Converting a store rebuilds all of it, and needs room on the disk for the new page file.
-- `create`, `check` and a conversion hold all the orders in memory. Other commands hold only the
-  cache, and a few bytes for each page in the journal.
+- Without `--page-orders`, a page holds as many orders as fit, from 180 to 2,048. Converting a
+  store in the first format keeps its setting, except that 180, the old default, becomes the new one.
+- Converting one in the first format rebuilds all of it, and needs room on the disk for the new page
+  file. One in the second format only gets a new journal, by a checkpoint.
+- `create`, `check` and converting the first format hold all the orders in memory. Other commands
+  hold only the cache, and a few bytes for each page in the journal.
 - After a kill, each run redoes the journal's log, until an edit or a session has ended normally. It
   holds that log in memory, and a reader also holds the pages that it changes, whatever its cache.
 - A store is its two files together, `pages` and `journal`. If a kill cut `create` or a conversion
@@ -60,11 +54,14 @@
   a backup.
 - A power cut is taken to harm, in any way, each whole aligned 4 KB block that was being written.
   That's never reported as damage.
+- A power cut during `create` or a conversion leaves the store as it was, or the whole new one.
+- A reader may see an edit that was never answered, and is then undone. That takes a disk that fails
+  both the commit's sync and the attempt to cut it off, and a power cut before the next edit.
 - After a crash, damage to the journal's last commit looks like a torn write, so that commit may be
   dropped. It's reported once an edit or a session has opened the store, or if it's to a checkpoint
-  that had begun to change the page file. Damage to the journal that loses nothing may go unreported.
-- A store that an earlier release left is only sure to report lost commits after its next edit or
-  session.
+  that had begun to change the page file. Damage that loses nothing may go unreported, even by
+  `check`, if a power cut could have done it.
+- Rule 8 covers a store that an earlier release left from its next edit or session.
 - A page file is reported as damaged beside another store's journal, or one from another checkpoint.
   That isn't noticed if the journal holds an unfinished checkpoint, or an earlier release was the
   last to write the page file.

@@ -41,9 +41,13 @@ it with `--page-orders 4`.
 An edit is durable once it has been answered. After a kill or a disk error, one that wasn't answered
 is either wholly there or not at all, and it's safe to send again. The exit code is 1 for a refusal
 or a bad line, 2 for a bad command line, 3 for a damaged store, and 4 for a failed read or write.
+A journal that's cut short or wiped counts as damaged, if that loses any commit but the last.
+
+Readers share a store, and an edit or a session has it alone. While one of those is waiting, runs
+that start later wait behind it. Each gives up after 10 s.
 
 A store that an earlier release made is read as it is. The first edit or session converts it, after
-which that release can't open it.
+which that release can't open it, and calls it damaged.
 
 ## Speed
 `python3 bench/load.py tmp/rangetree /tmp/load` times a shop with 2,000,000 orders, and then a
@@ -51,12 +55,18 @@ session of 400,000 requests, a fifth of them edits. On one machine with four cor
 
 | | Time | Peak memory |
 |-|-|-|
-| `create`, which makes 37 MB of pages | 0.07 s | 30 MB |
-| The 300,000 requests that are piped in bulk | 0.28 s | 29 MB |
-| The 100,000 that each wait for an answer | 2.4 s | the same |
+| `create`, which makes 37 MB of pages | 0.09 s | 30 MB |
+| The 300,000 requests that are piped in bulk | 0.35 s | 29 MB |
+| The 100,000 that each wait for an answer | 3.6 s | the same |
 
 The last is nearly all the system's own time, to wake each side of the pipe and to sync each edit.
 The cache holds at most 32,768 pages, or what `--cache-pages` says, at up to about 4 KB each.
+
+Each commit writes at least two 4 KB blocks, so that no power cut harms an earlier one, and no loss
+goes unnoticed. That costs about 55 µs for each edit that's waited for. The release that wrote one
+512-byte sector took 0.31 s for the bulk and 2.5 s for the rest. Those are the best runs of each, as
+on a busy disk both took 7 to 40 s for the rest. Counts are no slower: a `count` command takes 1.3 ms
+against that release's 1.5 ms, and after a kill with 8,000 commits to redo, 52 ms against 55 ms.
 
 ## How it's built
 - **A count is four corners.** A corner is the orders up to a price and up to a day. It follows one
@@ -65,15 +75,16 @@ The cache holds at most 32,768 pages, or what `--cache-pages` says, at up to abo
 - **A date tree keeps a total for each day** of its branch's cheap side, and not the orders.
 - **Pages are packed.** Each number takes as few bytes as the spread of its page needs, in memory
   too, so a page usually holds 500 orders or more.
-- **A commit is one entry in the journal's log,** and one sync. The changed pages follow at a
-  checkpoint. After a kill, the next run redoes the log. A stamp in the page file's first page says
-  which journal it goes with.
+- **A commit is one entry in the journal's log,** a mark of where the log now ends, and one sync.
+  There are two marks, which take turns. The changed pages follow at a checkpoint. After a kill, the
+  next run redoes the log. A stamp in the page file's first page says which journal it goes with.
 
 From the bottom up, in src/:
 
 | Modules | Their job |
 |-|-|
 | block, journal, storage | Checksummed 4 KB pages, atomic commits, checkpoints and recovery |
+| turns | The store's lock, and the line of editors that wait for it |
 | column, rows, tally | Packed numbers, orders and totals by day |
 | page_format, cache, pager | What pages hold, the cache, and the spare pages |
 | counted_tree, date_tree, price_tree | The three kinds of tree, and counting a corner |
@@ -81,7 +92,7 @@ From the bottom up, in src/:
 | order_file, slabs, bulk | Making a new store, on every core |
 | store, corners | Edits to all the trees, the pace of a rebuild, and the last count's corners |
 | snapshot | For the proofs: what the pages hold, and when their trees are sound |
-| old_store | Reading an earlier release's store |
+| old_store | Reading a store in the first format |
 | plain_lines, requests, session, main | The command |
 
 ## What's proved, and what's tested
@@ -119,19 +130,27 @@ ranges are compared.
 - Each of those is added to the waiting actions, and none is dropped before the commit. A commit
   leaves none waiting. It either logs one entry that decodes to all of them, or makes a checkpoint.
 - An entry is written whole at the end of the journal's log, which then moves past it. Reading there
-  finds it again, if the file still holds it. The journal never writes before its log's end, where
-  the earlier commits are.
+  finds it again, if the file still holds it.
+- The journal never writes in a 4 KB block that holds part of its log. Before the log, it only
+  writes one of the marks, while the other has the log's end.
+- Each entry is written with a mark of its end. A journal in today's format is only opened if its log
+  reaches one of the marks that were read from it.
 - The journal is synced after an entry or a seal is written to it, before that commit succeeds.
 - Pages are copied to the page file only from a sealed journal, each to its own place. That file, or
-  a new store's draft, is synced before a new journal starts.
+  a new store's draft, is synced before a new journal starts. The folder is synced after a draft
+  is made in it.
 - A checkpoint writes and syncs the page file's first page before it changes any other.
 - Each page that's read from either file has the right checksum, and is labeled as that page.
 
-**Only tested:** that a checkpoint holds every changed page; recovery, and redoing the log; the
-locks; and so that a kill, a power cut or a disk error leaves all of an edit or none, and the old
-branch or its whole replacement. Those are simulated, and a script kills real sessions. It's also
-only tested that a journal is used with just its own page file, that a run leaves alone a store
-that's put in its own store's place, and that `check` reads the files and not only the cache.
+**Only tested:** that a checkpoint holds every changed page; recovery, and redoing the log; and so
+that a kill, a power cut or a disk error leaves all of an edit or none, and the old branch or its
+whole replacement. Those are simulated, with power cuts that harm whole blocks, and a script kills
+real sessions. It's also only tested:
+- That a mark reads back as it was written, and so that a journal which has lost any commit but the
+  last is reported, with no file changed.
+- The locks, and that later readers never keep a waiting edit out.
+- That a journal is used with just its own page file, that a run leaves alone a store that's put in
+  its own store's place, and that `check` reads the files and not only the cache.
 
 ### Rebuilds
 **Proved:**
@@ -163,7 +182,8 @@ tree stays shallow.
 just the pages that they stop using; and so that every page has one owner, after a kill too.
 
 ### Checked as it runs
-The checksum and the place of each page or log entry that's read from a file; that each column in a
-page has the bytes that it says; that a page fits in its block; that the page file's size and stamp
-fit the journal, at the start and at each checkpoint; and that a replacement has as many orders as
-the branch that it replaces.
+The checksum and the place of each page or log entry that's read from a file; that one of the
+journal's marks has the log's end before each commit; that each column in a page has the bytes that
+it says; that a page fits in its block; that the page file's size and stamp fit the journal, at the
+start and at each checkpoint; and that a replacement has as many orders as the branch that it
+replaces.
