@@ -213,6 +213,7 @@ fn Journal.read_past_log(edit self) {
       if @first_slot() + pages.size != slot or seal.digest != digest(checksums) { return }
 
       for at, id in pages { @slots[id] = @first_slot() + at }
+      @checksums = checksums
       @is_sealed = true
       return
     }
@@ -224,6 +225,9 @@ fn Journal.missing_commit(self) -> Damaged {
 }
 
 fn Journal.first_slot(self) -> Int { @log_end.ceil_div(block.size) }
+
+// The slot after the pages, which is where their seal goes.
+fn Journal.seal_slot(self) -> Int { @first_slot() + @checksums.size }
 
 fn digest(checksums: [u32]) -> u32 {
   var sum: u32 = 0
@@ -276,14 +280,16 @@ pub fn Journal.entries(self) -> List<List<u8>> {
 // are new, since that commit can't be torn in the copy.
 pub fn Journal.copy_commits(self, add: fn([u8]) fails io.Error) {
   add(@head.front(@log_end))
-  end = if @is_sealed { @file.size() } else { @log_end }
+  end = if @is_sealed { (@seal_slot() + 1) * block.size } else { @log_end }
   var copied = 0
   @file.read_with(@first_entry_at(), end - @first_entry_at(), piece => {
     add(piece)
     copied += piece.size
   })
 
-  add(List.filled(copied.round_up(block.size) - copied, u8(0)))
+  padded = copied.round_up(block.size)
+  if @first_entry_at() + padded < end { fail @missing_commit() }
+  add(List.filled(padded - copied, u8(0)))
 }
 
 // Reads back its head, its marks, its entries and its pages.
@@ -385,7 +391,7 @@ pub fn Journal.write(edit self, run: Run) {
   claim before io.File.write_at(file, at, _) { file == old @file and is_past(at, old @log_end) }
 
   // A page that's evicted again and again keeps its slot.
-  var slot = @first_slot() + @checksums.size
+  var slot = @seal_slot()
   if run.size() == 1 and @slots.get(run.page(0)) is some(used) and used >= @first_slot() {
     slot = used
   }
@@ -411,8 +417,7 @@ pub fn Journal.seal(edit self) {
 
   if not @is_outdated() { @write_mark(@log_end) }
   seal = Seal { salt: @head.salt, log_end: @log_end, digest: digest(@checksums) }
-  slot = @first_slot() + @checksums.size
-  @file.write_at(slot * block.size, Block(none, bytes.encode(seal)).bytes)
+  @file.write_at(@seal_slot() * block.size, Block(none, bytes.encode(seal)).bytes)
   @sync()
   @is_sealed = true
 }

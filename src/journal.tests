@@ -108,6 +108,14 @@ test "a copy's marks cover its last commit too" {
   expect reopen() fails Damaged { .. }
 }
 
+test "a journal that's cut short after it was opened isn't copied" {
+  write_commits(is_sealed: each(true, false))
+  journal = reopen()
+  size = each(0, log_start + block.size)
+  Fs.files["journal"].truncate(size)
+  expect io.save_with("copy", add => journal.copy_commits(add)) fails Damaged { .. }
+}
+
 test "another journal's entries and blocks don't count" {
   write_commits(is_sealed: true)
   leftovers = copy Fs.files["journal"][log_start..]
