@@ -36,8 +36,8 @@ None.
 - A session refuses an edit on a last line that has no newline, since it may have been cut short.
 - `create` makes no store if a line is bad or an id is repeated, and never replaces one.
 - Freed pages are reused, but the page file never shrinks.
-- Without `--page-orders`, a page holds as many orders as fit, from 180 to 2,048. Converting a
-  store in the first format keeps its setting, except that 180, the old default, becomes the new one.
+- Without `--page-orders`, a page holds as many orders as fit, from 180 to 2,048. A store in the
+  first format keeps its setting, except that 180, the old default, becomes the new one.
 - Converting one in the first format rebuilds all of it, and needs room on the disk for the new page
   file. One in the second format only gets a new journal, by a checkpoint.
 - `create`, `check` and converting the first format hold all the orders in memory. Other commands
