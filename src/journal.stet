@@ -306,11 +306,14 @@ pub fn Journal.check(self) {
 // The whole of the block that has this offset is past the log's end.
 spec fn is_past(offset: Int, log_end: Int) -> Bool { offset / block.size * block.size >= log_end }
 
-// A write may begin here: it's past the log, or at one mark while the other has the log's end.
-spec fn Journal.is_free(self, offset: Int) -> Bool {
+// A write may go here: it's past the log, or is just one mark while the other has the log's end.
+spec fn Journal.is_free(self, offset: Int, size: Int) -> Bool {
   is_past(offset, @log_end)
     or not @is_outdated() and any n in 0..2 {
-      offset == mark_slots[n] * block.size and @marks[1 - n] == @log_end
+      offset == mark_slots[n] * block.size
+        and size == block.size
+        and offset + size <= log_start
+        and @marks[1 - n] == @log_end
     }
 }
 
@@ -320,7 +323,10 @@ pub fn Journal.log(edit self, payload: [u8]) {
   require not @has_pages() and not @is_outdated() and @is_end_marked()
 
   // No block that a commit relies on is written again, so a power cut can't harm it.
-  claim before io.File.write_at(file, at, _) { file == old @file and (old self).is_free(at) }
+  claim before io.File.write_at(file, at, contents) {
+    file == old @file and (old self).is_free(at, contents.size)
+  }
+
   claim after io.File.write_at(file, _, _) returned _ {
     if succeeds { Disk.sync(file.handle, _) returned :done }
   }
@@ -408,7 +414,10 @@ pub fn Journal.write(edit self, run: Run) {
 pub fn Journal.seal(edit self) {
   require not @is_sealed and (@is_outdated() or @is_end_marked())
 
-  claim before io.File.write_at(file, at, _) { file == old @file and (old self).is_free(at) }
+  claim before io.File.write_at(file, at, contents) {
+    file == old @file and (old self).is_free(at, contents.size)
+  }
+
   claim after io.File.write_at(file, _, _) returned _ {
     if succeeds { Disk.sync(file.handle, _) returned :done }
   }
