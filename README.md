@@ -57,16 +57,17 @@ session of 400,000 requests, a fifth of them edits. On one machine with four cor
 |-|-|-|
 | `create`, which makes 37 MB of pages | 0.09 s | 30 MB |
 | The 300,000 requests that are piped in bulk | 0.35 s | 29 MB |
-| The 100,000 that each wait for an answer | 3.6 s | the same |
+| The 100,000 that each wait for an answer | 3.1 s | the same |
 
 The last is nearly all the system's own time, to wake each side of the pipe and to sync each edit.
 The cache holds at most 32,768 pages, or what `--cache-pages` says, at up to about 4 KB each.
 
-Each commit writes at least two 4 KB blocks, so that no power cut harms an earlier one, and no loss
-goes unnoticed. That costs about 55 µs for each edit that's waited for. The release that wrote one
-512-byte sector took 0.31 s for the bulk and 2.5 s for the rest. Those are the best runs of each, as
-on a busy disk both took 7 to 40 s for the rest. Counts are no slower: a `count` command takes 1.3 ms
-against that release's 1.5 ms, and after a kill with 8,000 commits to redo, 52 ms against 55 ms.
+Each commit writes at least two 4 KB blocks, so that a power cut can't harm an earlier commit, and
+the loss of one is noticed. That costs 30 to 55 µs for each edit that's waited for. The release that
+wrote one 512-byte sector took 0.31 s for the bulk and 2.5 s for the rest. Those are the best runs
+of each: on a busy disk, both took 7 to 40 s for the rest. Counts are no slower. A `count` command
+takes 1.3 ms against that release's 1.5 ms, and after a kill with 8,000 commits to redo, 52 ms
+against 55 ms.
 
 ## How it's built
 - **A count is four corners.** A corner is the orders up to a price and up to a day. It follows one
