@@ -15,13 +15,19 @@ None.
 8. Damage that loses any commit but the last is reported, and never gives a wrong count. The run
    that finds it changes no file.
 9. Readers that start after an edit began waiting never keep it out.
+10. A total, and the pages of a list laid end to end, are exactly what a full scan of the orders
+    gives, including during a rebuild and after a kill. No order is refused because of a sum.
+11. A total doesn't visit the orders that it adds up, apart from the page at each end of its prices.
+    A list reads no page of orders but those two, and those that hold the orders that it gives.
+    On an earlier release's store, both may read every order until it's converted.
 
 ## Other rules
 - An order's id and price are whole numbers of 64 bits. A price may be negative, as for a refund.
 - A branch is lopsided when one side holds more than three quarters of its orders. One with at most
   90 orders, or half of `--page-orders`, is rebuilt too.
-- A branch's date tree has a total for each day of the orders on its cheap side. The orders
-  themselves are only at the bottom of the price tree, and in the tree by id.
+- A branch's date tree has a count and a sum of prices for each day of the orders on its cheap side,
+  and `check` verifies both. The orders themselves are only at the bottom of the price tree, and in
+  the tree by id.
 - One branch is rebuilt at a time, the heaviest that's lopsided. It's finished even if later edits
   even it out, but is given up if a branch above it becomes lopsided.
 - A rebuild is saved with each commit. Each edit does a small share of it, a session works on it
@@ -31,17 +37,19 @@ None.
 - A waiting edit or session waits only for the readers that had already begun, and for other edits
   and sessions. Runs that start later wait behind it, and go on at once if it gives up or is killed.
   A run of an earlier release doesn't wait in that line.
-- A range whose low end is above its high end counts nothing.
+- A range whose low end is above its high end has no orders to count, add up or list.
+- A list's SKIP is signed like the other numbers, so the largest is 9,223,372,036,854,775,807.
 - Blank lines are skipped. A session answers a bad line with `error: …`, carries on, and exits with 1.
 - A session refuses an edit on a last line that has no newline, since it may have been cut short.
 - `create` makes no store if a line is bad or an id is repeated, and never replaces one.
 - Freed pages are reused, but the page file never shrinks.
 - Without `--page-orders`, a page holds as many orders as fit, from 180 to 2,048. A store in the
   first format keeps its setting, except that 180, the old default, becomes the new one.
-- Converting one in the first format rebuilds all of it, and needs room on the disk for the new page
-  file. One in the second format only gets a new journal, by a checkpoint.
-- `create`, `check` and converting the first format hold all the orders in memory. Other commands
-  hold only the cache, and a few bytes for each page in the journal.
+- Converting any earlier release's store rebuilds all of it, which ends a rebuild that was under way,
+  and needs room on the disk for the new page file.
+- `create`, `check` and a conversion hold all the orders in memory, and a list of a store in the
+  first format holds those in its rectangle. Other commands hold only the cache, a few bytes for each
+  page in the journal, and the answers to the requests that arrived together.
 - After a kill, each run redoes the journal's log, until an edit or a session has ended normally. It
   holds that log in memory, and a reader also holds the pages that it changes, whatever its cache.
 - A store is its two files together, `pages` and `journal`. If a kill cut `create` or a conversion
