@@ -4,7 +4,7 @@
 // A tree is known by the page that holds its root, and the root never moves.
 import ./block { Damaged, PageId, unexpected_page }
 import ./column { search }
-import ./orders { Day }
+import ./orders { Day, Range }
 import ./page_format { Capacity, Page, fanout }
 import ./pager { Pager }
 import ./snapshot { Snapshot }
@@ -168,6 +168,12 @@ pub fn count_through(edit pages: Pager, root: PageId, day: Int) -> Int {
       }
     }
   }
+}
+
+// Counts the orders on these days. The range mustn't run backwards.
+pub fn count_within(edit pages: Pager, root: PageId, days: Range) -> Int {
+  count = count_through(edit pages, root, days.high)
+  count - count_through(edit pages, root, days.low.checked_sub(1) else return count)
 }
 
 // Returns the counts from this day to the end of a leaf, or nothing if there are no more.

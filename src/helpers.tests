@@ -2,7 +2,7 @@ import bytes
 import random
 import ./block { PageId, Run }
 import ./cache { CacheSize }
-import ./orders { Order, Range, Rectangle }
+import ./orders { Listing, Order, Range, Rectangle, Window }
 import ./page_format { Capacity, Header, header_page }
 import ./pager { Pager }
 import ./price_tree { Node }
@@ -65,9 +65,17 @@ fn random_range(edit rng: random.Rng) -> Range {
   Range { low, high: low + rng.below(20) - 2 }
 }
 
-// The model that every count is compared with.
-pub fn full_scan(orders: [Order], area: Rectangle) -> Int {
-  orders.count(order => {
+// The models that every answer is compared with.
+pub fn full_scan(orders: [Order], area: Rectangle) -> Int { orders_within(orders, area).size }
+
+pub fn full_list(orders: [Order], area: Rectangle, window: Window) -> Listing {
+  found = orders_within(orders, area).sorted_by(order => (order.price, order.id))
+  rest = found[min(window.skip, found.size)..]
+  Listing { count: found.size, orders: rest.first_items(window.limit).list() }
+}
+
+fn orders_within(orders: [Order], area: Rectangle) -> List<Order> {
+  orders.filter(order => {
     area.prices.low <= order.price <= area.prices.high
       and area.days.low <= order.day <= area.days.high
   })

@@ -117,6 +117,15 @@ pub fn Rectangle.has(self, order: Order) -> Bool {
   @prices.has(order.price) and @days.has(order.day)
 }
 
+// Which of a rectangle's orders a list gives: it passes over `skip`, and gives the next `limit`.
+pub data Window { skip: Skip, limit: Limit }
+
+pub type Skip = Int where it >= 0
+pub type Limit = Int where 0 <= it <= 1000
+
+// How many orders a rectangle has, and those in a window, from the cheapest up.
+pub data Listing { count: Int, orders: List<Order> }
+
 // `corner` has to count the orders up to a price and up to a day, with both included.
 pub fn Rectangle.count_by_corners<E>(self, corner: fn(Int, Int) -> Int fails E) -> Int {
   if @prices.low > @prices.high or @days.low > @days.high { return 0 }

@@ -8,7 +8,7 @@ import ./balance
 import ./block { Damaged, PageId, unexpected_page }
 import ./column { Column, search }
 import ./date_tree { Dates }
-import ./orders { Edit, Order, Sorting, in_corner }
+import ./orders { Edit, Order, Range, Sorting, in_corner }
 import ./page_format { Capacity, Page, least_room }
 import ./pager { Pager }
 import ./rows { Rows, room_for }
@@ -212,6 +212,29 @@ pub fn Node.count_corner(self, edit pages: Pager, price: Int, day: Int) -> Int {
 
   :bucket(id) = shape else return count
   count + read_bucket(edit pages, id, orders => orders.count_corner(price, day))
+}
+
+// Of the orders on these days, adds those from position `start` up to `end` to a list. The date
+// trees say which side each position is on, so this only reads buckets that have some of them.
+pub fn Node.pick(
+  self,
+  edit pages: Pager,
+  days: Range,
+  start: Int,
+  end: Int,
+  edit into: List<Order>,
+) {
+  if start >= end { return }
+  match @shape {
+    :empty => {}
+    :bucket(id) => read_bucket(edit pages, id, orders => orders.pick(days, start, end, edit into))
+    :branch(id) => {
+      fork = read_fork(edit pages, id)
+      cheap = date_tree.count_within(edit pages, id, days)
+      fork.cheap.pick(edit pages, days, start, min(end, cheap), edit into)
+      fork.dear.pick(edit pages, days, max(start - cheap, 0), end - cheap, edit into)
+    }
+  }
 }
 
 // How many branches an edit passed, and whether one was the branch that was asked about.

@@ -1,7 +1,7 @@
 // The orders in one page, packed a column at a time. The closer their numbers are, the more fit.
 import ./block { Damaged }
 import ./column { Column, search, width_for }
-import ./orders { Edit, Order, Sorting, in_corner }
+import ./orders { Edit, Order, Range, Sorting, in_corner }
 import ./page_format { Capacity, max_packed_bytes }
 
 pub data Rows { ids: Column, prices: Column, days: Column }
@@ -107,6 +107,18 @@ pub fn Rows.count_corner(self, price: Int, day: Int) -> Int {
   }
 
   @days.count_at_most(end, day)
+}
+
+// Of the orders on these days, adds those from position `start` up to `end` to a list.
+pub fn Rows.pick(self, days: Range, start: Int, end: Int, edit into: List<Order>) {
+  var passed = 0
+  for at in 0..@size() {
+    if passed >= end { break }
+    if days.has(@days.get(at)) {
+      if passed >= start { into.push(@get(at)) }
+      passed += 1
+    }
+  }
 }
 
 // Returns how many of the rows don't come after this order. They have to be in this sorting.

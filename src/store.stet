@@ -9,7 +9,7 @@ import ./corners { Corners }
 import ./counted_tree { Tree }
 import ./journal { Journal }
 import ./old_store { OldStore }
-import ./orders { Edit, Order, Rectangle, Sorting, scanned }
+import ./orders { Edit, Listing, Order, Range, Rectangle, Sorting, Window, scanned }
 import ./page_format { Capacity, catalog_page, least_room, max_capacity, widest_orders_per_page }
 import ./pager { Pager }
 import ./price_tree { Node, Trail, read_fork }
@@ -160,6 +160,26 @@ pub fn Store.count(edit self, area: Rectangle) -> Int {
   claim @catalog == old @catalog
 
   @corners.count(area, (price, day) => @catalog.root.count_corner(edit @pages, price, day))
+}
+
+pub fn Store.list(edit self, area: Rectangle, window: Window) -> Listing {
+  count = @count(area)
+  var orders = List<Order>()
+  if window.skip < count {
+    start = @count_cheaper(area) + window.skip
+    end = start + min(window.limit, count - window.skip)
+    @catalog.root.pick(edit @pages, area.days, start, end, edit orders)
+  }
+
+  Listing { count, orders }
+}
+
+// Counts the orders on the rectangle's days that cost too little to be in it.
+fn Store.count_cheaper(edit self, area: Rectangle) -> Int {
+  prices = Range { low: Int.min_value(), high: area.prices.low.checked_sub(1) else return 0 }
+  Rectangle { ..area, prices }.count_by_corners(
+    (price, day) => @catalog.root.count_corner(edit @pages, price, day)
+  )
 }
 
 // Counts the slow way, by reading every order from the tree by id.

@@ -5,10 +5,10 @@ import random
 import system { FakeDisk }
 import ./builder { Builder, Built, Merging, Task }
 import ./helpers {
-  batches_of, full_scan, old_store_files, random_order, random_orders, random_rectangle,
+  batches_of, full_list, full_scan, old_store_files, random_order, random_orders, random_rectangle,
   take_snapshot,
 }
-import ./orders { Range }
+import ./orders { everything }
 import ./page_format { Child, Page }
 
 with Fs, Disk, FileInfo, FileControl = FakeDisk.new()
@@ -27,6 +27,14 @@ fn expect_counts(edit store: Store, model: Model, edit rng: random.Rng) {
   for area in [watched] + List.filled_by(3, _ => random_rectangle(edit rng)) + [watched] {
     expect store.count(area) == full_scan(orders, area)
   }
+}
+
+// Counts, and also lists.
+fn expect_answers(edit store: Store, model: Model, edit rng: random.Rng) {
+  area = random_rectangle(edit rng)
+  window = Window { skip: rng.below(model.size / 8 + 1), limit: rng.below(12) }
+  expect store.list(area, window) == full_list(model.values(), area, window)
+  expect_counts(edit store, model, edit rng)
 }
 
 // The proofs about a tree suppose these things, so this shows that they're true of real stores.
@@ -62,24 +70,24 @@ test "a store agrees with a map, and a restart goes back to its last commit" (
         order = random_order(edit rng, rng.below(80))
         expect store.put(order) == model.has(order.id)
         model[order.id] = order
-        expect_counts(edit store, model, edit rng)
+        expect_answers(edit store, model, edit rng)
       }
       :put_rising => for _ in 0..15 {
         order = Order { id: next_id, price: 19, day: rng.below(20) }
         next_id += 1
         expect not store.put(order)
         model[order.id] = order
-        expect_counts(edit store, model, edit rng)
+        expect_answers(edit store, model, edit rng)
       }
       :idle => for _ in 0..10 {
         store.advance_rebuild(1)
-        expect_counts(edit store, model, edit rng)
+        expect_answers(edit store, model, edit rng)
       }
       :remove_some => for _ in 0..15 {
         id = rng.below(next_id)
         expect store.get(id) == model.get(id)
         expect store.remove(id) == (model.swap_remove(id) is not none)
-        expect_counts(edit store, model, edit rng)
+        expect_answers(edit store, model, edit rng)
       }
       :commit => {
         store.commit()
@@ -123,13 +131,13 @@ fn Store.is_rebuilding_root(self) -> Bool {
   @catalog.rebuild is some(rebuild) and rebuild.target == @catalog.root.fork()
 }
 
-test "counts stay right through every phase of a rebuild, and a restart resumes it" {
+test "answers stay right through every phase of a rebuild, and a restart resumes it" {
   var store = store_of(0), rng = random.new(1), model = Model(), phases = Set<Int>()
   for n in 0..150 {
     order = Order { id: n, price: n / 8, day: rng.below(20) }
     _ = store.put(order)
     model[n] = order
-    expect_counts(edit store, model, edit rng)
+    expect_answers(edit store, model, edit rng)
 
     rebuild = copy store.catalog.rebuild else continue
     phase = match rebuild.phase {
@@ -290,6 +298,51 @@ test "a count visits only a few pages, however many orders it counts" {
   expect store.pages.visits - visits_before <= 2 * 9 * (1 + 2 * 4)
 }
 
+test "the pages of a list, laid end to end, are all of its orders" (seed: u32, count: u8) {
+  var rng = random.new(seed)
+  orders = random_orders(edit rng, count)
+  var store = create("db", 4, roomy_cache, [Rows.of(orders)]), found = List<Order>()
+  area = if seed % 4 == 0 { everywhere } else { random_rectangle(edit rng) }
+  loop {
+    page = store.list(area, Window { skip: found.size, limit: 1 + rng.below(9) })
+    if page.orders.is_empty() { break }
+    found.extend(page.orders)
+  }
+
+  expect found == full_list(orders, area, Window { skip: 0, limit: 1000 }).orders
+}
+
+const everywhere = Rectangle { prices: everything, days: everything }
+
+// Reopens a store of rising orders, with each page of orders spoiled unless it has one of these.
+fn with_only_pages_of(take store: Store, prices: [Int]) -> Store {
+  for id in catalog_page..store.pages.header.page_count {
+    :leaf(rows) = store.pages.read(id, page => copy page) else continue
+    if not rows.list().any(order => prices.has(order.price)) {
+      Fs.files["db/pages"][id * block.size] ^= 1
+    }
+  }
+
+  _ = take store
+  open(storage.open("db", :reading), roomy_cache)
+}
+
+test "a list reads just the pages of the orders that it gives, and the one at each end" {
+  // With one day in twenty, most pages between two of its orders have none.
+  days = each(Range { low: 7, high: 7 }, Range { low: 1, high: 18 })
+  area = Rectangle { prices: Range { low: 33, high: 961 }, days }
+  orders = List.filled_by(1000, rising_order)
+  count = full_scan(orders, area)
+  window = Window { skip: each(0, count / 2, count - 2, count), limit: each(0, 1, 5) }
+  expected = full_list(orders, area, window)
+
+  var store = with_only_pages_of(store_of(1000, 8), [32, 961] + expected.orders.map(o => o.price))
+  expect store.list(area, window) == expected
+
+  // Each order and corner has a path of 8 branches, with a fork and two descents of 2 pages.
+  expect store.pages.visits <= 1 + (6 + window.limit) * (8 * (1 + 2 * 2) + 1)
+}
+
 test "the catalog fits in its page while a branch of a trillion orders is being built" {
   large = 1 << 40
   first = Order { id: Int.min_value(), price: Int.max_value(), day: 2_932_896 }
@@ -333,7 +386,7 @@ test "full-sized pages are split as their numbers spread, however small the cach
     order = mixed_order(edit rng, rng.below(5000))
     expect store.put(order) == model.has(order.id)
     model[order.id] = order
-    if n % 50 == 0 { expect_counts(edit store, model, edit rng) }
+    if n % 50 == 0 { expect_answers(edit store, model, edit rng) }
   }
 
   store.commit()
@@ -357,7 +410,7 @@ test "a store that's made in slabs has the tree that one plain sort gives" (seed
   sorted = slabs.sort_by_id(batches_of(edit rng, orders))
   var store = Store(bulk.write_store(storage.create("db"), 4, sorted, each(1, 30)), roomy_cache)
   _ = store.check()
-  expect_counts(edit store, Map.of(orders, order => (order.id, order)), edit rng)
+  expect_answers(edit store, Map.of(orders, order => (order.id, order)), edit rng)
 
   by_price = orders.sorted_by(order => (order.price, order.id))
   (plain, _) = Node.of_sorted(by_price, 4, page => store.pages.add(page))
