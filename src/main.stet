@@ -7,7 +7,7 @@ import ./cache { CacheSize }
 import ./counted_tree { Tree }
 import ./journal { Journal }
 import ./order_file { BadLine }
-import ./orders { Order }
+import ./orders { Limit, Order, Skip, Window }
 import ./page_format { max_capacity, widest_orders_per_page }
 import ./price_tree { Node }
 import ./rebuild { Rebuild }
@@ -53,11 +53,13 @@ type Command =
   | remove(id: Int)                                      // remove an order
   | get(id: Int)                                         // print an order
   | count(low: Int, high: Int, first: Date, last: Date)  // count orders, by the range tree
-  | scan(low: Int, high: Int, first: Date, last: Date)   // count orders, by reading them all
-  | status                                               // say how a rebuild is going
-  | rebuild(steps: Size?)                                // finish rebuilding, or take some steps
-  | check                                                // verify every page and tree
-  | session                                              // answer requests from standard input
+  // print a page of orders, from the cheapest up
+  | list(low: Int, high: Int, first: Date, last: Date, skip: Skip, limit: Limit)
+  | scan(low: Int, high: Int, first: Date, last: Date)  // count orders, by reading them all
+  | status                                              // say how a rebuild is going
+  | rebuild(steps: Size?)                               // finish rebuilding, or take some steps
+  | check                                               // verify every page and tree
+  | session                                             // answer requests from standard input
 
 data Create {
   file: cli.FileOrDash?,     // its first orders, with a line of ID PRICE DATE for each
@@ -88,6 +90,8 @@ fn run(folder: Path, cache_size: CacheSize, command: Command) {
     :remove(id) => :remove(id)
     :get(id) => :get(id)
     :count(low, high, first, last) => :count(rectangle(low, high, first, last))
+    :list(low, high, first, last, skip, limit) =>
+      :list(rectangle(low, high, first, last), Window { skip, limit })
     :scan(low, high, first, last) => :scan(rectangle(low, high, first, last))
     :status => :status
     :rebuild(steps) => :rebuild(steps)

@@ -205,7 +205,7 @@ test "a session answers each line in order, and carries on after a bad one" with
     error: expected LOW HIGH FIRST LAST
     error: expected a number of steps, or nothing
     error: expected nothing more
-    error: expected put, remove, get, count, scan, status, rebuild or check
+    error: expected put, remove, get, count, list, scan, status, rebuild or check
     5 500 2027-01-05
     orders=4 rebuild=none
     ok orders=4 depth=1 pages=8 spare=2
@@ -379,6 +379,7 @@ fn with_old_store(scene: fn()) {
 test "a store in the first format is read as it is, and the first edit converts it" with scenarios {
   with_old_store(() => {
     expect ask(count_all) == "3" and ask("db scan 0 1000 2027-01-01 2027-12-31") == "3"
+    expect ask("db list 0 1000 2027-01-01 2027-12-31 1 1") == "orders=3; 4 400 2027-01-04"
     expect ask("db get 1") == "1 100 2027-01-01" and ask("db get 7") == "missing"
     expect ask("db status") == "orders=22 rebuild=building branch=22 behind=1"
     expect ask("db check") == "ok orders=22 depth=3 pages=104 spare=0"
@@ -456,5 +457,68 @@ test "edits and counts carry on from one run to the next" with scenarios {
       ran = run_command("shop {request}")
       expect ran.exit_code == 3 and ran.stdout == "" and ran.stderr.contains("damaged")
     }
+  })
+}
+
+// Makes a store with a refund, prices that tie, and an order just past each side of `january`.
+fn with_shop(scene: fn()) {
+  orders = """
+    1 1999 2027-01-05
+    2 4500 2027-02-14
+    3 -500 2027-01-31
+    10 1999 2027-01-01
+    9 1999 2027-01-20
+    -4 1999 2027-01-31
+    5 0 2027-01-15
+    6 3000 2027-01-10
+    7 3001 2027-01-10
+    8 2500 2026-12-31
+    11 2500 2027-02-01
+    12 -501 2027-01-12
+    """
+  with_tool(() => {
+    write_file("orders.txt", "{orders}\n")
+    expect run_command("shop create orders.txt --page-orders 4") == CommandResult {}
+    scene()
+  })
+}
+
+const january = "-500 3000 2027-01-01 2027-01-31"
+
+// Sends all the requests to one session, and expects each one's answer.
+fn expect_session(exchanges: [(Text, Text)], exit_code: Int = 0) {
+  ran = run_command("shop session", input: exchanges.map(((line, _)) => "{line}\n").join(""))
+  expect ran.stdout == exchanges.map(((_, answer)) => "{answer}\n").join("")
+  expect ran.exit_code == exit_code
+}
+
+test "a list gives a page of orders from the cheapest up, and by id where they tie" with scenarios {
+  with_shop(() => {
+    expect ask("shop list {january} 1 4")
+      == "orders=7; 5 0 2027-01-15; -4 1999 2027-01-31; 1 1999 2027-01-05; 9 1999 2027-01-20"
+    expect_session([
+      ("list {january} 0 3", "orders=7; 3 -500 2027-01-31; 5 0 2027-01-15; -4 1999 2027-01-31"),
+      ("list {january} 3 3", "orders=7; 1 1999 2027-01-05; 9 1999 2027-01-20; 10 1999 2027-01-01"),
+      ("list {january} 6 3", "orders=7; 6 3000 2027-01-10"),
+      ("list {january} 7 3", "orders=7"),
+      ("list {january} 0 0", "orders=7"),
+      ("list {january} 9223372036854775807 1000", "orders=7"),
+      ("list -500 3000 2027-01-31 2027-01-01 0 10", "orders=0"),
+    ])
+  })
+}
+
+test "a list with a wrong or missing value is refused" with scenarios {
+  window = each("0 1001", "0 -1", "-1 5", "9223372036854775808 5", "", "0", "0 5 5", "0 five")
+  with_shop(() => {
+    ran = run_command("shop list {january} {window}")
+    expect ran.exit_code == 2 and ran.stdout == ""
+    expect_session(
+      exchanges: [
+        ("list {january} {window}", "error: expected LOW HIGH FIRST LAST SKIP LIMIT"),
+        ("count {january}", "7"),
+      ],
+      exit_code: 1,
+    )
   })
 }

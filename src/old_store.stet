@@ -5,7 +5,7 @@ import bytes { Bytes }
 import crc
 import io
 import ./block { Damaged, PageId, unexpected_page }
-import ./orders { Order, Range, Rectangle, Sorting, everything }
+import ./orders { Listing, Order, Range, Rectangle, Sorting, Window, everything }
 import ./reports { Progress, Usage }
 
 // The journal is a file of blocks. After its head, each commit is a run of pages and a record.
@@ -189,6 +189,14 @@ fn OldStore.scan_tree(self, tree: Tree, area: Rectangle) -> Int {
   var count = 0
   @each_leaf(tree.top?.page, orders => { count += orders.count(order => area.has(order)) })
   count
+}
+
+pub fn OldStore.list(self, area: Rectangle, window: Window) -> Listing {
+  var found = List<Order>()
+  @read_orders(orders => found.append(orders.filter(order => area.has(order))))
+  found.sort_by(order => Sorting.by_price.key(order))
+  rest = found[min(window.skip, found.size)..]
+  Listing { count: found.size, orders: rest.first_items(window.limit).list() }
 }
 
 pub fn OldStore.count(self, area: Rectangle) -> Int {

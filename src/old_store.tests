@@ -1,5 +1,5 @@
 import system { FakeDisk }
-import ./helpers { full_scan, old_store_files, old_store_orders }
+import ./helpers { full_list, full_scan, old_store_files, old_store_orders }
 
 with Fs, Disk, FileInfo, FileControl = FakeDisk.new()
 
@@ -25,7 +25,7 @@ test "an old store gives its orders, with the edits that are still in its journa
   expect store.check() == Usage { pages: 104, spare_pages: 0, depth: 3 }
 }
 
-test "an old store's counts equal a full scan" (low: u8, width: u8, first: u8, length: u8) {
+test "an old store's answers equal a full scan" (low: u8, width: u8, first: u8, length: u8) {
   write_sample()
   area = Rectangle {
     prices: Range { low: Int(low) * 10, high: (Int(low) + width - 20) * 10 },
@@ -34,6 +34,9 @@ test "an old store's counts equal a full scan" (low: u8, width: u8, first: u8, l
 
   expected = full_scan(old_store_orders(), area)
   expect reopen().count(area) == expected and reopen().scan(area) == expected
+
+  window = Window { skip: each(0, 2, Int.max_value()), limit: each(0, 3, 1000) }
+  expect reopen().list(area, window) == full_list(old_store_orders(), area, window)
 }
 
 test "an old store's torn commit is ignored, and other damage is reported" {

@@ -1,7 +1,7 @@
 // What can be asked of an open store, and the line that answers each request.
 import time { Date }
 import ./old_store { OldStore }
-import ./orders { Order, Range, Rectangle }
+import ./orders { Limit, Listing, Order, Range, Rectangle, Skip, Window }
 import ./plain_lines { DateReader }
 import ./reports { Progress, Usage }
 import ./store { Store }
@@ -11,6 +11,7 @@ pub type Request =
   | remove(id: Int)
   | get(id: Int)
   | count(Rectangle)
+  | list(Rectangle, Window)
   | scan(Rectangle)
   | status
   | rebuild(max_steps: Size?)
@@ -18,10 +19,11 @@ pub type Request =
   | invalid(Mistake)
 
 pub table Mistake | message: Str {
-  unknown_request | "expected put, remove, get, count, scan, status, rebuild or check"
+  unknown_request | "expected put, remove, get, count, list, scan, status, rebuild or check"
   bad_order       | "expected ID PRICE DATE"
   bad_id          | "expected ID"
   bad_rectangle   | "expected LOW HIGH FIRST LAST"
+  bad_list        | "expected LOW HIGH FIRST LAST SKIP LIMIT"
   bad_steps       | "expected a number of steps, or nothing"
   extra_words     | "expected nothing more"
   cut_short       | "an edit has to end with a newline"
@@ -33,7 +35,7 @@ pub const steps_per_commit = 256
 pub fn Request.is_edit(self) -> Bool {
   match self {
     :put(_) | :remove(_) | :rebuild(_) => true
-    :get(_) | :count(_) | :scan(_) | :status | :check | :invalid(_) => false
+    :get(_) | :count(_) | :list(_, _) | :scan(_) | :status | :check | :invalid(_) => false
   }
 }
 
@@ -53,6 +55,12 @@ fn parse_rectangle(words: [[u8]]) -> Rectangle? {
   rectangle(try low.to_int(), try high.to_int(), try Date.parse(first), try Date.parse(last))
 }
 
+fn parse_list(words: [[u8]]) -> Request? {
+  [_, _, _, _, skip, limit] = words else return none
+  window = Window { skip: try Skip.of(try skip.to_int()), limit: try Limit.of(try limit.to_int()) }
+  :list(try parse_rectangle(words[..4]), window)
+}
+
 fn parse_number(words: [[u8]]) -> Int? {
   if words is [word] { word.to_int() } else { none }
 }
@@ -66,6 +74,7 @@ fn parse(line: [u8]) -> Request {
     "remove" => :remove(parse_number(rest) else return :invalid(:bad_id))
     "get" => :get(parse_number(rest) else return :invalid(:bad_id))
     "count" => :count(parse_rectangle(rest) else return :invalid(:bad_rectangle))
+    "list" => parse_list(rest) else :invalid(:bad_list)
     "scan" => :scan(parse_rectangle(rest) else return :invalid(:bad_rectangle))
     "status" => if rest.is_empty() { :status } else { :invalid(:extra_words) }
     "check" => if rest.is_empty() { :check } else { :invalid(:extra_words) }
@@ -136,6 +145,7 @@ fn answer(edit store: Store, request: Request, edit answers: Text) {
     :remove(id) => answers.add(if store.remove(id) { "removed" } else { "missing" })
     :get(id) => answers.add(order_line(store.get(id)))
     :count(area) => answers.add_int(store.count(area))
+    :list(area, window) => answers.add(list_line(store.list(area, window)))
     :scan(area) => answers.add_int(store.scan(area))
     :status => answers.add(status_line(store.size(), store.progress()))
     :rebuild(max_steps) => {
@@ -152,6 +162,7 @@ pub fn answer_from_old(store: OldStore, request: Request) -> Text {
   match request {
     :get(id) => order_line(store.get(id))
     :count(area) => "{store.count(area)}"
+    :list(area, window) => list_line(store.list(area, window))
     :scan(area) => "{store.scan(area)}"
     :status => status_line(store.size(), store.progress())
     :check => usage_line(store.size(), store.check())
@@ -162,6 +173,12 @@ pub fn answer_from_old(store: OldStore, request: Request) -> Text {
 fn order_line(found: Order?) -> Text {
   order = found else return "missing"
   "{order.id} {order.price} {Date.from_day_number(order.day)}"
+}
+
+fn list_line(listing: Listing) -> Text {
+  var line = "orders={listing.count}"
+  for order in listing.orders { line.add("; {order_line(order)}") }
+  line
 }
 
 fn status_line(size: Size, progress: Progress?) -> Text {
