@@ -210,6 +210,14 @@ pub fn Column.insert(edit self, at: Int, number: Int) {
   @set(at, number)
 }
 
+// Like `set`, for any number.
+pub inline fn Column.replace(edit self, at: Int, number: Int) {
+  require 0 <= at < @size
+
+  if not @can_hold(number) { @make_room(number, number) }
+  @set(at, number)
+}
+
 pub fn Column.remove(edit self, at: Int) {
   require 0 <= at < @size
 
@@ -294,6 +302,16 @@ simd fn add_to_quads(edit lanes: [u8], change: u32) {
   }
 
   for at in 0..lanes.size / 4 { lanes.store_le32(4 * at, lanes.load_le32(4 * at) +% change) }
+}
+
+// Adds up the numbers before position `end`.
+pub fn Column.total_before(self, end: Int) -> i128 {
+  require 0 <= end <= @size
+
+  var total = i128(@base) * end
+  if @width == 0 { return total }
+  for at in 0..end { total += @distance_at(at) }
+  total
 }
 
 // Counts the numbers before position `end` that are at most `limit`.
