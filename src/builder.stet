@@ -45,7 +45,8 @@ pub fn Builder.links(self) -> List<PageId> {
 // Checks the trees that it holds, and returns the orders that it's building from.
 pub fn Builder.check(self, edit pages: Pager) -> List<Order> {
   for part in @built {
-    if tally.count_days(part.node.check(edit pages)) != date_tree.check(edit pages, part.dates) {
+    orders = part.node.check(edit pages)
+    if not date_tree.is_of(edit pages, part.dates, orders) {
       fail Damaged { problem: "the date tree at page {part.dates} doesn't count its node's orders" }
     }
   }

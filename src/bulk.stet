@@ -112,8 +112,10 @@ fn Writer.attach(edit self, take detached: Detached) {
       renumber(edit branch.fork.dear, offset)
     }
 
-    if edit page.date_node() is some(:index(parts)) {
-      for edit part in parts { part.page += offset }
+    match edit page.date_node() {
+      some(:leaf(days)) => days.sums = days.sums.map(id => id + offset)
+      some(:index(parts)) => for edit part in parts { part.page += offset }
+      none => {}
     }
 
     _ = @add(page)
@@ -136,7 +138,8 @@ fn Writer.finish(take self, size: Size, max_weight: Int) -> Storage {
   root = if size == 0 { Node {} } else { @join(size, max_weight).node }
   @flush()
 
-  @waiting.add(header_page, bytes.encode(Header { capacity: @capacity, page_count: @page_count }))
+  header = Header { capacity: @capacity, page_count: @page_count, has_sums: true }
+  @waiting.add(header_page, bytes.encode(header))
   @waiting.add(catalog_page, bytes.encode(Page.catalog(Box.of(Catalog { ids, root }))))
   @draft.write(header_page, @waiting)
   (take @draft).publish(@page_count)

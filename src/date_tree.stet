@@ -1,93 +1,129 @@
-// A counted B+ tree by date. It keeps how many orders each day has, and not the orders themselves,
-// so a few years fit in one page.
+// A counted B+ tree by date. It keeps how many orders each day has and the sum of their prices, and
+// not the orders themselves, so a few years fit in one leaf. A leaf's sums have a page of their
+// own, so they don't crowd out the days that a count looks up.
 //
 // A tree is known by the page that holds its root, and the root never moves.
+import io
 import ./block { Damaged, PageId, unexpected_page }
 import ./column { search }
-import ./orders { Day, Range }
+import ./orders { Day, Order, Range }
 import ./page_format { Capacity, Page, fanout }
 import ./pager { Pager }
 import ./snapshot { Snapshot }
-import ./tally { DayCount, Tally, orders_through }
+import ./sums { Sums }
+import ./tally { DayCount, Tally, count_days, orders_through }
 
 pub type Dates = leaf(Tally) | index(List<Part>)
 
-// A subtree, and how many orders it counts. An index's first part also takes any earlier days.
-pub data Part { first: Day, size: Int, page: PageId }
+// A subtree, how many orders it counts, and their sum. An index's first part also takes any earlier
+// days.
+pub data Part { first: Day, size: Int, page: PageId, sum: i128 = 0 }
 
-// Returns a root, after adding any pages that it needs below it.
+// What a node is to hold, which may be too much for it. A leaf's sums have no page yet.
+type Contents = leaf(Tally, Sums) | index(List<Part>)
+
+fn leaf_of(counts: [DayCount]) -> Contents {
+  :leaf(Tally.of(counts), Sums.of(counts.size, at => counts[at].sum))
+}
+
+fn counts_of(days: Tally, sums: Sums) -> List<DayCount> {
+  var counts = days.counts()
+  for at, edit entry in counts { entry.sum = sums.get(at) }
+  counts
+}
+
+// Returns a root, after adding the pages that it needs below it.
 pub fn Dates.of<E>(
   counts: [DayCount],
   capacity: Capacity,
   add: fn(take Page) -> PageId fails E,
 ) -> Dates {
-  Dates.leaf(Tally.of(counts)).into_root(capacity, add)
+  leaf_of(counts).into_root(capacity, add)
 }
 
-fn Dates.into_root<E>(
+fn Contents.into_root<E>(
   take self,
   capacity: Capacity,
   add: fn(take Page) -> PageId fails E,
 ) -> Dates {
   while not @fits(capacity) { self = :index(@add_pieces(capacity, add)) }
-  self
+  @into_node(add)
 }
 
-fn Dates.add_pieces<E>(
+fn Contents.into_node<E>(take self, add: fn(take Page) -> PageId fails E) -> Dates {
+  match take self {
+    :leaf(days, sums) => :leaf(Tally { ..days, sums: add(:sums(sums)) })
+    :index(parts) => :index(parts)
+  }
+}
+
+fn Contents.add_pieces<E>(
   self,
   capacity: Capacity,
   add: fn(take Page) -> PageId fails E,
 ) -> List<Part> {
   var parts = List<Part>()
   for piece in take @pieces(capacity) {
-    parts.push(Part { first: piece.first(), size: piece.size(), page: add(:dates(piece)) })
+    (first, size, sum) = (piece.first(), piece.size(), piece.sum())
+    node = piece.into_node(add)
+    parts.push(Part { first, size, sum, page: add(:dates(node)) })
   }
 
   parts
 }
 
 pub fn Dates.links(self) -> List<PageId> {
-  if self is :index(parts) { parts.map(part => part.page) } else { [] }
+  match self {
+    :leaf(days) => [days.sums else return []]
+    :index(parts) => parts.map(part => part.page)
+  }
 }
 
-fn Dates.fits(self, capacity: Capacity) -> Bool {
+fn Contents.fits(self, capacity: Capacity) -> Bool {
   match self {
-    :leaf(days) => days.fits(capacity)
+    :leaf(days, sums) => days.fits(capacity) and sums.fits()
     :index(parts) => parts.size <= fanout(capacity)
   }
 }
 
-fn Dates.first(self) -> Day {
+fn Contents.first(self) -> Day {
   match self {
-    :leaf(days) => days.first_day
+    :leaf(days, _) => days.first_day
     :index(parts) => parts[0].first
   }
 }
 
-fn Dates.size(self) -> Int {
+fn Contents.size(self) -> Int {
   match self {
-    :leaf(days) => days.total()
+    :leaf(days, _) => days.total()
     :index(parts) => parts.sum(part => part.size)
   }
 }
 
-// Cuts what's too much for a page into even pieces that each fit.
-fn Dates.pieces(self, capacity: Capacity) -> List<Dates> {
+fn Contents.sum(self) -> i128 {
   match self {
-    :leaf(days) => halve_until_fit(days.counts(), capacity)
+    :leaf(_, sums) => sums.total_before(sums.size())
+    :index(parts) => parts.sum(part => part.sum)
+  }
+}
+
+// Cuts what's too much for a page into even pieces that each fit.
+fn Contents.pieces(self, capacity: Capacity) -> List<Contents> {
+  match self {
+    :leaf(days, sums) => halve_until_fit(counts_of(days, sums), capacity)
     :index(parts) => {
       count = parts.size.ceil_div(fanout(capacity))
       List.filled_by(count, n => {
-        Dates.index(parts[parts.size * n / count..parts.size * (n + 1) / count].list())
+        Contents.index(parts[parts.size * n / count..parts.size * (n + 1) / count].list())
       })
     }
   }
 }
 
-fn halve_until_fit(counts: [DayCount], capacity: Capacity) -> List<Dates> {
+fn halve_until_fit(counts: [DayCount], capacity: Capacity) -> List<Contents> {
   if counts.size <= capacity {
-    days = Tally.of(counts)
-    if days.fits(capacity) { return [:leaf(days)] }
+    leaf = leaf_of(counts)
+    if leaf.fits(capacity) { return [leaf] }
   }
 
   middle = counts.size / 2
@@ -178,9 +214,10 @@ pub fn count_within(edit pages: Pager, root: PageId, days: Range) -> Int {
 
 // Returns the counts from this day to the end of a leaf, or nothing if there are no more.
 pub fn counts_from(edit pages: Pager, id: PageId, day: Int) -> List<DayCount> {
-  frame = pages.load(id)
-  below = match pages.page(frame).date_node() else fail unexpected_page(id) {
-    :leaf(days) => return days.counts().into_filtered(entry => entry.day >= day)
+  below = match read(edit pages, id) {
+    :leaf(days) => {
+      return counts_of(days, read_sums(edit pages, days)).into_filtered(entry => entry.day >= day)
+    }
     :index(parts) => parts[route(parts, day)..].first_items(2).list()
   }
 
@@ -192,54 +229,114 @@ pub fn counts_from(edit pages: Pager, id: PageId, day: Int) -> List<DayCount> {
   []
 }
 
-// Adds orders to a day, or takes them away if `change` is negative.
-pub fn add(edit pages: Pager, root: PageId, day: Day, change: Int) {
-  change_leaf(edit pages, root, day, change, (edit days) => days.add(day, change))
+// Adds orders and their sum to a day, or takes them away if `change` is negative.
+pub fn add(edit pages: Pager, root: PageId, day: Day, change: Int, sum: i128) {
+  capacity = pages.capacity()
+  id = go_down(edit pages, root, day, change, sum)
+  edit days = days_to_edit(edit pages, id)
+  size = days.size()
+  at = days.add(day, change)
+  is_new = days.size() > size
+
+  // An overfull page mustn't be left in the cache, which may have to write it out.
+  if not days.fits(capacity) {
+    overfull = replace(edit days, Tally.of([]))
+    var sums = remove_sums(edit pages, overfull.sums, size)
+    if is_new { sums.insert(at, sum) } else { sums.add(at, sum) }
+    return split(edit pages, root, day, :leaf(overfull, sums))
+  }
+
+  sums_page = days.sums else return
+  edit sums = sums_to_edit(edit pages, sums_page)
+  if is_new { sums.insert(at, sum) } else { sums.add(at, sum) }
+  if not sums.fits() {
+    overfull = remove_sums(edit pages, sums_page, size)
+    split(edit pages, root, day, :leaf(remove_days(edit pages, id), overfull))
+  }
 }
 
 // These days have to come after all that the tree has.
 pub fn append(edit pages: Pager, root: PageId, counts: [DayCount]) {
-  first = counts.first() else return
-  change_leaf(edit pages, root, first.day, counts.sum(entry => entry.count), (edit days) => {
-    days = Tally.of(days.counts() + counts)
-  })
+  day = counts.first()?.day else return
+  id = go_down(
+    edit pages,
+    root,
+    day,
+    counts.sum(entry => entry.count),
+    counts.sum(entry => entry.sum),
+  )
+  days = remove_days(edit pages, id)
+  leaf = leaf_of(counts_of(days, remove_sums(edit pages, days.sums, days.size())) + counts)
+  if not leaf.fits(pages.capacity()) { return split(edit pages, root, day, leaf) }
+  put_back(edit pages, id, leaf.into_node(page => pages.add(page)))
 }
 
-// Has `apply` add `change` orders to the leaf for this day.
-fn change_leaf(edit pages: Pager, root: PageId, day: Day, change: Int, apply: fn(edit Tally)) {
-  capacity = pages.capacity()
+// Returns the leaf for this day, after adding `change` orders and their sum to each part above it.
+inline fn go_down(edit pages: Pager, root: PageId, day: Day, change: Int, sum: i128) -> PageId {
   var id = root
   loop {
     edit dates = pages.page_to_edit(id).date_node() else fail unexpected_page(id)
     match edit dates {
-      :leaf(days) => {
-        apply(edit days)
-        if days.fits(capacity) { return }
-
-        // An overfull page mustn't be left in the cache, which may have to write it out.
-        overfull = replace(edit days, Tally.of([]))
-        grown = split_below(edit pages, root, day, overfull)
-        return put_back(edit pages, root, grown.into_root(capacity, page => pages.add(page)))
-      }
+      :leaf(_) => return id
       :index(parts) => {
         edit part = parts[route(parts, day)]
         part.size += change
+        part.sum += sum
         id = part.page
       }
     }
   }
 }
 
-// Puts the pieces of `leaf` in place of the one for this day, and splits any index below this page
-// that's then overfull. Returns what this page should hold, which may be too much for it.
-fn split_below(edit pages: Pager, id: PageId, day: Day, take leaf: Tally) -> Dates {
-  :index(found) = take read(edit pages, id) else return :leaf(leaf)
+// Puts the pieces of an overfull leaf in place of the one for this day.
+fn split(edit pages: Pager, root: PageId, day: Day, take leaf: Contents) {
+  grown = split_below(edit pages, root, day, leaf)
+  put_back(edit pages, root, grown.into_root(pages.capacity(), page => pages.add(page)))
+}
+
+// Also splits any index below this page that's then overfull. Returns what this page should hold.
+fn split_below(edit pages: Pager, id: PageId, day: Day, take leaf: Contents) -> Contents {
+  :index(found) = take read(edit pages, id) else return leaf
   var parts = found
   at = route(parts, day)
   below = split_below(edit pages, parts[at].page, day, leaf)
   _ = pages.remove(parts[at].page)
   parts.replace_range(at, at + 1, below.add_pieces(pages.capacity(), page => pages.add(page)))
   :index(parts)
+}
+
+inline fn days_to_edit(edit pages: Pager, id: PageId) -> edit Tally fails Damaged | io.Error {
+  match edit pages.page_to_edit(id).date_node() {
+    some(:leaf(days)) => days
+    else => fail unexpected_page(id)
+  }
+}
+
+inline fn sums_to_edit(edit pages: Pager, id: PageId) -> edit Sums fails Damaged | io.Error {
+  match edit pages.page_to_edit(id) {
+    :sums(sums) => sums
+    else => fail unexpected_page(id)
+  }
+}
+
+fn remove_days(edit pages: Pager, id: PageId) -> Tally {
+  replace(edit days_to_edit(edit pages, id), Tally.of([]))
+}
+
+// An earlier release's leaf has no sums, and these two give it zeros. Such a store is only edited
+// to redo its log, and its sums are never used.
+fn read_sums(edit pages: Pager, days: Tally) -> Sums {
+  id = days.sums else return Sums.of(days.size(), _ => 0)
+  pages.read(id, page => {
+    :sums(sums) = page else fail unexpected_page(id)
+    copy sums
+  })
+}
+
+fn remove_sums(edit pages: Pager, page: PageId?, size: Size) -> Sums {
+  id = page else return Sums.of(size, _ => 0)
+  :sums(sums) = take pages.remove(id) else fail unexpected_page(id)
+  sums
 }
 
 fn read(edit pages: Pager, id: PageId) -> Dates {
@@ -251,7 +348,18 @@ fn put_back(edit pages: Pager, id: PageId, take contents: Dates) {
   dates = contents
 }
 
-// Checks the tree's order and counts, and returns the days that have any orders.
+// Checks the tree, and says whether it counts and adds up just these orders.
+pub fn is_of(edit pages: Pager, root: PageId, orders: [Order]) -> Bool {
+  var expected = count_days(orders)
+  if not pages.header.has_sums {
+    for edit entry in expected { entry.sum = 0 }
+  }
+
+  check(edit pages, root) == expected
+}
+
+// Checks the tree's order, counts and sums, and returns the days that have any. In a store that has
+// no sums, it gives them as 0.
 pub fn check(edit pages: Pager, root: PageId) -> List<DayCount> {
   var found = List<DayCount>()
   check_below(edit pages, root, edit found)
@@ -259,7 +367,7 @@ pub fn check(edit pages: Pager, root: PageId) -> List<DayCount> {
     fail Damaged { problem: "the tree at page {root} is out of order" }
   }
 
-  found.into_filtered(entry => entry.count != 0)
+  found.into_filtered(entry => entry.count != 0 or entry.sum != 0)
 }
 
 fn check_below(edit pages: Pager, id: PageId, edit found: List<DayCount>) {
@@ -269,7 +377,13 @@ fn check_below(edit pages: Pager, id: PageId, edit found: List<DayCount>) {
         fail Damaged { problem: "page {id} is wrong about its days or their totals" }
       }
 
-      found.append(days.counts())
+      if not pages.header.has_sums { return found.append(days.counts()) }
+      sums = read_sums(edit pages, days)
+      if days.sums is none or not sums.has_size(days.size()) {
+        fail Damaged { problem: "page {id} doesn't have a sum for each of its days" }
+      }
+
+      found.append(counts_of(days, sums))
     }
     :index(parts) => for at, part in parts {
       start = found.size
@@ -277,6 +391,10 @@ fn check_below(edit pages: Pager, id: PageId, edit found: List<DayCount>) {
       if found[start..].sum(entry => entry.count) != part.size
           or (at > 0 and found.get(start)?.day != part.first) {
         fail Damaged { problem: "page {part.page} doesn't match its owner's count or first day" }
+      }
+
+      if pages.header.has_sums and found[start..].sum(entry => entry.sum) != part.sum {
+        fail Damaged { problem: "page {part.page} doesn't match its owner's sum" }
       }
     }
   }

@@ -1,22 +1,28 @@
 import random
 import system { FakeDisk }
 import ./helpers { small_pager }
-import ./orders { Order }
 import ./page_format { max_capacity }
-import ./tally { count_days }
 
 with Fs, Disk, FileInfo, FileControl = FakeDisk.new()
 
 fn dated_orders(edit rng: random.Rng, count: Size, spread: Int) -> List<Order> {
-  List.filled_by(count, id => Order { id, price: 0, day: rng.below(spread) })
+  List.filled_by(count, id => Order { id, price: any_price(edit rng), day: rng.below(spread) })
+}
+
+// One in ten is extreme, which widens all of a leaf's sums.
+fn any_price(edit rng: random.Rng) -> Int {
+  if rng.below(10) > 0 { return rng.below(100) - 20 }
+  if rng.below(2) == 0 { Int.min_value() } else { Int.max_value() }
 }
 
 // Builds a tree from half of the orders, adds the rest, and removes some.
 fn expect_tree_to_count(edit pages: Pager, edit rng: random.Rng, count: Size, spread: Int) {
   var orders = dated_orders(edit rng, count, spread)
   root = create(edit pages, count_days(orders[..count / 2]))
-  for order in orders[count / 2..] { add(edit pages, root, order.day, 1) }
-  for order in orders.split_off(rng.below(count + 1)) { add(edit pages, root, order.day, -1) }
+  for order in orders[count / 2..] { add(edit pages, root, order.day, 1, order.price) }
+  for order in orders.split_off(rng.below(count + 1)) {
+    add(edit pages, root, order.day, -1, -i128(order.price))
+  }
 
   expect check(edit pages, root) == count_days(orders)
   _ = pages.check_ownership([root])
@@ -38,6 +44,18 @@ test "full-sized pages split when their days take too many bytes" {
   pages.checkpoint()
 }
 
+test "a leaf splits when just its sums take too many bytes" {
+  var pages = small_pager(max_capacity, cache_size: 1)
+  orders = List.filled_by(1000, id => Order { id, price: 1, day: id })
+  root = create(edit pages, count_days(orders))
+  expect read(edit pages, root) is :leaf(_)
+
+  dearest = Order { id: 1000, price: Int.max_value(), day: each(5, 1000) }
+  add(edit pages, root, dearest.day, 1, dearest.price)
+  expect read(edit pages, root) is :index(_) and is_of(edit pages, root, orders + [dearest])
+  _ = pages.check_ownership([root])
+}
+
 test "a tree can be copied a leaf at a time" (seed: u32, count: u8) {
   var pages = small_pager(), rng = random.new(seed), next_day = 0
   counts = count_days(dated_orders(edit rng, count, 300))
@@ -53,12 +71,17 @@ test "a tree can be copied a leaf at a time" (seed: u32, count: u8) {
   _ = pages.check_ownership([original, copied])
 }
 
-test "a check finds a wrong count, and a wrong first day" {
+test "a check finds a wrong count, a wrong sum, and a wrong first day" {
   var pages = small_pager(), rng = random.new(1)
   root = create(edit pages, count_days(dated_orders(edit rng, 30, 20)))
   :index(parts) = read(edit pages, root) else panic("the tree has several leaves")
   var wrong = copy parts
-  if each(true, false) { wrong[0].size += 1 } else { wrong[1].first += 1 }
+  match each(0..3) {
+    0 => wrong[0].size += 1
+    1 => wrong[0].sum += 1
+    else => wrong[1].first += 1
+  }
+
   put_back(edit pages, root, :index(wrong))
   expect check(edit pages, root) fails Damaged { .. }
 }
@@ -67,6 +90,7 @@ test "a check finds a leaf that's wrong about its first or last day, which would
   var pages = small_pager()
   var days = Tally.of([DayCount { day: 3, count: 1 }, DayCount { day: 9, count: 1 }])
   if each(true, false) { days.first_day = 4 } else { days.last_day = 8 }
+  days.sums = pages.add(:sums(Sums.of(2, _ => 0)))
   root = pages.add(:dates(:leaf(days)))
   expect [3, 8].map(day => count_through(edit pages, root, day)) != [1, 1]
   expect check(edit pages, root) fails Damaged { .. }
@@ -83,5 +107,17 @@ test "a check finds a day that's in two leaves" {
   root = pages.add(:dates(:index(parts)))
   expect check(edit pages, root) fails Damaged {
     problem: "the tree at page {root} is out of order",
+  }
+}
+
+test "a check finds a leaf that doesn't have one sum for each day" {
+  var pages = small_pager()
+  (one, two) = (Sums.of(1, _ => 0), Sums.of(2, _ => 0))
+  sums: Sums? = each(none, two, Sums { ..one, highs: two.highs })
+  var days = Tally.of([DayCount { day: 3, count: 1 }])
+  if sums is some(wrong) { days.sums = pages.add(:sums(wrong)) }
+  root = pages.add(:dates(:leaf(days)))
+  expect check(edit pages, root) fails Damaged {
+    problem: "page {root} doesn't have a sum for each of its days",
   }
 }

@@ -15,7 +15,7 @@ import ./tally { DayCount }
 pub fn small_pager(capacity: Capacity = 4, cache_size: CacheSize = 100_000) -> Pager {
   draft = storage.create("db")
   var run = Run {}
-  run.add(header_page, bytes.encode(Header { capacity }))
+  run.add(header_page, bytes.encode(Header { capacity, has_sums: true }))
   draft.write(header_page, run)
   pager.open(draft.publish(1), cache_size)
 }

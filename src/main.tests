@@ -208,7 +208,7 @@ test "a session answers each line in order, and carries on after a bad one" with
     error: expected put, remove, get, count, list, scan, status, rebuild or check
     5 500 2027-01-05
     orders=4 rebuild=none
-    ok orders=4 depth=1 pages=8 spare=2
+    ok orders=4 depth=1 pages=9 spare=2
     """
   with_four_orders(() => {
     expect run_command("db session", input: input) == CommandResult {

@@ -20,6 +20,9 @@ pub fn Edit.weight(self) -> Int {
   if self is :insert(_) { 1 } else { -1 }
 }
 
+// How much it adds to the sum of their prices.
+pub fn Edit.sum(self) -> i128 { i128(@order().price) * @weight() }
+
 // `later` is what the edit makes of `earlier`, in any order.
 pub spec fn Edit.turns(self, earlier: [Order], later: [Order]) -> Bool {
   match self {

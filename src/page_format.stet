@@ -6,6 +6,7 @@ import ./orders { Order }
 import ./price_tree { Branch }
 import ./rows { Rows }
 import ./store { Catalog }
+import ./sums { Sums }
 
 pub const header_page = 0
 pub const catalog_page = 1
@@ -31,6 +32,9 @@ pub data Header {
 
   // These pages are free, and so is every page that can be reached from them.
   spare: List<PageId> = [],
+
+  // Whether the date trees' sums can be relied on. Earlier releases kept none.
+  has_sums: Bool = false,
 }
 
 pub type Page =
@@ -38,6 +42,7 @@ pub type Page =
   | leaf(Rows)             // a bucket, or the bottom of a counted tree
   | index(List<Child>)     // the levels above it
   | dates(Dates)           // part of a date tree
+  | sums(Sums)             // the sums of the days in a date tree's leaf
   | branch(Branch)         // a branch of the price tree, with the root of its date tree
   | catalog(Box<Catalog>)  // page 1, from which all that's in use can be reached
 
@@ -59,7 +64,7 @@ pub fn Page.date_node(self) -> edit Dates? {
 pub fn Page.links(self) -> List<PageId> {
   match self {
     :spare(pages) => copy pages
-    :leaf(_) => []
+    :leaf(_) | :sums(_) => []
     :index(children) => children.map(child => child.page)
     :dates(dates) => dates.links()
     :branch(branch) => branch.fork.cheap.links() + branch.fork.dear.links() + branch.dates.links()

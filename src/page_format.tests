@@ -16,7 +16,7 @@ test "the fullest page of each kind fits in a block" {
   expect fits(:index(List.filled(fanout(max_capacity), widest_child)))
 
   spare: List<PageId> = List.filled(least_room(max_capacity), last_page)
-  header = Header { capacity: max_capacity, page_count: last_page, spare }
+  header = Header { capacity: max_capacity, page_count: last_page, spare, has_sums: true }
   expect fits(:spare(spare)) and bytes.encode(header).size <= block.max_payload
 }
 
@@ -41,9 +41,11 @@ test "the most bytes that may be packed fit in a block, with all that describes 
       totals: half,
       first_day: -719_528,
       last_day: 2_932_896,
+      sums: last_page,
     }),
   }))
 
-  part = Part { first: 2_932_896, size: 1 << 56, page: last_page }
+  part = Part { first: 2_932_896, size: 1 << 56, page: last_page, sum: i128.max_value() }
+  expect fits(:sums(Sums { lows: half, highs: half }))
   expect fits(:branch(Branch { fork, dates: :index(List.filled(fanout(max_capacity), part)) }))
 }

@@ -296,14 +296,14 @@ inline fn pass_branch(edit pages: Pager, id: PageId, change: Edit) -> Passage {
     date_tree.add.calls.size == if result.is_cheap { 1 } else { 0 }
   }
 
-  claim before date_tree.add(_, root, day, weight) {
-    root == id and day == change.order().day and weight == change.weight()
+  claim before date_tree.add(_, root, day, weight, sum) {
+    root == id and day == change.order().day and weight == change.weight() and sum == change.sum()
   }
 
   capacity = pages.capacity()
   passage = fork_to_edit(edit pages, id).count_in(change, capacity)
   if passage.is_cheap {
-    date_tree.add(edit pages, id, change.order().day, change.weight())
+    date_tree.add(edit pages, id, change.order().day, change.weight(), change.sum())
   }
 
   passage
@@ -551,8 +551,8 @@ pub fn Node.depth(self, edit pages: Pager) -> Int {
   max(cheap, fork.dear.depth(edit pages)) + 1
 }
 
-// Checks that each order is on the right side of every pivot, and that each date tree counts
-// exactly the orders on its branch's cheap side. Returns the orders, sorted by price.
+// Checks that each order is on the right side of every pivot, and that each date tree counts and
+// adds up exactly the orders on its branch's cheap side. Returns the orders, sorted by price.
 pub fn Node.check(self, edit pages: Pager) -> List<Order> {
   var found = List<Order>()
   @check_into(edit pages, edit found)
@@ -571,7 +571,7 @@ fn Node.check_into(self, edit pages: Pager, edit found: List<Order>) {
     :branch(id) => {
       fork = read_fork(edit pages, id)
       fork.cheap.check_into(edit pages, edit found)
-      if date_tree.check(edit pages, id) != count_days(found[start..]) {
+      if not date_tree.is_of(edit pages, id, found[start..]) {
         fail Damaged { problem: "the date tree at page {id} doesn't count its branch's orders" }
       }
 

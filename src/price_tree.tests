@@ -53,7 +53,8 @@ test "a check finds a date tree that missed an edit, and a wrong pivot" {
   stray = Order { id: 99, price: 99, day: 0 }
   id = try root.fork()
   if each(true, false) {
-    date_tree.add(edit pages, id, stray.day, 1)
+    (count, sum) = each((1, 0), (0, 1))
+    date_tree.add(edit pages, id, each(stray.day, 99), count, sum)
   } else {
     fork = read_fork(edit pages, id)
     root.write_fork(edit pages, id, Fork { ..fork, pivot: stray })

@@ -22,6 +22,8 @@ pub inline fn Sums.of(size: Size, sum: fn(Int) -> i128) -> Sums {
 
 pub fn Sums.size(self) -> Size { @lows.size }
 
+pub fn Sums.has_size(self, size: Size) -> Bool { @lows.size == size and @highs.size == size }
+
 pub fn Sums.fits(self) -> Bool { @size() * (@lows.width + @highs.width) <= max_packed_bytes }
 
 pub inline fn Sums.get(self, at: Int) -> i128 { @highs.get(at) * high_unit + @lows.get(at) }

@@ -1,9 +1,11 @@
 // How many orders there are on each of some days, kept so that a count up to any day is one lookup.
+import ./block { PageId }
 import ./column { Column, search_widely }
 import ./orders { Day, Order }
 import ./page_format { Capacity, max_packed_bytes }
 
-pub data DayCount { day: Day, count: Int }
+// How many orders a day has, and the sum of their prices.
+pub data DayCount { day: Day, count: Int, sum: i128 = 0 }
 
 // The list is sorted by day, and has no day twice.
 pub spec fn is_rising(counts: [DayCount]) -> Bool {
@@ -34,15 +36,17 @@ pub fn count_days(orders: [Order]) -> List<DayCount> {
     (first, last) = (min(first, order.day), max(last, order.day))
   }
 
-  if last - first > 16 * orders.size { return count_runs(orders.map(order => order.day).sorted()) }
+  if last - first > 16 * orders.size { return count_runs(orders.sorted_by(order => order.day)) }
 
-  var counts = List.filled(last - first + 1, 0), found = List<DayCount>()
+  var counts = List.filled(last - first + 1, 0), sums = List.filled(counts.size, i128(0))
+  var found = List<DayCount>()
   for done, order in orders {
     invariant every at in 0..counts.size {
       counts[at] == orders[..done].count(other => other.day == first + at)
     }
 
     counts[order.day - first] += 1
+    sums[order.day - first] += order.price
   }
 
   for at, count in counts {
@@ -50,33 +54,36 @@ pub fn count_days(orders: [Order]) -> List<DayCount> {
       orders_through(found, day) == orders.count(order => order.day <= min(day, first + at - 1))
     }
 
-    if count > 0 { found.push(DayCount { day: first + at, count }) }
+    if count > 0 {
+      found.push(DayCount { day: first + at, count, sum: sums[at] })
+    }
   }
 
   found
 }
 
-fn count_runs(days: [Day]) -> List<DayCount> {
-  proved require days.is_sorted()
+fn count_runs(orders: [Order]) -> List<DayCount> {
+  proved require orders.is_sorted_by(order => order.day)
 
   claim is_rising(result), every entry in result { entry.count > 0 }
   claim every day: Int {
-    orders_through(result, day) == days.count(other => other <= day)
+    orders_through(result, day) == orders.count(order => order.day <= day)
   }
 
   var found = List<DayCount>()
-  for at, day in days {
-    invariant found.last()?.day == days[..at].last()
+  for at, order in orders {
+    invariant found.last()?.day == orders[..at].last()?.day
 
     // The entries so far count just the days that have been passed.
     invariant every limit: Int {
-      orders_through(found, limit) == days[..at].count(other => other <= limit)
+      orders_through(found, limit) == orders[..at].count(other => other.day <= limit)
     }
 
-    if found.last()?.day == day {
+    if found.last()?.day == order.day {
       found[found.size - 1].count += 1
+      found[found.size - 1].sum += order.price
     } else {
-      found.push(DayCount { day, count: 1 })
+      found.push(DayCount { day: order.day, count: 1, sum: order.price })
     }
   }
 
@@ -119,7 +126,12 @@ pub fn merge(a: [DayCount], b: [DayCount]) -> List<DayCount> {
       merged.push(b[in_b])
       in_b += 1
     } else {
-      merged.push(DayCount { day: a[in_a].day, count: a[in_a].count + b[in_b].count })
+      merged.push(DayCount {
+        day: a[in_a].day,
+        count: a[in_a].count + b[in_b].count,
+        sum: a[in_a].sum + b[in_b].sum,
+      })
+
       in_a += 1
       in_b += 1
     }
@@ -141,6 +153,9 @@ pub data Tally {
   // These spare most lookups a read of the days. They're equal if there's no entry.
   first_day: Day = 0,
   last_day: Day = 0,
+
+  // The page with each entry's sum, which a count needn't read. Earlier releases made none.
+  sums: PageId? = none,
 }
 
 spec fn Tally.day_at(self, at: Int) -> Int { @shifted_days.item(at) + at }
@@ -276,6 +291,7 @@ pub fn Tally.total(self) -> Int {
   @total_before(@size())
 }
 
+// This leaves their sums at 0.
 pub fn Tally.counts(self) -> List<DayCount> {
   claim if @is_sound() { is_countable(result) }
   claim if @is_sound() {
@@ -320,8 +336,8 @@ pub inline fn Tally.count_through(self, day: Int) -> Int {
   @total_before(@entries_through(day))
 }
 
-// This may leave more than fits in a page.
-pub fn Tally.add(edit self, day: Day, change: Int) {
+// Returns the position of the day's entry. This may leave more than fits in a page.
+pub fn Tally.add(edit self, day: Day, change: Int) -> Int {
   // Unless it takes away more orders than the day has, each total from that day on changes, and no
   // other does.
   spec earlier = old self
@@ -342,6 +358,7 @@ pub fn Tally.add(edit self, day: Day, change: Int) {
   }
 
   @totals.add_from(at, change)
+  at
 }
 
 // Returns the position of the day's entry, after adding one with no orders if it has none.

@@ -2,7 +2,11 @@ import random
 
 // The wider the spread, the more days are missing.
 fn dated_orders(edit rng: random.Rng, count: Size, spread: Int) -> List<Order> {
-  List.filled_by(count, id => Order { id, price: 0, day: rng.below(spread) - 700_000 })
+  List.filled_by(count, id => Order {
+    id,
+    price: rng.below(100) - 20,
+    day: rng.below(spread) - 700_000,
+  })
 }
 
 test "a tally counts what a scan does, as orders come and go" (seed: u32, count: u8) {
@@ -12,9 +16,9 @@ test "a tally counts what a scan does, as orders come and go" (seed: u32, count:
   var days = Tally.of(count_days(orders))
   for order in dated_orders(edit rng, 30, spread) {
     if not orders.is_empty() and rng.below(3) == 0 {
-      days.add(orders.swap_remove(rng.below(orders.size)).day, -1)
+      _ = days.add(orders.swap_remove(rng.below(orders.size)).day, -1)
     } else {
-      days.add(order.day, 1)
+      _ = days.add(order.day, 1)
       orders.push(order)
     }
 
@@ -29,7 +33,8 @@ test "a tally counts what a scan does, as orders come and go" (seed: u32, count:
     }
   }
 
-  expect days.counts().filter(entry => entry.count != 0) == count_days(orders)
+  expect days.counts().filter(entry => entry.count != 0)
+    == count_days(orders).map(entry => DayCount { ..entry, sum: 0 })
 }
 
 test "a merge loses and repeats no order" (seed: u32, a_count: u8, b_count: u8) {
@@ -37,4 +42,13 @@ test "a merge loses and repeats no order" (seed: u32, a_count: u8, b_count: u8) 
   spread = each(5, 1000, 3_000_000)
   (a, b) = (dated_orders(edit rng, a_count, spread), dated_orders(edit rng, b_count, spread))
   expect merge(count_days(a), count_days(b)) == count_days(a + b)
+}
+
+test "each day has the sum of its orders' prices" (orders: List<Order>) {
+  spread = each(3, 1_000_000)
+  dated = orders.map(order => Order { ..order, day: order.day % spread })
+  for entry in count_days(dated) {
+    expect entry.sum
+      == dated.filter(order => order.day == entry.day).sum(order => i128(order.price))
+  }
 }
