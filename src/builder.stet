@@ -64,7 +64,7 @@ pub fn Builder.step(edit self, edit pages: Pager) -> Node? {
       @tasks.extend([Task.join(middle), :build(middle, weight - cheap), :build(start, cheap)])
     } else {
       orders = @source.slice(edit pages, start, start + weight)
-      (node, days) = Node.of_sorted(orders, capacity, page => pages.add(page))
+      (node, days) = Node.of_sorted(orders, capacity, pages.has_sums(), page => pages.add(page))
       @built.push(Built { node, dates: date_tree.create(edit pages, days) })
     }
     :join(pivot_at) => if not @join_some(edit pages, pivot_at) { @tasks.push(:join(pivot_at)) }

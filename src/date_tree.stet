@@ -20,15 +20,21 @@ pub type Dates = leaf(Tally) | index(List<Part>)
 pub data Part { first: Day, size: Int, page: PageId, sum: i128 = 0 }
 
 // What a node is to hold, which may be too much for it. A leaf's sums have no page yet.
-type Contents = leaf(Tally, Sums) | index(List<Part>)
+//
+// An earlier release's store has no sums, and gets none as its log is redone. So that changes the
+// same pages as it did then.
+type Contents = leaf(Tally, Sums?) | index(List<Part>)
 
-fn leaf_of(counts: [DayCount]) -> Contents {
-  :leaf(Tally.of(counts), Sums.of(counts.size, at => counts[at].sum))
+fn leaf_of(counts: [DayCount], has_sums: Bool) -> Contents {
+  :leaf(Tally.of(counts), if has_sums { Sums.of(counts.size, at => counts[at].sum) } else { none })
 }
 
-fn counts_of(days: Tally, sums: Sums) -> List<DayCount> {
+fn counts_of(days: Tally, sums: Sums?) -> List<DayCount> {
   var counts = days.counts()
-  for at, edit entry in counts { entry.sum = sums.get(at) }
+  if sums is some(known) {
+    for at, edit entry in counts { entry.sum = known.get(at) }
+  }
+
   counts
 }
 
@@ -36,9 +42,10 @@ fn counts_of(days: Tally, sums: Sums) -> List<DayCount> {
 pub fn Dates.of<E>(
   counts: [DayCount],
   capacity: Capacity,
+  has_sums: Bool = true,
   add: fn(take Page) -> PageId fails E,
 ) -> Dates {
-  leaf_of(counts).into_root(capacity, add)
+  leaf_of(counts, has_sums).into_root(capacity, add)
 }
 
 fn Contents.into_root<E>(
@@ -52,7 +59,8 @@ fn Contents.into_root<E>(
 
 fn Contents.into_node<E>(take self, add: fn(take Page) -> PageId fails E) -> Dates {
   match take self {
-    :leaf(days, sums) => :leaf(Tally { ..days, sums: add(:sums(sums)) })
+    :leaf(days, some(sums)) => :leaf(Tally { ..days, sums: add(:sums(sums)) })
+    :leaf(days, none) => :leaf(days)
     :index(parts) => :index(parts)
   }
 }
@@ -81,7 +89,7 @@ pub fn Dates.links(self) -> List<PageId> {
 
 fn Contents.fits(self, capacity: Capacity) -> Bool {
   match self {
-    :leaf(days, sums) => days.fits(capacity) and sums.fits()
+    :leaf(days, sums) => days.fits(capacity) and sums?.fits() != false
     :index(parts) => parts.size <= fanout(capacity)
   }
 }
@@ -102,7 +110,7 @@ fn Contents.size(self) -> Int {
 
 fn Contents.sum(self) -> i128 {
   match self {
-    :leaf(_, sums) => sums.total_before(sums.size())
+    :leaf(days, sums) => sums?.total_before(days.size()) else 0
     :index(parts) => parts.sum(part => part.sum)
   }
 }
@@ -110,7 +118,7 @@ fn Contents.sum(self) -> i128 {
 // Cuts what's too much for a page into even pieces that each fit.
 fn Contents.pieces(self, capacity: Capacity) -> List<Contents> {
   match self {
-    :leaf(days, sums) => halve_until_fit(counts_of(days, sums), capacity)
+    :leaf(days, sums) => halve_until_fit(counts_of(days, sums), capacity, sums is not none)
     :index(parts) => {
       count = parts.size.ceil_div(fanout(capacity))
       List.filled_by(count, n => {
@@ -120,14 +128,15 @@ fn Contents.pieces(self, capacity: Capacity) -> List<Contents> {
   }
 }
 
-fn halve_until_fit(counts: [DayCount], capacity: Capacity) -> List<Contents> {
+fn halve_until_fit(counts: [DayCount], capacity: Capacity, has_sums: Bool) -> List<Contents> {
   if counts.size <= capacity {
-    leaf = leaf_of(counts)
+    leaf = leaf_of(counts, has_sums)
     if leaf.fits(capacity) { return [leaf] }
   }
 
   middle = counts.size / 2
-  halve_until_fit(counts[..middle], capacity) + halve_until_fit(counts[middle..], capacity)
+  halve_until_fit(counts[..middle], capacity, has_sums)
+    + halve_until_fit(counts[middle..], capacity, has_sums)
 }
 
 // Returns the position of the part that this day belongs in.
@@ -162,7 +171,7 @@ proof fn one_part_is_cut(snapshot: Snapshot, parts: [Part], cut: Int, day: Int) 
 
 // Makes a tree whose root has a page of its own.
 pub fn create(edit pages: Pager, counts: [DayCount]) -> PageId {
-  root = Dates.of(counts, pages.capacity(), page => pages.add(page))
+  root = Dates.of(counts, pages.capacity(), pages.has_sums(), page => pages.add(page))
   pages.add(:dates(root))
 }
 
@@ -241,32 +250,32 @@ pub fn add(edit pages: Pager, root: PageId, day: Day, change: Int, sum: i128) {
   // An overfull page mustn't be left in the cache, which may have to write it out.
   if not days.fits(capacity) {
     overfull = replace(edit days, Tally.of([]))
-    var sums = remove_sums(edit pages, overfull.sums, size)
-    if is_new { sums.insert(at, sum) } else { sums.add(at, sum) }
+    var sums = remove_sums(edit pages, overfull.sums)
+    if edit sums is some(known) { add_sum(edit known, at, is_new, sum) }
     return split(edit pages, root, day, :leaf(overfull, sums))
   }
 
   sums_page = days.sums else return
   edit sums = sums_to_edit(edit pages, sums_page)
-  if is_new { sums.insert(at, sum) } else { sums.add(at, sum) }
+  add_sum(edit sums, at, is_new, sum)
   if not sums.fits() {
-    overfull = remove_sums(edit pages, sums_page, size)
+    overfull = remove_sums(edit pages, sums_page)
     split(edit pages, root, day, :leaf(remove_days(edit pages, id), overfull))
   }
+}
+
+inline fn add_sum(edit sums: Sums, at: Int, is_new_day: Bool, sum: i128) {
+  if is_new_day { sums.insert(at, sum) } else { sums.add(at, sum) }
 }
 
 // These days have to come after all that the tree has.
 pub fn append(edit pages: Pager, root: PageId, counts: [DayCount]) {
   day = counts.first()?.day else return
-  id = go_down(
-    edit pages,
-    root,
-    day,
-    counts.sum(entry => entry.count),
-    counts.sum(entry => entry.sum),
-  )
+  (change, sum) = (counts.sum(entry => entry.count), counts.sum(entry => entry.sum))
+  id = go_down(edit pages, root, day, change, sum)
   days = remove_days(edit pages, id)
-  leaf = leaf_of(counts_of(days, remove_sums(edit pages, days.sums, days.size())) + counts)
+  earlier = counts_of(days, remove_sums(edit pages, days.sums))
+  leaf = leaf_of(earlier + counts, pages.has_sums())
   if not leaf.fits(pages.capacity()) { return split(edit pages, root, day, leaf) }
   put_back(edit pages, id, leaf.into_node(page => pages.add(page)))
 }
@@ -323,18 +332,16 @@ fn remove_days(edit pages: Pager, id: PageId) -> Tally {
   replace(edit days_to_edit(edit pages, id), Tally.of([]))
 }
 
-// An earlier release's leaf has no sums, and these two give it zeros. Such a store is only edited
-// to redo its log, and its sums are never used.
-fn read_sums(edit pages: Pager, days: Tally) -> Sums {
-  id = days.sums else return Sums.of(days.size(), _ => 0)
+fn read_sums(edit pages: Pager, days: Tally) -> Sums? {
+  id = try days.sums
   pages.read(id, page => {
     :sums(sums) = page else fail unexpected_page(id)
     copy sums
   })
 }
 
-fn remove_sums(edit pages: Pager, page: PageId?, size: Size) -> Sums {
-  id = page else return Sums.of(size, _ => 0)
+fn remove_sums(edit pages: Pager, page: PageId?) -> Sums? {
+  id = try page
   :sums(sums) = take pages.remove(id) else fail unexpected_page(id)
   sums
 }
@@ -351,15 +358,14 @@ fn put_back(edit pages: Pager, id: PageId, take contents: Dates) {
 // Checks the tree, and says whether it counts and adds up just these orders.
 pub fn is_of(edit pages: Pager, root: PageId, orders: [Order]) -> Bool {
   var expected = count_days(orders)
-  if not pages.header.has_sums {
+  if not pages.has_sums() {
     for edit entry in expected { entry.sum = 0 }
   }
 
   check(edit pages, root) == expected
 }
 
-// Checks the tree's order, counts and sums, and returns the days that have any. In a store that has
-// no sums, it gives them as 0.
+// Checks the tree's order, counts and sums, and returns the days that have any.
 pub fn check(edit pages: Pager, root: PageId) -> List<DayCount> {
   var found = List<DayCount>()
   check_below(edit pages, root, edit found)
@@ -377,9 +383,8 @@ fn check_below(edit pages: Pager, id: PageId, edit found: List<DayCount>) {
         fail Damaged { problem: "page {id} is wrong about its days or their totals" }
       }
 
-      if not pages.header.has_sums { return found.append(days.counts()) }
       sums = read_sums(edit pages, days)
-      if days.sums is none or not sums.has_size(days.size()) {
+      if pages.has_sums() and sums?.has_size(days.size()) != true {
         fail Damaged { problem: "page {id} doesn't have a sum for each of its days" }
       }
 
@@ -393,7 +398,7 @@ fn check_below(edit pages: Pager, id: PageId, edit found: List<DayCount>) {
         fail Damaged { problem: "page {part.page} doesn't match its owner's count or first day" }
       }
 
-      if pages.header.has_sums and found[start..].sum(entry => entry.sum) != part.sum {
+      if pages.has_sums() and found[start..].sum(entry => entry.sum) != part.sum {
         fail Damaged { problem: "page {part.page} doesn't match its owner's sum" }
       }
     }

@@ -3,7 +3,7 @@ import server/scenarios {
   CommandResult, HostProcess, start_command, wait, check_all_or_nothing, check_concurrent,
   read_file_bytes, run_command, write_file,
 }
-import ./helpers { old_store_files, second_format_files }
+import ./helpers { old_store_files, second_format_files, third_format_files }
 
 const count_all = "db count 0 1000 2027-01-01 2027-12-31"
 
@@ -434,6 +434,20 @@ test "whatever fails, a store in the second format keeps its log's edits" with s
       ignored_files: store_files,
     )
   )
+}
+
+fn with_third_format(is_killed: Bool, scene: fn()) {
+  with_tool(() => {
+    for (name, contents) in third_format_files(is_killed) { write_file("db/{name}", contents) }
+    scene()
+  })
+}
+
+test "redoing the log of a store with no sums changes the pages that it did then" with scenarios {
+  with_third_format(true, () => {
+    expect ask("db status") == "orders=22 rebuild=building branch=22 behind=5"
+    expect ask("db check") == "ok orders=22 depth=3 pages=69 spare=0"
+  })
 }
 
 test "edits and counts carry on from one run to the next" with scenarios {

@@ -37,6 +37,8 @@ pub fn open(take storage: Storage, cache_size: CacheSize) -> Pager {
 
 pub fn Pager.capacity(self) -> Capacity { @header.capacity }
 
+pub fn Pager.has_sums(self) -> Bool { @header.has_sums }
+
 pub fn Pager.read<T: Owned, E>(edit self, id: PageId, look: fn(Page) -> T fails E) -> T {
   frame = @load(id)
   look(@page(frame))

@@ -105,6 +105,7 @@ fn Node.write_fork(edit self, edit pages: Pager, id: PageId, fork: Fork) {
 pub fn Node.of_sorted<E>(
   orders: [Order],
   capacity: Capacity,
+  has_sums: Bool = true,
   add: fn(take Page) -> PageId fails E,
 ) -> (Node, List<DayCount>) {
   claim if succeeds { result.0.weight == orders.size and is_countable(result.1) }
@@ -122,9 +123,9 @@ pub fn Node.of_sorted<E>(
     return (bucket, count_days(orders))
   }
 
-  (cheap, cheap_days) = Node.of_sorted(orders[..middle], capacity, add)
-  (dear, dear_days) = Node.of_sorted(orders[middle..], capacity, add)
-  dates = Dates.of(cheap_days, capacity, add)
+  (cheap, cheap_days) = Node.of_sorted(orders[..middle], capacity, has_sums, add)
+  (dear, dear_days) = Node.of_sorted(orders[middle..], capacity, has_sums, add)
+  dates = Dates.of(cheap_days, capacity, has_sums, add)
   branch = Branch { fork: Fork { pivot: orders[middle], cheap, dear }, dates }
   (Node.of_branch(branch, capacity, add), tally.merge(cheap_days, dear_days))
 }
@@ -355,7 +356,7 @@ fn Node.apply_to_bucket(edit self, edit pages: Pager, change: Edit) {
   }
 
   :leaf(orders) = pages.remove(id) else fail unexpected_page(id)
-  self = Node.of_sorted(orders.list(), capacity, page => pages.add(page)).0
+  self = Node.of_sorted(orders.list(), capacity, pages.has_sums(), page => pages.add(page)).0
 }
 
 // `next` begins the orders that come after `last`, and is empty only if there are none.

@@ -6,7 +6,7 @@ import system { FakeDisk }
 import ./builder { Builder, Built, Merging, Task }
 import ./helpers {
   batches_of, full_list, full_scan, old_store_files, random_order, random_orders, random_rectangle,
-  take_snapshot,
+  take_snapshot, third_format_files, third_format_orders,
 }
 import ./orders { everything }
 import ./page_format { Child, Page }
@@ -433,4 +433,24 @@ test "a conversion and a checkpoint keep each file's permissions" {
     details = try file_details.metadata("db/{name}", follow: false)
     expect details.mode & 0o777 == mode
   }
+}
+
+// Redoing a longer log than the sample's would make such edits, in memory.
+test "a reader of a store with no sums answers rightly, whatever edits it redoes" (seed: u32) {
+  is_killed = seed % 2 == 0
+  for (name, contents) in third_format_files(is_killed) { Fs.files["db/{name}"] = contents }
+  var store = open(storage.open("db", :reading), if seed % 3 == 0 { 5 } else { roomy_cache })
+  var model = Map.of(third_format_orders(is_killed), order => (order.id, order))
+  var rng = random.new(seed)
+  for _ in 0..40 {
+    window = Window { skip: 0, limit: 1000 }
+    expect store.list(everywhere, window) == full_list(model.values(), everywhere, window)
+    expect_answers(edit store, model, edit rng)
+
+    order = random_order(edit rng, rng.below(60))
+    _ = store.put(order)
+    model[order.id] = order
+  }
+
+  _ = store.check()
 }
