@@ -3,7 +3,7 @@ import io
 import random
 import system { FakeDisk }
 import ./block { Damaged }
-import ./helpers { old_store_files, second_format_files }
+import ./helpers { old_store_files, second_format_files, third_format_files }
 import ./orders { Order, Rectangle, everything }
 import ./rows { Rows }
 import ./storage { Access, Refusal }
@@ -12,7 +12,7 @@ import ./store { Store }
 with Fs, Disk, FileInfo, FileControl = FakeDisk.new()
 
 // The store that a session begins with.
-type Origin = closed | killed | unrenamed | first_format | second_format
+type Origin = closed | killed | unrenamed | first_format | second_format | third_format
 
 fn set_up(origin: Origin) {
   match origin {
@@ -27,6 +27,7 @@ fn set_up(origin: Origin) {
     }
     :first_format => for (name, contents) in old_store_files() { restore(name, contents) }
     :second_format => for (name, contents) in second_format_files() { restore(name, contents) }
+    :third_format => for (name, contents) in third_format_files(true) { restore(name, contents) }
   }
 }
 
@@ -128,8 +129,9 @@ test "a power cut that harms whole blocks loses no answered edit, and isn't take
 const power_cut_seeds = 64
 
 test "whichever names a power cut keeps, a store is as it was, or is the whole new one" {
-  is_conversion = each(false, true)
-  if is_conversion { set_up(:first_format) }
+  earlier: Origin? = each(none, :first_format, :second_format, :third_format)
+  is_conversion = earlier is not none
+  if earlier is some(origin) { set_up(origin) }
   size = if is_conversion { size_of(:reading) } else { 3 }
 
   changes = each(0..=40)

@@ -29,7 +29,7 @@ const mark_slots = [1, 2]
 pub const log_start = 3 * block.size
 
 // The format before had no marks, and each entry had only sectors of its own. Such a journal is
-// read and sealed, but nothing more is logged in it.
+// read, but nothing more is committed to it.
 const outdated_format = 2
 const sector = 512
 
@@ -63,7 +63,7 @@ pub spec fn Journal.is_in(self, folder: io.Folder) -> Bool {
   @file.name == folder.name_of(file_name)
 }
 
-pub fn Journal.is_outdated(self) -> Bool { @head.format == outdated_format }
+fn Journal.is_outdated(self) -> Bool { @head.format == outdated_format }
 
 fn Journal.first_entry_at(self) -> Int {
   if @is_outdated() { block.size } else { log_start }
@@ -412,7 +412,7 @@ pub fn Journal.write(edit self, run: Run) {
 
 // Commits all the pages that were written, together. A failure is as for `log`.
 pub fn Journal.seal(edit self) {
-  require not @is_sealed and (@is_outdated() or @is_end_marked())
+  require not @is_sealed and not @is_outdated() and @is_end_marked()
 
   claim before io.File.write_at(file, at, contents) {
     file == old @file and (old self).is_free(at, contents.size)
@@ -424,7 +424,7 @@ pub fn Journal.seal(edit self) {
 
   claim if succeeds { @is_sealed and io.File.write_at(_, _, _) returned _ }
 
-  if not @is_outdated() { @write_mark(@log_end) }
+  @write_mark(@log_end)
   seal = Seal { salt: @head.salt, log_end: @log_end, digest: digest(@checksums) }
   @file.write_at(@seal_slot() * block.size, Block(none, bytes.encode(seal)).bytes)
   @sync()

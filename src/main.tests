@@ -450,6 +450,17 @@ test "redoing the log of a store with no sums changes the pages that it did then
   })
 }
 
+test "whatever fails, a store with no sums is wholly converted or stays as it was" with scenarios {
+  with_third_format(
+    each(true, false),
+    () => check_all_or_nothing(
+      "db rebuild",
+      reads: [count_all, "db status", "db check"],
+      ignored_files: store_files,
+    ),
+  )
+}
+
 test "edits and counts carry on from one run to the next" with scenarios {
   with_tool(() => {
     write_file("orders.txt", "1 1999 2027-01-05\n2 4500 2027-02-14\n3 -500 2027-01-31\n")

@@ -35,6 +35,9 @@ pub fn open(take storage: Storage, cache_size: CacheSize) -> Pager {
   Pager { storage, header, cache: Cache(cache_size) }
 }
 
+// Drops whatever has changed since the last checkpoint.
+pub fn Pager.into_storage(take self) -> Storage { take @storage }
+
 pub fn Pager.capacity(self) -> Capacity { @header.capacity }
 
 pub fn Pager.has_sums(self) -> Bool { @header.has_sums }

@@ -33,7 +33,7 @@ pub table Refusal | message: LogLine {
 pub type Storage {
   folder: io.Folder,
   lock: io.Lock,
-  access: Access,
+  pub readonly access: Access,
   pages: io.File,
   pub readonly journal: Journal,
 
@@ -187,9 +187,6 @@ pub fn Storage.write(edit self, run: Run) {
   for at in 0..run.size() { @evicted[run.page(at)] = run.block(at) }
 }
 
-// An editor can't log anything until a checkpoint has replaced an earlier release's journal.
-pub fn Storage.needs_new_journal(self) -> Bool { @access is :editing and @journal.is_outdated() }
-
 pub fn Storage.log(edit self, entry: [u8]) { @journal.log(entry) }
 
 // Commits the pages that were written, in place of the log.
@@ -246,6 +243,8 @@ pub fn create(path: Path) -> Draft {
 
 // The old store stays as it is until the draft is published. It has to be open for editing.
 pub fn OldStorage.replace(take self) -> Draft { start_draft(take @folder, take @lock) }
+
+pub fn Storage.replace(take self) -> Draft { start_draft(take @folder, take @lock) }
 
 fn start_draft(take folder: io.Folder, take lock: io.Lock) -> Draft {
   // The draft's name is durable before its journal can be, or a power cut could keep just that.

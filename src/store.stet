@@ -77,16 +77,22 @@ pub fn create(
   Store(bulk.write_store(storage.create(folder), capacity, orders), cache_size)
 }
 
-// Converts a store that's open for editing, if an earlier release made it. One in the first format
-// has to be.
+// Makes a store anew from its orders, if an earlier release made it and it's open for editing. One
+// in the first format has to be.
 pub fn open(take found: Found, cache_size: CacheSize) -> Store {
   claim if succeeds { result.is_committed() }
 
   match take found {
     :current(files) => {
       var store = Store(files, cache_size)
-      if store.pages.storage.needs_new_journal() { store.checkpoint() }
-      store
+      if store.pages.has_sums() or store.pages.storage.access is :reading { return store }
+
+      var batches = List<Rows>()
+      store.read_orders(orders => batches.push(Rows.of(orders)))
+      capacity = store.pages.capacity()
+      orders = slabs.sort_by_id(batches)
+      draft = (take store.pages).into_storage().replace()
+      Store(bulk.write_store(draft, capacity, orders), cache_size)
     }
     :old(files) => {
       orders = slabs.sort_by_id(pack_orders(files.store))
@@ -185,12 +191,15 @@ fn Store.count_cheaper(edit self, area: Rectangle) -> Int {
 // Counts the slow way, by reading every order from the tree by id.
 pub fn Store.scan(edit self, area: Rectangle) -> Int {
   var count = 0
-  for start in 0..@size() by scan_batch {
-    count += @catalog.ids.slice(edit @pages, start, start + scan_batch)
-      .count(order => area.has(order))
-  }
-
+  @read_orders(orders => { count += orders.count(order => area.has(order)) })
   count
+}
+
+// Passes on all the orders, a few at a time, sorted by id.
+fn Store.read_orders(edit self, visit: fn([Order])) {
+  for start in 0..@size() by scan_batch {
+    visit(@catalog.ids.slice(edit @pages, start, start + scan_batch))
+  }
 }
 
 // Adds an order, or replaces the one with its id. Returns whether there was one.

@@ -420,13 +420,13 @@ test "a store that's made in slabs has the tree that one plain sort gives" (seed
 
 test "a conversion and a checkpoint keep each file's permissions" {
   mode = each(0o600, 0o660)
-  for (name, contents) in old_store_files() {
+  for (name, contents) in each(old_store_files(), third_format_files(true)) {
     Fs.files["db/{name}"] = contents
     file_details.chmod("db/{name}", mode)
   }
 
   var store = reopen(roomy_cache)
-  _ = store.remove(1)
+  expect store.remove(12)
   store.commit()
   store.close()
   for name in io.list_names("db") {
@@ -453,4 +453,15 @@ test "a reader of a store with no sums answers rightly, whatever edits it redoes
   }
 
   _ = store.check()
+}
+
+test "a store with no sums is given them as it's opened for editing, and keeps its capacity" {
+  is_killed = each(true, false)
+  for (name, contents) in third_format_files(is_killed) { Fs.files["db/{name}"] = contents }
+  _ = reopen(each(1, roomy_cache))
+
+  var store = open(storage.open("db", :reading), roomy_cache)
+  expect store.pages.has_sums() and store.pages.capacity() == 4 and store.check().spare_pages == 0
+  expect store.catalog.ids.check(edit store.pages)
+    == third_format_orders(is_killed).sorted_by(order => order.id)
 }
