@@ -221,6 +221,29 @@ pub fn count_within(edit pages: Pager, root: PageId, days: Range) -> Int {
   count - count_through(edit pages, root, days.low.checked_sub(1) else return count)
 }
 
+// Adds up the prices of the orders on this day and before it.
+pub fn sum_through(edit pages: Pager, root: PageId, day: Int) -> i128 {
+  var sum: i128 = 0, id = root
+  loop {
+    frame = pages.load(id)
+    match pages.page(frame).date_node() else fail unexpected_page(id) {
+      :leaf(days) => {
+        entries = days.entries_through(day)
+        sums_page = days.sums else fail unexpected_page(id)
+        return sum + pages.read(sums_page, page => {
+          :sums(sums) = page else fail unexpected_page(sums_page)
+          sums.total_before(entries)
+        })
+      }
+      :index(parts) => {
+        at = route(parts, day)
+        sum += parts[..at].sum(part => part.sum)
+        id = parts[at].page
+      }
+    }
+  }
+}
+
 // Returns the counts from this day to the end of a leaf, or nothing if there are no more.
 pub fn counts_from(edit pages: Pager, id: PageId, day: Int) -> List<DayCount> {
   below = match read(edit pages, id) {

@@ -29,10 +29,12 @@ fn expect_tree_to_count(edit pages: Pager, edit rng: random.Rng, count: Size, sp
   for _ in 0..30 {
     day = rng.below(spread + 2) - 1
     expect count_through(edit pages, root, day) == orders.count(order => order.day <= day)
+    expect sum_through(edit pages, root, day)
+      == orders.filter(order => order.day <= day).sum(order => i128(order.price))
   }
 }
 
-test "a tree counts what a scan does" (seed: u32, count: u8) {
+test "a tree counts and adds up what a scan does" (seed: u32, count: u8) {
   var pages = small_pager(), rng = random.new(seed)
   expect_tree_to_count(edit pages, edit rng, count, each(20, 1000))
 }

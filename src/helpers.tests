@@ -2,7 +2,7 @@ import bytes
 import random
 import ./block { PageId, Run }
 import ./cache { CacheSize }
-import ./orders { Listing, Order, Range, Rectangle, Window }
+import ./orders { Listing, Order, Range, Rectangle, Total, Window }
 import ./page_format { Capacity, Header, header_page }
 import ./pager { Pager }
 import ./price_tree { Node }
@@ -67,6 +67,11 @@ fn random_range(edit rng: random.Rng) -> Range {
 
 // The models that every answer is compared with.
 pub fn full_scan(orders: [Order], area: Rectangle) -> Int { orders_within(orders, area).size }
+
+pub fn full_total(orders: [Order], area: Rectangle) -> Total {
+  found = orders_within(orders, area)
+  Total { count: found.size, sum: found.sum(order => i128(order.price)) }
+}
 
 pub fn full_list(orders: [Order], area: Rectangle, window: Window) -> Listing {
   found = orders_within(orders, area).sorted_by(order => (order.price, order.id))

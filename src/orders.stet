@@ -120,6 +120,19 @@ pub fn Rectangle.has(self, order: Order) -> Bool {
   @prices.has(order.price) and @days.has(order.day)
 }
 
+// How many orders a rectangle has, and the sum of their prices.
+pub data Total { count: Int = 0, sum: i128 = 0 }
+
+// Adds those of these orders that are in the rectangle, by looking at each.
+pub fn Total.scan(edit self, orders: [Order], area: Rectangle) {
+  for order in orders {
+    if area.has(order) {
+      @count += 1
+      @sum += order.price
+    }
+  }
+}
+
 // Which of a rectangle's orders a list gives: it passes over `skip`, and gives the next `limit`.
 pub data Window { skip: Skip, limit: Limit }
 
@@ -143,4 +156,20 @@ pub fn Rectangle.count_by_corners<E>(self, corner: fn(Int, Int) -> Int fails E) 
   }
 
   count
+}
+
+// The same for sums. It's apart so that a count needn't work in 128 bits.
+pub fn Rectangle.sum_by_corners<E>(self, corner: fn(Int, Int) -> i128 fails E) -> i128 {
+  if @prices.low > @prices.high or @days.low > @days.high { return 0 }
+
+  too_cheap = @prices.low.checked_sub(1)
+  too_early = @days.low.checked_sub(1)
+  var sum = corner(@prices.high, @days.high)
+  if too_early is some(day) { sum -= corner(@prices.high, day) }
+  if too_cheap is some(price) {
+    sum -= corner(price, @days.high)
+    if too_early is some(day) { sum += corner(price, day) }
+  }
+
+  sum
 }

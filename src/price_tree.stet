@@ -215,6 +215,23 @@ pub fn Node.count_corner(self, edit pages: Pager, price: Int, day: Int) -> Int {
   count + read_bucket(edit pages, id, orders => orders.count_corner(price, day))
 }
 
+// Adds up the prices of a corner's orders, by the same path and the same bucket.
+pub fn Node.sum_corner(self, edit pages: Pager, price: Int, day: Int) -> i128 {
+  var sum: i128 = 0, shape = @shape
+  while shape is :branch(id) {
+    fork = read_fork(edit pages, id)
+    if fork.is_cheap_side_within(price) {
+      sum += date_tree.sum_through(edit pages, id, day)
+      shape = fork.dear.shape
+    } else {
+      shape = fork.cheap.shape
+    }
+  }
+
+  :bucket(id) = shape else return sum
+  sum + read_bucket(edit pages, id, orders => orders.sum_corner(price, day))
+}
+
 // Of the orders on these days, adds those from position `start` up to `end` to a list. The date
 // trees say which side each position is on, so this only reads buckets that have some of them.
 pub fn Node.pick(

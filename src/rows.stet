@@ -109,6 +109,16 @@ pub fn Rows.count_corner(self, price: Int, day: Int) -> Int {
   @days.count_at_most(end, day)
 }
 
+// Adds up the prices of those same orders.
+pub fn Rows.sum_corner(self, price: Int, day: Int) -> i128 {
+  var sum: i128 = 0
+  for at in 0..@prices.find_above(0, @size(), price) {
+    if @days.get(at) <= day { sum += @prices.get(at) }
+  }
+
+  sum
+}
+
 // Of the orders on these days, adds those from position `start` up to `end` to a list.
 pub fn Rows.pick(self, days: Range, start: Int, end: Int, edit into: List<Order>) {
   var passed = 0

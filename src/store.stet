@@ -9,7 +9,7 @@ import ./corners { Corners }
 import ./counted_tree { Tree }
 import ./journal { Journal }
 import ./old_store { OldStore }
-import ./orders { Edit, Listing, Order, Range, Rectangle, Sorting, Window, scanned }
+import ./orders { Edit, Listing, Order, Range, Rectangle, Sorting, Total, Window, scanned }
 import ./page_format { Capacity, catalog_page, least_room, max_capacity, widest_orders_per_page }
 import ./pager { Pager }
 import ./price_tree { Node, Trail, read_fork }
@@ -166,6 +166,18 @@ pub fn Store.count(edit self, area: Rectangle) -> Int {
   claim @catalog == old @catalog
 
   @corners.count(area, (price, day) => @catalog.root.count_corner(edit @pages, price, day))
+}
+
+pub fn Store.total(edit self, area: Rectangle) -> Total {
+  if not @pages.has_sums() {
+    var total = Total {}
+    @read_orders(orders => total.scan(orders, area))
+    return total
+  }
+
+  count = @count(area)
+  sum = area.sum_by_corners((price, day) => @catalog.root.sum_corner(edit @pages, price, day))
+  Total { count, sum }
 }
 
 pub fn Store.list(edit self, area: Rectangle, window: Window) -> Listing {

@@ -5,8 +5,8 @@ import random
 import system { FakeDisk }
 import ./builder { Builder, Built, Merging, Task }
 import ./helpers {
-  batches_of, full_list, full_scan, old_store_files, random_order, random_orders, random_rectangle,
-  take_snapshot, third_format_files, third_format_orders,
+  batches_of, full_list, full_scan, full_total, old_store_files, random_order, random_orders,
+  random_rectangle, take_snapshot, third_format_files, third_format_orders,
 }
 import ./orders { everything }
 import ./page_format { Child, Page }
@@ -29,11 +29,12 @@ fn expect_counts(edit store: Store, model: Model, edit rng: random.Rng) {
   }
 }
 
-// Counts, and also lists.
+// Counts, and also lists and adds up.
 fn expect_answers(edit store: Store, model: Model, edit rng: random.Rng) {
   area = random_rectangle(edit rng)
   window = Window { skip: rng.below(model.size / 8 + 1), limit: rng.below(12) }
   expect store.list(area, window) == full_list(model.values(), area, window)
+  expect store.total(area) == full_total(model.values(), area)
   expect_counts(edit store, model, edit rng)
 }
 
@@ -327,6 +328,40 @@ fn with_only_pages_of(take store: Store, prices: [Int]) -> Store {
   open(storage.open("db", :reading), roomy_cache)
 }
 
+test "a total reads no page of orders but the one at each end of its prices" {
+  area = Rectangle { prices: Range { low: 33, high: 961 }, days: Range { low: 1, high: 18 } }
+  var store = with_only_pages_of(store_of(1000, 8), [32, 961])
+  expect store.total(area) == full_total(List.filled_by(1000, rising_order), area)
+
+  // Four corners are counted and added up. Each has a path of 8 branches, with a fork and a descent
+  // of at most 3 pages.
+  expect store.pages.visits <= 1 + 8 * (8 * (1 + 3) + 1)
+}
+
+test "totals and lists are exact with extreme prices, as they come and go" (seed: u32, count: u8) {
+  var rng = random.new(seed)
+  prices = [Int.min_value(), Int.min_value() + 1, -1, 0, Int.max_value() - 1, Int.max_value()]
+  orders = List.filled_by(count, id => Order { id, price: prices[rng.below(6)], day: rng.below(9) })
+  var store = create("db", 4, roomy_cache, [Rows.of(orders)])
+  var model = Map.of(orders, order => (order.id, order))
+  for _ in 0..40 {
+    order = Order { id: rng.below(40), price: prices[rng.below(6)], day: rng.below(9) }
+    _ = store.put(order)
+    model[order.id] = order
+
+    area = Rectangle {
+      prices: Range { low: prices[rng.below(4)], high: prices[rng.below(6)] },
+      days: if rng.below(4) == 0 { everything } else { Range { low: rng.below(4), high: 7 } },
+    }
+
+    window = Window { skip: rng.below(model.size), limit: 3 }
+    expect store.total(area) == full_total(model.values(), area)
+    expect store.list(area, window) == full_list(model.values(), area, window)
+  }
+
+  _ = store.check()
+}
+
 test "a list reads just the pages of the orders that it gives, and the one at each end" {
   // With one day in twenty, most pages between two of its orders have none.
   days = each(Range { low: 7, high: 7 }, Range { low: 1, high: 18 })
@@ -393,6 +428,7 @@ test "full-sized pages are split as their numbers spread, however small the cach
   store.close()
   var reopened = reopen(roomy_cache)
   _ = reopened.check()
+  expect reopened.total(everywhere) == full_total(model.values(), everywhere)
   expect reopened.catalog.ids.check(edit reopened.pages)
     == model.values().sorted_by(order => order.id)
 }
@@ -444,6 +480,7 @@ test "a reader of a store with no sums answers rightly, whatever edits it redoes
   var rng = random.new(seed)
   for _ in 0..40 {
     window = Window { skip: 0, limit: 1000 }
+    expect store.total(everywhere) == full_total(model.values(), everywhere)
     expect store.list(everywhere, window) == full_list(model.values(), everywhere, window)
     expect_answers(edit store, model, edit rng)
 

@@ -319,7 +319,7 @@ pub fn Tally.counts(self) -> List<DayCount> {
 }
 
 // How many entries are for this day or an earlier one.
-inline fn Tally.entries_through(self, day: Int) -> Int {
+pub inline fn Tally.entries_through(self, day: Int) -> Int {
   claim if @is_sound() { result == @entries_up_to(day, @totals.size) }
 
   if day < @first_day { return 0 }
