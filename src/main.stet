@@ -53,6 +53,7 @@ type Command =
   | remove(id: Int)                                      // remove an order
   | get(id: Int)                                         // print an order
   | count(low: Int, high: Int, first: Date, last: Date)  // count orders, by the range tree
+  | total(low: Int, high: Int, first: Date, last: Date)  // count orders, and add up their prices
   // print a page of orders, from the cheapest up
   | list(low: Int, high: Int, first: Date, last: Date, skip: Skip, limit: Limit)
   | scan(low: Int, high: Int, first: Date, last: Date)  // count orders, by reading them all
@@ -90,6 +91,7 @@ fn run(folder: Path, cache_size: CacheSize, command: Command) {
     :remove(id) => :remove(id)
     :get(id) => :get(id)
     :count(low, high, first, last) => :count(rectangle(low, high, first, last))
+    :total(low, high, first, last) => :total(rectangle(low, high, first, last))
     :list(low, high, first, last, skip, limit) =>
       :list(rectangle(low, high, first, last), Window { skip, limit })
     :scan(low, high, first, last) => :scan(rectangle(low, high, first, last))

@@ -6,6 +6,8 @@ import server/scenarios {
 import ./helpers { old_store_files, second_format_files, third_format_files }
 
 const count_all = "db count 0 1000 2027-01-01 2027-12-31"
+const total_all = "db total 0 1000 2027-01-01 2027-12-31"
+const list_all = "db list 0 1000 2027-01-01 2027-12-31 0 1000"
 
 // The journal's head has a random salt, and the page file may lag behind the journal.
 const store_files: List<Text> = ["db/journal", "db/pages", "db/pages.new"]
@@ -103,6 +105,9 @@ test "a damaged page is reported, and never gives a wrong count" with scenarios 
       counted = run_command("db count 200 400 2027-01-01 2027-12-31")
       expect counted == CommandResult { stdout: "3\n" }
         or (counted.exit_code == 3 and counted.stdout == "")
+      added = run_command("db total 200 400 2027-01-01 2027-12-31")
+      expect added == CommandResult { stdout: "orders=3 sum=900\n" }
+        or (added.exit_code == 3 and added.stdout == "")
     }
   })
 }
@@ -111,6 +116,8 @@ table Concurrent | arguments: Str {
   put            | "db put 5 500 2027-01-05"
   remove         | "db remove 5"
   count          | count_all
+  total          | total_all
+  list           | list_all
 }
 
 test "two commands at once act as if one ran after the other" with scenarios {
@@ -127,7 +134,7 @@ test "whatever fails, an edit is in every tree or in none" with scenarios {
   with_four_orders(
     () => check_all_or_nothing(
       each("db put 5 500 2027-01-05", "db put 1 2000 2027-01-05", "db remove 2"),
-      reads: [count_all, "db check"],
+      reads: [count_all, total_all, list_all, "db check"],
       ignored_files: store_files,
     )
   )
@@ -205,7 +212,7 @@ test "a session answers each line in order, and carries on after a bad one" with
     error: expected LOW HIGH FIRST LAST
     error: expected a number of steps, or nothing
     error: expected nothing more
-    error: expected put, remove, get, count, list, scan, status, rebuild or check
+    error: expected put, remove, get, count, total, list, scan, status, rebuild or check
     5 500 2027-01-05
     orders=4 rebuild=none
     ok orders=4 depth=1 pages=9 spare=2
@@ -379,6 +386,7 @@ fn with_old_store(scene: fn()) {
 test "a store in the first format is read as it is, and the first edit converts it" with scenarios {
   with_old_store(() => {
     expect ask(count_all) == "3" and ask("db scan 0 1000 2027-01-01 2027-12-31") == "3"
+    expect ask(total_all) == "orders=3 sum=1300"
     expect ask("db list 0 1000 2027-01-01 2027-12-31 1 1") == "orders=3; 4 400 2027-01-04"
     expect ask("db get 1") == "1 100 2027-01-01" and ask("db get 7") == "missing"
     expect ask("db status") == "orders=22 rebuild=building branch=22 behind=1"
@@ -388,6 +396,7 @@ test "a store in the first format is read as it is, and the first edit converts 
 
     expect ask("db put 2 200 2027-01-02") == "added"
     expect ask(count_all) == "4" and ask("db status") == "orders=23 rebuild=none"
+    expect ask(total_all) == "orders=4 sum=1500"
     expect ask("db check").starts_with("ok orders=23 depth=3 ")
   })
 }
@@ -418,10 +427,15 @@ test "a store in the second format keeps its orders, whether it was killed or cl
 
     files = store_files.map(name => read_file_bytes(name))
     expect ask(count_all) == "{min(size, 10)}" and ask("db check").starts_with("ok orders={size} ")
+    sum = if is_closed { 600 } else { 5500 }
+    expect ask(total_all) == "orders={min(size, 10)} sum={sum}"
+    expect ask("db list 0 1000 2027-01-01 2027-12-31 2 1")
+      == "orders={min(size, 10)}; 3 300 2027-01-01"
     expect store_files.map(name => read_file_bytes(name)) == files
 
     expect ask("db put 20 0 2027-01-01") == "added"
     expect ask(count_all) == "{min(size, 10) + 1}"
+    expect ask(total_all) == "orders={min(size, 10) + 1} sum={sum}"
     expect ask("db check").starts_with("ok orders={size + 1} ")
   })
 }
@@ -450,12 +464,31 @@ test "redoing the log of a store with no sums changes the pages that it did then
   })
 }
 
+test "a store with no sums answers as it is, and the same once it's converted" with scenarios {
+  is_killed = each(true, false)
+  expected: List<Text> = if is_killed {
+    ["orders=1 sum=450", "orders=1; 4 450 2027-01-21"]
+  } else {
+    ["orders=2 sum=1200", "orders=2; 4 400 2027-01-04; 8 800 2027-01-08"]
+  }
+
+  with_third_format(is_killed, () => {
+    expect [ask(total_all), ask(list_all)] == expected
+    for (name, contents) in third_format_files(is_killed) {
+      expect read_file_bytes("db/{name}") == contents
+    }
+
+    expect ask("db session") == "" and ask("db status").ends_with(" rebuild=none")
+    expect [ask(total_all), ask(list_all)] == expected
+  })
+}
+
 test "whatever fails, a store with no sums is wholly converted or stays as it was" with scenarios {
   with_third_format(
     each(true, false),
     () => check_all_or_nothing(
       "db rebuild",
-      reads: [count_all, "db status", "db check"],
+      reads: [count_all, total_all, "db status", "db check"],
       ignored_files: store_files,
     ),
   )
@@ -545,5 +578,90 @@ test "a list with a wrong or missing value is refused" with scenarios {
       ],
       exit_code: 1,
     )
+  })
+}
+
+test "a total is of the orders that a count finds, and a refund lowers it" with scenarios {
+  with_shop(() => {
+    expect ask("shop total {january}") == "orders=7 sum=10496"
+    expect_session([
+      ("total -501 0 2027-01-01 2027-01-31", "orders=3 sum=-1001"),
+      ("total 3000 -500 2027-01-01 2027-01-31", "orders=0 sum=0"),
+    ])
+  })
+}
+
+test "a total with a wrong or missing value is refused" with scenarios {
+  area = each("0 10 2027-01-01 2027-02-30", "{january} 5", "0 10 2027-01-01")
+  with_shop(() => {
+    ran = run_command("shop total {area}")
+    expect ran.exit_code == 2 and ran.stdout == ""
+    expect_session([("total {area}", "error: expected LOW HIGH FIRST LAST")], exit_code: 1)
+  })
+}
+
+// Ten ever dearer orders, which start rebuilds.
+fn ten_puts(first_id: Int) -> List<(Text, Text)> {
+  List.filled_by(10, n => {
+    id = first_id + n
+    ("put {id} {(id - 50) * 100} 2027-03-0{(id - 100) % 3 + 1}", "added")
+  })
+}
+
+test "totals and lists follow a session's edits, and a sum may need more than 64 bits"
+    with scenarios {
+  with_shop(() => {
+    march = "4500 9000 2027-02-14 2027-03-02"
+    second = "4500 9000 2027-03-02 2027-03-02"
+    edits: List<(Text, Text)> = [
+      ("total {january}", "orders=7 sum=10496"),
+      ("put 1 2999 2027-01-05", "replaced"),
+      ("total {january}", "orders=7 sum=11496"),
+      ("put 9 1999 2027-02-01", "replaced"),
+      ("remove 3", "removed"),
+      ("total {january}", "orders=5 sum=9997"),
+      (
+        "list {january} 0 10",
+        "orders=5; 5 0 2027-01-15; -4 1999 2027-01-31; 10 1999 2027-01-01; 1 2999 2027-01-05; "
+          + "6 3000 2027-01-10",
+      ),
+    ]
+
+    expect_session(
+      edits
+        + ten_puts(100)
+        + [
+          ("total {march}", "orders=8 sum=42500"),
+          ("list {second} 1 2", "orders=3; 104 5400 2027-03-02; 107 5700 2027-03-02"),
+        ]
+        + ten_puts(110)
+        + [
+          ("total {march}", "orders=15 sum=87800"),
+          ("list {second} 4 2", "orders=7; 113 6300 2027-03-02; 116 6600 2027-03-02"),
+        ]
+        + ten_puts(120)
+        + [
+          ("total {march}", "orders=21 sum=132500"),
+          ("list {second} 7 2", "orders=10; 122 7200 2027-03-02; 125 7500 2027-03-02"),
+        ]
+    )
+
+    (low, high) = (Int.min_value(), Int.max_value())
+    april = "2027-04-01 2027-04-02"
+    expect_session([
+      ("put 201 {high} 2027-04-01", "added"),
+      ("put 202 {high} 2027-04-01", "added"),
+      ("put 203 {high} 2027-04-01", "added"),
+      ("put 204 {low} 2027-04-02", "added"),
+      ("put 205 {low} 2027-04-02", "added"),
+      ("total 0 {high} {april}", "orders=3 sum=27670116110564327421"),
+      ("total {low} 0 {april}", "orders=2 sum=-18446744073709551616"),
+      ("total {low} {high} {april}", "orders=5 sum=9223372036854775805"),
+      ("list {low} {high} {april} 1 2", "orders=5; 205 {low} 2027-04-02; 201 {high} 2027-04-01"),
+      ("remove 202", "removed"),
+      ("total {low} {high} {april}", "orders=4 sum=-2"),
+    ])
+
+    expect ask("shop total {low} {high} 0001-01-01 9999-12-31") == "orders=45 sum=217494"
   })
 }

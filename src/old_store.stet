@@ -5,7 +5,7 @@ import bytes { Bytes }
 import crc
 import io
 import ./block { Damaged, PageId, unexpected_page }
-import ./orders { Listing, Order, Range, Rectangle, Sorting, Window, everything }
+import ./orders { Listing, Order, Range, Rectangle, Sorting, Total, Window, everything }
 import ./reports { Progress, Usage }
 
 // The journal is a file of blocks. After its head, each commit is a run of pages and a record.
@@ -189,6 +189,12 @@ fn OldStore.scan_tree(self, tree: Tree, area: Rectangle) -> Int {
   var count = 0
   @each_leaf(tree.top?.page, orders => { count += orders.count(order => area.has(order)) })
   count
+}
+
+pub fn OldStore.total(self, area: Rectangle) -> Total {
+  var total = Total {}
+  @read_orders(orders => total.scan(orders, area))
+  total
 }
 
 pub fn OldStore.list(self, area: Rectangle, window: Window) -> Listing {

@@ -1,5 +1,5 @@
 import system { FakeDisk }
-import ./helpers { full_list, full_scan, old_store_files, old_store_orders }
+import ./helpers { full_list, full_scan, full_total, old_store_files, old_store_orders }
 
 with Fs, Disk, FileInfo, FileControl = FakeDisk.new()
 
@@ -34,6 +34,7 @@ test "an old store's answers equal a full scan" (low: u8, width: u8, first: u8, 
 
   expected = full_scan(old_store_orders(), area)
   expect reopen().count(area) == expected and reopen().scan(area) == expected
+  expect reopen().total(area) == full_total(old_store_orders(), area)
 
   window = Window { skip: each(0, 2, Int.max_value()), limit: each(0, 3, 1000) }
   expect reopen().list(area, window) == full_list(old_store_orders(), area, window)

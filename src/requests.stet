@@ -1,7 +1,7 @@
 // What can be asked of an open store, and the line that answers each request.
 import time { Date }
 import ./old_store { OldStore }
-import ./orders { Limit, Listing, Order, Range, Rectangle, Skip, Window }
+import ./orders { Limit, Listing, Order, Range, Rectangle, Skip, Total, Window }
 import ./plain_lines { DateReader }
 import ./reports { Progress, Usage }
 import ./store { Store }
@@ -11,6 +11,7 @@ pub type Request =
   | remove(id: Int)
   | get(id: Int)
   | count(Rectangle)
+  | total(Rectangle)
   | list(Rectangle, Window)
   | scan(Rectangle)
   | status
@@ -19,7 +20,7 @@ pub type Request =
   | invalid(Mistake)
 
 pub table Mistake | message: Str {
-  unknown_request | "expected put, remove, get, count, list, scan, status, rebuild or check"
+  unknown_request | "expected put, remove, get, count, total, list, scan, status, rebuild or check"
   bad_order       | "expected ID PRICE DATE"
   bad_id          | "expected ID"
   bad_rectangle   | "expected LOW HIGH FIRST LAST"
@@ -35,7 +36,8 @@ pub const steps_per_commit = 256
 pub fn Request.is_edit(self) -> Bool {
   match self {
     :put(_) | :remove(_) | :rebuild(_) => true
-    :get(_) | :count(_) | :list(_, _) | :scan(_) | :status | :check | :invalid(_) => false
+    :get(_) | :count(_) | :total(_) | :list(_, _) | :scan(_) | :status | :check | :invalid(_) =>
+      false
   }
 }
 
@@ -74,6 +76,7 @@ fn parse(line: [u8]) -> Request {
     "remove" => :remove(parse_number(rest) else return :invalid(:bad_id))
     "get" => :get(parse_number(rest) else return :invalid(:bad_id))
     "count" => :count(parse_rectangle(rest) else return :invalid(:bad_rectangle))
+    "total" => :total(parse_rectangle(rest) else return :invalid(:bad_rectangle))
     "list" => parse_list(rest) else :invalid(:bad_list)
     "scan" => :scan(parse_rectangle(rest) else return :invalid(:bad_rectangle))
     "status" => if rest.is_empty() { :status } else { :invalid(:extra_words) }
@@ -145,6 +148,7 @@ fn answer(edit store: Store, request: Request, edit answers: Text) {
     :remove(id) => answers.add(if store.remove(id) { "removed" } else { "missing" })
     :get(id) => answers.add(order_line(store.get(id)))
     :count(area) => answers.add_int(store.count(area))
+    :total(area) => answers.add(total_line(store.total(area)))
     :list(area, window) => answers.add(list_line(store.list(area, window)))
     :scan(area) => answers.add_int(store.scan(area))
     :status => answers.add(status_line(store.size(), store.progress()))
@@ -162,6 +166,7 @@ pub fn answer_from_old(store: OldStore, request: Request) -> Text {
   match request {
     :get(id) => order_line(store.get(id))
     :count(area) => "{store.count(area)}"
+    :total(area) => total_line(store.total(area))
     :list(area, window) => list_line(store.list(area, window))
     :scan(area) => "{store.scan(area)}"
     :status => status_line(store.size(), store.progress())
@@ -174,6 +179,8 @@ fn order_line(found: Order?) -> Text {
   order = found else return "missing"
   "{order.id} {order.price} {Date.from_day_number(order.day)}"
 }
+
+fn total_line(total: Total) -> Text { "orders={total.count} sum={total.sum}" }
 
 fn list_line(listing: Listing) -> Text {
   var line = "orders={listing.count}"
