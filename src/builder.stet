@@ -10,7 +10,7 @@ import ./date_tree
 import ./orders { Order }
 import ./pager { Pager }
 import ./price_tree { Branch, Fork, Node }
-import ./tally { DayCount, is_countable, orders_through }
+import ./tally { DayCount, is_countable, orders_through, prices_through }
 
 // These numbers are positions in the source.
 pub type Task =
@@ -109,7 +109,8 @@ fn merge_earliest(a: [DayCount], b: [DayCount]) -> List<DayCount> {
       none => a.is_empty() and b.is_empty()
       some(end) => every day: Int {
         day > end.day
-          or orders_through(result, day) == orders_through(a, day) + orders_through(b, day)
+          or (orders_through(result, day) == orders_through(a, day) + orders_through(b, day)
+            and prices_through(result, day) == prices_through(a, day) + prices_through(b, day))
       }
     }
   }

@@ -214,6 +214,9 @@ pub fn Column.insert(edit self, at: Int, number: Int) {
 pub inline fn Column.replace(edit self, at: Int, number: Int) {
   require 0 <= at < @size
 
+  claim @size == old @size and @item(at) == number
+  claim every other in 0..@size { other == at or @item(other) == (old self).item(other) }
+
   if not @can_hold(number) { @make_room(number, number) }
   @set(at, number)
 }
@@ -308,10 +311,17 @@ simd fn add_to_quads(edit lanes: [u8], change: u32) {
 pub fn Column.total_before(self, end: Int) -> i128 {
   require 0 <= end <= @size
 
-  var total = i128(@base) * end
-  if @width == 0 { return total }
-  for at in 0..end { total += @distance_at(at) }
-  total
+  claim result == range_list(0, end).sum(at => @item(at))
+
+  var total: i128 = 0
+  if @width == 0 { return i128(@base) * end }
+  for at in 0..end {
+    invariant total + @base * at == range_list(0, at).sum(done => @item(done))
+
+    total += @distance_at(at)
+  }
+
+  total + i128(@base) * end
 }
 
 // Counts the numbers before position `end` that are at most `limit`.

@@ -11,7 +11,7 @@ import ./page_format { Capacity, Page, fanout }
 import ./pager { Pager }
 import ./snapshot { Snapshot }
 import ./sums { Sums }
-import ./tally { DayCount, Tally, count_days, orders_through }
+import ./tally { DayCount, Tally, count_days, orders_through, prices_through }
 
 pub type Dates = leaf(Tally) | index(List<Part>)
 
@@ -169,6 +169,24 @@ proof fn one_part_is_cut(snapshot: Snapshot, parts: [Part], cut: Int, day: Int) 
   }
 }
 
+// The same goes for their sums.
+proof fn one_sum_is_cut(snapshot: Snapshot, parts: [Part], cut: Int, day: Int) {
+  require snapshot.is_sound_index(parts), snapshot.has_right_sums(parts), 0 <= cut < parts.size
+  require every at in 1..parts.size { (parts[at].first <= day) == (at <= cut) }
+
+  claim parts.sum(part => prices_through(snapshot.days_below(part.page), day))
+    == parts[..cut].sum(part => part.sum)
+      + prices_through(snapshot.days_below(parts[cut].page), day)
+
+  prove every at in 0..cut {
+    prices_through(snapshot.days_below(parts[at].page), day) == parts[at].sum
+  }
+
+  prove every at in cut + 1..parts.size {
+    prices_through(snapshot.days_below(parts[at].page), day) == 0
+  }
+}
+
 // Makes a tree whose root has a page of its own.
 pub fn create(edit pages: Pager, counts: [DayCount]) -> PageId {
   root = Dates.of(counts, pages.capacity(), pages.has_sums(), page => pages.add(page))
@@ -223,8 +241,22 @@ pub fn count_within(edit pages: Pager, root: PageId, days: Range) -> Int {
 
 // Adds up the prices of the orders on this day and before it.
 pub fn sum_through(edit pages: Pager, root: PageId, day: Int) -> i128 {
+  claim every snapshot: Snapshot {
+    if succeeds and snapshot.was_read() and snapshot.is_summed_from(root) {
+      result == prices_through(snapshot.days_below(root), day)
+    }
+  }
+
   var sum: i128 = 0, id = root
   loop {
+    invariant every snapshot: Snapshot {
+      if snapshot.was_read() and snapshot.is_summed_from(root) {
+        snapshot.days.has(id)
+          and sum + prices_through(snapshot.days_below(id), day)
+            == prices_through(snapshot.days_below(root), day)
+      }
+    }
+
     frame = pages.load(id)
     match pages.page(frame).date_node() else fail unexpected_page(id) {
       :leaf(days) => {
@@ -237,6 +269,16 @@ pub fn sum_through(edit pages: Pager, root: PageId, day: Int) -> i128 {
       }
       :index(parts) => {
         at = route(parts, day)
+        prove every snapshot: Snapshot {
+          if snapshot.is_sound_index(parts) and snapshot.has_right_sums(parts) {
+            parts.sum(part => prices_through(snapshot.days_below(part.page), day))
+              == parts[..at].sum(part => part.sum)
+                + prices_through(snapshot.days_below(parts[at].page), day)
+          }
+        } by {
+          one_sum_is_cut(snapshot, parts, at, day)
+        }
+
         sum += parts[..at].sum(part => part.sum)
         id = parts[at].page
       }

@@ -115,7 +115,13 @@ fn add_days(edit snapshot: Snapshot, edit pages: Pager, id: PageId) -> List<DayC
   page = pages.read(id, page => copy page)
   snapshot.pages[id] = page
   below = match page.date_node() else panic("the page is in a date tree") {
-    :leaf(days) => days.counts()
+    :leaf(days) => {
+      sums_page = days.sums else panic("the store has sums")
+      snapshot.pages[sums_page] = pages.read(sums_page, found => copy found)
+      :sums(sums) = snapshot.pages[sums_page] else panic("the page has sums")
+      counts = days.counts()
+      List.filled_by(counts.size, at => DayCount { ..counts[at], sum: sums.get(at) })
+    }
     :index(parts) => parts.flat_map(part => add_days(edit snapshot, edit pages, part.page))
   }
 

@@ -114,6 +114,36 @@ pub spec fn in_corner(orders: [Order], price: Int, day: Int) -> Int {
   orders.count(order => order.price <= price and order.day <= day)
 }
 
+// What every total's sum has to equal. Four corners are enough for that too.
+pub spec fn scanned_sum(orders: [Order], area: Rectangle) -> Int {
+  opaque
+
+  claim result
+    == if area.prices.low > area.prices.high or area.days.low > area.days.high {
+      0
+    } else {
+      sum_in_corner(orders, area.prices.high, area.days.high)
+        - sum_in_corner(orders, area.prices.high, area.days.low - 1)
+        - sum_in_corner(orders, area.prices.low - 1, area.days.high)
+        + sum_in_corner(orders, area.prices.low - 1, area.days.low - 1)
+    }
+
+  orders.sum(order => if is_within(order, area) { order.price } else { 0 })
+}
+
+pub spec fn sum_in_corner(orders: [Order], price: Int, day: Int) -> Int {
+  opaque
+
+  claim if price < Int.min_value() or day < Int.min_value() { result == 0 }
+
+  orders.sum(order => if order.price <= price and order.day <= day { order.price } else { 0 })
+}
+
+// The sum of the prices on this day and before it.
+pub spec fn sum_by_day(orders: [Order], day: Int) -> Int {
+  orders.sum(order => if order.day <= day { order.price } else { 0 })
+}
+
 pub fn Rectangle.has(self, order: Order) -> Bool {
   claim result == is_within(order, self)
 
@@ -125,6 +155,9 @@ pub data Total { count: Int = 0, sum: i128 = 0 }
 
 // Adds those of these orders that are in the rectangle, by looking at each.
 pub fn Total.scan(edit self, orders: [Order], area: Rectangle) {
+  claim @count == old @count + scanned(orders, area)
+    and @sum == old @sum + scanned_sum(orders, area)
+
   for order in orders {
     if area.has(order) {
       @count += 1

@@ -8,12 +8,12 @@ import ./balance
 import ./block { Damaged, PageId, unexpected_page }
 import ./column { Column, search }
 import ./date_tree { Dates }
-import ./orders { Edit, Order, Range, Sorting, in_corner }
+import ./orders { Edit, Order, Range, Sorting, in_corner, sum_by_day, sum_in_corner }
 import ./page_format { Capacity, Page, least_room }
 import ./pager { Pager }
 import ./rows { Rows, room_for }
 import ./snapshot { Descent, Snapshot, needs_rebuild }
-import ./tally { DayCount, Tally, count_days, is_countable, orders_through }
+import ./tally { DayCount, Tally, count_days, is_countable, orders_through, prices_through }
 
 // A bucket's orders fit in a single page, where they're sorted by price.
 pub type Shape = empty | bucket(PageId) | branch(PageId)
@@ -113,6 +113,10 @@ pub fn Node.of_sorted<E>(
     every day: Int {
       orders_through(result.1, day) == orders.count(order => order.day <= day)
     }
+  }
+
+  claim if succeeds {
+    every day: Int { prices_through(result.1, day) == sum_by_day(orders, day) }
   }
 
   if orders.is_empty() { return (Node {}, []) }
@@ -215,11 +219,65 @@ pub fn Node.count_corner(self, edit pages: Pager, price: Int, day: Int) -> Int {
   count + read_bucket(edit pages, id, orders => orders.count_corner(price, day))
 }
 
+proof fn sum_of_branch(
+  snapshot: Snapshot,
+  id: PageId,
+  fork: Fork,
+  below: [Order],
+  price: Int,
+  day: Int,
+) {
+  require snapshot.is_sound_branch(id, fork, below), snapshot.adds_up_cheap_side(id, fork)
+
+  claim sum_in_corner(below, price, day)
+    == if fork.pivot.price <= price {
+      prices_through(snapshot.days_below(id), day)
+        + sum_in_corner(snapshot.orders_below(fork.dear.shape), price, day)
+    } else {
+      sum_in_corner(snapshot.orders_below(fork.cheap.shape), price, day)
+    }
+}
+
 // Adds up the prices of a corner's orders, by the same path and the same bucket.
 pub fn Node.sum_corner(self, edit pages: Pager, price: Int, day: Int) -> i128 {
+  claim every snapshot: Snapshot {
+    if succeeds
+        and snapshot.was_read()
+        and snapshot.is_sound(@shape)
+        and snapshot.has_sound_sums() {
+      result == sum_in_corner(snapshot.orders_below(@shape), price, day)
+    }
+  }
+
+  // It looks at no orders but those of one bucket.
+  claim Rows.sum_corner.calls.size <= 1
+  claim never uses Column.get except [Tally.entries_through, Rows.sum_corner]
+
   var sum: i128 = 0, shape = @shape
   while shape is :branch(id) {
+    invariant every snapshot: Snapshot {
+      if snapshot.was_read() and snapshot.is_sound(@shape) and snapshot.has_sound_sums() {
+        snapshot.has(shape)
+          and sum + sum_in_corner(snapshot.orders_below(shape), price, day)
+            == sum_in_corner(snapshot.orders_below(@shape), price, day)
+      }
+    }
+
     fork = read_fork(edit pages, id)
+    prove every snapshot: Snapshot {
+      if snapshot.was_read() and snapshot.is_sound(@shape) and snapshot.has_sound_sums() {
+        sum_in_corner(snapshot.orders_below(shape), price, day)
+          == if fork.pivot.price <= price {
+            prices_through(snapshot.days_below(id), day)
+              + sum_in_corner(snapshot.orders_below(fork.dear.shape), price, day)
+          } else {
+            sum_in_corner(snapshot.orders_below(fork.cheap.shape), price, day)
+          }
+      }
+    } by {
+      sum_of_branch(snapshot, id, fork, snapshot.orders_below(shape), price, day)
+    }
+
     if fork.is_cheap_side_within(price) {
       sum += date_tree.sum_through(edit pages, id, day)
       shape = fork.dear.shape

@@ -1,7 +1,7 @@
 // The orders in one page, packed a column at a time. The closer their numbers are, the more fit.
 import ./block { Damaged }
 import ./column { Column, search, width_for }
-import ./orders { Edit, Order, Range, Sorting, in_corner }
+import ./orders { Edit, Order, Range, Sorting, in_corner, sum_in_corner }
 import ./page_format { Capacity, max_packed_bytes }
 
 pub data Rows { ids: Column, prices: Column, days: Column }
@@ -111,8 +111,20 @@ pub fn Rows.count_corner(self, price: Int, day: Int) -> Int {
 
 // Adds up the prices of those same orders.
 pub fn Rows.sum_corner(self, price: Int, day: Int) -> i128 {
+  claim every orders: List<Order> {
+    if @holds(orders) and Sorting.by_price.is_kept_by(orders) {
+      result == sum_in_corner(orders, price, day)
+    }
+  }
+
   var sum: i128 = 0
   for at in 0..@prices.find_above(0, @size(), price) {
+    invariant every orders: List<Order> {
+      if @holds(orders) and Sorting.by_price.is_kept_by(orders) {
+        sum == sum_in_corner(orders[..at], price, day)
+      }
+    }
+
     if @days.get(at) <= day { sum += @prices.get(at) }
   }
 

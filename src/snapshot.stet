@@ -5,11 +5,11 @@
 import ./balance { is_lopsided }
 import ./block { PageId }
 import ./date_tree { Dates, Part }
-import ./orders { Order, Sorting, in_corner }
+import ./orders { Order, Sorting, in_corner, sum_by_day }
 import ./page_format { Capacity, Page, least_room }
 import ./pager { Pager }
 import ./price_tree { Fork, Node, Shape }
-import ./tally { DayCount, orders_through }
+import ./tally { DayCount, orders_through, prices_through }
 
 pub data Snapshot {
   pages: Map<PageId, Page>,
@@ -107,6 +107,52 @@ pub spec fn Snapshot.is_sound_index(self, parts: [Part]) -> Bool {
           and every later in parts[at + 1..] { entry.day < later.first }
       }
   }
+}
+
+// Each date tree adds up just its branch's cheap side. An earlier release's store needn't meet
+// this.
+pub spec fn Snapshot.has_sound_sums(self) -> Bool {
+  @has_sound_sums_by_date() and every id, _ in @orders {
+    if @fork(id) is some(fork) { @adds_up_cheap_side(id, fork) }
+  }
+}
+
+pub spec fn Snapshot.adds_up_cheap_side(self, id: PageId, fork: Fork) -> Bool {
+  every day: Int {
+    prices_through(@days_below(id), day) == sum_by_day(@orders_below(fork.cheap.shape), day)
+  }
+}
+
+// The date tree with this root is sound, and so are its sums.
+pub spec fn Snapshot.is_summed_from(self, root: PageId) -> Bool {
+  @days.has(root) and @has_sound_dates() and @has_sound_sums_by_date()
+}
+
+pub spec fn Snapshot.has_sound_sums_by_date(self) -> Bool {
+  every id, counts in @days {
+    match @pages.get(id) {
+      some(:dates(dates)) => @adds_up(dates, counts)
+      some(:branch(branch)) => @adds_up(branch.dates, counts)
+      else => false
+    }
+  }
+}
+
+pub spec fn Snapshot.adds_up(self, dates: Dates, counts: [DayCount]) -> Bool {
+  match dates {
+    :leaf(days) => days.sums is some(id)
+      and @pages.get(id) is some(:sums(sums))
+      and every day: Int {
+        sums.up_to(days.entries_by(day)) == prices_through(counts, day)
+      }
+    :index(parts) => @has_right_sums(parts) and every day: Int {
+      prices_through(counts, day) == parts.sum(part => prices_through(@days_below(part.page), day))
+    }
+  }
+}
+
+pub spec fn Snapshot.has_right_sums(self, parts: [Part]) -> Bool {
+  every part in parts { part.sum == @days_below(part.page).sum(entry => entry.sum) }
 }
 
 pub spec fn Snapshot.fork(self, id: PageId) -> Fork? {

@@ -9,7 +9,9 @@ import ./corners { Corners }
 import ./counted_tree { Tree }
 import ./journal { Journal }
 import ./old_store { OldStore }
-import ./orders { Edit, Listing, Order, Range, Rectangle, Sorting, Total, Window, scanned }
+import ./orders {
+  Edit, Listing, Order, Range, Rectangle, Sorting, Total, Window, scanned, scanned_sum,
+}
 import ./page_format { Capacity, catalog_page, least_room, max_capacity, widest_orders_per_page }
 import ./pager { Pager }
 import ./price_tree { Node, Trail, read_fork }
@@ -169,6 +171,23 @@ pub fn Store.count(edit self, area: Rectangle) -> Int {
 }
 
 pub fn Store.total(edit self, area: Rectangle) -> Total {
+  // If the price tree and its sums are sound, a total equals a full scan of its orders.
+  claim every snapshot: Snapshot {
+    orders = snapshot.orders_below(old @catalog.root.shape)
+    if succeeds
+        and old @pages.header.has_sums
+        and snapshot.was_read()
+        and snapshot.is_sound(old @catalog.root.shape)
+        and snapshot.has_sound_sums()
+        and (old @corners).are_true_of(orders) {
+      result.count == scanned(orders, area)
+        and result.sum == scanned_sum(orders, area)
+        and @corners.are_true_of(orders)
+    }
+  }
+
+  claim @catalog == old @catalog
+
   if not @pages.has_sums() {
     var total = Total {}
     @read_orders(orders => total.scan(orders, area))

@@ -39,20 +39,22 @@ fn expect_answers(edit store: Store, model: Model, edit rng: random.Rng) {
 }
 
 // The proofs about a tree suppose these things, so this shows that they're true of real stores.
-fn count_as_proved(edit store: Store, snapshot: Snapshot, orders: [Order], area: Rectangle) {
+fn answer_as_proved(edit store: Store, snapshot: Snapshot, orders: [Order], area: Rectangle) {
   spec root = old store.catalog.root.shape
   tested claim snapshot.is_sound(root) and snapshot.orders_below(root) == orders
+  tested claim snapshot.has_sound_sums()
   tested claim snapshot.was_read()
   tested claim snapshot.has_right_marks(old store.catalog.root, (old store.pages).capacity())
   tested claim (old store.corners).are_true_of(orders)
 
   expect store.count(area) == full_scan(orders, area)
+  expect store.total(area) == full_total(orders, area)
 }
 
 fn expect_sound(edit store: Store, model: Model, area: Rectangle) {
   snapshot = take_snapshot(edit store.pages, store.catalog.root)
   by_price = model.values().sorted_by(order => (order.price, order.id))
-  count_as_proved(edit store, snapshot, by_price, area)
+  answer_as_proved(edit store, snapshot, by_price, area)
 }
 
 type Step = put_some | put_rising | remove_some | idle | commit | checkpoint | restart

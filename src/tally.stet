@@ -1,7 +1,7 @@
 // How many orders there are on each of some days, kept so that a count up to any day is one lookup.
 import ./block { PageId }
 import ./column { Column, search_widely }
-import ./orders { Day, Order }
+import ./orders { Day, Order, sum_by_day }
 import ./page_format { Capacity, max_packed_bytes }
 
 // How many orders a day has, and the sum of their prices.
@@ -24,15 +24,33 @@ pub spec fn orders_through(counts: [DayCount], day: Int) -> Int {
   counts.sum(entry => if entry.day <= day { entry.count } else { 0 })
 }
 
+// The sum of those orders' prices.
+pub spec fn prices_through(counts: [DayCount], day: Int) -> Int {
+  counts.sum(entry => if entry.day <= day { entry.sum } else { 0 })
+}
+
+proof fn one_more_day(orders: [Order], day: Int) {
+  spec count = orders.count(order => order.day == day)
+  spec sum = orders.sum(order => if order.day == day { order.price } else { 0 })
+  claim orders.count(order => order.day <= day)
+    == orders.count(order => order.day <= day - 1) + count
+  claim sum_by_day(orders, day) == sum_by_day(orders, day - 1) + sum
+  claim if count == 0 { sum == 0 }
+}
+
 pub fn count_days(orders: [Order]) -> List<DayCount> {
   claim is_rising(result), every entry in result { entry.count > 0 }
   claim every day: Int {
     orders_through(result, day) == orders.count(order => order.day <= day)
   }
 
+  claim every day: Int { prices_through(result, day) == sum_by_day(orders, day) }
+
   var first: Int = orders.first()?.day else return []
   var last = first
-  for order in orders {
+  for done, order in orders {
+    invariant every other in orders[..done] { first <= other.day <= last }
+
     (first, last) = (min(first, order.day), max(last, order.day))
   }
 
@@ -45,6 +63,10 @@ pub fn count_days(orders: [Order]) -> List<DayCount> {
       counts[at] == orders[..done].count(other => other.day == first + at)
     }
 
+    invariant every at in 0..sums.size {
+      sums[at] == orders[..done].sum(other => if other.day == first + at { other.price } else { 0 })
+    }
+
     counts[order.day - first] += 1
     sums[order.day - first] += order.price
   }
@@ -54,6 +76,11 @@ pub fn count_days(orders: [Order]) -> List<DayCount> {
       orders_through(found, day) == orders.count(order => order.day <= min(day, first + at - 1))
     }
 
+    invariant every day: Int {
+      prices_through(found, day) == sum_by_day(orders, min(day, first + at - 1))
+    }
+
+    proof one_more_day(orders, first + at)
     if count > 0 {
       found.push(DayCount { day: first + at, count, sum: sums[at] })
     }
@@ -70,6 +97,8 @@ fn count_runs(orders: [Order]) -> List<DayCount> {
     orders_through(result, day) == orders.count(order => order.day <= day)
   }
 
+  claim every day: Int { prices_through(result, day) == sum_by_day(orders, day) }
+
   var found = List<DayCount>()
   for at, order in orders {
     invariant found.last()?.day == orders[..at].last()?.day
@@ -77,6 +106,10 @@ fn count_runs(orders: [Order]) -> List<DayCount> {
     // The entries so far count just the days that have been passed.
     invariant every limit: Int {
       orders_through(found, limit) == orders[..at].count(other => other.day <= limit)
+    }
+
+    invariant every limit: Int {
+      prices_through(found, limit) == sum_by_day(orders[..at], limit)
     }
 
     if found.last()?.day == order.day {
@@ -96,6 +129,10 @@ pub fn merge(a: [DayCount], b: [DayCount]) -> List<DayCount> {
     orders_through(result, day) == orders_through(a, day) + orders_through(b, day)
   }
 
+  claim every day: Int {
+    prices_through(result, day) == prices_through(a, day) + prices_through(b, day)
+  }
+
   claim if is_rising(a) and is_rising(b) { is_rising(result) }
   claim if is_countable(a) and is_countable(b) { is_countable(result) }
   claim if a.size > 0 and b.size > 0 { result.first()?.day == min(a[0].day, b[0].day) }
@@ -105,6 +142,10 @@ pub fn merge(a: [DayCount], b: [DayCount]) -> List<DayCount> {
   while in_a < a.size and in_b < b.size {
     invariant every day: Int {
       orders_through(merged, day) == orders_through(a[..in_a], day) + orders_through(b[..in_b], day)
+    }
+
+    invariant every day: Int {
+      prices_through(merged, day) == prices_through(a[..in_a], day) + prices_through(b[..in_b], day)
     }
 
     invariant if merged.is_empty() {
@@ -194,6 +235,9 @@ spec fn Tally.entries_up_to(self, day: Int, size: Int) -> Int {
     @entries_up_to(day, size - 1)
   }
 }
+
+// How many of its entries are for this day or an earlier one.
+pub spec fn Tally.entries_by(self, day: Int) -> Int { @entries_up_to(day, @totals.size) }
 
 // How many orders it has on this day and before it.
 pub spec fn Tally.through(self, day: Int) -> Int { @total_at(@entries_up_to(day, @totals.size)) }
@@ -348,6 +392,10 @@ pub fn Tally.add(edit self, day: Day, change: Int) -> Int {
     every limit: Int {
       @through(limit) == earlier.through(limit) + if limit >= day { change } else { 0 }
     }
+  }
+
+  claim if is_fair {
+    result == @entries_by(day - 1) and result + 1 == @entries_by(day)
   }
 
   at = @entry_for(day)
