@@ -235,6 +235,13 @@ pub fn count_through(edit pages: Pager, root: PageId, day: Int) -> Int {
 
 // Counts the orders on these days. The range mustn't run backwards.
 pub fn count_within(edit pages: Pager, root: PageId, days: Range) -> Int {
+  claim every snapshot: Snapshot {
+    counts = snapshot.days_below(root)
+    if succeeds and snapshot.was_read() and snapshot.has_sound_dates() and snapshot.days.has(root) {
+      result == orders_through(counts, days.high) - orders_through(counts, days.low - 1)
+    }
+  }
+
   count = count_through(edit pages, root, days.high)
   count - count_through(edit pages, root, days.low.checked_sub(1) else return count)
 }

@@ -175,6 +175,48 @@ pub type Limit = Int where 0 <= it <= 1000
 // How many orders a rectangle has, and those in a window, from the cheapest up.
 pub data Listing { count: Int, orders: List<Order> }
 
+pub spec fn on_days(orders: [Order], days: Range) -> [Order] {
+  orders.filter(order => days.low <= order.day <= days.high)
+}
+
+// Those from position `start` up to `end`, or up to the last if that comes first.
+pub spec fn between(orders: [Order], start: Int, end: Int) -> [Order] {
+  first = min(max(start, 0), orders.size)
+  orders[first..min(max(end, first), orders.size)]
+}
+
+// What every list has to give, of orders that are sorted by price.
+pub spec fn listed(orders: [Order], area: Rectangle, window: Window) -> [Order] {
+  between(orders.filter(order => is_within(order, area)), window.skip, window.skip + window.limit)
+}
+
+// How many orders on the rectangle's days cost too little to be in it.
+pub spec fn cheaper(orders: [Order], area: Rectangle) -> Int {
+  orders.count(
+    order => order.price < area.prices.low and area.days.low <= order.day <= area.days.high
+  )
+}
+
+// Of the orders on its days, a rectangle's come together, just after the cheaper ones.
+pub proof fn within_is_a_stretch(orders: [Order], area: Rectangle) {
+  require Sorting.by_price.is_kept_by(orders)
+
+  decreases orders.size
+
+  spec start = cheaper(orders, area)
+  spec within = orders.filter(order => is_within(order, area))
+  claim within.size == scanned(orders, area)
+    and start + within.size <= on_days(orders, area.days).size
+  claim within == on_days(orders, area.days)[start..start + within.size]
+
+  // None follows them until an order is too dear, so the next that's in the rectangle joins them.
+  claim if orders.all(order => order.price <= area.prices.high or order.price < area.prices.low) {
+    start + within.size == on_days(orders, area.days).size
+  }
+
+  if orders.size > 0 { within_is_a_stretch(orders[..orders.size - 1], area) }
+}
+
 // `corner` has to count the orders up to a price and up to a day, with both included.
 pub fn Rectangle.count_by_corners<E>(self, corner: fn(Int, Int) -> Int fails E) -> Int {
   if @prices.low > @prices.high or @days.low > @days.high { return 0 }

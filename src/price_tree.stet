@@ -8,7 +8,9 @@ import ./balance
 import ./block { Damaged, PageId, unexpected_page }
 import ./column { Column, search }
 import ./date_tree { Dates }
-import ./orders { Edit, Order, Range, Sorting, in_corner, sum_by_day, sum_in_corner }
+import ./orders {
+  Edit, Order, Range, Sorting, between, in_corner, on_days, sum_by_day, sum_in_corner,
+}
 import ./page_format { Capacity, Page, least_room }
 import ./pager { Pager }
 import ./rows { Rows, room_for }
@@ -290,25 +292,57 @@ pub fn Node.sum_corner(self, edit pages: Pager, price: Int, day: Int) -> i128 {
   sum + read_bucket(edit pages, id, orders => orders.sum_corner(price, day))
 }
 
-// Of the orders on these days, adds those from position `start` up to `end` to a list. The date
-// trees say which side each position is on, so this only reads buckets that have some of them.
-pub fn Node.pick(
-  self,
-  edit pages: Pager,
-  days: Range,
-  start: Int,
-  end: Int,
-  edit into: List<Order>,
-) {
-  if start >= end { return }
+// A branch's date tree says how many of its orders on some days come from its cheap side.
+proof fn days_of_branch(snapshot: Snapshot, id: PageId, fork: Fork, below: [Order], days: Range) {
+  require snapshot.is_sound_branch(id, fork, below), days.low <= days.high
+
+  spec cheap = on_days(snapshot.orders_below(fork.cheap.shape), days)
+  spec counts = snapshot.days_below(id)
+  claim on_days(below, days) == cheap + on_days(snapshot.orders_below(fork.dear.shape), days)
+  claim cheap.size == orders_through(counts, days.high) - orders_through(counts, days.low - 1)
+}
+
+// Of the orders on these days, returns those from position `start` up to `end`. The date trees say
+// which side each position is on.
+pub fn Node.pick(self, edit pages: Pager, days: Range, start: Size, end: Int) -> List<Order> {
+  require days.low <= days.high
+
+  claim every snapshot: Snapshot {
+    if succeeds and snapshot.was_read() and snapshot.is_sound(@shape) {
+      result == between(on_days(snapshot.orders_below(@shape), days), start, end)
+    }
+  }
+
+  // It looks only at buckets that have some of those, unless it's asked for more than there are.
+  claim every snapshot: Snapshot {
+    if succeeds
+        and snapshot.was_read()
+        and snapshot.is_sound(@shape)
+        and end <= on_days(snapshot.orders_below(@shape), days).size {
+      every Rows.pick(_, _, _, _) returned found { not found.is_empty() }
+    }
+  }
+
+  if start >= end { return [] }
   match @shape {
-    :empty => {}
-    :bucket(id) => read_bucket(edit pages, id, orders => orders.pick(days, start, end, edit into))
+    :empty => []
+    :bucket(id) => read_bucket(edit pages, id, orders => orders.pick(days, start, end))
     :branch(id) => {
       fork = read_fork(edit pages, id)
       cheap = date_tree.count_within(edit pages, id, days)
-      fork.cheap.pick(edit pages, days, start, min(end, cheap), edit into)
-      fork.dear.pick(edit pages, days, max(start - cheap, 0), end - cheap, edit into)
+      prove every snapshot: Snapshot {
+        if snapshot.was_read() and snapshot.is_sound(@shape) {
+          cheap == on_days(snapshot.orders_below(fork.cheap.shape), days).size
+            and on_days(snapshot.orders_below(@shape), days)
+              == on_days(snapshot.orders_below(fork.cheap.shape), days)
+                + on_days(snapshot.orders_below(fork.dear.shape), days)
+        }
+      } by {
+        days_of_branch(snapshot, id, fork, snapshot.orders_below(@shape), days)
+      }
+
+      found = fork.cheap.pick(edit pages, days, start, min(end, cheap))
+      found + fork.dear.pick(edit pages, days, max(start - cheap, 0), end - cheap)
     }
   }
 }

@@ -1,7 +1,7 @@
 // The orders in one page, packed a column at a time. The closer their numbers are, the more fit.
 import ./block { Damaged }
 import ./column { Column, search, width_for }
-import ./orders { Edit, Order, Range, Sorting, in_corner, sum_in_corner }
+import ./orders { Edit, Order, Range, Sorting, between, in_corner, on_days, sum_in_corner }
 import ./page_format { Capacity, max_packed_bytes }
 
 pub data Rows { ids: Column, prices: Column, days: Column }
@@ -131,16 +131,28 @@ pub fn Rows.sum_corner(self, price: Int, day: Int) -> i128 {
   sum
 }
 
-// Of the orders on these days, adds those from position `start` up to `end` to a list.
-pub fn Rows.pick(self, days: Range, start: Int, end: Int, edit into: List<Order>) {
-  var passed = 0
+// Of the orders on these days, returns those from position `start` up to `end`.
+pub fn Rows.pick(self, days: Range, start: Int, end: Int) -> List<Order> {
+  claim every orders: List<Order> {
+    if @holds(orders) { result == between(on_days(orders, days), start, end) }
+  }
+
+  var found = List<Order>(), passed = 0
   for at in 0..@size() {
-    if passed >= end { break }
+    invariant every orders: List<Order> {
+      if @holds(orders) {
+        passed == on_days(orders[..at], days).size
+          and found == between(on_days(orders[..at], days), start, end)
+      }
+    }
+
     if days.has(@days.get(at)) {
-      if passed >= start { into.push(@get(at)) }
+      if start <= passed < end { found.push(@get(at)) }
       passed += 1
     }
   }
+
+  found
 }
 
 // Returns how many of the rows don't come after this order. They have to be in this sorting.

@@ -10,7 +10,8 @@ import ./counted_tree { Tree }
 import ./journal { Journal }
 import ./old_store { OldStore }
 import ./orders {
-  Edit, Listing, Order, Range, Rectangle, Sorting, Total, Window, scanned, scanned_sum,
+  Edit, Listing, Order, Range, Rectangle, Sorting, Total, Window, cheaper, listed, on_days, scanned,
+  scanned_sum, within_is_a_stretch,
 }
 import ./page_format { Capacity, catalog_page, least_room, max_capacity, widest_orders_per_page }
 import ./pager { Pager }
@@ -200,19 +201,42 @@ pub fn Store.total(edit self, area: Rectangle) -> Total {
 }
 
 pub fn Store.list(edit self, area: Rectangle, window: Window) -> Listing {
-  count = @count(area)
-  var orders = List<Order>()
-  if window.skip < count {
-    start = @count_cheaper(area) + window.skip
-    end = start + min(window.limit, count - window.skip)
-    @catalog.root.pick(edit @pages, area.days, start, end, edit orders)
+  // If the price tree is sound, a list is its window of a full scan, and each bucket that it picks
+  // from has some of that.
+  claim every snapshot: Snapshot {
+    orders = snapshot.orders_below(old @catalog.root.shape)
+    if succeeds
+        and snapshot.was_read()
+        and snapshot.is_sound(old @catalog.root.shape)
+        and Sorting.by_price.is_kept_by(orders)
+        and (old @corners).are_true_of(orders) {
+      result.count == scanned(orders, area)
+        and result.orders == listed(orders, area, window)
+        and @corners.are_true_of(orders)
+        and every Rows.pick(_, _, _, _) returned found { not found.is_empty() }
+    }
+  } by {
+    within_is_a_stretch(snapshot.orders_below(old @catalog.root.shape), area)
   }
 
-  Listing { count, orders }
+  claim @catalog == old @catalog
+
+  count = @count(area)
+  if window.skip >= count { return Listing { count, orders: [] } }
+
+  start = @count_cheaper(area) + window.skip
+  end = start + min(window.limit, count - window.skip)
+  Listing { count, orders: @catalog.root.pick(edit @pages, area.days, start, end) }
 }
 
 // Counts the orders on the rectangle's days that cost too little to be in it.
 fn Store.count_cheaper(edit self, area: Rectangle) -> Int {
+  claim every snapshot: Snapshot {
+    if succeeds and snapshot.was_read() and snapshot.is_sound(old @catalog.root.shape) {
+      result == cheaper(snapshot.orders_below(old @catalog.root.shape), area)
+    }
+  }
+
   prices = Range { low: Int.min_value(), high: area.prices.low.checked_sub(1) else return 0 }
   Rectangle { ..area, prices }.count_by_corners(
     (price, day) => @catalog.root.count_corner(edit @pages, price, day)

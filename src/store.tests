@@ -49,6 +49,8 @@ fn answer_as_proved(edit store: Store, snapshot: Snapshot, orders: [Order], area
 
   expect store.count(area) == full_scan(orders, area)
   expect store.total(area) == full_total(orders, area)
+  window = Window { skip: 1, limit: 5 }
+  expect store.list(area, window) == full_list(orders, area, window)
 }
 
 fn expect_sound(edit store: Store, model: Model, area: Rectangle) {
