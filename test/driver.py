@@ -1,4 +1,4 @@
-"""What the scripts share: running the built program, and a model that counts by a full scan."""
+"""What the scripts share: running the built program, and a model that answers by a full scan."""
 import datetime
 import os
 import subprocess
@@ -25,9 +25,21 @@ def fields(answer):
     return dict(word.split("=") for word in answer.split() if "=" in word)
 
 
-def random_count(rng, orders, max_price):
-    """Returns a request, and its answer for these orders, which map an id to a price and a date."""
+def random_requests(rng, orders, max_price):
+    """Returns a count, a total and a list, each with its answer for these orders, which map an id to
+    a price and a date."""
     low, high = sorted(rng.randrange(max_price) for _ in range(2))
     first, last = sorted(rng.choice(DAYS) for _ in range(2))
-    count = sum(low <= price <= high and first <= date <= last for price, date in orders.values())
-    return f"count {low} {high} {first} {last}", str(count)
+    found = sorted(
+        (price, id, date)
+        for id, (price, date) in orders.items()
+        if low <= price <= high and first <= date <= last
+    )
+    area = f"{low} {high} {first} {last}"
+    skip, limit = rng.randrange(len(found) + 1), rng.choice([1, 50, 1000])
+    page = "".join(f"; {id} {price} {date}" for price, id, date in found[skip : skip + limit])
+    return [
+        (f"count {area}", str(len(found))),
+        (f"total {area}", f"orders={len(found)} sum={sum(price for price, _, _ in found)}"),
+        (f"list {area} {skip} {limit}", f"orders={len(found)}{page}"),
+    ]

@@ -7,7 +7,7 @@ import time
 
 sys.dont_write_bytecode = True
 sys.path.insert(0, os.path.dirname(__file__))
-from driver import DAYS, fields, random_count, run, start_session
+from driver import DAYS, fields, random_requests, run, start_session
 
 rng = random.Random(1)
 orders = {}
@@ -43,8 +43,8 @@ for _ in range(60):
     orders.update(edits[:kept])
     phases_seen.add(fields(run("db", "status"))["rebuild"])
     for _ in range(5):
-        request, expected = random_count(rng, orders, next_id)
-        assert run("db", *request.split()).strip() == expected, request
+        for request, expected in random_requests(rng, orders, next_id):
+            assert run("db", *request.split()).strip() == expected, request
 
 assert phases_seen != {"none"}, "no kill came during a rebuild"
 print("kills came in these phases:", *sorted(phases_seen))

@@ -1,5 +1,5 @@
 #!/usr/bin/env python3
-"""Makes the root of a large store lopsided, and counts while it's rebuilt: large.py [ORDERS]"""
+"""Makes the root of a large store lopsided, and queries it while it's rebuilt: large.py [ORDERS]"""
 import os
 import random
 import sys
@@ -7,7 +7,7 @@ import time
 
 sys.dont_write_bytecode = True
 sys.path.insert(0, os.path.dirname(__file__))
-from driver import DAYS, fields, random_count, run, start_session
+from driver import DAYS, fields, random_requests, run, start_session
 
 size = int(sys.argv[1]) if len(sys.argv) > 1 else 100_000
 rng = random.Random(1)
@@ -22,11 +22,11 @@ def ask(requests):
     return [session.stdout.readline().strip() for _ in requests]
 
 
-def expect_counts(edits=()):
-    """Sends the edits, some counts and a status together, so that no idle time comes between."""
-    counts = [random_count(rng, orders, size // 3) for _ in range(3)]
-    answers = ask([*edits, *(request for request, _ in counts), "status"])
-    assert answers[len(edits) : -1] == [expected for _, expected in counts], counts
+def expect_answers(edits=()):
+    """Sends the edits, some queries and a status together, so that no idle time comes between."""
+    queries = [query for _ in range(3) for query in random_requests(rng, orders, size // 3)]
+    answers = ask([*edits, *(request for request, _ in queries), "status"])
+    assert answers[len(edits) : -1] == [expected for _, expected in queries], queries
     return fields(answers[-1])
 
 
@@ -48,12 +48,12 @@ for id in rng.sample(sorted(orders), 20):
     orders[id] = (size // 4 + rng.randrange(size // 12), rng.choice(DAYS))
     edits.append(f"put {id} {orders[id][0]} {orders[id][1]}")
 
-status = expect_counts(edits)
+status = expect_answers(edits)
 assert int(status["branch"]) == len(orders), status
 
 # With no more edits, the session finishes the rebuild by itself.
 deadline = time.monotonic() + 120
-while expect_counts()["rebuild"] != "none":
+while expect_answers()["rebuild"] != "none":
     assert time.monotonic() < deadline, "the rebuild didn't finish"
     time.sleep(0.02)
 

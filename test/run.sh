@@ -21,6 +21,8 @@ expect_exit 0 shop create
 expect_answer added shop put 1 1999 2027-01-05
 expect_answer added shop put 2 4500 2027-02-14
 expect_answer 1 shop count 1000 5000 2027-01-01 2027-01-31
+expect_answer 'orders=2 sum=6499' shop total 1000 5000 2027-01-01 2027-12-31
+expect_answer 'orders=2; 2 4500 2027-02-14' shop list 1000 5000 2027-01-01 2027-12-31 1 50
 expect_answer removed shop remove 1
 expect_answer 0 shop count 1000 5000 2027-01-01 2027-01-31
 
