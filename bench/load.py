@@ -98,6 +98,32 @@ def time_session(session, requests):
     print(f"session {sum(spent.values()):.3f} s ({parts}), answers {answers.hexdigest()[:12]}")
 
 
+def time_queries(store, requests):
+    """Times each kind of query on the rectangles of the counts, piped in bulk and as a command."""
+    areas = [line.split(b" ", 1)[1].strip() for line in requests if line.startswith(b"count ")]
+
+    def ask(lines):
+        began = time.monotonic()
+        ran = subprocess.run([program, store, "session"], input=b"".join(lines), capture_output=True, check=True)
+        return time.monotonic() - began, ran.stdout
+
+    counts = [int(count) for count in ask([b"count %s\n" % area for area in areas])[1].split()]
+    kinds = {
+        "count": lambda area, _: b"count %s\n" % area,
+        "total": lambda area, _: b"total %s\n" % area,
+        "list of the first 50": lambda area, _: b"list %s 0 50\n" % area,
+        "list of the middle 50": lambda area, count: b"list %s %d 50\n" % (area, count // 2),
+        "list of the last 50": lambda area, count: b"list %s %d 50\n" % (area, max(count - 50, 0)),
+    }
+    for kind, request in kinds.items():
+        lines = [request(area, count) for area, count in zip(areas, counts) if count >= 50]
+        piped = min(ask(lines)[0] for _ in range(3)) / len(lines)
+        began, some = time.monotonic(), lines[:: max(len(lines) // 200, 1)]
+        for line in some:
+            subprocess.run([program, store, *line.split()], stdout=subprocess.DEVNULL, check=True)
+        print(f"{kind}: {piped * 1e6:.2f} µs piped, {(time.monotonic() - began) / len(some) * 1e3:.2f} ms as a command")
+
+
 program, folder, *sizes = sys.argv[1:]
 size, request_count = map(int, sizes or (2_000_000, 400_000))
 orders, requests = (f"{folder}/{name}-{size}-{request_count}" for name in ("orders", "requests"))
@@ -113,3 +139,4 @@ print(f"create {time.monotonic() - began:.3f} s, {os.path.getsize(f'{store}/page
 with open(requests, "rb") as file:
     lines = file.readlines()
 time_session(start(program, store, "session"), lines)
+time_queries(store, lines)
