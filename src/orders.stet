@@ -21,7 +21,11 @@ pub fn Edit.weight(self) -> Int {
 }
 
 // How much it adds to the sum of their prices.
-pub fn Edit.sum(self) -> i128 { i128(@order().price) * @weight() }
+pub fn Edit.sum(self) -> i128 {
+  claim result == if self is :insert(_) { @order().price } else { -@order().price }
+
+  i128(@order().price) * @weight()
+}
 
 // `later` is what the edit makes of `earlier`, in any order.
 pub spec fn Edit.turns(self, earlier: [Order], later: [Order]) -> Bool {

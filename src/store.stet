@@ -187,6 +187,8 @@ pub fn Store.total(edit self, area: Rectangle) -> Total {
     }
   }
 
+  // Only an earlier release's store is read in full.
+  claim if old @pages.header.has_sums { Store.read_orders never called }
   claim @catalog == old @catalog
 
   if not @pages.has_sums() {
