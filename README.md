@@ -1,8 +1,9 @@
 # rangetree
 
 A storage engine that counts the orders within both a price range and a date range, without visiting
-them. It keeps a tree by price in which every branch owns a counted tree by date. When edits make a
-branch lopsided, a replacement is built in spare pages, caught up and switched in.
+them. It also adds up their prices, and lists them a page at a time. It keeps a tree by price in
+which every branch owns a counted tree by date. When edits make a branch lopsided, a replacement is
+built in spare pages, caught up and switched in.
 
 ## Using it
 Build it with `stet build -o tmp/rangetree`, and put that file on your PATH.
@@ -13,6 +14,10 @@ Build it with `stet build -o tmp/rangetree`, and put that file on your PATH.
     added
     $ rangetree shop count 1000 3000 2027-01-01 2027-01-31
     2
+    $ rangetree shop total 1000 3000 2027-01-01 2027-01-31
+    orders=2 sum=4499
+    $ rangetree shop list 1000 3000 2027-01-01 2027-01-31 0 50
+    orders=2; 1 1999 2027-01-05; 3 2500 2027-01-20
     $ printf 'remove 1\ncount 1000 3000 2027-01-01 2027-01-31\nstatus\n' | rangetree shop session
     removed
     1
@@ -27,6 +32,8 @@ An order is an id, a price in whole units such as cents, and a date. Ranges incl
 | `remove ID` | Answers `removed` or `missing` |
 | `get ID` | Answers with the order, or `missing` |
 | `count LOW HIGH FIRST LAST` | Counts by the range tree |
+| `total LOW HIGH FIRST LAST` | Gives the count, and the exact sum of those orders' prices |
+| `list LOW HIGH FIRST LAST SKIP LIMIT` | Gives the count, and then up to LIMIT of those orders (0 to 1000) after the first SKIP, from the cheapest up and by id where prices tie |
 | `scan LOW HIGH FIRST LAST` | Counts by reading every order, for comparison |
 | `status` | Gives the rebuild's phase, its branch's orders, and how many edits it's behind |
 | `rebuild [STEPS]` | Finishes all rebuilding, or takes that many steps, of about a page each |
@@ -46,34 +53,54 @@ A journal that's cut short or wiped counts as damaged, if that loses any commit 
 Readers share a store, and an edit or a session has it alone. While one of those is waiting, runs
 that start later wait behind it. Each gives up after 10 s.
 
-A store that an earlier release made is read as it is. The first edit or session converts it, after
-which that release can't open it, and calls it damaged.
+A store that an earlier release made is read as it is, so a total there reads every order, and so
+does a list in the first format. The first edit or session converts it, by making it anew beside the
+old page file. After that, the earlier release can't open it, and calls it damaged.
 
 ## Speed
 `python3 bench/load.py tmp/rangetree /tmp/load` times a shop with 2,000,000 orders, and then a
 session of 400,000 requests, a fifth of them edits. On one machine with four cores:
 
-| | Time | Peak memory |
+| | Now | Before it kept sums |
 |-|-|-|
-| `create`, which makes 37 MB of pages | 0.09 s | 30 MB |
-| The 300,000 requests that are piped in bulk | 0.35 s | 29 MB |
-| The 100,000 that each wait for an answer | 3.1 s | the same |
+| The page file | 49 MB | 37 MB |
+| `create` | 0.09 s, in 32 MB of memory | 0.08 s, in 30 MB |
+| The 300,000 requests that are piped in bulk | 0.36 s, in 32 MB | 0.33 s, in 29 MB |
+| The 100,000 that each wait for an answer | 3.2 s | 3.0 s |
 
 The last is nearly all the system's own time, to wake each side of the pipe and to sync each edit.
 The cache holds at most 32,768 pages, or what `--cache-pages` says, at up to about 4 KB each.
 
+It then times each kind of query on that store. These are all the best of several runs, with the
+files cached, on a noisy machine.
+
+| | Piped to a session | As a command |
+|-|-|-|
+| A count | 0.6 µs | 1.0 ms |
+| A total | 5 µs | 1.0 ms |
+| A list of 50 orders, whether the first, the middle or the last | 6 µs | 1.0 ms |
+
+The other costs of the sums, measured by hand on 2,000,000 orders:
+- Puts with random prices and dates, piped in bulk, take 7.0 µs each, up from 5.4 µs. Redoing 7,900
+  of them after a kill takes 0.13 s, up from 0.11 s.
+- The shop's counts are from 0 to 9% slower. With prices and dates that are spread evenly, counts
+  are 5 to 14% slower, and the page file is 30 to 50% larger. If the prices take 62 bits, those
+  become 31% and 73%, since wide sums split the date trees' leaves.
+- Converting the last release's store takes 0.1 s and 36 MB. Until then, a total takes 10 ms.
+
 Each commit writes at least two 4 KB blocks, so that a power cut can't harm an earlier commit, and
-the loss of one is noticed. That costs 30 to 55 µs for each edit that's waited for. The release that
-wrote one 512-byte sector took 0.31 s for the bulk and 2.5 s for the rest. Those are the best runs
-of each: on a busy disk, both took 7 to 40 s for the rest. Counts are no slower. A `count` command
-takes 1.3 ms against that release's 1.5 ms, and after a kill with 8,000 commits to redo, 52 ms
-against 55 ms.
+the loss of one is noticed. That costs 30 to 55 µs for each edit that's waited for, against the
+release that wrote one 512-byte sector. On a busy disk, the requests that wait took 7 to 40 s.
 
 ## How it's built
 - **A count is four corners.** A corner is the orders up to a price and up to a day. It follows one
   path of the price tree, looks the day up in the date tree of each branch whose cheap side it takes
   in, and scans one page at the bottom. A slider's step leaves two corners as they were.
-- **A date tree keeps a total for each day** of its branch's cheap side, and not the orders.
+- **A date tree keeps a count and a sum for each day** of its branch's cheap side, and not the
+  orders. A leaf's sums have a page of their own, which a count doesn't read.
+- **A total is the same four corners,** with their sums, in 128 bits.
+- **A list goes straight to its position.** At each branch, the date tree says how many orders on
+  those days are on the cheap side, and so which sides have any of the ones that are wanted.
 - **Pages are packed.** Each number takes as few bytes as the spread of its page needs, in memory
   too, so a page usually holds 500 orders or more.
 - **A commit is one entry in the journal's log,** a mark of where the log now ends, and one sync.
@@ -86,9 +113,9 @@ From the bottom up, in src/:
 |-|-|
 | block, journal, storage | Checksummed 4 KB pages, atomic commits, checkpoints and recovery |
 | turns | The store's lock, and the line of editors that wait for it |
-| column, rows, tally | Packed numbers, orders and totals by day |
+| column, rows, tally, sums | Packed numbers, orders, and counts and sums by day |
 | page_format, cache, pager | What pages hold, the cache, and the spare pages |
-| counted_tree, date_tree, price_tree | The three kinds of tree, and counting a corner |
+| counted_tree, date_tree, price_tree | The three kinds of tree, a corner's count and sum, and finding a list's orders |
 | balance, builder, rebuild | When a branch is rebuilt, and how |
 | order_file, slabs, bulk | Making a new store, on every core |
 | store, corners | Edits to all the trees, the pace of a rebuild, and the last count's corners |
@@ -100,7 +127,7 @@ From the bottom up, in src/:
 The proofs cover what's done within a page, reading a tree, and the order of an edit's steps. **They
 stop at keeping a tree of many pages sound:** that making a store, an edit or a rebuild leaves it so
 is only tested. Sound means that each order is on the right side of every pivot, and that each date
-tree counts just its branch's cheap side (src/snapshot.stet). The model test checks that very
+tree counts and adds up just its branch's cheap side (src/snapshot.stet). The model test checks that very
 condition on real stores. Each claim is about calls that return, and none rules out a panic.
 
 ### Counts
@@ -123,6 +150,24 @@ pages, and that each fits in its block; `get` and `scan`; that a count visits fe
 request and printing its answer; that the quick parsers, and making a store on several cores, give
 what the plain ways do; and all that's done with an earlier release's store, apart from how its
 ranges are compared.
+
+### Totals and lists
+**Proved:**
+- If the price tree and its sums are sound and the remembered corners are true, a total's count and
+  sum equal a full scan's, exactly. It doesn't depend on whether a rebuild is under way.
+- A corner's sum scans at most one page of orders, and a total of a store with sums never falls back
+  on reading them all.
+- If the price tree is sound, its orders are sorted and the remembered corners are true, a list has
+  a full scan's count, and just the orders that SKIP and LIMIT choose of it. Each page that it picks
+  orders from has some that it gives.
+- Packed sums read back as they were put in, after any insert or change. Counting some orders' days,
+  or merging two lists of days, keeps the sum up to every day.
+- Each edit that's given to a date tree comes with its order's price, negated for a removal.
+
+**Only tested:** that a leaf's sums stay in step with its days through edits, splits and rebuilds;
+that a total or a list reads no other page of orders, which is tested by spoiling all the others;
+that no sum overflows; that `check` finds a wrong sum; reading the requests and printing their
+answers; and totals, lists and the conversion of an earlier release's store.
 
 ### Commits
 **Proved:**
