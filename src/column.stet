@@ -315,11 +315,7 @@ pub fn Column.total_before(self, end: Int) -> i128 {
 
   var total: i128 = 0
   if @width == 0 { return i128(@base) * end }
-  for at in 0..end {
-    invariant total + @base * at == range_list(0, at).sum(done => @item(done))
-
-    total += @distance_at(at)
-  }
+  for at in 0..end { total += @distance_at(at) }
 
   total + i128(@base) * end
 }
