@@ -192,6 +192,7 @@ fn size_unless_damaged(access: Access) -> Int? {
 }
 
 test "damage to a journal that loses any commit but the last is reported, and changes no file" {
+  set_time_limit(120s)
   origin = each(Origin.all)
   set_up(origin)
   changes = each(0..=most_changes)
