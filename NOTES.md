@@ -20,6 +20,10 @@ None.
 11. A total doesn't visit the orders that it adds up, apart from the page at each end of its prices.
     A list reads no page of orders but those two, and those that hold the orders that it gives.
     On an earlier release's store, both may read every order until it's converted.
+12. A purge removes every order in its rectangle, and no other. It's one edit, so rule 2 covers the
+    whole of it.
+13. However many orders a purge removes, it needs about as much memory as a session of single
+    removals with the same cache. It keeps a few bytes for each page, and nothing for each order.
 
 ## Other rules
 - An order's id and price are whole numbers of 64 bits. A price may be negative, as for a refund.
@@ -37,7 +41,8 @@ None.
 - A waiting edit or session waits only for the readers that had already begun, and for other edits
   and sessions. Runs that start later wait behind it, and go on at once if it gives up or is killed.
   A run of an earlier release doesn't wait in that line.
-- A range whose low end is above its high end has no orders to count, add up or list.
+- A range whose low end is above its high end has no orders to count, add up, list or purge.
+- A purge is no slower than sending a session the removals of the orders that `list` gives.
 - A list's SKIP is signed like the other numbers, so the largest is 9,223,372,036,854,775,807.
 - Blank lines are skipped. A session answers a bad line with `error: …`, carries on, and exits with 1.
 - A session refuses an edit on a last line that has no newline, since it may have been cut short.
