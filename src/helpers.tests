@@ -79,7 +79,7 @@ pub fn full_list(orders: [Order], area: Rectangle, window: Window) -> Listing {
   Listing { count: found.size, orders: rest.first_items(window.limit).list() }
 }
 
-fn orders_within(orders: [Order], area: Rectangle) -> List<Order> {
+pub fn orders_within(orders: [Order], area: Rectangle) -> List<Order> {
   orders.filter(order => {
     area.prices.low <= order.price <= area.prices.high
       and area.days.low <= order.day <= area.days.high

@@ -26,6 +26,9 @@ import ./storage { Found, Storage }
 // How many orders a full scan reads at a time.
 const scan_batch = 4096
 
+// The orders that a purge holds at a time: the cheapest that are left in its rectangle.
+const purge_batch = Window { skip: 0, limit: 1000 }
+
 // An edit can put a rebuild one step behind, so it takes two to be sure of catching up.
 const min_steps_per_edit = 2
 
@@ -48,7 +51,7 @@ pub fn Catalog.links(self) -> List<PageId> {
 }
 
 // An entry in the journal's log is a list of these. Redoing them changes the same pages again.
-type Action = put(Order) | remove(id: Int) | rebuild(steps: Size)
+type Action = put(Order) | remove(id: Int) | rebuild(steps: Size) | purge(Rectangle)
 Action is Bytes
 
 claim every actions: List<Action> {
@@ -137,6 +140,7 @@ fn Store.replay(edit self, entry: [u8]) {
       :put(order) => _ = @put(order)
       :remove(id) => _ = @remove(id)
       :rebuild(steps) => @advance_rebuild(steps)
+      :purge(area) => _ = @purge(area)
     }
   }
 
@@ -311,6 +315,25 @@ pub fn Store.remove(edit self, id: Int) -> Bool {
   @apply(:remove(order))
   @uncommitted.push(:remove(id))
   true
+}
+
+// Removes every order in the rectangle, and returns how many there were.
+pub fn Store.purge(edit self, area: Rectangle) -> Int {
+  var removed = 0
+  loop {
+    batch = @list(area, purge_batch).orders
+    if batch.is_empty() { break }
+
+    for order in batch {
+      if not area.has(order) { fail Damaged { problem: "order {order.id} is out of place" } }
+      @apply(:remove(order))
+      removed += 1
+    }
+  }
+
+  // Only the rectangle is logged, so nothing is kept for each order.
+  if removed > 0 { @uncommitted.push(:purge(area)) }
+  removed
 }
 
 fn Store.apply(edit self, change: Edit) {

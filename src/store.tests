@@ -5,8 +5,8 @@ import random
 import system { FakeDisk }
 import ./builder { Builder, Built, Merging, Task }
 import ./helpers {
-  batches_of, full_list, full_scan, full_total, old_store_files, random_order, random_orders,
-  random_rectangle, take_snapshot, third_format_files, third_format_orders,
+  batches_of, full_list, full_scan, full_total, old_store_files, orders_within, random_order,
+  random_orders, random_rectangle, take_snapshot, third_format_files, third_format_orders,
 }
 import ./orders { everything }
 import ./page_format { Child, Page }
@@ -59,7 +59,14 @@ fn expect_sound(edit store: Store, model: Model, area: Rectangle) {
   answer_as_proved(edit store, snapshot, by_price, area)
 }
 
-type Step = put_some | put_rising | remove_some | idle | commit | checkpoint | restart
+fn purge_both(edit store: Store, edit model: Model, area: Rectangle) {
+  doomed = orders_within(model.values(), area)
+  expect store.purge(area) == doomed.size
+  for order in doomed { _ = model.swap_remove(order.id) }
+  expect store.catalog.ids.check(edit store.pages) == model.values().sorted_by(order => order.id)
+}
+
+type Step = put_some | put_rising | remove_some | purge | idle | commit | checkpoint | restart
 type Steps = List<Step> where it.size <= 24
 
 test "a store agrees with a map, and a restart goes back to its last commit" (
@@ -92,6 +99,10 @@ test "a store agrees with a map, and a restart goes back to its last commit" (
         id = rng.below(next_id)
         expect store.get(id) == model.get(id)
         expect store.remove(id) == (model.swap_remove(id) is not none)
+        expect_answers(edit store, model, edit rng)
+      }
+      :purge => {
+        purge_both(edit store, edit model, random_rectangle(edit rng))
         expect_answers(edit store, model, edit rng)
       }
       :commit => {
@@ -380,6 +391,79 @@ test "a list reads just the pages of the orders that it gives, and the one at ea
 
   // Each order and corner has a path of 8 branches, with a fork and two descents of 2 pages.
   expect store.pages.visits <= 1 + (6 + window.limit) * (8 * (1 + 2 * 2) + 1)
+}
+
+test "a purge of more orders than it holds at a time removes them all, and logs just itself" {
+  size = purge_batch.limit + each(-1, 0, 1, 1500)
+  var store = store_of(size + 20, 32)
+  var model = Map.of(List.filled_by(size + 20, rising_order), order => (order.id, order))
+  area = Rectangle { prices: Range { low: 10, high: size + 9 }, days: everything }
+  purge_both(edit store, edit model, area)
+  expect store.size() == 20 and store.uncommitted == [Action.purge(area)]
+  usage = store.check()
+
+  // Redoing it changes the same pages.
+  store.commit()
+  catalog = copy store.catalog
+  _ = take store
+  var reader = open(storage.open("db", :reading), each(5, roomy_cache))
+  expect reader.catalog == catalog and reader.check() == usage
+}
+
+test "a purge that finds no orders changes no file" {
+  var store = store_of(20)
+  files = copy Fs.files
+  area = each(
+    Rectangle { prices: Range { low: 20, high: 30 }, days: everything },
+    Rectangle { prices: Range { low: 15, high: 5 }, days: everything },
+    Rectangle { prices: everything, days: Range { low: 15, high: 5 } },
+  )
+
+  expect store.purge(area) == 0 and store.size() == 20
+  store.commit()
+  store.close()
+  expect Fs.files == files
+}
+
+test "a purge in any step of a rebuild removes just its orders, and leaks no page" {
+  var store = store_of(48), rng = random.new(1)
+  var model = Map.of(List.filled_by(48, rising_order), order => (order.id, order))
+  for id in 0..17 {
+    store.apply_unnoticed(:remove(rising_order(id)))
+    _ = model.swap_remove(id)
+  }
+
+  store.choose_rebuild()
+  expect store.is_rebuilding_root()
+  store.advance_rebuild(each(0..70))
+
+  prices = each(everything, Range { low: 20, high: 23 }, Range { low: 22, high: 47 })
+  days = each(everything, Range { low: 5, high: 14 })
+  purge_both(edit store, edit model, Rectangle { prices, days })
+  _ = store.check()
+  store.advance_rebuild(1000)
+  _ = store.check()
+  expect_answers(edit store, model, edit rng)
+}
+
+test "a purge that's misled by a wrong count fails, and removes nothing outside its rectangle" {
+  var store = store_of(8)
+  area = Rectangle { prices: Range { low: 0, high: 4 }, days: everything }
+  expect store.count(area) == 5
+  store.corners.note(:insert(rising_order(0)))
+  expect store.purge(area) fails Damaged { problem: "order 5 is out of place" }
+  expect store.get(5) == rising_order(5)
+}
+
+test "a purge of a few orders visits only a few pages" {
+  var store = store_of(4000, 16)
+  visits_before = store.pages.visits
+  area = Rectangle { prices: Range { low: 2000, high: 2099 }, days: Range { low: 0, high: 0 } }
+  expect store.purge(area) == 5
+
+  // Each of six corners has a path of 9 branches, with a fork and a descent of at most 4 pages. An
+  // order has one to be found and one to be removed, which also covers the tree by id.
+  expect store.pages.visits - visits_before <= (6 + 2 * 5) * 9 * (1 + 4)
 }
 
 test "the catalog fits in its page while a branch of a trillion orders is being built" {
