@@ -51,6 +51,7 @@ type Command =
   | create(Create)                                       // make a store
   | put(id: Int, price: Int, date: Date)                 // add or replace an order
   | remove(id: Int)                                      // remove an order
+  | purge(low: Int, high: Int, first: Date, last: Date)  // remove all that count would find
   | get(id: Int)                                         // print an order
   | count(low: Int, high: Int, first: Date, last: Date)  // count orders, by the range tree
   | total(low: Int, high: Int, first: Date, last: Date)  // count orders, and add up their prices
@@ -89,6 +90,7 @@ fn run(folder: Path, cache_size: CacheSize, command: Command) {
     :session => return run_session(folder, cache_size)
     :put(id, price, date) => :put(Order { id, price, day: date.day_number() })
     :remove(id) => :remove(id)
+    :purge(low, high, first, last) => :purge(rectangle(low, high, first, last))
     :get(id) => :get(id)
     :count(low, high, first, last) => :count(rectangle(low, high, first, last))
     :total(low, high, first, last) => :total(rectangle(low, high, first, last))

@@ -115,6 +115,7 @@ test "a damaged page is reported, and never gives a wrong count" with scenarios 
 table Concurrent | arguments: Str {
   put            | "db put 5 500 2027-01-05"
   remove         | "db remove 5"
+  purge          | "db purge 200 500 2027-01-01 2027-12-31"
   count          | count_all
   total          | total_all
   list           | list_all
@@ -162,6 +163,17 @@ fn with_rebuild(scene: fn()) {
     expect ask("db rebuild 10") == "orders=21 rebuild=building branch=21 behind=0"
     scene()
   })
+}
+
+test "whatever fails, a purge removes all of its orders or none" with scenarios {
+  cache_pages = each(8, 1000)  // With the smaller, pages go to the journal while it's under way.
+  with_rebuild(
+    () => check_all_or_nothing(
+      "--cache-pages {cache_pages} db purge 800 2500 2027-01-04 2027-01-08",
+      reads: [count_all, "db list 0 5000 2027-01-01 2027-12-31 0 50", "db status", "db check"],
+      ignored_files: store_files,
+    )
+  )
 }
 
 test "a rebuild carries on from one run to the next" with scenarios {
@@ -212,7 +224,7 @@ test "a session answers each line in order, and carries on after a bad one" with
     error: expected LOW HIGH FIRST LAST
     error: expected a number of steps, or nothing
     error: expected nothing more
-    error: expected put, remove, get, count, total, list, scan, status, rebuild or check
+    error: expected put, remove, purge, get, count, total, list, scan, status, rebuild or check
     5 500 2027-01-05
     orders=4 rebuild=none
     ok orders=4 depth=1 pages=9 spare=2
@@ -228,7 +240,8 @@ test "a session answers each line in order, and carries on after a bad one" with
 
 test "an edit on a line that was cut short is refused" with scenarios {
   with_four_orders(() => {
-    expect run_command("db session", input: "remove 1").stdout
+    line = each("remove 1", "purge 0 1000 2027-01-01 2027-12-31")
+    expect run_command("db session", input: line).stdout
       == "error: an edit has to end with a newline\n"
     expect ask(count_all) == "4"
   })
@@ -663,5 +676,124 @@ test "totals and lists follow a session's edits, and a sum may need more than 64
     ])
 
     expect ask("shop total {low} {high} 0001-01-01 9999-12-31") == "orders=45 sum=217494"
+  })
+}
+
+const all_orders = "{Int.min_value()} {Int.max_value()} 0001-01-01 9999-12-31"
+
+test "a purge removes just the orders between the sliders, and frees their ids" with scenarios {
+  orders = """
+    1 1999 2027-01-05
+    2 4500 2027-02-14
+    3 -500 2027-01-31
+    4 1000 2027-01-01
+    5 3000 2027-01-31
+    6 999 2027-01-15
+    7 3001 2027-01-15
+    8 1999 2026-12-31
+    9 1999 2027-02-01
+    10 1999 2027-01-05
+    """
+  with_tool(() => {
+    write_file("orders.txt", "{orders}\n")
+    _ = ask("shop create orders.txt --page-orders 4")
+    expect ask("shop purge 1000 3000 2027-01-01 2027-01-31") == "removed=4"
+    expect_session([
+      (
+        "list {all_orders} 0 50",
+        "orders=6; 3 -500 2027-01-31; 6 999 2027-01-15; 8 1999 2026-12-31; 9 1999 2027-02-01; "
+          + "7 3001 2027-01-15; 2 4500 2027-02-14",
+      ),
+      ("total {all_orders}", "orders=6 sum=11998"),
+      ("get 4", "missing"),
+      ("purge 1000 3000 2027-01-01 2027-01-31", "removed=0"),
+      ("purge 4500 -500 2026-01-01 2027-12-31", "removed=0"),
+      ("purge -500 4500 2027-12-31 2026-01-01", "removed=0"),
+      ("scan {all_orders}", "6"),
+    ])
+
+    // It sees the edits on earlier lines, and leaves alone an order that's put on a later one.
+    cheap = "0 2000 2027-01-01 2027-01-31"
+    expect_session([
+      ("put 4 1200 2027-01-10", "added"),
+      ("put 2 1500 2027-01-11", "replaced"),
+      ("put 6 999 2027-03-01", "replaced"),
+      ("count {cheap}", "2"),
+      ("purge {cheap}", "removed=2"),
+      ("count {cheap}", "0"),
+      ("put 11 1500 2027-01-11", "added"),
+      ("remove 2", "missing"),
+      ("total {cheap}", "orders=1 sum=1500"),
+      (
+        "list {all_orders} 0 50",
+        "orders=6; 3 -500 2027-01-31; 6 999 2027-03-01; 11 1500 2027-01-11; 8 1999 2026-12-31; "
+          + "9 1999 2027-02-01; 7 3001 2027-01-15",
+      ),
+    ])
+
+    expect_session([
+      ("purge -500 -500 2027-01-31 2027-01-31", "removed=1"),
+      ("total {all_orders}", "orders=5 sum=9498"),
+    ])
+
+    puts: List<(Text, Text)> = List.filled_by(12, n => {
+      ("put {20 + n} {5000 + 100 * n} 2027-04-0{n % 3 + 1}", "added")
+    })
+
+    expect_session(
+      puts + [
+        ("purge 5200 5900 2027-04-01 2027-04-02", "removed=5"),
+        (
+          "list 5000 9999 2027-04-01 2027-04-30 0 50",
+          "orders=7; 20 5000 2027-04-01; 21 5100 2027-04-02; 22 5200 2027-04-03; "
+            + "25 5500 2027-04-03; 28 5800 2027-04-03; 30 6000 2027-04-02; 31 6100 2027-04-03",
+        ),
+        ("purge {all_orders}", "removed=12"),
+        ("total {all_orders}", "orders=0 sum=0"),
+        ("put 1 700 2027-05-01", "added"),
+      ]
+    )
+
+    expect ask("shop list {all_orders} 0 50") == "orders=1; 1 700 2027-05-01"
+  })
+}
+
+test "a purge with a wrong or missing value is refused, and removes nothing" with scenarios {
+  area = each("0 5000 2027-01-01 2027-02-30", "0 5000 2027-01-01", "", "{january} 10")
+  with_shop(() => {
+    ran = run_command("shop purge {area}")
+    expect ran.exit_code == 2 and ran.stdout == ""
+    expect_session(
+      exchanges: [
+        ("purge {area}", "error: expected LOW HIGH FIRST LAST"),
+        ("count {all_orders}", "12"),
+      ],
+      exit_code: 1,
+    )
+  })
+}
+
+test "after a kill, a purge is redone in its place among the other edits" with scenarios {
+  with_shop(() => {
+    process = start_command("shop session")
+    process.type_text("put 20 100 2027-01-02\npurge {january}\nput 1 200 2027-01-03\n")
+    wait(1s)
+    expect process.stdout() == "added\nremoved=8\nadded\n"
+    process.signal(:kill)
+
+    expect ask("shop list {january} 0 50") == "orders=1; 1 200 2027-01-03"
+    expect_session([("count {january}", "1"), ("scan {all_orders}", "6")])
+  })
+}
+
+test "a purge converts an earlier release's store" with scenarios {
+  with_tool(() => {
+    for (name, contents) in each(old_store_files(), third_format_files(false)) {
+      write_file("db/{name}", contents)
+    }
+
+    expect ask("db purge 400 1200 2027-01-01 2027-12-31") == "removed=3"
+    expect ask("db total 400 1500 2027-01-01 2027-12-31") == "orders=1 sum=1500"
+    expect ask("db check").starts_with("ok ")
   })
 }

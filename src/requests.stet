@@ -9,6 +9,7 @@ import ./store { Store }
 pub type Request =
   | put(Order)
   | remove(id: Int)
+  | purge(Rectangle)
   | get(id: Int)
   | count(Rectangle)
   | total(Rectangle)
@@ -19,8 +20,11 @@ pub type Request =
   | check
   | invalid(Mistake)
 
+const expected_request =
+  "expected put, remove, purge, get, count, total, list, scan, status, rebuild or check"
+
 pub table Mistake | message: Str {
-  unknown_request | "expected put, remove, get, count, total, list, scan, status, rebuild or check"
+  unknown_request | expected_request
   bad_order       | "expected ID PRICE DATE"
   bad_id          | "expected ID"
   bad_rectangle   | "expected LOW HIGH FIRST LAST"
@@ -35,7 +39,7 @@ pub const steps_per_commit = 256
 
 pub fn Request.is_edit(self) -> Bool {
   match self {
-    :put(_) | :remove(_) | :rebuild(_) => true
+    :put(_) | :remove(_) | :purge(_) | :rebuild(_) => true
     :get(_) | :count(_) | :total(_) | :list(_, _) | :scan(_) | :status | :check | :invalid(_) =>
       false
   }
@@ -74,6 +78,7 @@ fn parse(line: [u8]) -> Request {
   match name {
     "put" => :put(parse_order(rest) else return :invalid(:bad_order))
     "remove" => :remove(parse_number(rest) else return :invalid(:bad_id))
+    "purge" => :purge(parse_rectangle(rest) else return :invalid(:bad_rectangle))
     "get" => :get(parse_number(rest) else return :invalid(:bad_id))
     "count" => :count(parse_rectangle(rest) else return :invalid(:bad_rectangle))
     "total" => :total(parse_rectangle(rest) else return :invalid(:bad_rectangle))
@@ -146,6 +151,7 @@ fn answer(edit store: Store, request: Request, edit answers: Text) {
   match request {
     :put(order) => answers.add(if store.put(order) { "replaced" } else { "added" })
     :remove(id) => answers.add(if store.remove(id) { "removed" } else { "missing" })
+    :purge(area) => answers.add("removed={store.purge(area)}")
     :get(id) => answers.add(order_line(store.get(id)))
     :count(area) => answers.add_int(store.count(area))
     :total(area) => answers.add(total_line(store.total(area)))
@@ -171,7 +177,8 @@ pub fn answer_from_old(store: OldStore, request: Request) -> Text {
     :scan(area) => "{store.scan(area)}"
     :status => status_line(store.size(), store.progress())
     :check => usage_line(store.size(), store.check())
-    :put(_) | :remove(_) | :rebuild(_) | :invalid(_) => panic("an old store is only read")
+    :put(_) | :remove(_) | :purge(_) | :rebuild(_) | :invalid(_) =>
+      panic("an old store is only read")
   }
 }
 

@@ -25,6 +25,8 @@ expect_answer 'orders=2 sum=6499' shop total 1000 5000 2027-01-01 2027-12-31
 expect_answer 'orders=2; 2 4500 2027-02-14' shop list 1000 5000 2027-01-01 2027-12-31 1 50
 expect_answer removed shop remove 1
 expect_answer 0 shop count 1000 5000 2027-01-01 2027-01-31
+expect_answer removed=1 shop purge -5000 5000 2027-01-01 2027-12-31
+expect_answer missing shop get 2
 
 expect_exit 1 nowhere check
 expect_exit 2 shop count 1 2
