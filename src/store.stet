@@ -26,8 +26,9 @@ import ./storage { Found, Storage }
 // How many orders a full scan reads at a time.
 const scan_batch = 4096
 
-// The orders that a purge holds at a time: the cheapest that are left in its rectangle.
-const purge_batch = Window { skip: 0, limit: 1000 }
+// The orders that a purge holds at a time: the cheapest that are left in its rectangle. With so
+// few, a small cache still has the pages that they were found in when they're removed.
+const purge_batch = Window { skip: 0, limit: 64 }
 
 // An edit can put a rebuild one step behind, so it takes two to be sure of catching up.
 const min_steps_per_edit = 2
