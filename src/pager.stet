@@ -198,12 +198,18 @@ pub fn Pager.checkpoint(edit self) {
 // soon reaches a page that has no links.
 fn Pager.shorten_spare_list(edit self) {
   room = least_room(@capacity())
-  while @header.spare.size > room {
+
+  // A purge can leave a very long list, so the ids that were moved are only cut off at the end.
+  var start = 0
+  while @header.spare.size - start > room {
     id = @allocate()
-    newer = @header.spare.split_off(room)
-    oldest = replace(edit @header.spare, [id] + newer)
+    oldest = @header.spare[start..start + room].list()
+    start += room - 1
+    @header.spare[start] = id
     @set(id, :spare(oldest))
   }
+
+  @header.spare.remove_range(0, start)
 }
 
 // Checks that every page has exactly one owner, given the roots of all that's in use, and returns

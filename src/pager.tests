@@ -61,6 +61,18 @@ test "spare pages are all reused before the file grows" {
   expect reopened.check_ownership(roots) == 0 and reopened.header.page_count == 41
 }
 
+test "a checkpoint keeps every spare page, however long their list is" {
+  var pager = new_pager(3)
+  count = each(4, 5, 8, 9, 500)
+  for id in List.filled_by(count, n => pager.add(leaf(n))) { pager.discard(id) }
+  pager.checkpoint()
+  expect pager.header.spare.size <= pager.capacity()
+  _ = take pager
+
+  var reopened = open(open_storage(:editing), 3)
+  expect reopened.check_ownership([]) == count and reopened.header.page_count == count + 1
+}
+
 test "a leaked page and a shared page are both found" {
   var pager = new_pager(9)
   root = pager.add_tree()
