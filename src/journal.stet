@@ -12,6 +12,7 @@ import bytes { Bytes }
 import crc
 import io
 import ./block { Block, Damaged, PageId, Run }
+import ./slots { Slots }
 
 // `salt` is random, so that nothing left over from another journal can pass for part of this one.
 // It's also the stamp of the page file that this journal was started for.
@@ -50,7 +51,7 @@ pub type Journal {
   pub readonly log_end: Int = log_start,
   zeros_end: Int = log_start,
   marks: [Int?; 2] = [log_start, log_start],  // none for one that isn't intact
-  slots: Map<PageId, Int> = Map(),            // where each page's latest version is
+  slots: Slots = Slots(),                     // where each page's latest version is
   checksums: List<u32> = [],                  // of the blocks in those slots
   pub readonly is_sealed: Bool = false,
 }
@@ -212,7 +213,7 @@ fn Journal.read_past_log(edit self) {
       if seal.log_end != @log_end { fail @missing_commit() }
       if @first_slot() + pages.size != slot or seal.digest != digest(checksums) { return }
 
-      for at, id in pages { @slots[id] = @first_slot() + at }
+      for at, id in pages { @slots.set(id, @first_slot() + at) }
       @checksums = checksums
       @is_sealed = true
       return
@@ -238,7 +239,7 @@ fn digest(checksums: [u32]) -> u32 {
 pub fn Journal.base_pages(self) -> PageId { @head.base_pages }
 
 // How many pages the store has, with those that are only in the journal.
-pub fn Journal.page_count(self) -> Int { max(@head.base_pages, (@slots.keys().max() else -1) + 1) }
+pub fn Journal.page_count(self) -> Int { max(@head.base_pages, @slots.end) }
 
 // Whether a file is the page file that a journal was started for, from the least likely up.
 pub type Fit = wrong_size | wrong_stamp | possible | certain
@@ -300,7 +301,7 @@ pub fn Journal.check(self) {
   }
 
   _ = @entries()
-  for id, _ in @slots { _ = @read(id) }
+  for id in 0..@slots.end { _ = @read(id) }
 }
 
 // The whole of the block that has this offset is past the log's end.
@@ -405,7 +406,7 @@ pub fn Journal.write(edit self, run: Run) {
   @file.write_at(slot * block.size, run.bytes)
   @checksums.grow_to(slot + run.size() - @first_slot(), 0)
   for at in 0..run.size() {
-    @slots[run.page(at)] = slot + at
+    @slots.set(run.page(at), slot + at)
     @checksums[slot + at - @first_slot()] = run.checksum(at)
   }
 }
@@ -460,14 +461,12 @@ pub fn Journal.copy_pages(self, to: io.File) {
       and contents == run.bytes
   }
 
-  ids = @slots.keys().into_filtered(id => id > 0).sorted()
-  var run = Run {}, at = 0
-  while at < ids.size {
-    (first, slot) = (ids[at], @slots[ids[at]])
+  var run = Run {}, from_page = 1
+  while @slots.next(from_page) is some((first, slot)) {
     var count = 1
     while count < block.blocks_per_run and @slots.get(first + count) == slot + count { count += 1 }
     run.read_pages(@file, slot, first, count)
     to.write_at(first * block.size, run.bytes)
-    at += count
+    from_page = first + count
   }
 }

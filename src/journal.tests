@@ -11,7 +11,8 @@ fn reopen() -> Journal {
 
 // The entries that count, and then the pages.
 fn Journal.texts(self) -> List<Text> {
-  @entries().map(entry => entry.utf8_lossy()) + @slots.keys().sorted().map(id => {
+  ids = List.filled_by(@slots.end, id => id).filter(id => @slots.get(id) is not none)
+  @entries().map(entry => entry.utf8_lossy()) + ids.map(id => {
     (@read(id) else panic("the page is listed")).payload().utf8_lossy()
   })
 }
