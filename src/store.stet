@@ -520,13 +520,18 @@ pub fn Store.commit(edit self) {
   if @uncommitted.is_empty() { return }
 
   // Once changes have overflowed the cache, a reader couldn't be expected to replay them in memory.
-  if @pages.storage.journal.has_pages() {
+  if @pages.storage.journal.has_pages() or @has_long_purge() {
     @checkpoint()
   } else {
     @pages.log(bytes.encode(@uncommitted))
   }
 
   @uncommitted.clear()
+}
+
+// A purge's entry is short, but could take any number of steps to redo.
+fn Store.has_long_purge(self) -> Bool {
+  @steps_since_checkpoint >= max_log_steps and @uncommitted.any(action => action is :purge(_))
 }
 
 fn Store.checkpoint(edit self) {

@@ -224,6 +224,19 @@ test "a checkpoint is due once the log would take long to replay" {
   expect Fs.files["db/journal"].size == journal.log_start
 }
 
+test "a purge that would take long to replay is committed by a checkpoint, and never logged" {
+  var store = store_of(20)
+  is_long = each(true, false)
+  store.steps_since_checkpoint = max_log_steps - if is_long { 10 } else { 1000 }
+  expect store.purge(Rectangle { prices: Range { low: 5, high: 14 }, days: everything }) == 10
+  store.commit()
+  expect store.pages.storage.journal.is_empty() == is_long
+
+  _ = take store
+  var reader = open(storage.open("db", :reading), roomy_cache)
+  expect reader.count(everywhere) == 10
+}
+
 test "a rebuild gives way when a branch above it becomes lopsided" {
   // Thin both sides of the root from 40 orders, to 9 and 26, without the steps that edits take.
   // That leaves each side lopsided, and the root just within the limit.
