@@ -124,6 +124,27 @@ def time_queries(store, requests):
         print(f"{kind}: {piped * 1e6:.2f} µs piped, {(time.monotonic() - began) / len(some) * 1e3:.2f} ms as a command")
 
 
+def time_purges(store, orders):
+    """Purges the older half of a fresh store, and then removes those orders singly, as listed."""
+    last = DAYS[len(DAYS) // 2 - 1]
+    with open(orders) as file:
+        doomed = sorted((int(price), int(id)) for id, price, date in map(str.split, file) if date <= last)
+
+    ways = {
+        "a purge": f"purge 0 {doomed[-1][0]} {DAYS[0]} {last}\n",
+        "single removals": "".join(f"remove {id}\n" for _, id in doomed),
+    }
+    for cache_pages in ("500", "32768"):
+        for way, lines in ways.items():
+            shutil.rmtree(store)
+            subprocess.run([program, store, "create", orders], check=True)
+            began = time.monotonic()
+            session = start(program, "--cache-pages", cache_pages, store, "session")
+            session.communicate(lines.encode())
+            assert session.returncode == 0
+            print(f"{len(doomed)} orders by {way}, with {cache_pages} pages: {time.monotonic() - began:.2f} s")
+
+
 program, folder, *sizes = sys.argv[1:]
 size, request_count = map(int, sizes or (2_000_000, 400_000))
 orders, requests = (f"{folder}/{name}-{size}-{request_count}" for name in ("orders", "requests"))
@@ -140,3 +161,4 @@ with open(requests, "rb") as file:
     lines = file.readlines()
 time_session(start(program, store, "session"), lines)
 time_queries(store, lines)
+time_purges(store, orders)
