@@ -33,6 +33,8 @@ pub spec fn Cache.page_in(self, at: Int) -> Page? { @frames.get(at)?.page }
 
 pub spec fn Cache.id_in(self, at: Int) -> PageId? { @frames.get(at)?.id }
 
+pub spec fn Cache.is_changed_in(self, at: Int) -> Bool { @frames.get(at)?.is_changed == true }
+
 // It has this page, marked to be saved.
 pub spec fn Cache.has_changed(self, id: PageId, page: Page) -> Bool {
   any frame in @frames { frame.id == id and frame.page == page and frame.is_changed }

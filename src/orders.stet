@@ -194,6 +194,13 @@ pub spec fn listed(orders: [Order], area: Rectangle, window: Window) -> [Order] 
   between(orders.filter(order => is_within(order, area)), window.skip, window.skip + window.limit)
 }
 
+// So a purge that goes on until such a list is empty leaves no order in its rectangle.
+pub proof fn empty_list_leaves_none(orders: [Order], area: Rectangle, window: Window) {
+  require window.skip == 0, window.limit > 0
+
+  claim listed(orders, area, window).is_empty() == not orders.any(order => is_within(order, area))
+}
+
 // How many orders on the rectangle's days cost too little to be in it.
 pub spec fn cheaper(orders: [Order], area: Rectangle) -> Int {
   orders.count(

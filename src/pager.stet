@@ -178,7 +178,12 @@ pub fn Pager.checkpoint(edit self) {
   @shorten_spare_list()
   var run = Run {}
   run.add(header_page, bytes.encode(@header))
-  for at in @cache.changed_frames() {
+  changed = @cache.changed_frames()
+  for done, at in changed {
+    invariant every other: Int {
+      if @cache.is_changed_in(other) { changed[done..].has(other) }
+    }
+
     if run.is_full() {
       @storage.write(run)
       run.clear()

@@ -135,6 +135,10 @@ pub fn answer_all(edit store: Store, batch: [Request]) -> Text {
     if succeeds { Store.commit(_) returned _ }
   }
 
+  claim after Store.purge(_, _) returned _ {
+    if succeeds { Store.commit(_) returned _ }
+  }
+
   claim if succeeds { store.is_committed() }
 
   var answers = ""

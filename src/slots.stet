@@ -12,6 +12,7 @@ pub type Slots {
   groups: List<List<Int>> = [],
   pub readonly end: Int = 0,  // just past the highest page that has a slot
 }
+  claim every id: PageId { id < @end or @get(id) is none }
 
 pub fn Slots.new() -> Slots { Slots {} }
 
@@ -26,6 +27,10 @@ pub fn Slots.get(self, id: PageId) -> Int? {
 pub fn Slots.set(edit self, id: PageId, slot: Int) {
   require slot != no_slot
 
+  claim every other: PageId {
+    @get(other) == if other == id { slot } else { (old self).get(other) }
+  }
+
   @end = max(@end, id + 1)
   @groups.grow_to(id / group_size + 1, [])
   edit group = @groups[id / group_size]
@@ -35,6 +40,11 @@ pub fn Slots.set(edit self, id: PageId, slot: Int) {
 
 // Returns the first page from this one on that has a slot, and that slot.
 pub fn Slots.next(self, from: PageId) -> (PageId, Int)? {
+  claim if result is some((found, slot)) { found >= from and @get(found) == slot }
+  claim every other: PageId {
+    if from <= other < (result?.0 else @end) { @get(other) is none }
+  }
+
   var id: Int = from
   while id < @end {
     if @get(id) is some(slot) { return (id, slot) }

@@ -320,6 +320,36 @@ pub fn Store.remove(edit self, id: Int) -> Bool {
 
 // Removes every order in the rectangle, and returns how many there were.
 pub fn Store.purge(edit self, area: Rectangle) -> Int {
+  claim Journal.log never called, Journal.seal never called
+
+  // However many orders it removes, it leaves one action for the next commit to log.
+  claim if succeeds {
+    @uncommitted == old @uncommitted + if result > 0 { [Action.purge(area)] } else { [] }
+  }
+
+  // Whatever the trees hold, its only edits are removals of orders in the rectangle, and it counts
+  // each.
+  claim before Store.apply(_, change) {
+    change is :remove(order)
+      and area.prices.low <= order.price <= area.prices.high
+      and area.days.low <= order.day <= area.days.high
+  }
+
+  claim if succeeds { result == Store.apply.calls.size }
+
+  // It ends only once a list from the rectangle's start is empty, and no edit follows that.
+  claim before Store.list(_, listed_area, window) {
+    listed_area == area and window.skip == 0 and window.limit > 0
+  }
+
+  claim if succeeds {
+    last Store.list(_, _, _) returned listing and listing.orders.is_empty()
+  }
+
+  claim before Store.apply(_, change) {
+    last Store.list(_, _, _) returned listing and listing.orders.has(change.order())
+  }
+
   var removed = 0
   loop {
     batch = @list(area, purge_batch).orders
@@ -512,6 +542,9 @@ pub fn Store.commit(edit self) {
   claim if succeeds and old @uncommitted.size > 0 {
     Journal.log(_, _) returned _ or Journal.seal(_) returned _
   }
+
+  // A purge isn't left for a later run to redo, if that would take long.
+  claim if (old self).has_long_purge() { Journal.log never called }
 
   // An entry holds every action that's waiting, and none is left afterward.
   claim before Journal.log(_, entry) { entry == bytes.encode(old @uncommitted) }
