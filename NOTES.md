@@ -42,7 +42,8 @@ None.
   and sessions. Runs that start later wait behind it, and go on at once if it gives up or is killed.
   A run of an earlier release doesn't wait in that line.
 - A range whose low end is above its high end has no orders to count, add up, list or purge.
-- A purge is no slower than sending a session the removals of the orders that `list` gives.
+- A purge should be no slower than sending a session its removals, in the order that `list` gives.
+  It does as much rebuilding as they would, and may likewise leave a rebuild under way.
 - A list's SKIP is signed like the other numbers, so the largest is 9,223,372,036,854,775,807.
 - Blank lines are skipped. A session answers a bad line with `error: …`, carries on, and exits with 1.
 - A session refuses an edit on a last line that has no newline, since it may have been cut short.

@@ -1,9 +1,9 @@
 # rangetree
 
 A storage engine that counts the orders within both a price range and a date range, without visiting
-them. It also adds up their prices, and lists them a page at a time. It keeps a tree by price in
-which every branch owns a counted tree by date. When edits make a branch lopsided, a replacement is
-built in spare pages, caught up and switched in.
+them. It also adds up their prices, lists them a page at a time, and purges them. It keeps a tree by
+price in which every branch owns a counted tree by date. When edits make a branch lopsided, a
+replacement is built in spare pages, caught up and switched in.
 
 ## Using it
 Build it with `stet build -o tmp/rangetree`, and put that file on your PATH.
@@ -22,6 +22,8 @@ Build it with `stet build -o tmp/rangetree`, and put that file on your PATH.
     removed
     1
     orders=2 rebuild=none
+    $ rangetree shop purge 0 9999 2027-01-01 2027-01-31
+    removed=1
 
 An order is an id, a price in whole units such as cents, and a date. Ranges include both ends.
 
@@ -30,6 +32,7 @@ An order is an id, a price in whole units such as cents, and a date. Ranges incl
 | `create [FILE]` | Makes the store, with an order for each `ID PRICE DATE` line of FILE, or of standard input for `-` |
 | `put ID PRICE DATE` | Answers `added` or `replaced` |
 | `remove ID` | Answers `removed` or `missing` |
+| `purge LOW HIGH FIRST LAST` | Removes every order that `count` would find, and answers `removed=N` |
 | `get ID` | Answers with the order, or `missing` |
 | `count LOW HIGH FIRST LAST` | Counts by the range tree |
 | `total LOW HIGH FIRST LAST` | Gives the count, and the exact sum of those orders' prices |
@@ -49,6 +52,11 @@ An edit is durable once it has been answered. After a kill or a disk error, one 
 is either wholly there or not at all, and it's safe to send again. The exit code is 1 for a refusal
 or a bad line, 2 for a bad command line, 3 for a damaged store, and 4 for a failed read or write.
 A journal that's cut short or wiped counts as damaged, if that loses any commit but the last.
+
+A purge is one edit, however many orders it removes. Until it's committed, the journal needs room on
+the disk for each page that it changes, which can be about as much as the page file. If a run is
+killed after a purge, an earlier release may call the store damaged, until this one has finished an
+edit or a session.
 
 Readers share a store, and an edit or a session has it alone. While one of those is waiting, runs
 that start later wait behind it. Each gives up after 10 s.
@@ -80,6 +88,23 @@ files cached, on a noisy machine.
 | A total | 5 µs | 1.0 ms |
 | A list of 50 orders, whether the first, the middle or the last | 6 µs | 1.0 ms |
 
+Last, it purges the older half of that shop, which is 1,000,914 of its 2,000,000 orders. It also
+pipes a session a `remove` for each of them, in the order that `list` gives.
+
+| | One purge | Single removals |
+|-|-|-|
+| With `--cache-pages 500` | 1.3 s, in 7.5 MB of memory | 2.4 s, in 8.9 MB |
+| With the default cache | 0.9 s, in 23 MB | 1.1 s, in 24 MB |
+
+Other purges, measured by hand with `--cache-pages 500`:
+- If prices and dates are spread evenly, purging half by date takes 3.9 s and 7 MB, against 10 s for
+  the removals. Purging half by price takes 6.4 s and 8 MB, against 14 s.
+- Purging all of 20,000,000 orders takes 36 s and 11 MB.
+- Five orders take 4 ms as a command. Up to a few thousand take as long as their removals do, since
+  the time goes to writing the same pages.
+- With `--page-orders 4`, finding the orders costs more than is saved. Purging half of 200,000 takes
+  14 s and 13 MB, against 12 s and 7 MB. With 16 to a page, the purge is the quicker.
+
 The other costs of the sums, measured by hand on 2,000,000 orders:
 - Puts with random prices and dates, piped in bulk, take 7.0 µs each, up from 5.4 µs. Redoing 7,900
   of them after a kill takes 0.13 s, up from 0.11 s.
@@ -101,6 +126,8 @@ release that wrote one 512-byte sector. On a busy disk, the requests that wait t
 - **A total is the same four corners,** with their sums, in 128 bits.
 - **A list goes straight to its position.** At each branch, the date tree says how many orders on
   those days are on the cheap side, and so which sides have any of the ones that are wanted.
+- **A purge lists 64 orders at a time,** and removes each as `remove` would, with its share of any
+  rebuild. Only the rectangle is logged. If that would take long to redo, it's a checkpoint instead.
 - **Pages are packed.** Each number takes as few bytes as the spread of its page needs, in memory
   too, so a page usually holds 500 orders or more.
 - **A commit is one entry in the journal's log,** a mark of where the log now ends, and one sync.
@@ -111,7 +138,7 @@ From the bottom up, in src/:
 
 | Modules | Their job |
 |-|-|
-| block, journal, storage | Checksummed 4 KB pages, atomic commits, checkpoints and recovery |
+| block, journal, slots, storage | Checksummed 4 KB pages, atomic commits, checkpoints and recovery |
 | turns | The store's lock, and the line of editors that wait for it |
 | column, rows, tally, sums | Packed numbers, orders, and counts and sums by day |
 | page_format, cache, pager | What pages hold, the cache, and the spare pages |
@@ -169,10 +196,24 @@ that a total or a list reads no other page of orders, which is tested by spoilin
 that no sum overflows; that `check` finds a wrong sum; reading the requests and printing their
 answers; and totals, lists and the conversion of an earlier release's store.
 
+### Purges
+**Proved:**
+- A purge's only edits are removals, its answer is how many it made, and it leaves at most one
+  action waiting for the commit.
+- It ends only when a list from the start of its rectangle is empty, with no edit after that. If the
+  tree is still sound and sorted then, and the remembered corners are true, no order is left there.
+
+**Checked on every call:** that each order is in the rectangle, before it's removed. It's proved
+that no removal gets past that check.
+
+**Only tested:** that those removals keep the trees sound and leave the other orders alone, and so
+that the answer is what a count would have given; that redoing a purge removes the same orders; and
+reading the request and printing its answer. Its time and memory are only measured.
+
 ### Commits
 **Proved:**
-- A put, a removal or a step of a rebuild never commits by itself, and no answer is printed until a
-  commit has followed each edit.
+- A put, a removal, a purge or a step of a rebuild never commits by itself, and no answer is printed
+  until a commit has followed each edit.
 - Each of those is added to the waiting actions, and none is dropped before the commit. A commit
   leaves none waiting. It either logs one entry that decodes to all of them, or makes a checkpoint.
 - An entry is written whole at the end of the journal's log, which then moves past it. Reading there
