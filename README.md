@@ -151,71 +151,74 @@ From the bottom up, in src/:
 | plain_lines, requests, session, main | The command |
 
 ## What's proved, and what's tested
-The proofs cover what's done within a page, reading a tree, and the order of an edit's steps. **They
-stop at keeping a tree of many pages sound:** that making a store, an edit or a rebuild leaves it so
-is only tested. Sound means that each order is on the right side of every pivot, and that each date
-tree counts and adds up just its branch's cheap side (src/snapshot.stet). The model test checks that very
-condition on real stores. Each claim is about calls that return, and none rules out a panic.
+The proofs cover what's done within a page, reading a tree, and the order of an edit's steps. **It's
+only tested that making a store, an edit or a rebuild leaves the trees sound, and holding just the
+orders that they should.** The model test checks that on real stores.
+
+The price tree is *sound* if its orders are sorted, each is on the right side of every branch, and
+each date tree counts and adds up just its branch's cheap side (src/snapshot.stet). A count also
+reuses the corners of the one before. In a *sound store*, the price tree is sound and those corners
+are right.
+
+No proof rules out a panic, or a call that never ends. Reading a request and printing its answer are
+only tested. So is the use of an earlier release's store, and its conversion.
 
 ### Counts
 **Proved:**
-- If the price tree is sound and the remembered corners are true, a count equals a full scan of that
-  tree's orders. That goes from the four corners, through both kinds of tree, down to the packed
-  bytes. It doesn't depend on whether a rebuild is under way.
-- The remembered corners start out true, and stay so through each count and each edit.
+- In a sound store, a count equals a full scan of the price tree's orders, during a rebuild too.
+- The reused corners start out right, and stay so through each count, and through each edit that
+  changes just its own order.
 - A corner scans at most one page of orders.
 - Packed numbers read back as they were put in, after any insert or removal. An edit of a sorted
   page of orders changes just that order, and leaves the page sorted.
-- Counting some orders' days, or merging two sorted lists of days, loses no order, and gives a list
-  that's sorted with no day twice. A tally that's made of such a list has the right total up to
-  every day. It keeps that through an edit, unless that takes more from a day than it has.
+- Counting orders by day, or merging two such counts, loses no order and repeats no day.
+- A page of days gives the right count up to every day. It still does after an edit, unless that
+  takes more orders from a day than it has.
 - An edit is given to both the tree by id and the price tree. At each branch on its way, it's given
   to the date tree just if the order is on the cheap side.
 
 **Only tested:** that the cache gives back the latest version of a page; splitting and joining
-pages, and that each fits in its block; `get` and `scan`; that a count visits few pages; reading a
-request and printing its answer; that the quick parsers, and making a store on several cores, give
-what the plain ways do; and all that's done with an earlier release's store, apart from how its
-ranges are compared.
+pages, and that each fits in its block; `get` and `scan`; that a count visits few pages; and that
+the quick parsers, and making a store on several cores, give what the plain ways do.
 
 ### Totals and lists
 **Proved:**
-- If the price tree and its sums are sound and the remembered corners are true, a total's count and
-  sum equal a full scan's, exactly. It doesn't depend on whether a rebuild is under way.
+- In a sound store, a total's count and sum are exactly a full scan's, during a rebuild too.
 - A corner's sum scans at most one page of orders, and a total of a store with sums never falls back
   on reading them all.
-- If the price tree is sound, its orders are sorted and the remembered corners are true, a list has
-  a full scan's count, and just the orders that SKIP and LIMIT choose of it. Each page that it picks
-  orders from has some that it gives.
+- In a sound store, a list has a full scan's count, and just the orders that SKIP and LIMIT choose.
+  It looks for those only in pages that have some of them.
 - Packed sums read back as they were put in, after any insert or change. Counting some orders' days,
   or merging two lists of days, keeps the sum up to every day.
 - Each edit that's given to a date tree comes with its order's price, negated for a removal.
 
 **Only tested:** that a leaf's sums stay in step with its days through edits, splits and rebuilds;
 that a total or a list reads no other page of orders, which is tested by spoiling all the others;
-that no sum overflows; that `check` finds a wrong sum; reading the requests and printing their
-answers; and totals, lists and the conversion of an earlier release's store.
+that no sum overflows; and that `check` finds a wrong sum.
 
 ### Purges
 **Proved:**
-- A purge's only edits are removals, its answer is how many it made, and it leaves at most one
-  action waiting for the commit.
-- It ends only when a list from the start of its rectangle is empty, with no edit after that. If the
-  tree is still sound and sorted then, and the remembered corners are true, no order is left there.
+- A purge makes only removals, and its answer is how many it made.
+- It ends only when a list of its rectangle is empty. If the store is still sound then, the price
+  tree has no order left there.
+- However many orders it removes, it gives the log only its rectangle.
 
 **Checked on every call:** that each order is in the rectangle, before it's removed. It's proved
 that no removal gets past that check.
 
-**Only tested:** that those removals keep the trees sound and leave the other orders alone, and so
-that the answer is what a count would have given; that redoing a purge removes the same orders; and
-reading the request and printing its answer. Its time and memory are only measured.
+**Only tested:** that the other orders are left alone; that the answer is what a count would have
+given; that a purged id is free again; and that redoing a purge after a kill removes the same
+orders. Its time and memory are only measured.
 
 ### Commits
+A checkpoint writes the changed pages to the journal, *seals* them as complete, and then copies them
+to the page file. A *draft* is a new store's page file, before it's put in place.
+
 **Proved:**
-- A put, a removal, a purge or a step of a rebuild never commits by itself, and no answer is printed
-  until a commit has followed each edit.
-- Each of those is added to the waiting actions, and none is dropped before the commit. A commit
-  leaves none waiting. It either logs one entry that decodes to all of them, or makes a checkpoint.
+- No commit comes in the middle of a put, a removal, a purge or a step of a rebuild. No answer is
+  printed until a commit has followed each edit.
+- A commit takes every edit since the last one. It either logs them all in one entry, or makes a
+  checkpoint.
 - An entry is written whole at the end of the journal's log, which then moves past it. Reading there
   finds it again, if the file still holds it.
 - The journal never writes in a 4 KB block that holds part of its log. Before the log, it only
@@ -227,7 +230,8 @@ reading the request and printing its answer. Its time and memory are only measur
   a new store's draft, is synced before a new journal starts. The folder is synced after a draft
   is made in it.
 - A checkpoint writes and syncs the page file's first page before it changes any other.
-- Each page that's read from either file has the right checksum, and is labeled as that page.
+- Each page that's read from either file has the right checksum, and is labeled as that page. An
+  older version of the same page passes too, and can give a wrong count with no warning.
 
 **Only tested:** that a checkpoint holds every changed page; recovery, and redoing the log; and so
 that a kill, a power cut or a disk error leaves all of an edit or none, and the old branch or its
@@ -236,26 +240,31 @@ real sessions. It's also only tested:
 - That a mark reads back as it was written, and so that a journal which has lost any commit but the
   last is reported, with no file changed.
 - The locks, and that later readers never keep a waiting edit out.
-- That a journal is used with just its own page file, that a run leaves alone a store that's put in
-  its own store's place, and that `check` reads the files and not only the cache.
+- That a journal is refused beside another page file. It may not be if it holds an unfinished
+  checkpoint, or an earlier release last wrote the page file. So always restore both files together.
+- That a run leaves alone a store that's put in its own store's place, and that `check` reads the
+  files and not only the cache.
 
 ### Rebuilds
+Each branch records how many orders are on each of its sides, and the size of the largest lopsided
+branch at or below it. These rules go by those records.
+
 **Proved:**
 - The rule for a lopsided branch is the one in NOTES.md, and the builder's rule for dividing orders
   never gives a branch that breaks it.
 - The branch to rebuild is chosen again after each edit and each switch. A rebuild starts only on a
   lopsided branch, and goes on only while no branch above it is lopsided.
-- Each branch is marked with the weight of the heaviest lopsided one at or below it. If those marks
-  are right, there's a rebuild whenever one is due, and a new one is of the heaviest.
-- If the old branch is sound, each step of the copy takes the orders that follow the last one
-  copied, and the copy ends only when there are none.
-- Each edit that passes through the old branch is noted, unless the copy hasn't yet reached its
-  order. A noted edit is crossed off only by its opposite, or as it's given to the replacement.
-- A replacement is handed over only when no noted edit is left, and is then switched in at once.
+- If the records are right, there's a rebuild whenever a branch is lopsided, and a new one is of the
+  largest such branch.
+- A rebuild first copies the old branch. If that's sound, each step takes the orders that follow the
+  last one copied, and the copy ends only when there are none.
+- Each edit to the old branch is noted, unless the copy hasn't yet reached its order. A noted edit
+  is crossed off only by one that undoes it, or as it's given to the replacement.
+- The replacement is switched in only when no noted edit is left.
 
-**Only tested:** that edits keep the marks right; that the trees which hold the copy and the noted
-edits keep what they're given; that the builder makes an even, sound tree of the copy; and that the
-tree stays shallow.
+**Only tested:** that the records are right; that the trees which hold the copy and the noted edits
+keep what they're given; that the builder makes an even, sound tree of the copy; that a rebuild
+finishes; and that the tree stays shallow.
 
 ### Pages
 **Proved:**
@@ -266,7 +275,8 @@ tree stays shallow.
   list or by another page.
 
 **Only tested,** by that check: the list of pages that each kind of page names; that the trees free
-just the pages that they stop using; and so that every page has one owner, after a kill too.
+just the pages that they stop using; that saving a long spare list loses none of it; and so that
+every page has one owner, after a kill too.
 
 ### Checked as it runs
 The checksum and the place of each page or log entry that's read from a file; that one of the
