@@ -54,3 +54,58 @@ to 2027. ALL is `0 99999 2000-01-01 2100-01-01`.
    damaged. NOTES.md and README.md name these.
 8. **Piping a store's `list` into its own `session` is a race.** If the session starts first, the
    list gives up after 10 s with "the store is in use", and the pipeline exits with 0.
+
+## 2027-01-09, at de7ad17 (`create`, large stores and waiting runs)
+**One bug, in the time that a very large store takes to make.** No wrong answer, panic or lost order
+was seen. This looked where the review above didn't, and its gaps still stand.
+
+### Bug: the time of `create` grows with the square of the orders
+    awk 'BEGIN { for (i = 0; i < 200000000; i++)
+      printf "%d %d 2026-%02d-%02d\n", i, rand() * 1e5, i % 12 + 1, i % 28 + 1 }' > orders.txt
+    rangetree shop create orders.txt
+
+**The right answer** is a store in about half a minute or less, on four cores. Eight times the orders
+should be eight to ten times the work, as it's a sort and a tree, and the page file grows just
+eightfold. No limit on a store's size is given, and 2 GB of memory was enough.
+
+**The program took two and a half minutes,** which was 84 times the work of the first eighth:
+
+| The file's first lines | Time | Processor time, without the system's | Page file |
+|-|-|-|-|
+| 25,000,000 | 4 s | 7 s | 1.0 GB |
+| 50,000,000 | 8 s | 25 s | 2.0 GB |
+| 100,000,000 | 33 s, or 118 s on one core | 121 s | 3.9 GB |
+| 200,000,000 | 150 s | 579 s | 7.9 GB |
+
+A second file, with rising dates, took 2.3, 6.6, 28 and 122 s. The stores gave the right counts.
+Converting an earlier release's store is as slow: with 100,000,000 orders, the first `put` took 32 s,
+and a `status` meanwhile gave up with "the store is in use". It doesn't matter at the size of the
+owner's shop, where 2,000,000 orders take 0.1 s.
+
+### For the owner to decide
+1. **In a large store with the default cache, a purge is 15 to 30% slower than its removals.**
+   NOTES.md says that it should be no slower. Take 20,000,000 orders, spread as in `shop` above.
+   `purge 0 99999 2025-01-01 2025-01-07` removes 127,854 in 2.2 s, against 1.9 s (medians of 12
+   runs each). It made 279,000 writes, against 36,000. Purges of 2 and of 31 days were slower too.
+   With `--cache-pages 500`, or with 2,000,000 orders, the purge was as quick or quicker.
+2. **A waiting edit that's suspended keeps everyone out of a store that's free.** Start a `put`
+   while a session is open, suspend it (as Ctrl-Z would), and end the session. `status` then fails
+   after 10 s with "the store is in use". All is well once the `put` is resumed.
+3. **`create` deletes any file in the folder that's named `pages.new`,** with no warning, even if
+   that's the file of orders that it was given.
+
+### What else was tried
+- 200 random stores against a model that scans, each with tens of thousands of edits, and most with
+  the default page size. Ids, prices and dates were packed in every width, rising, falling, tied or
+  with rare outliers. They had caches from 1 page, and kills between commits. Every answer matched,
+  and `check` passed.
+- 2,000,000 puts into an empty store, with prices that rise, fall, spread both ways or tie, hashed
+  ids, or dates over a century. None took over 16 s, or left the tree more than 18 deep.
+- 239 kills and disk errors at single system calls of `create`. Each left the whole store or none.
+  A killed checkpoint's temporary file was gone after the next edit.
+- `create` with the same orders twice, a late bad line, a cut-short file, CRs, tabs, a byte order
+  mark, signals, and one store inside another.
+- Odd numbers and dates, which the command line and a session read alike, and odd store names.
+- Closed and full outputs, and sessions on a terminal, a socket and a non-blocking pipe. A session
+  of 6,000 edits with a cache of 3 pages leaked no memory or open file.
+- Counts among up to 16 editors that never pause. None failed, or waited more than 2.2 s.
