@@ -28,6 +28,14 @@ expect_answer 0 shop count 1000 5000 2027-01-01 2027-01-31
 expect_answer removed=1 shop purge -5000 5000 2027-01-01 2027-12-31
 expect_answer missing shop get 2
 
+mkdir copy
+ln shop/pages shop/journal copy
+expect_exit 1 shop put 3 100 2027-01-05
+grep -q 'hard link' err
+expect_answer missing copy get 3
+rm -r copy
+expect_answer added shop put 3 100 2027-01-05
+
 expect_exit 1 nowhere check
 expect_exit 2 shop count 1 2
 printf x | dd of=shop/pages bs=1 seek=5000 conv=notrunc 2> /dev/null
