@@ -1,4 +1,5 @@
 // Stops a session at each of its writes, and harms its files in ways that the fake disk doesn't.
+import file_details
 import io
 import random
 import system { FakeDisk }
@@ -215,5 +216,42 @@ test "damage to a journal that loses any commit but the last is reported, and ch
         expect size_unless_damaged(:editing) == size
       }
     }
+  }
+}
+
+fn files_in(folder: Path) -> List<(Text, List<u8>)> {
+  io.list_names(folder).map(name => (name, io.read("{folder}/{name}")))
+}
+
+test "no run in a copy changes the original, whatever state it was in and whichever files they share" {
+  set_up(each(Origin.all))
+  _ = run_session(each(0..=most_changes), cache_size: roomy_cache) else return
+  with Fs, Disk, FileInfo, FileControl = Fs.at_snapshot() {
+    size = size_of(:reading)
+    io.rename("db", "original")
+    original = files_in("original")
+    io.make_folders("db")
+    for (name, contents) in original {
+      if each(true, false) {
+        file_details.make_hard_link("original/{name}", "db/{name}")
+      } else {
+        restore(name, contents)
+      }
+    }
+
+    expect size_of(:reading) == size
+    _ = storage.create("db") catch Refusal(_) {}
+    {
+      var opened = store.open(storage.open("db", :editing), roomy_cache)
+      add(edit opened, -1)
+      opened.close()
+    } catch Refusal(_) {}
+
+    expect files_in("original") == original
+
+    // Once nothing is shared, it's a store like any other.
+    io.remove_tree("db")
+    io.rename("original", "db")
+    expect size_of(:editing) == size
   }
 }
