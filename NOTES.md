@@ -24,6 +24,7 @@ None.
     whole of it.
 13. However many orders a purge removes, it needs about as much memory as a session of single
     removals with the same cache. It keeps a few bytes for each page, and nothing for each order.
+14. No run in a copy changes the store that it was copied from.
 
 ## Other rules
 - An order's id and price are whole numbers of 64 bits. A price may be negative, as for a refund.
@@ -62,7 +63,11 @@ None.
   short, `pages.new` may be part of it too. So copy the whole folder, while nothing is editing.
   A `pages.new` that's left from another store is ignored, and stays there.
 - A run stays with the store that it opened, even if its folder is moved or a link to it is changed.
-  So restart a session to have it use a new store. The folder may be a link, but its files may not.
+  So restart a session to have it use a new store. The folder may be a symbolic link, but its files
+  may not.
+- An edit or a session looks for hard links as it starts, and again once its turn has come. That
+  covers a `pages.new` that's part of the store. One that has already begun carries on, and the copy
+  may then be reported as damaged.
 - If a session's files are replaced or copied over, it stops with exit code 4, by its next
   checkpoint at the latest. Its answers until then can't be relied on, so end it before you restore
   a backup.

@@ -61,6 +61,9 @@ edit or a session.
 Readers share a store, and an edit or a session has it alone. While one of those is waiting, runs
 that start later wait behind it. Each gives up after 10 s.
 
+An edit or a session is refused while one of the store's files has a second name, as after `cp -al`.
+Both stores can still be read. To take a snapshot that leaves the store editable, copy the files.
+
 A store that an earlier release made is read as it is, so a total there reads every order, and so
 does a list in the first format. The first edit or session converts it, by making it anew beside the
 old page file. After that, the earlier release can't open it, and calls it damaged.
@@ -242,6 +245,8 @@ real sessions. It's also only tested:
 - The locks, and that later readers never keep a waiting edit out.
 - That a journal is refused beside another page file. It may not be if it holds an unfinished
   checkpoint, or an earlier release last wrote the page file. So always restore both files together.
+- That an edit is refused if a file has a hard link, and so that no run in a copy changes the
+  original.
 - That a run leaves alone a store that's put in its own store's place, and that `check` reads the
   files and not only the cache.
 

@@ -9,6 +9,7 @@
 //
 // The folder is opened once, and files are only found by way of it, since its path may come to lead
 // to another store.
+import file_details
 import io
 import ./block { Block, Damaged, PageId, Run, is_page }
 import ./journal { Journal }
@@ -28,6 +29,7 @@ pub table Refusal | message: LogLine {
   no_store        | "there's no store there"
   store_exists    | "there's a store there already"
   in_use          | "the store is in use"
+  hard_link       | "one of the store's files has another name, a hard link"
 }
 
 pub type Storage {
@@ -58,8 +60,11 @@ pub fn open(path: Path, access: Access) -> Found {
     io.Folder.sync(_, "") returned _
   }
 
+  // A link is refused without waiting, and may also be made during the wait.
   folder = open_folder(path, access)
+  refuse_links(folder, [journal.file_name, pages_name], access)
   lock = lock_folder(folder, access)
+  refuse_links(folder, [journal.file_name, pages_name], access)
   files = find_files(folder, access) else fail Refusal.no_store
   has_commits = match files {
     :old(_) => folder.open(journal.file_name).size() > block.size
@@ -97,6 +102,15 @@ fn lock_folder(folder: io.Folder, access: Access) -> io.Lock {
   }
 }
 
+// Files are changed in place, so an edit would also reach any store that shares one.
+fn refuse_links(folder: io.Folder, names: [Str], access: Access) {
+  if access is :reading { return }
+  for name in names {
+    found = file_details.metadata_in(folder, name) else continue
+    if found.kind is :file and found.links > 1 { fail Refusal.hard_link }
+  }
+}
+
 // Returns none if there's no store in the folder.
 fn find_files(folder: io.Folder, access: Access) -> Files? {
   if not folder.exists(journal.file_name) {
@@ -109,6 +123,7 @@ fn find_files(folder: io.Folder, access: Access) -> Files? {
 
   log = journal.open(open_file(folder, journal.file_name, access))
     else return :old(try old_store.open(folder.open(pages_name), folder.open(journal.file_name)))
+  if has_draft_for(folder, log) { refuse_links(folder, [draft_name], access) }
   pages = open_pages(folder, log, access)
   :current(pages, log)
 }
