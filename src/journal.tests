@@ -124,3 +124,15 @@ test "another journal's entries and blocks don't count" {
   Fs.files["journal"].extend(leftovers)
   expect reopen().texts() == []
 }
+
+test "a page whose second write to its slot was dropped is neither read nor copied" {
+  var journal = start(here(), 2, new_salt())
+  journal.write(run_of(["draft"], first: 1))
+  earlier = io.read("journal")
+  journal.write(run_of(["final"], first: 1))
+  Fs.files["journal"] = earlier
+  expect journal.read(1) fails Damaged { .. }
+
+  journal.seal()
+  expect journal.copy_pages(io.open_to_write("pages")) fails Damaged { .. }
+}

@@ -861,3 +861,42 @@ test "an edit is refused if a snapshot was taken while it waited" with scenarios
     expect put.wait_for_exit(1s) == 1 and put.stderr().contains("hard link")
   })
 }
+
+fn read_pages(folder: Str) -> List<u8> {
+  read_file_bytes("{folder}/pages") else panic("there's a page file")
+}
+
+fn expect_damage(arguments: Str) {
+  ran = run_command(arguments)
+  expect ran.exit_code == 3 and ran.stdout == "" and ran.stderr.contains("damaged")
+}
+
+test "a page whose write the disk dropped is reported" with scenarios {
+  with_tool(() => {
+    write_file("orders.txt", "1 1999 2027-01-05\n2 4500 2027-02-14\n3 -500 2027-01-31\n")
+    _ = ask("shop create orders.txt")
+    saved = read_pages("shop")
+    count = "shop count 1000 3000 2027-01-01 2027-01-31"
+    expect ask("shop put 2 2500 2027-01-20") == "replaced" and ask(count) == "2"
+
+    // That's the fourth block, or every block but the first.
+    start = each(3, 1) * 4096
+    write_file("shop/pages", read_pages("shop")[..start] + saved[start..])
+    for request in [count, "shop check", "shop put 4 100 2027-01-01"] { expect_damage(request) }
+  })
+}
+
+test "a backup that was finished after a purge is reported" with scenarios {
+  with_tool(() => {
+    write_file("orders", order_lines(32))
+    _ = ask("db create orders --page-orders 4")
+    (journal_before, before) = (read_journal(), read_pages("db"))
+    expect ask("db purge 0 5000 2027-01-01 2027-01-01") == "removed=4"
+
+    half = before.size / 2
+    write_file("backup/journal", journal_before)
+    write_file("backup/pages", before[..half] + read_pages("db")[half..before.size])
+    expect_damage("backup count 0 1000 2027-01-01 2027-12-31")
+    expect_damage("backup check")
+  })
+}

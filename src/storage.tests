@@ -517,3 +517,18 @@ fn remove_stamp(path: Path) {
   file = io.open_to_write(path)
   file.write_at(0, Block(0, block.read_page(file, 0, 0).payload()).bytes)
 }
+
+test "an earlier page file is refused beside an unfinished checkpoint, and no file is changed" {
+  create_with(["a", "b"])
+  saved = io.read("db/pages")
+  var storage = open_storage(:editing)
+  storage.save(["c", "d"])
+  storage.write(run_of(["e"]))
+  storage.journal.seal()
+  _ = take storage
+
+  io.save("db/pages", saved)
+  files = copy Fs.files
+  expect open_storage(each(Access.all)) fails Damaged { .. }
+  expect Fs.files == files
+}
