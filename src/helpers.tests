@@ -203,6 +203,18 @@ pub fn third_format_orders(is_killed: Bool) -> List<Order> {
   ]
 }
 
+// The last release that didn't record its pages' versions made this store by the same steps, so it
+// has the orders of the third when that was killed. The next run was killed once it had sealed a
+// checkpoint of them.
+const fourth_pages: [u8] = embed "samples/fourth_pages.bin"
+const fourth_killed_journal: [u8] = embed "samples/fourth_killed_journal.bin"
+const fourth_sealed_journal: [u8] = embed "samples/fourth_sealed_journal.bin"
+
+pub fn fourth_format_files(is_sealed: Bool) -> List<(Text, List<u8>)> {
+  journal = if is_sealed { fourth_sealed_journal } else { fourth_killed_journal }
+  [("pages", with_zeros(fourth_pages)), ("journal", with_zeros(journal))]
+}
+
 const odd_numbers: List<Text> = [
   "-5", "+5", "007", "", "1.5", "12a", "9223372036854775807", "9223372036854775808",
   "000000000000000000000001", "12345678:", "1234_5678_9", "12/", "1é",

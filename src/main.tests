@@ -4,7 +4,7 @@ import server/scenarios {
   CommandResult, HostProcess, start_command, wait, check_all_or_nothing, check_concurrent,
   read_file_bytes, run_command, write_file,
 }
-import ./helpers { old_store_files, second_format_files, third_format_files }
+import ./helpers { fourth_format_files, old_store_files, second_format_files, third_format_files }
 
 const count_all = "db count 0 1000 2027-01-01 2027-12-31"
 const total_all = "db total 0 1000 2027-01-01 2027-12-31"
@@ -506,6 +506,28 @@ test "whatever fails, a store with no sums is wholly converted or stays as it wa
       ignored_files: store_files,
     ),
   )
+}
+
+fn with_fourth_format(is_sealed: Bool, scene: fn()) {
+  with_tool(() => {
+    for (name, contents) in fourth_format_files(is_sealed) { write_file("db/{name}", contents) }
+    scene()
+  })
+}
+
+test "a store in the fourth format answers as its own release did" with scenarios {
+  is_sealed = each(true, false)
+  with_fourth_format(is_sealed, () => {
+    expect ask("db status") == "orders=22 rebuild=building branch=22 behind=5"
+    expect ask("db check") == "ok orders=22 depth=3 pages=87 spare=0"
+    expect ask(total_all) == "orders=1 sum=450"
+    for (name, contents) in fourth_format_files(is_sealed) {
+      expect read_file_bytes("db/{name}") == contents
+    }
+
+    expect ask("db put 1 100 2027-01-01") == "added" and ask(total_all) == "orders=2 sum=550"
+    expect ask("db check").starts_with("ok orders=23 ")
+  })
 }
 
 test "edits and counts carry on from one run to the next" with scenarios {
