@@ -22,13 +22,14 @@ test "a flipped bit is noticed wherever it is" {
 
 test "zeros aren't a block" { expect Block.from_bytes(List.filled(size, u8(0))) is none }
 
-test "a page that's misplaced or missing is damage"
+test "a page that's misplaced, missing or in another version is damage"
     with Fs, Disk, FileInfo, FileControl = FakeDisk.new() {
   file = io.open_to_write("pages")
   file.write_at(0, Block(1, "one").bytes)
-  expect read_page(file, 0, 1).payload() == "one".bytes
-  expect read_page(file, 0, 0) fails Damaged { .. }
-  expect read_page(file, 1, 1) fails Damaged { .. }
+  expect read_page(file, 0, 1, Block(1, "one").checksum()).payload() == "one".bytes
+  expect read_page(file, 0, 0, none) fails Damaged { .. }
+  expect read_page(file, 1, 1, none) fails Damaged { .. }
+  expect read_page(file, 0, 1, Block(1, "two").checksum()) fails Damaged { .. }
 
   var run = Run {}
   run.read_pages(file, 0, 1, 1)

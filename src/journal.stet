@@ -389,7 +389,12 @@ fn Journal.sync(self) {
 }
 
 // Returns the latest version of a page, or none if the journal has none.
-pub fn Journal.read(self, id: PageId) -> Block? { block.read_page(@file, try @slots.get(id), id) }
+pub fn Journal.read(self, id: PageId) -> Block? {
+  slot = try @slots.get(id)
+  block.read_page(@file, slot, id, @checksum_in(slot))
+}
+
+fn Journal.checksum_in(self, slot: Int) -> u32 { @checksums[slot - @first_slot()] }
 
 // Adds pages for the seal to commit. Nothing can be logged after that.
 pub fn Journal.write(edit self, run: Run) {
@@ -466,6 +471,10 @@ pub fn Journal.copy_pages(self, to: io.File) {
     var count = 1
     while count < block.blocks_per_run and @slots.get(first + count) == slot + count { count += 1 }
     run.read_pages(@file, slot, first, count)
+    for n in 0..count {
+      if run.checksum(n) != @checksum_in(slot + n) { fail block.wrong_version(@file, first + n) }
+    }
+
     to.write_at(first * block.size, run.bytes)
     from_page = first + count
   }

@@ -124,8 +124,8 @@ fn find_commits(journal: io.File, head: Head) -> Map<PageId, Int> {
 }
 
 fn OldStore.read(self, id: PageId) -> block.Block {
-  slot = @slots.get(id) else return block.read_page(@pages, id, id)
-  block.read_page(@journal, slot, id)
+  slot = @slots.get(id) else return block.read_page(@pages, id, id, none)
+  block.read_page(@journal, slot, id, none)
 }
 
 fn OldStore.page(self, id: PageId) -> Page {

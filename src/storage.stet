@@ -183,7 +183,7 @@ pub fn Storage.read(self, id: PageId) -> Block {
   claim if succeeds and not @evicted.has(id) { is_page(result.bytes, id) }
 
   if @evicted.get(id) is some(page) { return page }
-  @journal.read(id) else block.read_page(@pages, id, id)
+  @journal.read(id) else block.read_page(@pages, id, id, none)
 }
 
 // Reads back all that the next run would rely on, whatever this one has in memory.
@@ -192,7 +192,7 @@ pub fn Storage.check(self) {
   for id in 0..@journal.base_pages() {
     // An unfinished checkpoint may have torn a page that it was replacing.
     is_replaced = @journal.is_sealed and @journal.read(id) is not none
-    if not is_replaced { _ = block.read_page(@pages, id, id) }
+    if not is_replaced { _ = block.read_page(@pages, id, id, none) }
   }
 }
 
@@ -287,7 +287,7 @@ pub fn Draft.publish(take self, page_count: PageId) -> Storage {
   }
 
   salt = journal.new_salt()
-  @write(0, Run { bytes: block.read_page(@pages, 0, 0).with_stamp(salt).bytes })
+  @write(0, Run { bytes: block.read_page(@pages, 0, 0, none).with_stamp(salt).bytes })
   @pages.sync()
   log = journal.start(@folder, page_count, salt)
   pages = open_pages(@folder, log, :editing)

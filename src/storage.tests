@@ -515,7 +515,7 @@ test "no other store's draft changes what a store holds, however far either had 
 // Leaves a page file as an earlier release would have.
 fn remove_stamp(path: Path) {
   file = io.open_to_write(path)
-  file.write_at(0, Block(0, block.read_page(file, 0, 0).payload()).bytes)
+  file.write_at(0, Block(0, block.read_page(file, 0, 0, none).payload()).bytes)
 }
 
 test "an earlier page file is refused beside an unfinished checkpoint, and no file is changed" {
