@@ -7,7 +7,7 @@
 //   that. Each entry has blocks of its own, since a power cut can harm all of one that's written.
 // - Changed pages, which are written for a checkpoint, or early if the cache can't hold them.
 // - A seal, with a digest of those pages. They only count once it's there, and then replace the
-//   log.
+//   log. It also has the next journal's salt, which the checkpoint stamps on the page file.
 import bytes { Bytes }
 import crc
 import io
@@ -19,7 +19,7 @@ import ./slots { Slots }
 // `base_pages` is how many pages the page file had when this journal was started.
 data Start { format: Int, salt: Int, base_pages: PageId }
 data Mark { salt: Int, log_end: Int }
-data Seal { salt: Int, log_end: Int, digest: u32 }
+data Seal { salt: Int, log_end: Int, digest: u32, next_salt: Int? = none }
 Start is Bytes
 Mark is Bytes
 Seal is Bytes
@@ -54,6 +54,7 @@ pub type Journal {
   slots: Slots = Slots(),                     // where each page's latest version is
   checksums: List<u32> = [],                  // of the blocks in those slots
   pub readonly is_sealed: Bool = false,
+  pub readonly next_salt: Int? = none,  // from its seal, unless an earlier release made that
 }
   claim @is_outdated() or @log_end % block.size == 0
   claim every method {
@@ -216,6 +217,7 @@ fn Journal.read_past_log(edit self) {
       for at, id in pages { @slots.set(id, @first_slot() + at) }
       @checksums = checksums
       @is_sealed = true
+      @next_salt = seal.next_salt
       return
     }
   }
@@ -251,9 +253,9 @@ pub fn Journal.fit(self, pages: io.File) -> Fit {
   }
 
   // A checkpoint changes the stamp first, so the stamp also shows if a seal was lost after that.
-  if @is_sealed { return :possible }
+  if @is_sealed and @next_salt is none { return :possible }
   stamp = block.read(pages, 0)?.stamp() else return :possible
-  if stamp == @head.salt { :certain } else { :wrong_stamp }
+  if stamp == @head.salt or stamp == @next_salt { :certain } else { :wrong_stamp }
 }
 
 pub fn Journal.has_pages(self) -> Bool { not @slots.is_empty() }
@@ -431,10 +433,12 @@ pub fn Journal.seal(edit self) {
   claim if succeeds { @is_sealed and io.File.write_at(_, _, _) returned _ }
 
   @write_mark(@log_end)
-  seal = Seal { salt: @head.salt, log_end: @log_end, digest: digest(@checksums) }
+  next_salt = new_salt()
+  seal = Seal { salt: @head.salt, log_end: @log_end, digest: digest(@checksums), next_salt }
   @file.write_at(@seal_slot() * block.size, Block(none, bytes.encode(seal)).bytes)
   @sync()
   @is_sealed = true
+  @next_salt = next_salt
 }
 
 // Writes page 0, which every checkpoint has, to the page file, with the next journal's salt.

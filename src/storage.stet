@@ -240,7 +240,7 @@ fn Storage.empty_journal(edit self) {
 
   claim if succeeds { @journal.log_end == journal.log_start }
 
-  salt = journal.new_salt()
+  salt = @journal.next_salt else journal.new_salt()
   @journal.copy_first_page(@pages, salt)
   @pages.sync()
   @journal.copy_pages(@pages)
