@@ -11,7 +11,9 @@ None.
 4. A kill leaves either the old branch or its complete replacement in use.
 5. No page is leaked, and none has two owners.
 6. A count doesn't visit the orders that it counts, apart from the page at each end of its prices.
-7. A damaged page is reported, and is never used for an answer.
+7. A damaged page is reported, and is never used for an answer. That includes a page from another
+   moment, which is older or newer than the version that goes with the journal. An earlier release's
+   store is covered for those once it's converted.
 8. Damage that loses any commit but the last is reported, and never gives a wrong count. The run
    that finds it changes no file.
 9. Readers that start after an edit began waiting never keep it out.
@@ -56,7 +58,7 @@ None.
   and needs room on the disk for the new page file.
 - `create`, `check` and a conversion hold all the orders in memory, and a list of a store in the
   first format holds those in its rectangle. Other commands hold only the cache, a few bytes for each
-  page in the journal, and the answers to the requests that arrived together.
+  page, and the answers to the requests that arrived together.
 - After a kill, each run redoes the journal's log, until an edit or a session has ended normally. It
   holds that log in memory, and a reader also holds the pages that it changes, whatever its cache.
 - A store is its two files together, `pages` and `journal`. If a kill cut `create` or a conversion
@@ -69,8 +71,8 @@ None.
   covers a `pages.new` that's part of the store. One that has already begun carries on, and the copy
   may then be reported as damaged.
 - If a session's files are replaced or copied over, it stops with exit code 4, by its next
-  checkpoint at the latest. Its answers until then can't be relied on, so end it before you restore
-  a backup.
+  checkpoint at the latest, or with 3 if it first reads a page that was copied in. Its answers until
+  then can't be relied on, so end it before you restore a backup.
 - A power cut is taken to harm, in any way, each whole aligned 4 KB block that was being written.
   That's never reported as damage.
 - A power cut during `create` or a conversion leaves the store as it was, or the whole new one.
@@ -82,5 +84,7 @@ None.
   `check`, if a power cut could have done it.
 - Rule 8 covers a store that an earlier release left from its next edit or session.
 - A page file is reported as damaged beside another store's journal, or one from another checkpoint.
-  That isn't noticed if the journal holds an unfinished checkpoint, or an earlier release was the
-  last to write the page file.
+  Until an earlier release's store is converted, that may not be noticed.
+- A page's version is told by its 32-bit checksum, so a page that hasn't changed is of every moment.
+  What the page file has for a page that an unfinished checkpoint is replacing is never used, and
+  only its first page is then checked.

@@ -52,6 +52,8 @@ An edit is durable once it has been answered. After a kill or a disk error, one 
 is either wholly there or not at all, and it's safe to send again. The exit code is 1 for a refusal
 or a bad line, 2 for a bad command line, 3 for a damaged store, and 4 for a failed read or write.
 A journal that's cut short or wiped counts as damaged, if that loses any commit but the last.
+So does a page that's older or newer than its journal expects, as after a dropped write, or in a
+backup that was copied during an edit. A run reports that if it needs the page, and `check` always.
 
 A purge is one edit, however many orders it removes. Until it's committed, the journal needs room on
 the disk for each page that it changes, which can be about as much as the page file. If a run is
@@ -64,9 +66,10 @@ that start later wait behind it. Each gives up after 10 s.
 An edit or a session is refused while one of the store's files has a second name, as after `cp -al`.
 Both stores can still be read. To take a snapshot that leaves the store editable, copy the files.
 
-A store that an earlier release made is read as it is, so a total there reads every order, and so
-does a list in the first format. The first edit or session converts it, by making it anew beside the
-old page file. After that, the earlier release can't open it, and calls it damaged.
+A store that an earlier release made is read as it is, so a page from another moment may go
+unnoticed there. If it has no sums, a total reads every order, and so does a list in the first
+format. The first edit or session converts it, by making it anew beside the old page file.
+After that, the earlier release can't open it, and calls it damaged.
 
 ## Speed
 `python3 bench/load.py tmp/rangetree /tmp/load` times a shop with 2,000,000 orders, and then a
@@ -136,12 +139,14 @@ release that wrote one 512-byte sector. On a busy disk, the requests that wait t
 - **A commit is one entry in the journal's log,** a mark of where the log now ends, and one sync.
   There are two marks, which take turns. The changed pages follow at a checkpoint. After a kill, the
   next run redoes the log. A stamp in the page file's first page says which journal it goes with.
+- **The journal has the checksum of each page** that it goes with, and a page that's read has to
+  match. A reader loads those a block at a time. Each checkpoint writes them all, at 4 bytes a page.
 
 From the bottom up, in src/:
 
 | Modules | Their job |
 |-|-|
-| block, journal, slots, storage | Checksummed 4 KB pages, atomic commits, checkpoints and recovery |
+| block, journal, slots, versions, storage | Checksummed 4 KB pages, atomic commits, checkpoints and recovery |
 | turns | The store's lock, and the line of editors that wait for it |
 | column, rows, tally, sums | Packed numbers, orders, and counts and sums by day |
 | page_format, cache, pager | What pages hold, the cache, and the spare pages |
@@ -233,8 +238,9 @@ to the page file. A *draft* is a new store's page file, before it's put in place
   a new store's draft, is synced before a new journal starts. The folder is synced after a draft
   is made in it.
 - A checkpoint writes and syncs the page file's first page before it changes any other.
-- Each page that's read from either file has the right checksum, and is labeled as that page. An
-  older version of the same page passes too, and can give a wrong count with no warning.
+- Each page that's read from either file has the right checksum, and is labeled as that page.
+- In a store that this release made or converted, a page is only read from the page file if it has
+  the checksum that the journal gives for it.
 
 **Only tested:** that a checkpoint holds every changed page; recovery, and redoing the log; and so
 that a kill, a power cut or a disk error leaves all of an edit or none, and the old branch or its
@@ -243,8 +249,9 @@ real sessions. It's also only tested:
 - That a mark reads back as it was written, and so that a journal which has lost any commit but the
   last is reported, with no file changed.
 - The locks, and that later readers never keep a waiting edit out.
-- That a journal is refused beside another page file. It may not be if it holds an unfinished
-  checkpoint, or an earlier release last wrote the page file. So always restore both files together.
+- That the journal gives the checksum of each page's latest version, and so that a page from another
+  moment is reported. Two versions could share a checksum, with a chance of one in four billion.
+- That a journal is refused beside another page file. It may not be in an earlier release's store.
 - That an edit is refused if a file has a hard link, and so that no run in a copy changes the
   original.
 - That a run leaves alone a store that's put in its own store's place, and that `check` reads the
@@ -284,7 +291,8 @@ just the pages that they stop using; that saving a long spare list loses none of
 every page has one owner, after a kill too.
 
 ### Checked as it runs
-The checksum and the place of each page or log entry that's read from a file; that one of the
+The checksum and the place of each page or log entry that's read from a file, and each such page's
+version; that one of the
 journal's marks has the log's end before each commit; that each column in a page has the bytes that
 it says; that a page fits in its block; that the page file's size and stamp fit the journal, at the
 start and at each checkpoint; and that a replacement has as many orders as the branch that it

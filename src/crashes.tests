@@ -4,7 +4,7 @@ import io
 import random
 import system { FakeDisk }
 import ./block { Damaged }
-import ./helpers { old_store_files, second_format_files, third_format_files }
+import ./helpers { fourth_format_files, old_store_files, second_format_files, third_format_files }
 import ./orders { Order, Rectangle, everything }
 import ./rows { Rows }
 import ./storage { Access, Refusal }
@@ -13,7 +13,14 @@ import ./store { Store }
 with Fs, Disk, FileInfo, FileControl = FakeDisk.new()
 
 // The store that a session begins with.
-type Origin = closed | killed | unrenamed | first_format | second_format | third_format
+type Origin =
+  | closed
+  | killed
+  | unrenamed
+  | first_format
+  | second_format
+  | third_format
+  | fourth_format
 
 fn set_up(origin: Origin) {
   match origin {
@@ -29,6 +36,7 @@ fn set_up(origin: Origin) {
     :first_format => for (name, contents) in old_store_files() { restore(name, contents) }
     :second_format => for (name, contents) in second_format_files() { restore(name, contents) }
     :third_format => for (name, contents) in third_format_files(true) { restore(name, contents) }
+    :fourth_format => for (name, contents) in fourth_format_files(true) { restore(name, contents) }
   }
 }
 
@@ -130,12 +138,12 @@ test "a power cut that harms whole blocks loses no answered edit, and isn't take
 const power_cut_seeds = 64
 
 test "whichever names a power cut keeps, a store is as it was, or is the whole new one" {
-  earlier: Origin? = each(none, :first_format, :second_format, :third_format)
+  earlier: Origin? = each(none, :first_format, :second_format, :third_format, :fourth_format)
   is_conversion = earlier is not none
   if earlier is some(origin) { set_up(origin) }
   size = if is_conversion { size_of(:reading) } else { 3 }
 
-  changes = each(0..=40)
+  changes = each(0..=80)
   Fs.snapshot_at = changes
   if is_conversion {
     _ = store.open(storage.open("db", :editing), roomy_cache)
@@ -145,7 +153,7 @@ test "whichever names a power cut keeps, a store is as it was, or is the whole n
   }
 
   was_finished = not Fs.has_snapshot()
-  expect was_finished or changes < 40
+  expect was_finished or changes < 80
   for seed in 0..power_cut_seeds {
     with Fs, Disk, FileInfo, FileControl = Fs.at_snapshot() {
       Disk.restart(seed)

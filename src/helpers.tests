@@ -11,9 +11,12 @@ import ./snapshot { Snapshot }
 import ./storage { Access, Storage }
 import ./tally { DayCount }
 
+// Where the log starts in the journal of a small store, whose versions take one block.
+pub const log_start = 4 * block.size
+
 // With so few orders to a page, a few dozen make deep trees.
 pub fn small_pager(capacity: Capacity = 4, cache_size: CacheSize = 100_000) -> Pager {
-  draft = storage.create("db")
+  var draft = storage.create("db")
   var run = Run {}
   run.add(header_page, bytes.encode(Header { capacity, has_sums: true }))
   draft.write(header_page, run)

@@ -3,6 +3,7 @@
 // - Two blocks with a mark each, which say where the log ended after the last two commits. A commit
 //   replaces the older one, so whatever a power cut does, the log reaches one that's intact. If it
 //   reaches neither, a commit before the last has been lost.
+// - The version of each page that the page file had when the journal was started.
 // - The log, which has an entry for each commit that says what was done. Most commits are just
 //   that. Each entry has blocks of its own, since a power cut can harm all of one that's written.
 // - Changed pages, which are written for a checkpoint, or early if the cache can't hold them.
@@ -13,6 +14,7 @@ import crc
 import io
 import ./block { Block, Damaged, PageId, Run }
 import ./slots { Slots }
+import ./versions { Versions, group_count, group_of }
 
 // `salt` is random, so that nothing left over from another journal can pass for part of this one.
 // It's also the stamp of the page file that this journal was started for.
@@ -25,11 +27,14 @@ Mark is Bytes
 Seal is Bytes
 
 pub const file_name = "journal"
-const format = 3
+const format = 4
 const mark_slots = [1, 2]
-pub const log_start = 3 * block.size
+const versions_slot = 3
 
-// The format before had no marks, and each entry had only sectors of its own. Such a journal is
+// The format before had no versions. A checkpoint keeps it so, until the store is converted.
+const unversioned_format = 3
+
+// The one before that had no marks, and each entry had only sectors of its own. Such a journal is
 // read, but nothing more is committed to it.
 const outdated_format = 2
 const sector = 512
@@ -48,11 +53,12 @@ const max_zeros_ahead = 256 * 1024
 pub type Journal {
   file: io.File,
   head: Start,
-  pub readonly log_end: Int = log_start,
-  zeros_end: Int = log_start,
-  marks: [Int?; 2] = [log_start, log_start],  // none for one that isn't intact
-  slots: Slots = Slots(),                     // where each page's latest version is
-  checksums: List<u32> = [],                  // of the blocks in those slots
+  pub readonly log_end: Int,
+  zeros_end: Int,
+  marks: [Int?; 2],                 // none for one that isn't intact
+  versions: Versions = Versions(),  // of the page file's pages, as far as they've been read
+  slots: Slots = Slots(),           // where each page's latest version is
+  checksums: List<u32> = [],        // of the blocks in those slots
   pub readonly is_sealed: Bool = false,
   pub readonly next_salt: Int? = none,  // from its seal, unless an earlier release made that
 }
@@ -67,22 +73,46 @@ pub spec fn Journal.is_in(self, folder: io.Folder) -> Bool {
 
 fn Journal.is_outdated(self) -> Bool { @head.format == outdated_format }
 
-fn Journal.first_entry_at(self) -> Int {
-  if @is_outdated() { block.size } else { log_start }
+pub fn Journal.has_versions(self) -> Bool { @head.format == format }
+
+// The size of its head and its marks.
+fn Start.front_size(self) -> Int {
+  block.size * if @format == outdated_format { 1 } else { versions_slot }
+}
+
+fn Start.version_groups(self) -> Size {
+  if @format == format { group_count(@base_pages) } else { 0 }
+}
+
+fn Start.log_start(self) -> Int { @front_size() + @version_groups() * block.size }
+
+pub fn Journal.log_size(self) -> Int { @log_end - @head.log_start() }
+
+// Takes the journal to have no commits.
+fn Journal.new(take file: io.File, head: Start) -> Journal {
+  end = head.log_start()
+  Journal { file, head, log_end: end, zeros_end: end, marks: [end, end] }
 }
 
 pub fn new_salt() -> Int { Random.below(1 << 62) }
 
-// Replaces any journal in the folder with an empty one, in one step.
-pub fn start(folder: io.Folder, base_pages: PageId, salt: Int) -> Journal {
-  claim if succeeds { result.is_in(folder) and result.log_end == log_start }
+// Replaces any journal in the folder with an empty one, in one step. Only an earlier release's
+// store has no versions.
+pub fn start(folder: io.Folder, base_pages: PageId, salt: Int, take known: Versions?) -> Journal {
+  claim if succeeds { result.is_in(folder) and result.log_size() == 0 }
+  claim if succeeds { result.has_versions() == (known is not none) }
 
-  head = Start { format, salt, base_pages }
-  folder.save(file_name, head.front(log_start))
-  Journal { file: folder.open_to_write(file_name, create: false), head }
+  head = Start { format: if known is none { unversioned_format } else { format }, salt, base_pages }
+  versions = known else Versions()
+  folder.save_with(file_name, add => {
+    add(head.front(head.log_start()))
+    versions.write(salt, add)
+  })
+
+  Journal { ..Journal(folder.open_to_write(file_name, create: false), head), versions }
 }
 
-// The blocks before the log, with both marks at its end.
+// The head, and both marks at the log's end.
 fn Start.front(self, log_end: Int) -> List<u8> {
   head = Block(none, bytes.encode(self)).bytes
   if @format == outdated_format { head } else { head + @mark(log_end) + @mark(log_end) }
@@ -99,7 +129,7 @@ pub fn Journal.check_name(self, folder: io.Folder) {
 }
 
 // Finds the complete commits in a journal, and ignores a torn one at its end. Returns none if the
-// file is in neither format.
+// file is in none of these formats.
 pub fn open(take file: io.File) -> Journal? {
   claim if succeeds and result is some(found) { found.file == file }
 
@@ -109,10 +139,9 @@ pub fn open(take file: io.File) -> Journal? {
   }
 
   head = try bytes.try_decode<Start>(read_head(file).payload())
-  if head.format != format and head.format != outdated_format { return none }
+  if not [format, unversioned_format, outdated_format].has(head.format) { return none }
 
-  var journal = Journal { file, head }
-  journal.log_end = journal.first_entry_at()
+  var journal = Journal(file, head)
   while journal.read_entry(journal.log_end) is some(entry) {
     journal.log_end += journal.span(entry)
   }
@@ -260,16 +289,16 @@ pub fn Journal.fit(self, pages: io.File) -> Fit {
 
 pub fn Journal.has_pages(self) -> Bool { not @slots.is_empty() }
 
-pub fn Journal.is_empty(self) -> Bool { @log_end == @first_entry_at() and not @has_pages() }
+pub fn Journal.is_empty(self) -> Bool { @log_size() == 0 and not @has_pages() }
 
 // Whether its file is just as it was started, with no trace of a commit.
 pub fn Journal.is_unused(self) -> Bool {
-  @file.size() == @first_entry_at() and @marks.all(mark => mark == log_start)
+  @file.size() == @head.log_start() and @marks.all(mark => mark == @head.log_start())
 }
 
 // Returns the entries whose changes the pages don't have yet.
 pub fn Journal.entries(self) -> List<List<u8>> {
-  var found = List<List<u8>>(), at = @first_entry_at()
+  var found = List<List<u8>>(), at = @head.log_start()
   while at < @log_end and not @is_sealed {
     entry = @read_entry(at) else fail @missing_commit()
     at += @span(entry)
@@ -285,25 +314,65 @@ pub fn Journal.copy_commits(self, add: fn([u8]) fails io.Error) {
   add(@head.front(@log_end))
   end = if @is_sealed { (@seal_slot() + 1) * block.size } else { @log_end }
   var copied = 0
-  @file.read_with(@first_entry_at(), end - @first_entry_at(), piece => {
+  @file.read_with(@head.front_size(), end - @head.front_size(), piece => {
     add(piece)
     copied += piece.size
   })
 
   padded = copied.round_up(block.size)
-  if @first_entry_at() + padded < end { fail @missing_commit() }
+  if @head.front_size() + padded < end { fail @missing_commit() }
   add(List.filled(padded - copied, u8(0)))
 }
 
-// Reads back its head, its marks, its entries and its pages.
-pub fn Journal.check(self) {
+// Reads back its head, its marks, its versions, its entries and its pages.
+pub fn Journal.check(edit self) {
   _ = read_head(@file)
   if not @is_outdated() and @read_marks() != @marks {
     fail Damaged { problem: "{@file.name} no longer says where its log ends" }
   }
 
+  for group in 0..@head.version_groups() { @read_versions(group) }
   _ = @entries()
   for id in 0..@slots.end { _ = @read(id) }
+}
+
+fn Journal.read_versions(edit self, group: Size) {
+  is_read = block.read(@file, versions_slot + group) is some(found)
+    and @versions.read_group(group, @head.salt, found)
+  if not is_read {
+    fail Damaged { problem: "{@file.name} doesn't say which versions its pages should have" }
+  }
+}
+
+pub fn Journal.load_versions(edit self) {
+  for group in 0..@head.version_groups() {
+    if not @versions.has_group(group) { @read_versions(group) }
+  }
+}
+
+// The checksum that this page should have in the page file.
+pub fn Journal.base_version(edit self, id: PageId) -> u32? {
+  claim if succeeds { (result is not none) == @has_versions() }
+
+  if not @has_versions() { return none }
+  if not @versions.has_group(group_of(id)) { @read_versions(group_of(id)) }
+  @versions.get(id)
+}
+
+// What the page file will have once this journal's pages are copied there, with this stamp.
+pub fn Journal.next_versions(edit self, salt: Int) -> Versions? {
+  claim if succeeds { (result is not none) == @has_versions() }
+
+  if not @has_versions() { return none }
+  @load_versions()
+  var next = replace(edit @versions, Versions()), from_page = 1
+  next.set(0, @first_page().with_stamp(salt).checksum())
+  while @slots.next(from_page) is some((id, slot)) {
+    next.set(id, @checksum_in(slot))
+    from_page = id + 1
+  }
+
+  next
 }
 
 // The whole of the block that has this offset is past the log's end.
@@ -315,7 +384,7 @@ spec fn Journal.is_free(self, offset: Int, size: Int) -> Bool {
     or not @is_outdated() and any n in 0..2 {
       offset == mark_slots[n] * block.size
         and size == block.size
-        and offset + size <= log_start
+        and offset + size <= @head.front_size()
         and @marks[1 - n] == @log_end
     }
 }
@@ -355,7 +424,7 @@ pub fn Journal.log(edit self, payload: [u8]) {
 
   end = @log_end + @span(payload)
   if end > @zeros_end {
-    @zeros_end = end + min(@log_end - log_start, max_zeros_ahead)
+    @zeros_end = end + min(@log_size(), max_zeros_ahead)
     @file.write_at(end, List.filled(@zeros_end - end, u8(0)))
   }
 
@@ -441,7 +510,9 @@ pub fn Journal.seal(edit self) {
   @next_salt = next_salt
 }
 
-// Writes page 0, which every checkpoint has, to the page file, with the next journal's salt.
+fn Journal.first_page(self) -> Block { @read(0) else panic("a checkpoint has page 0") }
+
+// Writes page 0 to the page file, with the next journal's salt.
 pub fn Journal.copy_first_page(self, to: io.File, salt: Int) {
   proved require @is_sealed
 
@@ -453,8 +524,7 @@ pub fn Journal.copy_first_page(self, to: io.File, salt: Int) {
       and contents == stamped.bytes
   }
 
-  first = @read(0) else panic("a checkpoint has page 0")
-  to.write_at(0, first.with_stamp(salt).bytes)
+  to.write_at(0, @first_page().with_stamp(salt).bytes)
 }
 
 // Writes the latest version of each other page to its place in the page file.

@@ -1,9 +1,14 @@
 import system { FakeDisk }
-import ./helpers { run_of }
+import ./helpers { log_start, run_of }
 
 with Fs, Disk, FileInfo, FileControl = FakeDisk.new()
 
-fn here() -> io.Folder { io.Folder.open_to_edit(".") }
+// It goes with five pages, each of which has its id for a checksum.
+fn start_here() -> Journal {
+  var known = Versions()
+  for id in 0..5 { known.set(id, u32(id)) }
+  start(io.Folder.open_to_edit("."), 5, new_salt(), known)
+}
 
 fn reopen() -> Journal {
   open(io.open("journal")) else fail Damaged { problem: "it has no head" }
@@ -17,9 +22,9 @@ fn Journal.texts(self) -> List<Text> {
   })
 }
 
-// Its slots are the head, the marks, the two entries, pages 1, 2 and 3, and the seal.
+// Its slots are the head, the marks, the versions, the two entries, pages 1, 2 and 3, and the seal.
 fn write_commits(is_sealed: Bool) {
-  var journal = start(here(), 5, new_salt())
+  var journal = start_here()
   journal.log("first")
   journal.log("second")
   journal.write(run_of(["a", "draft"], first: 1))
@@ -36,15 +41,22 @@ test "the latest sealed version of each page is found again, in place of the log
   expect reopen().read(4) is none
 }
 
+test "the page file's versions are found again, and damage to them is reported" {
+  write_commits(is_sealed: each(true, false))
+  expect reopen().base_version(3) == 3
+  damage(versions_slot * block.size + 30)
+  expect reopen().base_version(3) fails Damaged { .. }
+}
+
 test "entries of any size are found again" (sizes: List<u16>) {
-  var journal = start(here(), 0, new_salt())
+  var journal = start_here()
   entries = sizes.map(size => List.filled(size % 9000, u8.wrap(size)))
   for entry in entries { journal.log(entry) }
   expect reopen().entries() == entries
 }
 
 test "an unsealed page is seen only by its writer" {
-  var journal = start(here(), 0, new_salt())
+  var journal = start_here()
   journal.log("old")
   journal.write(run_of(["new"]))
   expect journal.texts() == ["old", "new"] and reopen().texts() == ["old"]
@@ -52,7 +64,7 @@ test "an unsealed page is seen only by its writer" {
 
 test "a torn last commit is ignored as a whole" {
   write_commits(is_sealed: true)
-  damage(each(5..9) * block.size + 20)
+  damage(each(6..10) * block.size + 20)
   expect reopen().texts() == ["first", "second"]
 }
 
@@ -78,7 +90,7 @@ test "a journal in another format isn't taken for one in this" {
 
 test "a commit that holds an earlier draft of a page is ignored" {
   write_commits(is_sealed: true)
-  io.open_to_write("journal").write_at(6 * block.size, Block(2, "draft").bytes)
+  io.open_to_write("journal").write_at(7 * block.size, Block(2, "draft").bytes)
   expect reopen().texts() == ["first", "second"]
 }
 
@@ -120,13 +132,13 @@ test "a journal that's cut short after it was opened isn't copied" {
 test "another journal's entries and blocks don't count" {
   write_commits(is_sealed: true)
   leftovers = copy Fs.files["journal"][log_start..]
-  _ = start(here(), 5, new_salt())
+  _ = start_here()
   Fs.files["journal"].extend(leftovers)
   expect reopen().texts() == []
 }
 
 test "a page whose second write to its slot was dropped is neither read nor copied" {
-  var journal = start(here(), 2, new_salt())
+  var journal = start_here()
   journal.write(run_of(["draft"], first: 1))
   earlier = io.read("journal")
   journal.write(run_of(["final"], first: 1))

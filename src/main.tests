@@ -4,7 +4,9 @@ import server/scenarios {
   CommandResult, HostProcess, start_command, wait, check_all_or_nothing, check_concurrent,
   read_file_bytes, run_command, write_file,
 }
-import ./helpers { fourth_format_files, old_store_files, second_format_files, third_format_files }
+import ./helpers {
+  fourth_format_files, log_start, old_store_files, second_format_files, third_format_files,
+}
 
 const count_all = "db count 0 1000 2027-01-01 2027-12-31"
 const total_all = "db total 0 1000 2027-01-01 2027-12-31"
@@ -59,7 +61,7 @@ test "an edit or a session that ends normally leaves no log to redo" with scenar
     }
 
     expect ran == CommandResult { stdout: "removed\n" }
-    expect read_file_bytes("db/journal")?.size == journal.log_start and ask(count_all) == "3"
+    expect read_file_bytes("db/journal")?.size == log_start and ask(count_all) == "3"
   })
 }
 
@@ -527,6 +529,41 @@ test "a store in the fourth format answers as its own release did" with scenario
 
     expect ask("db put 1 100 2027-01-01") == "added" and ask(total_all) == "orders=2 sum=550"
     expect ask("db check").starts_with("ok orders=23 ")
+  })
+}
+
+test "whatever fails, a store in the fourth format is wholly converted or stays as it was"
+    with scenarios {
+  with_fourth_format(
+    each(true, false),
+    () => check_all_or_nothing(
+      "db rebuild",
+      reads: [count_all, total_all, "db status", "db check"],
+      ignored_files: store_files,
+    ),
+  )
+}
+
+test "once any earlier store is converted, a page from another moment is reported" with scenarios {
+  with_tool(() => {
+    files = each(
+      old_store_files(),
+      second_format_files(),
+      third_format_files(true),
+      fourth_format_files(true),
+      fourth_format_files(false),
+    )
+
+    for (name, contents) in files { write_file("db/{name}", contents) }
+    expect ask("db session") == ""
+    saved = read_pages("db")
+    expect ask("db remove 12") == "removed"
+    write_file(
+      "db/pages",
+      read_pages("db")[..4096] + saved[4096..] + read_pages("db")[saved.size..],
+    )
+    expect_damage(count_all)
+    expect_damage("db check")
   })
 }
 

@@ -7,7 +7,6 @@ import bytes
 import io
 import ./block { Damaged, PageId, Run, unexpected_page }
 import ./cache { Cache, CacheSize }
-import ./journal
 import ./page_format { Capacity, Header, Page, header_page, least_room }
 import ./snapshot { Snapshot }
 import ./storage { Storage }
@@ -41,6 +40,11 @@ pub fn Pager.into_storage(take self) -> Storage { take @storage }
 pub fn Pager.capacity(self) -> Capacity { @header.capacity }
 
 pub fn Pager.has_sums(self) -> Bool { @header.has_sums }
+
+// Whether this release made the store. Any other is converted before it's edited.
+pub fn Pager.is_current(self) -> Bool { @storage.journal.has_versions() }
+
+pub fn Pager.check_files(edit self) { @storage.check() }
 
 pub fn Pager.read<T: Owned, E>(edit self, id: PageId, look: fn(Page) -> T fails E) -> T {
   frame = @load(id)
@@ -172,7 +176,7 @@ pub fn Pager.checkpoint(edit self) {
     after Run.add(_, _, _) returned _ { Storage.write(_, _) returned _ }
   }
 
-  claim if succeeds { @storage.journal.log_end == journal.log_start }
+  claim if succeeds { @storage.journal.log_size() == 0 }
   claim before Run.clear(run) { last Storage.write(_, written) returned _ and written == run }
 
   @shorten_spare_list()

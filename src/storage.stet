@@ -2,7 +2,8 @@
 //
 // Every write goes to the journal. A checkpoint seals the pages there, copies them into the page
 // file, and then starts a new journal. It first stamps the page file as that new journal's, so the
-// old one is no use without its seal once any page has changed.
+// old one is no use without its seal once any page has changed. Each journal also has the
+// checksum of every page that it goes with, so a page from another moment isn't used.
 //
 // A new store's pages are written to a draft, and the store exists once it has a journal. The draft
 // is then renamed, and until that's done it serves as the page file.
@@ -15,6 +16,7 @@ import ./block { Block, Damaged, PageId, Run, is_page }
 import ./journal { Journal }
 import ./old_store { OldStore }
 import ./turns
+import ./versions { Versions }
 
 const pages_name = "pages"
 const draft_name = "pages.new"
@@ -49,7 +51,7 @@ pub type Storage {
 pub type OldStorage { folder: io.Folder, lock: io.Lock, pub readonly store: OldStore }
 pub type Found = current(Storage) | old(OldStorage)
 
-pub type Draft { folder: io.Folder, lock: io.Lock, pages: io.File }
+pub type Draft { folder: io.Folder, lock: io.Lock, pages: io.File, versions: Versions = Versions() }
   claim @pages.name == @folder.name_of(draft_name)
 
 type Files = current(pages: io.File, Journal) | old(OldStore)
@@ -121,8 +123,11 @@ fn find_files(folder: io.Folder, access: Access) -> Files? {
     return none
   }
 
-  log = journal.open(open_file(folder, journal.file_name, access))
+  var log = journal.open(open_file(folder, journal.file_name, access))
     else return :old(try old_store.open(folder.open(pages_name), folder.open(journal.file_name)))
+
+  // A checkpoint needs every version, and damage has to be found before any file changes.
+  if access is :editing { log.load_versions() }
   if has_draft_for(folder, log) { refuse_links(folder, [draft_name], access) }
   pages = open_pages(folder, log, access)
   :current(pages, log)
@@ -178,21 +183,33 @@ fn Storage.recover(edit self) {
   }
 }
 
-pub fn Storage.read(self, id: PageId) -> Block {
+pub fn Storage.read(edit self, id: PageId) -> Block {
   // What comes from either file has passed its checksum, and is the page that was asked for.
   claim if succeeds and not @evicted.has(id) { is_page(result.bytes, id) }
 
+  // Unless the journal has the page itself, it has the checksum that the journal gives for it.
+  claim if succeeds and not @evicted.has(id) {
+    last Journal.read(_, id) returned some(latest) and result == latest
+      or last Journal.base_version(_, id) returned version
+        and if @journal.has_versions() { version == result.checksum() }
+  }
+
   if @evicted.get(id) is some(page) { return page }
-  @journal.read(id) else block.read_page(@pages, id, id, none)
+  @journal.read(id) else @read_base(id)
+}
+
+fn Storage.read_base(edit self, id: PageId) -> Block {
+  version = @journal.base_version(id)
+  block.read_page(@pages, id, id, version)
 }
 
 // Reads back all that the next run would rely on, whatever this one has in memory.
-pub fn Storage.check(self) {
+pub fn Storage.check(edit self) {
   @journal.check()
   for id in 0..@journal.base_pages() {
     // An unfinished checkpoint may have torn a page that it was replacing.
     is_replaced = @journal.is_sealed and @journal.read(id) is not none
-    if not is_replaced { _ = block.read_page(@pages, id, id, none) }
+    if not is_replaced { _ = @read_base(id) }
   }
 }
 
@@ -215,7 +232,7 @@ pub fn Storage.checkpoint(edit self) {
     last Journal.fit(_, old @pages) returned fit and fit is :possible | :certain
   }
 
-  claim if succeeds { @journal.log_end == journal.log_start }
+  claim if succeeds { @journal.log_size() == 0 }
 
   if @journal.fit(@pages) is :wrong_size | :wrong_stamp { fail @pages.error(:changed) }
   @journal.seal()
@@ -232,21 +249,22 @@ fn Storage.empty_journal(edit self) {
   }
 
   // The old journal is kept until all of it has been copied to the page file, and that is synced.
-  claim before journal.start(_, _, salt) {
+  claim before journal.start(_, _, salt, _) {
     Journal.copy_first_page(_, old @pages, salt) returned _
       and Journal.copy_pages(_, old @pages) returned _
       and after Journal.copy_pages(_, _) returned _ { io.File.sync(old @pages) returned _ }
   }
 
-  claim if succeeds { @journal.log_end == journal.log_start }
+  claim if succeeds { @journal.log_size() == 0 }
 
   salt = @journal.next_salt else journal.new_salt()
+  next = @journal.next_versions(salt)
   @journal.copy_first_page(@pages, salt)
   @pages.sync()
   @journal.copy_pages(@pages)
   @pages.sync()
   @journal.check_name(@folder)
-  @journal = journal.start(@folder, @journal.page_count(), salt)
+  @journal = journal.start(@folder, @journal.page_count(), salt, next)
 }
 
 pub fn create(path: Path) -> Draft {
@@ -274,22 +292,24 @@ fn start_draft(take folder: io.Folder, take lock: io.Lock) -> Draft {
 }
 
 // The run has to hold this page, and those that follow it.
-pub fn Draft.write(self, first: PageId, run: Run) {
-  claim before io.File.write_at(file, _, _) { file == @pages }
+pub fn Draft.write(edit self, first: PageId, run: Run) {
+  claim before io.File.write_at(file, _, _) { file == old @pages }
 
   @pages.write_at(first * block.size, run.bytes)
+  for at in 0..run.size() { @versions.set(first + at, run.checksum(at)) }
 }
 
 pub fn Draft.publish(take self, page_count: PageId) -> Storage {
-  claim before journal.start(_, _, _) {
+  claim before journal.start(_, _, _, _) {
     io.File.sync(@pages) returned _
       and after Draft.write(_, _, _) returned _ { io.File.sync(@pages) returned _ }
   }
 
   salt = journal.new_salt()
-  @write(0, Run { bytes: block.read_page(@pages, 0, 0, none).with_stamp(salt).bytes })
+  first = block.read_page(@pages, 0, 0, @versions.get(0))
+  @write(0, Run { bytes: first.with_stamp(salt).bytes })
   @pages.sync()
-  log = journal.start(@folder, page_count, salt)
+  log = journal.start(@folder, page_count, salt, take @versions)
   pages = open_pages(@folder, log, :editing)
   Storage { folder: take @folder, lock: take @lock, access: :editing, pages, journal: log }
 }

@@ -3,12 +3,12 @@ import random
 import sim
 import system { FakeDisk }
 import tasks
-import ./helpers { open_storage, run_of }
+import ./helpers { log_start, open_storage, run_of }
 
 with Fs, Disk, FileInfo, FileControl = FakeDisk.new()
 
 // The pages, and then the entries that they don't have yet.
-fn Storage.texts(self) -> List<Text> {
+fn Storage.texts(edit self) -> List<Text> {
   List.filled_by(@journal.page_count(), id => @read(id).payload().utf8_lossy())
     + @journal.entries().map(entry => entry.utf8_lossy())
 }
@@ -19,7 +19,7 @@ fn Storage.save(edit self, texts: [Str]) {
 }
 
 fn draft_of(texts: [Str]) -> Draft {
-  draft = create("db")
+  var draft = create("db")
   draft.write(0, run_of(texts))
   draft
 }
@@ -41,7 +41,7 @@ test "a reader sees commits that are still in the journal, and changes nothing" 
   expect Fs.files == files
 
   expect open_storage(:editing).texts() == expected
-  expect Fs.files["db/journal"].size == journal.log_start + if is_sealed { 0 } else { block.size }
+  expect Fs.files["db/journal"].size == log_start + if is_sealed { 0 } else { block.size }
 }
 
 test "a check passes a page that a checkpoint tore, since the journal has it" {
@@ -68,7 +68,7 @@ test "a store exists once its draft is published" {
 
 test "a reader reads a draft that has its journal, and leaves the renaming to an editor" {
   create_with(["a"])
-  if each(true, false) { remove_stamp("db/pages") }
+  if each(true, false) { remove_stamp() }
   io.rename("db/pages", "db/pages.new")
   files = copy Fs.files
   expect open_storage(:reading).texts() == ["a"] and Fs.files == files
@@ -294,7 +294,7 @@ test "a power cut that garbles an entry leaves the earlier ones" {
   Disk.power_loss_after = each(0..4)
   long = "long".repeat(each(1, 2000))
   storage.log(long) catch _ {}
-  was_confirmed = storage.journal.log_end > journal.log_start + block.size
+  was_confirmed = storage.journal.log_end > log_start + block.size
   _ = take storage
   Disk.restart(each(0..8))
 
@@ -404,7 +404,7 @@ test "damage to a checkpoint's journal is reported, once the page file has been 
   _ = take storage
 
   // It was killed before it replaced the journal, and then a bit of page 1 flipped there.
-  left[journal.log_start + 2 * block.size + 20] ^= 1
+  left[log_start + 2 * block.size + 20] ^= 1
   io.save("db/journal", left)
   expect open_storage(each(Access.all)) fails Damaged { .. }
 }
@@ -431,7 +431,7 @@ test "wherever a checkpoint stops, no damage to its journal gives a mix of two c
   Disk.restart(each(0..8))
 
   // Each block after the log's is flipped, or cut off with all that follows.
-  at = journal.log_start + each(1..4) * block.size
+  at = log_start + each(1..4) * block.size
   if at >= Fs.files["db/journal"].size { return }
   if each(true, false) {
     Fs.files["db/journal"][at] ^= 1
@@ -445,7 +445,7 @@ test "wherever a checkpoint stops, no damage to its journal gives a mix of two c
 
 test "a page file that an earlier release left with no stamp is read, and then gets one" {
   create_with(["a", "b"])
-  remove_stamp("db/pages")
+  remove_stamp()
   expect open_storage(:reading).texts() == ["a", "b"]
 
   earlier = io.read("db/journal")
@@ -489,12 +489,12 @@ type Pending = nothing | entry | seal
 test "no other store's draft changes what a store holds, however far either had got" {
   // The draft is shorter than the store, as long or longer, and may not have its stamp yet.
   create_with(["x", "y", "z"])
-  if each(true, false) { remove_stamp("db/pages") }
+  if each(true, false) { remove_stamp() }
   stray = io.read("db/pages")[..each(0..4) * block.size].list()
   io.remove_tree("db")
 
   create_with(["a", "b"])
-  if each(true, false) { remove_stamp("db/pages") }
+  if each(true, false) { remove_stamp() }
   var storage = open_storage(:editing)
   match each(Pending.all) {
     :nothing => {}
@@ -512,10 +512,16 @@ test "no other store's draft changes what a store holds, however far either had 
   expect try_to_save(["d"]) and open_storage(:reading).texts() == ["d", "b"]
 }
 
-// Leaves a page file as an earlier release would have.
-fn remove_stamp(path: Path) {
-  file = io.open_to_write(path)
+// Leaves a new store as an earlier release would have, with no stamp and no versions.
+fn remove_stamp() {
+  file = io.open_to_write("db/pages")
   file.write_at(0, Block(0, block.read_page(file, 0, 0, none).payload()).bytes)
+  _ = journal.start(
+    io.Folder.open_to_edit("db"),
+    file.size() / block.size,
+    journal.new_salt(),
+    none,
+  )
 }
 
 test "an earlier page file is refused beside an unfinished checkpoint, and no file is changed" {

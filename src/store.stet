@@ -92,7 +92,7 @@ pub fn open(take found: Found, cache_size: CacheSize) -> Store {
   match take found {
     :current(files) => {
       var store = Store(files, cache_size)
-      if store.pages.has_sums() or store.pages.storage.access is :reading { return store }
+      if store.pages.is_current() or store.pages.storage.access is :reading { return store }
 
       var batches = List<Rows>()
       store.read_orders(orders => batches.push(Rows.of(orders)))
@@ -570,7 +570,7 @@ fn Store.has_long_purge(self) -> Bool {
 fn Store.checkpoint(edit self) {
   claim before Pager.checkpoint(_) { Store.write_catalog(_) returned _ }
   claim if succeeds {
-    @pages.storage.journal.log_end == journal.log_start and @steps_since_checkpoint == 0
+    @pages.storage.journal.log_size() == 0 and @steps_since_checkpoint == 0
   }
 
   @write_catalog()
@@ -590,10 +590,11 @@ pub fn Store.checkpoint_if_due(edit self) {
 
   // So the log that a later run may have to redo is never much longer than this.
   claim if succeeds {
-    @pages.storage.journal.log_end < max_log_bytes and @steps_since_checkpoint < max_log_steps
+    @pages.storage.journal.log_size() < max_log_bytes and @steps_since_checkpoint < max_log_steps
   }
 
-  if @pages.storage.journal.log_end >= max_log_bytes or @steps_since_checkpoint >= max_log_steps {
+  if @pages.storage.journal.log_size() >= max_log_bytes
+      or @steps_since_checkpoint >= max_log_steps {
     @checkpoint()
   }
 }
@@ -608,7 +609,7 @@ pub fn Store.close(take self) {
 pub fn Store.check(edit self) -> Usage {
   claim if succeeds { Pager.check_ownership(_, [catalog_page]) returned _ }
 
-  @pages.storage.check()
+  @pages.check_files()
   @write_catalog()
   spare_pages = @pages.check_ownership([catalog_page])
 

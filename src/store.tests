@@ -5,8 +5,9 @@ import random
 import system { FakeDisk }
 import ./builder { Builder, Built, Merging, Task }
 import ./helpers {
-  batches_of, full_list, full_scan, full_total, old_store_files, orders_within, random_order,
-  random_orders, random_rectangle, take_snapshot, third_format_files, third_format_orders,
+  batches_of, full_list, full_scan, full_total, log_start, old_store_files, orders_within,
+  random_order, random_orders, random_rectangle, take_snapshot, third_format_files,
+  third_format_orders,
 }
 import ./orders { everything }
 import ./page_format { Child, Page }
@@ -217,11 +218,11 @@ test "a checkpoint is due once the log would take long to replay" {
   _ = store.put(rising_order(1))
   store.commit()
   store.checkpoint_if_due()
-  expect Fs.files["db/journal"].size > journal.log_start
+  expect Fs.files["db/journal"].size > log_start
 
   store.steps_since_checkpoint = max_log_steps
   store.checkpoint_if_due()
-  expect Fs.files["db/journal"].size == journal.log_start
+  expect Fs.files["db/journal"].size == log_start
 }
 
 test "a purge that would take long to replay is committed by a checkpoint, and never logged" {
