@@ -46,6 +46,46 @@ test "full-sized pages split when their days take too many bytes" {
   pages.checkpoint()
 }
 
+// The days that have an entry, whether or not they have orders.
+fn days_kept(edit pages: Pager, root: PageId) -> List<Int> {
+  var found = List<DayCount>()
+  check_below(edit pages, root, edit found)
+  found.map(entry => Int(entry.day))
+}
+
+test "a tree takes room just for the days that have orders, in whatever order the rest went" (
+  seed: u32,
+) {
+  var rng = random.new(seed)
+  capacity: Capacity = if seed % 2 == 0 { 4 } else { 16 }
+  var pages = small_pager(capacity), orders = dated_orders(edit rng, 200, 1 + rng.below(400))
+  root = create(edit pages, count_days(orders))
+  for _ in 0..8 {
+    match rng.below(3) {
+      0 => orders.sort_by(order => order.day)
+      1 => orders.sort_by(order => -order.day)
+      else => rng.shuffle(edit orders)
+    }
+
+    for order in orders.split_off(rng.below(orders.size + 1)) {
+      add(edit pages, root, order.day, -1, -i128(order.price))
+    }
+
+    counts = count_days(orders)
+    expect check(edit pages, root) == counts
+    expect days_kept(edit pages, root) == counts.map(entry => Int(entry.day))
+
+    // Each leaf is over a quarter full, and has a page of sums and less than one of index.
+    in_use = pages.header.page_count - 1 - pages.check_ownership([root])
+    expect in_use <= max(2, 3 * counts.size / (capacity / 4))
+
+    for order in dated_orders(edit rng, rng.below(40), 400) {
+      add(edit pages, root, order.day, 1, order.price)
+      orders.push(order)
+    }
+  }
+}
+
 test "a leaf splits when just its sums take too many bytes" {
   var pages = small_pager(max_capacity, cache_size: 1)
   orders = List.filled_by(1000, id => Order { id, price: 1, day: id })

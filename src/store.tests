@@ -317,6 +317,41 @@ test "a store that's filled and emptied again reuses its pages" {
   expect sizes[2] == sizes[0]
 }
 
+fn Store.pages_in_use(edit self) -> Int {
+  @advance_rebuild(Int.max_value())
+  usage = @check()
+  usage.pages - usage.spare_pages
+}
+
+test "days whose orders have gone leave a store not much larger than a new one" (seed: u32) {
+  var rng = random.new(seed), store = store_of(0, 8), model = Model()
+
+  // The days may run either way, with gaps, and now and then one's orders are never removed.
+  (stride, kept_days) = (any_sign(edit rng) * (1 + rng.below(3)), 10 + rng.below(10))
+  for n in 0..200 {
+    for id in 2 * n..2 * n + 2 {
+      model[id] = Order { id, price: rng.below(1000), day: n * stride }
+      _ = store.put(model[id])
+    }
+
+    gone = n - kept_days
+    if rng.below(40) == 0 { continue }
+    for id in 2 * gone..2 * gone + 2 { _ = model.swap_remove(id) }
+    if seed % 2 == 0 {
+      _ = store.purge(Rectangle {
+        prices: everything,
+        days: Range { low: gone * stride, high: gone * stride },
+      })
+    } else {
+      for id in 2 * gone..2 * gone + 2 { _ = store.remove(id) }
+    }
+  }
+
+  var fresh = create("fresh", 8, roomy_cache, [Rows.of(model.values())])
+  expect store.total(everywhere) == fresh.total(everywhere)
+  expect store.pages_in_use() <= 3 * fresh.pages_in_use()
+}
+
 test "a count visits only a few pages, however many orders it counts" {
   var store = store_of(4000, 16)
   visits_before = store.pages.visits
