@@ -27,6 +27,8 @@ None.
 13. However many orders a purge removes, it needs about as much memory as a session of single
     removals with the same cache. It keeps a few bytes for each page, and nothing for each order.
 14. No run in a copy changes the store that it was copied from.
+15. Days whose orders have all gone don't make a store keep growing. One that keeps the last 730 days
+    of 200 orders stays within 1.5 times its size at 3 years, whether they go by `purge` or `remove`.
 
 ## Other rules
 - An order's id and price are whole numbers of 64 bits. A price may be negative, as for a refund.

@@ -128,7 +128,8 @@ release that wrote one 512-byte sector. On a busy disk, the requests that wait t
   path of the price tree, looks the day up in the date tree of each branch whose cheap side it takes
   in, and scans one page at the bottom. A slider's step leaves two corners as they were.
 - **A date tree keeps a count and a sum for each day** of its branch's cheap side, and not the
-  orders. A leaf's sums have a page of their own, which a count doesn't read.
+  orders. A leaf's sums have a page of their own, which a count doesn't read. A day goes with its
+  last order, and a page that's down to a quarter is joined with its neighbor.
 - **A total is the same four corners,** with their sums, in 128 bits.
 - **A list goes straight to its position.** At each branch, the date tree says how many orders on
   those days are on the cheap side, and so which sides have any of the ones that are wanted.
@@ -186,7 +187,7 @@ only tested. So is the use of an earlier release's store, and its conversion.
   to the date tree just if the order is on the cheap side.
 
 **Only tested:** that the cache gives back the latest version of a page; splitting and joining
-pages, and that each fits in its block; `get` and `scan`; that a count visits few pages; and that
+pages, and that each fits in its block; that days with no orders take no room; `get` and `scan`; that a count visits few pages; and that
 the quick parsers, and making a store on several cores, give what the plain ways do.
 
 ### Totals and lists
@@ -196,7 +197,7 @@ the quick parsers, and making a store on several cores, give what the plain ways
   on reading them all.
 - In a sound store, a list has a full scan's count, and just the orders that SKIP and LIMIT choose.
   It looks for those only in pages that have some of them.
-- Packed sums read back as they were put in, after any insert or change. Counting some orders' days,
+- Packed sums read back as they were put in, after any insert, change or removal. Counting some orders' days,
   or merging two lists of days, keeps the sum up to every day.
 - Each edit that's given to a date tree comes with its order's price, negated for a removal.
 

@@ -1,13 +1,14 @@
 // A counted B+ tree by date. It keeps how many orders each day has and the sum of their prices, and
 // not the orders themselves, so a few years fit in one leaf. A leaf's sums have a page of their
-// own, so they don't crowd out the days that a count looks up.
+// own, so they don't crowd out the days that a count looks up. A day goes with its last order, and
+// pages that are left with few are joined.
 //
 // A tree is known by the page that holds its root, and the root never moves.
 import io
 import ./block { Damaged, PageId, unexpected_page }
 import ./column { search }
 import ./orders { Day, Order, Range }
-import ./page_format { Capacity, Page, fanout }
+import ./page_format { Capacity, Page, fanout, least_room }
 import ./pager { Pager }
 import ./snapshot { Snapshot }
 import ./sums { Sums }
@@ -15,8 +16,8 @@ import ./tally { DayCount, Tally, count_days, orders_through, prices_through }
 
 pub type Dates = leaf(Tally) | index(List<Part>)
 
-// A subtree, how many orders it counts, and their sum. An index's first part also takes any earlier
-// days.
+// A subtree, how many orders it counts, and their sum. It takes the days from `first` on, and an
+// index's first part also takes any earlier ones.
 pub data Part { first: Day, size: Int, page: PageId, sum: i128 = 0 }
 
 // What a node is to hold, which may be too much for it. A leaf's sums have no page yet.
@@ -91,6 +92,25 @@ fn Contents.fits(self, capacity: Capacity) -> Bool {
   match self {
     :leaf(days, sums) => days.fits(capacity) and sums?.fits() != false
     :index(parts) => parts.size <= fanout(capacity)
+  }
+}
+
+fn has_few_days(days: Tally, capacity: Capacity) -> Bool { days.size() <= least_room(capacity) / 4 }
+
+fn Contents.is_underfull(self, capacity: Capacity) -> Bool {
+  match self {
+    :leaf(days, _) => has_few_days(days, capacity)
+    :index(parts) => parts.size <= fanout(capacity) / 4
+  }
+}
+
+// Returns none unless they're both leaves or both indexes.
+fn Contents.joined(take self, take later: Contents) -> Contents? {
+  match take self {
+    :leaf(days, sums) if later is :leaf(more_days, more_sums) =>
+      leaf_of(counts_of(days, sums) + counts_of(more_days, more_sums), sums is not none)
+    :index(parts) if later is :index(more) => :index(parts + more)
+    else => none
   }
 }
 
@@ -310,34 +330,51 @@ pub fn counts_from(edit pages: Pager, id: PageId, day: Int) -> List<DayCount> {
   []
 }
 
+// What an edit did to its day's entry.
+type Outcome = added | changed | removed
+
 // Adds orders and their sum to a day, or takes them away if `change` is negative.
 pub fn add(edit pages: Pager, root: PageId, day: Day, change: Int, sum: i128) {
   capacity = pages.capacity()
+
+  // An earlier release kept empty days, and redoing its log has to change the same pages.
+  may_remove = change < 0 and pages.is_current()
   id = go_down(edit pages, root, day, change, sum)
   edit days = days_to_edit(edit pages, id)
   size = days.size()
   at = days.add(day, change)
-  is_new = days.size() > size
+  outcome: Outcome = if days.size() > size {
+    :added
+  } else if may_remove and days.remove_if_empty(at) {
+    :removed
+  } else {
+    :changed
+  }
 
   // An overfull page mustn't be left in the cache, which may have to write it out.
-  if not days.fits(capacity) {
-    overfull = replace(edit days, Tally.of([]))
-    var sums = remove_sums(edit pages, overfull.sums)
-    if edit sums is some(known) { add_sum(edit known, at, is_new, sum) }
-    return split(edit pages, root, day, :leaf(overfull, sums))
+  if not days.fits(capacity)
+      or (outcome is :removed and id != root and has_few_days(days, capacity)) {
+    misfit = replace(edit days, Tally.of([]))
+    var sums = remove_sums(edit pages, misfit.sums)
+    if edit sums is some(known) { edit_sum(edit known, at, outcome, sum) }
+    return reshape(edit pages, root, day, :leaf(misfit, sums))
   }
 
   sums_page = days.sums else return
   edit sums = sums_to_edit(edit pages, sums_page)
-  add_sum(edit sums, at, is_new, sum)
+  edit_sum(edit sums, at, outcome, sum)
   if not sums.fits() {
     overfull = remove_sums(edit pages, sums_page)
-    split(edit pages, root, day, :leaf(remove_days(edit pages, id), overfull))
+    reshape(edit pages, root, day, :leaf(remove_days(edit pages, id), overfull))
   }
 }
 
-inline fn add_sum(edit sums: Sums, at: Int, is_new_day: Bool, sum: i128) {
-  if is_new_day { sums.insert(at, sum) } else { sums.add(at, sum) }
+inline fn edit_sum(edit sums: Sums, at: Int, outcome: Outcome, sum: i128) {
+  match outcome {
+    :added => sums.insert(at, sum)
+    :changed => sums.add(at, sum)
+    :removed => sums.remove(at)
+  }
 }
 
 // These days have to come after all that the tree has.
@@ -348,7 +385,7 @@ pub fn append(edit pages: Pager, root: PageId, counts: [DayCount]) {
   days = remove_days(edit pages, id)
   earlier = counts_of(days, remove_sums(edit pages, days.sums))
   leaf = leaf_of(earlier + counts, pages.has_sums())
-  if not leaf.fits(pages.capacity()) { return split(edit pages, root, day, leaf) }
+  if not leaf.fits(pages.capacity()) { return reshape(edit pages, root, day, leaf) }
   put_back(edit pages, id, leaf.into_node(page => pages.add(page)))
 }
 
@@ -369,21 +406,39 @@ inline fn go_down(edit pages: Pager, root: PageId, day: Day, change: Int, sum: i
   }
 }
 
-// Puts the pieces of an overfull leaf in place of the one for this day.
-fn split(edit pages: Pager, root: PageId, day: Day, take leaf: Contents) {
-  grown = split_below(edit pages, root, day, leaf)
-  put_back(edit pages, root, grown.into_root(pages.capacity(), page => pages.add(page)))
+// Puts a leaf that has too many days or too few in place of the one for this day.
+fn reshape(edit pages: Pager, root: PageId, day: Day, take leaf: Contents) {
+  var top = reshape_below(edit pages, root, day, leaf)
+  if top is :index([only]) { top = remove_node(edit pages, only.page) }
+  put_back(edit pages, root, top.into_root(pages.capacity(), page => pages.add(page)))
 }
 
-// Also splits any index below this page that's then overfull. Returns what this page should hold.
-fn split_below(edit pages: Pager, id: PageId, day: Day, take leaf: Contents) -> Contents {
+// On the way back up, it joins each node that's underfull with a neighbor, and splits each that's
+// then overfull. Returns what this page should hold.
+fn reshape_below(edit pages: Pager, id: PageId, day: Day, take leaf: Contents) -> Contents {
   :index(found) = take read(edit pages, id) else return leaf
-  var parts = found
-  at = route(parts, day)
-  below = split_below(edit pages, parts[at].page, day, leaf)
+  var parts = found, at = route(parts, day)
+  var below = reshape_below(edit pages, parts[at].page, day, leaf)
   _ = pages.remove(parts[at].page)
+  if below.is_underfull(pages.capacity()) {
+    neighbor = parts.remove(if at > 0 { at - 1 } else { 1 }).page
+    other = remove_node(edit pages, neighbor)
+    below = (if at > 0 { other.joined(below) } else { below.joined(other) })
+      else fail unexpected_page(neighbor)
+    at = max(at - 1, 0)
+  }
+
   parts.replace_range(at, at + 1, below.add_pieces(pages.capacity(), page => pages.add(page)))
   :index(parts)
+}
+
+// Frees a node's page and any page of sums, and returns what they held.
+fn remove_node(edit pages: Pager, id: PageId) -> Contents {
+  match take pages.remove(id) {
+    :dates(:leaf(days)) => :leaf(days, remove_sums(edit pages, days.sums))
+    :dates(:index(parts)) => :index(parts)
+    else => fail unexpected_page(id)
+  }
 }
 
 inline fn days_to_edit(edit pages: Pager, id: PageId) -> edit Tally fails Damaged | io.Error {
@@ -448,6 +503,12 @@ pub fn check(edit pages: Pager, root: PageId) -> List<DayCount> {
   found.into_filtered(entry => entry.count != 0 or entry.sum != 0)
 }
 
+// A part's first day is its first entry's, unless that has been removed.
+fn is_boundary(day: Day, before: [DayCount], after: [DayCount]) -> Bool {
+  next = after.first()?.day else return false
+  day == next or (before.last() is some(previous) and previous.day < day < next)
+}
+
 fn check_below(edit pages: Pager, id: PageId, edit found: List<DayCount>) {
   match read(edit pages, id) {
     :leaf(days) => {
@@ -466,7 +527,7 @@ fn check_below(edit pages: Pager, id: PageId, edit found: List<DayCount>) {
       start = found.size
       check_below(edit pages, part.page, edit found)
       if found[start..].sum(entry => entry.count) != part.size
-          or (at > 0 and found.get(start)?.day != part.first) {
+          or (at > 0 and not is_boundary(part.first, found[..start], found[start..])) {
         fail Damaged { problem: "page {part.page} doesn't match its owner's count or first day" }
       }
 

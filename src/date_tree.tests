@@ -118,9 +118,10 @@ test "a check finds a wrong count, a wrong sum, and a wrong first day" {
   root = create(edit pages, count_days(dated_orders(edit rng, 30, 20)))
   :index(parts) = read(edit pages, root) else panic("the tree has several leaves")
   var wrong = copy parts
-  match each(0..3) {
+  match each(0..4) {
     0 => wrong[0].size += 1
     1 => wrong[0].sum += 1
+    2 => wrong[1].first = days_kept(edit pages, parts[0].page).max() else panic("it has days")
     else => wrong[1].first += 1
   }
 

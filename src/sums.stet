@@ -84,3 +84,15 @@ pub fn Sums.add(edit self, at: Int, change: i128) {
   @lows.replace(at, low_word(sum))
   @highs.replace(at, high_word(sum))
 }
+
+pub fn Sums.remove(edit self, at: Int) {
+  spec size = old @lows.size
+  claim if (old self).has_size(size) {
+    @has_size(size - 1) and every other in 0..size - 1 {
+      @item(other) == (old self).item(if other < at { other } else { other + 1 })
+    }
+  }
+
+  @lows.remove(at)
+  @highs.remove(at)
+}

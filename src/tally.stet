@@ -183,7 +183,7 @@ pub fn merge(a: [DayCount], b: [DayCount]) -> List<DayCount> {
   merged
 }
 
-// Both columns are sorted. A day keeps its entry even once its orders have all been removed.
+// Both columns are sorted.
 pub data Tally {
   // Each entry's day, less its position. That's the same all through a run of days with no gap, so
   // it takes little or no room.
@@ -407,6 +407,27 @@ pub fn Tally.add(edit self, day: Day, change: Int) -> Int {
 
   @totals.add_from(at, change)
   at
+}
+
+// Removes the entry at this position if its day has no orders, and returns whether it did. The gap
+// may widen the days, and leave more than fits in a page.
+pub inline fn Tally.remove_if_empty(edit self, at: Int) -> Bool {
+  // No count changes.
+  spec earlier = old self
+  claim if earlier.is_sound() { @is_sound() }
+  claim if earlier.is_sound() {
+    every limit: Int { @through(limit) == earlier.through(limit) }
+  }
+
+  claim result == (earlier.total_at(at + 1) == earlier.total_at(at))
+  claim @totals.size == earlier.totals.size - Int(result)
+
+  if @totals.get(at) != @total_before(at) { return false }
+  @totals.remove(at)
+  @shifted_days.remove(at)
+  @shifted_days.add_from(at, 1)
+  if @size() > 0 { (@first_day, @last_day) = (@day(0), @day(@size() - 1)) }
+  true
 }
 
 // Returns the position of the day's entry, after adding one with no orders if it has none.
