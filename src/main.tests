@@ -959,3 +959,34 @@ test "a backup that was finished after a purge is reported" with scenarios {
     expect_damage("backup check")
   })
 }
+
+const in_use = CommandResult { exit_code: 1, stderr: "rangetree: db: the store is in use\n" }
+
+test "a put that's suspended as it waits doesn't keep later runs out" with scenarios {
+  with_four_orders(() => {
+    session = start_command("db session")
+    wait(1s)
+    put = start_command("db put 5 500 2027-01-05")
+    wait(1s)
+    put.signal(:stop)
+    session.close_input()
+    expect session.wait_for_exit(1s) == 0
+
+    expect ask(count_all) == "4"
+    expect ask("db remove 1") == "removed"
+    put.signal(:cont)
+    expect put.wait_for_exit(1s) == 0 and ask(count_all) == "4"
+  })
+}
+
+test "a session that's suspended keeps the store" with scenarios {
+  with_four_orders(() => {
+    session = start_command("db session")
+    put_each(session, 5, 1)
+    session.signal(:stop)
+    wait(1m)
+    expect run_command(each(count_all, "db remove 1")) == in_use
+    session.signal(:cont)
+    put_each(session, 6, 1)
+  })
+}

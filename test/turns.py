@@ -1,7 +1,8 @@
 #!/usr/bin/env python3
-"""Has real runs wait for one another, and kills one that's waiting."""
+"""Has real runs wait for one another, and kills or suspends one that's waiting."""
 import fcntl
 import os
+import signal
 import struct
 import subprocess
 import sys
@@ -46,6 +47,19 @@ for is_killed in (True, False):
     if not is_killed:
         assert put.communicate()[0] == "added\n" and get.communicate()[0] == "-1 1 2027-01-01\n"
     put.wait()
+
+# A put that's suspended keeps its place only until its own 10 s have passed.
+folder = os.open("db", os.O_RDONLY)
+fcntl.flock(folder, fcntl.LOCK_SH)
+put = start_waiting_put(folder, -1)
+put.send_signal(signal.SIGSTOP)
+try:
+    os.waitpid(put.pid, os.WUNTRACED)
+    os.close(folder)
+    assert run("db", "get", "-1") == "-1 1 2027-01-01\n"
+finally:
+    put.send_signal(signal.SIGCONT)
+assert put.communicate()[0] == "replaced\n"
 
 # Loops of checks overlap, so the store is never free of readers for long.
 codes = []
