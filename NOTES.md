@@ -16,7 +16,8 @@ None.
    store is covered for those once it's converted.
 8. Damage that loses any commit but the last is reported, and never gives a wrong count. The run
    that finds it changes no file.
-9. Readers that start after an edit began waiting never keep it out.
+9. Readers that start after an edit began waiting never keep it out. A waiting run holds up nobody
+   once its own 10 s have passed, even while it's suspended. One that has the store keeps it.
 10. A total, and the pages of a list laid end to end, are exactly what a full scan of the orders
     gives, including during a rebuild and after a kill. No order is refused because of a sum.
 11. A total doesn't visit the orders that it adds up, apart from the page at each end of its prices.
@@ -45,7 +46,8 @@ None.
   write. A session or an edit has it alone. A run gives up once it has waited 10 s in all.
 - A waiting edit or session waits only for the readers that had already begun, and for other edits
   and sessions. Runs that start later wait behind it, and go on at once if it gives up or is killed.
-  A run of an earlier release doesn't wait in that line.
+  A run of an earlier release has no place in that line.
+- A run that's resumed after its 10 s does its work if the store is free, and is refused if not.
 - A range whose low end is above its high end has no orders to count, add up, list or purge.
 - A purge should be no slower than sending a session its removals, in the order that `list` gives.
   It does as much rebuilding as they would, and may likewise leave a rebuild under way.

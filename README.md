@@ -61,7 +61,8 @@ killed after a purge, an earlier release may call the store damaged, until this 
 edit or a session.
 
 Readers share a store, and an edit or a session has it alone. While one of those is waiting, runs
-that start later wait behind it. Each gives up after 10 s.
+that start later wait behind it. Each gives up after 10 s, and holds up nobody after that, even if
+it's suspended.
 
 An edit or a session is refused while one of the store's files has a second name, as after `cp -al`.
 Both stores can still be read. To take a snapshot that leaves the store editable, copy the files.
@@ -249,7 +250,8 @@ whole replacement. Those are simulated, with power cuts that harm whole blocks, 
 real sessions. It's also only tested:
 - That a mark reads back as it was written, and so that a journal which has lost any commit but the
   last is reported, with no file changed.
-- The locks, and that later readers never keep a waiting edit out.
+- The locks, that later readers never keep a waiting edit out, and that a suspended run loses its
+  place in line after 10 s.
 - That the journal gives the checksum of each page's latest version, and so that a page from another
   moment is reported. Two versions could share a checksum, with a chance of one in four billion.
 - That a journal is refused beside another page file. It may not be in an earlier release's store.

@@ -4,44 +4,29 @@
 // while it waits, and no run tries for the lock until the editors that were ahead of it have left
 // the line. A place is a shared lock on one byte of the folder, which nothing can keep an editor
 // from taking, and which ends with its process. Readers only look at the places.
+//
+// The byte's offset is when the editor began to wait, by the monotonic clock, which a machine's
+// processes share. So others can tell when its time is up, even if it's suspended and can't leave.
 import io
 import system
 import tasks
 
-const place_count = 1 << 61
 const look_every = 1ms
 
-// Fails with :busy if this run's turn doesn't come within `wait`.
+// Fails with :busy if this run's turn doesn't come within `wait`, which is the same for every run.
 pub fn lock(folder: io.Folder, wait: Duration, shared: Bool) -> io.Lock {
   deadline = Clock.monotonic() + wait
-  place = end_of_line(folder)
+  place = Clock.monotonic_micros()
   if not shared { set_place(folder, place, :shared) }
 
-  while has_editor(folder, 0, place) {
-    if Clock.monotonic() >= deadline or tasks.sleep(look_every) is not :woke {
-      fail folder.error("", :busy)
-    }
+  // This ends by the deadline, since those ahead began earlier.
+  while has_editor(folder, max(Clock.monotonic_micros() - wait.micros(), 0), place) {
+    if tasks.sleep(look_every) is not :woke { fail folder.error("", :busy) }
   }
 
   held = folder.lock(max(deadline - Clock.monotonic(), 0s), shared)
   if not shared { set_place(folder, place, :unlock) }
   held
-}
-
-// Returns the place after the last that's taken. The steps grow, since a line that never empties
-// keeps moving up.
-fn end_of_line(folder: io.Folder) -> Int {
-  var end = 0, step = 1
-  while step > 0 {
-    if has_editor(folder, end + step - 1, place_count) {
-      end += step
-      step *= 2
-    } else {
-      step /= 2
-    }
-  }
-
-  end
 }
 
 // Whether another run has any place from `first` up to `end`.
