@@ -1,4 +1,7 @@
+import system { FakeDisk }
+import ./bulk
 import ./helpers { batches_of, random_orders }
+import ./storage
 
 test "the slabs have every order, sorted by price and then by id" (seed: u32, count: u8) {
   var rng = random.new(seed)
@@ -49,4 +52,24 @@ test "the extremes of id and price are sorted" {
 
 test "any orders are sorted" (orders: List<Order>) {
   expect_sorted(Map.of(orders, order => (order.id, order)).values())
+}
+
+// Sorting is the part of making a store that could be repeated, and only `gather` does it.
+fn make_store(orders: [Order], slab_size: Size) {
+  tested claim Slabs.gather.calls.sum(call => call.result?.size else 0) <= 5 * orders.size
+
+  _ = bulk.write_store(
+    storage.create("db"),
+    16,
+    sort_by_id([Rows.of(orders)], slab_size),
+    slab_size,
+  )
+}
+
+test "a new store sorts each order only a few times, however many slabs they would fill"
+    with Fs, Disk, FileInfo, FileControl = FakeDisk.new() {
+  var rng = random.new(1)
+  var orders = random_orders(edit rng, each(1000, 4100, 30_000))
+  if each(true, false) { orders.sort_by(order => order.id) }
+  make_store(orders, slab_size: each(4, 100))
 }
