@@ -55,6 +55,7 @@ None.
 - Blank lines are skipped. A session answers a bad line with `error: …`, carries on, and exits with 1.
 - A session refuses an edit on a last line that has no newline, since it may have been cut short.
 - `create` makes no store if a line is bad or an id is repeated, and never replaces one.
+- Four times the orders should take `create` or a conversion at most six times the work.
 - Freed pages are reused, but the page file never shrinks.
 - Without `--page-orders`, a page holds as many orders as fit, from 180 to 2,048. A store in the
   first format keeps its setting, except that 180, the old default, becomes the new one.

@@ -47,7 +47,7 @@ pub fn write_store(
   size = by_price.size()
 
   // The slabs at each end of a subtree are sorted twice, so it's made larger than they are.
-  max_weight = max(2 * slab_size, capacity)
+  max_weight = max(2 * by_price.mean_size(), capacity)
   with_subtrees = cores.fold(
     halve(0, size, max_weight),
     :in_order,

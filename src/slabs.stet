@@ -134,7 +134,10 @@ fn Batch.arrange(edit self, field: Field, pivots: [i128]) {
 
 pub fn Slabs.size(self) -> Size { @starts[@starts.size - 1] }
 
+pub fn Slabs.mean_size(self) -> Size { @size().ceil_div(@starts.size - 1) }
+
 // Returns the orders that would be from position `start` up to `end` if they were all sorted.
+// It sorts the whole of each slab that has any of them.
 pub fn Slabs.slice(self, start: Int, end: Int) -> List<Order> {
   var found = List<Order>()
   found.reserve_exact(end - start)
