@@ -427,6 +427,22 @@ pub inline fn Tally.remove_if_empty(edit self, at: Int) -> Bool {
   @shifted_days.remove(at)
   @shifted_days.add_from(at, 1)
   if @size() > 0 { (@first_day, @last_day) = (@day(0), @day(@size() - 1)) }
+
+  prove if earlier.is_sound() {
+    every other in 0..@totals.size {
+      @day_at(other) == earlier.day_at(if other < at { other } else { other + 1 })
+    }
+  }
+
+  prove if earlier.is_sound() { @is_sound() }
+  prove if earlier.is_sound() {
+    every limit: Int {
+      @entries_up_to(limit, @totals.size)
+        == earlier.entries_up_to(limit, earlier.totals.size)
+          - if limit >= earlier.day_at(at) { 1 } else { 0 }
+    }
+  }
+
   true
 }
 

@@ -3,7 +3,7 @@
 //
 // The journal keeps these in groups, with a block for each. A command uses few pages, so it only
 // reads the groups that it needs.
-import ./block { Block, PageId, Run }
+import ./block { Block, PageId }
 
 const group_size = 1000
 
@@ -37,14 +37,12 @@ pub fn Versions.set(edit self, id: PageId, checksum: u32) {
 
 // Passes on a block for each group.
 pub fn Versions.write<E>(self, salt: Int, add: fn([u8]) fails E) {
-  var payload = List.filled(payload_size, u8(0)), run = Run {}
+  var payload = List.filled(payload_size, u8(0))
   payload.store_le64(0, u64(salt))
   for number, group in @groups {
     payload.store_le64(number_at, u64(number))
     for at in 0..group_size { payload.store_le32(checksums_at + 4 * at, group[at]) }
-    run.clear()
-    run.add(none, payload)
-    add(run.bytes)
+    add(Block(none, payload).bytes)
   }
 }
 
