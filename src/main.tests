@@ -819,6 +819,66 @@ test "a purge removes just the orders between the sliders, and frees their ids" 
   })
 }
 
+test "totals and lists stay right as whole days go, and come back" with scenarios {
+  with_tool(() => {
+    orders = List.filled_by(
+      20,
+      n => "{n + 1} {(n + 1) * 7 % 20 * 100 + 100} 2027-01-{(n + 1).zero_pad(2)}\n",
+    )
+    write_file("orders.txt", orders.join(""))
+    expect ask("shop create orders.txt --page-orders 4") == ""
+    expect_session([
+      ("purge 0 9999 2027-01-01 2027-01-08", "removed=8"),
+      ("total 0 9999 2027-01-01 2027-01-08", "orders=0 sum=0"),
+      ("total 0 9999 2027-01-01 2027-01-09", "orders=1 sum=400"),
+      ("put 21 150 2027-01-21", "added"),
+      ("put 22 250 2027-01-22", "added"),
+      ("put 23 350 2027-01-04", "added"),
+      ("put 24 450 2026-12-31", "added"),
+      ("total 0 1000 2027-01-01 2027-01-09", "orders=2 sum=750"),
+      (
+        "list 0 500 2026-01-01 2027-12-31 0 50",
+        "orders=7; 20 100 2027-01-20; 21 150 2027-01-21; 22 250 2027-01-22; "
+          + "23 350 2027-01-04; 9 400 2027-01-09; 24 450 2026-12-31; 12 500 2027-01-12",
+      ),
+    ])
+
+    expect_session([
+      ("put 25 -100 2027-01-20", "added"),
+      ("put 26 0 2027-01-25", "added"),
+      ("total -9999 9999 2027-01-20 2027-01-20", "orders=2 sum=0"),
+      ("total -9999 9999 2027-01-23 2027-01-31", "orders=1 sum=0"),
+      ("remove 12", "removed"),
+      ("remove 13", "removed"),
+      ("remove 14", "removed"),
+      ("put 15 600 2027-01-26", "replaced"),
+      ("total -9999 9999 2027-01-12 2027-01-15", "orders=0 sum=0"),
+      ("total -9999 9999 2027-01-11 2027-01-16", "orders=2 sum=3100"),
+      ("put 13 1200 2027-01-13", "added"),
+      (
+        "list -9999 9999 2027-01-11 2027-01-16 1 2",
+        "orders=3; 16 1300 2027-01-16; 11 1800 2027-01-11",
+      ),
+      ("total {all_orders}", "orders=16 sum=11700"),
+      ("scan {all_orders}", "16"),
+    ])
+
+    expect_session([
+      ("purge -9999 9999 2026-01-01 2027-01-20", "removed=12"),
+      (
+        "list {all_orders} 0 50",
+        "orders=4; 26 0 2027-01-25; 21 150 2027-01-21; 22 250 2027-01-22; 15 600 2027-01-26",
+      ),
+      ("purge {all_orders}", "removed=4"),
+      ("put 1 700 2027-01-01", "added"),
+      ("put 2 800 2047-01-01", "added"),
+      ("total {all_orders}", "orders=2 sum=1500"),
+    ])
+
+    expect ask("shop list 0 9999 2027-01-02 2047-01-01 0 50") == "orders=1; 2 800 2047-01-01"
+  })
+}
+
 test "a purge with a wrong or missing value is refused, and removes nothing" with scenarios {
   area = each("0 5000 2027-01-01 2027-02-30", "0 5000 2027-01-01", "", "{january} 10")
   with_shop(() => {
