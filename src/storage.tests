@@ -538,3 +538,22 @@ test "an earlier page file is refused beside an unfinished checkpoint, and no fi
   expect open_storage(each(Access.all)) fails Damaged { .. }
   expect Fs.files == files
 }
+
+test "a page from another moment is found anywhere in a store that has grown past 1,000 pages" {
+  create_with(List.filled(990, "first"[..]))
+  var storage = open_storage(:editing)
+  storage.save(List.filled(2010, "second"[..]))
+  saved = io.read("db/pages")
+  _ = take storage
+
+  id = each(1, 999, 1000, 2009)
+  storage = open_storage(:editing)
+  storage.write(run_of(["third"], first: id))
+  storage.save(["third"])
+  _ = take storage
+  expect open_storage(:reading).read(id).payload() == "third".bytes
+  open_storage(:reading).check()
+
+  Fs.files["db/pages"][id * block.size..][..block.size].copy_from(saved.chunk(id, block.size))
+  expect open_storage(each(Access.all)).read(id) fails Damaged { .. }
+}
