@@ -256,6 +256,7 @@ fn Storage.empty_journal(edit self) {
   }
 
   claim if succeeds { @journal.log_size() == 0 }
+  claim if succeeds { @journal.has_versions() == (old @journal).has_versions() }
 
   salt = @journal.next_salt else journal.new_salt()
   next = @journal.next_versions(salt)
@@ -304,6 +305,8 @@ pub fn Draft.publish(take self, page_count: PageId) -> Storage {
     io.File.sync(@pages) returned _
       and after Draft.write(_, _, _) returned _ { io.File.sync(@pages) returned _ }
   }
+
+  claim if succeeds { result.journal.has_versions() }
 
   salt = journal.new_salt()
   first = block.read_page(@pages, 0, 0, @versions.get(0))
