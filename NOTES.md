@@ -28,8 +28,9 @@ None.
 13. However many orders a purge removes, it needs about as much memory as a session of single
     removals with the same cache. It keeps a few bytes for each page, and nothing for each order.
 14. No run in a copy changes the store that it was copied from.
-15. Days whose orders have all gone don't make a store keep growing. One that keeps the last 730 days
-    of 200 orders stays within 1.5 times its size at 3 years, whether they go by `purge` or `remove`.
+15. Days whose orders have all gone don't make a store keep growing. One that gets 200 orders a day
+    and keeps the last 730 days stays within 1.5 times its size at 3 years, whether they go by
+    `purge` or `remove`.
 
 ## Other rules
 - An order's id and price are whole numbers of 64 bits. A price may be negative, as for a refund.
@@ -46,7 +47,8 @@ None.
   write. A session or an edit has it alone. A run gives up once it has waited 10 s in all.
 - A waiting edit or session waits only for the readers that had already begun, and for other edits
   and sessions. Runs that start later wait behind it, and go on at once if it gives up or is killed.
-  A run of an earlier release has no place in that line.
+  A run of an earlier release has no place in that line. Runs keep it by the machine's monotonic
+  clock, so those in containers with clocks of their own may not take turns in order.
 - A run that's resumed after its 10 s does its work if the store is free, and is refused if not.
 - A range whose low end is above its high end has no orders to count, add up, list or purge.
 - A purge should be no slower than sending a session its removals, in the order that `list` gives.

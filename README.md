@@ -53,12 +53,10 @@ is either wholly there or not at all, and it's safe to send again. The exit code
 or a bad line, 2 for a bad command line, 3 for a damaged store, and 4 for a failed read or write.
 A journal that's cut short or wiped counts as damaged, if that loses any commit but the last.
 So does a page that's older or newer than its journal expects, as after a dropped write, or in a
-backup that was copied during an edit. A run reports that if it needs the page, and `check` always.
+backup that was copied during an edit. `check` reports that, as does any run that needs the page.
 
 A purge is one edit, however many orders it removes. Until it's committed, the journal needs room on
-the disk for each page that it changes, which can be about as much as the page file. If a run is
-killed after a purge, an earlier release may call the store damaged, until this one has finished an
-edit or a session.
+the disk for each page that it changes, which can be about as much as the page file.
 
 Readers share a store, and an edit or a session has it alone. While one of those is waiting, runs
 that start later wait behind it. Each gives up after 10 s, and holds up nobody after that, even if
@@ -118,7 +116,23 @@ The other costs of the sums, measured by hand on 2,000,000 orders:
 - The shop's counts are from 0 to 9% slower. With prices and dates that are spread evenly, counts
   are 5 to 14% slower, and the page file is 30 to 50% larger. If the prices take 62 bits, those
   become 31% and 73%, since wide sums split the date trees' leaves.
-- Converting the last release's store takes 0.1 s and 36 MB. Until then, a total takes 10 ms.
+- Converting a store with no sums takes 0.1 s and 36 MB. Until then, a total takes 10 ms.
+
+Larger stores, measured by hand with rising ids and random prices:
+
+| Orders | `create`, in processor time | A count, as a command | A put, as a command |
+|-|-|-|-|
+| 2,000,000 | 0.25 s | 1.0 ms | 2.6 ms |
+| 25,000,000 | 3 s | 1.0 ms | 4.7 ms |
+| 100,000,000 | 13 s | 1.2 ms | 19 ms |
+
+A conversion takes about as long as `create`, and slow/create.py checks how that grows. A put as a
+command ends with a checkpoint, which writes every page's checksum. Without those it took 2.5, 2.9
+and 8.3 ms. A session shares a checkpoint among many edits, unless they overflow its cache.
+
+A store that gets 200 orders a day, and keeps the last 730 days, has a page file of 7.5 MB after 3
+years, 8.0 MB after 20 and 8.1 MB after 60. Removing the emptied days makes a large purge by date
+up to 15% slower than the times above.
 
 Each commit writes at least two 4 KB blocks, so that a power cut can't harm an earlier commit, and
 the loss of one is noticed. That costs 30 to 55 µs for each edit that's waited for, against the
@@ -183,13 +197,14 @@ only tested. So is the use of an earlier release's store, and its conversion.
   page of orders changes just that order, and leaves the page sorted.
 - Counting orders by day, or merging two such counts, loses no order and repeats no day.
 - A page of days gives the right count up to every day. It still does after an edit, unless that
-  takes more orders from a day than it has.
+  takes more orders from a day than it has, and after a day with no orders is removed.
 - An edit is given to both the tree by id and the price tree. At each branch on its way, it's given
   to the date tree just if the order is on the cheap side.
 
 **Only tested:** that the cache gives back the latest version of a page; splitting and joining
-pages, and that each fits in its block; that days with no orders take no room; `get` and `scan`; that a count visits few pages; and that
-the quick parsers, and making a store on several cores, give what the plain ways do.
+pages, and that each fits in its block; that days with no orders take no room; `get` and `scan`;
+that a count visits few pages; that the quick parsers, and making a store on several cores, give
+what the plain ways do; and that making a store sorts each order only a few times.
 
 ### Totals and lists
 **Proved:**
@@ -198,8 +213,8 @@ the quick parsers, and making a store on several cores, give what the plain ways
   on reading them all.
 - In a sound store, a list has a full scan's count, and just the orders that SKIP and LIMIT choose.
   It looks for those only in pages that have some of them.
-- Packed sums read back as they were put in, after any insert, change or removal. Counting some orders' days,
-  or merging two lists of days, keeps the sum up to every day.
+- Packed sums read back as they were put in, after any insert, change or removal. Counting some
+  orders' days, or merging two lists of days, keeps the sum up to every day.
 - Each edit that's given to a date tree comes with its order's price, negated for a removal.
 
 **Only tested:** that a leaf's sums stay in step with its days through edits, splits and rebuilds;
@@ -241,8 +256,8 @@ to the page file. A *draft* is a new store's page file, before it's put in place
   is made in it.
 - A checkpoint writes and syncs the page file's first page before it changes any other.
 - Each page that's read from either file has the right checksum, and is labeled as that page.
-- In a store that this release made or converted, a page is only read from the page file if it has
-  the checksum that the journal gives for it.
+- A new or converted store's journal gives a checksum for each page, and so does the journal that a
+  checkpoint puts in its place. A page from the page file is then only used if it has that checksum.
 
 **Only tested:** that a checkpoint holds every changed page; recovery, and redoing the log; and so
 that a kill, a power cut or a disk error leaves all of an edit or none, and the old branch or its
@@ -295,8 +310,7 @@ every page has one owner, after a kill too.
 
 ### Checked as it runs
 The checksum and the place of each page or log entry that's read from a file, and each such page's
-version; that one of the
-journal's marks has the log's end before each commit; that each column in a page has the bytes that
-it says; that a page fits in its block; that the page file's size and stamp fit the journal, at the
-start and at each checkpoint; and that a replacement has as many orders as the branch that it
-replaces.
+version; that one of the journal's marks has the log's end before each commit; that each column in a
+page has the bytes that it says; that a page fits in its block; that the page file's size and stamp
+fit the journal, at the start and at each checkpoint; and that a replacement has as many orders as
+the branch that it replaces.

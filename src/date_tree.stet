@@ -22,8 +22,8 @@ pub data Part { first: Day, size: Int, page: PageId, sum: i128 = 0 }
 
 // What a node is to hold, which may be too much for it. A leaf's sums have no page yet.
 //
-// An earlier release's store has no sums, and gets none as its log is redone. So that changes the
-// same pages as it did then.
+// An earlier release's store may have no sums, and then gets none as its log is redone. So that
+// changes the same pages as it did then.
 type Contents = leaf(Tally, Sums?) | index(List<Part>)
 
 fn leaf_of(counts: [DayCount], has_sums: Bool) -> Contents {
