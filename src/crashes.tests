@@ -4,7 +4,9 @@ import io
 import random
 import system { FakeDisk }
 import ./block { Damaged }
-import ./helpers { fourth_format_files, old_store_files, second_format_files, third_format_files }
+import ./helpers {
+  fourth_format_files, first_format_files, second_format_files, third_format_files,
+}
 import ./orders { Order, Rectangle, everything }
 import ./rows { Rows }
 import ./storage { Access, Refusal }
@@ -33,7 +35,7 @@ fn set_up(origin: Origin) {
       set_up(:closed)
       io.rename("db/pages", "db/pages.new")
     }
-    :first_format => for (name, contents) in old_store_files() { restore(name, contents) }
+    :first_format => for (name, contents) in first_format_files() { restore(name, contents) }
     :second_format => for (name, contents) in second_format_files() { restore(name, contents) }
     :third_format => for (name, contents) in third_format_files(true) { restore(name, contents) }
     :fourth_format => for (name, contents) in fourth_format_files(true) { restore(name, contents) }
@@ -82,7 +84,7 @@ const most_changes = 300
 // Opens and checks the store, and counts its orders.
 fn size_of(access: Access) -> Int {
   found = storage.open("db", access)
-  if found is :old(files) and access is :reading { return files.store.size() }
+  if found is :first_format(files) and access is :reading { return files.store.size() }
 
   var opened = store.open(found, roomy_cache)
   _ = opened.check()

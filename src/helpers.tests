@@ -24,7 +24,7 @@ pub fn small_pager(capacity: Capacity = 4, cache_size: CacheSize = 100_000) -> P
 }
 
 pub fn open_storage(access: Access) -> Storage {
-  :current(found) = take storage.open("db", access) else panic("the store isn't an old one")
+  :later_format(found) = take storage.open("db", access) else panic("it isn't in the first format")
   found
 }
 
@@ -135,11 +135,11 @@ fn add_days(edit snapshot: Snapshot, edit pages: Pager, id: PageId) -> List<DayC
 // An earlier release made this store with four orders to a page, from orders 1 to 32. Then a dozen
 // edits began a rebuild of the root, and it was killed with its last commit in the journal.
 // The zeros at the end of each block are left out.
-const old_pages: [u8] = embed "samples/old_pages.bin"
-const old_journal: [u8] = embed "samples/old_journal.bin"
+const first_pages: [u8] = embed "samples/first_pages.bin"
+const first_journal: [u8] = embed "samples/first_journal.bin"
 
-pub fn old_store_files() -> List<(Text, List<u8>)> {
-  [("pages", with_padding(old_pages)), ("journal", with_padding(old_journal))]
+pub fn first_format_files() -> List<(Text, List<u8>)> {
+  [("pages", with_padding(first_pages)), ("journal", with_padding(first_journal))]
 }
 
 fn with_padding(trimmed: [u8]) -> List<u8> {
@@ -154,7 +154,7 @@ fn with_padding(trimmed: [u8]) -> List<u8> {
   blocks
 }
 
-pub fn old_store_orders() -> List<Order> {
+pub fn first_format_orders() -> List<Order> {
   List
     .filled_by(32, n => Order { id: n + 1, price: (n + 1) * 100, day: 20_819 + n % 9 })
     .filter(order => not [2, 3, 5, 6, 7, 9, 10, 11, 13, 14].has(order.id))

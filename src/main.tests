@@ -6,7 +6,7 @@ import server/scenarios {
   read_file_bytes, run_command, write_file,
 }
 import ./helpers {
-  fourth_format_files, log_start, old_store_files, second_format_files, third_format_files,
+  fourth_format_files, log_start, first_format_files, second_format_files, third_format_files,
 }
 
 const count_all = "db count 0 1000 2027-01-01 2027-12-31"
@@ -393,15 +393,15 @@ test "seven puts aren't lost with the last 4 KB of their journal" with scenarios
   })
 }
 
-fn with_old_store(scene: fn()) {
+fn with_first_format(scene: fn()) {
   with_tool(() => {
-    for (name, contents) in old_store_files() { write_file("db/{name}", contents) }
+    for (name, contents) in first_format_files() { write_file("db/{name}", contents) }
     scene()
   })
 }
 
 test "a store in the first format is read as it is, and the first edit converts it" with scenarios {
-  with_old_store(() => {
+  with_first_format(() => {
     expect ask(count_all) == "3" and ask("db scan 0 1000 2027-01-01 2027-12-31") == "3"
     expect ask(total_all) == "orders=3 sum=1300"
     expect ask("db list 0 1000 2027-01-01 2027-12-31 1 1") == "orders=3; 4 400 2027-01-04"
@@ -409,7 +409,7 @@ test "a store in the first format is read as it is, and the first edit converts 
     expect ask("db status") == "orders=22 rebuild=building branch=22 behind=1"
     expect ask("db check") == "ok orders=22 depth=3 pages=104 spare=0"
     expect run_command("db create").stderr == "rangetree: db: there's a store there already\n"
-    for (name, contents) in old_store_files() { expect read_file_bytes("db/{name}") == contents }
+    for (name, contents) in first_format_files() { expect read_file_bytes("db/{name}") == contents }
 
     expect ask("db put 2 200 2027-01-02") == "added"
     expect ask(count_all) == "4" and ask("db status") == "orders=23 rebuild=none"
@@ -419,7 +419,7 @@ test "a store in the first format is read as it is, and the first edit converts 
 }
 
 test "whatever fails, a store is wholly converted or stays as it was" with scenarios {
-  with_old_store(
+  with_first_format(
     () => check_all_or_nothing(
       "db rebuild",
       reads: [count_all, "db status", "db check"],
@@ -548,7 +548,7 @@ test "whatever fails, a store in the fourth format is wholly converted or stays 
 test "once any earlier store is converted, a page from another moment is reported" with scenarios {
   with_tool(() => {
     files = each(
-      old_store_files(),
+      first_format_files(),
       second_format_files(),
       third_format_files(true),
       fourth_format_files(true),
@@ -909,7 +909,7 @@ test "after a kill, a purge is redone in its place among the other edits" with s
 
 test "a purge converts an earlier release's store" with scenarios {
   with_tool(() => {
-    for (name, contents) in each(old_store_files(), third_format_files(false)) {
+    for (name, contents) in each(first_format_files(), third_format_files(false)) {
       write_file("db/{name}", contents)
     }
 

@@ -67,24 +67,6 @@ pub const everything = Range { low: Int.min_value(), high: Int.max_value() }
 
 pub fn Range.has(self, value: Int) -> Bool { @low <= value <= @high }
 
-pub type Overlap = outside | inside | partly
-
-// Says how the values in this range lie in relation to `wanted`.
-pub fn Range.overlap(self, wanted: Range) -> Overlap {
-  claim every value: Int {
-    if @low <= value <= @high {
-      if result is :inside { wanted.low <= value <= wanted.high }
-        and if result is :outside { value < wanted.low or value > wanted.high }
-    }
-  }
-
-  // A count only has to look closer where an end of `wanted` cuts this range.
-  claim if result is :partly { @low < wanted.low <= @high or @low <= wanted.high < @high }
-
-  if @high < wanted.low or wanted.high < @low { return :outside }
-  if wanted.low <= @low and @high <= wanted.high { :inside } else { :partly }
-}
-
 pub data Rectangle { prices: Range, days: Range }
 
 spec fn is_within(order: Order, area: Rectangle) -> Bool {

@@ -1,17 +1,8 @@
-const ten_to_twenty = Range { low: 10, high: 20 }
-
 test "a rectangle includes its edges" {
-  area = Rectangle { prices: ten_to_twenty, days: Range { low: 3, high: 3 } }
+  area = Rectangle { prices: Range { low: 10, high: 20 }, days: Range { low: 3, high: 3 } }
   expect area.has(Order { id: 1, price: each(10, 20), day: 3 })
   expect not area.has(Order { id: 1, price: each(9, 21), day: 3 })
   expect not area.has(Order { id: 1, price: 15, day: each(2, 4) })
-}
-
-test "a range lies inside, outside or across another" {
-  expect ten_to_twenty.overlap(ten_to_twenty) == :inside
-  expect ten_to_twenty.overlap(everything) == :inside
-  expect ten_to_twenty.overlap(Range { low: 21, high: 30 }) == :outside
-  expect ten_to_twenty.overlap(Range { low: 20, high: 30 }) == :partly
 }
 
 test "each sorting looks at its own field first" {

@@ -1,4 +1,4 @@
-// What a store says of itself, in either format.
+// What a store says of itself, in any format.
 
 pub table Phase | label: Str {
   copying       | "copying"

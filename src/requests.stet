@@ -1,6 +1,6 @@
 // What can be asked of an open store, and the line that answers each request.
 import time { Date }
-import ./old_store { OldStore }
+import ./first_format { FirstFormatStore }
 import ./orders { Limit, Listing, Order, Range, Rectangle, Skip, Total, Window }
 import ./plain_lines { DateReader }
 import ./reports { Progress, Usage }
@@ -172,7 +172,7 @@ fn answer(edit store: Store, request: Request, edit answers: Text) {
 }
 
 // The request mustn't be an edit.
-pub fn answer_from_old(store: OldStore, request: Request) -> Text {
+pub fn answer_from_first_format(store: FirstFormatStore, request: Request) -> Text {
   match request {
     :get(id) => order_line(store.get(id))
     :count(area) => "{store.count(area)}"
@@ -182,7 +182,7 @@ pub fn answer_from_old(store: OldStore, request: Request) -> Text {
     :status => status_line(store.size(), store.progress())
     :check => usage_line(store.size(), store.check())
     :put(_) | :remove(_) | :purge(_) | :rebuild(_) | :invalid(_) =>
-      panic("an old store is only read")
+      panic("a store in the first format is only read")
   }
 }
 

@@ -14,7 +14,7 @@ import file_details
 import io
 import ./block { Block, Damaged, PageId, Run, is_page }
 import ./journal { Journal }
-import ./old_store { OldStore }
+import ./first_format { FirstFormatStore }
 import ./turns
 import ./versions { Versions }
 
@@ -48,17 +48,22 @@ pub type Storage {
   claim @pages.name == @folder.name_of(pages_name)
     or (@access is :reading and @pages.name == @folder.name_of(draft_name))
 
-pub type OldStorage { folder: io.Folder, lock: io.Lock, pub readonly store: OldStore }
-pub type Found = current(Storage) | old(OldStorage)
+pub type FirstFormatStorage {
+  folder: io.Folder,
+  lock: io.Lock,
+  pub readonly store: FirstFormatStore,
+}
+
+pub type Found = first_format(FirstFormatStorage) | later_format(Storage)
 
 pub type Draft { folder: io.Folder, lock: io.Lock, pages: io.File, versions: Versions = Versions() }
   claim @pages.name == @folder.name_of(draft_name)
 
-type Files = current(pages: io.File, Journal) | old(OldStore)
+type Files = first_format(FirstFormatStore) | later_format(pages: io.File, Journal)
 
 pub fn open(path: Path, access: Access) -> Found {
   // An editor makes the journal's name durable before it builds on it.
-  claim if succeeds and access is :editing and result is :current(_) {
+  claim if succeeds and access is :editing and result is :later_format(_) {
     io.Folder.sync(_, "") returned _
   }
 
@@ -69,23 +74,23 @@ pub fn open(path: Path, access: Access) -> Found {
   refuse_links(folder, [journal.file_name, pages_name], access)
   files = find_files(folder, access) else fail Refusal.no_store
   has_commits = match files {
-    :old(_) => folder.open(journal.file_name).size() > block.size
-    :current(_, log) => not log.is_unused()
+    :first_format(_) => folder.open(journal.file_name).size() > block.size
+    :later_format(_, log) => not log.is_unused()
   }
 
   // Its writer may have been killed before it synced, and an answer shouldn't be undone later.
   if access is :reading and has_commits { folder.sync(journal.file_name) }
 
   match take files {
-    :old(store) => :old(OldStorage { folder, lock, store })
-    :current(pages, log) => {
+    :first_format(store) => :first_format(FirstFormatStorage { folder, lock, store })
+    :later_format(pages, log) => {
       var storage = Storage { folder, lock, access, pages, journal: log }
       if access is :editing {
         storage.folder.sync()  // That run may have been killed just after it replaced the journal.
         if has_commits { storage.recover() }
       }
 
-      :current(storage)
+      :later_format(storage)
     }
   }
 }
@@ -123,14 +128,15 @@ fn find_files(folder: io.Folder, access: Access) -> Files? {
     return none
   }
 
-  var log = journal.open(open_file(folder, journal.file_name, access))
-    else return :old(try old_store.open(folder.open(pages_name), folder.open(journal.file_name)))
+  var log = journal.open(open_file(folder, journal.file_name, access)) else return :first_format(
+    try first_format.open(folder.open(pages_name), folder.open(journal.file_name))
+  )
 
   // A checkpoint needs every version, and damage has to be found before any file changes.
   if access is :editing { log.load_versions() }
   if has_draft_for(folder, log) { refuse_links(folder, [draft_name], access) }
   pages = open_pages(folder, log, access)
-  :current(pages, log)
+  :later_format(pages, log)
 }
 
 fn open_pages(folder: io.Folder, log: Journal, access: Access) -> io.File {
@@ -275,8 +281,8 @@ pub fn create(path: Path) -> Draft {
   start_draft(folder, lock)
 }
 
-// The old store stays as it is until the draft is published. It has to be open for editing.
-pub fn OldStorage.replace(take self) -> Draft { start_draft(take @folder, take @lock) }
+// The store stays as it is until the draft is published. It has to be open for editing.
+pub fn FirstFormatStorage.replace(take self) -> Draft { start_draft(take @folder, take @lock) }
 
 pub fn Storage.replace(take self) -> Draft { start_draft(take @folder, take @lock) }
 

@@ -8,7 +8,7 @@ import ./cache { CacheSize }
 import ./corners { Corners }
 import ./counted_tree { Tree }
 import ./journal { Journal }
-import ./old_store { OldStore }
+import ./first_format { FirstFormatStore }
 import ./orders {
   Edit, Listing, Order, Range, Rectangle, Sorting, Total, Window, cheaper, listed, on_days, scanned,
   scanned_sum, within_is_a_stretch,
@@ -90,7 +90,7 @@ pub fn open(take found: Found, cache_size: CacheSize) -> Store {
   claim if succeeds { result.is_committed() }
 
   match take found {
-    :current(files) => {
+    :later_format(files) => {
       var store = Store(files, cache_size)
       if store.pages.is_current() or store.pages.storage.access is :reading { return store }
 
@@ -101,7 +101,7 @@ pub fn open(take found: Found, cache_size: CacheSize) -> Store {
       draft = (take store.pages).into_storage().replace()
       Store(bulk.write_store(draft, capacity, orders), cache_size)
     }
-    :old(files) => {
+    :first_format(files) => {
       orders = slabs.sort_by_id(pack_orders(files.store))
 
       // As many as were sure to fit was the default, which is now as many as do fit.
@@ -112,7 +112,7 @@ pub fn open(take found: Found, cache_size: CacheSize) -> Store {
   }
 }
 
-fn pack_orders(source: OldStore) -> List<Rows> {
+fn pack_orders(source: FirstFormatStore) -> List<Rows> {
   var batches = List<Rows>(), waiting = List<Order>()
   source.read_orders(more => {
     waiting.extend(more)

@@ -5,7 +5,7 @@ import random
 import system { FakeDisk }
 import ./builder { Builder, Built, Merging, Task }
 import ./helpers {
-  batches_of, full_list, full_scan, full_total, log_start, old_store_files, orders_within,
+  batches_of, full_list, full_scan, full_total, log_start, first_format_files, orders_within,
   random_order, random_orders, random_rectangle, take_snapshot, third_format_files,
   third_format_orders,
 }
@@ -593,7 +593,7 @@ test "a store that's made in slabs has the tree that one plain sort gives" (seed
 
 test "a conversion and a checkpoint keep each file's permissions" {
   mode = each(0o600, 0o660)
-  for (name, contents) in each(old_store_files(), third_format_files(true)) {
+  for (name, contents) in each(first_format_files(), third_format_files(true)) {
     Fs.files["db/{name}"] = contents
     file_details.chmod("db/{name}", mode)
   }

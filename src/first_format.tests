@@ -1,22 +1,22 @@
 import system { FakeDisk }
-import ./helpers { full_list, full_scan, full_total, old_store_files, old_store_orders }
+import ./helpers { full_list, full_scan, full_total, first_format_files, first_format_orders }
 
 with Fs, Disk, FileInfo, FileControl = FakeDisk.new()
 
 fn write_sample() {
-  for (name, contents) in old_store_files() { Fs.files[name] = contents }
+  for (name, contents) in first_format_files() { Fs.files[name] = contents }
 }
 
-fn reopen() -> OldStore {
+fn reopen() -> FirstFormatStore {
   open(io.open("pages"), io.open("journal")) else panic("it has a commit")
 }
 
-test "an old store gives its orders, with the edits that are still in its journal" {
+test "a store gives its orders, with the edits that are still in its journal" {
   write_sample()
   store = reopen()
   var found = List<Order>()
   store.read_orders(orders => found.extend(orders))
-  expect found == old_store_orders() and store.size() == 22 and store.capacity() == 4
+  expect found == first_format_orders() and store.size() == 22 and store.capacity() == 4
   for id in 0..34 {
     expect store.get(id) == found.first_where(order => order.id == id)
   }
@@ -25,22 +25,22 @@ test "an old store gives its orders, with the edits that are still in its journa
   expect store.check() == Usage { pages: 104, spare_pages: 0, depth: 3 }
 }
 
-test "an old store's answers equal a full scan" (low: u8, width: u8, first: u8, length: u8) {
+test "a store's answers equal a full scan" (low: u8, width: u8, first: u8, length: u8) {
   write_sample()
   area = Rectangle {
     prices: Range { low: Int(low) * 10, high: (Int(low) + width - 20) * 10 },
     days: Range { low: 20_818 + Int(first) % 10, high: 20_820 + Int(length) % 10 },
   }
 
-  expected = full_scan(old_store_orders(), area)
+  expected = full_scan(first_format_orders(), area)
   expect reopen().count(area) == expected and reopen().scan(area) == expected
-  expect reopen().total(area) == full_total(old_store_orders(), area)
+  expect reopen().total(area) == full_total(first_format_orders(), area)
 
   window = Window { skip: each(0, 2, Int.max_value()), limit: each(0, 3, 1000) }
-  expect reopen().list(area, window) == full_list(old_store_orders(), area, window)
+  expect reopen().list(area, window) == full_list(first_format_orders(), area, window)
 }
 
-test "an old store's torn commit is ignored, and other damage is reported" {
+test "a torn commit is ignored, and other damage is reported" {
   write_sample()
   Fs.files["journal"][block.size + 20] ^= 1
   expect reopen().get(7) is not none and reopen().get(1) is none
@@ -48,4 +48,12 @@ test "an old store's torn commit is ignored, and other damage is reported" {
   page = each(2, 3, 40)
   Fs.files["pages"][page * block.size + 20] ^= 1
   expect reopen().check() fails Damaged { .. }
+}
+
+test "a range lies inside, outside or across another" {
+  ten_to_twenty = Range { low: 10, high: 20 }
+  expect overlap(ten_to_twenty, ten_to_twenty) == :inside
+  expect overlap(ten_to_twenty, everything) == :inside
+  expect overlap(ten_to_twenty, Range { low: 21, high: 30 }) == :outside
+  expect overlap(ten_to_twenty, Range { low: 20, high: 30 }) == :partly
 }

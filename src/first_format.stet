@@ -1,4 +1,4 @@
-// Reads a store in the first format, which earlier releases wrote. The first edit converts it.
+// Reads a store in the first format, which is converted before it's edited.
 //
 // The types here are saved ones, and mustn't change.
 import bytes { Bytes }
@@ -62,7 +62,7 @@ data Builder {
   from_cheap: Size = 0,
 }
 
-pub type OldStore {
+pub type FirstFormatStore {
   pages: io.File,
   journal: io.File,
   slots: Map<PageId, Int>,  // where the journal has each page's latest version
@@ -71,7 +71,7 @@ pub type OldStore {
 }
 
 // Returns none if the making of the store was never committed.
-pub fn open(take pages: io.File, take journal: io.File) -> OldStore? {
+pub fn open(take pages: io.File, take journal: io.File) -> FirstFormatStore? {
   head = read_head(journal)
     else fail Damaged { problem: "{journal.name} doesn't begin as a journal does" }
   slots = find_commits(journal, head)
@@ -83,7 +83,7 @@ pub fn open(take pages: io.File, take journal: io.File) -> OldStore? {
   }
 
   if page_count == 0 { return none }
-  var store = OldStore { pages, journal, slots }
+  var store = FirstFormatStore { pages, journal, slots }
   store.header = bytes.try_decode<Header>(store.read(0).payload()) else fail unexpected_page(0)
   :catalog(catalog) = store.page(1) else fail unexpected_page(1)
   store.catalog = catalog
@@ -123,28 +123,28 @@ fn find_commits(journal: io.File, head: Head) -> Map<PageId, Int> {
   slots
 }
 
-fn OldStore.read(self, id: PageId) -> block.Block {
+fn FirstFormatStore.read(self, id: PageId) -> block.Block {
   slot = @slots.get(id) else return block.read_page(@pages, id, id, none)
   block.read_page(@journal, slot, id, none)
 }
 
-fn OldStore.page(self, id: PageId) -> Page {
+fn FirstFormatStore.page(self, id: PageId) -> Page {
   bytes.try_decode<Page>(@read(id).payload()) else fail unexpected_page(id)
 }
 
-fn OldStore.fork(self, id: PageId) -> Fork {
+fn FirstFormatStore.fork(self, id: PageId) -> Fork {
   :fork(fork) = @page(id) else fail unexpected_page(id)
   fork
 }
 
 fn Tree.size(self) -> Size { @top?.size else 0 }
 
-pub fn OldStore.size(self) -> Size { @catalog.ids.size() }
+pub fn FirstFormatStore.size(self) -> Size { @catalog.ids.size() }
 
-pub fn OldStore.capacity(self) -> Capacity { @header.capacity }
+pub fn FirstFormatStore.capacity(self) -> Capacity { @header.capacity }
 
 // Passes on each leaf below this page in turn.
-fn OldStore.each_leaf(self, id: PageId?, visit: fn([Order])) fails Damaged | io.Error {
+fn FirstFormatStore.each_leaf(self, id: PageId?, visit: fn([Order])) fails Damaged | io.Error {
   var waiting: List<PageId> = [id else return]
   while waiting.pop() is some(next) {
     match @page(next) {
@@ -156,11 +156,13 @@ fn OldStore.each_leaf(self, id: PageId?, visit: fn([Order])) fails Damaged | io.
 }
 
 // Passes on all the orders, a few at a time, sorted by id.
-pub fn OldStore.read_orders(self, visit: fn([Order])) { @each_leaf(@catalog.ids.top?.page, visit) }
+pub fn FirstFormatStore.read_orders(self, visit: fn([Order])) {
+  @each_leaf(@catalog.ids.top?.page, visit)
+}
 
 // Returns how many orders pass a test, which all come before those that don't, and the last of
 // them.
-fn OldStore.count_before(self, tree: Tree, is_before: fn(Order) -> Bool) -> (Int, Order?) {
+fn FirstFormatStore.count_before(self, tree: Tree, is_before: fn(Order) -> Bool) -> (Int, Order?) {
   var count = 0, id = tree.top?.page else return (0, none)
   loop {
     match @page(id) {
@@ -178,26 +180,26 @@ fn OldStore.count_before(self, tree: Tree, is_before: fn(Order) -> Bool) -> (Int
   }
 }
 
-pub fn OldStore.get(self, id: Int) -> Order? {
+pub fn FirstFormatStore.get(self, id: Int) -> Order? {
   order = try @count_before(@catalog.ids, other => other.id <= id).1
   if order.id == id { order } else { none }
 }
 
-pub fn OldStore.scan(self, area: Rectangle) -> Int { @scan_tree(@catalog.ids, area) }
+pub fn FirstFormatStore.scan(self, area: Rectangle) -> Int { @scan_tree(@catalog.ids, area) }
 
-fn OldStore.scan_tree(self, tree: Tree, area: Rectangle) -> Int {
+fn FirstFormatStore.scan_tree(self, tree: Tree, area: Rectangle) -> Int {
   var count = 0
   @each_leaf(tree.top?.page, orders => { count += orders.count(order => area.has(order)) })
   count
 }
 
-pub fn OldStore.total(self, area: Rectangle) -> Total {
+pub fn FirstFormatStore.total(self, area: Rectangle) -> Total {
   var total = Total {}
   @read_orders(orders => total.scan(orders, area))
   total
 }
 
-pub fn OldStore.list(self, area: Rectangle, window: Window) -> Listing {
+pub fn FirstFormatStore.list(self, area: Rectangle, window: Window) -> Listing {
   var found = List<Order>()
   @read_orders(orders => found.append(orders.filter(order => area.has(order))))
   found.sort_by(order => Sorting.by_price.key(order))
@@ -205,14 +207,34 @@ pub fn OldStore.list(self, area: Rectangle, window: Window) -> Listing {
   Listing { count: found.size, orders: rest.first_items(window.limit).list() }
 }
 
-pub fn OldStore.count(self, area: Rectangle) -> Int {
+pub fn FirstFormatStore.count(self, area: Rectangle) -> Int {
   if area.prices.low > area.prices.high or area.days.low > area.days.high { return 0 }
   @count_within(@catalog.root, everything, area)
 }
 
+type Overlap = outside | inside | partly
+
+// Says how the values in a range lie in relation to `wanted`.
+fn overlap(range: Range, wanted: Range) -> Overlap {
+  claim every value: Int {
+    if range.low <= value <= range.high {
+      if result is :inside { wanted.low <= value <= wanted.high }
+        and if result is :outside { value < wanted.low or value > wanted.high }
+    }
+  }
+
+  // A count only has to look closer where an end of `wanted` cuts the range.
+  claim if result is :partly {
+    range.low < wanted.low <= range.high or range.low <= wanted.high < range.high
+  }
+
+  if range.high < wanted.low or wanted.high < range.low { return :outside }
+  if wanted.low <= range.low and range.high <= wanted.high { :inside } else { :partly }
+}
+
 // `prices` covers all of this node's orders.
-fn OldStore.count_within(self, node: Node, prices: Range, area: Rectangle) -> Int {
-  match prices.overlap(area.prices) {
+fn FirstFormatStore.count_within(self, node: Node, prices: Range, area: Rectangle) -> Int {
+  match overlap(prices, area.prices) {
     :outside => 0
     :inside => {
       (too_early, _) = @count_before(node.dates, order => order.day < area.days.low)
@@ -227,7 +249,7 @@ fn OldStore.count_within(self, node: Node, prices: Range, area: Rectangle) -> In
   }
 }
 
-pub fn OldStore.progress(self) -> Progress? {
+pub fn FirstFormatStore.progress(self) -> Progress? {
   rebuild = try @catalog.rebuild
   fork = @fork(rebuild.target)
   Progress {
@@ -242,7 +264,7 @@ pub fn OldStore.progress(self) -> Progress? {
 }
 
 // Reads every page, and fails unless each has exactly one owner and the trees in use agree.
-pub fn OldStore.check(self) -> Usage {
+pub fn FirstFormatStore.check(self) -> Usage {
   var is_owned = List.filled(@header.page_count, false)
   is_owned[0] = true
   _ = block.mark_owned([1], edit is_owned, id => @page(id).links())
@@ -258,7 +280,7 @@ pub fn OldStore.check(self) -> Usage {
 }
 
 // Returns the node's orders, sorted by price, and its depth.
-fn OldStore.check_node(self, node: Node) -> (List<Order>, Int) {
+fn FirstFormatStore.check_node(self, node: Node) -> (List<Order>, Int) {
   owned = @check_tree(node.dates)
   id = node.fork else return (owned, 0)
   fork = @fork(id)
@@ -273,7 +295,7 @@ fn OldStore.check_node(self, node: Node) -> (List<Order>, Int) {
 }
 
 // Returns the tree's orders, sorted by price.
-fn OldStore.check_tree(self, tree: Tree) -> List<Order> {
+fn FirstFormatStore.check_tree(self, tree: Tree) -> List<Order> {
   top = tree.top else return []
   var found = List<Order>()
   @check_below(top, edit found)
@@ -284,7 +306,7 @@ fn OldStore.check_tree(self, tree: Tree) -> List<Order> {
   found.sorted_by(order => Sorting.by_price.key(order))
 }
 
-fn OldStore.check_below(self, subtree: Child, edit found: List<Order>) {
+fn FirstFormatStore.check_below(self, subtree: Child, edit found: List<Order>) {
   start = found.size
   match @page(subtree.page) {
     :leaf(orders) => found.extend(orders)
