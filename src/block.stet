@@ -124,7 +124,7 @@ pub fn Block.payload(self) -> [u8] {
   @bytes[payload_at..payload_at + Int(@bytes.load_le16(payload_size_at))]
 }
 
-// Returns none if it has no stamp, as earlier releases wrote none.
+// Returns none if it has no stamp, as may be so before the fifth format.
 pub fn Block.stamp(self) -> Int? {
   stamp = Int.wrap(@bytes.load_le64(stamp_at))
   if stamp == 0 { none } else { stamp }

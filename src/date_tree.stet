@@ -22,7 +22,7 @@ pub data Part { first: Day, size: Int, page: PageId, sum: i128 = 0 }
 
 // What a node is to hold, which may be too much for it. A leaf's sums have no page yet.
 //
-// An earlier release's store may have no sums, and then gets none as its log is redone. So that
+// A store in the second or third format has no sums, and gets none as its log is redone. So that
 // changes the same pages as it did then.
 type Contents = leaf(Tally, Sums?) | index(List<Part>)
 
@@ -337,8 +337,8 @@ type Outcome = added | changed | removed
 pub fn add(edit pages: Pager, root: PageId, day: Day, change: Int, sum: i128) {
   capacity = pages.capacity()
 
-  // An earlier release kept empty days, and redoing its log has to change the same pages.
-  may_remove = change < 0 and pages.is_current()
+  // Redoing an earlier format's log has to change the same pages as it did then.
+  may_remove = change < 0 and pages.format().drops_empty_days
   id = go_down(edit pages, root, day, change, sum)
   edit days = days_to_edit(edit pages, id)
   size = days.size()

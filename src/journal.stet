@@ -13,12 +13,16 @@ import bytes { Bytes }
 import crc
 import io
 import ./block { Block, Damaged, PageId, Run }
+import ./formats { Format }
 import ./slots { Slots }
 import ./versions { Versions, group_count, group_of }
 
 // `salt` is random, so that nothing left over from another journal can pass for part of this one.
 // It's also the stamp of the page file that this journal was started for.
 // `base_pages` is how many pages the page file had when this journal was started.
+data Head { format: Format, salt: Int, base_pages: PageId }
+
+// A head as it's saved, with its format's number.
 data Start { format: Int, salt: Int, base_pages: PageId }
 data Mark { salt: Int, log_end: Int }
 data Seal { salt: Int, log_end: Int, digest: u32, next_salt: Int? = none }
@@ -27,16 +31,10 @@ Mark is Bytes
 Seal is Bytes
 
 pub const file_name = "journal"
-const format = 4
 const mark_slots = [1, 2]
 const versions_slot = 3
 
-// The format before had no versions. A checkpoint keeps it so, until the store is converted.
-const unversioned_format = 3
-
-// The one before that had no marks, and each entry had only sectors of its own. Such a journal is
-// read, but nothing more is committed to it.
-const outdated_format = 2
+// In a format with no marks, an entry only has sectors of its own.
 const sector = 512
 
 // An entry has a checksum of the rest, the salt, its own offset, its payload's size and the
@@ -52,7 +50,7 @@ const max_zeros_ahead = 256 * 1024
 // A slot is a block's position in the file.
 pub type Journal {
   file: io.File,
-  head: Start,
+  head: Head,
   pub readonly log_end: Int,
   zeros_end: Int,
   marks: [Int?; 2],                 // none for one that isn't intact
@@ -60,9 +58,9 @@ pub type Journal {
   slots: Slots = Slots(),           // where each page's latest version is
   checksums: List<u32> = [],        // of the blocks in those slots
   pub readonly is_sealed: Bool = false,
-  pub readonly next_salt: Int? = none,  // from its seal, unless an earlier release made that
+  pub readonly next_salt: Int? = none,  // from its seal, if that names one
 }
-  claim @is_outdated() or @log_end % block.size == 0
+  claim if @format().has_marks { @log_end % block.size == 0 }
   claim every method {
     @log_end >= old @log_end and @file == old @file and @head == old @head
   }
@@ -71,38 +69,37 @@ pub spec fn Journal.is_in(self, folder: io.Folder) -> Bool {
   @file.name == folder.name_of(file_name)
 }
 
-fn Journal.is_outdated(self) -> Bool { @head.format == outdated_format }
-
-pub fn Journal.has_versions(self) -> Bool { @head.format == format }
+pub fn Journal.format(self) -> Format { @head.format }
 
 // The size of its head and its marks.
-fn Start.front_size(self) -> Int {
-  block.size * if @format == outdated_format { 1 } else { versions_slot }
+fn Head.front_size(self) -> Int {
+  block.size * if @format.has_marks { versions_slot } else { 1 }
 }
 
-fn Start.version_groups(self) -> Size {
-  if @format == format { group_count(@base_pages) } else { 0 }
+fn Head.version_groups(self) -> Size {
+  if @format.has_page_checksums { group_count(@base_pages) } else { 0 }
 }
 
-fn Start.log_start(self) -> Int { @front_size() + @version_groups() * block.size }
+fn Head.log_start(self) -> Int { @front_size() + @version_groups() * block.size }
 
 pub fn Journal.log_size(self) -> Int { @log_end - @head.log_start() }
 
 // Takes the journal to have no commits.
-fn Journal.new(take file: io.File, head: Start) -> Journal {
+fn Journal.new(take file: io.File, head: Head) -> Journal {
   end = head.log_start()
   Journal { file, head, log_end: end, zeros_end: end, marks: [end, end] }
 }
 
 pub fn new_salt() -> Int { Random.below(1 << 62) }
 
-// Replaces any journal in the folder with an empty one, in one step. Only an earlier release's
-// store has no versions.
+// Replaces any journal in the folder with an empty one, in one step. With no versions, it's in
+// the format before those, which a checkpoint keeps until the store is converted.
 pub fn start(folder: io.Folder, base_pages: PageId, salt: Int, take known: Versions?) -> Journal {
   claim if succeeds { result.is_in(folder) and result.log_size() == 0 }
-  claim if succeeds { result.has_versions() == (known is not none) }
+  claim if succeeds { result.format().has_page_checksums == (known is not none) }
 
-  head = Start { format: if known is none { unversioned_format } else { format }, salt, base_pages }
+  format = if known is none { Format.third_or_fourth } else { formats.latest }
+  head = Head { format, salt, base_pages }
   versions = known else Versions()
   folder.save_with(file_name, add => {
     add(head.front(head.log_start()))
@@ -112,13 +109,23 @@ pub fn start(folder: io.Folder, base_pages: PageId, salt: Int, take known: Versi
   Journal { ..Journal(folder.open_to_write(file_name, create: false), head), versions }
 }
 
-// The head, and both marks at the log's end.
-fn Start.front(self, log_end: Int) -> List<u8> {
-  head = Block(none, bytes.encode(self)).bytes
-  if @format == outdated_format { head } else { head + @mark(log_end) + @mark(log_end) }
+fn Head.payload(self) -> List<u8> {
+  bytes.encode(Start { format: @format.number, salt: @salt, base_pages: @base_pages })
 }
 
-fn Start.mark(self, log_end: Int) -> List<u8> {
+// Returns none for the first format, or an unknown one.
+fn Head.from_payload(payload: [u8]) -> Head? {
+  Start { format, salt, base_pages } = try bytes.try_decode<Start>(payload)
+  Head { format: try Format.with_number(format), salt, base_pages }
+}
+
+// The head, and both marks at the log's end.
+fn Head.front(self, log_end: Int) -> List<u8> {
+  head = Block(none, @payload()).bytes
+  if @format.has_marks { head + @mark(log_end) + @mark(log_end) } else { head }
+}
+
+fn Head.mark(self, log_end: Int) -> List<u8> {
   Block(none, bytes.encode(Mark { salt: @salt, log_end })).bytes
 }
 
@@ -129,25 +136,23 @@ pub fn Journal.check_name(self, folder: io.Folder) {
 }
 
 // Finds the complete commits in a journal, and ignores a torn one at its end. Returns none if the
-// file is in none of these formats.
+// file is in the first format, or an unknown one.
 pub fn open(take file: io.File) -> Journal? {
   claim if succeeds and result is some(found) { found.file == file }
 
   // A log is only accepted if it reaches a mark that was read from the file.
-  claim if succeeds and result is some(found) and not found.is_outdated() {
+  claim if succeeds and result is some(found) and found.format().has_marks {
     any Journal.read_mark(_, _) returned some(mark) { mark <= found.log_end }
   }
 
-  head = try bytes.try_decode<Start>(read_head(file).payload())
-  if not [format, unversioned_format, outdated_format].has(head.format) { return none }
-
+  head = try Head.from_payload(read_head(file).payload())
   var journal = Journal(file, head)
   while journal.read_entry(journal.log_end) is some(entry) {
     journal.log_end += journal.span(entry)
   }
 
   journal.read_past_log()
-  if journal.is_outdated() { return journal }
+  if not head.format.has_marks { return journal }
 
   journal.marks = journal.read_marks()
   if not journal.marks.any(mark => mark is some(end) and end <= journal.log_end) {
@@ -171,7 +176,7 @@ fn Journal.read_mark(self, slot: Int) -> Int? {
 
 // How much of the log an entry with this payload takes.
 fn Journal.span(self, payload: [u8]) -> Int {
-  (payload_at + payload.size).round_up(if @is_outdated() { sector } else { block.size })
+  (payload_at + payload.size).round_up(if @format().has_marks { block.size } else { sector })
 }
 
 // These bytes begin with an intact entry that has this payload, and belongs at this offset.
@@ -327,7 +332,7 @@ pub fn Journal.copy_commits(self, add: fn([u8]) fails io.Error) {
 // Reads back its head, its marks, its versions, its entries and its pages.
 pub fn Journal.check(edit self) {
   _ = read_head(@file)
-  if not @is_outdated() and @read_marks() != @marks {
+  if @format().has_marks and @read_marks() != @marks {
     fail Damaged { problem: "{@file.name} no longer says where its log ends" }
   }
 
@@ -352,18 +357,18 @@ pub fn Journal.load_versions(edit self) {
 
 // The checksum that this page should have in the page file.
 pub fn Journal.base_version(edit self, id: PageId) -> u32? {
-  claim if succeeds { (result is not none) == @has_versions() }
+  claim if succeeds { (result is not none) == @format().has_page_checksums }
 
-  if not @has_versions() { return none }
+  if not @format().has_page_checksums { return none }
   if not @versions.has_group(group_of(id)) { @read_versions(group_of(id)) }
   @versions.get(id)
 }
 
 // What the page file will have once this journal's pages are copied there, with this stamp.
 pub fn Journal.next_versions(edit self, salt: Int) -> Versions? {
-  claim if succeeds { (result is not none) == @has_versions() }
+  claim if succeeds { (result is not none) == @format().has_page_checksums }
 
-  if not @has_versions() { return none }
+  if not @format().has_page_checksums { return none }
   @load_versions()
   var next = replace(edit @versions, Versions()), from_page = 1
   next.set(0, @first_page().with_stamp(salt).checksum())
@@ -381,7 +386,7 @@ spec fn is_past(offset: Int, log_end: Int) -> Bool { offset / block.size * block
 // A write may go here: it's past the log, or is just one mark while the other has the log's end.
 spec fn Journal.is_free(self, offset: Int, size: Int) -> Bool {
   is_past(offset, @log_end)
-    or not @is_outdated() and any n in 0..2 {
+    or @format().has_marks and any n in 0..2 {
       offset == mark_slots[n] * block.size
         and size == block.size
         and offset + size <= @head.front_size()
@@ -392,7 +397,7 @@ spec fn Journal.is_free(self, offset: Int, size: Int) -> Bool {
 // Commits an entry. If this fails, the commit may or may not count, and the journal mustn't be used
 // again until it has been reopened.
 pub fn Journal.log(edit self, payload: [u8]) {
-  require not @has_pages() and not @is_outdated() and @is_end_marked()
+  require not @has_pages() and @format().has_marks and @is_end_marked()
 
   // No block that a commit relies on is written again, so a power cut can't harm it.
   claim before io.File.write_at(file, at, contents) {
@@ -417,7 +422,7 @@ pub fn Journal.log(edit self, payload: [u8]) {
     any n in 0..2 {
       @marks[1 - n] == old @log_end
         and @marks[n] == @log_end
-        and last Start.mark(@head, @log_end) returned mark
+        and last Head.mark(@head, @log_end) returned mark
         and io.File.write_at(_, mark_slots[n] * block.size, mark) returned _
     }
   }
@@ -440,7 +445,7 @@ fn Journal.is_end_marked(self) -> Bool { @marks[0] == @log_end or @marks[1] == @
 // Replaces the older mark. The commit's own sync makes it durable.
 fn Journal.write_mark(edit self, end: Int) {
   // A backup that has been copied over the file needs its own marks.
-  if block.read(@file, 0) is some(first) and first.payload() != bytes.encode(@head) {
+  if block.read(@file, 0) is some(first) and first.payload() != @head.payload() {
     fail @file.error(:changed)
   }
 
@@ -489,7 +494,7 @@ pub fn Journal.write(edit self, run: Run) {
 
 // Commits all the pages that were written, together. A failure is as for `log`.
 pub fn Journal.seal(edit self) {
-  require not @is_sealed and not @is_outdated() and @is_end_marked()
+  require not @is_sealed and @format().has_marks and @is_end_marked()
 
   claim before io.File.write_at(file, at, contents) {
     file == old @file and (old self).is_free(at, contents.size)

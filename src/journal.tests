@@ -83,7 +83,7 @@ test "a last entry whose size is garbled is ignored, whatever that size is" (siz
 }
 
 test "a journal in another format isn't taken for one in this" {
-  head = Start { format: format + 1, salt: 1, base_pages: 0 }
+  head = Start { format: formats.latest.number + 1, salt: 1, base_pages: 0 }
   io.save("journal", Block(none, bytes.encode(head)).bytes)
   expect open(io.open("journal")) is none
 }

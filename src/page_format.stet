@@ -33,7 +33,7 @@ pub data Header {
   // These pages are free, and so is every page that can be reached from them.
   spare: List<PageId> = [],
 
-  // Whether the date trees keep sums. Earlier releases kept none.
+  // Whether the date trees keep sums. They do from the fourth format on.
   has_sums: Bool = false,
 }
 

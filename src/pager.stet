@@ -7,6 +7,7 @@ import bytes
 import io
 import ./block { Damaged, PageId, Run, unexpected_page }
 import ./cache { Cache, CacheSize }
+import ./formats { Format }
 import ./page_format { Capacity, Header, Page, header_page, least_room }
 import ./snapshot { Snapshot }
 import ./storage { Storage }
@@ -41,8 +42,7 @@ pub fn Pager.capacity(self) -> Capacity { @header.capacity }
 
 pub fn Pager.has_sums(self) -> Bool { @header.has_sums }
 
-// Whether this release made the store. Any other is converted before it's edited.
-pub fn Pager.is_current(self) -> Bool { @storage.journal.has_versions() }
+pub fn Pager.format(self) -> Format { @storage.journal.format() }
 
 pub fn Pager.check_files(edit self) { @storage.check() }
 

@@ -109,8 +109,7 @@ pub spec fn Snapshot.is_sound_index(self, parts: [Part]) -> Bool {
   }
 }
 
-// Each date tree adds up just its branch's cheap side. An earlier release's store needn't meet
-// this.
+// Each date tree adds up just its branch's cheap side. A store with no sums needn't meet this.
 pub spec fn Snapshot.has_sound_sums(self) -> Bool {
   @has_sound_sums_by_date() and every id, _ in @orders {
     if @fork(id) is some(fork) { @adds_up_cheap_side(id, fork) }

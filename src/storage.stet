@@ -197,7 +197,7 @@ pub fn Storage.read(edit self, id: PageId) -> Block {
   claim if succeeds and not @evicted.has(id) {
     last Journal.read(_, id) returned some(latest) and result == latest
       or last Journal.base_version(_, id) returned version
-        and if @journal.has_versions() { version == result.checksum() }
+        and if @journal.format().has_page_checksums { version == result.checksum() }
   }
 
   if @evicted.get(id) is some(page) { return page }
@@ -262,7 +262,9 @@ fn Storage.empty_journal(edit self) {
   }
 
   claim if succeeds { @journal.log_size() == 0 }
-  claim if succeeds { @journal.has_versions() == (old @journal).has_versions() }
+  claim if succeeds {
+    @journal.format().has_page_checksums == (old @journal).format().has_page_checksums
+  }
 
   salt = @journal.next_salt else journal.new_salt()
   next = @journal.next_versions(salt)
@@ -312,7 +314,7 @@ pub fn Draft.publish(take self, page_count: PageId) -> Storage {
       and after Draft.write(_, _, _) returned _ { io.File.sync(@pages) returned _ }
   }
 
-  claim if succeeds { result.journal.has_versions() }
+  claim if succeeds { result.journal.format().has_page_checksums }
 
   salt = journal.new_salt()
   first = block.read_page(@pages, 0, 0, @versions.get(0))

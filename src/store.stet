@@ -7,6 +7,7 @@ import ./bulk
 import ./cache { CacheSize }
 import ./corners { Corners }
 import ./counted_tree { Tree }
+import ./formats
 import ./journal { Journal }
 import ./first_format { FirstFormatStore }
 import ./orders {
@@ -92,7 +93,9 @@ pub fn open(take found: Found, cache_size: CacheSize) -> Store {
   match take found {
     :later_format(files) => {
       var store = Store(files, cache_size)
-      if store.pages.is_current() or store.pages.storage.access is :reading { return store }
+      if store.pages.format() == formats.latest or store.pages.storage.access is :reading {
+        return store
+      }
 
       var batches = List<Rows>()
       store.read_orders(orders => batches.push(Rows.of(orders)))
@@ -192,7 +195,7 @@ pub fn Store.total(edit self, area: Rectangle) -> Total {
     }
   }
 
-  // Only an earlier release's store is read in full.
+  // Only a store with no sums is read in full.
   claim if old @pages.header.has_sums { Store.read_orders never called }
   claim @catalog == old @catalog
 

@@ -195,7 +195,7 @@ pub data Tally {
   first_day: Day = 0,
   last_day: Day = 0,
 
-  // The page with each entry's sum, which a count needn't read. Earlier releases made none.
+  // The page with each entry's sum, which a count needn't read. It's none before the fourth format.
   sums: PageId? = none,
 }
 
