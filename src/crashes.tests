@@ -84,7 +84,7 @@ const most_changes = 300
 // Opens and checks the store, and counts its orders.
 fn size_of(access: Access) -> Int {
   found = storage.open("db", access)
-  if found is :first_format(files) and access is :reading { return files.store.size() }
+  if found is :first_format(source, _) and access is :reading { return source.size() }
 
   var opened = store.open(found, roomy_cache)
   _ = opened.check()

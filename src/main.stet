@@ -107,8 +107,8 @@ fn run(folder: Path, cache_size: CacheSize, command: Command) {
 
 fn answer_one(folder: Path, cache_size: CacheSize, request: Request) {
   found = storage.open(folder, if request.is_edit() { :editing } else { :reading })
-  if found is :first_format(files) and not request.is_edit() {
-    return io.write_stdout("{requests.answer_from_first_format(files.store, request)}\n")
+  if found is :first_format(source, _) and not request.is_edit() {
+    return io.write_stdout("{requests.answer_from_first_format(source, request)}\n")
   }
 
   var opened = store.open(found, cache_size)

@@ -48,13 +48,10 @@ pub type Storage {
   claim @pages.name == @folder.name_of(pages_name)
     or (@access is :reading and @pages.name == @folder.name_of(draft_name))
 
-pub type FirstFormatStorage {
-  folder: io.Folder,
-  lock: io.Lock,
-  pub readonly store: FirstFormatStore,
-}
+// A store's folder, once it's this run's turn.
+pub type LockedFolder { folder: io.Folder, lock: io.Lock }
 
-pub type Found = first_format(FirstFormatStorage) | later_format(Storage)
+pub type Found = first_format(FirstFormatStore, LockedFolder) | later_format(Storage)
 
 pub type Draft { folder: io.Folder, lock: io.Lock, pages: io.File, versions: Versions = Versions() }
   claim @pages.name == @folder.name_of(draft_name)
@@ -82,7 +79,7 @@ pub fn open(path: Path, access: Access) -> Found {
   if access is :reading and has_commits { folder.sync(journal.file_name) }
 
   match take files {
-    :first_format(store) => :first_format(FirstFormatStorage { folder, lock, store })
+    :first_format(store) => :first_format(store, LockedFolder { folder, lock })
     :later_format(pages, log) => {
       var storage = Storage { folder, lock, access, pages, journal: log }
       if access is :editing {
@@ -280,20 +277,23 @@ pub fn create(path: Path) -> Draft {
   folder = io.Folder.open_or_create(path)
   lock = lock_folder(folder, :editing)
   if find_files(folder, :reading) is not none { fail Refusal.store_exists }
-  start_draft(folder, lock)
+  LockedFolder { folder, lock }.start_draft()
 }
 
-// The store stays as it is until the draft is published. It has to be open for editing.
-pub fn FirstFormatStorage.replace(take self) -> Draft { start_draft(take @folder, take @lock) }
+// Closes the store's files, and keeps its turn.
+pub fn Storage.into_folder(take self) -> LockedFolder {
+  LockedFolder { folder: take @folder, lock: take @lock }
+}
 
-pub fn Storage.replace(take self) -> Draft { start_draft(take @folder, take @lock) }
-
-fn start_draft(take folder: io.Folder, take lock: io.Lock) -> Draft {
+// Any store that's there stays as it is until the draft is published. The folder has to be locked
+// for editing.
+pub fn LockedFolder.start_draft(take self) -> Draft {
   // The draft's name is durable before its journal can be, or a power cut could keep just that.
   claim after io.Folder.create_new(made_in, _, _) returned _ {
     if succeeds { io.Folder.sync(made_in, "") returned _ }
   }
 
+  LockedFolder { folder, lock } = take self
   folder.remove(draft_name, durable: false)
   pages = folder.create_new(draft_name, replacing: pages_name)
   folder.sync()

@@ -22,7 +22,7 @@ import ./reports { Progress, Usage }
 import ./rows { Rows }
 import ./slabs { repeated_id }
 import ./snapshot { Snapshot, needs_rebuild }
-import ./storage { Found, Storage }
+import ./storage { Found, LockedFolder, Storage }
 
 // How many orders a full scan reads at a time.
 const scan_batch = 4096
@@ -85,44 +85,58 @@ pub fn create(
   Store(bulk.write_store(storage.create(folder), capacity, orders), cache_size)
 }
 
-// Makes a store anew from its orders, if an earlier release made it and it's open for editing. One
-// in the first format has to be.
+// Converts a store in an earlier format, unless it's only open for reading. One in the first format
+// can't be, since a Store doesn't know its pages.
 pub fn open(take found: Found, cache_size: CacheSize) -> Store {
   claim if succeeds { result.is_committed() }
 
-  match take found {
+  conversion = match take found {
+    :first_format(source, folder) => Conversion.of_first_format(source, folder)
     :later_format(files) => {
-      var store = Store(files, cache_size)
-      if store.pages.format() == formats.latest or store.pages.storage.access is :reading {
-        return store
-      }
-
-      var batches = List<Rows>()
-      store.read_orders(orders => batches.push(Rows.of(orders)))
-      capacity = store.pages.capacity()
-      orders = slabs.sort_by_id(batches)
-      draft = (take store.pages).into_storage().replace()
-      Store(bulk.write_store(draft, capacity, orders), cache_size)
-    }
-    :first_format(files) => {
-      orders = slabs.sort_by_id(pack_orders(files.store))
-
-      // As many as were sure to fit was the default, which is now as many as do fit.
-      chosen = files.store.capacity()
-      capacity = if chosen == widest_orders_per_page { max_capacity } else { chosen }
-      Store(bulk.write_store(files.replace(), capacity, orders), cache_size)
+      store = Store(files, cache_size)
+      if not store.needs_conversion() { return store }
+      Conversion.of(store)
     }
   }
+
+  Store(conversion.finish(), cache_size)
 }
 
-fn pack_orders(source: FirstFormatStore) -> List<Rows> {
+fn Store.needs_conversion(self) -> Bool {
+  @pages.format() != formats.latest and @pages.storage.access is :editing
+}
+
+// A store is converted by making it anew, so this is all that's kept of it.
+type Conversion { folder: LockedFolder, capacity: Capacity, batches: List<Rows> }
+
+fn Conversion.of(take source: Store) -> Conversion {
+  var batches = List<Rows>()
+  source.read_orders(orders => batches.push(Rows.of(orders)))
+  capacity = source.pages.capacity()
+  Conversion { folder: (take source.pages).into_storage().into_folder(), capacity, batches }
+}
+
+fn Conversion.of_first_format(
+  take source: FirstFormatStore,
+  take folder: LockedFolder,
+) -> Conversion {
   var batches = List<Rows>(), waiting = List<Order>()
   source.read_orders(more => {
     waiting.extend(more)
     if waiting.size >= slabs.usual_size { batches.push(Rows.of(waiting.take())) }
   })
 
-  batches + [Rows.of(waiting)]
+  batches.push(Rows.of(waiting))
+
+  // As many as were sure to fit was the default, which is now as many as do fit.
+  chosen = source.capacity()
+  capacity = if chosen == widest_orders_per_page { max_capacity } else { chosen }
+  Conversion { folder, capacity, batches }
+}
+
+fn Conversion.finish(take self) -> Storage {
+  orders = slabs.sort_by_id(take @batches)
+  bulk.write_store((take @folder).start_draft(), @capacity, orders)
 }
 
 fn Store.new(take files: Storage, cache_size: CacheSize) -> Store {
