@@ -4,11 +4,9 @@ import io
 import random
 import system { FakeDisk }
 import ./block { Damaged }
-import ./helpers {
-  fourth_format_files, first_format_files, second_format_files, third_format_files,
-}
 import ./orders { Order, Rectangle, everything }
 import ./rows { Rows }
+import ./samples { Sample }
 import ./storage { Access, Refusal }
 import ./store { Store }
 
@@ -35,16 +33,11 @@ fn set_up(origin: Origin) {
       set_up(:closed)
       io.rename("db/pages", "db/pages.new")
     }
-    :first_format => for (name, contents) in first_format_files() { restore(name, contents) }
-    :second_format => for (name, contents) in second_format_files() { restore(name, contents) }
-    :third_format => for (name, contents) in third_format_files(true) { restore(name, contents) }
-    :fourth_format => for (name, contents) in fourth_format_files(true) { restore(name, contents) }
+    :first_format => Sample.first_killed.save()
+    :second_format => Sample.second_killed.save()
+    :third_format => Sample.third_killed.save()
+    :fourth_format => Sample.fourth_sealed.save()
   }
-}
-
-fn restore(name: Str, contents: [u8]) {
-  io.make_folders("db")
-  io.save("db/{name}", contents)
 }
 
 const roomy_cache = 1000
@@ -245,7 +238,7 @@ test "no run in a copy changes the original, whatever state it was in and whiche
       if each(true, false) {
         file_details.make_hard_link("original/{name}", "db/{name}")
       } else {
-        restore(name, contents)
+        io.save("db/{name}", contents)
       }
     }
 

@@ -1,22 +1,21 @@
 import system { FakeDisk }
-import ./helpers { full_list, full_scan, full_total, first_format_files, first_format_orders }
+import ./helpers { full_list, full_scan, full_total }
+import ./samples { Sample }
 
 with Fs, Disk, FileInfo, FileControl = FakeDisk.new()
 
-fn write_sample() {
-  for (name, contents) in first_format_files() { Fs.files[name] = contents }
-}
+const sample = Sample.first_killed
 
 fn reopen() -> FirstFormatStore {
-  open(io.open("pages"), io.open("journal")) else panic("it has a commit")
+  open(io.open("db/pages"), io.open("db/journal")) else panic("it has a commit")
 }
 
 test "a store gives its orders, with the edits that are still in its journal" {
-  write_sample()
+  sample.save()
   store = reopen()
   var found = List<Order>()
   store.read_orders(orders => found.extend(orders))
-  expect found == first_format_orders() and store.size() == 22 and store.capacity() == 4
+  expect found == sample.orders() and store.size() == 22 and store.capacity() == 4
   for id in 0..34 {
     expect store.get(id) == found.first_where(order => order.id == id)
   }
@@ -26,27 +25,27 @@ test "a store gives its orders, with the edits that are still in its journal" {
 }
 
 test "a store's answers equal a full scan" (low: u8, width: u8, first: u8, length: u8) {
-  write_sample()
+  sample.save()
   area = Rectangle {
     prices: Range { low: Int(low) * 10, high: (Int(low) + width - 20) * 10 },
     days: Range { low: 20_818 + Int(first) % 10, high: 20_820 + Int(length) % 10 },
   }
 
-  expected = full_scan(first_format_orders(), area)
+  expected = full_scan(sample.orders(), area)
   expect reopen().count(area) == expected and reopen().scan(area) == expected
-  expect reopen().total(area) == full_total(first_format_orders(), area)
+  expect reopen().total(area) == full_total(sample.orders(), area)
 
   window = Window { skip: each(0, 2, Int.max_value()), limit: each(0, 3, 1000) }
-  expect reopen().list(area, window) == full_list(first_format_orders(), area, window)
+  expect reopen().list(area, window) == full_list(sample.orders(), area, window)
 }
 
 test "a torn commit is ignored, and other damage is reported" {
-  write_sample()
-  Fs.files["journal"][block.size + 20] ^= 1
+  sample.save()
+  Fs.files["db/journal"][block.size + 20] ^= 1
   expect reopen().get(7) is not none and reopen().get(1) is none
 
   page = each(2, 3, 40)
-  Fs.files["pages"][page * block.size + 20] ^= 1
+  Fs.files["db/pages"][page * block.size + 20] ^= 1
   expect reopen().check() fails Damaged { .. }
 }
 

@@ -132,92 +132,6 @@ fn add_days(edit snapshot: Snapshot, edit pages: Pager, id: PageId) -> List<DayC
   below
 }
 
-// An earlier release made this store with four orders to a page, from orders 1 to 32. Then a dozen
-// edits began a rebuild of the root, and it was killed with its last commit in the journal.
-// The zeros at the end of each block are left out.
-const first_pages: [u8] = embed "samples/first_pages.bin"
-const first_journal: [u8] = embed "samples/first_journal.bin"
-
-pub fn first_format_files() -> List<(Text, List<u8>)> {
-  [("pages", with_padding(first_pages)), ("journal", with_padding(first_journal))]
-}
-
-fn with_padding(trimmed: [u8]) -> List<u8> {
-  var blocks = List<u8>(), at = 0
-  while at < trimmed.size {
-    end = at + 14 + Int(trimmed.load_le16(at + 12))
-    blocks.extend(trimmed[at..end])
-    blocks.grow_to(blocks.size.round_up(4096), 0)
-    at = end
-  }
-
-  blocks
-}
-
-pub fn first_format_orders() -> List<Order> {
-  List
-    .filled_by(32, n => Order { id: n + 1, price: (n + 1) * 100, day: 20_819 + n % 9 })
-    .filter(order => not [2, 3, 5, 6, 7, 9, 10, 11, 13, 14].has(order.id))
-}
-
-// A release that wrote the second format made this store from orders 1 to 3, and was killed after
-// it had logged orders 4 to 13 one at a time. Order n costs n * 100, and is of 2027-01-01.
-const second_pages: [u8] = embed "samples/second_pages.bin"
-const second_journal: [u8] = embed "samples/second_journal.bin"
-
-pub fn second_format_files() -> List<(Text, List<u8>)> {
-  [("pages", second_pages.list()), ("journal", second_journal.list())]
-}
-
-// The last release that kept no sums made this store with four orders to a page, from orders 1 to
-// 32, and removed 11 of them. It was closed while it was building the root's replacement. Another
-// session then logged four edits, and was killed.
-// Each block is given by a size and that many bytes, since the rest are zeros.
-const third_pages: [u8] = embed "samples/third_pages.bin"
-const third_closed_journal: [u8] = embed "samples/third_closed_journal.bin"
-const third_killed_journal: [u8] = embed "samples/third_killed_journal.bin"
-
-pub fn third_format_files(is_killed: Bool) -> List<(Text, List<u8>)> {
-  journal = if is_killed { third_killed_journal } else { third_closed_journal }
-  [("pages", with_zeros(third_pages)), ("journal", with_zeros(journal))]
-}
-
-fn with_zeros(trimmed: [u8]) -> List<u8> {
-  var blocks = List<u8>(), rest = trimmed
-  while rest.le16(0) is some(size) {
-    blocks.extend(rest[2..][..size])
-    blocks.grow_by(4096 - Int(size), 0)
-    rest = rest[2..][size..]
-  }
-
-  blocks
-}
-
-pub fn third_format_orders(is_killed: Bool) -> List<Order> {
-  closed = List
-    .filled_by(32, n => Order { id: n + 1, price: (n + 1) * 100, day: 20_819 + n % 9 })
-    .filter(order => not [1, 2, 3, 5, 6, 7, 9, 10, 11, 13, 14].has(order.id))
-  if not is_killed { return closed }
-
-  closed.filter(order => order.id != 4 and order.id != 8) + [
-    Order { id: 40, price: -250, day: 20_838 },
-    Order { id: 4, price: 450, day: 20_839 },
-    Order { id: 41, price: 1250, day: 20_840 },
-  ]
-}
-
-// The last release that didn't record its pages' versions made this store by the same steps, so it
-// has the orders of the third when that was killed. The next run was killed once it had sealed a
-// checkpoint of them.
-const fourth_pages: [u8] = embed "samples/fourth_pages.bin"
-const fourth_killed_journal: [u8] = embed "samples/fourth_killed_journal.bin"
-const fourth_sealed_journal: [u8] = embed "samples/fourth_sealed_journal.bin"
-
-pub fn fourth_format_files(is_sealed: Bool) -> List<(Text, List<u8>)> {
-  journal = if is_sealed { fourth_sealed_journal } else { fourth_killed_journal }
-  [("pages", with_zeros(fourth_pages)), ("journal", with_zeros(journal))]
-}
-
 const odd_numbers: List<Text> = [
   "-5", "+5", "007", "", "1.5", "12a", "9223372036854775807", "9223372036854775808",
   "000000000000000000000001", "12345678:", "1234_5678_9", "12/", "1é",

@@ -5,9 +5,8 @@ import server/scenarios {
   CommandResult, HostProcess, start_command, wait, check_all_or_nothing, check_concurrent,
   read_file_bytes, run_command, write_file,
 }
-import ./helpers {
-  fourth_format_files, log_start, first_format_files, second_format_files, third_format_files,
-}
+import ./helpers { log_start }
+import ./samples { Sample }
 
 const count_all = "db count 0 1000 2027-01-01 2027-12-31"
 const total_all = "db total 0 1000 2027-01-01 2027-12-31"
@@ -393,15 +392,20 @@ test "seven puts aren't lost with the last 4 KB of their journal" with scenarios
   })
 }
 
-fn with_first_format(scene: fn()) {
+fn with_sample(sample: Sample, scene: fn()) {
   with_tool(() => {
-    for (name, contents) in first_format_files() { write_file("db/{name}", contents) }
+    for (name, contents) in sample.files() { write_file("db/{name}", contents) }
     scene()
   })
 }
 
+fn expect_unchanged(sample: Sample) {
+  for (name, contents) in sample.files() { expect read_file_bytes("db/{name}") == contents }
+  expect read_file_bytes("db/pages.new") is none
+}
+
 test "a store in the first format is read as it is, and the first edit converts it" with scenarios {
-  with_first_format(() => {
+  with_sample(:first_killed, () => {
     expect ask(count_all) == "3" and ask("db scan 0 1000 2027-01-01 2027-12-31") == "3"
     expect ask(total_all) == "orders=3 sum=1300"
     expect ask("db list 0 1000 2027-01-01 2027-12-31 1 1") == "orders=3; 4 400 2027-01-04"
@@ -409,7 +413,7 @@ test "a store in the first format is read as it is, and the first edit converts 
     expect ask("db status") == "orders=22 rebuild=building branch=22 behind=1"
     expect ask("db check") == "ok orders=22 depth=3 pages=104 spare=0"
     expect run_command("db create").stderr == "rangetree: db: there's a store there already\n"
-    for (name, contents) in first_format_files() { expect read_file_bytes("db/{name}") == contents }
+    expect_unchanged(:first_killed)
 
     expect ask("db put 2 200 2027-01-02") == "added"
     expect ask(count_all) == "4" and ask("db status") == "orders=23 rebuild=none"
@@ -418,127 +422,77 @@ test "a store in the first format is read as it is, and the first edit converts 
   })
 }
 
-test "whatever fails, a store is wholly converted or stays as it was" with scenarios {
-  with_first_format(
-    () => check_all_or_nothing(
-      "db rebuild",
-      reads: [count_all, "db status", "db check"],
-      ignored_files: store_files,
-    )
-  )
-}
-
-fn with_second_format(scene: fn()) {
-  with_tool(() => {
-    for (name, contents) in second_format_files() { write_file("db/{name}", contents) }
-    scene()
-  })
-}
-
 test "a store in the second format keeps its orders, whether it was killed or closed"
     with scenarios {
-  with_second_format(() => {
-    is_closed = each(true, false)
-    if is_closed { write_file("db/journal", second_format_files()[1].1[..4096]) }
-    size = if is_closed { 3 } else { 13 }
-
-    files = store_files.map(name => read_file_bytes(name))
-    expect ask(count_all) == "{min(size, 10)}" and ask("db check").starts_with("ok orders={size} ")
-    sum = if is_closed { 600 } else { 5500 }
-    expect ask(total_all) == "orders={min(size, 10)} sum={sum}"
-    expect ask("db list 0 1000 2027-01-01 2027-12-31 2 1")
-      == "orders={min(size, 10)}; 3 300 2027-01-01"
-    expect store_files.map(name => read_file_bytes(name)) == files
+  (sample, count, sum) = each((Sample.second_closed, 3, 600), (Sample.second_killed, 10, 5500))
+  size = sample.orders().size
+  with_sample(sample, () => {
+    expect ask(count_all) == "{count}" and ask("db check").starts_with("ok orders={size} ")
+    expect ask(total_all) == "orders={count} sum={sum}"
+    expect ask("db list 0 1000 2027-01-01 2027-12-31 2 1") == "orders={count}; 3 300 2027-01-01"
+    expect_unchanged(sample)
 
     expect ask("db put 20 0 2027-01-01") == "added"
-    expect ask(count_all) == "{min(size, 10) + 1}"
-    expect ask(total_all) == "orders={min(size, 10) + 1} sum={sum}"
+    expect ask(count_all) == "{count + 1}" and ask(total_all) == "orders={count + 1} sum={sum}"
     expect ask("db check").starts_with("ok orders={size + 1} ")
   })
 }
 
-test "whatever fails, a store in the second format keeps its log's edits" with scenarios {
-  with_second_format(
-    () => check_all_or_nothing(
-      "db remove 5",
-      reads: [count_all, "db check"],
-      ignored_files: store_files,
-    )
-  )
-}
-
-fn with_third_format(is_killed: Bool, scene: fn()) {
-  with_tool(() => {
-    for (name, contents) in third_format_files(is_killed) { write_file("db/{name}", contents) }
-    scene()
-  })
-}
-
-test "redoing the log of a store with no sums changes the pages that it did then" with scenarios {
-  with_third_format(true, () => {
+test "redoing a log in the third format changes the pages that it did then" with scenarios {
+  with_sample(:third_killed, () => {
     expect ask("db status") == "orders=22 rebuild=building branch=22 behind=5"
     expect ask("db check") == "ok orders=22 depth=3 pages=69 spare=0"
   })
 }
 
-test "a store with no sums answers as it is, and the same once it's converted" with scenarios {
-  is_killed = each(true, false)
-  expected: List<Text> = if is_killed {
+test "a store in the third format answers as it is, and the same once it's converted"
+    with scenarios {
+  sample = each(Sample.third_killed, :third_closed)
+  expected: List<Text> = if sample is :third_killed {
     ["orders=1 sum=450", "orders=1; 4 450 2027-01-21"]
   } else {
     ["orders=2 sum=1200", "orders=2; 4 400 2027-01-04; 8 800 2027-01-08"]
   }
 
-  with_third_format(is_killed, () => {
+  with_sample(sample, () => {
     expect [ask(total_all), ask(list_all)] == expected
-    for (name, contents) in third_format_files(is_killed) {
-      expect read_file_bytes("db/{name}") == contents
-    }
+    expect_unchanged(sample)
 
     expect ask("db session") == "" and ask("db status").ends_with(" rebuild=none")
     expect [ask(total_all), ask(list_all)] == expected
   })
 }
 
-test "whatever fails, a store with no sums is wholly converted or stays as it was" with scenarios {
-  with_third_format(
-    each(true, false),
-    () => check_all_or_nothing(
-      "db rebuild",
-      reads: [count_all, total_all, "db status", "db check"],
-      ignored_files: store_files,
-    ),
-  )
-}
-
-fn with_fourth_format(is_sealed: Bool, scene: fn()) {
-  with_tool(() => {
-    for (name, contents) in fourth_format_files(is_sealed) { write_file("db/{name}", contents) }
-    scene()
-  })
-}
-
 test "a store in the fourth format answers as its own release did" with scenarios {
-  is_sealed = each(true, false)
-  with_fourth_format(is_sealed, () => {
+  sample = each(Sample.fourth_sealed, :fourth_killed)
+  with_sample(sample, () => {
     expect ask("db status") == "orders=22 rebuild=building branch=22 behind=5"
     expect ask("db check") == "ok orders=22 depth=3 pages=87 spare=0"
     expect ask(total_all) == "orders=1 sum=450"
-    for (name, contents) in fourth_format_files(is_sealed) {
-      expect read_file_bytes("db/{name}") == contents
-    }
+    expect_unchanged(sample)
 
     expect ask("db put 1 100 2027-01-01") == "added" and ask(total_all) == "orders=2 sum=550"
     expect ask("db check").starts_with("ok orders=23 ")
   })
 }
 
-test "whatever fails, a store in the fourth format is wholly converted or stays as it was"
-    with scenarios {
-  with_fourth_format(
-    each(true, false),
+test "a purge converts a store in an earlier format" with scenarios {
+  with_sample(each(Sample.first_killed, :third_closed), () => {
+    expect ask("db purge 400 1200 2027-01-01 2027-12-31") == "removed=3"
+    expect ask("db total 400 1500 2027-01-01 2027-12-31") == "orders=1 sum=1500"
+    expect ask("db check").starts_with("ok ")
+  })
+}
+
+test "whatever fails, a store is wholly converted or stays as it was" with scenarios {
+  sample = each(Sample.all)
+
+  // Order 5 is only in this one's log.
+  edit_command = if sample is :second_killed { "db remove 5" } else { "db rebuild" }
+  with_sample(
+    sample,
     () => check_all_or_nothing(
-      "db rebuild",
+      edit_command,
       reads: [count_all, total_all, "db status", "db check"],
       ignored_files: store_files,
     ),
@@ -546,19 +500,11 @@ test "whatever fails, a store in the fourth format is wholly converted or stays 
 }
 
 test "once any earlier store is converted, a page from another moment is reported" with scenarios {
-  with_tool(() => {
-    files = each(
-      first_format_files(),
-      second_format_files(),
-      third_format_files(true),
-      fourth_format_files(true),
-      fourth_format_files(false),
-    )
-
-    for (name, contents) in files { write_file("db/{name}", contents) }
+  sample = each(Sample.all)
+  with_sample(sample, () => {
     expect ask("db session") == ""
     saved = read_pages("db")
-    expect ask("db remove 12") == "removed"
+    expect ask(if sample is :second_closed { "db remove 2" } else { "db remove 12" }) == "removed"
     write_file(
       "db/pages",
       read_pages("db")[..4096] + saved[4096..] + read_pages("db")[saved.size..],
@@ -904,18 +850,6 @@ test "after a kill, a purge is redone in its place among the other edits" with s
 
     expect ask("shop list {january} 0 50") == "orders=1; 1 200 2027-01-03"
     expect_session([("count {january}", "1"), ("scan {all_orders}", "6")])
-  })
-}
-
-test "a purge converts an earlier release's store" with scenarios {
-  with_tool(() => {
-    for (name, contents) in each(first_format_files(), third_format_files(false)) {
-      write_file("db/{name}", contents)
-    }
-
-    expect ask("db purge 400 1200 2027-01-01 2027-12-31") == "removed=3"
-    expect ask("db total 400 1500 2027-01-01 2027-12-31") == "orders=1 sum=1500"
-    expect ask("db check").starts_with("ok ")
   })
 }
 

@@ -5,12 +5,12 @@ import random
 import system { FakeDisk }
 import ./builder { Builder, Built, Merging, Task }
 import ./helpers {
-  batches_of, full_list, full_scan, full_total, log_start, first_format_files, orders_within,
-  random_order, random_orders, random_rectangle, take_snapshot, third_format_files,
-  third_format_orders,
+  batches_of, full_list, full_scan, full_total, log_start, orders_within, random_order,
+  random_orders, random_rectangle, take_snapshot,
 }
 import ./orders { everything }
 import ./page_format { Child, Page }
+import ./samples { Sample }
 
 with Fs, Disk, FileInfo, FileControl = FakeDisk.new()
 
@@ -593,10 +593,8 @@ test "a store that's made in slabs has the tree that one plain sort gives" (seed
 
 test "a conversion and a checkpoint keep each file's permissions" {
   mode = each(0o600, 0o660)
-  for (name, contents) in each(first_format_files(), third_format_files(true)) {
-    Fs.files["db/{name}"] = contents
-    file_details.chmod("db/{name}", mode)
-  }
+  each(Sample.first_killed, :third_killed).save()
+  for name in io.list_names("db") { file_details.chmod("db/{name}", mode) }
 
   var store = reopen(roomy_cache)
   expect store.remove(12)
@@ -610,10 +608,10 @@ test "a conversion and a checkpoint keep each file's permissions" {
 
 // Redoing a longer log than the sample's would make such edits, in memory.
 test "a reader of a store with no sums answers rightly, whatever edits it redoes" (seed: u32) {
-  is_killed = seed % 2 == 0
-  for (name, contents) in third_format_files(is_killed) { Fs.files["db/{name}"] = contents }
+  sample = if seed % 2 == 0 { Sample.third_killed } else { :third_closed }
+  sample.save()
   var store = open(storage.open("db", :reading), if seed % 3 == 0 { 5 } else { roomy_cache })
-  var model = Map.of(third_format_orders(is_killed), order => (order.id, order))
+  var model = Map.of(sample.orders(), order => (order.id, order))
   var rng = random.new(seed)
   for _ in 0..40 {
     window = Window { skip: 0, limit: 1000 }
@@ -630,12 +628,11 @@ test "a reader of a store with no sums answers rightly, whatever edits it redoes
 }
 
 test "a store with no sums is given them as it's opened for editing, and keeps its capacity" {
-  is_killed = each(true, false)
-  for (name, contents) in third_format_files(is_killed) { Fs.files["db/{name}"] = contents }
+  sample = each(Sample.third_killed, :third_closed)
+  sample.save()
   _ = reopen(each(1, roomy_cache))
 
   var store = open(storage.open("db", :reading), roomy_cache)
   expect store.pages.has_sums() and store.pages.capacity() == 4 and store.check().spare_pages == 0
-  expect store.catalog.ids.check(edit store.pages)
-    == third_format_orders(is_killed).sorted_by(order => order.id)
+  expect store.catalog.ids.check(edit store.pages) == sample.orders()
 }
