@@ -4,7 +4,8 @@ import io
 import random
 import system { FakeDisk }
 import ./block { Damaged }
-import ./orders { Order, Rectangle, everything }
+import ./helpers { everywhere, files_in, open_store, roomy_cache }
+import ./orders { Order }
 import ./rows { Rows }
 import ./samples { Sample }
 import ./storage { Access, Refusal }
@@ -40,8 +41,6 @@ fn set_up(origin: Origin) {
   }
 }
 
-const roomy_cache = 1000
-
 // The session's orders have ids from this up, and no other order does.
 const first_id = 100
 const edit_count = 3
@@ -59,7 +58,7 @@ data Stopped { began_with: Int, answered: Int }
 fn run_session(changes: Int, cache_size: Size) -> Stopped? {
   began_with = size_of(:reading)
   Fs.snapshot_at = changes
-  var opened = store.open(storage.open("db", :editing), cache_size), answered = 0
+  var opened = open_store(:editing, cache_size), answered = 0
   for n in 0..edit_count {
     add(edit opened, first_id + n)
     if not Fs.has_snapshot() { answered += 1 }
@@ -81,7 +80,7 @@ fn size_of(access: Access) -> Int {
 
   var opened = store.open(found, roomy_cache)
   _ = opened.check()
-  opened.count(Rectangle { prices: everything, days: everything })
+  opened.count(everywhere)
 }
 
 type Harm = kept | lost | wiped | garbled
@@ -141,7 +140,7 @@ test "whichever names a power cut keeps, a store is as it was, or is the whole n
   changes = each(0..=80)
   Fs.snapshot_at = changes
   if is_conversion {
-    _ = store.open(storage.open("db", :editing), roomy_cache)
+    _ = open_store(:editing)
   } else {
     orders = List.filled_by(size, id => Order { id, price: id, day: 0 })
     _ = store.create("db", 4, roomy_cache, [Rows.of(orders)])
@@ -222,10 +221,6 @@ test "damage to a journal that loses any commit but the last is reported, and ch
   }
 }
 
-fn files_in(folder: Path) -> List<(Text, List<u8>)> {
-  io.list_names(folder).map(name => (name, io.read("{folder}/{name}")))
-}
-
 test "no run in a copy changes the original, whatever state it was in and whichever files they share" {
   set_up(each(Origin.all))
   _ = run_session(each(0..=most_changes), cache_size: roomy_cache) else return
@@ -245,7 +240,7 @@ test "no run in a copy changes the original, whatever state it was in and whiche
     expect size_of(:reading) == size
     _ = storage.create("db") catch Refusal(_) {}
     {
-      var opened = store.open(storage.open("db", :editing), roomy_cache)
+      var opened = open_store(:editing)
       add(edit opened, -1)
       opened.close()
     } catch Refusal(_) {}

@@ -1,21 +1,28 @@
 import bytes
+import io
 import random
 import ./block { PageId, Run }
 import ./cache { CacheSize }
-import ./orders { Listing, Order, Range, Rectangle, Total, Window }
+import ./orders { Listing, Order, Range, Rectangle, Total, Window, everything }
 import ./page_format { Capacity, Header, header_page }
 import ./pager { Pager }
 import ./price_tree { Node }
 import ./rows { Rows }
 import ./snapshot { Snapshot }
 import ./storage { Access, Storage }
+import ./store { Store }
 import ./tally { DayCount }
 
 // Where the log starts in the journal of a small store, whose versions take one block.
 pub const log_start = 4 * block.size
 
+// No test fills a cache of this many pages.
+pub const roomy_cache = 100_000
+
+pub const everywhere = Rectangle { prices: everything, days: everything }
+
 // With so few orders to a page, a few dozen make deep trees.
-pub fn small_pager(capacity: Capacity = 4, cache_size: CacheSize = 100_000) -> Pager {
+pub fn small_pager(capacity: Capacity = 4, cache_size: CacheSize = roomy_cache) -> Pager {
   var draft = storage.create("db")
   var run = Run {}
   run.add(header_page, bytes.encode(Header { capacity, has_sums: true }))
@@ -26,6 +33,15 @@ pub fn small_pager(capacity: Capacity = 4, cache_size: CacheSize = 100_000) -> P
 pub fn open_storage(access: Access) -> Storage {
   :later_format(found) = take storage.open("db", access) else panic("it isn't in the first format")
   found
+}
+
+pub fn open_store(access: Access, cache_size: CacheSize = roomy_cache) -> Store {
+  store.open(storage.open("db", access), cache_size)
+}
+
+// Each file's name and contents.
+pub fn files_in(folder: Path) -> List<(Text, List<u8>)> {
+  io.list_names(folder).map(name => (name, io.read("{folder}/{name}")))
 }
 
 // Pages 0, 1, 2 and so on, or from `first` up.

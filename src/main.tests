@@ -24,6 +24,11 @@ fn ask(arguments: Str) -> Text {
   ran.stdout.trim()
 }
 
+fn expect_damage(arguments: Str) {
+  ran = run_command(arguments)
+  expect ran.exit_code == 3 and ran.stdout == "" and ran.stderr.contains("damaged")
+}
+
 // Order 1 costs 100, order 2 costs 200, and so on.
 fn order_lines(count: Size) -> Text {
   List.filled_by(count, n => "{n + 1} {(n + 1) * 100} 2027-01-0{n % 9 + 1}\n").join("")
@@ -104,7 +109,7 @@ test "a damaged page is reported, and never gives a wrong count" with scenarios 
       var damaged = copy intact
       damaged[at] ^= 1
       write_file("db/pages", damaged)
-      expect run_command("db check").exit_code == 3
+      expect_damage("db check")
       counted = run_command("db count 200 400 2027-01-01 2027-12-31")
       expect counted == CommandResult { stdout: "3\n" }
         or (counted.exit_code == 3 and counted.stdout == "")
@@ -259,8 +264,7 @@ test "a session joins a line that comes in pieces, and keeps other runs out" wit
     }
 
     expect process.stdout() == "removed\n2 200 2027-01-02\n"
-    expect run_command(count_all)
-      == CommandResult { exit_code: 1, stderr: "rangetree: db: the store is in use\n" }
+    expect run_command(count_all) == in_use
     process.signal(:kill)
     expect ask(count_all) == "3"
   })
@@ -337,6 +341,10 @@ fn put_each(session: HostProcess, first_id: Int, count: Size) {
   }
 }
 
+fn read_pages(folder: Str) -> List<u8> {
+  read_file_bytes("{folder}/pages") else panic("there's a page file")
+}
+
 fn read_journal() -> List<u8> {
   read_file_bytes("db/journal") else panic("there's a journal")
 }
@@ -370,8 +378,7 @@ test "a killed session's journal that's then cut to 4,096 bytes is reported" wit
 
     files = store_files.map(name => read_file_bytes(name))
     for request in [count_all, "db check", "db put 201 100 2027-01-01", "db session", "db create"] {
-      ran = run_command(request)
-      expect ran.exit_code == 3 and ran.stdout == "" and ran.stderr.contains("damaged")
+      expect_damage(request)
     }
 
     expect store_files.map(name => read_file_bytes(name)) == files
@@ -532,8 +539,7 @@ test "edits and counts carry on from one run to the next" with scenarios {
 
     write_file("shop/journal", "")
     for request in ["count 0 1500 2027-01-12 2027-01-31", "put 21 100 2027-01-01"] {
-      ran = run_command("shop {request}")
-      expect ran.exit_code == 3 and ran.stdout == "" and ran.stderr.contains("damaged")
+      expect_damage("shop {request}")
     }
   })
 }
@@ -854,7 +860,7 @@ test "after a kill, a purge is redone in its place among the other edits" with s
 }
 
 // Does what `cp -al db copy` would.
-fn take_snapshot() {
+fn make_linked_copy() {
   scenarios.main_host().edit_disk(disk => {
     disk.folders["copy"] = true
     with Fs, Disk, FileInfo, FileControl = edit disk {
@@ -865,10 +871,10 @@ fn take_snapshot() {
   })
 }
 
-test "a store isn't edited while a snapshot shares its files, and nor is the snapshot"
+test "a store isn't edited while a linked copy shares its files, and nor is that copy"
     with scenarios {
   with_four_orders(() => {
-    take_snapshot()
+    make_linked_copy()
     files = store_files.map(name => read_file_bytes(name))
     folder = each("db", "copy")
     request = each(
@@ -889,12 +895,12 @@ test "a store isn't edited while a snapshot shares its files, and nor is the sna
   })
 }
 
-test "a session that's open carries on after a snapshot, and a put is refused at once"
+test "a session that's open carries on after a linked copy, and a put is refused at once"
     with scenarios {
   with_four_orders(() => {
     session = start_command("db session")
     put_each(session, 5, 1)
-    take_snapshot()
+    make_linked_copy()
     put = start_command("db put 9 100 2027-01-01")
     expect put.wait_for_exit(1s) == 1 and put.stderr().contains("hard link")
 
@@ -904,25 +910,16 @@ test "a session that's open carries on after a snapshot, and a put is refused at
   })
 }
 
-test "an edit is refused if a snapshot was taken while it waited" with scenarios {
+test "an edit is refused if a linked copy was made while it waited" with scenarios {
   with_four_orders(() => {
     session = start_command("db session")
     wait(1s)
     put = start_command("db put 9 100 2027-01-01")
     wait(1s)
-    take_snapshot()
+    make_linked_copy()
     session.close_input()
     expect put.wait_for_exit(1s) == 1 and put.stderr().contains("hard link")
   })
-}
-
-fn read_pages(folder: Str) -> List<u8> {
-  read_file_bytes("{folder}/pages") else panic("there's a page file")
-}
-
-fn expect_damage(arguments: Str) {
-  ran = run_command(arguments)
-  expect ran.exit_code == 3 and ran.stdout == "" and ran.stderr.contains("damaged")
 }
 
 test "a page whose write the disk dropped is reported" with scenarios {

@@ -3,23 +3,21 @@ import io
 import random
 import system { FakeDisk }
 import ./block { Damaged }
-import ./helpers { full_total, open_storage, random_order, random_orders, random_rectangle }
-import ./orders { Order, Rectangle, Window, everything }
+import ./helpers {
+  everywhere, full_total, open_storage, open_store, random_order, random_orders, random_rectangle,
+  roomy_cache,
+}
+import ./orders { Order, Rectangle, Window }
 import ./rows { Rows }
 import ./slabs
-import ./storage { Access }
+import ./storage
 import ./store { Store }
 
 with Fs, Disk, FileInfo, FileControl = FakeDisk.new()
 
-const roomy_cache = 1000
-const everywhere = Rectangle { prices: everything, days: everything }
-
 // A store's files, and the orders that they hold. An unfinished checkpoint is replacing some pages,
 // so what the page file has for those doesn't matter.
 data State { journal: List<u8>, pages: List<u8>, orders: List<Order>, replaced: List<Int> }
-
-fn open_store(access: Access) -> Store { store.open(storage.open("db", access), roomy_cache) }
 
 fn this_state() -> State {
   (journal, pages) = (io.read("db/journal"), io.read("db/pages"))

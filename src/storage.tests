@@ -3,7 +3,7 @@ import random
 import sim
 import system { FakeDisk }
 import tasks
-import ./helpers { log_start, open_storage, run_of }
+import ./helpers { files_in, log_start, open_storage, run_of }
 
 with Fs, Disk, FileInfo, FileControl = FakeDisk.new()
 
@@ -327,10 +327,6 @@ fn Storage.make(edit self, change: Change, text: Str) {
     :log => @log(text)
     :save => @save([text])
   }
-}
-
-fn files_in(folder: Path) -> List<(Text, List<u8>)> {
-  io.list_names(folder).map(name => (name, io.read("{folder}/{name}")))
 }
 
 test "a run changes only the store that it opened, whenever another takes its name" {

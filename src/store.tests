@@ -5,18 +5,14 @@ import random
 import system { FakeDisk }
 import ./builder { Builder, Built, Merging, Task }
 import ./helpers {
-  batches_of, full_list, full_scan, full_total, log_start, orders_within, random_order,
-  random_orders, random_rectangle, take_snapshot,
+  batches_of, everywhere, full_list, full_scan, full_total, log_start, open_store, orders_within,
+  random_order, random_orders, random_rectangle, roomy_cache, take_snapshot,
 }
 import ./orders { everything }
 import ./page_format { Child, Page }
 import ./samples { Sample }
 
 with Fs, Disk, FileInfo, FileControl = FakeDisk.new()
-
-const roomy_cache = 100_000
-
-fn reopen(cache_size: CacheSize) -> Store { open(storage.open("db", :editing), cache_size) }
 
 type Model = Map<Int, Order>
 
@@ -118,7 +114,7 @@ test "a store agrees with a map, and a restart goes back to its last commit" (
       }
       :restart => {
         _ = take store
-        store = reopen(cache_size)
+        store = open_store(:editing, cache_size)
         model = committed
       }
     }
@@ -166,7 +162,7 @@ test "answers stay right through every phase of a rebuild, and a restart resumes
     if phases.add(phase) {
       store.commit()
       _ = take store
-      store = reopen(roomy_cache)
+      store = open_store(:editing)
       expect store.catalog.rebuild == rebuild
       _ = store.check()
     }
@@ -185,7 +181,7 @@ test "a reader replays the log, however small its cache, and changes no file" {
   catalog = copy store.catalog
   _ = take store
   files = copy Fs.files
-  var reader = open(storage.open("db", :reading), each(1, 5, roomy_cache))
+  var reader = open_store(:reading, each(1, 5, roomy_cache))
   expect reader.catalog == catalog
   _ = reader.check()
   reader.commit()
@@ -201,7 +197,7 @@ test "a check finds damage to any page or commit in an open store's files" {
 
   // With the small cache, some changed pages go to the journal.
   _ = take earlier
-  var store = reopen(each(3, roomy_cache))
+  var store = open_store(:editing, each(3, roomy_cache))
   _ = store.check()
 
   // Every block and entry begins at a sector, with its checksum. Other sectors begin with zeros.
@@ -234,7 +230,7 @@ test "a purge that would take long to replay is committed by a checkpoint, and n
   expect store.pages.storage.journal.is_empty() == is_long
 
   _ = take store
-  var reader = open(storage.open("db", :reading), roomy_cache)
+  var reader = open_store(:reading)
   expect reader.count(everywhere) == 10
 }
 
@@ -377,8 +373,6 @@ test "the pages of a list, laid end to end, are all of its orders" (seed: u32, c
   expect found == full_list(orders, area, Window { skip: 0, limit: 1000 }).orders
 }
 
-const everywhere = Rectangle { prices: everything, days: everything }
-
 // Reopens a store of rising orders, with each page of orders spoiled unless it has one of these.
 fn with_only_pages_of(take store: Store, prices: [Int]) -> Store {
   for id in catalog_page..store.pages.header.page_count {
@@ -389,7 +383,7 @@ fn with_only_pages_of(take store: Store, prices: [Int]) -> Store {
   }
 
   _ = take store
-  open(storage.open("db", :reading), roomy_cache)
+  open_store(:reading)
 }
 
 test "a total reads no page of orders but the one at each end of its prices" {
@@ -455,7 +449,7 @@ test "a purge of more orders than it holds at a time removes them all, and logs 
   store.commit()
   catalog = copy store.catalog
   _ = take store
-  var reader = open(storage.open("db", :reading), each(5, roomy_cache))
+  var reader = open_store(:reading, each(5, roomy_cache))
   expect reader.catalog == catalog and reader.check() == usage
 }
 
@@ -563,7 +557,7 @@ test "full-sized pages are split as their numbers spread, however small the cach
 
   store.commit()
   store.close()
-  var reopened = reopen(roomy_cache)
+  var reopened = open_store(:editing)
   _ = reopened.check()
   expect reopened.total(everywhere) == full_total(model.values(), everywhere)
   expect reopened.catalog.ids.check(edit reopened.pages)
@@ -596,7 +590,7 @@ test "a conversion and a checkpoint keep each file's permissions" {
   each(Sample.first_killed, :third_killed).save()
   for name in io.list_names("db") { file_details.chmod("db/{name}", mode) }
 
-  var store = reopen(roomy_cache)
+  var store = open_store(:editing)
   expect store.remove(12)
   store.commit()
   store.close()
@@ -610,7 +604,7 @@ test "a conversion and a checkpoint keep each file's permissions" {
 test "a reader of a store with no sums answers rightly, whatever edits it redoes" (seed: u32) {
   sample = if seed % 2 == 0 { Sample.third_killed } else { :third_closed }
   sample.save()
-  var store = open(storage.open("db", :reading), if seed % 3 == 0 { 5 } else { roomy_cache })
+  var store = open_store(:reading, if seed % 3 == 0 { 5 } else { roomy_cache })
   var model = Map.of(sample.orders(), order => (order.id, order))
   var rng = random.new(seed)
   for _ in 0..40 {
@@ -630,9 +624,9 @@ test "a reader of a store with no sums answers rightly, whatever edits it redoes
 test "a store with no sums is given them as it's opened for editing, and keeps its capacity" {
   sample = each(Sample.third_killed, :third_closed)
   sample.save()
-  _ = reopen(each(1, roomy_cache))
+  _ = open_store(:editing, each(1, roomy_cache))
 
-  var store = open(storage.open("db", :reading), roomy_cache)
+  var store = open_store(:reading)
   expect store.pages.has_sums() and store.pages.capacity() == 4 and store.check().spare_pages == 0
   expect store.catalog.ids.check(edit store.pages) == sample.orders()
 }
