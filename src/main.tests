@@ -385,17 +385,19 @@ test "a killed session's journal that's then cut to 4,096 bytes is reported" wit
   })
 }
 
-test "seven puts aren't lost with the last 4 KB of their journal" with scenarios {
+test "wiping the last 4 KB of a killed session's journal loses only the last of seven puts"
+    with scenarios {
   with_tool(() => {
     _ = ask("db create")
     session = start_command("db session")
     put_each(session, 1, 7)
     session.signal(:kill)
 
+    // That block has the seventh's entry, whose loss can't be told from a torn write.
     var left = read_journal()
     left[left.size - 4096..].fill(0)
     write_file("db/journal", left)
-    expect ask(count_all) is "6" | "7"
+    expect ask(count_all) == "6"
   })
 }
 
