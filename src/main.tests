@@ -1,44 +1,106 @@
-// These tests run the real main on a simulated machine.
+// These tests run the real main on a simulated machine. Those of each further subject are in
+// end_to_end/, and share the helpers here.
 import file_details
 import random
 import server/scenarios {
-  CommandResult, HostProcess, start_command, wait, check_all_or_nothing, check_concurrent,
-  read_file_bytes, run_command, write_file,
+  CommandResult, HostProcess, check_all_or_nothing, check_concurrent, read_file_bytes, run_command,
+  start_command, wait, write_file,
 }
 import ./helpers { log_start }
-import ./samples { Sample }
 
-const count_all = "db count 0 1000 2027-01-01 2027-12-31"
-const total_all = "db total 0 1000 2027-01-01 2027-12-31"
-const list_all = "db list 0 1000 2027-01-01 2027-12-31 0 1000"
+pub const count_all = "db count 0 1000 2027-01-01 2027-12-31"
+pub const total_all = "db total 0 1000 2027-01-01 2027-12-31"
+pub const list_all = "db list 0 1000 2027-01-01 2027-12-31 0 1000"
+const all_orders = "{Int.min_value()} {Int.max_value()} 0001-01-01 9999-12-31"
+
+const january = "-500 3000 2027-01-01 2027-01-31"
 
 // The journal's head has a random salt, and the page file may lag behind the journal.
-const store_files: List<Text> = ["db/journal", "db/pages", "db/pages.new"]
+pub const store_files: List<Text> = ["db/journal", "db/pages", "db/pages.new"]
 
-fn with_tool(scene: fn()) { scenarios.run(main, autostart: false, scene) }
+const in_use = CommandResult { exit_code: 1, stderr: "rangetree: db: the store is in use\n" }
+
+pub fn with_tool(scene: fn()) { scenarios.run(main, autostart: false, scene) }
 
 // Runs a command that has to succeed, and returns its answer.
-fn ask(arguments: Str) -> Text {
+pub fn ask(arguments: Str) -> Text {
   ran = run_command(arguments)
   expect ran.exit_code == 0 and ran.stderr == ""
   ran.stdout.trim()
 }
 
-fn expect_damage(arguments: Str) {
+pub fn expect_damage(arguments: Str) {
   ran = run_command(arguments)
   expect ran.exit_code == 3 and ran.stdout == "" and ran.stderr.contains("damaged")
 }
 
+// Sends all the requests to one session, and expects each one's answer.
+fn expect_session(exchanges: [(Text, Text)], exit_code: Int = 0) {
+  ran = run_command("shop session", input: exchanges.map(((line, _)) => "{line}\n").join(""))
+  expect ran.stdout == exchanges.map(((_, answer)) => "{answer}\n").join("")
+  expect ran.exit_code == exit_code
+}
+
+// Gives a session new orders that `count_all` counts, and waits for each answer.
+pub fn put_each(session: HostProcess, first_id: Int, count: Size) {
+  for id in first_id..first_id + count {
+    answers = session.stdout()
+    session.type_text("put {id} 100 2027-01-01\n")
+    wait(1s)
+    expect session.stdout() == "{answers}added\n"
+  }
+}
+
+pub fn read_pages(folder: Str) -> List<u8> {
+  read_file_bytes("{folder}/pages") else panic("there's a page file")
+}
+
 // Order 1 costs 100, order 2 costs 200, and so on.
-fn order_lines(count: Size) -> Text {
+pub fn order_lines(count: Size) -> Text {
   List.filled_by(count, n => "{n + 1} {(n + 1) * 100} 2027-01-0{n % 9 + 1}\n").join("")
 }
 
 // Makes a store whose one bucket is full.
-fn with_four_orders(scene: fn()) {
+pub fn with_four_orders(scene: fn()) {
   with_tool(() => {
     write_file("orders", order_lines(4))
     _ = ask("db create orders --page-orders 4")
+    scene()
+  })
+}
+
+// Makes a store in which the root has just become lopsided, and is being rebuilt. That takes more
+// steps than one edit does.
+fn with_rebuild(scene: fn()) {
+  with_tool(() => {
+    write_file("orders", order_lines(32))
+    _ = ask("db create orders --page-orders 4")
+    for id in [1, 5, 9, 13, 2, 6, 10, 14, 3, 11, 7] { _ = ask("db remove {id}") }
+    expect ask("db status") == "orders=21 rebuild=copying branch=21 behind=0"
+    expect ask("db rebuild 10") == "orders=21 rebuild=building branch=21 behind=0"
+    scene()
+  })
+}
+
+// Makes a store with a refund, prices that tie, and an order just past each side of `january`.
+fn with_shop(scene: fn()) {
+  orders = """
+    1 1999 2027-01-05
+    2 4500 2027-02-14
+    3 -500 2027-01-31
+    10 1999 2027-01-01
+    9 1999 2027-01-20
+    -4 1999 2027-01-31
+    5 0 2027-01-15
+    6 3000 2027-01-10
+    7 3001 2027-01-10
+    8 2500 2026-12-31
+    11 2500 2027-02-01
+    12 -501 2027-01-12
+    """
+  with_tool(() => {
+    write_file("orders.txt", "{orders}\n")
+    expect run_command("shop create orders.txt --page-orders 4") == CommandResult {}
     scene()
   })
 }
@@ -57,6 +119,29 @@ test "orders can be put, replaced, counted and removed" with scenarios {
   })
 }
 
+test "edits and counts carry on from one run to the next" with scenarios {
+  with_tool(() => {
+    write_file("orders.txt", "1 1999 2027-01-05\n2 4500 2027-02-14\n3 -500 2027-01-31\n")
+    expect run_command("shop create orders.txt") == CommandResult {}
+
+    puts = List.filled_by(9, n => "put {n + 11} {n + 11}00 2027-01-{n + 11}\n").join("")
+    rest = "remove 1\nput 2 1500 2027-01-31\ncount -500 1500 2027-01-12 2027-01-31\nstatus\n"
+    expect run_command("shop session", input: puts + rest) == CommandResult {
+      stdout: "added\n".repeat(9) + "removed\nreplaced\n6\norders=11 rebuild=none\n",
+    }
+
+    expect ask("shop put 20 1500 2027-01-12") == "added"
+    expect ask("shop count 0 1500 2027-01-12 2027-01-31") == "6"
+    expect run_command("shop create orders.txt")
+      == CommandResult { exit_code: 1, stderr: "rangetree: shop: there's a store there already\n" }
+
+    write_file("shop/journal", "")
+    for request in ["count 0 1500 2027-01-12 2027-01-31", "put 21 100 2027-01-01"] {
+      expect_damage("shop {request}")
+    }
+  })
+}
+
 test "an edit or a session that ends normally leaves no log to redo" with scenarios {
   with_four_orders(() => {
     ran = if each(true, false) {
@@ -68,6 +153,27 @@ test "an edit or a session that ends normally leaves no log to redo" with scenar
     expect ran == CommandResult { stdout: "removed\n" }
     expect read_file_bytes("db/journal")?.size == log_start and ask(count_all) == "3"
   })
+}
+
+test "each kind of failure has its own exit code" with scenarios {
+  with_four_orders(() => {
+    expect run_command("other get 1")
+      == CommandResult { exit_code: 1, stderr: "rangetree: other: there's no store there\n" }
+    expect run_command("db create")
+      == CommandResult { exit_code: 1, stderr: "rangetree: db: there's a store there already\n" }
+    expect run_command("db put 1 100 2027-02-30").exit_code == 2
+    expect run_command("db/pages/inner create").exit_code == 4
+  })
+}
+
+test "whatever fails, an edit is in every tree or in none" with scenarios {
+  with_four_orders(
+    () => check_all_or_nothing(
+      each("db put 5 500 2027-01-05", "db put 1 2000 2027-01-05", "db remove 2"),
+      reads: [count_all, total_all, list_all, "db check"],
+      ignored_files: store_files,
+    )
+  )
 }
 
 test "a store can begin empty, or with the orders on standard input" with scenarios {
@@ -90,36 +196,6 @@ test "a bad list of orders makes no store" with scenarios {
   })
 }
 
-test "each kind of failure has its own exit code" with scenarios {
-  with_four_orders(() => {
-    expect run_command("other get 1")
-      == CommandResult { exit_code: 1, stderr: "rangetree: other: there's no store there\n" }
-    expect run_command("db create")
-      == CommandResult { exit_code: 1, stderr: "rangetree: db: there's a store there already\n" }
-    expect run_command("db put 1 100 2027-02-30").exit_code == 2
-    expect run_command("db/pages/inner create").exit_code == 4
-  })
-}
-
-test "a damaged page is reported, and never gives a wrong count" with scenarios {
-  with_four_orders(() => {
-    _ = ask("db put 5 500 2027-01-05")
-    intact = read_file_bytes("db/pages") else panic("the store has a page file")
-    for at in 30..intact.size by 4096 {
-      var damaged = copy intact
-      damaged[at] ^= 1
-      write_file("db/pages", damaged)
-      expect_damage("db check")
-      counted = run_command("db count 200 400 2027-01-01 2027-12-31")
-      expect counted == CommandResult { stdout: "3\n" }
-        or (counted.exit_code == 3 and counted.stdout == "")
-      added = run_command("db total 200 400 2027-01-01 2027-12-31")
-      expect added == CommandResult { stdout: "orders=3 sum=900\n" }
-        or (added.exit_code == 3 and added.stdout == "")
-    }
-  })
-}
-
 table Concurrent | arguments: Str {
   put            | "db put 5 500 2027-01-05"
   remove         | "db remove 5"
@@ -139,16 +215,6 @@ test "two commands at once act as if one ran after the other" with scenarios {
   })
 }
 
-test "whatever fails, an edit is in every tree or in none" with scenarios {
-  with_four_orders(
-    () => check_all_or_nothing(
-      each("db put 5 500 2027-01-05", "db put 1 2000 2027-01-05", "db remove 2"),
-      reads: [count_all, total_all, list_all, "db check"],
-      ignored_files: store_files,
-    )
-  )
-}
-
 test "whatever fails, a new store has all of its orders or doesn't exist" with scenarios {
   with_tool(() => {
     write_file("orders", order_lines(6))
@@ -157,19 +223,6 @@ test "whatever fails, a new store has all of its orders or doesn't exist" with s
       reads: [count_all, "db check"],
       ignored_files: store_files,
     )
-  })
-}
-
-// Makes a store in which the root has just become lopsided, and is being rebuilt. That takes more
-// steps than one edit does.
-fn with_rebuild(scene: fn()) {
-  with_tool(() => {
-    write_file("orders", order_lines(32))
-    _ = ask("db create orders --page-orders 4")
-    for id in [1, 5, 9, 13, 2, 6, 10, 14, 3, 11, 7] { _ = ask("db remove {id}") }
-    expect ask("db status") == "orders=21 rebuild=copying branch=21 behind=0"
-    expect ask("db rebuild 10") == "orders=21 rebuild=building branch=21 behind=0"
-    scene()
   })
 }
 
@@ -270,18 +323,6 @@ test "a session joins a line that comes in pieces, and keeps other runs out" wit
   })
 }
 
-test "a session's check finds damage to a page that's in its cache" with scenarios {
-  with_four_orders(() => {
-    process = start_command("db session")
-    process.type_text("check\n")
-    wait(1s)
-    scenarios.main_host().edit_disk(disk => { disk.files["db/pages"][2 * 4096 + 30] ^= 1 })
-    process.type_text("check\n")
-    expect process.wait_for_exit(1s) == 3
-    expect process.stdout() == "ok orders=4 depth=0 pages=4 spare=0\n"
-  })
-}
-
 test "an idle session finishes a rebuild, and saves it" with scenarios {
   with_rebuild(() => {
     process = start_command("db session")
@@ -329,253 +370,6 @@ test "whatever fails in a session, each answered edit is kept and no page leaks"
       count == "{counted}" and status == "orders={size} rebuild=none"
     })
   })
-}
-
-// Gives a session new orders that `count_all` counts, and waits for each answer.
-fn put_each(session: HostProcess, first_id: Int, count: Size) {
-  for id in first_id..first_id + count {
-    answers = session.stdout()
-    session.type_text("put {id} 100 2027-01-01\n")
-    wait(1s)
-    expect session.stdout() == "{answers}added\n"
-  }
-}
-
-fn read_pages(folder: Str) -> List<u8> {
-  read_file_bytes("{folder}/pages") else panic("there's a page file")
-}
-
-fn read_journal() -> List<u8> {
-  read_file_bytes("db/journal") else panic("there's a journal")
-}
-
-test "a power cut that wipes the blocks of an eighth put leaves the first seven" with scenarios {
-  with_tool(() => {
-    _ = ask("db create")
-    session = start_command("db session")
-    put_each(session, 1, 7)
-    earlier = read_journal()
-    put_each(session, 8, 1)
-    session.signal(:kill)
-
-    var left = read_journal()
-    for at in 0..left.size by 4096 {
-      if left.slice(at, at + 4096) != earlier.slice(at, at + 4096) { left[at..at + 4096].fill(0) }
-    }
-
-    write_file("db/journal", left)
-    expect ask(count_all) == "7" and ask("db check").starts_with("ok orders=7 ")
-  })
-}
-
-test "a killed session's journal that's then cut to 4,096 bytes is reported" with scenarios {
-  with_tool(() => {
-    _ = ask("db create")
-    session = start_command("db session")
-    put_each(session, 1, 200)
-    session.signal(:kill)
-    write_file("db/journal", read_journal()[..4096])
-
-    files = store_files.map(name => read_file_bytes(name))
-    for request in [count_all, "db check", "db put 201 100 2027-01-01", "db session", "db create"] {
-      expect_damage(request)
-    }
-
-    expect store_files.map(name => read_file_bytes(name)) == files
-  })
-}
-
-test "wiping the last 4 KB of a killed session's journal loses only the last of seven puts"
-    with scenarios {
-  with_tool(() => {
-    _ = ask("db create")
-    session = start_command("db session")
-    put_each(session, 1, 7)
-    session.signal(:kill)
-
-    // That block has the seventh's entry, whose loss can't be told from a torn write.
-    var left = read_journal()
-    left[left.size - 4096..].fill(0)
-    write_file("db/journal", left)
-    expect ask(count_all) == "6"
-  })
-}
-
-fn with_sample(sample: Sample, scene: fn()) {
-  with_tool(() => {
-    for (name, contents) in sample.files() { write_file("db/{name}", contents) }
-    scene()
-  })
-}
-
-fn expect_unchanged(sample: Sample) {
-  for (name, contents) in sample.files() { expect read_file_bytes("db/{name}") == contents }
-  expect read_file_bytes("db/pages.new") is none
-}
-
-test "a store in the first format is read as it is, and the first edit converts it" with scenarios {
-  with_sample(:first_killed, () => {
-    expect ask(count_all) == "3" and ask("db scan 0 1000 2027-01-01 2027-12-31") == "3"
-    expect ask(total_all) == "orders=3 sum=1300"
-    expect ask("db list 0 1000 2027-01-01 2027-12-31 1 1") == "orders=3; 4 400 2027-01-04"
-    expect ask("db get 1") == "1 100 2027-01-01" and ask("db get 7") == "missing"
-    expect ask("db status") == "orders=22 rebuild=building branch=22 behind=1"
-    expect ask("db check") == "ok orders=22 depth=3 pages=104 spare=0"
-    expect run_command("db create").stderr == "rangetree: db: there's a store there already\n"
-    expect_unchanged(:first_killed)
-
-    expect ask("db put 2 200 2027-01-02") == "added"
-    expect ask(count_all) == "4" and ask("db status") == "orders=23 rebuild=none"
-    expect ask(total_all) == "orders=4 sum=1500"
-    expect ask("db check").starts_with("ok orders=23 depth=3 ")
-  })
-}
-
-test "a store in the second format keeps its orders, whether it was killed or closed"
-    with scenarios {
-  (sample, count, sum) = each((Sample.second_closed, 3, 600), (Sample.second_killed, 10, 5500))
-  size = sample.orders().size
-  with_sample(sample, () => {
-    expect ask(count_all) == "{count}" and ask("db check").starts_with("ok orders={size} ")
-    expect ask(total_all) == "orders={count} sum={sum}"
-    expect ask("db list 0 1000 2027-01-01 2027-12-31 2 1") == "orders={count}; 3 300 2027-01-01"
-    expect_unchanged(sample)
-
-    expect ask("db put 20 0 2027-01-01") == "added"
-    expect ask(count_all) == "{count + 1}" and ask(total_all) == "orders={count + 1} sum={sum}"
-    expect ask("db check").starts_with("ok orders={size + 1} ")
-  })
-}
-
-test "redoing a log in the third format changes the pages that it did then" with scenarios {
-  with_sample(:third_killed, () => {
-    expect ask("db status") == "orders=22 rebuild=building branch=22 behind=5"
-    expect ask("db check") == "ok orders=22 depth=3 pages=69 spare=0"
-  })
-}
-
-test "a store in the third format answers as it is, and the same once it's converted"
-    with scenarios {
-  sample = each(Sample.third_killed, :third_closed)
-  expected: List<Text> = if sample is :third_killed {
-    ["orders=1 sum=450", "orders=1; 4 450 2027-01-21"]
-  } else {
-    ["orders=2 sum=1200", "orders=2; 4 400 2027-01-04; 8 800 2027-01-08"]
-  }
-
-  with_sample(sample, () => {
-    expect [ask(total_all), ask(list_all)] == expected
-    expect_unchanged(sample)
-
-    expect ask("db session") == "" and ask("db status").ends_with(" rebuild=none")
-    expect [ask(total_all), ask(list_all)] == expected
-  })
-}
-
-test "a store in the fourth format answers as its own release did" with scenarios {
-  sample = each(Sample.fourth_sealed, :fourth_killed)
-  with_sample(sample, () => {
-    expect ask("db status") == "orders=22 rebuild=building branch=22 behind=5"
-    expect ask("db check") == "ok orders=22 depth=3 pages=87 spare=0"
-    expect ask(total_all) == "orders=1 sum=450"
-    expect_unchanged(sample)
-
-    expect ask("db put 1 100 2027-01-01") == "added" and ask(total_all) == "orders=2 sum=550"
-    expect ask("db check").starts_with("ok orders=23 ")
-  })
-}
-
-test "a purge converts a store in an earlier format" with scenarios {
-  with_sample(each(Sample.first_killed, :third_closed), () => {
-    expect ask("db purge 400 1200 2027-01-01 2027-12-31") == "removed=3"
-    expect ask("db total 400 1500 2027-01-01 2027-12-31") == "orders=1 sum=1500"
-    expect ask("db check").starts_with("ok ")
-  })
-}
-
-test "whatever fails, a store is wholly converted or stays as it was" with scenarios {
-  sample = each(Sample.all)
-
-  // Order 5 is only in this one's log.
-  edit_command = if sample is :second_killed { "db remove 5" } else { "db rebuild" }
-  with_sample(
-    sample,
-    () => check_all_or_nothing(
-      edit_command,
-      reads: [count_all, total_all, "db status", "db check"],
-      ignored_files: store_files,
-    ),
-  )
-}
-
-test "once any earlier store is converted, a page from another moment is reported" with scenarios {
-  sample = each(Sample.all)
-  with_sample(sample, () => {
-    expect ask("db session") == ""
-    saved = read_pages("db")
-    expect ask(if sample is :second_closed { "db remove 2" } else { "db remove 12" }) == "removed"
-    write_file(
-      "db/pages",
-      read_pages("db")[..4096] + saved[4096..] + read_pages("db")[saved.size..],
-    )
-    expect_damage(count_all)
-    expect_damage("db check")
-  })
-}
-
-test "edits and counts carry on from one run to the next" with scenarios {
-  with_tool(() => {
-    write_file("orders.txt", "1 1999 2027-01-05\n2 4500 2027-02-14\n3 -500 2027-01-31\n")
-    expect run_command("shop create orders.txt") == CommandResult {}
-
-    puts = List.filled_by(9, n => "put {n + 11} {n + 11}00 2027-01-{n + 11}\n").join("")
-    rest = "remove 1\nput 2 1500 2027-01-31\ncount -500 1500 2027-01-12 2027-01-31\nstatus\n"
-    expect run_command("shop session", input: puts + rest) == CommandResult {
-      stdout: "added\n".repeat(9) + "removed\nreplaced\n6\norders=11 rebuild=none\n",
-    }
-
-    expect ask("shop put 20 1500 2027-01-12") == "added"
-    expect ask("shop count 0 1500 2027-01-12 2027-01-31") == "6"
-    expect run_command("shop create orders.txt")
-      == CommandResult { exit_code: 1, stderr: "rangetree: shop: there's a store there already\n" }
-
-    write_file("shop/journal", "")
-    for request in ["count 0 1500 2027-01-12 2027-01-31", "put 21 100 2027-01-01"] {
-      expect_damage("shop {request}")
-    }
-  })
-}
-
-// Makes a store with a refund, prices that tie, and an order just past each side of `january`.
-fn with_shop(scene: fn()) {
-  orders = """
-    1 1999 2027-01-05
-    2 4500 2027-02-14
-    3 -500 2027-01-31
-    10 1999 2027-01-01
-    9 1999 2027-01-20
-    -4 1999 2027-01-31
-    5 0 2027-01-15
-    6 3000 2027-01-10
-    7 3001 2027-01-10
-    8 2500 2026-12-31
-    11 2500 2027-02-01
-    12 -501 2027-01-12
-    """
-  with_tool(() => {
-    write_file("orders.txt", "{orders}\n")
-    expect run_command("shop create orders.txt --page-orders 4") == CommandResult {}
-    scene()
-  })
-}
-
-const january = "-500 3000 2027-01-01 2027-01-31"
-
-// Sends all the requests to one session, and expects each one's answer.
-fn expect_session(exchanges: [(Text, Text)], exit_code: Int = 0) {
-  ran = run_command("shop session", input: exchanges.map(((line, _)) => "{line}\n").join(""))
-  expect ran.stdout == exchanges.map(((_, answer)) => "{answer}\n").join("")
-  expect ran.exit_code == exit_code
 }
 
 test "a list gives a page of orders from the cheapest up, and by id where they tie" with scenarios {
@@ -693,8 +487,6 @@ test "totals and lists follow a session's edits, and a sum may need more than 64
     expect ask("shop total {low} {high} 0001-01-01 9999-12-31") == "orders=45 sum=217494"
   })
 }
-
-const all_orders = "{Int.min_value()} {Int.max_value()} 0001-01-01 9999-12-31"
 
 test "a purge removes just the orders between the sliders, and frees their ids" with scenarios {
   orders = """
@@ -923,38 +715,6 @@ test "an edit is refused if a linked copy was made while it waited" with scenari
     expect put.wait_for_exit(1s) == 1 and put.stderr().contains("hard link")
   })
 }
-
-test "a page whose write the disk dropped is reported" with scenarios {
-  with_tool(() => {
-    write_file("orders.txt", "1 1999 2027-01-05\n2 4500 2027-02-14\n3 -500 2027-01-31\n")
-    _ = ask("shop create orders.txt")
-    saved = read_pages("shop")
-    count = "shop count 1000 3000 2027-01-01 2027-01-31"
-    expect ask("shop put 2 2500 2027-01-20") == "replaced" and ask(count) == "2"
-
-    // That's the fourth block, or every block but the first.
-    start = each(3, 1) * 4096
-    write_file("shop/pages", read_pages("shop")[..start] + saved[start..])
-    for request in [count, "shop check", "shop put 4 100 2027-01-01"] { expect_damage(request) }
-  })
-}
-
-test "a backup that was finished after a purge is reported" with scenarios {
-  with_tool(() => {
-    write_file("orders", order_lines(32))
-    _ = ask("db create orders --page-orders 4")
-    (journal_before, before) = (read_journal(), read_pages("db"))
-    expect ask("db purge 0 5000 2027-01-01 2027-01-01") == "removed=4"
-
-    half = before.size / 2
-    write_file("backup/journal", journal_before)
-    write_file("backup/pages", before[..half] + read_pages("db")[half..before.size])
-    expect_damage("backup count 0 1000 2027-01-01 2027-12-31")
-    expect_damage("backup check")
-  })
-}
-
-const in_use = CommandResult { exit_code: 1, stderr: "rangetree: db: the store is in use\n" }
 
 test "a put that's suspended as it waits doesn't keep later runs out" with scenarios {
   with_four_orders(() => {
