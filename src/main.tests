@@ -1,10 +1,8 @@
 // These tests run the real main on a simulated machine. Those of each further subject are in
 // end_to_end/, and share the helpers here.
-import file_details
-import random
 import server/scenarios {
-  CommandResult, HostProcess, check_all_or_nothing, check_concurrent, read_file_bytes, run_command,
-  start_command, wait, write_file,
+  CommandResult, HostProcess, check_all_or_nothing, read_file_bytes, run_command, start_command,
+  wait, write_file,
 }
 import ./helpers { log_start }
 
@@ -18,7 +16,7 @@ const january = "-500 3000 2027-01-01 2027-01-31"
 // The journal's head has a random salt, and the page file may lag behind the journal.
 pub const store_files: List<Text> = ["db/journal", "db/pages", "db/pages.new"]
 
-const in_use = CommandResult { exit_code: 1, stderr: "rangetree: db: the store is in use\n" }
+pub const in_use = CommandResult { exit_code: 1, stderr: "rangetree: db: the store is in use\n" }
 
 pub fn with_tool(scene: fn()) { scenarios.run(main, autostart: false, scene) }
 
@@ -193,25 +191,6 @@ test "a bad list of orders makes no store" with scenarios {
     expect run_command("db create -", input: "1 5 2027-01-01\n1 6 2027-01-01\n")
       == CommandResult { exit_code: 1, stderr: "rangetree: two orders have the id 1\n" }
     expect run_command("db check").exit_code == 1
-  })
-}
-
-table Concurrent | arguments: Str {
-  put            | "db put 5 500 2027-01-05"
-  remove         | "db remove 5"
-  purge          | "db purge 200 500 2027-01-01 2027-12-31"
-  count          | count_all
-  total          | total_all
-  list           | list_all
-}
-
-test "two commands at once act as if one ran after the other" with scenarios {
-  first = each(Concurrent.all)
-  second = each(Concurrent.all)
-  with_four_orders(() => {
-    check_concurrent(first.arguments, second.arguments, reads: [count_all, "db check"], busy: [
-      "in use",
-    ])
   })
 }
 
@@ -650,136 +629,6 @@ test "after a kill, a purge is redone in its place among the other edits" with s
 
     expect ask("shop list {january} 0 50") == "orders=1; 1 200 2027-01-03"
     expect_session([("count {january}", "1"), ("scan {all_orders}", "6")])
-  })
-}
-
-// Does what `cp -al db copy` would.
-fn make_linked_copy() {
-  scenarios.main_host().edit_disk(disk => {
-    disk.folders["copy"] = true
-    with Fs, Disk, FileInfo, FileControl = edit disk {
-      for name in ["pages", "journal"] {
-        file_details.make_hard_link("db/{name}", "copy/{name}") catch e { panic("{e}") }
-      }
-    }
-  })
-}
-
-test "a store isn't edited while a linked copy shares its files, and nor is that copy"
-    with scenarios {
-  with_four_orders(() => {
-    make_linked_copy()
-    files = store_files.map(name => read_file_bytes(name))
-    folder = each("db", "copy")
-    request = each(
-      "put 5 500 2027-01-05",
-      "remove 1",
-      "purge 0 200 2027-01-01 2027-12-31",
-      "rebuild",
-      "session",
-    )
-
-    expect run_command("{folder} {request}") == CommandResult {
-      exit_code: 1,
-      stderr: "rangetree: {folder}: one of the store's files has another name, a hard link\n",
-    }
-
-    expect store_files.map(name => read_file_bytes(name)) == files
-    expect ask("{folder} count 0 1000 2027-01-01 2027-12-31") == "4"
-  })
-}
-
-test "a session that's open carries on after a linked copy, and a put is refused at once"
-    with scenarios {
-  with_four_orders(() => {
-    session = start_command("db session")
-    put_each(session, 5, 1)
-    make_linked_copy()
-    put = start_command("db put 9 100 2027-01-01")
-    expect put.wait_for_exit(1s) == 1 and put.stderr().contains("hard link")
-
-    put_each(session, 6, 1)
-    session.close_input()
-    expect session.wait_for_exit(1s) == 0 and ask(count_all) == "6"
-  })
-}
-
-test "an edit is refused if a linked copy was made while it waited" with scenarios {
-  with_four_orders(() => {
-    session = start_command("db session")
-    wait(1s)
-    put = start_command("db put 9 100 2027-01-01")
-    wait(1s)
-    make_linked_copy()
-    session.close_input()
-    expect put.wait_for_exit(1s) == 1 and put.stderr().contains("hard link")
-  })
-}
-
-test "a put that's suspended as it waits doesn't keep later runs out" with scenarios {
-  with_four_orders(() => {
-    session = start_command("db session")
-    wait(1s)
-    put = start_command("db put 5 500 2027-01-05")
-    wait(1s)
-    put.signal(:stop)
-    session.close_input()
-    expect session.wait_for_exit(1s) == 0
-
-    expect ask(count_all) == "4"
-    expect ask("db remove 1") == "removed"
-    put.signal(:cont)
-    expect put.wait_for_exit(1s) == 0 and ask(count_all) == "4"
-  })
-}
-
-test "a session that's suspended keeps the store" with scenarios {
-  with_four_orders(() => {
-    session = start_command("db session")
-    put_each(session, 5, 1)
-    session.signal(:stop)
-    wait(1m)
-    expect run_command(each(count_all, "db remove 1")) == in_use
-    session.signal(:cont)
-    put_each(session, 6, 1)
-  })
-}
-
-test "no waiting run holds up another past its own 10 s, whenever it's suspended" (seed: u32)
-    with scenarios {
-  with_four_orders(() => {
-    var rng = random.new(seed)
-    var waiters = List<(HostProcess, Bool)>()
-    var last_began = Clock.monotonic()
-    holder = start_command("db session")
-    wait(1s)
-    for id in 5..6 + rng.below(3) {
-      is_put = rng.below(4) > 0
-      last_began = Clock.monotonic()
-      waiter = start_command(if is_put { "db put {id} 100 2027-01-01" } else { count_all })
-      wait(1ms * rng.below(3000))
-      waiter.signal(:stop)
-      waiters.push((waiter, is_put))
-    }
-
-    // The store is free from here on.
-    holder.close_input()
-    expect holder.wait_for_exit(1s) == 0
-    wait(1ms * rng.below(12_000))
-    due = max(last_began + 10s, Clock.monotonic()) + 500ms
-    later = [start_command("db get 1"), start_command("db remove 2")]
-    for run in later { expect run.wait_for_exit(due - Clock.monotonic()) == 0 }
-
-    // Each is then either done or refused.
-    var size = 3
-    for (waiter, _) in waiters { waiter.signal(:cont) }
-    for (waiter, is_put) in waiters {
-      code = waiter.wait_for_exit(11s)
-      expect code == 0 or (code == 1 and waiter.stderr() == in_use.stderr)
-      if is_put and code == 0 { size += 1 }
-    }
-
-    expect ask(count_all) == "{size}"
   })
 }
 
