@@ -1,8 +1,7 @@
 // These tests run the real main on a simulated machine. Those of each further subject are in
 // end_to_end/, and share the helpers here.
 import server/scenarios {
-  CommandResult, HostProcess, check_all_or_nothing, read_file_bytes, run_command, start_command,
-  wait, write_file,
+  CommandResult, HostProcess, check_all_or_nothing, read_file_bytes, run_command, wait, write_file,
 }
 import ./helpers { log_start }
 
@@ -172,219 +171,4 @@ test "whatever fails, an edit is in every tree or in none" with scenarios {
       ignored_files: store_files,
     )
   )
-}
-
-test "a store can begin empty, or with the orders on standard input" with scenarios {
-  with_tool(() => {
-    _ = ask("empty create")
-    expect ask("empty check") == "ok orders=0 depth=0 pages=2 spare=0"
-    expect run_command("db create -", input: "2 5 2027-01-01\r\n\n1 5 2027-01-02")
-      == CommandResult {}
-    expect ask(count_all) == "2"
-  })
-}
-
-test "a bad list of orders makes no store" with scenarios {
-  with_tool(() => {
-    expect run_command("db create -", input: "1 5 2027-01-01\n2 5.50 2027-01-01\n")
-      == CommandResult { exit_code: 1, stderr: "rangetree: line 2: expected ID PRICE DATE\n" }
-    expect run_command("db create -", input: "1 5 2027-01-01\n1 6 2027-01-01\n")
-      == CommandResult { exit_code: 1, stderr: "rangetree: two orders have the id 1\n" }
-    expect run_command("db check").exit_code == 1
-  })
-}
-
-test "whatever fails, a new store has all of its orders or doesn't exist" with scenarios {
-  with_tool(() => {
-    write_file("orders", order_lines(6))
-    check_all_or_nothing(
-      "--cache-pages 3 db create orders --page-orders 4",
-      reads: [count_all, "db check"],
-      ignored_files: store_files,
-    )
-  })
-}
-
-test "a rebuild carries on from one run to the next" with scenarios {
-  with_rebuild(() => {
-    expect ask("db rebuild 1") == "orders=21 rebuild=building branch=21 behind=0"
-    expect ask("db put 1 100 2027-01-01") == "added"
-    expect ask("db status") == "orders=22 rebuild=building branch=22 behind=1"
-    expect ask(count_all) == "3"
-    expect ask("db rebuild") == "orders=22 rebuild=none"
-    expect ask(count_all) == "3" and ask("db check").starts_with("ok orders=22 depth=3 ")
-  })
-}
-
-test "whatever fails, the old branch or its whole replacement is in use" with scenarios {
-  with_rebuild(
-    () => check_all_or_nothing(
-      "--cache-pages 8 db rebuild",
-      reads: [count_all, "db status", "db check"],
-      ignored_files: store_files,
-    )
-  )
-}
-
-test "a session answers each line in order, and carries on after a bad one" with scenarios {
-  input = """
-    put 5 500 2027-01-05
-    count 200 500 2027-01-01 2027-01-31
-
-    remove 2
-    scan 200 500 2027-01-01 2027-01-31
-    put 6 600
-    remove two
-    count 1 2 2027-01-01 2027-13-01
-    rebuild -1
-    status now
-    drop
-    get 5
-    rebuild 3
-    check
-    """
-  expected = """
-    added
-    4
-    removed
-    3
-    error: expected ID PRICE DATE
-    error: expected ID
-    error: expected LOW HIGH FIRST LAST
-    error: expected a number of steps, or nothing
-    error: expected nothing more
-    error: expected put, remove, purge, get, count, total, list, scan, status, rebuild or check
-    5 500 2027-01-05
-    orders=4 rebuild=none
-    ok orders=4 depth=1 pages=9 spare=2
-    """
-  with_four_orders(() => {
-    expect run_command("db session", input: input) == CommandResult {
-      exit_code: 1,
-      stdout: "{expected}\n",
-      stderr: "rangetree: some requests were invalid\n",
-    }
-  })
-}
-
-test "an edit on a line that was cut short is refused" with scenarios {
-  with_four_orders(() => {
-    line = each("remove 1", "purge 0 1000 2027-01-01 2027-12-31")
-    expect run_command("db session", input: line).stdout
-      == "error: an edit has to end with a newline\n"
-    expect ask(count_all) == "4"
-  })
-}
-
-test "a session joins a line that comes in pieces, and keeps other runs out" with scenarios {
-  with_four_orders(() => {
-    process = start_command("db session")
-    for piece in ["rem", "ove", " 1\r\nget", " 2\n"] {
-      process.type_text(piece)
-      wait(1s)
-    }
-
-    expect process.stdout() == "removed\n2 200 2027-01-02\n"
-    expect run_command(count_all) == in_use
-    process.signal(:kill)
-    expect ask(count_all) == "3"
-  })
-}
-
-test "an idle session finishes a rebuild, and saves it" with scenarios {
-  with_rebuild(() => {
-    process = start_command("db session")
-    wait(1s)
-    process.signal(:kill)
-    expect ask("db status") == "orders=21 rebuild=none"
-  })
-}
-
-// The first edit arrives during a rebuild, and the session switches branches before the second.
-const edits_around_switch: List<Text> = [
-  "put 1 100 2027-01-01",
-  "put 4 5000 2027-01-04",
-  "remove 8",
-]
-
-// What `count_all` and the number of orders should be, before those edits and after each.
-const states_around_switch = [(2, 21), (3, 22), (2, 22), (1, 21)]
-
-test "whatever fails in a session, each answered edit is kept and no page leaks" with scenarios {
-  cache_pages = each(40, 1000)  // With the larger, each commit is just an entry in the log.
-  with_rebuild(() => {
-    answered = simulate(() => {
-      process = start_command("--cache-pages {cache_pages} db session")
-      for line in edits_around_switch {
-        process.type_text("{line}\n")
-        wait(1s)
-      }
-
-      process.close_input()
-      _ = process.wait_for_exit(1h)
-      process.stdout().count("\n")
-    })
-
-    // If a commit's sync fails, and so does cutting it off, it reads back until a power cut.
-    may_vanish = scenarios.main_host().edit_disk(disk => disk.has_lost_writes())
-    seen = ask(count_all)
-    expect states_around_switch[answered..].any(((counted, _)) => seen == "{counted}")
-    expect ask("db check").starts_with("ok ")
-
-    status = ask("db rebuild")
-    count = ask(count_all)
-    expect (count == seen or may_vanish) and ask("db check").starts_with("ok ")
-    expect states_around_switch[answered..].any(((counted, size)) => {
-      count == "{counted}" and status == "orders={size} rebuild=none"
-    })
-  })
-}
-
-test "a store is made from loosely spaced lines, and a session reads such lines too"
-    with scenarios {
-  with_tool(() => {
-    orders = "1 1999 2027-01-05\r\n\n2\t4500  2027-02-14\n-3 -500 2028-02-29\n"
-      + "4 1999 2027-01-05\n5 0 2026-12-31"
-    expect run_command("shop create - --page-orders 4", input: orders) == CommandResult {}
-
-    input =
-      "get -3\n\ndrop 1\nput 6 600\nput 6 600 2027-02-29\nremove one\nrebuild -1\nstatus now\n"
-        + "put 4 1999 2027-01-05\ncount -500 4500 2026-12-31 2028-02-29\r\nremove 1"
-    expected = """
-      -3 -500 2028-02-29
-      error: expected put, remove, purge, get, count, total, list, scan, status, rebuild or check
-      error: expected ID PRICE DATE
-      error: expected ID PRICE DATE
-      error: expected ID
-      error: expected a number of steps, or nothing
-      error: expected nothing more
-      replaced
-      5
-      error: an edit has to end with a newline
-      """
-    ran = run_command("shop session", input: input)
-    expect ran.exit_code == 1 and ran.stdout == "{expected}\n"
-    expect ask("shop remove 1") == "removed"
-
-    puts: List<(Text, Text)> = List.filled_by(12, n => {
-      ("put {10 + n} {5000 + 100 * n} 2027-03-0{n % 3 + 1}", "added")
-    })
-
-    expect_session(puts + [("total 4500 5800 2027-02-14 2027-03-02", "orders=7 sum=36600")])
-    expect ask("shop rebuild") == "orders=16 rebuild=none"
-  })
-}
-
-test "a bad line's number counts blank lines, and an order can't be given twice" with scenarios {
-  with_tool(() => {
-    write_file("orders.txt", "1 1999 2027-01-05\n\n2 45.00 2027-02-14\n3 100 2027-02-15\n")
-    expect run_command("shop create orders.txt")
-      == CommandResult { exit_code: 1, stderr: "rangetree: line 3: expected ID PRICE DATE\n" }
-
-    twice = "7 100 2027-01-01\n8 200 2027-01-02\n7 100 2027-01-01\n"
-    expect run_command("shop create -", input: twice)
-      == CommandResult { exit_code: 1, stderr: "rangetree: two orders have the id 7\n" }
-    expect run_command("shop status")
-      == CommandResult { exit_code: 1, stderr: "rangetree: shop: there's no store there\n" }
-  })
 }
