@@ -145,19 +145,19 @@ pub fn read(file: io.File, position: Int) -> Block? {
   Block.from_bytes(try file.read_exact(position * size, size))
 }
 
-// Also checks the label, which catches a block that was written to the wrong place. `version` is
+// Also checks the label, which catches a block that was written to the wrong place. `expected` is
 // the checksum that the page should have, or none in a store that doesn't say.
-pub fn read_page(file: io.File, position: Int, id: PageId, version: u32?) -> Block {
+pub fn read_page(file: io.File, position: Int, id: PageId, expected: u32?) -> Block {
   claim if succeeds { result.page() == id and is_page(result.bytes, id) }
-  claim if succeeds and version is some(checksum) { result.checksum() == checksum }
+  claim if succeeds and expected is some(checksum) { result.checksum() == checksum }
 
   found = read(file, position) else fail unreadable(file, id)
   if found.page() != id { fail unreadable(file, id) }
-  if version is not none and version != found.checksum() { fail wrong_version(file, id) }
+  if expected is not none and expected != found.checksum() { fail wrong_moment(file, id) }
   found
 }
 
-pub fn wrong_version(file: io.File, id: PageId) -> Damaged {
+pub fn wrong_moment(file: io.File, id: PageId) -> Damaged {
   Damaged { problem: "page {id} in {file.name} is older or newer than its journal expects" }
 }
 

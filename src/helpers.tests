@@ -13,7 +13,7 @@ import ./storage { Access, Storage }
 import ./store { Store }
 import ./tally { DayCount }
 
-// Where the log starts in the journal of a small store, whose versions take one block.
+// Where the log starts in the journal of a small store, whose checksums take one block.
 pub const log_start = 4 * block.size
 
 // No test fills a cache of this many pages.

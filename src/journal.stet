@@ -3,7 +3,7 @@
 // - Two blocks with a mark each, which say where the log ended after the last two commits. A commit
 //   replaces the older one, so whatever a power cut does, the log reaches one that's intact. If it
 //   reaches neither, a commit before the last has been lost.
-// - The version of each page that the page file had when the journal was started.
+// - The checksum of each page that the page file had when the journal was started.
 // - The log, which has an entry for each commit that says what was done. Most commits are just
 //   that. Each entry has blocks of its own, since a power cut can harm all of one that's written.
 // - Changed pages, which are written for a checkpoint, or early if the cache can't hold them.
@@ -15,7 +15,7 @@ import io
 import ./block { Block, Damaged, PageId, Run }
 import ./formats { Format }
 import ./slots { Slots }
-import ./versions { Versions, group_count, group_of }
+import ./page_checksums { PageChecksums, group_count, group_of }
 
 // `salt` is random, so that nothing left over from another journal can pass for part of this one.
 // It's also the stamp of the page file that this journal was started for.
@@ -32,7 +32,7 @@ Seal is Bytes
 
 pub const file_name = "journal"
 const mark_slots = [1, 2]
-const versions_slot = 3
+const checksums_slot = 3
 
 // In a format with no marks, an entry only has sectors of its own.
 const sector = 512
@@ -53,10 +53,10 @@ pub type Journal {
   head: Head,
   pub readonly log_end: Int,
   zeros_end: Int,
-  marks: [Int?; 2],                 // none for one that isn't intact
-  versions: Versions = Versions(),  // of the page file's pages, as far as they've been read
-  slots: Slots = Slots(),           // where each page's latest version is
-  checksums: List<u32> = [],        // of the blocks in those slots
+  marks: [Int?; 2],                                 // none for one that isn't intact
+  base_checksums: PageChecksums = PageChecksums(),  // of the page file, as far as they've been read
+  slots: Slots = Slots(),                           // where each page's newest copy is
+  slot_checksums: List<u32> = [],                   // of the blocks in those slots
   pub readonly is_sealed: Bool = false,
   pub readonly next_salt: Int? = none,  // from its seal, if that names one
 }
@@ -73,14 +73,14 @@ pub fn Journal.format(self) -> Format { @head.format }
 
 // The size of its head and its marks.
 fn Head.front_size(self) -> Int {
-  block.size * if @format.has_marks { versions_slot } else { 1 }
+  block.size * if @format.has_marks { checksums_slot } else { 1 }
 }
 
-fn Head.version_groups(self) -> Size {
+fn Head.checksum_groups(self) -> Size {
   if @format.has_page_checksums { group_count(@base_pages) } else { 0 }
 }
 
-fn Head.log_start(self) -> Int { @front_size() + @version_groups() * block.size }
+fn Head.log_start(self) -> Int { @front_size() + @checksum_groups() * block.size }
 
 pub fn Journal.log_size(self) -> Int { @log_end - @head.log_start() }
 
@@ -92,21 +92,26 @@ fn Journal.new(take file: io.File, head: Head) -> Journal {
 
 pub fn new_salt() -> Int { Random.below(1 << 62) }
 
-// Replaces any journal in the folder with an empty one, in one step. With no versions, it's in
+// Replaces any journal in the folder with an empty one, in one step. With no checksums, it's in
 // the format before those, which a checkpoint keeps until the store is converted.
-pub fn start(folder: io.Folder, base_pages: PageId, salt: Int, take known: Versions?) -> Journal {
+pub fn start(
+  folder: io.Folder,
+  base_pages: PageId,
+  salt: Int,
+  take known: PageChecksums?,
+) -> Journal {
   claim if succeeds { result.is_in(folder) and result.log_size() == 0 }
   claim if succeeds { result.format().has_page_checksums == (known is not none) }
 
   format = if known is none { Format.third_or_fourth } else { formats.latest }
   head = Head { format, salt, base_pages }
-  versions = known else Versions()
+  base_checksums = known else PageChecksums()
   folder.save_with(file_name, add => {
     add(head.front(head.log_start()))
-    versions.write(salt, add)
+    base_checksums.write(salt, add)
   })
 
-  Journal { ..Journal(folder.open_to_write(file_name, create: false), head), versions }
+  Journal { ..Journal(folder.open_to_write(file_name, create: false), head), base_checksums }
 }
 
 fn Head.payload(self) -> List<u8> {
@@ -249,7 +254,7 @@ fn Journal.read_past_log(edit self) {
       if @first_slot() + pages.size != slot or seal.digest != digest(checksums) { return }
 
       for at, id in pages { @slots.set(id, @first_slot() + at) }
-      @checksums = checksums
+      @slot_checksums = checksums
       @is_sealed = true
       @next_salt = seal.next_salt
       return
@@ -264,7 +269,7 @@ fn Journal.missing_commit(self) -> Damaged {
 fn Journal.first_slot(self) -> Int { @log_end.ceil_div(block.size) }
 
 // The slot after the pages, which is where their seal goes.
-fn Journal.seal_slot(self) -> Int { @first_slot() + @checksums.size }
+fn Journal.seal_slot(self) -> Int { @first_slot() + @slot_checksums.size }
 
 fn digest(checksums: [u32]) -> u32 {
   var sum: u32 = 0
@@ -329,48 +334,50 @@ pub fn Journal.copy_commits(self, add: fn([u8]) fails io.Error) {
   add(List.filled(padded - copied, u8(0)))
 }
 
-// Reads back its head, its marks, its versions, its entries and its pages.
+// Reads back its head, its marks, its checksums, its entries and its pages.
 pub fn Journal.check(edit self) {
   _ = read_head(@file)
   if @format().has_marks and @read_marks() != @marks {
     fail Damaged { problem: "{@file.name} no longer says where its log ends" }
   }
 
-  for group in 0..@head.version_groups() { @read_versions(group) }
+  for group in 0..@head.checksum_groups() { @read_base_checksums(group) }
   _ = @entries()
   for id in 0..@slots.end { _ = @read(id) }
 }
 
-fn Journal.read_versions(edit self, group: Size) {
-  is_read = block.read(@file, versions_slot + group) is some(found)
-    and @versions.read_group(group, @head.salt, found)
+fn Journal.read_base_checksums(edit self, group: Size) {
+  is_read = block.read(@file, checksums_slot + group) is some(found)
+    and @base_checksums.read_group(group, @head.salt, found)
   if not is_read {
     fail Damaged { problem: "{@file.name} doesn't say which versions its pages should have" }
   }
 }
 
-pub fn Journal.load_versions(edit self) {
-  for group in 0..@head.version_groups() {
-    if not @versions.has_group(group) { @read_versions(group) }
+pub fn Journal.load_base_checksums(edit self) {
+  for group in 0..@head.checksum_groups() {
+    if not @base_checksums.has_group(group) { @read_base_checksums(group) }
   }
 }
 
 // The checksum that this page should have in the page file.
-pub fn Journal.base_version(edit self, id: PageId) -> u32? {
+pub fn Journal.base_checksum(edit self, id: PageId) -> u32? {
   claim if succeeds { (result is not none) == @format().has_page_checksums }
 
   if not @format().has_page_checksums { return none }
-  if not @versions.has_group(group_of(id)) { @read_versions(group_of(id)) }
-  @versions.get(id)
+  if not @base_checksums.has_group(group_of(id)) { @read_base_checksums(group_of(id)) }
+  @base_checksums.get(id)
 }
 
-// What the page file will have once this journal's pages are copied there, with this stamp.
-pub fn Journal.next_versions(edit self, salt: Int) -> Versions? {
+// The checksums that the page file will have once this journal's pages are copied there, with this
+// stamp. This journal is about to be replaced, so it gives up its own to make them, which spares a
+// large store a copy of them all. If it's asked for one after that, it reads its file again.
+pub fn Journal.take_next_checksums(edit self, salt: Int) -> PageChecksums? {
   claim if succeeds { (result is not none) == @format().has_page_checksums }
 
   if not @format().has_page_checksums { return none }
-  @load_versions()
-  var next = replace(edit @versions, Versions()), from_page = 1
+  @load_base_checksums()
+  var next = replace(edit @base_checksums, PageChecksums()), from_page = 1
   next.set(0, @first_page().with_stamp(salt).checksum())
   while @slots.next(from_page) is some((id, slot)) {
     next.set(id, @checksum_in(slot))
@@ -464,13 +471,13 @@ fn Journal.sync(self) {
   fail @file.error(reason)
 }
 
-// Returns the latest version of a page, or none if the journal has none.
+// Returns the newest copy of a page, or none if the journal has none.
 pub fn Journal.read(self, id: PageId) -> Block? {
   slot = try @slots.get(id)
   block.read_page(@file, slot, id, @checksum_in(slot))
 }
 
-fn Journal.checksum_in(self, slot: Int) -> u32 { @checksums[slot - @first_slot()] }
+fn Journal.checksum_in(self, slot: Int) -> u32 { @slot_checksums[slot - @first_slot()] }
 
 // Adds pages for the seal to commit. Nothing can be logged after that.
 pub fn Journal.write(edit self, run: Run) {
@@ -485,10 +492,10 @@ pub fn Journal.write(edit self, run: Run) {
   }
 
   @file.write_at(slot * block.size, run.bytes)
-  @checksums.grow_to(slot + run.size() - @first_slot(), 0)
+  @slot_checksums.grow_to(slot + run.size() - @first_slot(), 0)
   for at in 0..run.size() {
     @slots.set(run.page(at), slot + at)
-    @checksums[slot + at - @first_slot()] = run.checksum(at)
+    @slot_checksums[slot + at - @first_slot()] = run.checksum(at)
   }
 }
 
@@ -508,7 +515,7 @@ pub fn Journal.seal(edit self) {
 
   @write_mark(@log_end)
   next_salt = new_salt()
-  seal = Seal { salt: @head.salt, log_end: @log_end, digest: digest(@checksums), next_salt }
+  seal = Seal { salt: @head.salt, log_end: @log_end, digest: digest(@slot_checksums), next_salt }
   @file.write_at(@seal_slot() * block.size, Block(none, bytes.encode(seal)).bytes)
   @sync()
   @is_sealed = true
@@ -532,7 +539,7 @@ pub fn Journal.copy_first_page(self, to: io.File, salt: Int) {
   to.write_at(0, @first_page().with_stamp(salt).bytes)
 }
 
-// Writes the latest version of each other page to its place in the page file.
+// Writes the newest copy of each other page to its place in the page file.
 pub fn Journal.copy_pages(self, to: io.File) {
   proved require @is_sealed
 
@@ -551,7 +558,7 @@ pub fn Journal.copy_pages(self, to: io.File) {
     while count < block.blocks_per_run and @slots.get(first + count) == slot + count { count += 1 }
     run.read_pages(@file, slot, first, count)
     for n in 0..count {
-      if run.checksum(n) != @checksum_in(slot + n) { fail block.wrong_version(@file, first + n) }
+      if run.checksum(n) != @checksum_in(slot + n) { fail block.wrong_moment(@file, first + n) }
     }
 
     to.write_at(first * block.size, run.bytes)

@@ -5,7 +5,7 @@ with Fs, Disk, FileInfo, FileControl = FakeDisk.new()
 
 // It goes with five pages, each of which has its id for a checksum.
 fn start_here() -> Journal {
-  var known = Versions()
+  var known = PageChecksums()
   for id in 0..5 { known.set(id, u32(id)) }
   start(io.Folder.open_to_edit("."), 5, new_salt(), known)
 }
@@ -22,7 +22,8 @@ fn Journal.texts(self) -> List<Text> {
   })
 }
 
-// Its slots are the head, the marks, the versions, the two entries, pages 1, 2 and 3, and the seal.
+// Its slots are the head, the marks, the checksums, the two entries, pages 1, 2 and 3, and the
+// seal.
 fn write_commits(is_sealed: Bool) {
   var journal = start_here()
   journal.log("first")
@@ -35,17 +36,17 @@ fn write_commits(is_sealed: Bool) {
 
 fn damage(at: Int) { Fs.files["journal"][at] ^= 1 }
 
-test "the latest sealed version of each page is found again, in place of the log" {
+test "the newest sealed copy of each page is found again, in place of the log" {
   write_commits(is_sealed: true)
   expect reopen().texts() == ["a", "c", "d"] and reopen().base_pages() == 5
   expect reopen().read(4) is none
 }
 
-test "the page file's versions are found again, and damage to them is reported" {
+test "the page file's checksums are found again, and damage to them is reported" {
   write_commits(is_sealed: each(true, false))
-  expect reopen().base_version(3) == 3
-  damage(versions_slot * block.size + 30)
-  expect reopen().base_version(3) fails Damaged { .. }
+  expect reopen().base_checksum(3) == 3
+  damage(checksums_slot * block.size + 30)
+  expect reopen().base_checksum(3) fails Damaged { .. }
 }
 
 test "entries of any size are found again" (sizes: List<u16>) {

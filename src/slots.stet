@@ -1,4 +1,4 @@
-// Where each page's latest version is in the journal. A purge may put most of a store's pages
+// Where each page's newest copy is in the journal. A purge may put most of a store's pages
 // there, so this takes only a few bytes for each, where a Map would take dozens.
 import ./block { PageId }
 

@@ -16,7 +16,7 @@ import ./block { Block, Damaged, PageId, Run, is_page }
 import ./journal { Journal }
 import ./first_format { FirstFormatStore }
 import ./turns
-import ./versions { Versions }
+import ./page_checksums { PageChecksums }
 
 const pages_name = "pages"
 const draft_name = "pages.new"
@@ -53,7 +53,12 @@ pub type LockedFolder { folder: io.Folder, lock: io.Lock }
 
 pub type Found = first_format(FirstFormatStore, LockedFolder) | later_format(Storage)
 
-pub type Draft { folder: io.Folder, lock: io.Lock, pages: io.File, versions: Versions = Versions() }
+pub type Draft {
+  folder: io.Folder,
+  lock: io.Lock,
+  pages: io.File,
+  checksums: PageChecksums = PageChecksums(),
+}
   claim @pages.name == @folder.name_of(draft_name)
 
 type Files = first_format(FirstFormatStore) | later_format(pages: io.File, Journal)
@@ -129,8 +134,8 @@ fn find_files(folder: io.Folder, access: Access) -> Files? {
     try first_format.open(folder.open(pages_name), folder.open(journal.file_name))
   )
 
-  // A checkpoint needs every version, and damage has to be found before any file changes.
-  if access is :editing { log.load_versions() }
+  // A checkpoint needs every checksum, and damage has to be found before any file changes.
+  if access is :editing { log.load_base_checksums() }
   if has_draft_for(folder, log) { refuse_links(folder, [draft_name], access) }
   pages = open_pages(folder, log, access)
   :later_format(pages, log)
@@ -193,8 +198,8 @@ pub fn Storage.read(edit self, id: PageId) -> Block {
   // Unless the journal has the page itself, it has the checksum that the journal gives for it.
   claim if succeeds and not @evicted.has(id) {
     last Journal.read(_, id) returned some(latest) and result == latest
-      or last Journal.base_version(_, id) returned version
-        and if @journal.format().has_page_checksums { version == result.checksum() }
+      or last Journal.base_checksum(_, id) returned expected
+        and if @journal.format().has_page_checksums { expected == result.checksum() }
   }
 
   if @evicted.get(id) is some(page) { return page }
@@ -202,8 +207,8 @@ pub fn Storage.read(edit self, id: PageId) -> Block {
 }
 
 fn Storage.read_base(edit self, id: PageId) -> Block {
-  version = @journal.base_version(id)
-  block.read_page(@pages, id, id, version)
+  expected = @journal.base_checksum(id)
+  block.read_page(@pages, id, id, expected)
 }
 
 // Reads back all that the next run would rely on, whatever this one has in memory.
@@ -264,7 +269,7 @@ fn Storage.empty_journal(edit self) {
   }
 
   salt = @journal.next_salt else journal.new_salt()
-  next = @journal.next_versions(salt)
+  next = @journal.take_next_checksums(salt)
   @journal.copy_first_page(@pages, salt)
   @pages.sync()
   @journal.copy_pages(@pages)
@@ -305,7 +310,7 @@ pub fn Draft.write(edit self, first: PageId, run: Run) {
   claim before io.File.write_at(file, _, _) { file == old @pages }
 
   @pages.write_at(first * block.size, run.bytes)
-  for at in 0..run.size() { @versions.set(first + at, run.checksum(at)) }
+  for at in 0..run.size() { @checksums.set(first + at, run.checksum(at)) }
 }
 
 pub fn Draft.publish(take self, page_count: PageId) -> Storage {
@@ -317,10 +322,10 @@ pub fn Draft.publish(take self, page_count: PageId) -> Storage {
   claim if succeeds { result.journal.format().has_page_checksums }
 
   salt = journal.new_salt()
-  first = block.read_page(@pages, 0, 0, @versions.get(0))
+  first = block.read_page(@pages, 0, 0, @checksums.get(0))
   @write(0, Run { bytes: first.with_stamp(salt).bytes })
   @pages.sync()
-  log = journal.start(@folder, page_count, salt, take @versions)
+  log = journal.start(@folder, page_count, salt, take @checksums)
   pages = open_pages(@folder, log, :editing)
   Storage { folder: take @folder, lock: take @lock, access: :editing, pages, journal: log }
 }

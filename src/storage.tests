@@ -508,7 +508,7 @@ test "no other store's draft changes what a store holds, however far either had 
   expect try_to_save(["d"]) and open_storage(:reading).texts() == ["d", "b"]
 }
 
-// Leaves a new store with no stamp and no versions, as one in the third or fourth format may be.
+// Leaves a new store with no stamp and no checksums, as one in the third or fourth format may be.
 fn remove_stamp() {
   file = io.open_to_write("db/pages")
   file.write_at(0, Block(0, block.read_page(file, 0, 0, none).payload()).bytes)

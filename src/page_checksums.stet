@@ -1,5 +1,5 @@
-// Which version of each page the page file should have, given by its checksum. An older or a newer
-// one is just as intact, so a page can't vouch for itself.
+// The checksum that each page in the page file should have. A page from another moment is just as
+// intact as the right one, so a page can't vouch for itself.
 //
 // The journal keeps these in groups, with a block for each. A command uses few pages, so it only
 // reads the groups that it needs.
@@ -13,22 +13,22 @@ const checksums_at = 16
 const payload_size = checksums_at + 4 * group_size
 
 // A group is empty until it's read, or one of its pages is set.
-pub type Versions { groups: List<List<u32>> = [] }
+pub type PageChecksums { groups: List<List<u32>> = [] }
 
-pub fn Versions.new() -> Versions { Versions {} }
+pub fn PageChecksums.new() -> PageChecksums { PageChecksums {} }
 
 pub fn group_of(id: PageId) -> Size { id / group_size }
 
 pub fn group_count(page_count: PageId) -> Size { page_count.ceil_div(group_size) }
 
-pub fn Versions.has_group(self, number: Size) -> Bool {
+pub fn PageChecksums.has_group(self, number: Size) -> Bool {
   number < @groups.size and not @groups[number].is_empty()
 }
 
 // The page's group has to be there.
-pub fn Versions.get(self, id: PageId) -> u32 { @groups[group_of(id)][id % group_size] }
+pub fn PageChecksums.get(self, id: PageId) -> u32 { @groups[group_of(id)][id % group_size] }
 
-pub fn Versions.set(edit self, id: PageId, checksum: u32) {
+pub fn PageChecksums.set(edit self, id: PageId, checksum: u32) {
   @groups.grow_to(group_of(id) + 1, [])
   edit group = @groups[group_of(id)]
   group.grow_to(group_size, 0)
@@ -36,7 +36,7 @@ pub fn Versions.set(edit self, id: PageId, checksum: u32) {
 }
 
 // Passes on a block for each group.
-pub fn Versions.write<E>(self, salt: Int, add: fn([u8]) fails E) {
+pub fn PageChecksums.write<E>(self, salt: Int, add: fn([u8]) fails E) {
   var payload = List.filled(payload_size, u8(0))
   payload.store_le64(0, u64(salt))
   for number, group in @groups {
@@ -47,7 +47,7 @@ pub fn Versions.write<E>(self, salt: Int, add: fn([u8]) fails E) {
 }
 
 // Returns false unless the block has this group of this journal's.
-pub fn Versions.read_group(edit self, number: Size, salt: Int, found: Block) -> Bool {
+pub fn PageChecksums.read_group(edit self, number: Size, salt: Int, found: Block) -> Bool {
   payload = found.payload()
   if found.page() is not none
       or payload.size != payload_size
