@@ -22,7 +22,7 @@ test "a flipped bit is noticed wherever it is" {
 
 test "zeros aren't a block" { expect Block.from_bytes(List.filled(size, u8(0))) is none }
 
-test "a page that's misplaced, missing or in another version is damage"
+test "a page that's misplaced, missing or from another moment is damage"
     with Fs, Disk, FileInfo, FileControl = FakeDisk.new() {
   file = io.open_to_write("pages")
   file.write_at(0, Block(1, "one").bytes)

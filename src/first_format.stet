@@ -65,7 +65,7 @@ data Builder {
 pub type FirstFormatStore {
   pages: io.File,
   journal: io.File,
-  slots: Map<PageId, Int>,  // where the journal has each page's latest version
+  slots: Map<PageId, Int>,  // where the journal has each page's newest copy
   header: Header = Header { capacity: 4 },
   catalog: Catalog = Catalog {},
 }
