@@ -17,35 +17,12 @@ import ./formats { Format }
 import ./page_checksums { PageChecksums, group_count, group_of }
 import ./slots { Slots }
 
-// `salt` is random, so that nothing left over from another journal can pass for part of this one.
-// It's also the stamp of the page file that this journal was started for.
-// `base_pages` is how many pages the page file had when this journal was started.
-data Head { format: Format, salt: Int, base_pages: PageId }
+part journal/head, journal/log
 
-// A head as it's saved, with its format's number.
-data Start { format: Int, salt: Int, base_pages: PageId }
-data Mark { salt: Int, log_end: Int }
 data Seal { salt: Int, log_end: Int, digest: u32, next_salt: Int? = none }
-Start is Bytes
-Mark is Bytes
 Seal is Bytes
 
 pub const file_name = "journal"
-const mark_slots = [1, 2]
-const checksums_slot = 3
-
-// In a format with no marks, an entry only has sectors of its own.
-const sector = 512
-
-// An entry has a checksum of the rest, the salt, its own offset, its payload's size and the
-// payload.
-const salt_at = 4
-const offset_at = 12
-const payload_size_at = 20
-const payload_at = 28
-
-// Zeros are written ahead of the log, since a sync takes twice as long if the file has grown.
-const max_zeros_ahead = 256 * 1024
 
 // A slot is a block's position in the file.
 pub type Journal {
@@ -71,18 +48,9 @@ pub spec fn Journal.is_in(self, folder: io.Folder) -> Bool {
 
 pub fn Journal.format(self) -> Format { @head.format }
 
-// The size of its head and its marks.
-fn Head.front_size(self) -> Int {
-  block.size * if @format.has_marks { checksums_slot } else { 1 }
-}
-
 fn Head.checksum_groups(self) -> Size {
   if @format.has_page_checksums { group_count(@base_pages) } else { 0 }
 }
-
-fn Head.log_start(self) -> Int { @front_size() + @checksum_groups() * block.size }
-
-pub fn Journal.log_size(self) -> Int { @log_end - @head.log_start() }
 
 // Takes the journal to have no commits.
 fn Journal.new(take file: io.File, head: Head) -> Journal {
@@ -112,26 +80,6 @@ pub fn start(
   })
 
   Journal { ..Journal(folder.open_to_write(file_name, create: false), head), base_checksums }
-}
-
-fn Head.payload(self) -> List<u8> {
-  bytes.encode(Start { format: @format.number, salt: @salt, base_pages: @base_pages })
-}
-
-// Returns none for the first format, or an unknown one.
-fn Head.from_payload(payload: [u8]) -> Head? {
-  Start { format, salt, base_pages } = try bytes.try_decode<Start>(payload)
-  Head { format: try Format.with_number(format), salt, base_pages }
-}
-
-// The head, and both marks at the log's end.
-fn Head.front(self, log_end: Int) -> List<u8> {
-  head = Block(none, @payload()).bytes
-  if @format.has_marks { head + @mark(log_end) + @mark(log_end) } else { head }
-}
-
-fn Head.mark(self, log_end: Int) -> List<u8> {
-  Block(none, bytes.encode(Mark { salt: @salt, log_end })).bytes
 }
 
 // Fails if another file has taken the journal's name, since that one mustn't be replaced.
@@ -167,70 +115,6 @@ pub fn open(take file: io.File) -> Journal? {
   }
 
   journal
-}
-
-fn read_head(file: io.File) -> Block {
-  block.read(file, 0) else fail Damaged { problem: "{file.name} doesn't begin as a journal does" }
-}
-
-fn Journal.read_marks(self) -> [Int?; 2] { [@read_mark(mark_slots[0]), @read_mark(mark_slots[1])] }
-
-fn Journal.read_mark(self, slot: Int) -> Int? {
-  found = try block.read(@file, slot)
-  mark = try bytes.try_decode<Mark>(found.payload())
-  if mark.salt == @head.salt { mark.log_end } else { none }
-}
-
-// How much of the log an entry with this payload takes.
-fn Journal.span(self, payload: [u8]) -> Int {
-  (payload_at + payload.size).round_up(if @format().has_marks { block.size } else { sector })
-}
-
-// These bytes begin with an intact entry that has this payload, and belongs at this offset.
-spec fn is_entry(contents: [u8], salt: Int, offset: Int, payload: [u8]) -> Bool {
-  end = payload_at + payload.size
-  end <= contents.size
-    and contents[payload_at..end] == payload
-    and contents[..payload_at].le_i64(salt_at) == salt
-    and contents[..payload_at].le_i64(offset_at) == offset
-    and contents[..payload_at].le_i64(payload_size_at) == payload.size
-    and contents[..payload_at].load_le32(0) == crc.crc32c(0, contents[salt_at..end])
-}
-
-fn Journal.next_entry(self, payload: [u8]) -> List<u8> {
-  claim is_entry(result, @head.salt, @log_end, payload) and result.size == @span(payload)
-
-  var entry = List.filled(@span(payload), u8(0))
-  entry.store_le64(salt_at, u64(@head.salt))
-  entry.store_le64(offset_at, u64(@log_end))
-  entry.store_le64(payload_size_at, u64(payload.size))
-  entry[payload_at..payload_at + payload.size].copy_from(payload)
-  checksum = crc.crc32c(0, entry[salt_at..payload_at + payload.size])
-  entry.store_le32(0, checksum)
-  entry
-}
-
-// Returns the payload, or none if there's no intact entry here.
-fn Journal.read_entry(self, at: Int) -> List<u8>? {
-  // It finds an entry as `log` wrote it, and nothing that's torn, damaged or out of place.
-  claim every contents: List<u8> {
-    if succeeds and io.holds(@file.name, contents) and 0 <= at <= contents.size {
-      every payload: List<u8> {
-        (result == payload) == is_entry(contents[at..], @head.salt, at, payload)
-      }
-    }
-  }
-
-  front = try @file.read_exact(at, payload_at)
-  if front.le_i64(salt_at) != @head.salt or front.le_i64(offset_at) != at { return none }
-
-  size = try front.le_i64(payload_size_at)
-
-  // A garbled size mustn't take much memory. Most are too small to be worth that system call.
-  if size < 0 or (size > block.size and size > @file.size()) { return none }
-  payload = try @file.read_exact(at + payload_at, size)
-  checksum = crc.crc32c(crc.crc32c(0, front[salt_at..]), payload)
-  if checksum == front.load_le32(0) { payload } else { none }
 }
 
 // The first commit that's found past the end of the log.
@@ -336,18 +220,6 @@ pub fn Journal.is_unused(self) -> Bool {
   @file.size() == @head.log_start() and @marks.all(mark => mark == @head.log_start())
 }
 
-// Returns the entries whose changes the pages don't have yet.
-pub fn Journal.entries(self) -> List<List<u8>> {
-  var found = List<List<u8>>(), at = @head.log_start()
-  while at < @log_end and not @is_sealed {
-    entry = @read_entry(at) else fail @missing_commit()
-    at += @span(entry)
-    found.push(entry)
-  }
-
-  found
-}
-
 // Passes on a copy of its file, in whole blocks, without what follows the last commit. Its marks
 // are new, since that commit can't be torn in the copy.
 pub fn Journal.copy_commits(self, add: fn([u8]) fails io.Error) {
@@ -429,66 +301,6 @@ spec fn Journal.is_free(self, offset: Int, size: Int) -> Bool {
         and offset + size <= @head.front_size()
         and @marks[1 - n] == @log_end
     }
-}
-
-// Commits an entry. If this fails, the commit may or may not count, and the journal mustn't be used
-// again until it has been reopened.
-pub fn Journal.log(edit self, payload: [u8]) {
-  require not @has_pages() and @format().has_marks and @is_end_marked()
-
-  // No block that a commit relies on is written again, so a power cut can't harm it.
-  claim before io.File.write_at(file, at, contents) {
-    file == old @file and (old self).is_free(at, contents.size)
-  }
-
-  claim after io.File.write_at(file, _, _) returned _ {
-    if succeeds { Disk.sync(file.handle, _) returned :done }
-  }
-
-  // The last write is the whole entry, and the log then ends just past it.
-  claim if succeeds {
-    last io.File.write_at(_, at, entry) returned _
-      and at == old @log_end
-      and @log_end == at + entry.size
-      and is_entry(entry, @head.salt, at, payload)
-  }
-
-  // One mark is written with that end, and the other keeps the end before. So whichever is lost,
-  // the other still covers every commit before this one.
-  claim if succeeds {
-    any n in 0..2 {
-      @marks[1 - n] == old @log_end
-        and @marks[n] == @log_end
-        and last Head.mark(@head, @log_end) returned mark
-        and io.File.write_at(_, mark_slots[n] * block.size, mark) returned _
-    }
-  }
-
-  end = @log_end + @span(payload)
-  if end > @zeros_end {
-    @zeros_end = end + min(@log_size(), max_zeros_ahead)
-    @file.write_at(end, List.filled(@zeros_end - end, u8(0)))
-  }
-
-  @write_mark(end)
-  @file.write_at(@log_end, @next_entry(payload))
-  @sync()
-  @log_end = end
-}
-
-// That's so of any journal that an editor has, since it's either new or a copy.
-fn Journal.is_end_marked(self) -> Bool { @marks[0] == @log_end or @marks[1] == @log_end }
-
-// Replaces the older mark. The commit's own sync makes it durable.
-fn Journal.write_mark(edit self, end: Int) {
-  // A backup that has been copied over the file needs its own marks.
-  if block.read(@file, 0) is some(first) and first.payload() != @head.payload() {
-    fail @file.error(:changed)
-  }
-
-  older = if @marks[0] == @log_end { 1 } else { 0 }
-  @file.write_at(mark_slots[older] * block.size, @head.mark(end))
-  @marks[older] = end
 }
 
 // This leaves out the file's times, which would take a second write to the disk.
