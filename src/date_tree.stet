@@ -7,12 +7,13 @@
 import io
 import ./block { Damaged, PageId, unexpected_page }
 import ./column { search }
+import ./formats { Format }
 import ./orders { Day, Order, Range }
 import ./page_format { Capacity, Page, fanout, least_room }
 import ./pager { Pager }
 import ./snapshot { Snapshot }
 import ./sums { Sums }
-import ./tally { DayCount, Tally, count_days, orders_through, prices_through }
+import ./tally { DayCount, Entry, Tally, count_days, orders_through, prices_through }
 
 pub type Dates = leaf(Tally) | index(List<Part>)
 
@@ -330,51 +331,45 @@ pub fn counts_from(edit pages: Pager, id: PageId, day: Int) -> List<DayCount> {
   []
 }
 
-// What an edit did to its day's entry.
-type Outcome = added | changed | removed
-
 // Adds orders and their sum to a day, or takes them away if `change` is negative.
 pub fn add(edit pages: Pager, root: PageId, day: Day, change: Int, sum: i128) {
-  capacity = pages.capacity()
-
-  // Redoing an earlier format's log has to change the same pages as it did then.
-  may_remove = change < 0 and pages.format().drops_empty_days
+  (capacity, format) = (pages.capacity(), pages.format())
   id = go_down(edit pages, root, day, change, sum)
   edit days = days_to_edit(edit pages, id)
-  size = days.size()
-  at = days.add(day, change)
-  outcome: Outcome = if days.size() > size {
-    :added
-  } else if may_remove and days.remove_if_empty(at) {
-    :removed
-  } else {
-    :changed
-  }
+  outcome = edit_day(edit days, day, change, format)
+  sums_page = days.sums
 
-  // An overfull page mustn't be left in the cache, which may have to write it out.
-  if not days.fits(capacity)
-      or (outcome is :removed and id != root and has_few_days(days, capacity)) {
-    misfit = replace(edit days, Tally.of([]))
-    var sums = remove_sums(edit pages, misfit.sums)
-    if edit sums is some(known) { edit_sum(edit known, at, outcome, sum) }
-    return reshape(edit pages, root, day, :leaf(misfit, sums))
-  }
+  // Loading the sums may have the cache write this page out, so it can't be left overfull.
+  has_thinned = outcome is :removed(_) and id != root and has_few_days(days, capacity)
+  misfit = if has_thinned or not days.fits(capacity) { some(take_out(edit days)) } else { none }
+  do_sums_fit = edit_sum(edit pages, sums_page, outcome, sum)
+  if misfit is none and do_sums_fit { return }
 
-  sums_page = days.sums else return
-  edit sums = sums_to_edit(edit pages, sums_page)
-  edit_sum(edit sums, at, outcome, sum)
-  if not sums.fits() {
-    overfull = remove_sums(edit pages, sums_page)
-    reshape(edit pages, root, day, :leaf(remove_days(edit pages, id), overfull))
-  }
+  sums = remove_sums(edit pages, sums_page)
+  leaf_days = misfit else take_out(edit days_to_edit(edit pages, id))
+  reshape(edit pages, root, day, :leaf(leaf_days, sums))
 }
 
-inline fn edit_sum(edit sums: Sums, at: Int, outcome: Outcome, sum: i128) {
+// What an edit did to its day's entry, and where that is in the leaf.
+type Outcome = added(at: Int) | changed(at: Int) | removed(at: Int)
+
+inline fn edit_day(edit days: Tally, day: Day, change: Int, format: Format) -> Outcome {
+  Entry { at, is_new } = days.add(day, change)
+  if is_new { return :added(at) }
+  if change < 0 and format.drops_empty_days and days.remove_if_empty(at) { return :removed(at) }
+  :changed(at)
+}
+
+// Does the same to the leaf's sums, if it has any. Returns whether they still fit in their page.
+inline fn edit_sum(edit pages: Pager, page: PageId?, outcome: Outcome, sum: i128) -> Bool {
+  edit sums = sums_to_edit(edit pages, page else return true)
   match outcome {
-    :added => sums.insert(at, sum)
-    :changed => sums.add(at, sum)
-    :removed => sums.remove(at)
+    :added(at) => sums.insert(at, sum)
+    :changed(at) => sums.add(at, sum)
+    :removed(at) => sums.remove(at)
   }
+
+  sums.fits()
 }
 
 // These days have to come after all that the tree has.
@@ -382,7 +377,7 @@ pub fn append(edit pages: Pager, root: PageId, counts: [DayCount]) {
   day = counts.first()?.day else return
   (change, sum) = (counts.sum(entry => entry.count), counts.sum(entry => entry.sum))
   id = go_down(edit pages, root, day, change, sum)
-  days = remove_days(edit pages, id)
+  days = take_out(edit days_to_edit(edit pages, id))
   earlier = counts_of(days, remove_sums(edit pages, days.sums))
   leaf = leaf_of(earlier + counts, pages.has_sums())
   if not leaf.fits(pages.capacity()) { return reshape(edit pages, root, day, leaf) }
@@ -455,9 +450,8 @@ inline fn sums_to_edit(edit pages: Pager, id: PageId) -> edit Sums fails Damaged
   }
 }
 
-fn remove_days(edit pages: Pager, id: PageId) -> Tally {
-  replace(edit days_to_edit(edit pages, id), Tally.of([]))
-}
+// Takes a leaf's tally out of its page, and leaves an empty one until the leaf is put back.
+fn take_out(edit days: Tally) -> Tally { replace(edit days, Tally.of([])) }
 
 fn read_sums(edit pages: Pager, days: Tally) -> Sums? {
   id = try days.sums

@@ -7,6 +7,7 @@
 // 4. The fourth keeps sums in the date trees.
 // 5. The fifth has each page's checksum in the journal, and drops a day with its last order.
 //
+// A log is redone by the rules of its own format, so that it changes the same pages as it did then.
 // Only the fifth is sure to have a stamp on its page file, and to name the next one in a seal.
 
 // What a journal's head says of its store. The first format's has no number. The third and the

@@ -380,8 +380,11 @@ pub inline fn Tally.count_through(self, day: Int) -> Int {
   @total_before(@entries_through(day))
 }
 
-// Returns the position of the day's entry. This may leave more than fits in a page.
-pub fn Tally.add(edit self, day: Day, change: Int) -> Int {
+// The position of a day's entry, and whether it had to be added.
+pub data Entry { at: Int, is_new: Bool }
+
+// This may leave more than fits in a page.
+pub fn Tally.add(edit self, day: Day, change: Int) -> Entry {
   // Unless it takes away more orders than the day has, each total from that day on changes, and no
   // other does.
   spec earlier = old self
@@ -395,18 +398,20 @@ pub fn Tally.add(edit self, day: Day, change: Int) -> Int {
   }
 
   claim if is_fair {
-    result == @entries_by(day - 1) and result + 1 == @entries_by(day)
+    result.at == @entries_by(day - 1) and result.at + 1 == @entries_by(day)
   }
 
-  at = @entry_for(day)
+  claim @totals.size == earlier.totals.size + Int(result.is_new)
+
+  entry = @entry_for(day)
   spec listed = self
   prove if is_fair {
-    listed.entries_up_to(day, @totals.size) == at + 1
-      and listed.entries_up_to(day - 1, @totals.size) == at
+    listed.entries_up_to(day, @totals.size) == entry.at + 1
+      and listed.entries_up_to(day - 1, @totals.size) == entry.at
   }
 
-  @totals.add_from(at, change)
-  at
+  @totals.add_from(entry.at, change)
+  entry
 }
 
 // Removes the entry at this position if its day has no orders, and returns whether it did. The gap
@@ -446,11 +451,11 @@ pub inline fn Tally.remove_if_empty(edit self, at: Int) -> Bool {
   true
 }
 
-// Returns the position of the day's entry, after adding one with no orders if it has none.
-inline fn Tally.entry_for(edit self, day: Day) -> Int {
+// Adds an entry with no orders if the day has none.
+inline fn Tally.entry_for(edit self, day: Day) -> Entry {
   spec earlier = old self
   claim if earlier.is_sound() {
-    @is_sound() and 0 <= result < @totals.size and @day_at(result) == day
+    @is_sound() and 0 <= result.at < @totals.size and @day_at(result.at) == day
   }
 
   claim if earlier.is_sound() {
@@ -460,7 +465,7 @@ inline fn Tally.entry_for(edit self, day: Day) -> Int {
   at = @entries_through(day)
   has_no_gaps = @last_day - @first_day == @size() - 1
   if at > 0 and day <= @last_day and (has_no_gaps or day == @last_day or @day(at - 1) == day) {
-    return at - 1
+    return Entry { at: at - 1, is_new: false }
   }
 
   if at == 0 { @first_day = day }
@@ -488,5 +493,5 @@ inline fn Tally.entry_for(edit self, day: Day) -> Int {
     }
   }
 
-  at
+  Entry { at, is_new: true }
 }
