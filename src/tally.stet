@@ -384,7 +384,7 @@ pub inline fn Tally.count_through(self, day: Int) -> Int {
 pub data Entry { at: Int, is_new: Bool }
 
 // This may leave more than fits in a page.
-pub fn Tally.add(edit self, day: Day, change: Int) -> Entry {
+pub inline fn Tally.add(edit self, day: Day, change: Int) -> Entry {
   // Unless it takes away more orders than the day has, each total from that day on changes, and no
   // other does.
   spec earlier = old self
