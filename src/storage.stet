@@ -61,40 +61,69 @@ pub type Draft {
 }
   claim @pages.name == @folder.name_of(draft_name)
 
-type Files = first_format(FirstFormatStore) | later_format(pages: io.File, Journal)
-
 pub fn open(path: Path, access: Access) -> Found {
   // An editor makes the journal's name durable before it builds on it.
   claim if succeeds and access is :editing and result is :later_format(_) {
     io.Folder.sync(_, "") returned _
   }
 
-  // A link is refused without waiting, and may also be made during the wait.
-  folder = open_folder(path, access)
-  refuse_links(folder, [journal.file_name, pages_name], access)
-  lock = lock_folder(folder, access)
-  refuse_links(folder, [journal.file_name, pages_name], access)
-  files = find_files(folder, access) else fail Refusal.no_store
-  has_commits = match files {
-    :first_format(_) => folder.open(journal.file_name).size() > block.size
-    :later_format(_, log) => not log.is_unused()
+  locked = wait_for_turn(open_folder(path, access), access)
+  if not has_journal(locked.folder) { fail Refusal.no_store }
+
+  match take journal.open(open_file(locked.folder, journal.file_name, access)) {
+    none => :first_format(open_first_format(locked.folder, access), locked)
+    some(log) if access is :reading => :later_format(Storage.to_read(locked, log))
+    some(log) => :later_format(Storage.to_edit(locked, log))
   }
+}
 
-  // Its writer may have been killed before it synced, and an answer shouldn't be undone later.
-  if access is :reading and has_commits { folder.sync(journal.file_name) }
+fn open_first_format(folder: io.Folder, access: Access) -> FirstFormatStore {
+  store = find_first_format(folder) else fail Refusal.no_store
+  has_commits = folder.open(journal.file_name).size() > block.size
+  if access is :reading and has_commits { sync_for_reader(folder) }
+  store
+}
 
-  match take files {
-    :first_format(store) => :first_format(store, LockedFolder { folder, lock })
-    :later_format(pages, log) => {
-      var storage = Storage { folder, lock, access, pages, journal: log }
-      if access is :editing {
-        storage.folder.sync()  // That run may have been killed just after it replaced the journal.
-        if has_commits { storage.recover() }
-      }
+fn Storage.to_read(take locked: LockedFolder, take log: Journal) -> Storage {
+  proved require log.is_in(locked.folder)
 
-      :later_format(storage)
-    }
-  }
+  LockedFolder { folder, lock } = take locked
+  pages = open_pages(folder, page_file_name(folder, log), log, :reading)
+  if not log.is_unused() { sync_for_reader(folder) }
+  Storage { folder, lock, access: :reading, pages, journal: log }
+}
+
+fn Storage.to_edit(take locked: LockedFolder, take log: Journal) -> Storage {
+  proved require log.is_in(locked.folder)
+
+  claim if succeeds { io.Folder.sync(_, "") returned _ }
+
+  // A checkpoint needs every checksum, and damage has to be found before any file changes.
+  log.load_base_checksums()
+
+  // Only the journal can say whether a draft is one of the store's files.
+  LockedFolder { folder, lock } = take locked
+  name = page_file_name(folder, log)
+  if name == draft_name { refuse_links(folder, [draft_name]) }
+
+  pages = open_pages(folder, name, log, :editing)
+  var storage = Storage { folder, lock, access: :editing, pages, journal: log }
+  storage.folder.sync()  // An earlier run may have been killed just after it replaced the journal.
+  if not storage.journal.is_unused() { storage.recover() }
+  storage
+}
+
+// The journal's writer may have been killed before it synced, and an answer shouldn't be undone
+// later.
+fn sync_for_reader(folder: io.Folder) { folder.sync(journal.file_name) }
+
+// Like `open`, it fails if the store is damaged.
+fn has_store(folder: io.Folder) -> Bool {
+  if not has_journal(folder) { return false }
+  log = journal.open(folder.open(journal.file_name))
+    else return find_first_format(folder) is not none
+  _ = open_pages(folder, page_file_name(folder, log), log, :reading)
+  true
 }
 
 fn open_folder(path: Path, access: Access) -> io.Folder {
@@ -105,48 +134,64 @@ fn open_folder(path: Path, access: Access) -> io.Folder {
   }
 }
 
-fn lock_folder(folder: io.Folder, access: Access) -> io.Lock {
-  turns.lock(folder, lock_wait, shared: access is :reading) catch io.Error { reason: :busy, .. } {
+// An editor is refused a link without waiting, and one may also be made during the wait.
+fn wait_for_turn(take folder: io.Folder, access: Access) -> LockedFolder {
+  edited: [Str] = if access is :editing { [journal.file_name, pages_name] } else { [] }
+  refuse_links(folder, edited)
+  locked = lock_folder(folder, access)
+  refuse_links(locked.folder, edited)
+  locked
+}
+
+fn lock_folder(take folder: io.Folder, access: Access) -> LockedFolder {
+  is_shared = access is :reading
+  lock = turns.lock(folder, lock_wait, is_shared) catch io.Error { reason: :busy, .. } {
     fail Refusal.in_use
   }
+
+  LockedFolder { folder, lock }
 }
 
 // Files are changed in place, so an edit would also reach any store that shares one.
-fn refuse_links(folder: io.Folder, names: [Str], access: Access) {
-  if access is :reading { return }
+fn refuse_links(folder: io.Folder, names: [Str]) {
   for name in names {
     found = file_details.metadata_in(folder, name) else continue
     if found.kind is :file and found.links > 1 { fail Refusal.hard_link }
   }
 }
 
-// Returns none if there's no store in the folder.
-fn find_files(folder: io.Folder, access: Access) -> Files? {
-  if not folder.exists(journal.file_name) {
-    if folder.stat(pages_name) is some(stat) and stat.size > 0 {
-      fail Damaged { problem: "its journal is missing" }
-    }
-
-    return none
+// Fails if the folder has pages without one.
+fn has_journal(folder: io.Folder) -> Bool {
+  if folder.exists(journal.file_name) { return true }
+  if folder.stat(pages_name) is some(stat) and stat.size > 0 {
+    fail Damaged { problem: "its journal is missing" }
   }
 
-  var log = journal.open(open_file(folder, journal.file_name, access)) else return :first_format(
-    try first_format.open(folder.open(pages_name), folder.open(journal.file_name))
-  )
-
-  // A checkpoint needs every checksum, and damage has to be found before any file changes.
-  if access is :editing { log.load_base_checksums() }
-  if has_draft_for(folder, log) { refuse_links(folder, [draft_name], access) }
-  pages = open_pages(folder, log, access)
-  :later_format(pages, log)
+  false
 }
 
-fn open_pages(folder: io.Folder, log: Journal, access: Access) -> io.File {
+// Returns none if the making of the store was never committed.
+fn find_first_format(folder: io.Folder) -> FirstFormatStore? {
+  first_format.open(folder.open(pages_name), folder.open(journal.file_name))
+}
+
+// A draft is the page file until it has been renamed. But one may also be left from a store that
+// was never finished, before this one was put here.
+fn page_file_name(folder: io.Folder, log: Journal) -> Text {
+  if not folder.exists(draft_name) { return pages_name }
+  if not folder.exists(pages_name) { return draft_name }
+  is_better = Int(log.fit(folder.open(draft_name))) > Int(log.fit(folder.open(pages_name)))
+  if is_better { draft_name } else { pages_name }
+}
+
+// Fails unless the file goes with the journal. An editor also puts a draft in place.
+fn open_pages(folder: io.Folder, name: Str, log: Journal, access: Access) -> io.File {
+  proved require name == pages_name or name == draft_name
+
   // The draft replaces the page file only once the new journal is durable, and never for a reader.
   claim before io.Folder.rename(_, _, _) { access is :editing and io.Folder.sync(_, "") returned _ }
 
-  is_draft = has_draft_for(folder, log)
-  pages = open_file(folder, if is_draft { draft_name } else { pages_name }, access)
+  pages = open_file(folder, name, access)
   match log.fit(pages) {
     :wrong_size => fail Damaged {
       problem: "{pages.name} doesn't have the size that its journal expects",
@@ -157,18 +202,11 @@ fn open_pages(folder: io.Folder, log: Journal, access: Access) -> io.File {
     :possible | :certain => {}
   }
 
-  if not is_draft { return pages }
+  if name == pages_name { return pages }
   folder.sync()
   if access is :reading { return pages }
   folder.rename(draft_name, pages_name)
   open_file(folder, pages_name, access)
-}
-
-// A draft may also be left from a store that was never finished, before this one was put here.
-fn has_draft_for(folder: io.Folder, log: Journal) -> Bool {
-  if not folder.exists(draft_name) { return false }
-  if not folder.exists(pages_name) { return true }
-  Int(log.fit(folder.open(draft_name))) > Int(log.fit(folder.open(pages_name)))
 }
 
 fn open_file(folder: io.Folder, name: Str, access: Access) -> io.File {
@@ -279,10 +317,9 @@ fn Storage.empty_journal(edit self) {
 }
 
 pub fn create(path: Path) -> Draft {
-  folder = io.Folder.open_or_create(path)
-  lock = lock_folder(folder, :editing)
-  if find_files(folder, :reading) is not none { fail Refusal.store_exists }
-  LockedFolder { folder, lock }.start_draft()
+  locked = lock_folder(io.Folder.open_or_create(path), :editing)
+  if has_store(locked.folder) { fail Refusal.store_exists }
+  locked.start_draft()
 }
 
 // Closes the store's files, and keeps its turn.
@@ -326,6 +363,6 @@ pub fn Draft.publish(take self, page_count: PageId) -> Storage {
   @write(0, Run { bytes: first.with_stamp(salt).bytes })
   @pages.sync()
   log = journal.start(@folder, page_count, salt, take @checksums)
-  pages = open_pages(@folder, log, :editing)
+  pages = open_pages(@folder, page_file_name(@folder, log), log, :editing)
   Storage { folder: take @folder, lock: take @lock, access: :editing, pages, journal: log }
 }
