@@ -7,7 +7,7 @@ import ./rows { Rows }
 with Fs, Disk, FileInfo, FileControl = FakeDisk.new()
 
 fn is_even(edit pages: Pager, node: Node) -> Bool {
-  fork = read_fork(edit pages, node.fork() else return node.weight <= pages.capacity())
+  fork = read_fork(edit pages, node.branch_page() else return node.weight <= pages.capacity())
   (fork.cheap.weight - fork.dear.weight).abs() <= 1
     and is_even(edit pages, fork.cheap)
     and is_even(edit pages, fork.dear)

@@ -36,7 +36,7 @@ pub data Fork { pivot: Order, cheap: Node, dear: Node }
 // A branch's page also holds the root of its date tree.
 pub data Branch { fork: Fork, dates: Dates }
 
-pub fn Node.fork(self) -> PageId? {
+pub fn Node.branch_page(self) -> PageId? {
   if @shape is :branch(id) { id } else { none }
 }
 
@@ -372,7 +372,7 @@ pub fn Node.apply(edit self, edit pages: Pager, change: Edit, watched: PageId? =
   claim if succeeds and watched is none { not result.has_watched }
 
   var trail = Trail {}
-  var id = @fork() else {
+  var id = @branch_page() else {
     @apply_to_bucket(edit pages, change)
     return trail
   }
@@ -385,7 +385,7 @@ pub fn Node.apply(edit self, edit pages: Pager, change: Edit, watched: PageId? =
 
     var step = pass_branch(edit pages, id, change)
     if step.is_due { is_any_due = true }
-    id = step.below.fork() else {
+    id = step.below.branch_page() else {
       step.below.apply_to_bucket(edit pages, change)
       fork_to_edit(edit pages, id).side_for(change.order()) = step.below
       break
@@ -447,7 +447,7 @@ inline fn Fork.count_in(edit self, change: Edit, capacity: Capacity) -> Passage 
 
 // Works out `heaviest_due` afresh for each branch on the order's path.
 fn Node.find_heaviest_due(edit self, edit pages: Pager, order: Order) {
-  id = @fork() else return
+  id = @branch_page() else return
   var fork = read_fork(edit pages, id)
   fork.side_for(order).find_heaviest_due(edit pages, order)
   @write_fork(edit pages, id, fork)
@@ -548,11 +548,11 @@ pub fn is_after(order: Order, last: Order?) -> Bool {
   Sorting.by_price.is_before(last else return true, order)
 }
 
-// Returns the fork of the heaviest branch that's due for a rebuild. No branch above it is due.
+// Returns the page of the heaviest branch that's due for a rebuild. No branch above it is due.
 pub fn Node.next_to_rebuild(self, edit pages: Pager) -> PageId? {
   spec capacity = (old pages).capacity()
 
-  // Whatever the marks say, it needs a rebuild, and none above it does.
+  // Whatever each node's `heaviest_due` says, it needs a rebuild, and none above it does.
   claim every snapshot: Snapshot {
     if succeeds and snapshot.was_read() and result is some(id) {
       snapshot.is_clear_above(@shape, id, capacity)
@@ -561,11 +561,11 @@ pub fn Node.next_to_rebuild(self, edit pages: Pager) -> PageId? {
     }
   }
 
-  // If they're right, it finds one whenever there is one, and that's the heaviest.
+  // If those are right, it finds one whenever there is one, and that's the heaviest.
   claim every snapshot: Snapshot {
     if succeeds
         and snapshot.was_read()
-        and snapshot.has_right_marks(self, capacity)
+        and snapshot.all_know_heaviest_due(self, capacity)
         and @heaviest_due is some(weight) {
       result is some(id)
         and snapshot.fork(id) is some(fork)
@@ -576,7 +576,7 @@ pub fn Node.next_to_rebuild(self, edit pages: Pager) -> PageId? {
   weight = try @heaviest_due
   var node = copy self
   spec var way = Descent { branches: [] }
-  while node.fork() is some(id) {
+  while node.branch_page() is some(id) {
     invariant every snapshot: Snapshot {
       if snapshot.was_read() and node.shape is :branch(next) {
         snapshot.is_clear_way(@shape, way, next, capacity)
@@ -584,8 +584,8 @@ pub fn Node.next_to_rebuild(self, edit pages: Pager) -> PageId? {
     }
 
     invariant every snapshot: Snapshot {
-      if snapshot.was_read() and snapshot.has_right_marks(self, capacity) {
-        snapshot.is_marked_rightly(node, capacity) and node.heaviest_due == weight
+      if snapshot.was_read() and snapshot.all_know_heaviest_due(self, capacity) {
+        snapshot.knows_heaviest_due(node, capacity) and node.heaviest_due == weight
       }
     }
 
@@ -598,7 +598,7 @@ pub fn Node.next_to_rebuild(self, edit pages: Pager) -> PageId? {
   none
 }
 
-// Says whether any branch on the path to the one whose fork is `target` is due for a rebuild.
+// Says whether any branch on the path to the one at page `target` is due for a rebuild.
 pub fn Node.is_due_above(self, edit pages: Pager, target: PageId) -> Bool {
   spec capacity = (old pages).capacity()
   claim every snapshot: Snapshot {
@@ -612,7 +612,7 @@ pub fn Node.is_due_above(self, edit pages: Pager, target: PageId) -> Bool {
   }
 
   pivot = read_fork(edit pages, target).pivot  // A branch's pivot leads to that branch.
-  var id = @fork() else fail lost_branch(target)
+  var id = @branch_page() else fail lost_branch(target)
   spec var way = Descent { branches: [] }
   while id != target {
     invariant every snapshot: Snapshot {
@@ -622,13 +622,13 @@ pub fn Node.is_due_above(self, edit pages: Pager, target: PageId) -> Bool {
     fork = read_fork(edit pages, id)
     if fork.is_due(pages.capacity()) { return true }
     spec way = Descent { branches: way.branches + [id] }
-    id = fork.side_for(pivot).fork() else fail lost_branch(target)
+    id = fork.side_for(pivot).branch_page() else fail lost_branch(target)
   }
 
   false
 }
 
-// Puts a node with the same orders in place of the branch whose fork is `target`, and frees that.
+// Puts a node with the same orders in place of the branch at page `target`, and frees that.
 pub fn Node.replace_branch(edit self, edit pages: Pager, target: PageId, replacement: Node) {
   // It frees the old branch, and nothing else.
   claim if succeeds { pages.header.spare == old pages.header.spare + [target] }
@@ -636,7 +636,7 @@ pub fn Node.replace_branch(edit self, edit pages: Pager, target: PageId, replace
     self == replacement and @weight == old @weight
   }
 
-  id = @fork() else fail lost_branch(target)
+  id = @branch_page() else fail lost_branch(target)
   if id == target {
     if replacement.weight != @weight { panic("a replacement has all of its branch's orders") }
     for link in @links() { pages.discard(link) }
@@ -656,7 +656,7 @@ fn lost_branch(target: PageId) -> Damaged {
 
 // The most branches on any path.
 pub fn Node.depth(self, edit pages: Pager) -> Int {
-  fork = read_fork(edit pages, @fork() else return 0)
+  fork = read_fork(edit pages, @branch_page() else return 0)
   cheap = fork.cheap.depth(edit pages)
   max(cheap, fork.dear.depth(edit pages)) + 1
 }

@@ -51,7 +51,7 @@ test "a check finds a date tree that missed an edit, and a wrong pivot" {
   var pages = small_pager(), rng = random.new(1)
   var root = tree_of(edit pages, random_orders(edit rng, 20))
   stray = Order { id: 99, price: 99, day: 0 }
-  id = try root.fork()
+  id = try root.branch_page()
   if each(true, false) {
     (count, sum) = each((1, 0), (0, 1))
     date_tree.add(edit pages, id, each(stray.day, 99), count, sum)
@@ -67,7 +67,7 @@ data Judged { id: PageId, weight: Int, is_lopsided: Bool, is_below_lopsided: Boo
 
 // Lists every branch, and judges each from its weights alone, for pages that hold four orders.
 fn branches(edit pages: Pager, node: Node, is_below_lopsided: Bool = false) -> List<Judged> {
-  id = node.fork() else return []
+  id = node.branch_page() else return []
   fork = read_fork(edit pages, id)
   weight = node.weight
   is_lopsided = weight <= 2 or 4 * max(fork.cheap.weight, fork.dear.weight) > 3 * weight

@@ -18,7 +18,7 @@ pub type Phase =
   | catching_up(Node)  // that branch is being given the edits that it missed
 
 pub data Rebuild {
-  target: PageId,  // the old branch's fork
+  target: PageId,  // the old branch's page
   phase: Phase = :copying(Tree { sorting: :by_price }),
 
   // The edits that the copy has missed. An edit that undoes an earlier one cancels it, so no order

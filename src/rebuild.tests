@@ -16,7 +16,7 @@ test "a replacement has every edit, in whichever phase it arrived" (seed: u32) {
   var present = random_orders(edit rng, 24)
   var absent = List.filled_by(8, n => random_order(edit rng, 100 + n))
   var root = lopsided_tree(edit pages, present)
-  var rebuild = Rebuild { target: try root.fork() }
+  var rebuild = Rebuild { target: try root.branch_page() }
   loop {
     if rebuild.step(edit pages) is some(replacement) {
       root.replace_branch(edit pages, rebuild.target, replacement)
@@ -47,7 +47,7 @@ test "a replacement has every edit, in whichever phase it arrived" (seed: u32) {
 test "a rebuild that's given up at any step leaks nothing" {
   var pages = small_pager(), rng = random.new(1)
   var root = lopsided_tree(edit pages, random_orders(edit rng, 12))
-  var rebuild = Rebuild { target: try root.fork() }
+  var rebuild = Rebuild { target: try root.branch_page() }
   for id in 100..100 + each(0..40) {
     change = Edit.insert(random_order(edit rng, id))
     _ = root.apply(edit pages, change)
@@ -62,7 +62,7 @@ test "a rebuild that's given up at any step leaks nothing" {
 test "a check finds an edit that wasn't noted" {
   var pages = small_pager(), rng = random.new(1)
   var root = lopsided_tree(edit pages, random_orders(edit rng, 12))
-  var rebuild = Rebuild { target: try root.fork() }
+  var rebuild = Rebuild { target: try root.branch_page() }
   _ = rebuild.step(edit pages)
   _ = root.apply(edit pages, :insert(Order { id: 99, price: -1, day: 0 }))
   expect rebuild.check(edit pages) fails Damaged { .. }

@@ -186,8 +186,8 @@ pub spec fn Snapshot.is_clear_above(self, root: Shape, id: PageId, capacity: Cap
   any way: Descent { @is_clear_way(root, way, id, capacity) }
 }
 
-// The node's mark is the weight of the heaviest branch that needs a rebuild, if its sides' are.
-pub spec fn Snapshot.is_marked_rightly(self, node: Node, capacity: Capacity) -> Bool {
+// The node's `heaviest_due` is right, if those of its two sides are.
+pub spec fn Snapshot.knows_heaviest_due(self, node: Node, capacity: Capacity) -> Bool {
   :branch(id) = node.shape else return node.heaviest_due is none
   fork = @fork(id) else return false
   match node.heaviest_due {
@@ -199,11 +199,11 @@ pub spec fn Snapshot.is_marked_rightly(self, node: Node, capacity: Capacity) -> 
   }
 }
 
-pub spec fn Snapshot.has_right_marks(self, root: Node, capacity: Capacity) -> Bool {
-  @is_marked_rightly(root, capacity) and every _, page in @pages {
+pub spec fn Snapshot.all_know_heaviest_due(self, root: Node, capacity: Capacity) -> Bool {
+  @knows_heaviest_due(root, capacity) and every _, page in @pages {
     if page is :branch(branch) {
-      @is_marked_rightly(branch.fork.cheap, capacity)
-        and @is_marked_rightly(branch.fork.dear, capacity)
+      @knows_heaviest_due(branch.fork.cheap, capacity)
+        and @knows_heaviest_due(branch.fork.dear, capacity)
     }
   }
 }

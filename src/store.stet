@@ -442,17 +442,17 @@ fn Store.choose_rebuild(edit self) {
     }
   }
 
-  // If the tree's marks are right, there's a rebuild whenever they say that one is due.
+  // If each `heaviest_due` is right, there's a rebuild whenever the root's says that one is due.
   claim every snapshot: Snapshot {
     if succeeds
         and snapshot.was_read()
-        and snapshot.has_right_marks(root, capacity)
+        and snapshot.all_know_heaviest_due(root, capacity)
         and root.heaviest_due is not none {
       @catalog.rebuild is not none
     }
   }
 
-  // A new one is of a branch that needs it, and with right marks, of the heaviest.
+  // A new one is of a branch that needs it, and if those are right, of the heaviest.
   claim every snapshot: Snapshot {
     if succeeds
         and snapshot.was_read()
@@ -460,7 +460,7 @@ fn Store.choose_rebuild(edit self) {
         and @catalog.rebuild is some(rebuild) {
       snapshot.fork(rebuild.target) is some(fork)
         and needs_rebuild(fork, capacity)
-        and if snapshot.has_right_marks(root, capacity) {
+        and if snapshot.all_know_heaviest_due(root, capacity) {
           root.heaviest_due is some(weight) and weight == fork.cheap.weight + fork.dear.weight
         }
     }

@@ -41,7 +41,7 @@ fn answer_as_proved(edit store: Store, snapshot: Snapshot, orders: [Order], area
   tested claim snapshot.is_sound(root) and snapshot.orders_below(root) == orders
   tested claim snapshot.has_sound_sums()
   tested claim snapshot.was_read()
-  tested claim snapshot.has_right_marks(old store.catalog.root, (old store.pages).capacity())
+  tested claim snapshot.all_know_heaviest_due(old store.catalog.root, (old store.pages).capacity())
   tested claim (old store.corners).are_true_of(orders)
 
   expect store.count(area) == full_scan(orders, area)
@@ -141,7 +141,7 @@ fn store_of(count: Size, capacity: Capacity = 4) -> Store {
 }
 
 fn Store.is_rebuilding_root(self) -> Bool {
-  @catalog.rebuild is some(rebuild) and rebuild.target == @catalog.root.fork()
+  @catalog.rebuild is some(rebuild) and rebuild.target == @catalog.root.branch_page()
 }
 
 test "answers stay right through every phase of a rebuild, and a restart resumes it" {
@@ -245,8 +245,8 @@ test "a rebuild gives way when a branch above it becomes lopsided" {
 
   store.choose_rebuild()
   store.advance_rebuild(12)
-  dear = read_fork(edit store.pages, try store.catalog.root.fork()).dear
-  expect store.catalog.rebuild?.target == dear.fork()
+  dear = read_fork(edit store.pages, try store.catalog.root.branch_page()).dear
+  expect store.catalog.rebuild?.target == dear.branch_page()
 
   _ = store.remove(31)  // The root now has 8 orders against 26.
   expect store.is_rebuilding_root()
@@ -273,8 +273,11 @@ test "a check finds a rebuild that's missing, too low, or behind without knowing
   for id in 0..30 { store.apply_unnoticed(:remove(rising_order(id))) }
   expect store.check() fails Damaged { problem: "a branch is due, and none is being rebuilt" }
 
-  root = try store.catalog.root.fork()
-  store.catalog.rebuild = Rebuild { target: try read_fork(edit store.pages, root).dear.fork() }
+  root = try store.catalog.root.branch_page()
+  store.catalog.rebuild = Rebuild {
+    target: try read_fork(edit store.pages, root).dear.branch_page(),
+  }
+
   expect store.check() fails Damaged { problem: "a branch is being rebuilt below one that's due" }
 
   store.choose_rebuild()
@@ -566,7 +569,7 @@ test "full-sized pages are split as their numbers spread, however small the cach
 
 // Lists the pivots and weights, from the root down.
 fn outline(edit pages: Pager, node: Node) -> List<(Order?, Int)> {
-  fork = read_fork(edit pages, node.fork() else return [(none, node.weight)])
+  fork = read_fork(edit pages, node.branch_page() else return [(none, node.weight)])
   cheap = outline(edit pages, fork.cheap)
   [(some(fork.pivot), Int(node.weight))] + cheap + outline(edit pages, fork.dear)
 }
