@@ -24,19 +24,10 @@ import ./slabs { repeated_id }
 import ./snapshot { Snapshot, needs_rebuild }
 import ./storage { Found, LockedFolder, Storage }
 
+part store/edits, store/rebuilding
+
 // How many orders a full scan reads at a time.
 const scan_batch = 4096
-
-// The orders that a purge holds at a time: the cheapest that are left in its rectangle. With so
-// few, a small cache still has the pages that they were found in when they're removed.
-const purge_batch = Window { skip: 0, limit: 64 }
-
-// An edit can put a rebuild one step behind, so it takes two to be sure of catching up.
-const min_steps_per_edit = 2
-
-// An edit takes this many more for each level by which its path is longer than an even tree's. So
-// the deeper a tree has grown, the faster it's mended.
-const steps_per_extra_level = 4
 
 // A checkpoint is due once the log is this long, or would take this many steps to replay.
 const max_log_bytes = 32 << 20
@@ -279,277 +270,6 @@ fn Store.read_orders(edit self, visit: fn([Order])) {
   for start in 0..@size() by scan_batch {
     visit(@catalog.ids.slice(edit @pages, start, start + scan_batch))
   }
-}
-
-// Adds an order, or replaces the one with its id. Returns whether there was one.
-pub fn Store.put(edit self, order: Order) -> Bool {
-  // No commit comes between one tree's change and another's, or in the middle of a switch.
-  claim Journal.log never called, Journal.seal never called
-
-  // An edit is left for the next commit to log, after those that are waiting already.
-  claim if succeeds {
-    @uncommitted == old @uncommitted + if Store.apply called { [Action.put(order)] } else { [] }
-  }
-
-  // The order goes in unless it's there already, and the one that had its id comes out first.
-  claim if succeeds {
-    last Store.get(_, order.id) returned found
-      and result == (found is not none)
-      and Store.apply.calls.size == (if found == order { 0 } else if found is none { 1 } else { 2 })
-      and (found == order or last Store.apply(_, :insert(order)) returned _)
-      and if found is some(replaced) and replaced != order {
-        Store.apply(_, :remove(replaced)) returned _
-      }
-  }
-
-  existing = @get(order.id)
-  if existing != order {
-    if existing is some(replaced) { @apply(:remove(replaced)) }
-    @apply(:insert(order))
-    @uncommitted.push(:put(order))
-  }
-
-  existing is not none
-}
-
-// Returns whether there was such an order.
-pub fn Store.remove(edit self, id: Int) -> Bool {
-  claim Journal.log never called, Journal.seal never called
-  claim if succeeds {
-    @uncommitted == old @uncommitted + if result { [Action.remove(id)] } else { [] }
-  }
-
-  claim if succeeds {
-    result == (Store.apply called)
-      and last Store.get(_, id) returned found
-      and result == (found is not none)
-  }
-
-  claim before Store.apply(_, change) {
-    last Store.get(_, id) returned some(found) and change == :remove(found)
-  }
-
-  order = @get(id) else return false
-  @apply(:remove(order))
-  @uncommitted.push(:remove(id))
-  true
-}
-
-// Removes every order in the rectangle, and returns how many there were.
-pub fn Store.purge(edit self, area: Rectangle) -> Int {
-  claim Journal.log never called, Journal.seal never called
-
-  // However many orders it removes, it leaves one action for the next commit to log.
-  claim if succeeds {
-    @uncommitted == old @uncommitted + if result > 0 { [Action.purge(area)] } else { [] }
-  }
-
-  // Whatever the trees hold, its only edits are removals of orders in the rectangle, and it counts
-  // each.
-  claim before Store.apply(_, change) {
-    change is :remove(order)
-      and area.prices.low <= order.price <= area.prices.high
-      and area.days.low <= order.day <= area.days.high
-  }
-
-  claim if succeeds { result == Store.apply.calls.size }
-
-  // It ends only once a list from the rectangle's start is empty, and no edit follows that.
-  claim before Store.list(_, listed_area, window) {
-    listed_area == area and window.skip == 0 and window.limit > 0
-  }
-
-  claim if succeeds {
-    last Store.list(_, _, _) returned listing and listing.orders.is_empty()
-  }
-
-  claim before Store.apply(_, change) {
-    last Store.list(_, _, _) returned listing and listing.orders.has(change.order())
-  }
-
-  var removed = 0
-  loop {
-    batch = @list(area, purge_batch).orders
-    if batch.is_empty() { break }
-
-    for order in batch {
-      if not area.has(order) { fail Damaged { problem: "order {order.id} is out of place" } }
-      @apply(:remove(order))
-      removed += 1
-    }
-  }
-
-  // Only the rectangle is logged, so nothing is kept for each order.
-  if removed > 0 { @uncommitted.push(:purge(area)) }
-  removed
-}
-
-fn Store.apply(edit self, change: Edit) {
-  // The highest lopsided branch is chosen afresh after the edit, and before any step.
-  claim if succeeds { Store.choose_rebuild(_) returned _ }
-  claim before Store.choose_rebuild(_) { Store.edit_trees(_, change) returned _ }
-  claim before Store.take_steps(_, _) { Store.choose_rebuild(_) returned _ }
-
-  claim if succeeds { @steps_since_checkpoint > old @steps_since_checkpoint }
-
-  // The remembered corners follow each edit.
-  claim every earlier: List<Order> {
-    every later: List<Order> {
-      if (old @corners).are_true_of(earlier) and change.turns(earlier, later) {
-        @corners.are_true_of(later)
-      }
-    }
-  }
-
-  @steps_since_checkpoint += 1
-  @corners.note(change)
-  path = @edit_trees(change)
-  @choose_rebuild()
-
-  if @is_rebuilding() {
-    even_depth = u64(@size() / least_room(@pages.capacity())).bit_width()
-    _ = @take_steps(min_steps_per_edit + steps_per_extra_level * max(path.depth - even_depth, 0))
-  }
-}
-
-fn Store.edit_trees(edit self, change: Edit) -> Trail {
-  // Both trees get the edit, and a rebuild is told of it just if it was made to the rebuild's
-  // branch.
-  claim if succeeds {
-    Tree.apply(_, _, change) returned _
-      and Node.apply(_, _, change, old @catalog.rebuild?.target) returned result
-      and result.has_watched == (Rebuild.note(_, _, change) returned _)
-  }
-
-  @catalog.ids.apply(edit @pages, change)
-  path = @catalog.root.apply(edit @pages, change, watched: @catalog.rebuild?.target)
-  if edit @catalog.rebuild is some(rebuild) and path.has_watched {
-    rebuild.note(edit @pages, change)
-  }
-
-  path
-}
-
-// Gives up a rebuild if a higher branch has become due, and starts one if there's none.
-fn Store.choose_rebuild(edit self) {
-  spec root = old @catalog.root
-  spec capacity = (old @pages).capacity()
-
-  // No branch above the one that's being rebuilt needs a rebuild.
-  claim every snapshot: Snapshot {
-    if succeeds and snapshot.was_read() and @catalog.rebuild is some(rebuild) {
-      snapshot.is_clear_above(root.shape, rebuild.target, capacity)
-    }
-  }
-
-  // If each `heaviest_due` is right, there's a rebuild whenever the root's says that one is due.
-  claim every snapshot: Snapshot {
-    if succeeds
-        and snapshot.was_read()
-        and snapshot.all_know_heaviest_due(root, capacity)
-        and root.heaviest_due is not none {
-      @catalog.rebuild is not none
-    }
-  }
-
-  // A new one is of a branch that needs it, and if those are right, of the heaviest.
-  claim every snapshot: Snapshot {
-    if succeeds
-        and snapshot.was_read()
-        and @catalog.rebuild != old @catalog.rebuild
-        and @catalog.rebuild is some(rebuild) {
-      snapshot.fork(rebuild.target) is some(fork)
-        and needs_rebuild(fork, capacity)
-        and if snapshot.all_know_heaviest_due(root, capacity) {
-          root.heaviest_due is some(weight) and weight == fork.cheap.weight + fork.dear.weight
-        }
-    }
-  }
-
-  // A rebuild is either left as it was, or has its pages freed.
-  claim if succeeds and old @catalog.rebuild is some(rebuild) {
-    @catalog.rebuild == rebuild or Rebuild.abandon(rebuild, _) returned _
-  }
-
-  if @catalog.rebuild is some(rebuild) {
-    if not @catalog.root.is_due_above(edit @pages, rebuild.target) { return }
-    rebuild.abandon(edit @pages)
-  }
-
-  @catalog.rebuild = @catalog.root.next_to_rebuild(edit @pages).map(target => Rebuild { target })
-}
-
-pub fn Store.is_rebuilding(self) -> Bool { @catalog.rebuild is not none }
-
-pub fn Store.progress(edit self) -> Progress? {
-  rebuild = try @catalog.rebuild
-  fork = read_fork(edit @pages, rebuild.target)
-  Progress {
-    phase: match rebuild.phase {
-      :copying(_) => :copying
-      :building(_) => :building
-      :catching_up(_) => :catching_up
-    },
-    weight: fork.cheap.weight + fork.dear.weight,
-    behind: rebuild.to_insert.size() + rebuild.to_remove.size(),
-  }
-}
-
-fn Store.step_rebuild(edit self) {
-  // A replacement that's handed over is switched in at once, and the next branch is then chosen.
-  claim after Rebuild.step(rebuild, _) returned some(replacement) {
-    if succeeds {
-      Node.replace_branch(_, _, rebuild.target, replacement) returned _
-    }
-  }
-
-  claim after Node.replace_branch(_, _, _, _) returned _ {
-    if succeeds { Store.choose_rebuild(_) returned _ }
-  }
-
-  claim if succeeds { Rebuild.step(_, _) returned _ }
-  claim not Node.replace_branch called or Rebuild.step(_, _) returned some(_)
-
-  @steps_since_checkpoint += 1
-  edit rebuild = @catalog.rebuild else panic("a rebuild is under way")
-  replacement = rebuild.step(edit @pages) else return
-  @catalog.root.replace_branch(edit @pages, rebuild.target, replacement)
-  @catalog.rebuild = none
-  @choose_rebuild()
-}
-
-// Takes this many steps of rebuilding, or fewer if no branch is left that's due.
-pub fn Store.advance_rebuild(edit self, max_steps: Int) {
-  claim Journal.log never called, Journal.seal never called
-
-  // The steps are logged too, so that replaying the log changes the same pages.
-  claim if succeeds {
-    last Store.take_steps returned taken
-      and @uncommitted == old @uncommitted + if taken > 0 { [Action.rebuild(taken)] } else { [] }
-  }
-
-  steps = @take_steps(max_steps)
-  if steps > 0 { @uncommitted.push(:rebuild(steps)) }
-}
-
-// Returns how many it took.
-fn Store.take_steps(edit self, max_steps: Int) -> Size {
-  claim if succeeds { result == Store.step_rebuild.calls.size }
-  claim if succeeds {
-    result <= max(max_steps, 0) and (result >= max_steps or not @is_rebuilding())
-  }
-
-  claim if succeeds {
-    @steps_since_checkpoint == old @steps_since_checkpoint + result
-  }
-
-  var steps: Size = 0
-  while steps < max_steps and @is_rebuilding() {
-    @step_rebuild()
-    steps += 1
-  }
-
-  steps
 }
 
 pub fn Store.commit(edit self) {
