@@ -24,10 +24,7 @@ import ./slabs { repeated_id }
 import ./snapshot { Snapshot, needs_rebuild }
 import ./storage { Found, LockedFolder, Storage }
 
-part store/edits, store/rebuilding
-
-// How many orders a full scan reads at a time.
-const scan_batch = 4096
+part store/opening, store/queries, store/edits, store/rebuilding
 
 // A checkpoint is due once the log is this long, or would take this many steps to replay.
 const max_log_bytes = 32 << 20
@@ -63,82 +60,6 @@ pub type Store {
 
 pub spec fn Store.is_committed(self) -> Bool { @uncommitted.is_empty() }
 
-// Makes a store that holds these orders. It doesn't exist until it has them all.
-pub fn create(
-  folder: Path,
-  capacity: Capacity,
-  cache_size: CacheSize,
-  take batches: List<Rows> = [],
-) -> Store {
-  claim if succeeds { result.is_committed() }
-
-  orders = slabs.sort_by_id(batches)
-  Store(bulk.write_store(storage.create(folder), capacity, orders), cache_size)
-}
-
-// Converts a store in an earlier format, unless it's only open for reading. One in the first format
-// can't be, since a Store doesn't know its pages.
-pub fn open(take found: Found, cache_size: CacheSize) -> Store {
-  claim if succeeds { result.is_committed() }
-
-  conversion = match take found {
-    :first_format(source, folder) => Conversion.of_first_format(source, folder)
-    :later_format(files) => {
-      store = Store(files, cache_size)
-      if not store.needs_conversion() { return store }
-      Conversion.of(store)
-    }
-  }
-
-  Store(conversion.finish(), cache_size)
-}
-
-fn Store.needs_conversion(self) -> Bool {
-  @pages.format() != formats.latest and @pages.storage.access is :editing
-}
-
-// A store is converted by making it anew, so this is all that's kept of it.
-type Conversion { folder: LockedFolder, capacity: Capacity, batches: List<Rows> }
-
-fn Conversion.of(take source: Store) -> Conversion {
-  var batches = List<Rows>()
-  source.read_orders(orders => batches.push(Rows.of(orders)))
-  capacity = source.pages.capacity()
-  Conversion { folder: (take source.pages).into_storage().into_folder(), capacity, batches }
-}
-
-fn Conversion.of_first_format(
-  take source: FirstFormatStore,
-  take folder: LockedFolder,
-) -> Conversion {
-  var batches = List<Rows>(), waiting = List<Order>()
-  source.read_orders(more => {
-    waiting.extend(more)
-    if waiting.size >= slabs.usual_size { batches.push(Rows.of(waiting.take())) }
-  })
-
-  batches.push(Rows.of(waiting))
-
-  // As many as were sure to fit was the default, which is now as many as do fit.
-  chosen = source.capacity()
-  capacity = if chosen == widest_orders_per_page { max_capacity } else { chosen }
-  Conversion { folder, capacity, batches }
-}
-
-fn Conversion.finish(take self) -> Storage {
-  orders = slabs.sort_by_id(take @batches)
-  bulk.write_store((take @folder).start_draft(), @capacity, orders)
-}
-
-fn Store.new(take files: Storage, cache_size: CacheSize) -> Store {
-  entries = files.journal.entries()
-  var pages = pager.open(files, cache_size)
-  catalog = read_catalog(edit pages)
-  var store = Store { pages, catalog }
-  for entry in take entries { store.replay(entry) }
-  store
-}
-
 fn Store.replay(edit self, entry: [u8]) {
   claim if succeeds { @is_committed() }
 
@@ -164,113 +85,6 @@ fn read_catalog(edit pages: Pager) -> Catalog {
 }
 
 pub fn Store.size(self) -> Size { @catalog.ids.size() }
-
-pub fn Store.get(edit self, id: Int) -> Order? { @catalog.ids.find(edit @pages, id) }
-
-pub fn Store.count(edit self, area: Rectangle) -> Int {
-  // If the price tree is sound, a count equals a full scan of its orders.
-  claim every snapshot: Snapshot {
-    orders = snapshot.orders_below(old @catalog.root.shape)
-    if succeeds
-        and snapshot.was_read()
-        and snapshot.is_sound(old @catalog.root.shape)
-        and (old @corners).are_true_of(orders) {
-      result == scanned(orders, area) and @corners.are_true_of(orders)
-    }
-  }
-
-  claim @catalog == old @catalog
-
-  @corners.count(area, (price, day) => @catalog.root.count_corner(edit @pages, price, day))
-}
-
-pub fn Store.total(edit self, area: Rectangle) -> Total {
-  // If the price tree and its sums are sound, a total equals a full scan of its orders.
-  claim every snapshot: Snapshot {
-    orders = snapshot.orders_below(old @catalog.root.shape)
-    if succeeds
-        and old @pages.header.has_sums
-        and snapshot.was_read()
-        and snapshot.is_sound(old @catalog.root.shape)
-        and snapshot.has_sound_sums()
-        and (old @corners).are_true_of(orders) {
-      result.count == scanned(orders, area)
-        and result.sum == scanned_sum(orders, area)
-        and @corners.are_true_of(orders)
-    }
-  }
-
-  // Only a store with no sums is read in full.
-  claim if old @pages.header.has_sums { Store.read_orders never called }
-  claim @catalog == old @catalog
-
-  if not @pages.has_sums() {
-    var total = Total {}
-    @read_orders(orders => total.scan(orders, area))
-    return total
-  }
-
-  count = @count(area)
-  sum = area.sum_by_corners((price, day) => @catalog.root.sum_corner(edit @pages, price, day))
-  Total { count, sum }
-}
-
-pub fn Store.list(edit self, area: Rectangle, window: Window) -> Listing {
-  // If the price tree is sound, a list is its window of a full scan, and each bucket that it picks
-  // from has some of that.
-  claim every snapshot: Snapshot {
-    orders = snapshot.orders_below(old @catalog.root.shape)
-    if succeeds
-        and snapshot.was_read()
-        and snapshot.is_sound(old @catalog.root.shape)
-        and Sorting.by_price.is_kept_by(orders)
-        and (old @corners).are_true_of(orders) {
-      result.count == scanned(orders, area)
-        and result.orders == listed(orders, area, window)
-        and @corners.are_true_of(orders)
-        and every Rows.pick(_, _, _, _) returned found { not found.is_empty() }
-    }
-  } by {
-    within_is_a_stretch(snapshot.orders_below(old @catalog.root.shape), area)
-  }
-
-  claim @catalog == old @catalog
-
-  count = @count(area)
-  if window.skip >= count { return Listing { count, orders: [] } }
-
-  start = @count_cheaper(area) + window.skip
-  end = start + min(window.limit, count - window.skip)
-  Listing { count, orders: @catalog.root.pick(edit @pages, area.days, start, end) }
-}
-
-// Counts the orders on the rectangle's days that cost too little to be in it.
-fn Store.count_cheaper(edit self, area: Rectangle) -> Int {
-  claim every snapshot: Snapshot {
-    if succeeds and snapshot.was_read() and snapshot.is_sound(old @catalog.root.shape) {
-      result == cheaper(snapshot.orders_below(old @catalog.root.shape), area)
-    }
-  }
-
-  prices = Range { low: Int.min_value(), high: area.prices.low.checked_sub(1) else return 0 }
-  Rectangle { ..area, prices }.count_by_corners(
-    (price, day) => @catalog.root.count_corner(edit @pages, price, day)
-  )
-}
-
-// Counts the slow way, by reading every order from the tree by id.
-pub fn Store.scan(edit self, area: Rectangle) -> Int {
-  var count = 0
-  @read_orders(orders => { count += orders.count(order => area.has(order)) })
-  count
-}
-
-// Passes on all the orders, a few at a time, sorted by id.
-fn Store.read_orders(edit self, visit: fn([Order])) {
-  for start in 0..@size() by scan_batch {
-    visit(@catalog.ids.slice(edit @pages, start, start + scan_batch))
-  }
-}
 
 pub fn Store.commit(edit self) {
   // All that has changed goes in one commit of the journal.
