@@ -7,9 +7,9 @@ import ./bulk
 import ./cache { CacheSize }
 import ./corners { Corners }
 import ./counted_tree { Tree }
+import ./first_format { FirstFormatStore }
 import ./formats
 import ./journal { Journal }
-import ./first_format { FirstFormatStore }
 import ./orders {
   Edit, Listing, Order, Range, Rectangle, Sorting, Total, Window, cheaper, listed, on_days, scanned,
   scanned_sum, within_is_a_stretch,
