@@ -32,10 +32,11 @@ None.
 
 ## Other rules
 ### Requests
-- An order's id and price, and a list's SKIP, are signed numbers of 64 bits. A price may be negative,
-  as for a refund.
+- An order's id and price, and a list's SKIP, are signed numbers of 64 bits. A price may be
+  negative, as for a refund.
 - A range whose low end is above its high end has no orders to count, add up, list or purge.
-- Blank lines are skipped. A session answers a bad line with `error: …`, carries on, and exits with 1.
+- Blank lines are skipped. A session answers a bad line with `error: …`, carries on, and exits with
+  1.
 - A session refuses an edit on a last line that has no newline, since it may have been cut short.
 - `create` makes no store if a line is bad or an id is repeated, and never replaces one.
 
@@ -53,8 +54,8 @@ None.
   removals, in the order that `list` gives.
 - Four times the orders should take `create` or a conversion at most six times the work.
 - `create`, `check` and a conversion hold all the orders in memory, and a list of a store in the
-  first format holds those in its rectangle. Other commands hold only the cache, a few bytes for each
-  page, and the answers to the requests that arrived together.
+  first format holds those in its rectangle. Other commands hold only the cache, a few bytes for
+  each page, and the answers to the requests that arrived together.
 - After a kill, each run redoes the journal's log, until an edit or a session has ended normally. It
   holds that log in memory, and a reader also holds the pages that it changes, whatever its cache.
 
@@ -80,8 +81,8 @@ None.
   checkpoint at the latest, or with 3 if it first reads a page that was copied in. Its answers until
   then can't be relied on, so end it before you restore a backup.
 - A conversion rebuilds all of the store, which ends a rebuild that was under way, and needs room on
-  the disk for the new page file. It keeps the setting of `--page-orders`, except that 180, the first
-  format's default, becomes today's default.
+  the disk for the new page file. It keeps the setting of `--page-orders`, except that 180, the
+  first format's default, becomes today's default.
 
 ### Power cuts and damage
 - A power cut is taken to harm, in any way, each whole aligned 4 KB block that was being written.
