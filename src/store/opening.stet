@@ -15,7 +15,7 @@ pub fn create(
 }
 
 // Converts a store in an earlier format, unless it's only open for reading. One in the first format
-// can't be, since a Store doesn't know its pages.
+// has to be open for editing, since a Store doesn't know its pages.
 pub fn open(take found: Found, cache_size: CacheSize) -> Store {
   claim if succeeds { result.is_committed() }
 
